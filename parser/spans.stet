@@ -1,0 +1,40 @@
+// Positions in the caller's text.
+
+import unicode
+
+// The bytes of a text from `start` up to but not including `end`.
+pub data Span { start: Size, end: Size }
+
+const soft_hyphen = "\u{ad}"
+
+// Returns the span exactly as it's written. `text` has to be the text that was parsed.
+pub fn Span.raw(self, text: Str) -> Str {
+  from text
+
+  text[@start..@end]
+}
+
+// Returns the span on one line, with single spaces. `text` has to be the text that was parsed.
+// A hyphen at the end of a line is kept, since "self-" and "infor-" can't be told apart.
+pub fn Span.unwrapped(self, text: Str) -> Text {
+  var joined = "", is_inside_word = true
+  for line in unicode.split_where(@raw(text), is_line_break) {
+    words = unicode.words(line)
+    for index, word in words {
+      if index > 0 or not is_inside_word { joined.push(' ') }
+      joined.add(word)
+    }
+
+    if words.last() is some(last) { is_inside_word = is_broken_off(last) }
+  }
+
+  joined.replace(soft_hyphen, "")
+}
+
+fn is_broken_off(word: Str) -> Bool {
+  word.char_count() > 1 and word.char_list().last() is some('-' | '‐' | '–' | '—' | '\u{ad}')
+}
+
+pub fn is_line_break(c: Char) -> Bool {
+  c is '\n' | '\r' | '\u{b}' | '\u{c}' | '\u{85}' | '\u{2028}' | '\u{2029}'
+}

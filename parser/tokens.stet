@@ -1,0 +1,128 @@
+// Cuts a text into words and marks. All later work is on these, so that wrapping can't affect it.
+
+import unicode
+import ./spans { Span, is_line_break }
+
+// A word is a run of letters and digits, and a dash is a run of hyphens, dashes or underscores.
+// A link is a URL or a DOI. A mark is any other character, with curly quotes made straight.
+pub type Kind = word | link | dash | mark(Char)
+
+// The white space before a token.
+pub type Gap = touching | space | new_line | blank_line
+
+// `indent` is the width of the white space before the token, on its own line.
+pub data Token { text: Str, span: Span, kind: Kind, gap: Gap, indent: Size }
+
+const tab_width = 8
+
+pub fn tokenize(text: Str) -> List<Token> {
+  var tokens = List<Token>(), at: Size = 0
+  while at < text.size {
+    start = run_end(text, at, is_space)
+    if start == text.size { break }
+
+    (kind, end) = scan(text, start)
+    space = text[at..start]
+    tokens.push(Token {
+      text: text[start..end],
+      span: Span { start, end },
+      kind,
+      gap: gap_of(space),
+      indent: indent_of(space),
+    })
+
+    at = end
+  }
+
+  tokens
+}
+
+// Returns the kind of the token that begins at `start`, and where it ends.
+fn scan(text: Str, start: Size) -> (Kind, Size) {
+  first = char_at(text, start) else panic("a token starts inside the text")
+  next = start + first.utf8_size()
+  if starts_link(text[start..]) { return (:link, run_end(text, next, c => not is_space(c))) }
+  if is_dash(first) { return (:dash, run_end(text, next, is_dash)) }
+  if not is_word_char(first) { return (:mark(straightened(first)), next) }
+
+  // An apostrophe between letters, as in O'Brien, is part of the word and not a closing quote.
+  var end = run_end(text, next, is_word_char)
+  while char_at(text, end) is some(mark) and straightened(mark) == '\'' {
+    after = end + mark.utf8_size()
+    if not (char_at(text, after) is some(letter) and unicode.is_letter(letter)) { break }
+    end = run_end(text, after, is_word_char)
+  }
+
+  (:word, end)
+}
+
+fn char_at(text: Str, at: Size) -> Char? {
+  var rest = text[at..]
+  rest.next_char()
+}
+
+fn run_end(text: Str, start: Size, belongs: fn(Char) -> Bool) -> Size {
+  var end = start
+  while char_at(text, end) is some(c) and belongs(c) { end += c.utf8_size() }
+  end
+}
+
+fn starts_link(rest: Str) -> Bool {
+  has_scheme = ["http://", "https://", "ftp://", "www.", "doi:", "doi.org/"].any(prefix => {
+    rest.first_bytes(prefix.size).equals_no_case_ascii(prefix)
+  })
+
+  has_scheme or is_bare_doi(rest.bytes)
+}
+
+// Such as 10.1000/182.
+fn is_bare_doi(rest: [u8]) -> Bool {
+  registrant = rest.strip_prefix("10.") else return false
+  end = registrant.find_where(byte => not byte.is_digit()) else return false
+  end >= 4 and registrant[end] == '/'
+}
+
+// Pasted text often has a zero-width space or a byte order mark in it.
+fn is_space(c: Char) -> Bool { c.is_space() or c is '\u{200b}' | '\u{feff}' }
+
+fn is_dash(c: Char) -> Bool {
+  c is '-' | '_' | '\u{2010}'..='\u{2015}' | '−' | '─' | '⸺' | '⸻'
+}
+
+fn is_word_char(c: Char) -> Bool {
+  if unicode.is_letter(c) or unicode.is_digit(c) { return true }
+  c is '\u{ad}' | '\u{200c}' | '\u{200d}' or unicode.category(c).label.starts_with("M")
+}
+
+table straightened(c: Char) -> Char {
+  '“' or '”' or '„' => '"'
+  '‘' or '’'        => '\''
+  else              => c
+}
+
+fn gap_of(space: Str) -> Gap {
+  var breaks = 0, previous: Char = ' '
+  for c in space.chars {
+    if is_line_break(c) and not (previous == '\r' and c == '\n') { breaks += 1 }
+    previous = c
+  }
+
+  match breaks {
+    0 => if space.is_empty() { :touching } else { :space }
+    1 => :new_line
+    else => :blank_line
+  }
+}
+
+fn indent_of(space: Str) -> Size {
+  var width: Size = 0
+  for c in space.chars {
+    if is_line_break(c) {
+      width = 0
+    } else if c.is_space() {
+      width += if c == '\t' { tab_width } else { 1 }
+    }
+  }
+
+  width
+}
