@@ -1,0 +1,133 @@
+// Compiles a pattern, such as `<authors> (<year>). <title>.[ <venue>.]`, into steps to match.
+
+import ./tokens { Kind, tokenize }
+
+// What can stand between < and >. A month and other text are matched, but returned as leftover.
+pub type Slot = authors | year | title | venue | volume | issue | pages | month | other
+
+// Matching goes on to the next step, unless a step names another, which is always a later one.
+pub type Step = slot(Slot) | word(Text) | symbol(Kind) | space | may_skip_to(Size) | skip_to(Size)
+
+pub type Pattern { pub readonly steps: List<Step> }
+
+pub type Problem =
+  | unknown_field(Text)
+  | repeated_field(Text)
+  | unclosed(Char)
+  | unexpected(Char)
+  | no_required_field
+
+pub data PatternError { pattern: Text, problem: Problem }
+
+PatternError is Shown {
+  fn text(self) -> Text {
+    reason = match @problem {
+      :unknown_field(name) => "has <{name}>, which isn't a field"
+      :repeated_field(name) => "could match <{name}> twice"
+      :unclosed(c) => "has a {c} that's never closed"
+      :unexpected(c) => "has a stray {c}. To match one, put a backslash before it"
+      :no_required_field => "has no field outside square brackets, so it could match anything"
+    }
+
+    "the pattern `{@pattern}` {reason}"
+  }
+}
+
+pub fn compile(pattern: Str) -> Pattern fails PatternError {
+  var compiler = Compiler {}
+  compiler.read(pattern.trim()) catch problem { fail PatternError { pattern, problem } }
+  Pattern { steps: take compiler.steps }
+}
+
+// A [ that hasn't been closed yet. Its jumps are filled in once their targets are known.
+type Group {
+  choice: Size,            // The step that skips the current alternative.
+  exits: List<Size> = [],  // The steps that end the earlier alternatives.
+  slots_before: Set<Slot>,
+  slots_inside: Set<Slot> = Set(),
+}
+
+type Compiler {
+  steps: List<Step> = [],
+  groups: List<Group> = [],
+  slots: Set<Slot> = Set(),  // Those that could have been matched on the way here.
+  literal: Text = "",        // Text that hasn't been made into steps yet.
+  has_required_field: Bool = false,
+}
+
+fn Compiler.read(edit self, pattern: Str) fails Problem {
+  var rest = pattern
+  while rest.next_char() is some(c) {
+    match c {
+      '\\' => @literal.push_char(rest.next_char() else fail Problem.unexpected(c))
+      '<' => {
+        (name, after) = rest.cut('>')
+        rest = after else fail Problem.unclosed(c)
+        @add_slot(name)
+      }
+      '>' => fail Problem.unexpected(c)
+      '[' => @open_group()
+      '|' => @start_alternative()
+      ']' => @close_group()
+      else => @literal.push_char(c)
+    }
+  }
+
+  @end_literal()
+  if not @groups.is_empty() { fail Problem.unclosed('[') }
+  if not @has_required_field { fail Problem.no_required_field }
+}
+
+fn Compiler.add_slot(edit self, name: Str) fails Problem {
+  slot = Slot.from_name(name) else fail Problem.unknown_field(name)
+  if slot is not :month | :other {
+    if @slots.has(slot) { fail Problem.repeated_field(name) }
+    @slots.add(slot)
+    if @groups.is_empty() { @has_required_field = true }
+  }
+
+  @end_literal()
+  @steps.push(:slot(slot))
+}
+
+fn Compiler.open_group(edit self) {
+  @groups.push(Group { choice: @add_placeholder(), slots_before: @slots })
+}
+
+fn Compiler.start_alternative(edit self) fails Problem {
+  var group = @groups.pop() else fail Problem.unexpected('|')
+  group.exits.push(@add_placeholder())
+  @steps[group.choice] = :may_skip_to(@steps.size)
+  group.choice = @add_placeholder()
+  group.slots_inside.add_all(@slots)
+  @slots = group.slots_before
+  @groups.push(group)
+}
+
+fn Compiler.close_group(edit self) fails Problem {
+  group = @groups.pop() else fail Problem.unexpected(']')
+  @end_literal()
+  @steps[group.choice] = :may_skip_to(@steps.size)
+  for exit in group.exits { @steps[exit] = :skip_to(@steps.size) }
+  @slots.add_all(group.slots_inside)
+}
+
+fn Compiler.add_placeholder(edit self) -> Size {
+  @end_literal()
+  at = @steps.size
+  @steps.push(:space)
+  at
+}
+
+// Literal text is cut up just as an entry is, so that the two can be compared token by token.
+fn Compiler.end_literal(edit self) {
+  literal = replace(edit @literal, "")
+  var end = 0
+  for token in tokenize(literal) {
+    if token.gap is not :touching { @steps.push(:space) }
+    @steps.push(if token.kind is :word | :link { :word(token.text) } else { :symbol(token.kind) })
+    end = token.span.end
+  }
+
+  if end < literal.size { @steps.push(:space) }
+}
