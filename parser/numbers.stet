@@ -1,0 +1,129 @@
+// Recognizes years, months, volumes, issues and pages. Each `_ends` function returns every position
+// at which one that starts at `at` could end, and the style's punctuation then chooses among them.
+
+import ./tokens { Token }
+import ./words {
+  after_period, has_digit, is_among, is_dash, is_mark, phrase_end, starts_with_digit, touches,
+  vocabulary, word_at,
+}
+
+const undated: List<Text> = ["n . d .", "no date", "in press", "forthcoming"]
+
+const months = vocabulary("""
+  january february march april may june july august september october november december
+  jan feb mar apr jun jul aug sep sept oct nov dec spring summer fall autumn winter
+  """)
+
+const issue_words = vocabulary("suppl supplement pt part")
+
+// Four digits, and perhaps a letter that tells an author's works apart, as in 2020a.
+pub fn is_year(tokens: [Token], at: Int) -> Bool {
+  word = word_at(tokens, at) else return false
+  word.bytes is ['1' | '2', '0'..='9', '0'..='9', '0'..='9']
+    | ['1' | '2', '0'..='9', '0'..='9', '0'..='9', 'a'..='z']
+}
+
+// This also accepts a phrase such as "n.d.", which stands where a year would and isn't one.
+pub fn year_ends(tokens: [Token], at: Size) -> List<Size> {
+  if phrase_end(tokens, at, undated) is some(end) { return [end] }
+  if not is_year(tokens, at) { return [] }
+
+  // A range is more likely to be pages unless it falls in the age of print.
+  is_reprint = is_mark(tokens, at + 1, "/")
+  is_range = is_dash(tokens, at + 1) and "1450" <= tokens[at].text < "2100"
+  if (is_reprint or is_range) and is_year(tokens, at + 2) { [at + 3] } else { [at + 1] }
+}
+
+// Such as "Jan.", "Spring", "March 3", "3 March" or "Jul./Aug.".
+pub fn month_ends(tokens: [Token], at: Size) -> List<Size> {
+  var ends = List<Size>(), next = if is_day(tokens, at) { at + 1 } else { at }
+  if not is_among(tokens, next, months) { return [] }
+
+  // The second time around is for the end of a range.
+  for _ in 0..2 {
+    if is_among(tokens, next, months) {
+      ends.push(next + 1)
+      next = after_period(tokens, next + 1)
+      ends.push(next)
+    }
+
+    if is_day(tokens, next) {
+      next += 1
+      ends.push(next)
+    }
+
+    if not is_dash(tokens, next) and not is_mark(tokens, next, "/") { break }
+    next += 1
+  }
+
+  ends.dedup()
+  ends
+}
+
+fn is_day(tokens: [Token], at: Size) -> Bool {
+  word_at(tokens, at)?.to_int() is some(day) and 1 <= day <= 31
+}
+
+pub fn volume_ends(tokens: [Token], at: Size) -> List<Size> {
+  if is_number(tokens, at) or is_roman(tokens, at, "IVXL") { [at + 1] } else { [] }
+}
+
+// Such as "3", "3–4", "3/4", "Suppl. 2" or "3 Pt 1".
+pub fn issue_ends(tokens: [Token], at: Size) -> List<Size> {
+  var ends = List<Size>(), next = at
+  if is_number(tokens, at) {
+    is_joined = is_dash(tokens, at + 1) or is_mark(tokens, at + 1, "/")
+    next += if is_joined and is_number(tokens, at + 2) { 3 } else { 1 }
+    ends.push(next)
+  }
+
+  if is_among(tokens, next, issue_words) {
+    next = after_period(tokens, next + 1)
+    ends.push(if is_number(tokens, next) { next + 1 } else { next })
+  }
+
+  ends
+}
+
+// Such as "45", "45–67", "xi–xv", "e1234" or "45–47, 50". A comma only continues the pages after a
+// range, since the 12 in "12, 45–67" is a volume.
+pub fn pages_ends(tokens: [Token], at: Size) -> List<Size> {
+  var ends = List<Size>(), next = at
+  while page_end(tokens, next) is some(first_end) {
+    if is_dash(tokens, first_end) and page_end(tokens, first_end + 1) is some(range_end) {
+      ends.push(range_end)
+      next = range_end
+    } else {
+      ends.push(first_end)
+      break
+    }
+
+    if not is_mark(tokens, next, ",") or is_year(tokens, next + 1) { break }
+    next += 1
+  }
+
+  ends
+}
+
+// A page may be numbered within an article, as in "12:1" or "1245.e5".
+fn page_end(tokens: [Token], at: Size) -> Size? {
+  if not is_number(tokens, at) and not is_roman(tokens, at, "ivxl") { return none }
+  is_compound =
+    is_mark(tokens, at + 1, ":.") and touches(tokens, at + 2) and is_number(tokens, at + 2)
+
+  if is_compound { at + 3 } else { at + 1 }
+}
+
+// A number may have letters in it, as "S12" and "12A" do, but "2nd" describes something else.
+fn is_number(tokens: [Token], at: Size) -> Bool {
+  word = word_at(tokens, at) else return false
+  is_ordinal =
+    starts_with_digit(tokens, at) and ["st", "nd", "rd", "th"].any(end => word.ends_with(end))
+
+  has_digit(tokens, at) and not is_ordinal
+}
+
+// C, D and M are left out of the digits, since they'd make numbers of "MD", "DC" and "civil".
+fn is_roman(tokens: [Token], at: Size, digits: Str) -> Bool {
+  word_at(tokens, at) is some(word) and word.bytes.all(byte => digits.has(byte))
+}
