@@ -1,0 +1,184 @@
+// Reads a list of authors: people, organizations, dashes, and an "et al.".
+
+import ./people { Ending, Name, NameOrder, read_person }
+import ./tokens { Token }
+import ./words {
+  after_period, is_among, is_capitalized, is_capitals, is_dash, is_mark, phrase_end, starts_lower,
+  touches, vocabulary,
+}
+
+const conjunctions = vocabulary("and und et")
+const et_al: List<Text> = ["et al", "et . al", "and others"]
+
+const editor_notes: List<Text> = [
+  "( ed . )", "( eds . )", "( ed )", "( eds )", ", ed .", ", eds .", ", editor", ", editors",
+]
+
+// None of these is a common family name.
+const organization_words = vocabulary("""
+  academy academies administration agency association bureau centers centre collaboration
+  collaborators college commission committee company consortium corporation council department
+  federal federation foundation government group inc initiative institute institution international
+  investigators laboratory ltd ministry national nations network office organisation organization
+  programme project research service society team union united university
+  """)
+
+const countries: List<Text> = ["u . s .", "u . k .", "u . n ."]
+const prepositions = vocabulary("of for on")
+const joining_words = vocabulary("of for on and the in to de")
+
+// Any capitalized words could be an author, so without a word such as "Institute" it's a poor
+// guess.
+const bare_name_doubt = 4
+
+// It's a better guess that names after the first are authors than that they start the title.
+const further_author_credit = 2
+
+// Returns the authors that start at `at`, as one long name. It has no endings if there are none.
+pub fn read_authors(tokens: [Token], at: Size, order: NameOrder) -> Name {
+  var list = Name { start: at }, doubt = 0, separator = Name { start: at }
+  while read_author(tokens, separator, order) is some(author) {
+    list.roles.extend(separator.roles)
+    list.roles.extend(author.roles)
+    if not separator.roles.is_empty() { doubt -= further_author_credit }
+    var last_doubt = 0
+    for ending in author.endings {
+      list.endings.push(Ending { ..ending, doubt: doubt + ending.doubt })
+      last_doubt = ending.doubt
+    }
+
+    doubt += last_doubt
+    separator = read_separator(tokens, list.end()) else break
+  }
+
+  if not list.roles.is_empty() { add_closing_words(edit list, tokens, doubt) }
+  list
+}
+
+fn read_author(tokens: [Token], separator: Name, order: NameOrder) -> Name? {
+  at = separator.end()
+  if is_dash(tokens, at) {
+    var dash = Name { start: at }
+    while is_dash(tokens, dash.end()) { dash.roles.push(:dash) }
+    dash.may_end()
+    return dash
+  }
+
+  // The "U.S." of an agency would pass for a person's initials.
+  if phrase_end(tokens, at, countries) is not none {
+    if read_organization(tokens, at, may_be_bare: false) is some(agency) { return agency }
+  }
+
+  is_first = separator.roles.is_empty()
+  if read_person(tokens, at, order, is_first) is some(person) {
+    // The longer readings may run into the title, so only the shortest is evidence.
+    end = person.endings[0].end
+    if not has_organization_word(tokens, at, end) and not is_preposition(tokens, end) {
+      return person
+    }
+  }
+
+  // After a plain comma, capitalized words are more likely to be the title.
+  is_announced = is_first or not is_mark(tokens, at - 1, ",")
+  read_organization(tokens, at, may_be_bare: is_announced)
+}
+
+// Such as ",", ", and", "&" or ", …".
+fn read_separator(tokens: [Token], at: Size) -> Name? {
+  var separator = Name { start: at }
+  if is_mark(tokens, at, ",;") { separator.roles.push(:name_separator) }
+  if phrase_end(tokens, separator.end(), et_al) is not none { return none }
+  if phrase_end(tokens, separator.end(), ["…", ". . ."]) is some(end) {
+    separator.extend_to(end, :omission)
+  }
+
+  if is_mark(tokens, separator.end(), "&") or is_among(tokens, separator.end(), conjunctions) {
+    separator.roles.push(:name_separator)
+  }
+
+  if separator.roles.is_empty() { none } else { separator }
+}
+
+// Reads an "et al.", and then a note such as "(Eds.)".
+fn add_closing_words(edit list: Name, tokens: [Token], doubt: Int) {
+  at = if is_mark(tokens, list.end(), ",") { list.end() + 1 } else { list.end() }
+  var credit = 0
+  if phrase_end(tokens, at, et_al) is some(end) {
+    list.extend_to(at, :punctuation)
+    list.extend_to(after_period(tokens, end), :omission)
+    credit += further_author_credit
+    list.may_end(doubt - credit)
+  }
+
+  if phrase_end(tokens, list.end(), editor_notes) is some(end) {
+    if is_mark(tokens, list.end(), ",") { list.roles.push(:punctuation) }
+    list.extend_to(end, :leftover)
+    credit += further_author_credit
+    list.may_end(doubt - credit)
+  }
+}
+
+// Reads a name that isn't split, such as "U.S. Food and Drug Administration (FDA)". A bare one,
+// such as "UNESCO" or "Plato", has no word that shows it to be an organization.
+fn read_organization(tokens: [Token], at: Size, may_be_bare: Bool) -> Name? {
+  var end = try organization_word_end(tokens, at)
+  var has_preposition = false, is_joined = false
+  loop {
+    // A comma is only trusted in a name such as "Ministry of Health, Labour and Welfare".
+    var next = if has_preposition and is_mark(tokens, end, ",") { end + 1 } else { end }
+    joint = next
+    while is_joining(tokens, next) { next += 1 }
+    word_end = organization_word_end(tokens, next) else break
+    if joint > end and read_person(tokens, next, :family_comma_initials, false) is not none {
+      break
+    }
+
+    for word in joint..next {
+      if is_preposition(tokens, word) { has_preposition = true }
+      if not is_dash(tokens, word) { is_joined = true }
+    }
+
+    end = word_end
+  }
+
+  is_evident = has_preposition or has_organization_word(tokens, at, end)
+  is_person_in_another_style = end == at + 2 and is_capitals(tokens, at + 1, 2)
+  if not is_evident and (is_joined or is_person_in_another_style or not may_be_bare) { return none }
+
+  has_acronym =
+    is_mark(tokens, end, "(") and is_capitalized(tokens, end + 1) and is_mark(tokens, end + 2, ")")
+
+  var name = Name { start: at }
+  name.extend_to(
+    if has_acronym and is_capitals(tokens, end + 1, 9) { end + 3 } else { end },
+    :family,
+  )
+  name.may_end(doubt: if is_evident { 0 } else { bare_name_doubt })
+  name
+}
+
+// A lone capital is taken for a person's initial, except as in "U.S. Army" and "R Core Team".
+fn organization_word_end(tokens: [Token], at: Size) -> Size? {
+  if not is_capitalized(tokens, at) { return none }
+  if not is_capitals(tokens, at, 1) { return at + 1 }
+  if phrase_end(tokens, at, countries) is some(end) { return end }
+  if is_capitalized(tokens, at + 1) { at + 1 } else { none }
+}
+
+fn is_joining(tokens: [Token], at: Size) -> Bool {
+  (starts_lower(tokens, at) and is_among(tokens, at, joining_words))
+    or is_mark(tokens, at, "&")
+    or (is_dash(tokens, at) and touches(tokens, at))
+}
+
+fn is_preposition(tokens: [Token], at: Size) -> Bool {
+  starts_lower(tokens, at) and is_among(tokens, at, prepositions)
+}
+
+fn has_organization_word(tokens: [Token], start: Size, end: Size) -> Bool {
+  for at in start..end {
+    if is_among(tokens, at, organization_words) { return true }
+  }
+
+  false
+}
