@@ -1,0 +1,149 @@
+// Judges where free text, such as a title or a venue, can start and end. A period is the hard case,
+// since it may end a field, an abbreviation or a sentence inside a title.
+
+import ./tokens { Token }
+import ./words {
+  after_period, has_digit, starts_lower, is_among, is_capitalized, is_capitals, is_dash, is_link,
+  is_mark, letter_count, starts_with_digit, touches, vocabulary, word_at,
+}
+
+pub type Prose = title | venue | other
+
+// Something always follows these, so their periods never end a field.
+const leading_abbreviations = vocabulary("dr mr mrs ms mt prof st vs vol vols pp")
+
+// These often end a field, and then keep their periods.
+const closing_abbreviations = vocabulary("al co corp ed eds etc inc jr ltd sr")
+
+// So do these, if they have a capital, but the field is nearly always a venue.
+const venue_abbreviations = vocabulary("""
+  acad am ann annu appl assoc biol bull chem clin comput conf dept eng inf inst int lett natl phys
+  proc psychol rep res rev sci soc symp syst trans univ
+  """)
+
+// With a period and a number after it, one of these starts a volume, an issue or pages.
+const number_labels = vocabulary("vol vols no p pp")
+
+// These start a note on where the work can be found.
+const note_words = vocabulary("""
+  accessed available doi epub isbn issn pmcid pmid retrieved url viewed
+  """)
+
+pub fn can_start(tokens: [Token], at: Size, prose: Prose) -> Bool {
+  if is_link(tokens, at) or is_dash(tokens, at) or is_mark(tokens, at, ".,;:)]") { return false }
+  if prose is :title { return true }
+
+  // Without these tests, the numbers or the note after a missing venue would be taken for one.
+  is_number_label = is_among(tokens, at, number_labels) and is_mark(tokens, at + 1, ".")
+  is_wordy = letter_count(tokens, at) > 0 and not starts_with_digit(tokens, at)
+  is_numbered_name = starts_with_digit(tokens, at)
+    and (letter_count(tokens, at) > 1 or is_capitalized(tokens, at + 1))
+
+  (is_wordy or is_numbered_name) and not is_number_label and not is_note_word(tokens, at)
+}
+
+// How unlikely it is that the text stops just before `end`, or none if it can't.
+pub fn ending_doubt(tokens: [Token], end: Size, prose: Prose) -> Int? {
+  last = end - 1
+  if is_dash(tokens, last) or is_mark(tokens, last, ",;:([") { return none }
+  if prose is :venue and ends_with_numbers(tokens, end) { return none }
+
+  keeps_period = is_mark(tokens, last, ".")
+  period = if keeps_period { last } else { end }
+  if not is_mark(tokens, period, ".") { return 0 }
+  if not can_stop_at_period(tokens, period) { return none }
+
+  // The period of a lone letter may be an initial's, or the style's after "vitamin D".
+  word = period - 1
+  is_lone_letter = is_initial(tokens, word) and not is_dotted(tokens, word)
+  is_doubtful = is_lone_letter or (prose is :title and is_venue_abbreviation(tokens, word))
+  owns_period = is_abbreviation(tokens, word) and not is_doubtful
+  (if is_doubtful { 2 } else { 0 }) + (if keeps_period == owns_period { 0 } else { 1 })
+}
+
+// How unlikely it is that the text goes on past the token at `at`.
+pub fn passing_doubt(tokens: [Token], at: Size, prose: Prose) -> Int {
+  if prose is :title {
+    return if ends_sentence(tokens, at) { 3 } else { 0 }
+  }
+
+  // Each word of "J. Cogn. Neurosci." looks like a whole sentence, which few real sentences are.
+  is_shortened = is_capitalized(tokens, at - 1) and is_mark(tokens, at - 2, ".")
+  if (ends_sentence(tokens, at) and not is_shortened) or is_mark(tokens, at, "?!") { 4 } else { 0 }
+}
+
+pub fn ends_sentence(tokens: [Token], at: Size) -> Bool {
+  is_mark(tokens, at, ".") and not touches(tokens, at + 1) and not is_abbreviation(tokens, at - 1)
+}
+
+// Whether a note such as "Retrieved from …" or a link starts here, perhaps after a comma.
+pub fn starts_note(tokens: [Token], at: Size) -> Bool {
+  start = if is_mark(tokens, at, ",") { at + 1 } else { at }
+  is_link(tokens, start) or is_note_word(tokens, start)
+}
+
+// Returns a position after which no sentence starts, other than a note. An entry that goes on past
+// its style's end is still explained if it only has such notes left.
+pub fn last_sentence_start(tokens: [Token]) -> Size {
+  for at in reverse 1..tokens.size {
+    follows_stop = ends_sentence(tokens, at - 1) or is_link(tokens, at - 1)
+    is_sentence = is_capitalized(tokens, at) and not has_digit(tokens, at)
+    if follows_stop and is_sentence and not is_note_word(tokens, at) { return at }
+  }
+
+  0
+}
+
+// Such words also start real names, as in "Retrieved Memories", so what follows has to agree.
+fn is_note_word(tokens: [Token], at: Size) -> Bool {
+  if not is_among(tokens, at, note_words) { return false }
+  not is_capitalized(tokens, at + 1)
+    or starts_with_digit(tokens, after_period(tokens, at + 2))
+    or is_capitals(tokens, at, 5)
+}
+
+// The period in "U.S. policy" can't end a field, though the one in "the U.S. Nature" may.
+fn can_stop_at_period(tokens: [Token], period: Size) -> Bool {
+  word = period - 1
+  if is_among(tokens, word, leading_abbreviations) and not is_capitals(tokens, word, 4) {
+    return false
+  }
+
+  continues = word_at(tokens, period + 1) is some(next)
+    and next == next.lower_ascii()
+    and starts_lower(tokens, period + 1)
+    and not is_note_word(tokens, period + 1)
+
+  not (is_initial(tokens, word) and continues)
+}
+
+fn is_abbreviation(tokens: [Token], at: Int) -> Bool {
+  is_initial(tokens, at)
+    or is_venue_abbreviation(tokens, at)
+    or is_among(tokens, at, closing_abbreviations)
+    or is_among(tokens, at, leading_abbreviations)
+}
+
+fn is_venue_abbreviation(tokens: [Token], at: Int) -> Bool {
+  is_capitalized(tokens, at) and is_among(tokens, at, venue_abbreviations)
+}
+
+fn is_initial(tokens: [Token], at: Int) -> Bool {
+  letter_count(tokens, at) == 1 and not has_digit(tokens, at)
+}
+
+// Such as the S in "U.S.".
+fn is_dotted(tokens: [Token], at: Int) -> Bool {
+  touches(tokens, at) and is_mark(tokens, at - 1, ".")
+}
+
+// A venue that ended in "45–67", "12(3)" or ", 12" would be hiding numbers in another style's form.
+fn ends_with_numbers(tokens: [Token], end: Size) -> Bool {
+  last = if is_mark(tokens, end - 1, ".") { end - 2 } else { end - 1 }
+  if is_mark(tokens, last, ")") {
+    return starts_with_digit(tokens, last - 1) and is_mark(tokens, last - 2, "(")
+  }
+
+  is_range = is_dash(tokens, last - 1) and has_digit(tokens, last - 2)
+  starts_with_digit(tokens, last) and (is_range or is_mark(tokens, last - 1, ",;:"))
+}
