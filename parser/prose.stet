@@ -68,7 +68,10 @@ pub fn passing_doubt(tokens: [Token], at: Size, prose: Prose) -> Int {
   }
 
   // Each word of "J. Cogn. Neurosci." looks like a whole sentence, which few real sentences are.
-  is_shortened = is_capitalized(tokens, at - 1) and is_mark(tokens, at - 2, ".")
+  is_shortened = is_capitalized(tokens, at - 1)
+    and is_mark(tokens, at - 2, ".")
+    and not starts_lower(tokens, at + 2)
+
   if (ends_sentence(tokens, at) and not is_shortened) or is_mark(tokens, at, "?!") { 4 } else { 0 }
 }
 

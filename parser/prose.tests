@@ -34,9 +34,9 @@ test "numbers and notes don't start a venue" {
 expect can_start(tokenize(each("2019 IEEE Conf", "3rd ed", "eLife", "Available Light")), 0, :venue)
 
 test "the periods of a shortened journal name aren't held against it" {
-  tokens = tokenize("J. Cogn. Neurosci. Its story. More")
-  expect [1, 3, 5, 8].map(at => passing_doubt(tokens, at, :venue)) == [0, 0, 0, 4]
-  expect [1, 3, 5, 8].map(at => passing_doubt(tokens, at, :title)) == [0, 3, 3, 3]
+  tokens = tokenize("J. Cogn. Neurosci. Meth. Its story")
+  expect [1, 3, 5, 7].map(at => passing_doubt(tokens, at, :venue)) == [0, 0, 0, 4]
+  expect [1, 3, 5, 7].map(at => passing_doubt(tokens, at, :title)) == [0, 3, 3, 3]
 }
 
 test "notes aren't sentences" {

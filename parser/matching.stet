@@ -1,0 +1,234 @@
+// Finds the best way to read one entry in a style.
+//
+// A pattern's steps are taken in order. For each step we keep the best route to each position in
+// the entry, so the work doesn't multiply with the number of doubtful boundaries. A route scores
+// for each field that it fills, and loses for each unlikely boundary.
+
+import unicode
+import ./authors { read_authors }
+import ./numbers
+import ./patterns { Pattern, Slot, Step }
+import ./people { Ending, NameOrder }
+import ./prose { Prose }
+import ./roles { Role }
+import ./style { Style }
+import ./tokens { Token }
+import ./words { has_digit, is_dash, is_link, is_mark, touches, word_at }
+
+// There's a role for each token. `is_whole` is false if the style only explains the entry's start.
+pub data Reading { roles: List<Role>, is_whole: Bool, score: Int }
+
+// These are on the same scale as the doubts in prose.stet and authors.stet.
+const field_score = 4
+const literal_word_score = 1
+const missing_period_doubt = 1
+const year_like_doubt = 1
+const unexplained_end_doubt = 2
+
+// A route has matched the tokens before `at`. `step` took it there, from that step's route at index
+// `previous`.
+type Route { at: Size, score: Int, step: Size, previous: Size }
+
+// Returns none if the entry doesn't fit any of the style's patterns.
+pub fn read_entry(tokens: [Token], style: Style) -> Reading? {
+  var best: Reading? = none
+  for pattern in style.patterns {
+    reading = read_by_pattern(tokens, pattern, style.names) else continue
+    if not (best is some(other) and other.score >= reading.score) { best = reading }
+  }
+
+  best
+}
+
+fn read_by_pattern(tokens: [Token], pattern: Pattern, names: NameOrder) -> Reading? {
+  steps = pattern.steps
+  var routes = List.filled(steps.size + 1, List<Route>())
+  routes[0].push(Route { at: 0, score: 0, step: 0, previous: 0 })
+  for number, step in steps {
+    if routes[number].is_empty() { continue }
+    keep_best(edit routes[number])
+    moved = advance(tokens, step, number, routes[number], names)
+    if step is :may_skip_to(target) | :skip_to(target) { routes[target].extend(moved) }
+    if step is not :skip_to(_) { routes[number + 1].extend(moved) }
+  }
+
+  (finish, is_whole) = try best_finish(tokens, routes[steps.size])
+  var roles = List.filled(tokens.size, Role.leftover), route = finish, number = steps.size
+  while number > 0 {
+    number = route.step
+    before = routes[number][route.previous]
+    mark(edit roles, tokens, steps[number], before.at, route.at, names)
+    route = before
+  }
+
+  Reading { roles, is_whole, score: finish.score }
+}
+
+// Sorts routes by position, and keeps one for each. A tie goes to the one that came first.
+fn keep_best(edit routes: List<Route>) {
+  routes.sort_by(route => (route.at, -route.score))
+  routes.dedup_by(route => route.at)
+}
+
+// Returns the best of the routes that got through the pattern, and whether it explains the entry.
+fn best_finish(tokens: [Token], routes: [Route]) -> (Route, Bool)? {
+  if routes.is_empty() { return none }
+  last_sentence = prose.last_sentence_start(tokens)
+  var best: (Route, Bool)? = none
+  for route in routes {
+    at = route.at
+    starts_note = prose.starts_note(tokens, at)
+    if touches(tokens, at) and not starts_note { continue }
+
+    has_only_notes = (starts_note or is_mark(tokens, at, "([")) and at > last_sentence
+    is_whole = at == tokens.size or has_only_notes
+    score = route.score - if is_whole { 0 } else { unexplained_end_doubt }
+    if not (best is some((other, _)) and other.score >= score) {
+      best = (Route { ..route, score }, is_whole)
+    }
+  }
+
+  best
+}
+
+// Returns every route that one more step leads to.
+fn advance(
+  tokens: [Token],
+  step: Step,
+  number: Size,
+  routes: [Route],
+  names: NameOrder,
+) -> List<Route> {
+  if step is :slot(slot) and prose_of(slot) is some(kind) {
+    return advance_through_prose(tokens, kind, number, routes)
+  }
+
+  var moved = List<Route>()
+  for previous, route in routes {
+    for ending in endings(tokens, step, route.at, names) {
+      score = route.score + score_of(step) - ending.doubt
+      moved.push(Route { at: ending.end, score, step: number, previous })
+    }
+  }
+
+  moved
+}
+
+// Free text could end almost anywhere, so one sweep carries the best of the routes that are open.
+fn advance_through_prose(
+  tokens: [Token],
+  kind: Prose,
+  number: Size,
+  routes: [Route],
+) -> List<Route> {
+  gain = if kind is :other { 0 } else { field_score }
+  var moved = List<Route>(), open: Route? = none, waiting: Size = 0
+  for at in routes[0].at..tokens.size {
+    if is_link(tokens, at) { open = none }
+    if routes.get(waiting) is some(route) and route.at == at {
+      score = route.score + gain
+      if prose.can_start(tokens, at, kind) and not (open is some(other) and other.score >= score) {
+        open = Route { at, score, step: number, previous: waiting }
+      }
+
+      waiting += 1
+    }
+
+    if edit open is some(route) {
+      if prose.ending_doubt(tokens, at + 1, kind) is some(doubt) {
+        moved.push(Route { ..route, at: at + 1, score: route.score - doubt })
+      }
+
+      route.score -= prose.passing_doubt(tokens, at, kind)
+    }
+  }
+
+  moved
+}
+
+// Where a step other than free text could end, if it starts at `at`.
+fn endings(tokens: [Token], step: Step, at: Size, names: NameOrder) -> List<Ending> {
+  match step {
+    :slot(slot) => slot_endings(tokens, slot, at, names)
+    :word(word) => {
+      matches = tokens.get(at) is some(token) and unicode.equals_no_case(token.text, word)
+      if matches { [Ending { end: at + 1 }] } else { [] }
+    }
+    :symbol(kind) => {
+      if tokens.get(at)?.kind == kind { return [Ending { end: at + 1 }] }
+      :mark(c) = kind else return []
+      if omission_doubt(tokens, at, c) is some(doubt) { [Ending { end: at, doubt }] } else { [] }
+    }
+    :space => if can_be_space(tokens, at) { [Ending { end: at }] } else { [] }
+    :may_skip_to(_) | :skip_to(_) => [Ending { end: at }]
+  }
+}
+
+fn slot_endings(tokens: [Token], slot: Slot, at: Size, names: NameOrder) -> List<Ending> {
+  ends = match slot {
+    :authors => return read_authors(tokens, at, names).endings
+    :year => numbers.year_ends(tokens, at)
+    :month => numbers.month_ends(tokens, at)
+    :volume => numbers.volume_ends(tokens, at)
+    :issue => numbers.issue_ends(tokens, at)
+    :pages => numbers.pages_ends(tokens, at)
+    :title | :venue | :other => panic("free text is matched in one sweep")
+  }
+
+  doubt = if slot is not :year and numbers.is_year(tokens, at) { year_like_doubt } else { 0 }
+  ends.map(end => Ending { end, doubt })
+}
+
+// Writers leave out a style's mark after "Smith, J." or "Why?", and often the one that ends an
+// entry.
+fn omission_doubt(tokens: [Token], at: Size, c: Char) -> Int? {
+  if c is '.' | ',' and is_mark(tokens, at - 1, "?!") { return 0 }
+  if c != '.' { return none }
+  if is_mark(tokens, at - 1, ".") or is_dash(tokens, at - 1) { return 0 }
+  if at == tokens.size or prose.starts_note(tokens, at) { missing_period_doubt } else { none }
+}
+
+// A style's space keeps "Node.js" and "1,000" in one piece, but "pp.12" has just one meaning.
+fn can_be_space(tokens: [Token], at: Size) -> Bool {
+  if not touches(tokens, at) or word_at(tokens, at) is none { return true }
+  is_inside_number = has_digit(tokens, at - 2) and is_mark(tokens, at - 1, ".,")
+  has_digit(tokens, at) and not is_inside_number
+}
+
+// Gives roles to the tokens that a step matched.
+fn mark(edit roles: [Role], tokens: [Token], step: Step, start: Size, end: Size, names: NameOrder) {
+  role: Role = match step {
+    :slot(:authors) => {
+      for offset, each in read_authors(tokens, start, names).roles[..end - start] {
+        roles[start + offset] = each
+      }
+
+      return
+    }
+    :slot(:year) => if numbers.is_year(tokens, start) { :year } else { :leftover }
+    :slot(:title) => :title
+    :slot(:venue) => :venue
+    :slot(:volume) => :volume
+    :slot(:issue) => :issue
+    :slot(:pages) => :pages
+    :slot(:month | :other) => :leftover
+    :word(_) | :symbol(_) | :space | :may_skip_to(_) | :skip_to(_) => :punctuation
+  }
+
+  for at in start..end { roles[at] = role }
+}
+
+table prose_of(slot: Slot) -> Prose? {
+  :title => :title
+  :venue => :venue
+  :other => :other
+  else   => none
+}
+
+fn score_of(step: Step) -> Int {
+  match step {
+    :slot(:month) | :word(_) => literal_word_score
+    :slot(_) => field_score
+    else => 0
+  }
+}

@@ -1,0 +1,19 @@
+// A caller's description of a citation style.
+
+import ./patterns { Pattern, PatternError, compile }
+import ./people { NameOrder }
+
+pub type Style {
+  pub readonly name: Text,
+  pub readonly names: NameOrder,
+  pub readonly patterns: List<Pattern>,
+}
+
+// Describes a style by how it writes names, and by a pattern for each kind of entry that it has.
+// README.md explains patterns. Where two of them fit an entry equally well, the earlier one is
+// used.
+pub fn Style.new(name: Str, names: NameOrder, patterns: [Str]) -> Style fails PatternError {
+  var compiled = List<Pattern>()
+  for pattern in patterns { compiled.push(compile(pattern)) }
+  Style { name, names, patterns: compiled }
+}
