@@ -120,6 +120,13 @@ fn can_stop_at_period(tokens: [Token], period: Size) -> Bool {
   not (is_initial(tokens, word) and continues)
 }
 
+// Whether the word is one such as the "J" of "J. Smith" or the "vol" of "vol. 2".
+pub fn expects_more(tokens: [Token], at: Int) -> Bool {
+  is_initial(tokens, at)
+    or is_among(tokens, at, leading_abbreviations)
+    or is_among(tokens, at, number_labels)
+}
+
 fn is_abbreviation(tokens: [Token], at: Int) -> Bool {
   is_initial(tokens, at)
     or is_venue_abbreviation(tokens, at)

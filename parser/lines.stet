@@ -1,0 +1,110 @@
+// Judges, for each line, how likely it is to start an entry. This goes by the line's own text and
+// the end of the one above, whatever the style.
+
+import ./people { NameOrder, read_person }
+import ./prose
+import ./tokens { Token }
+import ./words {
+  is_among, is_capitalized, is_dash, is_link, is_mark, starts_with_digit, vocabulary,
+}
+
+// The bias is added to the score of a split that starts an entry here.
+pub table Chance | bias: Int {
+  impossible     | 0
+  unlikely       | -3
+  possible       | 0
+  likely         | 3
+  certain        | 0
+}
+
+// `start` is the line's first token, and `body` is the first after its label, if it has one.
+pub data Line { start: Size, body: Size, chance: Chance }
+
+const conjunctions = vocabulary("and")
+
+// "John Smith" is left out, since any two capitalized words look like that.
+const telling_orders: List<NameOrder> = [
+  :family_comma_initials,
+  :family_initials,
+  :initials_family,
+  :family_comma_given,
+]
+
+pub fn find_lines(tokens: [Token]) -> List<Line> {
+  var starts = List<Size>()
+  for at, token in tokens {
+    if at == 0 or token.gap is :new_line | :blank_line { starts.push(at) }
+  }
+
+  var lines = List<Line>()
+  for index, start in starts {
+    end = starts.get(index + 1) else tokens.size
+    chance: Chance = if index == 0 {
+      :certain
+    } else {
+      chance_at(tokens, start, is_cut_short(tokens[starts[index - 1]..start], tokens[start..end]))
+    }
+
+    lines.push(Line { start, body: start, chance })
+  }
+
+  lines
+}
+
+fn chance_at(tokens: [Token], at: Size, follows_short_line: Bool) -> Chance {
+  has_names = starts_with_names(tokens, at)
+  could_start = has_names or could_start_entry(tokens, at)
+  last = at - 1
+  if is_mark(tokens, last, ",;:&(")
+      or is_dash(tokens, last)
+      or is_among(tokens, last, conjunctions) {
+    return if has_names { :unlikely } else { :impossible }
+  }
+
+  if could_end_entry(tokens, last) {
+    return if has_names { :likely } else if could_start { :possible } else { :unlikely }
+  }
+
+  // The line above ends in an initial or a plain word, as a heading or a careless entry might.
+  if is_mark(tokens, last, ".") {
+    return if has_names { :possible } else { :unlikely }
+  }
+
+  if not could_start { return :impossible }
+  if follows_short_line { :likely } else if has_names { :possible } else { :unlikely }
+}
+
+pub fn could_end_entry(tokens: [Token], last: Int) -> Bool {
+  if is_mark(tokens, last, ".") { return not prose.expects_more(tokens, last - 1) }
+  is_mark(tokens, last, `?!)]"'`) or is_link(tokens, last) or starts_with_digit(tokens, last)
+}
+
+pub fn could_start_entry(tokens: [Token], at: Size) -> Bool {
+  (is_capitalized(tokens, at) or is_mark(tokens, at, `"'`)) and not prose.starts_note(tokens, at)
+}
+
+// Whether a dash for repeated authors, or a person's name in some order, starts here.
+pub fn starts_with_names(tokens: [Token], at: Size) -> Bool {
+  if is_dash(tokens, at) {
+    return tokens[at].text.size > 1 or is_mark(tokens, at + 1, ".,(")
+  }
+
+  telling_orders.any(order => {
+    name = read_person(tokens, at, order, is_first: true) else return false
+    name.endings.any(ending => {
+      is_mark(tokens, ending.end, ".,;:&(")
+        or is_among(tokens, ending.end, conjunctions)
+        or is_mark(tokens, ending.end - 1, ".")
+    })
+  })
+}
+
+// Whether a line stopped well before it had to, so that it wasn't wrapped.
+fn is_cut_short(line: [Token], next: [Token]) -> Bool {
+  first_word = next.find_where(token => token.gap is :space) else next.size
+  2 * (width(line) + width(next[..first_word])) < width(next)
+}
+
+fn width(line: [Token]) -> Int {
+  line.sum(token => token.text.char_count() + if token.gap is :space { 1 } else { 0 })
+}
