@@ -1,0 +1,93 @@
+// Finds the way in which the whole list sets its entries apart, and holds each line to it.
+
+import ./labels { find_labels }
+import ./lines { Chance, Line, find_lines }
+import ./tokens { Token }
+import ./words { is_mark, phrase_end, starts_with_digit }
+
+// What marks the first line of each entry. If several are shared, the first of them is used.
+type Layout = labeled | hanging | indented | spaced
+
+const headings: List<Text> = [
+  "references cited",
+  "references",
+  "reference list",
+  "bibliography",
+  "selected bibliography",
+  "works cited",
+  "works consulted",
+  "literature cited",
+  "sources",
+  "further reading",
+  "reading list",
+  "readings",
+  "required reading",
+  "required readings",
+]
+
+// Returns how many tokens there are in a first line such as "References" or "## 7. Bibliography:".
+pub fn heading_size(tokens: [Token]) -> Size {
+  var size: Size = min(1, tokens.size)
+  while size < tokens.size and tokens[size].gap is :touching | :space { size += 1 }
+
+  var start: Size = 0, end = size
+  while start < end and (is_mark(tokens, start, "#*.") or starts_with_digit(tokens, start)) {
+    start += 1
+  }
+
+  while start < end and is_mark(tokens, end - 1, ":*") { end -= 1 }
+  if phrase_end(tokens[..end], start, headings) == end { size } else { 0 }
+}
+
+// Returns the list's lines, each with its chance of starting an entry.
+pub fn lay_out(tokens: [Token]) -> List<Line> {
+  var lines = find_lines(tokens)
+  find_labels(tokens, edit lines)
+  margin = lines.map(line => tokens[line.start].indent).min() else return lines
+  for layout in Layout.all {
+    marks = lines.map(line => is_marked(layout, line, tokens[line.start], margin))
+    if not is_shared(lines, marks) { continue }
+    for at in 1..lines.size {
+      lines[at].chance = settle(layout, lines[at].chance, marks[at])
+    }
+
+    break
+  }
+
+  lines
+}
+
+fn is_marked(layout: Layout, line: Line, first: Token, margin: Size) -> Bool {
+  match layout {
+    :labeled => line.body > line.start
+    :hanging => first.indent == margin
+    :indented => first.indent > margin
+    :spaced => line.start == 0 or first.gap is :blank_line
+  }
+}
+
+// Whether the marks tell some lines from others, and mostly agree with what the lines' text shows.
+// That keeps one stray space, or double spacing, from being taken for the list's layout.
+fn is_shared(lines: [Line], marks: [Bool]) -> Bool {
+  var starts = List<Bool>(), marked = List<Bool>(), has_continuation = false
+  for at in 1..lines.size {
+    chance = lines[at].chance
+    if chance is :likely | :certain { starts.push(marks[at]) }
+    if marks[at] { marked.push(chance is not :impossible | :unlikely) }
+    if not marks[at] and chance is not :likely | :certain { has_continuation = true }
+  }
+
+  marks[0] and has_continuation and is_mostly_true(starts) and is_mostly_true(marked)
+}
+
+fn is_mostly_true(votes: [Bool]) -> Bool { 3 * votes.count(vote => vote) >= 2 * votes.size }
+
+// A line without the mark can still start an entry, if the style makes a strong case for it. A
+// blank line in the middle of a sentence may be a page break.
+table settle(layout: Layout, chance: Chance, is_marked: Bool) -> Chance {
+  _       | :certain                 | _     => :certain
+  :spaced | :impossible or :unlikely | true  => :possible
+  _       | _                        | true  => :certain
+  _       | :possible or :likely     | false => :unlikely
+  _       | _                        | false => :impossible
+}

@@ -1,0 +1,29 @@
+import ./tokens { tokenize }
+
+fn chances(text: Str) -> List<Chance> { lay_out(tokenize(text)).map(line => line.chance) }
+
+test "a layout that the list shares settles the lines that their text leaves open" {
+  text = each(
+    "1. Li K. Cats.\nOxford.\n2. UNESCO. Dogs.\nParis.",
+    "Li K. Cats.\n  Oxford.\nUNESCO. Dogs.\n\tParis.",
+    "  Li K. Cats.\nOxford.\n  UNESCO. Dogs.\nParis.",
+    "Li K. Cats.\nOxford.\n\nUNESCO. Dogs.\nParis.",
+  )
+
+  expect chances(text) == [:certain, :unlikely, :certain, :unlikely]
+}
+
+test "a stray space or double spacing isn't a layout" {
+  text = "Li K. Cats of\nthe world.\nDoe J. Dogs of\nthe world.\nRoe A. Owls of\nthe world."
+  expect chances(text.replace_first("\nthe", "\n the")) == chances(text)
+  expect chances(text.replace_first("\nDoe", "\n Doe")) == chances(text)
+  expect chances(text.replace("\n", "\n\n")) == chances(text)
+}
+
+expect chances("") == []
+
+test "headings" {
+  expect heading_size(tokenize("REFERENCES\nLi K.")) == 1
+  expect heading_size(tokenize("## 7. Works Cited:\nLi K.")) == 7
+  expect heading_size(tokenize(each("", "References to cats", "Works\nCited", "12"))) == 0
+}
