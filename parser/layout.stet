@@ -77,7 +77,8 @@ fn is_shared(lines: [Line], marks: [Bool]) -> Bool {
     if not marks[at] and chance is not :likely | :certain { has_continuation = true }
   }
 
-  marks[0] and has_continuation and is_mostly_true(starts) and is_mostly_true(marked)
+  tells_lines_apart = marks[0] and has_continuation and not marked.is_empty()
+  tells_lines_apart and is_mostly_true(starts) and is_mostly_true(marked)
 }
 
 fn is_mostly_true(votes: [Bool]) -> Bool { 3 * votes.count(vote => vote) >= 2 * votes.size }

@@ -1,0 +1,96 @@
+// Chooses which of the doubtful lines start entries, by how well a style reads the results.
+
+import ./authors { read_authors }
+import ./lines { Line, could_end_entry }
+import ./matching { read_entry }
+import ./style { Style }
+import ./tokens { Token }
+
+// Trying every run of lines would take cubic time on text that isn't a list. So a run that's tried
+// as one entry has at most this many lines that could each have started another.
+const max_doubtful_lines = 16
+
+// With this many authors, a line break among them is no longer in doubt.
+const long_author_list = 5
+
+// What an entry scores for fitting at all, so that doubts about its fields don't outweigh that.
+const fit_score = 8
+
+// An entry that lacks a field mustn't take it from the next one.
+const crossing_doubt = 6
+
+// The best way to split the text from some line on, if an entry starts there.
+type Plan { score: Int, next: Size, is_whole: Bool = false }
+
+// Returns the lines that start entries.
+pub fn split(tokens: [Token], all_lines: [Line], style: Style) -> List<Line> {
+  lines = possible_starts(tokens, all_lines, style)
+  var plans = List.filled(lines.size, Plan { score: 0, next: lines.size })
+
+  // The best that can follow an entry that doesn't fit, and that has gone on to the current line.
+  var after_misfit = Plan { score: 0, next: lines.size }
+  for at in reverse 0..lines.size {
+    plans[at] = best_plan(tokens, lines, at, plans, after_misfit, style)
+    score = plans[at].score + lines[at].chance.bias
+    if lines[at].chance is :certain | :likely or score > after_misfit.score {
+      after_misfit = Plan { score, next: at }
+    }
+  }
+
+  var starts = List<Line>(), at: Size = 0
+  while at < lines.size {
+    starts.push(lines[at])
+    at = plans[at].next
+  }
+
+  starts
+}
+
+// `plans` has to be filled in for the lines after `first`. A tie goes to the longer entry.
+fn best_plan(
+  tokens: [Token],
+  lines: [Line],
+  first: Size,
+  plans: [Plan],
+  misfit: Plan,
+  style: Style,
+) -> Plan {
+  var best = misfit, entries_crossed = 0
+  for next in first + 1..=min(first + 1 + max_doubtful_lines, lines.size) {
+    end = lines.get(next)?.start else tokens.size
+    if read_entry(tokens[lines[first].body..end], style) is some(reading) {
+      rest = if next < lines.size { plans[next].score + lines[next].chance.bias } else { 0 }
+      score = fit_score + reading.score - entries_crossed * crossing_doubt + rest
+      if score >= best.score { best = Plan { score, next, is_whole: reading.is_whole } }
+    }
+
+    if next == lines.size or lines[next].chance is :certain { break }
+
+    // One line inside an entry may look like a whole entry by chance, but two won't.
+    if plans[next].is_whole and could_end_entry(tokens, end - 1) { entries_crossed += 1 }
+    if entries_crossed == 2 { break }
+  }
+
+  best
+}
+
+// Leaves out the lines that can't start an entry, and those inside a long list of authors, each of
+// which would otherwise read as the start of an entry with fewer authors.
+fn possible_starts(tokens: [Token], all_lines: [Line], style: Style) -> List<Line> {
+  lines = all_lines.filter(line => line.chance is not :impossible)
+  var starts = List<Line>(), names_end: Size = 0, long_list_end: Size = 0
+  for index, line in lines {
+    if line.start < long_list_end and line.chance is :unlikely | :possible { continue }
+    starts.push(line)
+
+    // Reading the same run of names again from each of its lines would take quadratic time.
+    if lines.get(index + 1) is some(next) and next.start < names_end { continue }
+    authors = read_authors(tokens, line.body, style.names)
+    names_end = authors.end()
+    if authors.roles.count(role => role is :name_separator) + 1 >= long_author_list {
+      long_list_end = names_end
+    }
+  }
+
+  starts
+}
