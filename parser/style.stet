@@ -6,7 +6,7 @@ import ./people { NameOrder }
 pub type Style {
   pub readonly name: Text,
   pub readonly names: NameOrder,
-  pub readonly patterns: List<Pattern>,
+  internal patterns: List<Pattern>,
 }
 
 // Describes a style by how it writes names, and by a pattern for each kind of entry that it has.
@@ -16,4 +16,9 @@ pub fn Style.new(name: Str, names: NameOrder, patterns: [Str]) -> Style fails Pa
   var compiled = List<Pattern>()
   for pattern in patterns { compiled.push(compile(pattern)) }
   Style { name, names, patterns: compiled }
+}
+
+// A style that nothing fits.
+pub fn unknown_style() -> Style {
+  Style { name: "unknown", names: :given_family, patterns: [] }
 }

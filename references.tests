@@ -1,0 +1,72 @@
+fn author_date() -> Style {
+  Style.new("author-date", :family_comma_initials, [
+    "<authors>. (<year>). <title>. <venue>[, <pages>].",
+  ])
+}
+
+fn year_last() -> Style {
+  Style.new("year last", :family_initials, ["<authors>. <title>. <venue>. <year>."])
+}
+
+const mixed = """
+  References
+
+  1. Li, K. (2020). Cats of the
+  world. Nature, 4-5. https://a.org
+  2. Doe J. Dogs. Lancet. 2019.
+  3. ———. (2021). Owls. Science.
+  4. Roe, A. (2022). Bats. Cell, 7. Read this first.
+  """
+
+test "the style that explains the most entries is chosen, wherever it comes" {
+  expect parse(mixed, [author_date(), year_last()]).style == 0
+  expect parse(mixed, [year_last(), author_date()]).style == 1
+}
+
+test "an entry that doesn't fit the chosen style is flagged, even if another would fit" {
+  entries = parse(mixed, [year_last(), author_date()]).entries
+  expect entries.map(entry => entry.fit) == [:whole, :misfit, :whole, :partial]
+  expect entries.map(entry => entry.is_flagged()) == [false, true, true, true]
+  expect entries[1].parts.map(part => part.role) == [:label, :leftover]
+  expect entries[2].authors == []
+}
+
+test "leftover text is returned" {
+  expect parse(mixed, [author_date()]).leftover().map(span => span.raw(mixed))
+    == ["References", "https://a.org", "Doe J. Dogs. Lancet. 2019.", "Read this first."]
+}
+
+test "with no style that fits, the list is still split" {
+  styles: List<Style> = each([], [Style.new("other", :given_family, ["<year>: <title>"])])
+  list = parse(mixed, styles)
+  expect list.style is none and list.rivals == []
+  expect list.entries.map(entry => entry.label()?.raw(mixed) else "") == ["1.", "2.", "3.", "4."]
+  expect list.entries.all(entry => entry.fit is :misfit)
+}
+
+test "a text with no entries" {
+  list = parse(each("", " \n\n", "References\n"), [author_date()])
+  expect list.entries == [] and list.style is none
+}
+
+test "the rest of the list settles an entry that could be read two ways" {
+  title_first =
+    Style.new("title first", :family_initials, ["<authors>. <title>. <venue>[, <pages>]."])
+  venue_first =
+    Style.new("venue first", :family_initials, ["<authors>. <venue>. <title>[ (<year>)]."])
+  styles = [title_first, venue_first]
+  doubtful = "Li K. Nature. Science.\n"
+
+  alone = parse(doubtful, styles)
+  expect alone.style == 0 and alone.rivals == [1]
+
+  with_pages = parse(doubtful + "Doe J. Dogs. Cell, 4-5.", styles)
+  expect with_pages.entries[0].title()?.raw(doubtful) == "Nature" and with_pages.rivals == []
+
+  with_year = parse(doubtful + "Doe J. Cell. Dogs (2020).", styles)
+  expect with_year.entries[0].title()?.raw(doubtful) == "Science" and with_year.rivals == []
+}
+
+test "a style that reads the list the same way isn't a rival" {
+  expect parse(mixed, [author_date(), author_date()]).rivals == []
+}
