@@ -1,0 +1,89 @@
+// Descriptions of some common styles, to use as they are or to copy and change. Each covers
+// articles, books and chapters or conference papers, and not every rule of its manual.
+
+pub module
+
+import ./references { NameOrder, Style }
+
+pub fn all() -> List<Style> {
+  [apa(), harvard(), mla(), chicago(), ieee(), vancouver(), acm()]
+}
+
+// Li, K., & Doe, J. A. (2020). Title. Venue, 12(3), 45–67.
+pub fn apa() -> Style {
+  start = `<authors>. (<year>[, <month>]). <title>.`
+  described("APA", :family_comma_initials, [
+    start + `[ <venue>[, <volume>[(<issue>)]][, [pp. |Article ]<pages>].]`,
+    start + ` In <other> ([Ed|Eds].), <venue>[ ([<other>, ]pp. <pages>)].[ <other>.]`,
+    start + ` In <venue> (pp. <pages>).[ <other>.]`,
+  ])
+}
+
+// Li, K. and Doe, J.A. (2020) 'Title', Venue, 12(3), pp. 45–67.
+pub fn harvard() -> Style {
+  start = `<authors> (<year>) `
+  pages = `[, pp. <pages>|, p. <pages>].`
+  described("Harvard", :family_comma_initials, [
+    start + `'<title>', <venue>[, <volume>[(<issue>)]]` + pages,
+    start + `'<title>', in <other> ([ed.|eds.|eds]) <venue>[. <other>]` + pages,
+    start + `<title>.[ <venue>.]`,
+  ])
+}
+
+// Li, Kim, and Jo Doe. "Title." Venue, vol. 12, no. 3, 2020, pp. 45–67.
+pub fn mla() -> Style {
+  start = `<authors>. "<title>." <venue>`
+  end = `, [<month> ]<year>[, pp. <pages>|, p. <pages>].`
+  described("MLA", :first_inverted, [
+    start + `[, vol. <volume>][, no. <issue>]` + end,
+    start + `, edited by <other>` + end,
+    `<authors>. <title>. [Translated by <other>, |Edited by <other>, ]<venue>, <year>.`,
+  ])
+}
+
+// Chicago's author-date form: Li, Kim, and Jo Doe. 2020. "Title." Venue 12 (3): 45–67.
+pub fn chicago() -> Style {
+  start = `<authors>. <year>. `
+  described("Chicago", :first_inverted, [
+    start + `"<title>." <venue>[ <volume>[ (<issue>)|, no. <issue>][ (<month>)][: <pages>]].`,
+    start + `"<title>." In <venue>[, edited by <other>], <pages>.[ <other>.]`,
+    start + `<title>.[ <venue>.]`,
+  ])
+}
+
+// K. Li and J. A. Doe, "Title," Venue, vol. 12, no. 3, pp. 45–67, Jan. 2020.
+pub fn ieee() -> Style {
+  pages = `[, pp. <pages>|, p. <pages>]`
+  date = `, [<month> ]<year>`
+  described("IEEE", :initials_family, [
+    `<authors>, "<title>," <venue>[, vol. <volume>][, no. <issue>]` + pages + date + ".",
+    `<authors>, "<title>," [in ]<venue>[, vol. <volume>]` + date + pages + ".",
+    `<authors>, <title>. <venue>, <year>` + pages + ".",
+  ])
+}
+
+// Li K, Doe JA. Title. Venue. 2020 Jan;12(3):45-67.
+pub fn vancouver() -> Style {
+  start = `<authors>. <title>. `
+  described("Vancouver", :family_initials, [
+    start + `<venue>[.] <year>[ <month>][;<volume>[(<issue>)]][:<pages>].`,
+    start + `[<other> ed. ]<venue>; <year>.[ p. <pages>.]`,
+    start + `In: <other>, [editor|editors]. <venue>. <other>; <year>.[ p. <pages>.]`,
+  ])
+}
+
+// Kim Li and Jo A. Doe. 2020. Title. Venue 12, 3 (Jan. 2020), 45–67.
+pub fn acm() -> Style {
+  start = `<authors>. <year>. <title>.`
+  described("ACM", :given_family, [
+    start + ` <venue> <volume>[, <issue>] (<other>)[, <pages>].`,
+    start + ` In <venue>[. <other>][, <pages>].`,
+    start + `[ <venue>.]`,
+  ])
+}
+
+fn described(name: Str, names: NameOrder, patterns: [Text]) -> Style {
+  Style.new(name, names, patterns.map(pattern => pattern[..])) catch error {
+    panic("a built-in style is wrong: {error}")
+  }
+}
