@@ -78,3 +78,11 @@ test "fields can come in any order, with words and other text between them" {
   expect read("Cats, by Li, K. [Video] 2020", `<title>, by <authors> \[<other>\] <year>`)
     == "title=Cats|family=Li|given=K.|leftover=Video|year=2020"
 }
+
+test "initials aren't taken for the start of a title" {
+  pattern = "<authors>. <title>."
+  expect read("Tolkien, J. R. R. The Hobbit.", pattern)
+    == "family=Tolkien|given=J. R. R.|title=The Hobbit"
+  expect read("Li, K. E. coli growth.", pattern) == "family=Li|given=K.|title=E. coli growth"
+  expect read("Li, K. A study.", pattern) == "family=Li|given=K.|title=A study"
+}

@@ -63,8 +63,7 @@ pub fn read_person(tokens: [Token], at: Size, order: NameOrder, is_first: Bool) 
 fn family_comma_initials(tokens: [Token], at: Size) -> Name? {
   var name = inverted_family(tokens, at) else return lower_case_name(tokens, at)
   while initial_end(tokens, name.end(), max_letters: 3) is some(end) {
-    name.extend_to(end, :given)
-    name.may_end()
+    name.add_initial(tokens, end)
   }
 
   name.finish_inverted(tokens)
@@ -90,8 +89,7 @@ fn family_comma_given(tokens: [Token], at: Size) -> Name? {
   while word_count < max_name_words and not is_among(tokens, name.end(), suffixes) {
     next = name.end()
     if initial_end(tokens, next) is some(end) {
-      name.extend_to(end, :given)
-      name.may_end()
+      name.add_initial(tokens, end)
       continue
     }
 
@@ -106,6 +104,13 @@ fn family_comma_given(tokens: [Token], at: Size) -> Name? {
   }
 
   name.finish_inverted(tokens)
+}
+
+// Another initial after this one is probably the name's too, unless it's as in "E. coli".
+fn Name.add_initial(edit self, tokens: [Token], end: Size) {
+  @extend_to(end, :given)
+  goes_on = is_capitals(tokens, end, 1) and is_mark(tokens, end + 1, ".")
+  @may_end(doubt: if goes_on and not starts_lower(tokens, end + 2) { 1 } else { 0 })
 }
 
 // Reads up to and including the comma, as in "van der Berg," or "King Jr.,".
