@@ -24,6 +24,7 @@ const literal_word_score = 1
 const missing_period_doubt = 1
 const year_like_doubt = 1
 const unexplained_end_doubt = 2
+const open_bracket_doubt = 6
 
 // A route has matched the tokens before `at`. `step` took it there, from that step's route at index
 // `previous`.
@@ -123,23 +124,28 @@ fn advance_through_prose(
 ) -> List<Route> {
   gain = if kind is :other { 0 } else { field_score }
   var moved = List<Route>(), open: Route? = none, waiting: Size = 0
+  var depth = 0  // How many brackets the open route is inside.
   for at in routes[0].at..tokens.size {
     if is_link(tokens, at) { open = none }
     if routes.get(waiting) is some(route) and route.at == at {
       score = route.score + gain
       if prose.can_start(tokens, at, kind) and not (open is some(other) and other.score >= score) {
         open = Route { at, score, step: number, previous: waiting }
+        depth = 0
       }
 
       waiting += 1
     }
 
+    if is_mark(tokens, at, "([") { depth += 1 }
+    if is_mark(tokens, at, ")]") and depth > 0 { depth -= 1 }
     if edit open is some(route) {
       if prose.ending_doubt(tokens, at + 1, kind) is some(doubt) {
-        moved.push(Route { ..route, at: at + 1, score: route.score - doubt })
+        score = route.score - doubt - if depth > 0 { open_bracket_doubt } else { 0 }
+        moved.push(Route { ..route, at: at + 1, score })
       }
 
-      route.score -= prose.passing_doubt(tokens, at, kind)
+      if depth == 0 { route.score -= prose.passing_doubt(tokens, at, kind) }
     }
   }
 
@@ -179,11 +185,12 @@ fn slot_endings(tokens: [Token], slot: Slot, at: Size, names: NameOrder) -> List
   ends.map(end => Ending { end, doubt })
 }
 
-// Writers leave out a style's mark after "Smith, J." or "Why?", and often the one that ends an
-// entry.
+// Writers leave out a style's mark after "Smith, J.", "Why?" or a quoted sentence, and often the
+// one that ends an entry.
 fn omission_doubt(tokens: [Token], at: Size, c: Char) -> Int? {
   if c is '.' | ',' and is_mark(tokens, at - 1, "?!") { return 0 }
   if c != '.' { return none }
+  if is_mark(tokens, at - 1, `"'`) and is_mark(tokens, at - 2, ".?!") { return 0 }
   if is_mark(tokens, at - 1, ".") or is_dash(tokens, at - 1) { return 0 }
   if at == tokens.size or prose.starts_note(tokens, at) { missing_period_doubt } else { none }
 }

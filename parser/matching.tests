@@ -86,3 +86,9 @@ test "initials aren't taken for the start of a title" {
   expect read("Li, K. E. coli growth.", pattern) == "family=Li|given=K.|title=E. coli growth"
   expect read("Li, K. A study.", pattern) == "family=Li|given=K.|title=A study"
 }
+
+test "brackets and quotes inside a title hold together" {
+  expect after_year("Cats (3rd. ed.). Penguin.") == "title=Cats (3rd. ed.)|venue=Penguin"
+  expect after_year("Cats (A. Doe, Trans.).") == "title=Cats (A. Doe, Trans.)"
+  expect after_year("On “Dr. House.” Cell, 1.") == "title=On “Dr. House.”|venue=Cell|volume=1"
+}
