@@ -26,7 +26,7 @@ pub fn harvard() -> Style {
   described("Harvard", :family_comma_initials, [
     start + `'<title>', <venue>[, <volume>[(<issue>)]]` + pages,
     start + `'<title>', in <other> ([ed.|eds.|eds]) <venue>[. <other>]` + pages,
-    start + `<title>.[ <venue>.]`,
+    start + `<title>.[ <other> edn.][ <venue>.]`,
   ])
 }
 
@@ -37,7 +37,7 @@ pub fn mla() -> Style {
   described("MLA", :first_inverted, [
     start + `[, vol. <volume>][, no. <issue>]` + end,
     start + `, edited by <other>` + end,
-    `<authors>. <title>. [Translated by <other>, |Edited by <other>, ]<venue>, <year>.`,
+    `<authors>. <title>. [Translated by <other>, |Edited by <other>, |<other> ed., ]<venue>, <year>.`,
   ])
 }
 
@@ -58,7 +58,7 @@ pub fn ieee() -> Style {
   described("IEEE", :initials_family, [
     `<authors>, "<title>," <venue>[, vol. <volume>][, no. <issue>]` + pages + date + ".",
     `<authors>, "<title>," [in ]<venue>[, vol. <volume>]` + date + pages + ".",
-    `<authors>, <title>. <venue>, <year>` + pages + ".",
+    `<authors>, <title>[, <other> ed]. <venue>, <year>` + pages + ".",
   ])
 }
 
@@ -66,7 +66,7 @@ pub fn ieee() -> Style {
 pub fn vancouver() -> Style {
   start = `<authors>. <title>. `
   described("Vancouver", :family_initials, [
-    start + `<venue>[.] <year>[ <month>][;<volume>[(<issue>)]][:<pages>].`,
+    start + `<venue>[.] <year>[ <month>][;<volume>[(<issue>)| <issue>]][:<pages>].`,
     start + `[<other> ed. ]<venue>; <year>.[ p. <pages>.]`,
     start + `In: <other>, [editor|editors]. <venue>. <other>; <year>.[ p. <pages>.]`,
   ])

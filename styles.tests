@@ -146,3 +146,47 @@ test "ACM" {
       """,
   )
 }
+
+test "an edition isn't a title or a venue" {
+  check(
+    "IEEE",
+    """
+      T. M. Cover and J. A. Thomas, Elements of Information Theory, 2nd ed. Hoboken: Wiley, 2006.
+      = Cover/T. M.; Thomas/J. A.|2006|Elements of Information Theory|Hoboken: Wiley|||
+      """,
+  )
+
+  check(
+    "MLA",
+    """
+      Eliot, T. S. The Waste Land. 2nd ed., Norton, 2000.
+      = Eliot/T. S.|2000|The Waste Land|Norton|||
+      """,
+  )
+
+  check(
+    "Harvard",
+    """
+      Bell, J. (2014) Doing your research project. 6th edn. Maidenhead: Open University Press.
+      = Bell/J.|2014|Doing your research project|Maidenhead: Open University Press|||
+      """,
+  )
+}
+
+test "numbers in less usual places" {
+  check(
+    "ACM",
+    """
+      Patricia S. Abril. 2007. Buy, sell, or troll? Commun. ACM 50, 1 (2007), 36–44.
+      = Abril/Patricia S.|2007|Buy, sell, or troll?|Commun. ACM|50|1|36–44
+      """,
+  )
+
+  check(
+    "Vancouver",
+    """
+      Geraud G. Safety in 1,274 men. Headache. 2002;42 Suppl 2:S93-9.
+      = Geraud/G|2002|Safety in 1,274 men|Headache|42|Suppl 2|S93-9
+      """,
+  )
+}

@@ -80,7 +80,9 @@ fn read_author(tokens: [Token], separator: Name, order: NameOrder) -> Name? {
 
   // After a plain comma, capitalized words are more likely to be the title.
   is_announced = is_first or not is_mark(tokens, at - 1, ",")
-  read_organization(tokens, at, may_be_bare: is_announced)
+  var organization = try read_organization(tokens, at, may_be_bare: is_announced)
+  if not is_announced { organization.endings[0].doubt += bare_name_doubt }
+  organization
 }
 
 // Such as ",", ", and", "&" or ", …".

@@ -24,6 +24,8 @@ const venue_abbreviations = vocabulary("""
 // With a period and a number after it, one of these starts a volume, an issue or pages.
 const number_labels = vocabulary("vol vols no p pp")
 
+const edition_words = vocabulary("ed edn edition")
+
 // These start a note on where the work can be found.
 const note_words = vocabulary("""
   accessed available doi epub isbn issn pmcid pmid retrieved url viewed
@@ -32,14 +34,17 @@ const note_words = vocabulary("""
 pub fn can_start(tokens: [Token], at: Size, prose: Prose) -> Bool {
   if is_link(tokens, at) or is_dash(tokens, at) or is_mark(tokens, at, ".,;:)]") { return false }
   if prose is :title { return true }
+  if is_note_word(tokens, at) { return false }
+  if prose is :other { return true }
 
-  // Without these tests, the numbers or the note after a missing venue would be taken for one.
+  // Without these tests, an edition or the numbers after a missing venue would be taken for one.
+  is_edition = starts_with_digit(tokens, at) and is_among(tokens, at + 1, edition_words)
   is_number_label = is_among(tokens, at, number_labels) and is_mark(tokens, at + 1, ".")
   is_wordy = letter_count(tokens, at) > 0 and not starts_with_digit(tokens, at)
   is_numbered_name = starts_with_digit(tokens, at)
     and (letter_count(tokens, at) > 1 or is_capitalized(tokens, at + 1))
 
-  (is_wordy or is_numbered_name) and not is_number_label and not is_note_word(tokens, at)
+  (is_wordy or is_numbered_name) and not is_number_label and not is_edition
 }
 
 // How unlikely it is that the text stops just before `end`, or none if it can't.
@@ -69,7 +74,7 @@ pub fn passing_doubt(tokens: [Token], at: Size, prose: Prose) -> Int {
 
   // Each word of "J. Cogn. Neurosci." looks like a whole sentence, which few real sentences are.
   is_shortened = is_capitalized(tokens, at - 1)
-    and is_mark(tokens, at - 2, ".")
+    and is_mark(tokens, at - 2, ".?!")
     and not starts_lower(tokens, at + 2)
 
   if (ends_sentence(tokens, at) and not is_shortened) or is_mark(tokens, at, "?!") { 4 } else { 0 }

@@ -27,11 +27,16 @@ test "a venue doesn't end in a volume or pages, but a title may" {
 }
 
 test "numbers and notes don't start a venue" {
-  text = each("45-67", "pp. 4", "https://a.org", "Retrieved from", "Accessed May 3", "(2020)")
+  text =
+    each("45-67", "pp. 4", "3rd ed", "https://a.org", "Retrieved from", "Accessed May 3", "(2020)")
   expect not can_start(tokenize(text), 0, :venue)
 }
 
-expect can_start(tokenize(each("2019 IEEE Conf", "3rd ed", "eLife", "Available Light")), 0, :venue)
+expect can_start(
+  tokenize(each("2019 IEEE Conf", "3rd Workshop", "eLife", "Available Light")),
+  0,
+  :venue,
+)
 
 test "the periods of a shortened journal name aren't held against it" {
   tokens = tokenize("J. Cogn. Neurosci. Meth. Its story")
