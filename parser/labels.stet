@@ -2,8 +2,9 @@
 // onto a line of its own.
 
 import ./lines { Line, could_end_entry, could_start_entry, starts_with_names }
+import ./prose { starts_note }
 import ./tokens { Token }
-import ./words { has_digit, is_dash, is_mark, touches, word_at }
+import ./words { has_digit, is_dash, is_mark, letter_count, touches, word_at }
 
 // A bullet or a key such as "[Knu84]" has no number.
 type Label { end: Size, number: Int? = none }
@@ -34,8 +35,12 @@ fn is_believable(tokens: [Token], at: Size, label: Label, previous: Label?) -> B
 
   is_in_sequence = at == 0 or is_next or label.number is none | some(1)
   has_names = starts_with_names(tokens, label.end)
+
+  // An entry that starts as oddly as "21st century" needs more.
   if not has_names and not could_start_entry(tokens, label.end) {
-    return is_mark(tokens, at, "[•") and follows_entry and is_in_sequence
+    is_expected =
+      is_next and letter_count(tokens, label.end) > 0 and not starts_note(tokens, label.end)
+    return follows_entry and (is_expected or (is_mark(tokens, at, "[•") and is_in_sequence))
   }
 
   is_alone = tokens[label.end].gap is :new_line | :blank_line
