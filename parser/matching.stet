@@ -55,6 +55,7 @@ fn read_by_pattern(tokens: [Token], pattern: Pattern, names: NameOrder) -> Readi
 
   (finish, is_whole) = try best_finish(tokens, routes[steps.size])
   var roles = List.filled(tokens.size, Role.leftover), route = finish, number = steps.size
+  if is_mark(tokens, finish.at, ",") { roles[finish.at] = :punctuation }  // As in ", doi:…".
   while number > 0 {
     number = route.step
     before = routes[number][route.previous]

@@ -92,3 +92,5 @@ test "brackets and quotes inside a title hold together" {
   expect after_year("Cats (A. Doe, Trans.).") == "title=Cats (A. Doe, Trans.)"
   expect after_year("On “Dr. House.” Cell, 1.") == "title=On “Dr. House.”|venue=Cell|volume=1"
 }
+
+expect after_year("Cats. Nature, doi:10.1/x") == "title=Cats|venue=Nature|leftover=doi:10.1/x"
