@@ -71,7 +71,8 @@ fn bracketed_label(tokens: [Token], at: Size) -> Label? {
 
 fn numbered_label(tokens: [Token], at: Size) -> Label? {
   number = try word_at(tokens, at)?.to_int()
-  Label { end: if is_mark(tokens, at + 1, ".)") { at + 2 } else { at + 1 }, number }
+  if is_mark(tokens, at + 1, ".)") { return Label { end: at + 2, number } }
+  if touches(tokens, at + 1) { none } else { Label { end: at + 1, number } }
 }
 
 // A longer dash, or one with punctuation after it, stands for repeated authors.

@@ -37,3 +37,4 @@ test "a wrapped number or note isn't a label" {
 expect labels("Li, K. Cats.\n– (2020). Dogs.\n---. Owls.") == []
 expect labels("• Kim Li. Cats\n• Jo Doe. Dogs") == ["•", "•"]
 expect labels("1. Li K. Cats.\n2. 21st century cats.") == ["1.", "2."]
+expect labels("Li K. Cats, pp.\n\n953–974. Oxford.") == []

@@ -5,7 +5,7 @@ import ./people { NameOrder, read_person }
 import ./prose
 import ./tokens { Token }
 import ./words {
-  is_among, is_capitalized, is_dash, is_link, is_mark, starts_with_digit, vocabulary,
+  is_among, is_capitalized, is_capitals, is_dash, is_link, is_mark, starts_with_digit, vocabulary,
 }
 
 // The bias is added to the score of a split that starts an entry here.
@@ -71,7 +71,9 @@ fn chance_at(tokens: [Token], at: Size, follows_short_line: Bool) -> Chance {
   }
 
   if not could_start { return :impossible }
-  if follows_short_line { :likely } else if has_names { :possible } else { :unlikely }
+  if follows_short_line { return :likely }
+  could_be_one_name = is_capitalized(tokens, last) and is_capitals(tokens, at, 1)  // John A. Smith
+  if has_names and not could_be_one_name { :possible } else { :unlikely }
 }
 
 pub fn could_end_entry(tokens: [Token], last: Int) -> Bool {
@@ -86,7 +88,7 @@ pub fn could_start_entry(tokens: [Token], at: Size) -> Bool {
 // Whether a dash for repeated authors, or a person's name in some order, starts here.
 pub fn starts_with_names(tokens: [Token], at: Size) -> Bool {
   if is_dash(tokens, at) {
-    return tokens[at].text.size > 1 or is_mark(tokens, at + 1, ".,(")
+    return tokens[at].text is not "-" | "–" or is_mark(tokens, at + 1, ".,(")
   }
 
   telling_orders.any(order => {

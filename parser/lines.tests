@@ -25,3 +25,5 @@ test "a line that breaks off is continued" {
 test "a short line wasn't wrapped" {
   expect second_line("Reports\nWorld Health Organization. (2020). Cats.") == :likely
 }
+
+expect second_line("Kim Li and John\nA. Doe. 1925.") == :unlikely

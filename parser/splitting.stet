@@ -32,7 +32,8 @@ pub fn split(tokens: [Token], all_lines: [Line], style: Style) -> List<Line> {
   for at in reverse 0..lines.size {
     plans[at] = best_plan(tokens, lines, at, plans, after_misfit, style)
     score = plans[at].score + lines[at].chance.bias
-    if lines[at].chance is :certain | :likely or score > after_misfit.score {
+    is_better = score > after_misfit.score or (score == after_misfit.score and plans[at].is_whole)
+    if lines[at].chance is :certain | :likely or is_better {
       after_misfit = Plan { score, next: at }
     }
   }
