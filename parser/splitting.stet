@@ -5,6 +5,7 @@ import ./lines { Line, could_end_entry }
 import ./matching { read_entry }
 import ./style { Style }
 import ./tokens { Token }
+import ./words { is_capitalized, is_mark }
 
 // Trying every run of lines would take cubic time on text that isn't a list. So a run that's tried
 // as one entry has at most this many lines that could each have started another.
@@ -68,11 +69,22 @@ fn best_plan(
     if next == lines.size or lines[next].chance is :certain { break }
 
     // One line inside an entry may look like a whole entry by chance, but two won't.
-    if plans[next].is_whole and could_end_entry(tokens, end - 1) { entries_crossed += 1 }
+    is_convincing = lines[next].chance is :likely
+      or (could_end_entry(tokens, end - 1) and not could_be_short_venue(tokens, end))
+
+    if plans[next].is_whole and is_convincing { entries_crossed += 1 }
     if entries_crossed == 2 { break }
   }
 
   best
+}
+
+// "Nat. Hum. Behav." and "IEEE Trans. Inf. Theory" would pass for an author, a title and a venue.
+fn could_be_short_venue(tokens: [Token], at: Size) -> Bool {
+  period = if is_capitalized(tokens, at + 1) { at + 2 } else { at + 1 }
+  is_mark(tokens, period, ".")
+    and is_capitalized(tokens, period + 1)
+    and is_mark(tokens, period + 2, ".")
 }
 
 // Leaves out the lines that can't start an entry, and those inside a long list of authors, each of
