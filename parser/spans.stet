@@ -38,3 +38,10 @@ fn is_broken_off(word: Str) -> Bool {
 pub fn is_line_break(c: Char) -> Bool {
   c is '\n' | '\r' | '\u{b}' | '\u{c}' | '\u{85}' | '\u{2028}' | '\u{2029}'
 }
+
+// Whether the span is some whole characters of the text, so that `raw` returns them.
+pub spec fn Span.is_piece_of(self, text: Str) -> Bool {
+  @start < @end <= text.size and text.is_boundary(@start) and text.is_boundary(@end)
+}
+
+pub spec fn Span.holds(self, at: Int) -> Bool { @start <= at < @end }

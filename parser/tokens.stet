@@ -16,9 +16,21 @@ pub data Token { text: Str, span: Span, kind: Kind, gap: Gap, indent: Size }
 const tab_width = 8
 
 pub fn tokenize(text: Str) -> List<Token> {
+  claim are_pieces_of(result, text) and are_in_order(result)
+  claim every at in 0..text.size {
+    if is_visible(text, at) { is_in_a_token(result, at) }
+  }
+
   var tokens = List<Token>(), at: Size = 0
   while at < text.size {
-    start = run_end(text, at, is_space)
+    invariant at <= text.size and text.is_boundary(at)
+    invariant are_pieces_of(tokens, text) and are_in_order(tokens)
+    invariant every token in tokens { token.span.end <= at }
+    invariant every done in 0..at {
+      if is_visible(text, done) { is_in_a_token(tokens, done) }
+    }
+
+    start = space_end(text, at)
     if start == text.size { break }
 
     (kind, end) = scan(text, start)
@@ -39,6 +51,8 @@ pub fn tokenize(text: Str) -> List<Token> {
 
 // Returns the kind of the token that begins at `start`, and where it ends.
 fn scan(text: Str, start: Size) -> (Kind, Size) {
+  claim start < result.1
+
   first = char_at(text, start) else panic("a token starts inside the text")
   next = start + first.utf8_size()
   if starts_link(text[start..]) { return (:link, run_end(text, next, c => not is_space(c))) }
@@ -56,14 +70,27 @@ fn scan(text: Str, start: Size) -> (Kind, Size) {
   (:word, end)
 }
 
-fn char_at(text: Str, at: Size) -> Char? {
-  var rest = text[at..]
-  rest.next_char()
-}
+fn char_at(text: Str, at: Size) -> Char? { text.bytes.decode_char(at)?.0 }
 
 fn run_end(text: Str, start: Size, belongs: fn(Char) -> Bool) -> Size {
   var end = start
   while char_at(text, end) is some(c) and belongs(c) { end += c.utf8_size() }
+  end
+}
+
+fn space_end(text: Str, start: Size) -> Size {
+  require start <= text.size
+  claim start <= result <= text.size
+  claim every at in start..result { not is_visible(text, at) }
+
+  var end = start
+  while text.bytes.decode_char(end) is some((c, size)) and is_space(c) {
+    invariant start <= end <= text.size
+    invariant every at in start..end { not is_visible(text, at) }
+
+    end += size
+  }
+
   end
 }
 
@@ -125,4 +152,25 @@ fn indent_of(space: Str) -> Size {
   }
 
   width
+}
+
+// Whether a character other than white space starts at this byte.
+pub spec fn is_visible(text: Str, at: Int) -> Bool {
+  text.bytes.decode_char(at) is some((c, _))
+    and not c.is_space()
+    and c is not '\u{200b}' | '\u{feff}'
+}
+
+pub spec fn is_in_a_token(tokens: [Token], at: Int) -> Bool {
+  any token in tokens { token.span.holds(at) }
+}
+
+pub spec fn are_pieces_of(tokens: [Token], text: Str) -> Bool {
+  every token in tokens { token.span.is_piece_of(text) }
+}
+
+pub spec fn are_in_order(tokens: [Token]) -> Bool {
+  every j, token in tokens {
+    token.span.start < token.span.end and every i in 0..j { tokens[i].span.end <= token.span.start }
+  }
 }
