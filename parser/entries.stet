@@ -2,7 +2,7 @@
 
 import ./roles { Role }
 import ./spans { Span }
-import ./tokens { Token }
+import ./tokens { Token, are_in_order }
 
 pub type Fit =
   | whole    // The style explains all of the entry, apart from any closing links and notes.
@@ -44,14 +44,30 @@ pub fn Entry.pages(self) -> Span? { @find(:pages) }
 
 // The text that's neither a field, a label nor the style's punctuation, in order.
 pub fn Entry.leftover(self) -> List<Span> {
+  claim every span in result { @has_part(:leftover, span) }
+  claim every part in @parts {
+    if part.role is :leftover { result.has(part.span) }
+  }
+
   @parts.filter(part => part.role is :leftover).map(part => part.span)
 }
 
-fn Entry.find(self, role: Role) -> Span? { @parts.first_where(part => part.role == role)?.span }
+fn Entry.find(self, role: Role) -> Span? {
+  claim (result is none) == every part in @parts { part.role != role }
+  claim if result is some(span) { @has_part(role, span) }
+
+  @parts.first_where(part => part.role == role)?.span
+}
 
 // `earlier` is the list's entries so far, which a dash can refer to.
 pub fn build_entry(tokens: [Token], roles: [Role], fit: Fit, earlier: [Entry]) -> Entry {
   require tokens.size > 0 and roles.size == tokens.size
+  proved require are_in_order(tokens)
+  claim result.fit == fit
+    and result.span == Span { start: tokens[0].span.start, end: tokens[tokens.size - 1].span.end }
+  claim result.has_parts_in_order() and are_cut_from(result.parts, tokens)
+  claim every part in result.parts { roles.has(part.role) }
+  claim every author in result.authors { result.writes(author) or result.inherits(author, earlier) }
 
   parts = join_runs(tokens, roles)
   var entry = Entry {
@@ -64,6 +80,11 @@ pub fn build_entry(tokens: [Token], roles: [Role], fit: Fit, earlier: [Entry]) -
   is_only_dash = parts.count(part => part.role is :dash) == 1
   var place: Size = 0
   for at, part in parts {
+    invariant entry.parts == parts
+    invariant every author in entry.authors {
+      entry.writes(author) or entry.inherits(author, earlier)
+    }
+
     if part.role is :family {
       entry.authors.push(written_author(parts, at))
       place += 1
@@ -78,8 +99,17 @@ pub fn build_entry(tokens: [Token], roles: [Role], fit: Fit, earlier: [Entry]) -
 
 // Makes one part of each run of tokens that have the same role.
 fn join_runs(tokens: [Token], roles: [Role]) -> List<Part> {
+  proved require are_in_order(tokens) and roles.size == tokens.size
+  claim are_apart(result) and are_cut_from(result, tokens)
+  claim every part in result { roles.has(part.role) }
+
   var parts = List<Part>()
   for at, token in tokens {
+    invariant are_apart(parts) and are_cut_from(parts, tokens[..at])
+    invariant every part in parts { roles.has(part.role) }
+    invariant at == 0
+      or (parts.size > 0 and parts[parts.size - 1].span.end == tokens[at - 1].span.end)
+
     if at > 0 and roles[at] == roles[at - 1] {
       parts[parts.size - 1].span.end = token.span.end
     } else {
@@ -103,6 +133,9 @@ fn written_author(parts: [Part], family: Size) -> Author {
 
 // A dash stands for all of the authors above, or else for the one at the same place in the list.
 fn Entry.fill_dash(edit self, earlier: [Entry], place: Size, stands_for_all: Bool) {
+  claim @parts == old @parts and @span == old @span and @fit == old @fit
+  claim every author in @authors { (old @authors).has(author) or is_from_above(author, earlier) }
+
   if not (earlier.last() is some(above)
       and not above.has_unfilled_dash
       and place < above.authors.size) {
@@ -113,8 +146,69 @@ fn Entry.fill_dash(edit self, earlier: [Entry], place: Size, stands_for_all: Boo
   index = earlier.size - 1
   authors = earlier[index].authors
   for author in if stands_for_all { authors[..] } else { authors[place..place + 1] } {
+    invariant every each in @authors { (old @authors).has(each) or is_from_above(each, earlier) }
+
     @authors.push(Author { ..author, inherited_from: author.inherited_from else index })
   }
 
   if stands_for_all and earlier[index].omits_authors { @omits_authors = true }
+}
+
+// The claims are written in terms of these definitions.
+
+pub spec fn Entry.has_part(self, role: Role, span: Span) -> Bool {
+  any part in @parts { part.role == role and part.span == span }
+}
+
+pub spec fn Entry.has_parts_in_order(self) -> Bool {
+  are_apart(@parts) and every part in @parts {
+    @span.start <= part.span.start and part.span.end <= @span.end
+  }
+}
+
+// Whether each piece of the author's name is a part of this entry.
+pub spec fn Entry.spells_out(self, author: Author) -> Bool {
+  @has_part(:family, author.family)
+    and (if author.given is some(given) { @has_part(:given, given) })
+    and (if author.suffix is some(suffix) { @has_part(:suffix, suffix) })
+}
+
+pub spec fn Entry.writes(self, author: Author) -> Bool {
+  author.inherited_from is none and @spells_out(author)
+}
+
+pub spec fn Entry.inherits(self, author: Author, earlier: [Entry]) -> Bool {
+  (any part in @parts { part.role is :dash }) and is_from_above(author, earlier)
+}
+
+// Whether the author is one of those in the last entry, and is marked as inherited.
+spec fn is_from_above(author: Author, earlier: [Entry]) -> Bool {
+  earlier.size > 0 and any above in earlier[earlier.size - 1].authors {
+    author.family == above.family
+      and author.given == above.given
+      and author.suffix == above.suffix
+      and author.inherited_from is some(source)
+      and source == (above.inherited_from else earlier.size - 1)
+  }
+}
+
+spec fn are_apart(parts: [Part]) -> Bool {
+  every j, part in parts {
+    part.span.start < part.span.end and every i in 0..j { parts[i].span.end <= part.span.start }
+  }
+}
+
+// Whether the parts start and end where tokens do, and take in every token.
+pub spec fn are_cut_from(parts: [Part], tokens: [Token]) -> Bool {
+  (every part in parts {
+    any token in tokens { token.span.start == part.span.start }
+  })
+    and (every part in parts {
+      any token in tokens { token.span.end == part.span.end }
+    })
+    and every token in tokens {
+      any part in parts {
+        part.span.start <= token.span.start and token.span.end <= part.span.end
+      }
+    }
 }

@@ -6,12 +6,14 @@ import ./matching { read_entry }
 import ./roles { Role }
 import ./splitting { split }
 import ./style { Style }
-import ./tokens { Token }
+import ./tokens { Token, are_in_order }
 
 // `score` is the total of the scores of the entries that fit, in whole or in part.
 pub data Attempt { entries: List<Entry> = [], score: Int = 0 }
 
 pub fn read_list(tokens: [Token], lines: [Line], style: Style) -> Attempt {
+  proved require are_in_order(tokens)
+
   label_sizes = Map.of(split(tokens, lines, style), line => (line.start, line.body - line.start))
   var attempt = Attempt {}, start: Size = 0
   for last in 0..tokens.size {
