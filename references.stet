@@ -5,13 +5,13 @@ pub module
 
 import ./parser/entries
 import ./parser/layout { heading_size, lay_out }
-import ./parser/lists { Attempt, read_list }
+import ./parser/lists { authors_are_traced, misfits_have_no_fields, never_overlap, read_list }
 import ./parser/patterns
 import ./parser/people
 import ./parser/roles
 import ./parser/spans
 import ./parser/style
-import ./parser/tokens { tokenize }
+import ./parser/tokens { is_visible, tokenize }
 
 pub type Style = style.Style
 pub type NameOrder = people.NameOrder
@@ -39,6 +39,38 @@ pub data ReferenceList {
 // tie goes to the style that explains more in part, then to the closer fit, and then to the earlier
 // one.
 pub fn parse(text: Str, styles: [Style]) -> ReferenceList {
+  // Every field is a span of the input, or is marked as inherited from an earlier entry.
+  claim every entry in result.entries {
+    every part in entry.parts { part.span.is_piece_of(text) }
+  }
+
+  claim authors_are_traced(result.entries)
+
+  // Fields never overlap.
+  claim never_overlap(result.entries)
+  claim if result.heading is some(heading) {
+    heading.is_piece_of(text) and every entry in result.entries {
+      every part in entry.parts { heading.end <= part.span.start }
+    }
+  }
+
+  // No text is lost.
+  claim every at in 0..text.size {
+    if is_visible(text, at) { result.holds(at) }
+  }
+
+  // Nothing is made up for an entry that doesn't fit.
+  claim misfits_have_no_fields(result.entries)
+
+  // The entries are those of the chosen style, and no other explains more.
+  claim if result.style is some(index) {
+    index < styles.size and result.entries == entries_in(text, styles[index])
+  }
+
+  claim every other in styles {
+    whole_count(entries_in(text, other)) <= whole_count(result.entries)
+  }
+
   all_tokens = tokenize(text)
   skipped = heading_size(all_tokens)
   tokens = all_tokens[skipped..]
@@ -48,6 +80,15 @@ pub fn parse(text: Str, styles: [Style]) -> ReferenceList {
   var best = read_list(tokens, lines, style.unknown_style())
   var chosen: Size? = none, rivals = List<Size>()
   for index, candidate in styles {
+    invariant best == read_list(
+      tokens,
+      lines,
+      if chosen is some(at) { styles[at] } else { style.unknown_style() },
+    )
+    invariant every other in styles[..index] {
+      whole_count(read_list(tokens, lines, other).entries) <= whole_count(best.entries)
+    }
+
     attempt = read_list(tokens, lines, candidate)
     if attempt.rank() > best.rank() {
       best = attempt
@@ -74,3 +115,19 @@ pub fn ReferenceList.leftover(self) -> List<Span> {
   for entry in @entries { leftover.extend(entry.leftover()) }
   leftover
 }
+
+// The entries that one style would give, for claims to compare.
+fn entries_in(text: Str, candidate: Style) -> List<Entry> {
+  all_tokens = tokenize(text)
+  tokens = all_tokens[heading_size(all_tokens)..]
+  read_list(tokens, lay_out(tokens), candidate).entries
+}
+
+// Whether the byte is in the heading, or in a part of some entry.
+spec fn ReferenceList.holds(self, at: Int) -> Bool {
+  (@heading is some(heading) and heading.holds(at)) or any entry in @entries {
+    any part in entry.parts { part.span.holds(at) }
+  }
+}
+
+spec fn whole_count(list: [Entry]) -> Int { list.count(entry => entry.fit is :whole) }

@@ -13,10 +13,24 @@ pub data Attempt { entries: List<Entry> = [], score: Int = 0 }
 
 pub fn read_list(tokens: [Token], lines: [Line], style: Style) -> Attempt {
   proved require are_in_order(tokens)
+  claim never_overlap(result.entries)
+  claim lie_on(result.entries, tokens) and take_in(result.entries, tokens)
+  claim misfits_have_no_fields(result.entries)
+  claim authors_are_traced(result.entries)
 
   label_sizes = Map.of(split(tokens, lines, style), line => (line.start, line.body - line.start))
   var attempt = Attempt {}, start: Size = 0
   for last in 0..tokens.size {
+    invariant start <= last and (last < tokens.size or start == last)
+    invariant never_overlap(attempt.entries)
+    invariant every entry in attempt.entries {
+      start > 0 and entry.span.end <= tokens[start - 1].span.end
+    }
+
+    invariant lie_on(attempt.entries, tokens) and take_in(attempt.entries, tokens[..start])
+    invariant misfits_have_no_fields(attempt.entries)
+    invariant authors_are_traced(attempt.entries)
+
     end = last + 1
     if end < tokens.size and not label_sizes.has(end) { continue }
 
@@ -32,6 +46,10 @@ pub fn read_list(tokens: [Token], lines: [Line], style: Style) -> Attempt {
 
 // Returns a role for each of an entry's tokens, how well the entry fits, and its score.
 fn assign_roles(tokens: [Token], label_size: Int, style: Style) -> (List<Role>, Fit, Int) {
+  claim if result.1 is :misfit {
+    every role in result.0 { role is :label | :leftover }
+  }
+
   var roles = List.filled(label_size, Role.label)
   reading = read_entry(tokens[label_size..], style) else {
     roles.grow_to(tokens.size, :leftover)
@@ -42,9 +60,63 @@ fn assign_roles(tokens: [Token], label_size: Int, style: Style) -> (List<Role>, 
   (roles, if reading.is_whole { :whole } else { :partial }, reading.score)
 }
 
-pub fn count_fits(entries: [Entry], fit: Fit) -> Int { entries.count(entry => entry.fit == fit) }
+fn count_fits(entries: [Entry], fit: Fit) -> Int { entries.count(entry => entry.fit == fit) }
 
 // The attempt with the highest rank is the best.
 pub fn Attempt.rank(self) -> (Int, Int, Int) {
   (count_fits(@entries, :whole), count_fits(@entries, :partial), @score)
+}
+
+// The claims are written in terms of these definitions.
+
+// Entries follow one another, and so do the parts inside each.
+pub spec fn never_overlap(entries: [Entry]) -> Bool {
+  every j, entry in entries {
+    entry.has_parts_in_order() and every i in 0..j { entries[i].span.end <= entry.span.start }
+  }
+}
+
+pub spec fn misfits_have_no_fields(entries: [Entry]) -> Bool {
+  every entry in entries {
+    if entry.fit is :misfit {
+      entry.authors.size == 0 and every part in entry.parts { part.role is :label | :leftover }
+    }
+  }
+}
+
+// Each author is written in their entry, or else a dash there took them from the entry just above.
+// Then they're marked with an earlier entry, in which they're written.
+pub spec fn authors_are_traced(entries: [Entry]) -> Bool {
+  every index, entry in entries {
+    every author in entry.authors {
+      if author.inherited_from is some(source) {
+        source < index
+          and entries[source].spells_out(author)
+          and entry.inherits(author, entries[..index])
+      } else {
+        entry.spells_out(author)
+      }
+    }
+  }
+}
+
+// Whether every part starts and ends where tokens do.
+pub spec fn lie_on(entries: [Entry], tokens: [Token]) -> Bool {
+  every entry in entries {
+    every part in entry.parts {
+      (any token in tokens { token.span.start == part.span.start })
+        and any token in tokens { token.span.end == part.span.end }
+    }
+  }
+}
+
+// Whether every token is inside some part.
+pub spec fn take_in(entries: [Entry], tokens: [Token]) -> Bool {
+  every token in tokens {
+    any entry in entries {
+      any part in entry.parts {
+        part.span.start <= token.span.start and token.span.end <= part.span.end
+      }
+    }
+  }
 }
