@@ -41,8 +41,13 @@ const long_initials = vocabulary("ch chr kh md ph sh th wm ya yu zh")
 // A longer run of capitalized words is a title or an organization.
 const max_name_words = 4
 
+// Each line is tried as a name, so without this a text of nothing but initials or particles would
+// take quadratic time. It's enough for a dozen initials.
+const max_name_tokens = 32
+
 // `is_first` says whether this is an entry's first author.
-pub fn read_person(tokens: [Token], at: Size, order: NameOrder, is_first: Bool) -> Name? {
+pub fn read_person(all_tokens: [Token], at: Size, order: NameOrder, is_first: Bool) -> Name? {
+  tokens = all_tokens.first_items(at + max_name_tokens)
   var name = try match order {
     :family_comma_initials => family_comma_initials(tokens, at)
     :family_initials => family_initials(tokens, at)

@@ -8,8 +8,10 @@ import ./tokens { Token }
 import ./words { is_capitalized, is_mark }
 
 // Trying every run of lines would take cubic time on text that isn't a list. So a run that's tried
-// as one entry has at most this many lines that could each have started another.
+// as one entry has at most this many lines that could each have started another, and that were
+// likely to.
 const max_doubtful_lines = 16
+const max_likely_lines = 3
 
 // With this many authors, a line break among them is no longer in doubt.
 const long_author_list = 5
@@ -57,7 +59,7 @@ fn best_plan(
   misfit: Plan,
   style: Style,
 ) -> Plan {
-  var best = misfit, entries_crossed = 0
+  var best = misfit, entries_crossed = 0, likely_lines = 0
   for next in first + 1..=min(first + 1 + max_doubtful_lines, lines.size) {
     end = lines.get(next)?.start else tokens.size
     if read_entry(tokens[lines[first].body..end], style) is some(reading) {
@@ -73,7 +75,8 @@ fn best_plan(
       or (could_end_entry(tokens, end - 1) and not could_be_short_venue(tokens, end))
 
     if plans[next].is_whole and is_convincing { entries_crossed += 1 }
-    if entries_crossed == 2 { break }
+    if lines[next].chance is :likely { likely_lines += 1 }
+    if entries_crossed == 2 or likely_lines > max_likely_lines { break }
   }
 
   best

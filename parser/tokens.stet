@@ -10,8 +10,15 @@ pub type Kind = word | link | dash | mark(Char)
 // The white space before a token.
 pub type Gap = touching | space | new_line | blank_line
 
-// `indent` is the width of the white space before the token, on its own line.
-pub data Token { text: Str, span: Span, kind: Kind, gap: Gap, indent: Size }
+pub data Token {
+  text: Str,
+  span: Span,
+  kind: Kind,
+  gap: Gap,
+  indent: Size,       // The width of the white space before the token, on its own line.
+  key: Text,          // The text in lower case, for looking it up.
+  letter_count: Int,  // This is 0 for anything but a word.
+}
 
 const tab_width = 8
 
@@ -41,6 +48,12 @@ pub fn tokenize(text: Str) -> List<Token> {
       kind,
       gap: gap_of(space),
       indent: indent_of(space),
+      key: text[start..end].lower_ascii(),
+      letter_count: if kind is :word {
+        text[start..end].char_list().count(unicode.is_letter)
+      } else {
+        0
+      },
     })
 
     at = end

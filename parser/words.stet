@@ -14,12 +14,17 @@ pub fn word_at(tokens: [Token], at: Int) -> Str? {
 
 // The case of the word doesn't matter.
 pub fn is_among(tokens: [Token], at: Int, words: Set<Text>) -> Bool {
-  word_at(tokens, at) is some(word) and words.has(word.lower_ascii())
+  tokens.get(at) is some(token) and words.has(token.key)
 }
 
 // Whether the token is one of the characters of `marks`.
 pub fn is_mark(tokens: [Token], at: Int, marks: Str) -> Bool {
-  tokens.get(at)?.kind is some(:mark(mark)) and marks.char_list().has(mark)
+  some(:mark(mark)) = tokens.get(at)?.kind else return false
+  for c in marks.chars {
+    if c == mark { return true }
+  }
+
+  false
 }
 
 pub fn is_dash(tokens: [Token], at: Int) -> Bool { tokens.get(at)?.kind is some(:dash) }
@@ -51,10 +56,7 @@ fn first_char(tokens: [Token], at: Int) -> Char? {
   word.next_char()
 }
 
-pub fn letter_count(tokens: [Token], at: Int) -> Int {
-  word = word_at(tokens, at) else return 0
-  word.char_list().count(unicode.is_letter)
-}
+pub fn letter_count(tokens: [Token], at: Int) -> Int { tokens.get(at)?.letter_count else 0 }
 
 // Whether the word is all capitals, and has no more than `max_letters` of them.
 pub fn is_capitals(tokens: [Token], at: Int, max_letters: Int) -> Bool {
@@ -76,7 +78,7 @@ pub fn phrase_end(tokens: [Token], at: Size, phrases: [Text]) -> Size? {
   for phrase in phrases {
     var end = at, matches = true
     for expected in phrase.words() {
-      matches = tokens.get(end) is some(token) and token.text.equals_no_case_ascii(expected)
+      matches = tokens.get(end) is some(token) and token.key == expected
       if not matches { break }
       end += 1
     }
