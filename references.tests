@@ -70,3 +70,13 @@ test "the rest of the list settles an entry that could be read two ways" {
 test "a style that reads the list the same way isn't a rival" {
   expect parse(mixed, [author_date(), author_date()]).rivals == []
 }
+
+test "a label that's alone on its line belongs to the entry below it" {
+  text = "1.\nLi K. Cats. Cell. 2020.\n2.\nDoe J. Dogs. Cell. 2021."
+  list = parse(text, [year_last()])
+  expect list.entries.map(entry => entry.label()?.raw(text) else "") == ["1.", "2."]
+  expect list.entries.all(entry => entry.fit is :whole)
+}
+
+// This once panicked, because "12" and the period below it were taken for one label.
+expect parse("12\n. Li, K. ", [author_date()]).entries.all(entry => entry.label() is none)

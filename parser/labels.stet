@@ -13,6 +13,12 @@ type Label { end: Size, number: Int? = none }
 pub fn find_labels(tokens: [Token], edit lines: [Line]) {
   var previous: Label? = none
   for edit line in lines {
+    // A label that's alone on its line belongs with the next one.
+    if previous?.end == line.start {
+      line.chance = :impossible
+      continue
+    }
+
     label = label_at(tokens, line.start) else continue
     if not is_believable(tokens, line.start, label, previous) { continue }
     line.body = label.end
@@ -59,7 +65,8 @@ fn label_at(tokens: [Token], at: Size) -> Label? {
     numbered_label(tokens, at)
   }
 
-  if label.end < tokens.size { label } else { none }
+  is_on_one_line = tokens[at + 1..label.end].all(token => token.gap is :touching | :space)
+  if is_on_one_line and label.end < tokens.size { label } else { none }
 }
 
 fn bracketed_label(tokens: [Token], at: Size) -> Label? {

@@ -10,6 +10,7 @@ const soft_hyphen = "\u{ad}"
 // Returns the span exactly as it's written. `text` has to be the text that was parsed.
 pub fn Span.raw(self, text: Str) -> Str {
   from text
+  require @fits_in(text)
 
   text[@start..@end]
 }
@@ -17,6 +18,8 @@ pub fn Span.raw(self, text: Str) -> Str {
 // Returns the span on one line, with single spaces. `text` has to be the text that was parsed.
 // A hyphen at the end of a line is kept, since "self-" and "infor-" can't be told apart.
 pub fn Span.unwrapped(self, text: Str) -> Text {
+  require @fits_in(text)
+
   var joined = "", is_inside_word = true
   for line in unicode.split_where(@raw(text), is_line_break) {
     words = unicode.words(line)
@@ -30,6 +33,8 @@ pub fn Span.unwrapped(self, text: Str) -> Text {
 
   joined.replace(soft_hyphen, "")
 }
+
+pub fn Span.fits_in(self, text: Str) -> Bool { text.slice(@start, @end) is not none }
 
 fn is_broken_off(word: Str) -> Bool {
   word.char_count() > 1 and word.char_list().last() is some('-' | '‐' | '–' | '—' | '\u{ad}')

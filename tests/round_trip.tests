@@ -239,3 +239,25 @@ test "so does one in each style and layout" {
   width = each(24, 45, 70, 1000)
   check(manual, layout, width, u64(width * 100 + Int(manual) * 10 + Int(layout)))
 }
+
+test "an entry that has lost its year is flagged, and isn't given one" (manual: Manual, seed: u64) {
+  var rng = random.new(seed), written = List<Text>()
+  for index in 0..3 {
+    work = Work { ..random_work(edit rng), year: 2999 }
+    entry = write(work, write_authors(work.people, manual), manual)
+    written.push(if index == 1 { entry.replace(" 2999", "").replace(" (2999)", "") } else { entry })
+  }
+
+  entries = references.parse(set_out(written, :numbered, 60), styles.all()).entries
+  expect entries.map(entry => entry.is_flagged()) == [false, true, false]
+  expect entries[1].year() is none
+}
+
+test "a list of a thousand entries" {
+  set_time_limit(120s)
+  var rng = random.new(1)
+  works = List.filled_by(1000, _ => random_work(edit rng))
+  text = set_out(works.map(work => write(work, write_authors(work.people, :apa), :apa)), :flush, 70)
+  entries = references.parse(text, [styles.vancouver(), styles.apa()]).entries
+  expect entries.map(entry => fields(text, entry)) == works.map(work => expected_fields(work, :apa))
+}
