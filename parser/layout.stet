@@ -46,7 +46,7 @@ pub fn lay_out(tokens: [Token]) -> List<Line> {
   margin = lines.map(line => tokens[line.start].indent).min() else return lines
   for layout in Layout.all {
     marks = lines.map(line => is_marked(layout, line, tokens[line.start], margin))
-    if not is_shared(lines, marks) { continue }
+    if not is_shared(layout, lines, marks) { continue }
     for at in 1..lines.size {
       lines[at].chance = settle(layout, lines[at].chance, marks[at])
     }
@@ -68,13 +68,18 @@ fn is_marked(layout: Layout, line: Line, first: Token, margin: Size) -> Bool {
 
 // Whether the marks tell some lines from others, and mostly agree with what the lines' text shows.
 // That keeps one stray space, or double spacing, from being taken for the list's layout.
-fn is_shared(lines: [Line], marks: [Bool]) -> Bool {
+fn is_shared(layout: Layout, lines: [Line], marks: [Bool]) -> Bool {
   var starts = List<Bool>(), marked = List<Bool>(), has_continuation = false
   for at in 1..lines.size {
     chance = lines[at].chance
     if chance is :likely | :certain { starts.push(marks[at]) }
     if marks[at] { marked.push(chance is not :impossible | :unlikely) }
     if not marks[at] and chance is not :likely | :certain { has_continuation = true }
+  }
+
+  // Labels have been vetted already, so it's enough that a fair share of the entries have one.
+  if layout is :labeled {
+    return 3 * marked.size >= starts.size and marks.count(mark => mark) >= 2
   }
 
   tells_lines_apart = marks[0] and has_continuation and not marked.is_empty()

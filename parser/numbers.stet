@@ -28,9 +28,9 @@ pub fn year_ends(tokens: [Token], at: Size) -> List<Size> {
   if phrase_end(tokens, at, undated) is some(end) { return [end] }
   if not is_year(tokens, at) { return [] }
 
-  // A range is more likely to be pages unless it falls in the age of print.
+  // Outside parentheses, "1715–1728" is far more likely to be pages.
   is_reprint = is_mark(tokens, at + 1, "/")
-  is_range = is_dash(tokens, at + 1) and "1450" <= tokens[at].text < "2100"
+  is_range = is_dash(tokens, at + 1) and is_mark(tokens, at - 1, "(")
   if (is_reprint or is_range) and is_year(tokens, at + 2) { [at + 3] } else { [at + 1] }
 }
 

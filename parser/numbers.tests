@@ -7,12 +7,16 @@ fn readings(text: Str, ends: fn([Token], Size) -> List<Size>) -> List<Text> {
 }
 
 test "years" {
-  year = each("2020", "1859b", "1900/1953", "1990–1995", "n.d.", "In press")
+  year = each("2020", "1859b", "1900/1953", "n.d.", "In press")
   expect readings("{year}). 12", year_ends) == [year]
   expect readings(each("202", "20201", "3020", "2020ab", "May", ""), year_ends) == []
 }
 
-expect readings("1123-1130", year_ends) == ["1123"]
+test "a range is only a year in parentheses" {
+  expect year_ends(tokenize("(1990–1995)"), 1) == [4]
+  expect readings("1123-1130", year_ends) == ["1123"]
+  expect readings("1715–1728", year_ends) == ["1715"]
+}
 
 test "months" {
   expect readings("Jan. 5, 2020", month_ends) == ["Jan", "Jan.", "Jan. 5"]
