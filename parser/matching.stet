@@ -187,13 +187,15 @@ fn slot_endings(tokens: [Token], slot: Slot, at: Size, names: NameOrder) -> List
 }
 
 // Writers leave out a style's mark after "Smith, J.", "Why?" or a quoted sentence, and often the
-// one that ends an entry.
+// period before "(2020)" or at the end of an entry.
 fn omission_doubt(tokens: [Token], at: Size, c: Char) -> Int? {
   if c is '.' | ',' and is_mark(tokens, at - 1, "?!") { return 0 }
   if c != '.' { return none }
   if is_mark(tokens, at - 1, `"'`) and is_mark(tokens, at - 2, ".?!") { return 0 }
   if is_mark(tokens, at - 1, ".") or is_dash(tokens, at - 1) { return 0 }
-  if at == tokens.size or prose.starts_note(tokens, at) { missing_period_doubt } else { none }
+  is_before_year = is_mark(tokens, at, "(") and numbers.is_year(tokens, at + 1)
+  is_at_end = at == tokens.size or prose.starts_note(tokens, at)
+  if is_before_year or is_at_end { missing_period_doubt } else { none }
 }
 
 // A style's space keeps "Node.js" and "1,000" in one piece, but "pp.12" has just one meaning.
