@@ -95,3 +95,4 @@ test "brackets and quotes inside a title hold together" {
 
 expect after_year("Cats. Nature, doi:10.1/x") == "title=Cats|venue=Nature|leftover=doi:10.1/x"
 expect read("World Bank (2020). Cats.") == "family=World Bank|year=2020|title=Cats"
+expect after_year("Cats. Doubleday.\n12") == "title=Cats|venue=Doubleday|leftover=12"

@@ -80,7 +80,7 @@ pub fn passing_doubt(tokens: [Token], at: Size, prose: Prose) -> Int {
   if (ends_sentence(tokens, at) and not is_shortened) or is_mark(tokens, at, "?!") { 4 } else { 0 }
 }
 
-pub fn ends_sentence(tokens: [Token], at: Size) -> Bool {
+pub fn ends_sentence(tokens: [Token], at: Int) -> Bool {
   is_mark(tokens, at, ".") and not touches(tokens, at + 1) and not is_abbreviation(tokens, at - 1)
 }
 
@@ -153,6 +153,7 @@ fn is_dotted(tokens: [Token], at: Int) -> Bool {
 }
 
 // A venue that ended in "45–67", "12(3)" or ", 12" would be hiding numbers in another style's form.
+// One that ended in ". 12" would have picked up the number of the page that it was pasted from.
 fn ends_with_numbers(tokens: [Token], end: Size) -> Bool {
   last = if is_mark(tokens, end - 1, ".") { end - 2 } else { end - 1 }
   if is_mark(tokens, last, ")") {
@@ -160,5 +161,6 @@ fn ends_with_numbers(tokens: [Token], end: Size) -> Bool {
   }
 
   is_range = is_dash(tokens, last - 1) and has_digit(tokens, last - 2)
-  starts_with_digit(tokens, last) and (is_range or is_mark(tokens, last - 1, ",;:"))
+  stands_apart = is_mark(tokens, last - 1, ",;:") or ends_sentence(tokens, last - 1)
+  starts_with_digit(tokens, last) and (is_range or stands_apart)
 }
