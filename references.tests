@@ -80,3 +80,10 @@ test "a label that's alone on its line belongs to the entry below it" {
 
 // This once panicked, because "12" and the period below it were taken for one label.
 expect parse("12\n. Li, K. ", [author_date()]).entries.all(entry => entry.label() is none)
+
+test "a section's heading is flagged, and isn't added to the entry above it" {
+  text = "• Li K. Cats. Cell. 2020. Read it all.\n\nWeek 2\n• Doe J. Dogs. Cell. 2021."
+  entries = parse(text, [year_last()]).entries
+  expect entries.map(entry => entry.fit) == [:partial, :misfit, :whole]
+  expect entries[1].span.raw(text) == "Week 2"
+}

@@ -43,6 +43,7 @@ pub fn heading_size(tokens: [Token]) -> Size {
 pub fn lay_out(tokens: [Token]) -> List<Line> {
   var lines = find_lines(tokens)
   find_labels(tokens, edit lines)
+  section_starts = find_section_starts(tokens, lines)
   margin = lines.map(line => tokens[line.start].indent).min() else return lines
   for layout in Layout.all {
     marks = lines.map(line => is_marked(layout, line, tokens[line.start], margin))
@@ -54,7 +55,23 @@ pub fn lay_out(tokens: [Token]) -> List<Line> {
     break
   }
 
+  for at in section_starts {
+    if lines[at].chance is not :certain { lines[at].chance = :likely }
+  }
+
   lines
+}
+
+// Whatever the layout, an occasional blank line sets off something new, such as "Week 2".
+fn find_section_starts(tokens: [Token], lines: [Line]) -> List<Size> {
+  var starts = List<Size>(), blank_count = 0
+  for at, line in lines {
+    if tokens[line.start].gap is not :blank_line { continue }
+    blank_count += 1
+    if line.chance is :possible | :likely { starts.push(at) }
+  }
+
+  if 2 * blank_count < lines.size { starts } else { [] }
 }
 
 fn is_marked(layout: Layout, line: Line, first: Token, margin: Size) -> Bool {
