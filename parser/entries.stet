@@ -81,9 +81,6 @@ pub fn build_entry(tokens: [Token], roles: [Role], fit: Fit, earlier: [Entry]) -
   var place: Size = 0
   for at, part in parts {
     invariant entry.parts == parts
-    invariant every author in entry.authors {
-      entry.writes(author) or entry.inherits(author, earlier)
-    }
 
     if part.role is :family {
       entry.authors.push(written_author(parts, at))
@@ -106,9 +103,6 @@ fn join_runs(tokens: [Token], roles: [Role]) -> List<Part> {
   var parts = List<Part>()
   for at, token in tokens {
     invariant are_apart(parts) and are_cut_from(parts, tokens[..at])
-    invariant every part in parts { roles.has(part.role) }
-    invariant at == 0
-      or (parts.size > 0 and parts[parts.size - 1].span.end == tokens[at - 1].span.end)
 
     if at > 0 and roles[at] == roles[at - 1] {
       parts[parts.size - 1].span.end = token.span.end

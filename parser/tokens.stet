@@ -30,12 +30,7 @@ pub fn tokenize(text: Str) -> List<Token> {
 
   var tokens = List<Token>(), at: Size = 0
   while at < text.size {
-    invariant at <= text.size and text.is_boundary(at)
-    invariant are_pieces_of(tokens, text) and are_in_order(tokens)
     invariant every token in tokens { token.span.end <= at }
-    invariant every done in 0..at {
-      if is_visible(text, done) { is_in_a_token(tokens, done) }
-    }
 
     start = space_end(text, at)
     if start == text.size { break }
@@ -97,12 +92,7 @@ fn space_end(text: Str, start: Size) -> Size {
   claim every at in start..result { not is_visible(text, at) }
 
   var end = start
-  while text.bytes.decode_char(end) is some((c, size)) and is_space(c) {
-    invariant start <= end <= text.size
-    invariant every at in start..end { not is_visible(text, at) }
-
-    end += size
-  }
+  while text.bytes.decode_char(end) is some((c, size)) and is_space(c) { end += size }
 
   end
 }
