@@ -1,0 +1,37 @@
+// Helpers that put what was read into words, so that two layouts of a list can be compared.
+
+import references { Entry, Span }
+import references/styles
+
+pub fn style_of(text: Str) -> Text {
+  all = styles.all()
+  references.parse(text, all).style.map(index => copy all[index].name) else "none"
+}
+
+// Returns a line for each entry, such as "whole: Li; year=2020; title=Cats". Labels are left out.
+pub fn read(text: Str) -> List<Text> {
+  references.parse(text, styles.all()).entries.map(entry => describe(text, entry))
+}
+
+// Returns the text of each entry, on one line and without its label.
+pub fn split(text: Str) -> List<Text> {
+  references.parse(text, styles.all()).entries.map(entry => {
+    Span { ..entry.span, start: entry.label()?.end else entry.span.start }.unwrapped(text)
+  })
+}
+
+// An inherited author has an @, and the index of the entry that spells the name out.
+fn describe(text: Str, entry: Entry) -> Text {
+  var pieces = entry.authors.map(author => {
+    author.family.unwrapped(text) + (author.inherited_from.map(index => "@{index}") else "")
+  })
+
+  if entry.has_unfilled_dash { pieces.push("unfilled dash") }
+  for part in entry.parts {
+    if part.role is :year | :title | :venue | :volume | :issue | :pages | :leftover {
+      pieces.push("{part.role.name}={part.span.unwrapped(text)}")
+    }
+  }
+
+  "{entry.fit.name}: {pieces.join("; ")}"
+}
