@@ -1,6 +1,8 @@
 // Lists in which numbers, bullets, indents or blank lines show where entries start.
 
+import random
 import ./readings { read, split, style_of }
+import ./samples { Samples, samples }
 
 type Marks = numbered | bracketed | bulleted | hanging | indented | spaced
 
@@ -70,4 +72,51 @@ test "a section's heading is still found" {
   )
 
   expect split(text) == [bland, bland, heading, higgins]
+}
+
+// Numbered, with each entry on one line.
+fn unwrapped_reading(entries: [Text]) -> List<Text> {
+  read(set_out(entries.map(entry => entry.replace("\n", " ")), :numbered))
+}
+
+test "no one wrap changes what's read" {
+  set_time_limit(120s)
+  Samples { plain, awkward, .. } = samples[each(0..samples.size)]
+  entry = awkward[each(0..awkward.size)]
+  expected = unwrapped_reading([plain[0], entry, plain[1]])
+  for at, byte in entry.bytes {
+    if byte != ' ' { continue }
+    wrapped = "{entry[..at]}\n{entry[at + 1..]}"
+    for marks in Marks.all {
+      expect (wrapped, marks, read(set_out([plain[0], wrapped, plain[1]], marks)))
+        == (wrapped, marks, expected)
+    }
+  }
+}
+
+test "nor do many" (marks: Marks, seed: u64) {
+  var rng = random.new(seed)
+  Samples { plain, awkward, .. } = samples[rng.below(samples.size)]
+  words_per_line = 1 + rng.below(8)
+  var entries = List<Text>()
+  for entry in [
+    plain[0],
+    awkward[rng.below(awkward.size)],
+    awkward[rng.below(awkward.size)],
+    plain[1],
+  ] {
+    // An indent can't show without a wrap, so there's always one after the first word.
+    var wrapped = ""
+    for index, word in entry.words().list() {
+      if index > 0 {
+        wrapped.add(if index == 1 or rng.below(words_per_line) == 0 { "\n" } else { " " })
+      }
+
+      wrapped.add(word)
+    }
+
+    entries.push(wrapped)
+  }
+
+  expect read(set_out(entries, marks)) == unwrapped_reading(entries)
 }
