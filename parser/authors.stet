@@ -55,6 +55,21 @@ pub fn read_authors(tokens: [Token], at: Size, order: NameOrder) -> Name {
   list
 }
 
+// Whether the first author is a person, or a dash.
+pub fn starts_with_person(tokens: [Token], at: Size, order: NameOrder) -> Bool {
+  author = read_author(tokens, Name { start: at }, order) else return false
+  author.roles.any(role => role is :given | :dash)
+}
+
+// Whether the first author is only some capitalized words, as a title or a city would be. An
+// acronym or a word such as "Institute" makes it more than that.
+pub fn starts_with_bare_name(tokens: [Token], at: Size, order: NameOrder) -> Bool {
+  author = read_author(tokens, Name { start: at }, order) else return false
+  author.roles.all(role => role is :family)
+    and not has_organization_word(tokens, at, author.end())
+    and not is_capitals(tokens, at, 9)
+}
+
 fn read_author(tokens: [Token], separator: Name, order: NameOrder) -> Name? {
   at = separator.end()
   if is_dash(tokens, at) {

@@ -50,6 +50,7 @@ pub fn lay_out(tokens: [Token]) -> List<Line> {
     if not is_shared(layout, lines, marks) { continue }
     for at in 1..lines.size {
       lines[at].chance = settle(layout, lines[at].chance, marks[at])
+      lines[at].lacks_mark = not marks[at] and lines[at].chance is not :certain
     }
 
     break
@@ -57,6 +58,7 @@ pub fn lay_out(tokens: [Token]) -> List<Line> {
 
   for at in section_starts {
     if lines[at].chance is not :certain { lines[at].chance = :likely }
+    lines[at].lacks_mark = false
   }
 
   lines
@@ -105,7 +107,7 @@ fn is_shared(layout: Layout, lines: [Line], marks: [Bool]) -> Bool {
 
 fn is_mostly_true(votes: [Bool]) -> Bool { 3 * votes.count(vote => vote) >= 2 * votes.size }
 
-// A line without the mark can still start an entry, if the style makes a strong case for it. A
+// A line without the mark can still start an entry, as boundaries.stet decides. A
 // blank line in the middle of a sentence may be a page break.
 table settle(layout: Layout, chance: Chance, is_marked: Bool) -> Chance {
   _       | :certain                 | _     => :certain

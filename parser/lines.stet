@@ -18,7 +18,12 @@ pub table Chance | bias: Int {
 }
 
 // `start` is the line's first token, and `body` is the first after its label, if it has one.
-pub data Line { start: Size, body: Size, chance: Chance }
+pub data Line {
+  start: Size,
+  body: Size,
+  chance: Chance,
+  lacks_mark: Bool = false,  // The list marks where its entries start, and hasn't marked this line.
+}
 
 const conjunctions = vocabulary("and")
 

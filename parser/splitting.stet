@@ -1,6 +1,7 @@
 // Chooses which of the doubtful lines start entries, by how well a style reads the results.
 
 import ./authors { read_authors }
+import ./boundaries { Piece, confirm_starts }
 import ./lines { Line, could_end_entry }
 import ./matching { read_entry }
 import ./style { Style }
@@ -23,7 +24,7 @@ const fit_score = 8
 const crossing_doubt = 6
 
 // The best way to split the text from some line on, if an entry starts there.
-type Plan { score: Int, next: Size, is_whole: Bool = false }
+type Plan { score: Int, next: Size, fits: Bool = false, is_whole: Bool = false }
 
 // Returns the lines that start entries.
 pub fn split(tokens: [Token], all_lines: [Line], style: Style) -> List<Line> {
@@ -41,13 +42,14 @@ pub fn split(tokens: [Token], all_lines: [Line], style: Style) -> List<Line> {
     }
   }
 
-  var starts = List<Line>(), at: Size = 0
+  var pieces = List<Piece>(), at: Size = 0
   while at < lines.size {
-    starts.push(lines[at])
-    at = plans[at].next
+    Plan { next, fits, .. } = plans[at]
+    pieces.push(Piece { line: lines[at], end: lines.get(next)?.start else tokens.size, fits })
+    at = next
   }
 
-  starts
+  confirm_starts(tokens, pieces, style)
 }
 
 // `plans` has to be filled in for the lines after `first`. A tie goes to the longer entry.
@@ -65,7 +67,9 @@ fn best_plan(
     if read_entry(tokens[lines[first].body..end], style) is some(reading) {
       rest = if next < lines.size { plans[next].score + lines[next].chance.bias } else { 0 }
       score = fit_score + reading.score - entries_crossed * crossing_doubt + rest
-      if score >= best.score { best = Plan { score, next, is_whole: reading.is_whole } }
+      if score >= best.score {
+        best = Plan { score, next, fits: true, is_whole: reading.is_whole }
+      }
     }
 
     if next == lines.size or lines[next].chance is :certain { break }
