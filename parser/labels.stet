@@ -2,33 +2,51 @@
 // onto a line of its own.
 
 import ./lines { Line, could_end_entry, could_start_entry, starts_with_names }
+import ./numbers { month_ends }
 import ./prose { starts_note }
 import ./tokens { Token }
 import ./words { has_digit, is_dash, is_mark, letter_count, touches, word_at }
 
 // A bullet or a key such as "[Knu84]" has no number.
-type Label { end: Size, number: Int? = none }
+type Label { start: Size, end: Size, number: Int? = none }
 
-// Moves the body of each labeled line past its label, and makes it certain to start an entry.
+// Moves the body of each labeled line past its label. That makes it certain to start an entry,
+// unless the label is out of step with the others.
 pub fn find_labels(tokens: [Token], edit lines: [Line]) {
-  var previous: Label? = none
-  for edit line in lines {
+  var previous: Label? = none, doubtful: Label? = none
+  for at in 0..lines.size {
     // A label that's alone on its line belongs with the next one.
-    if previous?.end == line.start {
-      line.chance = :impossible
+    if at > 0 and lines[at - 1].body == lines[at].start {
+      lines[at].chance = :impossible
       continue
     }
 
-    label = label_at(tokens, line.start) else continue
-    if not is_believable(tokens, line.start, label, previous) { continue }
-    line.body = label.end
-    line.chance = :certain
-    previous = label
+    label = label_at(tokens, lines[at].start) else continue
+
+    // A count that goes on from a doubtful label shows that it was one after all.
+    if doubtful?.number is some(number)
+        and label.number == number + 1
+        and previous?.number != number {
+      previous = doubtful
+    }
+
+    if not is_believable(tokens, label, previous) { continue }
+    lines[at].body = label.end
+    if is_out_of_step(tokens, label, previous, lines[at + 1..]) {
+      lines[at].chance = :possible
+      doubtful = label
+    } else {
+      lines[at].chance = :certain
+      previous = label
+      doubtful = none
+    }
   }
 }
 
 // Any one sign of a label turns up by chance, so it takes two.
-fn is_believable(tokens: [Token], at: Size, label: Label, previous: Label?) -> Bool {
+fn is_believable(tokens: [Token], label: Label, previous: Label?) -> Bool {
+  at = label.start
+
   // Once a list is known to have labels, an entry needn't end in a period.
   follows_entry = at == 0
     or tokens[at].gap is :blank_line
@@ -53,16 +71,63 @@ fn is_believable(tokens: [Token], at: Size, label: Label, previous: Label?) -> B
   [follows_entry, is_in_sequence, has_names and not is_alone].count(sign => sign) >= 2
 }
 
+// A wrap before "1 May" or "Part 3. Diet" looks like a label, but not like one of the list's.
+fn is_out_of_step(tokens: [Token], label: Label, previous: Label?, below: [Line]) -> Bool {
+  signs = sign_count(tokens, label)
+  if label.start == 0 or tokens[label.start].gap is :blank_line or signs == 2 { return false }
+  if not month_ends(tokens, label.start).is_empty() { return true }
+
+  next = next_like(tokens, label, previous, below)
+  if previous is some(above) and is_successor(tokens, above, label) {
+    return label.number is not none
+      and next is some(twin)
+      and twin.number == label.number
+      and sign_count(tokens, twin) > signs
+  }
+
+  // It may start a new count, or be in a list that numbers every entry 1.
+  after = next else return true
+  if signs == 0 or (previous is some(above) and is_successor(tokens, above, after)) { return true }
+  after.number != label.number and not is_successor(tokens, label, after)
+}
+
+// Counts whether an entry could end before the label, and whether names come after it.
+fn sign_count(tokens: [Token], label: Label) -> Int {
+  signs = [could_end_entry(tokens, label.start - 1), starts_with_names(tokens, label.end)]
+  signs.count(sign => sign)
+}
+
+// Returns the first label on these lines that has the same form, and could follow either label.
+fn next_like(tokens: [Token], label: Label, previous: Label?, lines: [Line]) -> Label? {
+  for line in lines {
+    other = label_at(tokens, line.start) else continue
+    if not have_same_form(tokens, label, other) { continue }
+    if is_believable(tokens, other, label) or is_believable(tokens, other, previous) {
+      return other
+    }
+  }
+
+  none
+}
+
+fn is_successor(tokens: [Token], label: Label, next: Label) -> Bool {
+  have_same_form(tokens, label, next) and next.number == label.number.map(number => number + 1)
+}
+
+fn have_same_form(tokens: [Token], a: Label, b: Label) -> Bool {
+  tokens[a.start].kind == tokens[b.start].kind and tokens[a.end - 1].kind == tokens[b.end - 1].kind
+}
+
 // Such as "[12]", "[Knu84]", "(12)", "12.", "12)", "12" or a bullet, with some text after it.
 fn label_at(tokens: [Token], at: Size) -> Label? {
   label = try if is_mark(tokens, at, "[") {
     bracketed_label(tokens, at)
   } else if is_mark(tokens, at, "(") {
-    if is_mark(tokens, at + 2, ")") { numbered_label(tokens, at + 1) } else { none }
+    if is_mark(tokens, at + 2, ")") { numbered_label(tokens, at, at + 1) } else { none }
   } else if is_bullet(tokens, at) {
-    Label { end: at + 1 }
+    Label { start: at, end: at + 1 }
   } else {
-    numbered_label(tokens, at)
+    numbered_label(tokens, at, at)
   }
 
   is_on_one_line = tokens[at + 1..label.end].all(token => token.gap is :touching | :space)
@@ -73,13 +138,13 @@ fn bracketed_label(tokens: [Token], at: Size) -> Label? {
   // A key for many authors has a plus sign, as in "[GHJ+95]".
   last = if is_mark(tokens, at + 2, "+") { at + 3 } else { at + 1 }
   if not has_digit(tokens, last) or not is_mark(tokens, last + 1, "]") { return none }
-  Label { end: last + 2, number: word_at(tokens, at + 1)?.to_int() }
+  Label { start: at, end: last + 2, number: word_at(tokens, at + 1)?.to_int() }
 }
 
-fn numbered_label(tokens: [Token], at: Size) -> Label? {
+fn numbered_label(tokens: [Token], start: Size, at: Size) -> Label? {
   number = try word_at(tokens, at)?.to_int()
-  if is_mark(tokens, at + 1, ".)") { return Label { end: at + 2, number } }
-  if touches(tokens, at + 1) { none } else { Label { end: at + 1, number } }
+  if is_mark(tokens, at + 1, ".)") { return Label { start, end: at + 2, number } }
+  if touches(tokens, at + 1) { none } else { Label { start, end: at + 1, number } }
 }
 
 // A longer dash, or one with punctuation after it, stands for repeated authors.

@@ -78,7 +78,7 @@ fn find_section_starts(tokens: [Token], lines: [Line]) -> List<Size> {
 
 fn is_marked(layout: Layout, line: Line, first: Token, margin: Size) -> Bool {
   match layout {
-    :labeled => line.body > line.start
+    :labeled => line.body > line.start and line.chance is :certain
     :hanging => first.indent == margin
     :indented => first.indent > margin
     :spaced => line.start == 0 or first.gap is :blank_line
