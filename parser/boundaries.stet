@@ -12,7 +12,7 @@ import ./words { is_among, is_capitalized, is_mark, letter_count, starts_lower, 
 pub data Piece { line: Line, end: Size, fits: Bool }
 
 // A name after one of these is part of a sentence, as in "Comment on Smith, J.".
-const linking_words = vocabulary("also and at by cf for from in of on see to with")
+const linking_words = vocabulary("also and at by cf for from in of on see the to with")
 
 // Returns the lines that start entries.
 pub fn confirm_starts(tokens: [Token], pieces: [Piece], style: Style) -> List<Line> {
@@ -30,6 +30,12 @@ pub fn confirm_starts(tokens: [Token], pieces: [Piece], style: Style) -> List<Li
 fn has_lost_mark(tokens: [Token], above: Piece, piece: Piece, style: Style) -> Bool {
   first = piece.line.body
   last = above.end - 1
+
+  // Where the marks are in doubt, a name below a complete entry starts another, fit or not.
+  if piece.line.chance is :likely and above.fits and not piece.fits {
+    return not are_whole_together(tokens, above, piece, style)
+  }
+
   if not piece.fits or starts_with_in(tokens, first) or is_among(tokens, last, linking_words) {
     return false
   }
@@ -48,7 +54,11 @@ fn has_lost_mark(tokens: [Token], above: Piece, piece: Piece, style: Style) -> B
   // Below a misfit that has a year of its own, the piece is unlikely to be the rest of it.
   if is_mark(tokens, last, ".") and has_year(tokens[above.line.body..above.end]) { return true }
   not rests_on_bare_name(tokens[first..piece.end], style)
-    and read_entry(tokens[above.line.body..piece.end], style)?.is_whole != true
+    and not are_whole_together(tokens, above, piece, style)
+}
+
+fn are_whole_together(tokens: [Token], above: Piece, piece: Piece, style: Style) -> Bool {
+  read_entry(tokens[above.line.body..piece.end], style)?.is_whole == true
 }
 
 // Whether the text is read as a bare name and then a title, with no year or quotes to set the two

@@ -1,12 +1,16 @@
 // Finds the way in which the whole list sets its entries apart, and holds each line to it.
 
 import ./labels { find_labels }
-import ./lines { Chance, Line, find_lines }
+import ./lines { Chance, Line, chance_at, could_end_entry, find_lines }
+import ./prose { starts_note }
 import ./tokens { Token }
-import ./words { is_mark, phrase_end, starts_with_digit }
+import ./words { is_mark, letter_count, phrase_end, starts_with_digit }
 
 // What marks the first line of each entry. If several are shared, the first of them is used.
 type Layout = labeled | hanging | indented | spaced
+
+// It's `weak` if lines that look like the starts of entries could as well have lost their marks.
+type Support = strong | weak
 
 const headings: List<Text> = [
   "references cited",
@@ -43,20 +47,36 @@ pub fn heading_size(tokens: [Token]) -> Size {
 pub fn lay_out(tokens: [Token]) -> List<Line> {
   var lines = find_lines(tokens)
   find_labels(tokens, edit lines)
-  section_starts = find_section_starts(tokens, lines)
   margin = lines.map(line => tokens[line.start].indent).min() else return lines
+
+  // The length of a line depends on where it wraps, so it has no say in what the marks mean.
+  chances = lines.map(line => {
+    if line.chance is :likely {
+      chance_at(tokens, line.start, follows_short_line: false)
+    } else {
+      line.chance
+    }
+  })
+
   for layout in Layout.all {
     marks = lines.map(line => is_marked(layout, line, tokens[line.start], margin))
-    if not is_shared(layout, lines, marks) { continue }
+    support = support_for(layout, tokens, lines, chances, marks) else continue
     for at in 1..lines.size {
-      lines[at].chance = settle(layout, lines[at].chance, marks[at])
+      // A short line may still be a heading, with an entry that has no mark below it.
+      could_follow_heading = not marks[at] and chances[at] != lines[at].chance
+      lines[at].chance = if could_follow_heading {
+        :unlikely
+      } else {
+        settle(layout, support, chances[at], marks[at])
+      }
+
       lines[at].lacks_mark = not marks[at] and lines[at].chance is not :certain
     }
 
     break
   }
 
-  for at in section_starts {
+  for at in find_section_starts(tokens, lines, chances) {
     if lines[at].chance is not :certain { lines[at].chance = :likely }
     lines[at].lacks_mark = false
   }
@@ -64,16 +84,26 @@ pub fn lay_out(tokens: [Token]) -> List<Line> {
   lines
 }
 
-// Whatever the layout, an occasional blank line sets off something new, such as "Week 2".
-fn find_section_starts(tokens: [Token], lines: [Line]) -> List<Size> {
-  var starts = List<Size>(), blank_count = 0
+// Whatever the layout, a blank line sets off something new, such as "Week 2", unless the text is
+// double-spaced. Then blank lines are common, and some are in the middle of an entry.
+fn find_section_starts(tokens: [Token], lines: [Line], chances: [Chance]) -> List<Size> {
+  var starts = List<Size>(), blank_count = 0, breaks_an_entry = false
   for at, line in lines {
     if tokens[line.start].gap is not :blank_line { continue }
     blank_count += 1
-    if line.chance is :possible | :likely { starts.push(at) }
+    if chances[at] is :possible | :likely { starts.push(at) }
+    if is_continuation(tokens, line, chances[at]) { breaks_an_entry = true }
   }
 
-  if 2 * blank_count < lines.size { starts } else { [] }
+  if breaks_an_entry and 2 * blank_count >= lines.size { [] } else { starts }
+}
+
+// An entry may start as oddly as "eBay" or "[Anon.]", so that alone doesn't show a wrap.
+fn is_continuation(tokens: [Token], line: Line, chance: Chance) -> Bool {
+  at = line.start
+  has_words = letter_count(tokens, at) + letter_count(tokens, at + 1) > 0
+  could_start_oddly = could_end_entry(tokens, at - 1) and has_words and not starts_note(tokens, at)
+  chance is :impossible | :unlikely and not could_start_oddly
 }
 
 fn is_marked(layout: Layout, line: Line, first: Token, margin: Size) -> Bool {
@@ -85,34 +115,50 @@ fn is_marked(layout: Layout, line: Line, first: Token, margin: Size) -> Bool {
   }
 }
 
-// Whether the marks tell some lines from others, and mostly agree with what the lines' text shows.
-// That keeps one stray space, or double spacing, from being taken for the list's layout.
-fn is_shared(layout: Layout, lines: [Line], marks: [Bool]) -> Bool {
+// Returns none unless the marks tell some lines from others, and mostly agree with what the lines'
+// text shows. That keeps one stray space, or double spacing, from being taken for the list's
+// layout.
+fn support_for(
+  layout: Layout,
+  tokens: [Token],
+  lines: [Line],
+  chances: [Chance],
+  marks: [Bool],
+) -> Support? {
   var starts = List<Bool>(), marked = List<Bool>(), has_continuation = false
   for at in 1..lines.size {
-    chance = lines[at].chance
-    if chance is :likely | :certain { starts.push(marks[at]) }
-    if marks[at] { marked.push(chance is not :impossible | :unlikely) }
-    if not marks[at] and chance is not :likely | :certain { has_continuation = true }
+    if chances[at] is :likely | :certain { starts.push(marks[at]) }
+    if marks[at] {
+      marked.push(not is_continuation(tokens, lines[at], lines[at].chance))
+    }
+
+    if not marks[at] and chances[at] is not :likely | :certain { has_continuation = true }
   }
 
   // Labels have been vetted already, so it's enough that a fair share of the entries have one.
   if layout is :labeled {
-    return 3 * marked.size >= starts.size and marks.count(mark => mark) >= 2
+    is_shared = 3 * marked.size >= starts.size and marks.count(mark => mark) >= 2
+    return if is_shared { :strong } else { none }
   }
 
-  tells_lines_apart = marks[0] and has_continuation and not marked.is_empty()
-  tells_lines_apart and is_mostly_true(starts) and is_mostly_true(marked)
+  if not marks[0] or marked.is_empty() or not is_mostly_true(marked) { return none }
+  if has_continuation and is_mostly_true(starts) { return :strong }
+
+  // The wrapped lines may happen to look like names, as "J. Biol. Chem." does.
+  is_deliberate = layout is :spaced or lines.any(line => tokens[line.start].indent > 1)
+  is_outweighed = 2 * starts.count(mark => not mark) > marked.size + 1
+  if is_deliberate and not marks.all(mark => mark) and not is_outweighed { :weak } else { none }
 }
 
 fn is_mostly_true(votes: [Bool]) -> Bool { 3 * votes.count(vote => vote) >= 2 * votes.size }
 
 // A line without the mark can still start an entry, as boundaries.stet decides. A
 // blank line in the middle of a sentence may be a page break.
-table settle(layout: Layout, chance: Chance, is_marked: Bool) -> Chance {
-  _       | :certain                 | _     => :certain
-  :spaced | :impossible or :unlikely | true  => :possible
-  _       | _                        | true  => :certain
-  _       | :possible or :likely     | false => :unlikely
-  _       | _                        | false => :impossible
+table settle(layout: Layout, support: Support, chance: Chance, is_marked: Bool) -> Chance {
+  _       | _     | :certain                 | _     => :certain
+  :spaced | _     | :impossible or :unlikely | true  => :possible
+  _       | _     | _                        | true  => :certain
+  _       | :weak | :likely                  | false => :likely
+  _       | _     | :possible or :likely     | false => :unlikely
+  _       | _     | _                        | false => :impossible
 }

@@ -5,7 +5,8 @@ import ./people { NameOrder, read_person }
 import ./prose
 import ./tokens { Token }
 import ./words {
-  is_among, is_capitalized, is_capitals, is_dash, is_link, is_mark, starts_with_digit, vocabulary,
+  is_among, is_capitalized, is_capitals, is_dash, is_link, is_mark, letter_count, phrase_end,
+  starts_with_digit, vocabulary,
 }
 
 // The bias is added to the score of a split that starts an entry here.
@@ -26,6 +27,16 @@ pub data Line {
 }
 
 const conjunctions = vocabulary("and")
+
+// Those that aren't written like "MA" or "Mass.".
+const regions: List<Text> = [
+  "u . k .", "u . s . a .", "d . c .", "n . c .", "n . j .", "n . y .", "australia", "austria",
+  "canada", "china", "england", "france", "germany", "india", "italy", "japan", "netherlands",
+  "the netherlands", "scotland", "spain", "switzerland",
+]
+
+// This is enough for "Upper Saddle River, N.J., U.S.A.".
+const max_place_tokens = 16
 
 // "John Smith" is left out, since any two capitalized words look like that.
 const telling_orders: List<NameOrder> = [
@@ -56,7 +67,7 @@ pub fn find_lines(tokens: [Token]) -> List<Line> {
   lines
 }
 
-fn chance_at(tokens: [Token], at: Size, follows_short_line: Bool) -> Chance {
+pub fn chance_at(tokens: [Token], at: Size, follows_short_line: Bool) -> Chance {
   has_names = starts_with_names(tokens, at)
   could_start = has_names or could_start_entry(tokens, at)
   last = at - 1
@@ -83,11 +94,14 @@ fn chance_at(tokens: [Token], at: Size, follows_short_line: Bool) -> Chance {
 
 pub fn could_end_entry(tokens: [Token], last: Int) -> Bool {
   if is_mark(tokens, last, ".") { return not prose.expects_more(tokens, last - 1) }
-  is_mark(tokens, last, `?!)]"'`) or is_link(tokens, last) or starts_with_digit(tokens, last)
+  if is_mark(tokens, last, `"'`) { return not is_mark(tokens, last - 1, ",") }
+  is_mark(tokens, last, "?!)]") or is_link(tokens, last) or starts_with_digit(tokens, last)
 }
 
 pub fn could_start_entry(tokens: [Token], at: Size) -> Bool {
-  (is_capitalized(tokens, at) or is_mark(tokens, at, `"'`)) and not prose.starts_note(tokens, at)
+  is_like_3m = starts_with_digit(tokens, at) and tokens[at].key != tokens[at].text
+  (is_capitalized(tokens, at) or is_like_3m or is_mark(tokens, at, `"'`))
+    and not prose.starts_note(tokens, at)
 }
 
 // Whether a dash for repeated authors, or a person's name in some order, starts here.
@@ -96,7 +110,7 @@ pub fn starts_with_names(tokens: [Token], at: Size) -> Bool {
     return tokens[at].text is not "-" | "–" or is_mark(tokens, at + 1, ".,(")
   }
 
-  telling_orders.any(order => {
+  not starts_with_place(tokens, at) and telling_orders.any(order => {
     name = read_person(tokens, at, order, is_first: true) else return false
     name.endings.any(ending => {
       is_mark(tokens, ending.end, ".,;:&(")
@@ -104,6 +118,25 @@ pub fn starts_with_names(tokens: [Token], at: Size) -> Bool {
         or is_mark(tokens, ending.end - 1, ".")
     })
   })
+}
+
+// Whether a publisher's place starts here, such as "Cambridge, MA:" or "Oxford, U.K.:". It would
+// pass for a person's name, and only its region and colon tell it from "Smith, J.: Title".
+pub fn starts_with_place(tokens: [Token], at: Size) -> Bool {
+  var next = at, comma: Size? = none
+  while next < at + max_place_tokens
+      and (is_capitalized(tokens, next) or is_mark(tokens, next, ".,")) {
+    if is_mark(tokens, next, ",") { comma = next }
+    next += 1
+  }
+
+  region = (comma else return false) + 1
+  is_code =
+    next == region + 1 and is_capitals(tokens, region, 3) and letter_count(tokens, region) > 1
+  is_shortened =
+    next == region + 2 and letter_count(tokens, region) > 1 and is_mark(tokens, region + 1, ".")
+  is_mark(tokens, next, ":")
+    and (is_code or is_shortened or phrase_end(tokens, region, regions) == next)
 }
 
 // Whether a line stopped well before it had to, so that it wasn't wrapped.

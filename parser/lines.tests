@@ -22,6 +22,14 @@ test "a line that breaks off is continued" {
   expect second_line(each("Li, K.,\nDoe, J.", "Oxford\nUniversity Press", "vol.\n12")) == :unlikely
 }
 
+test "a publisher's place isn't a name" {
+  place =
+    each("Cambridge, MA", "Cambridge, U.K.", "Reading, Mass.", "New York, NY, USA", "Bonn, Germany")
+  expect second_line("Cats.\n{place}: Big Press") == :possible
+  expect second_line("Cats.\n{each("Li, K.", "Li, J.A.", "Li, Kim", "Li K, Doe JA")}: Dogs")
+    == :likely
+}
+
 test "a short line wasn't wrapped" {
   expect second_line("Reports\nWorld Health Organization. (2020). Cats.") == :likely
 }
