@@ -1,6 +1,7 @@
 // Lists in which nothing but the text shows where entries start.
 
 import ./readings { read, split, style_of }
+import ./samples { samples }
 
 const shannon = "C. E. Shannon, “Communication in the presence of noise,” Proc. IRE, vol. 37, no. 1, pp. 10–21, 1949."
 const lecun = "Y. LeCun, “Deep learning,” Nature, vol. 521, pp. 436–444, 2015."
@@ -33,4 +34,43 @@ test "a book that has lost its publisher doesn't take one from the next entry" {
 
   entries: List<Text> = [shannon, "S. Boyd, Convex Optimization.", next]
   expect split(entries.join("\n")) == entries
+}
+
+// A book or a paper in each style, in the order of `samples`.
+fn write_book(style: Size, title: Str, publisher: Str) -> Text {
+  match style {
+    0 => "Boyd, S., & Li, K. (2004). {title}. {publisher}."
+    1 => "Boyd, S. and Li, K. (2004) {title}. {publisher}."
+    2 => "Boyd, Stephen, and Kim Li. {title}. {publisher}, 2004."
+    3 => "Boyd, Stephen, and Kim Li. 2004. {title}. {publisher}."
+    4 => "S. Boyd and K. Li, {title}. {publisher}, 2004."
+    5 => "Boyd SP, Li KA. {title}. {publisher}; 2004."
+    else =>
+      "Stephen Boyd and Kim Li. 2004. {title}. In Proceedings of CHI. 2004. {publisher}, 1–10."
+  }
+}
+
+test "a book that fits on one line reads the same, whichever sentence a line ends with" {
+  set_time_limit(120s)
+  style = each(0..samples.size)
+  title =
+    each("Convex Optimization", "Anthills of the Savannah. A Novel", "DNA. The Secret of Life")
+  publisher = each(
+    "Knopf",
+    "Cambridge, U.K.: Cambridge Univ. Press",
+    "Providence, RI: Amer. Math. Soc.",
+    "Reading, MA: Addison-Wesley Pub. Co.",
+    "New York, NY, USA: Oxford Univ. Press",
+    "Washington: Natl. Acad. Press",
+  )
+
+  book = write_book(style, title, publisher).replace("..", ".")
+  [above, below] = samples[style].plain else panic("there are two plain entries")
+  expected = read("{above}\n{book}\n{below}")
+  if not expected[1].starts_with("whole") { return }
+  for at, byte in book.bytes {
+    if byte != ' ' or book[at - 1] != '.' { continue }
+    wrapped = "{book[..at]}\n{book[at + 1..]}"
+    expect (wrapped, read("{above}\n{wrapped}\n{below}")) == (wrapped, expected)
+  }
 }
