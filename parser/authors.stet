@@ -3,8 +3,8 @@
 import ./people { Ending, Name, NameOrder, read_person }
 import ./tokens { Token }
 import ./words {
-  after_period, is_among, is_capitalized, is_capitals, is_dash, is_mark, phrase_end, starts_lower,
-  touches, vocabulary,
+  after_period, is_among, is_capitalized, is_capitals, is_dash, is_mark, letter_count, phrase_end,
+  starts_lower, touches, vocabulary,
 }
 
 const conjunctions = vocabulary("and und et")
@@ -67,7 +67,7 @@ pub fn starts_with_bare_name(tokens: [Token], at: Size, order: NameOrder) -> Boo
   author = read_author(tokens, Name { start: at }, order) else return false
   author.roles.all(role => role is :family)
     and not has_organization_word(tokens, at, author.end())
-    and not is_capitals(tokens, at, 9)
+    and (letter_count(tokens, at) == 1 or not is_capitals(tokens, at, 9))
 }
 
 fn read_author(tokens: [Token], separator: Name, order: NameOrder) -> Name? {

@@ -1,25 +1,34 @@
 // Goes over the split that scored best, and holds it to rules that no score may outweigh.
 
 import ./authors { read_authors, starts_with_bare_name, starts_with_person }
-import ./lines { Line, could_end_entry, starts_with_names }
+import ./lines { Line, could_end_entry, starts_with_names, starts_with_place }
 import ./matching { read_entry }
 import ./numbers { is_year }
+import ./prose { ends_sentence }
 import ./style { Style }
 import ./tokens { Token }
-import ./words { is_among, is_capitalized, is_mark, letter_count, starts_lower, vocabulary }
+import ./words {
+  after_period, is_among, is_capitalized, is_capitals, is_dash, is_mark, letter_count, starts_lower,
+  vocabulary,
+}
 
 // A run of lines that could be an entry. It `fits` if the style explains it, in whole or in part.
 pub data Piece { line: Line, end: Size, fits: Bool }
 
-// A name after one of these is part of a sentence, as in "Comment on Smith, J.".
 const linking_words = vocabulary("also and at by cf for from in of on see the to with")
 
 // Returns the lines that start entries.
 pub fn confirm_starts(tokens: [Token], pieces: [Piece], style: Style) -> List<Line> {
   var starts = List<Line>()
   for index, piece in pieces {
-    is_wrap = piece.line.lacks_mark and not has_lost_mark(tokens, pieces[index - 1], piece, style)
-    if not is_wrap { starts.push(piece.line) }
+    is_start = index == 0 or match piece.line.mark {
+      :present => true
+      :missing => has_lost_mark(tokens, pieces[index - 1], piece, style)
+        and not is_made_up(tokens, pieces[index - 1], piece, style)
+      :unknown => not is_made_up(tokens, pieces[index - 1], piece, style)
+    }
+
+    if is_start { starts.push(piece.line) }
   }
 
   starts
@@ -36,7 +45,7 @@ fn has_lost_mark(tokens: [Token], above: Piece, piece: Piece, style: Style) -> B
     return not are_whole_together(tokens, above, piece, style)
   }
 
-  if not piece.fits or starts_with_in(tokens, first) or is_among(tokens, last, linking_words) {
+  if not piece.fits or starts_with_in(tokens, first) or is_linking_word(tokens, last) {
     return false
   }
 
@@ -61,6 +70,35 @@ fn are_whole_together(tokens: [Token], above: Piece, piece: Piece, style: Style)
   read_entry(tokens[above.line.body..piece.end], style)?.is_whole == true
 }
 
+// Whether a piece fits the style by chance, and is really the rest of the entry above. An entry
+// that lacks a field mustn't take it from a real one, so it's not enough that the two fit together.
+fn is_made_up(tokens: [Token], above: Piece, piece: Piece, style: Style) -> Bool {
+  text = tokens[piece.line.body..piece.end]
+  if not piece.fits { return false }
+  if is_linking_word(tokens, above.end - 1) {
+    return are_whole_together(tokens, above, piece, style)
+  }
+
+  if starts_with_person(text, 0, style.names) { return false }
+  if starts_with_place(text, 0) { return true }
+
+  looks_like_rest = starts_with_in(text, 0)
+    or (not above.fits and has_only_authors(tokens, above, style))
+    or (not above.fits and rests_on_bare_name(text, style) and has_publisher_for_title(text, style))
+
+  looks_like_rest and are_whole_together(tokens, above, piece, style)
+}
+
+// Whether the title is read as one such as "Reading, MA: Pub" or "Oxford Univ".
+fn has_publisher_for_title(tokens: [Token], style: Style) -> Bool {
+  roles = read_entry(tokens, style)?.roles else return false
+  first = roles.find(:title) else return false
+  last = roles.find_last_where(role => role is :title) else return false
+  word = if is_mark(tokens, last, ".") { last - 1 } else { last }
+  starts_with_place(tokens, first)
+    or (is_mark(tokens, word + 1, ".") and not ends_sentence(tokens, word + 1))
+}
+
 // Whether the text is read as a bare name and then a title, with no year or quotes to set the two
 // apart. Almost any few sentences can be read that way.
 fn rests_on_bare_name(tokens: [Token], style: Style) -> Bool {
@@ -81,14 +119,23 @@ fn is_heading(tokens: [Token], piece: Piece) -> Bool {
     })
 }
 
+// A name after such a word is part of a sentence, as in "Comment on Smith, J.".
+fn is_linking_word(tokens: [Token], at: Size) -> Bool {
+  is_among(tokens, at, linking_words) and not is_capitals(tokens, at, 2)  // As in "Toronto, ON".
+}
+
 // Such as "In Proceedings of CHI", which would pass for an organization.
 fn starts_with_in(tokens: [Token], at: Size) -> Bool {
   tokens[at].text == "In" and is_capitalized(tokens, at + 1)
 }
 
+// One word, such as "Print" or "JSTOR", is as likely to be the end of the entry before.
 fn has_only_authors(tokens: [Token], piece: Piece, style: Style) -> Bool {
-  end = read_authors(tokens[..piece.end], piece.line.body, style.names).end()
-  end == piece.end or (end == piece.end - 1 and is_mark(tokens, end, "."))
+  start = piece.line.body
+  end = read_authors(tokens[..piece.end], start, style.names).end()
+  after_period(tokens, end) == piece.end
+    and (end > start + 1 or is_dash(tokens, start))
+    and not starts_with_bare_name(tokens, start, style.names)
 }
 
 fn has_year(tokens: [Token]) -> Bool {

@@ -37,6 +37,7 @@ pub fn find_labels(tokens: [Token], edit lines: [Line]) {
       doubtful = label
     } else {
       lines[at].chance = :certain
+      lines[at].mark = :present
       previous = label
       doubtful = none
     }

@@ -70,7 +70,9 @@ pub fn lay_out(tokens: [Token]) -> List<Line> {
         settle(layout, support, chances[at], marks[at])
       }
 
-      lines[at].lacks_mark = not marks[at] and lines[at].chance is not :certain
+      if lines[at].mark is :unknown {
+        lines[at].mark = if marks[at] { :present } else { :missing }
+      }
     }
 
     break
@@ -78,7 +80,7 @@ pub fn lay_out(tokens: [Token]) -> List<Line> {
 
   for at in find_section_starts(tokens, lines, chances) {
     if lines[at].chance is not :certain { lines[at].chance = :likely }
-    lines[at].lacks_mark = false
+    lines[at].mark = :present
   }
 
   lines
@@ -108,7 +110,7 @@ fn is_continuation(tokens: [Token], line: Line, chance: Chance) -> Bool {
 
 fn is_marked(layout: Layout, line: Line, first: Token, margin: Size) -> Bool {
   match layout {
-    :labeled => line.body > line.start and line.chance is :certain
+    :labeled => line.mark is :present
     :hanging => first.indent == margin
     :indented => first.indent > margin
     :spaced => line.start == 0 or first.gap is :blank_line

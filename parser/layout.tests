@@ -22,7 +22,7 @@ test "a stray space or double spacing isn't a layout" {
 
 test "a layout is found even if its only wrapped line looks like a name" {
   lines = lay_out(tokenize("Li K. Cats.\n  PLoS ONE, 1.\nUNESCO. Dogs.\n3M Company. Owls."))
-  expect lines.map(line => line.lacks_mark) == [false, true, false, false]
+  expect lines.map(line => line.mark) == [:unknown, :missing, :present, :present]
   expect lines.map(line => line.chance) == [:certain, :likely, :certain, :certain]
 }
 

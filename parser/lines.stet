@@ -6,7 +6,7 @@ import ./prose
 import ./tokens { Token }
 import ./words {
   is_among, is_capitalized, is_capitals, is_dash, is_link, is_mark, letter_count, phrase_end,
-  starts_with_digit, vocabulary,
+  starts_with_digit, vocabulary, word_at,
 }
 
 // The bias is added to the score of a split that starts an entry here.
@@ -18,13 +18,12 @@ pub table Chance | bias: Int {
   certain        | 0
 }
 
+// Whether a label, an indent or a blank line sets the line off. That's unknown in a list that has
+// no such marks.
+pub type Mark = unknown | present | missing
+
 // `start` is the line's first token, and `body` is the first after its label, if it has one.
-pub data Line {
-  start: Size,
-  body: Size,
-  chance: Chance,
-  lacks_mark: Bool = false,  // The list marks where its entries start, and hasn't marked this line.
-}
+pub data Line { start: Size, body: Size, chance: Chance, mark: Mark = :unknown }
 
 const conjunctions = vocabulary("and")
 
@@ -110,7 +109,10 @@ pub fn starts_with_names(tokens: [Token], at: Size) -> Bool {
     return tokens[at].text is not "-" | "–" or is_mark(tokens, at + 1, ".,(")
   }
 
-  not starts_with_place(tokens, at) and telling_orders.any(order => {
+  is_subtitle =
+    word_at(tokens, at) == "A" and is_capitalized(tokens, at + 1) and is_mark(tokens, at + 2, ".")
+  if is_subtitle or starts_with_place(tokens, at) { return false }
+  telling_orders.any(order => {
     name = read_person(tokens, at, order, is_first: true) else return false
     name.endings.any(ending => {
       is_mark(tokens, ending.end, ".,;:&(")

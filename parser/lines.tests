@@ -30,6 +30,8 @@ test "a publisher's place isn't a name" {
     == :likely
 }
 
+expect second_line("Cats.\nA Novel. Knopf") == :possible
+
 test "a short line wasn't wrapped" {
   expect second_line("Reports\nWorld Health Organization. (2020). Cats.") == :likely
 }
