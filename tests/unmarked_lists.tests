@@ -74,3 +74,33 @@ test "a book that fits on one line reads the same, whichever sentence a line end
     expect (wrapped, read("{above}\n{wrapped}\n{below}")) == (wrapped, expected)
   }
 }
+
+test "an entry after a link is flagged, and a dash doesn't reach over it" {
+  text = """
+    Adams, J. (2001). Cats and dogs. Animal Studies, 3(2), 10–20. https://doi.org/10.1000/x
+    3M Company, Annual report, 2019.
+    ———. (2020). Owls at night. Bird Journal, 4(1), 5–9.
+    """
+
+  expect style_of(text) == "APA"
+  expect read(text) == [
+    "whole: Adams; year=2001; title=Cats and dogs; venue=Animal Studies; volume=3; issue=2; pages=10–20; leftover=https://doi.org/10.1000/x",
+    "misfit: leftover=3M Company, Annual report, 2019.",
+    "whole: unfilled dash; year=2020; title=Owls at night; venue=Bird Journal; volume=4; issue=1; pages=5–9",
+  ]
+}
+
+test "so is one that starts with its title" {
+  text = """
+    Achebe, Chinua. "An Image of Africa." Massachusetts Review, vol. 18, no. 4, 1977, pp. 782-94. https://doi.org/10.1000/x
+    "Fish of the Sea." Time, 3 May 1999, p. 4.
+    Morrison, Toni. Beloved. Knopf, 1987.
+    """
+
+  expect style_of(text) == "MLA"
+  expect read(text) == [
+    "whole: Achebe; title=An Image of Africa; venue=Massachusetts Review; volume=18; issue=4; year=1977; pages=782-94; leftover=https://doi.org/10.1000/x",
+    `misfit: leftover="Fish of the Sea." Time, 3 May 1999, p. 4.`,
+    "whole: Morrison; title=Beloved; venue=Knopf; year=1987",
+  ]
+}
