@@ -128,3 +128,10 @@ test "nor do many" (marks: Marks, seed: u64) {
 
   expect read(set_out(entries, marks)) == unwrapped_reading(entries)
 }
+
+test "a misfit that has lost its mark flags the entry that it's joined to" {
+  lost =
+    each("3M Company, Annual report, 2019.", "“Fish of the Sea.” Time, 1999.", "Roe A, letter.")
+  entries = read("1. {bland} https://doi.org/10.1000/x\n{lost}\n3. {higgins}")
+  expect entries.size == 2 and entries[0].starts_with("partial")
+}

@@ -104,3 +104,73 @@ test "so is one that starts with its title" {
     "whole: Morrison; title=Beloved; venue=Knopf; year=1987",
   ]
 }
+
+// Each has a name, a dash or a year, and fits none of the styles.
+const stray_entries: List<Text> = [
+  "3M Company, Annual report, 2019.",
+  "“Fish of the Sea.” Time, 3 May 1999, p. 4.",
+  "Fish of the sea. (2019). https://a.org/fish",
+  "2019 annual report of the trustees.",
+  "[Anonymous], eleven letters (1850).",
+  "eBay, terms of use, 2021.",
+  "Roe, A. B., personal letter to the author.",
+  "Jane Doe, personal letter.",
+  "———, personal letter.",
+]
+
+// None of these flags the entry that it ends.
+const notes: List<Text> = [
+  "https://doi.org/10.1000/x",
+  "www.a.org/2019/cats.",
+  "https://a.org. Accessed 4 May 2019.",
+  "Retrieved Jan. 4, 2019, from https://a.org",
+  "Retrieved from https://a.org on 4 May 2019.",
+  "Available at: https://a.org (Accessed: 4 May 2020)",
+  "[Online]. Available: https://a.org",
+  "https://a.org (Original work published 1900)",
+  "doi: 10.1056/NEJMra070553. Epub 2019 Jan 4. PMID: 1763",
+]
+
+// Returns the text as it is, and with a line break at each of its spaces in turn.
+fn wraps_of(text: Str) -> List<Text> {
+  var wraps: List<Text> = [text]
+  for at, byte in text.bytes {
+    if byte == ' ' { wraps.push("{text[..at]}\n{text[at + 1..]}") }
+  }
+
+  wraps
+}
+
+test "an entry with a name or a year never disappears into the complete one above it" {
+  set_time_limit(120s)
+  plain = samples[each(0..samples.size)].plain
+  stray = stray_entries[each(0..stray_entries.size)]
+  for entry in plain {
+    for above in [entry] + notes.map(note => "{entry} {note}") {
+      expect split("{above}\n{stray}\n{entry}") == [above, stray, entry]
+    }
+
+    for wrapped in wraps_of(stray) {
+      text = "{entry} {notes[0]}\n{wrapped}\n{entry}"
+      expect (text, read(text)[1..].first()) == (text, "misfit: leftover={stray}")
+    }
+  }
+}
+
+test "a wrapped link or note stays with its entry, and doesn't flag it" {
+  set_time_limit(120s)
+  [entry, below] = samples[each(0..samples.size)].plain else panic("there are two plain entries")
+  note = notes[each(0..notes.size)]
+  expected = read("{entry} {note}\n{below}")
+  expect expected.size == 2 and expected[0].starts_with("whole")
+  for wrapped in wraps_of(" {note}") + wraps_of(note).map(wrap => "\n{wrap}") {
+    expect (wrapped, read("{entry}{wrapped}\n{below}")) == (wrapped, expected)
+  }
+}
+
+test "nor does a year in the second half of a link" {
+  rest =
+    each("2019", "2019/cats.html", "S0140-6736(2019)30001-1", "cats-2019.pdf. Accessed 4 May 2019.")
+  entries = read("{shannon} https://a.org/\n{rest}\n{lecun}")
+  expect entries.size == 2 and entries[0].starts_with("whole")
+}
