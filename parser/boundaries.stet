@@ -17,21 +17,29 @@ pub data Piece { line: Line, end: Size, fits: Bool }
 
 const linking_words = vocabulary("also and at by cf for from in of on see the to with")
 
-// Returns the lines that start entries.
-pub fn confirm_starts(tokens: [Token], pieces: [Piece], style: Style) -> List<Line> {
-  var starts = List<Line>()
+// Joins each piece that can't be an entry to the one above it.
+pub fn join_wrapped(tokens: [Token], pieces: [Piece], style: Style) -> List<Piece> {
+  var joined = List<Piece>()
   for index, piece in pieces {
-    is_start = index == 0 or match piece.line.mark {
-      :present => true
-      :missing => has_lost_mark(tokens, pieces[index - 1], piece, style)
-        and not is_made_up(tokens, pieces[index - 1], piece, style)
-      :unknown => not is_made_up(tokens, pieces[index - 1], piece, style)
+    if index == 0 or starts_entry(tokens, pieces[index - 1], piece, style) {
+      joined.push(piece)
+    } else {
+      edit entry = joined[joined.size - 1]
+      entry.end = piece.end
+      if piece.fits { entry.fits = true }
     }
-
-    if is_start { starts.push(piece.line) }
   }
 
-  starts
+  joined
+}
+
+fn starts_entry(tokens: [Token], above: Piece, piece: Piece, style: Style) -> Bool {
+  match piece.line.mark {
+    :present => true
+    :missing =>
+      has_lost_mark(tokens, above, piece, style) and not is_made_up(tokens, above, piece, style)
+    :unknown => not is_made_up(tokens, above, piece, style)
+  }
 }
 
 // Whether a piece that lacks the list's mark is an entry all the same. Fitting the style isn't
@@ -125,7 +133,7 @@ fn is_linking_word(tokens: [Token], at: Size) -> Bool {
 }
 
 // Such as "In Proceedings of CHI", which would pass for an organization.
-fn starts_with_in(tokens: [Token], at: Size) -> Bool {
+pub fn starts_with_in(tokens: [Token], at: Size) -> Bool {
   tokens[at].text == "In" and is_capitalized(tokens, at + 1)
 }
 
@@ -138,7 +146,7 @@ fn has_only_authors(tokens: [Token], piece: Piece, style: Style) -> Bool {
     and not starts_with_bare_name(tokens, start, style.names)
 }
 
-fn has_year(tokens: [Token]) -> Bool {
+pub fn has_year(tokens: [Token]) -> Bool {
   for at in 0..tokens.size {
     if is_year(tokens, at) { return true }
   }

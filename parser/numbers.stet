@@ -60,7 +60,7 @@ pub fn month_ends(tokens: [Token], at: Size) -> List<Size> {
   ends
 }
 
-fn is_day(tokens: [Token], at: Size) -> Bool {
+pub fn is_day(tokens: [Token], at: Size) -> Bool {
   word_at(tokens, at)?.to_int() is some(day) and 1 <= day <= 31
 }
 

@@ -1,6 +1,7 @@
 // Judges where free text, such as a title or a venue, can start and end. A period is the hard case,
 // since it may end a field, an abbreviation or a sentence inside a title.
 
+import ./notes { find_notes, holds_year }
 import ./tokens { Token }
 import ./words {
   after_period, has_digit, starts_lower, is_among, is_capitalized, is_capitals, is_dash, is_link,
@@ -84,6 +85,11 @@ pub fn ends_sentence(tokens: [Token], at: Int) -> Bool {
   is_mark(tokens, at, ".") and not touches(tokens, at + 1) and not is_abbreviation(tokens, at - 1)
 }
 
+// Whether the token is a period that could be a field's last, as that of "Co." but not "Proc.".
+pub fn could_close_field(tokens: [Token], at: Int) -> Bool {
+  ends_sentence(tokens, at) or is_among(tokens, at - 1, closing_abbreviations)
+}
+
 // Whether a note such as "Retrieved from …" or a link starts here, perhaps after a comma.
 pub fn starts_note(tokens: [Token], at: Size) -> Bool {
   start = if is_mark(tokens, at, ",") { at + 1 } else { at }
@@ -93,17 +99,31 @@ pub fn starts_note(tokens: [Token], at: Size) -> Bool {
 // Returns a position after which no sentence starts, other than a note. An entry that goes on past
 // its style's end is still explained if it only has such notes left.
 pub fn last_sentence_start(tokens: [Token]) -> Size {
+  var has_odd_start = false
   for at in reverse 1..tokens.size {
     follows_stop = ends_sentence(tokens, at - 1) or is_link(tokens, at - 1)
     is_sentence = is_capitalized(tokens, at) and not has_digit(tokens, at)
     if follows_stop and is_sentence and not is_note_word(tokens, at) { return at }
+
+    // So could another entry, at a quote or a name like "3M". Checking each would take quadratic
+    // time.
+    if follows_stop and not has_odd_start and could_start_oddly(tokens, at) {
+      has_odd_start = true
+      if holds_year(tokens[at..], find_notes(tokens[at..])) { return at }
+    }
   }
 
   0
 }
 
+// The second half of a wrapped link may start like "3M" too, but has no space after it.
+fn could_start_oddly(tokens: [Token], at: Size) -> Bool {
+  is_mark(tokens, at, `"'`)
+    or (has_digit(tokens, at) and letter_count(tokens, at) > 0 and is_capitalized(tokens, at + 1))
+}
+
 // Such words also start real names, as in "Retrieved Memories", so what follows has to agree.
-fn is_note_word(tokens: [Token], at: Size) -> Bool {
+pub fn is_note_word(tokens: [Token], at: Size) -> Bool {
   if not is_among(tokens, at, note_words) { return false }
   not is_capitalized(tokens, at + 1)
     or starts_with_digit(tokens, after_period(tokens, at + 2))

@@ -1,11 +1,12 @@
 // Chooses which of the doubtful lines start entries, by how well a style reads the results.
 
 import ./authors { read_authors }
-import ./boundaries { Piece, confirm_starts }
+import ./boundaries { Piece, join_wrapped }
 import ./lines { Line, could_end_entry }
 import ./matching { read_entry }
 import ./style { Style }
 import ./tokens { Token }
+import ./unexplained { settle_unexplained }
 import ./words { is_capitalized, is_mark }
 
 // Trying every run of lines would take cubic time on text that isn't a list. So a run that's tried
@@ -49,7 +50,7 @@ pub fn split(tokens: [Token], all_lines: [Line], style: Style) -> List<Line> {
     at = next
   }
 
-  confirm_starts(tokens, pieces, style)
+  settle_unexplained(tokens, all_lines, join_wrapped(tokens, pieces, style), style)
 }
 
 // `plans` has to be filled in for the lines after `first`. A tie goes to the longer entry.

@@ -151,8 +151,12 @@ test "an entry with a name or a year never disappears into the complete one abov
     }
 
     for wrapped in wraps_of(stray) {
+      // A very short line passes for a heading, so the entry may come back in two pieces.
       text = "{entry} {notes[0]}\n{wrapped}\n{entry}"
-      expect (text, read(text)[1..].first()) == (text, "misfit: leftover={stray}")
+      entries = read(text)
+      pieces =
+        entries[1..entries.size - 1].filter_map(each => each.strip_prefix("misfit: leftover="))
+      expect (text, pieces.join(" ")) == (text, stray)
     }
   }
 }

@@ -1,0 +1,109 @@
+// Finds links, and notes such as "Accessed 4 May 2019", whose years say nothing about a work.
+
+import ./lines { could_end_entry, could_start_entry }
+import ./numbers { is_day, is_year, month_ends }
+import ./prose { ends_sentence, is_note_word, starts_note }
+import ./tokens { Token }
+import ./words { after_period, is_dash, is_link, is_mark, starts_lower, touches, word_at }
+
+// Returns, for each token, whether it's part of a link or a note.
+pub fn find_notes(tokens: [Token]) -> List<Bool> {
+  var in_note = List<Bool>()
+  while in_note.size < tokens.size {
+    at = in_note.size
+    if note_end(tokens, at, follows_note: in_note.last() == true) is some(end) {
+      in_note.grow_to(end, true)
+    } else {
+      in_note.push(false)
+    }
+  }
+
+  in_note
+}
+
+// Whether there's a year outside the notes. "(2019)" only passes for a note if nothing else is
+// there.
+pub fn holds_year(tokens: [Token], in_note: [Bool]) -> Bool {
+  if in_note.all(is_inside => is_inside) { return false }
+  for at, is_inside in in_note {
+    stands_alone = is_mark(tokens, at - 1, "(") and not touches(tokens, at - 1)
+    if is_year(tokens, at) and (stands_alone or not is_inside) { return true }
+  }
+
+  false
+}
+
+fn note_end(tokens: [Token], at: Size, follows_note: Bool) -> Size? {
+  if is_link(tokens, at) { return link_end(tokens, at) }
+  if is_note_word(tokens, at) {
+    is_mid_sentence = word_at(tokens, at - 1) is not none and tokens[at - 1].key != "last"
+    return if follows_note or not is_mid_sentence { sentence_end(tokens, at) } else { none }
+  }
+
+  opens_sentence = follows_note or is_mark(tokens, at - 1, ".")
+  if opens_sentence and is_mark(tokens, at, "([") { bracket_end(tokens, at) } else { none }
+}
+
+// A link that was wrapped goes on in the first word of the next line.
+fn link_end(tokens: [Token], at: Size) -> Size {
+  var end = at + 1
+  while end < tokens.size and ends_line(tokens, end) {
+    var word_end = end + 1
+    while touches(tokens, word_end) { word_end += 1 }
+    if not is_rest_of_link(tokens, end, word_end) { break }
+    end = word_end
+  }
+
+  end
+}
+
+fn is_rest_of_link(tokens: [Token], start: Size, end: Size) -> Bool {
+  is_authors_dash = is_dash(tokens, start) and word_at(tokens, start + 1) is none
+  if is_authors_dash or is_mark(tokens, start, `(["'`) or starts_note(tokens, start) {
+    return false
+  }
+
+  if tokens[start..end].any(token => token.kind is :mark('/')) { return true }
+  starts_sentence = starts_lower(tokens, end) and not starts_note(tokens, end)
+  is_plain_word = end <= start + 2 and (could_start_entry(tokens, start) or starts_sentence)
+  not is_plain_word and could_end_note(tokens, end)
+}
+
+// A note that starts with a word such as "Accessed" goes on to the end of its sentence.
+fn sentence_end(tokens: [Token], start: Size) -> Size {
+  var end = start + 1
+  while end < tokens.size {
+    last = end - 1
+    is_stop = (ends_sentence(tokens, last) and month_ends(tokens, last - 1).is_empty())
+      or (is_link(tokens, last) and tokens[last].text.ends_with("."))
+
+    // It may lack its period, so at the end of a line it takes a date or a plain word to go on.
+    goes_on = not month_ends(tokens, end).is_empty()
+      or tokens[end].key is "on" | "from" | "at"
+      or (is_year(tokens, end) and is_day(tokens, last))
+
+    if is_stop or (ends_line(tokens, end) and could_end_entry(tokens, last) and not goes_on) {
+      break
+    }
+
+    end += 1
+  }
+
+  if is_link(tokens, end - 1) { link_end(tokens, end - 1) } else { end }
+}
+
+// Such as "(Reprint)" or "[Online].", but not the "[Anonymous]" that starts an entry.
+fn bracket_end(tokens: [Token], at: Size) -> Size? {
+  close =
+    at + 1 + try tokens[at + 1..].find_where(token => token.kind is :mark('(' | ')' | '[' | ']'))
+  end = after_period(tokens, close + 1)
+  if is_mark(tokens, close, ")]") and could_end_note(tokens, end) { end } else { none }
+}
+
+fn could_end_note(tokens: [Token], end: Size) -> Bool {
+  ends_line(tokens, end) or starts_note(tokens, end) or is_mark(tokens, end, "([")
+}
+
+fn ends_line(tokens: [Token], end: Size) -> Bool {
+  end == tokens.size or tokens[end].gap is :new_line | :blank_line
+}

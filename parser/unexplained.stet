@@ -1,0 +1,192 @@
+// Settles text that starts on a new line below a complete entry, and that the style explains
+// neither as more of that entry nor as a new one. It's an entry if it opens with a name or holds a
+// year.
+
+import ./authors { starts_with_person }
+import ./boundaries { Piece, has_year, starts_with_in }
+import ./lines { Line, could_end_entry, could_start_entry, starts_with_names, starts_with_place }
+import ./matching { Reading, read_entry }
+import ./notes { find_notes, holds_year }
+import ./numbers { is_year }
+import ./people { NameOrder, read_person }
+import ./prose { could_close_field, starts_note }
+import ./style { Style }
+import ./tokens { Token }
+import ./words { is_among, is_link, is_mark, vocabulary, word_at }
+
+// Capitalized words with one of these among them aren't a person's name, as in "Penguin Books".
+const publishing_words = vocabulary("""
+  archive books conference dissertation edition issue journal library meeting online paper press
+  publishers publishing report review series the thesis volume
+  """)
+
+// Returns the lines that start entries.
+pub fn settle_unexplained(
+  tokens: [Token],
+  lines: [Line],
+  pieces: [Piece],
+  style: Style,
+) -> List<Line> {
+  var starts = List<Line>(), settled_end: Size = 0
+  for index, piece in pieces {
+    if piece.line.start < settled_end { continue }
+    starts.push(piece.line)
+    if not piece.fits { continue }
+
+    // The text may have begun inside the piece, and go on in the misfit below it.
+    below = pieces.get(index + 1)
+    end = if below is some(next) and could_be_more(tokens, next) { next.end } else { piece.end }
+    if find_next_entry(tokens[..end], lines, piece, style) is some(line)
+        and line.start < piece.end {
+      starts.push(line)
+      settled_end = end
+    }
+  }
+
+  starts
+}
+
+fn could_be_more(tokens: [Token], piece: Piece) -> Bool {
+  // A piece that breaks off may have been cut from the rest of its name.
+  end = if word_at(tokens, piece.end - 1) is none { piece.end } else { tokens.size }
+  not piece.fits
+    and piece.line.mark is :unknown
+    and not opens_with_name(tokens[..end], piece.line.start)
+}
+
+// Returns the line at which another entry starts, in the piece or in the tokens after it.
+fn find_next_entry(all_tokens: [Token], all_lines: [Line], piece: Piece, style: Style) -> Line? {
+  body = piece.line.body
+  later = all_lines[all_lines.partition_point(line => line.start <= body)..]
+  lines = later[..later.partition_point(line => line.start < all_tokens.size)]
+  if lines.all(line => line.mark is :missing) { return none }
+
+  // From here on, positions count from the start of the entry.
+  tokens = all_tokens[body..]
+  in_note = find_notes(tokens)
+  breaks: List<Size> = lines
+    .filter(line => line.mark is not :missing and follows_end(tokens, in_note, line.start - body))
+    .map(line => line.start - body)
+
+  // This saves reading most entries again.
+  first = try breaks.first()
+  if not holds_year(tokens[first..], in_note[first..])
+      and not breaks.any(at => opens_with_name(tokens, at)) {
+    return none
+  }
+
+  explained = try explained_end(tokens[..piece.end - body], breaks, style)
+  start = try entry_start(tokens, in_note, breaks.filter(at => at >= explained))
+  lines.first_where(line => line.start == body + start)
+}
+
+// Whether the line above ends in a period, a link or a note, and this one isn't more of that note.
+fn follows_end(tokens: [Token], in_note: [Bool], at: Size) -> Bool {
+  last = at - 1
+  if not in_note[last] {
+    return is_mark(tokens, if is_mark(tokens, last, `"'`) { last - 1 } else { last }, ".")
+  }
+
+  is_open =
+    is_link(tokens, last) and (tokens[last].text.ends_with(",") or tokens[last].text.ends_with(";"))
+  could_end_entry(tokens, last) and not is_open and (not in_note[at] or starts_note(tokens, at))
+}
+
+// Returns how far the style explains the entry, or none if it isn't complete at any of the breaks.
+fn explained_end(tokens: [Token], breaks: [Size], style: Style) -> Size? {
+  var explained: Reading? = none
+  for end in breaks.filter(at => at < tokens.size) + [tokens.size] {
+    reading = read_entry(tokens[..end], style) else continue
+    is_better = if explained is some(above) {
+      explains_more(tokens[..end], above, reading)
+    } else {
+      reading.is_whole or could_end_entry(tokens, end - 1)
+    }
+
+    if is_better { explained = reading }
+  }
+
+  explained?.roles.size
+}
+
+// Whether the longer reading makes sense of the text below the shorter one. A title or a venue can
+// be stretched over almost anything, so fitting isn't enough.
+fn explains_more(tokens: [Token], above: Reading, longer: Reading) -> Bool {
+  start = above.roles.size
+  end = 1 + (longer.roles.find_last_where(role => role is not :leftover) else return false)
+  if end <= start or is_plainly_a_name(tokens, start) { return false }
+  if not longer.is_whole and has_year(tokens[end..]) { return false }
+
+  var adds_number = false, takes_year_for_number = false
+  for at in start..end {
+    if longer.roles[at] is not :volume | :issue | :pages { continue }
+    if is_year(tokens, at) {
+      takes_year_for_number = true
+    } else if not above.roles.has(longer.roles[at]) {
+      adds_number = true
+    }
+  }
+
+  is_stretched = above.roles.has(:venue)
+    and could_close_field(tokens, start - 1)
+    and (longer.roles[..start] != above.roles or longer.roles[start] is :venue)
+
+  if not is_stretched {
+    return adds_number or (longer.is_whole and not takes_year_for_number)
+  }
+
+  // What passed for the venue may have been a subtitle, if the real one follows with its numbers.
+  title_end = max(start, (longer.roles.find_last_where(role => role is :title) else 0) + 1)
+  if longer.roles.find(:year) != above.roles.find(:year) {
+    return adds_number and title_end == start and not longer.roles[..start].has(:venue)
+  }
+
+  title_hides_entry =
+    title_end > start and (starts_with_names(tokens, start) or has_year(tokens[start..title_end]))
+  adds_number and not title_hides_entry
+}
+
+// Returns the break at which an entry starts. Lines that only say where to find the entry above,
+// such as "JSTOR, www.jstor.org/x.", stay with it.
+fn entry_start(tokens: [Token], in_note: [Bool], breaks: [Size]) -> Size? {
+  var start = try breaks.first()
+  for at in breaks[1..] {
+    has_only_notes = in_note[start..at].all(is_inside => is_inside)
+    could_start = could_start_entry(tokens, at) or starts_with_names(tokens, at)
+    if not has_only_notes and not (is_link(tokens, at - 1) and could_start) { continue }
+    if is_entry(tokens[start..at], in_note[start..at]) { return start }
+    start = at
+  }
+
+  if is_entry(tokens[start..], in_note[start..]) { start } else { none }
+}
+
+fn is_entry(tokens: [Token], in_note: [Bool]) -> Bool {
+  opens_with_name(tokens, 0) or holds_year(tokens, in_note)
+}
+
+// Whether a dash for repeated authors starts here, or a person's name in any order.
+fn opens_with_name(tokens: [Token], at: Size) -> Bool {
+  if starts_with_names(tokens, at) {
+    return NameOrder.all.any(order => starts_with_person(tokens, at, order))
+      and not is_among(tokens, at + 1, publishing_words)
+  }
+
+  // Any two capitalized words look like "Jane Doe", so they need the rest of an entry after them.
+  end = read_person(tokens, at, :given_family, is_first: true)?.end() else return false
+  (is_mark(tokens, end, ".,") or word_at(tokens, end) == "and")
+    and end + 1 < tokens.size
+    and not starts_note(tokens, end + 1)
+    and not starts_with_place(tokens, at)
+    and starts_with_person(tokens, at, :given_family)
+    and not tokens[at..end].any(token => publishing_words.has(token.key))
+}
+
+// Such as "Doe, J. (2019)" or "Doe, J., letter", which no title or venue starts like.
+fn is_plainly_a_name(tokens: [Token], at: Size) -> Bool {
+  end = read_person(tokens, at, :family_comma_initials, is_first: true)?.end() else return false
+  could_end_entry(tokens, at - 1)
+    and is_mark(tokens, end - 1, ".")
+    and is_mark(tokens, end, ",(&")
+    and not starts_with_in(tokens, at)
+}
