@@ -178,3 +178,35 @@ test "nor does a year in the second half of a link" {
   entries = read("{shannon} https://a.org/\n{rest}\n{lecun}")
   expect entries.size == 2 and entries[0].starts_with("whole")
 }
+
+test "a publisher that's wrapped stays with its entry, which keeps its flag" {
+  text = """
+    Anderson, Benedict. 1983. Imagined Communities. London: Verso.
+    Bourdieu, Pierre. 1977. Outline of a Theory of Practice. Translated by Richard Nice.
+    Cambridge: Cambridge University Press.
+    ———. 1990. The Logic of Practice. Stanford: Stanford University Press.
+    """
+
+  expect style_of(text) == "Chicago"
+  expect read(text) == [
+    "whole: Anderson; year=1983; title=Imagined Communities; venue=London: Verso",
+    "partial: Bourdieu; year=1977; title=Outline of a Theory of Practice; venue=Translated by Richard Nice; leftover=Cambridge: Cambridge University Press.",
+    "whole: Bourdieu@1; year=1990; title=The Logic of Practice; venue=Stanford: Stanford University Press",
+  ]
+}
+
+test "so does a database" {
+  text = """
+    Achebe, Chinua. Things Fall Apart. Anchor Books, 1994.
+    Borroff, Marie. "Sound Symbolism." PMLA, vol. 107, no. 1, 1992, pp. 131-44.
+    JSTOR, www.jstor.org/stable/462806.
+    ---. Language and the Poet. U of Chicago P, 1979.
+    """
+
+  expect style_of(text) == "MLA"
+  expect read(text) == [
+    "whole: Achebe; title=Things Fall Apart; venue=Anchor Books; year=1994",
+    "partial: Borroff; title=Sound Symbolism; venue=PMLA; volume=107; issue=1; year=1992; pages=131-44; leftover=JSTOR, www.jstor.org/stable/462806.",
+    "whole: Borroff@1; title=Language and the Poet; venue=U of Chicago P; year=1979",
+  ]
+}
