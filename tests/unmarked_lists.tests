@@ -210,3 +210,45 @@ test "so does a database" {
     "whole: Borroff@1; title=Language and the Poet; venue=U of Chicago P; year=1979",
   ]
 }
+
+// None of these has a name at its start, or a year outside a link or a note.
+const endings: List<Text> = [
+  "Print.",
+  "Cambridge: Cambridge University Press.",
+  "Cambridge, MA: MIT Press.",
+  "Penguin Books. Kindle edition.",
+  "Translated by Richard Nice. Read it all.",
+  "JSTOR, www.jstor.org/stable/2019. Accessed 4 May 2019.",
+  "Project MUSE, doi:10.1353/x. Last accessed May 4, 2019.",
+  "“Special issue on cats.”",
+]
+
+test "an ending with neither a name nor a year reads as it does on one line" {
+  set_time_limit(120s)
+  [entry, below] = samples[each(0..samples.size)].plain else panic("there are two plain entries")
+  ending = endings[each(0..endings.size)]
+  for above in [entry, "{entry} https://a.org"] {
+    expected = read("{above} {ending}\n{below}")
+    for wrapped in wraps_of(" {ending}") + wraps_of(ending).map(wrap => "\n{wrap}") {
+      expect (wrapped, read("{above}{wrapped}\n{below}")) == (wrapped, expected)
+    }
+  }
+}
+
+test "an ending and then a stray entry are told apart at a link" {
+  above = "{shannon} JSTOR, www.jstor.org/stable/1. Accessed 4 May 2019."
+  stray = each("3M Company, Annual report, 2019.", "Roe, A. B., personal letter.")
+  text =
+    "{above.replace(" JSTOR", "\nJSTOR").replace(" Acc", each(" Acc", "\nAcc"))}\n{stray}\n{lecun}"
+  expect split(text) == [above, stray, lecun]
+}
+
+test "a line that closes a bracket doesn't start an entry" {
+  report = "World Bank. Poverty [Internet]. Geneva: WHO; 2020 [cited 2021\nMar 3]. Available from: https://a.org"
+  plain = "Li K. Cats. Lancet. 1986;1:307-10."
+  expect read("{plain}\n{report}\n{plain}") == read("{plain}\n{report.replace("\n", " ")}\n{plain}")
+}
+
+test "a heading after a blank line isn't an ending" {
+  expect split("{shannon}\n{lecun}\n\nWeek 2\n{lecun}") == [shannon, lecun, "Week 2", lecun]
+}
