@@ -8,8 +8,8 @@ import ./prose { ends_sentence }
 import ./style { Style }
 import ./tokens { Token }
 import ./words {
-  after_period, is_among, is_capitalized, is_capitals, is_dash, is_mark, letter_count, starts_lower,
-  vocabulary,
+  after_period, is_among, is_bracket, is_capitalized, is_capitals, is_dash, is_mark, letter_count,
+  starts_lower, vocabulary,
 }
 
 // A run of lines that could be an entry. It `fits` if the style explains it, in whole or in part.
@@ -38,7 +38,8 @@ fn starts_entry(tokens: [Token], above: Piece, piece: Piece, style: Style) -> Bo
     :present => true
     :missing =>
       has_lost_mark(tokens, above, piece, style) and not is_made_up(tokens, above, piece, style)
-    :unknown => not is_made_up(tokens, above, piece, style)
+    :unknown =>
+      not closes_bracket(tokens, above, piece) and not is_made_up(tokens, above, piece, style)
   }
 }
 
@@ -72,6 +73,15 @@ fn has_lost_mark(tokens: [Token], above: Piece, piece: Piece, style: Style) -> B
   if is_mark(tokens, last, ".") and has_year(tokens[above.line.body..above.end]) { return true }
   not rests_on_bare_name(tokens[first..piece.end], style)
     and not are_whole_together(tokens, above, piece, style)
+}
+
+// Whether the piece starts inside brackets, as in "[cited 2021" above "Mar 3]".
+fn closes_bracket(tokens: [Token], above: Piece, piece: Piece) -> Bool {
+  before = tokens[above.line.body..above.end].last_where(is_bracket)?.kind
+  after = tokens[piece.line.start..piece.end].first_where(is_bracket)?.kind
+  piece.line.body == piece.line.start
+    and before is some(:mark('(' | '['))
+    and after is some(:mark(')' | ']'))
 }
 
 fn are_whole_together(tokens: [Token], above: Piece, piece: Piece, style: Style) -> Bool {

@@ -1,10 +1,12 @@
 // Finds links, and notes such as "Accessed 4 May 2019", whose years say nothing about a work.
 
 import ./lines { could_end_entry, could_start_entry }
-import ./numbers { is_day, is_year, month_ends }
+import ./numbers { is_day, is_month, is_year }
 import ./prose { ends_sentence, is_note_word, starts_note }
 import ./tokens { Token }
-import ./words { after_period, is_dash, is_link, is_mark, starts_lower, touches, word_at }
+import ./words {
+  after_period, is_bracket, is_dash, is_link, is_mark, starts_lower, touches, word_at,
+}
 
 // Returns, for each token, whether it's part of a link or a note.
 pub fn find_notes(tokens: [Token]) -> List<Bool> {
@@ -69,33 +71,35 @@ fn is_rest_of_link(tokens: [Token], start: Size, end: Size) -> Bool {
   not is_plain_word and could_end_note(tokens, end)
 }
 
-// A note that starts with a word such as "Accessed" goes on to the end of its sentence.
+// A note that starts with a word such as "Accessed" goes on to the end of its sentence. It may lack
+// its period, so a line that could end it does.
 fn sentence_end(tokens: [Token], start: Size) -> Size {
   var end = start + 1
   while end < tokens.size {
     last = end - 1
-    is_stop = (ends_sentence(tokens, last) and month_ends(tokens, last - 1).is_empty())
-      or (is_link(tokens, last) and tokens[last].text.ends_with("."))
-
-    // It may lack its period, so at the end of a line it takes a date or a plain word to go on.
-    goes_on = not month_ends(tokens, end).is_empty()
-      or tokens[end].key is "on" | "from" | "at"
-      or (is_year(tokens, end) and is_day(tokens, last))
-
-    if is_stop or (ends_line(tokens, end) and could_end_entry(tokens, last) and not goes_on) {
-      break
-    }
-
+    is_stop =
+      ends_sentence(tokens, last) or (is_link(tokens, last) and tokens[last].text.ends_with("."))
+    could_stop = ends_line(tokens, end)
+      and could_end_entry(tokens, last)
+      and tokens[end].text is not "on" | "from" | "at"
+    if (is_stop or could_stop) and not is_inside_date(tokens, end) { break }
     end += 1
   }
 
   if is_link(tokens, end - 1) { link_end(tokens, end - 1) } else { end }
 }
 
+// Whether the position is between two pieces of a date, such as "4 Jan. 2019" or "2019 Jan 4".
+fn is_inside_date(tokens: [Token], at: Size) -> Bool {
+  is_number = is_day(tokens, at) or is_year(tokens, at)
+  if is_mark(tokens, at - 1, ".") { return is_number and is_month(tokens, at - 2) }
+  if is_month(tokens, at) { return is_day(tokens, at - 1) or is_year(tokens, at - 1) }
+  is_day(tokens, at - 1) and is_year(tokens, at)
+}
+
 // Such as "(Reprint)" or "[Online].", but not the "[Anonymous]" that starts an entry.
 fn bracket_end(tokens: [Token], at: Size) -> Size? {
-  close =
-    at + 1 + try tokens[at + 1..].find_where(token => token.kind is :mark('(' | ')' | '[' | ']'))
+  close = at + 1 + try tokens[at + 1..].find_where(is_bracket)
   end = after_period(tokens, close + 1)
   if is_mark(tokens, close, ")]") and could_end_note(tokens, end) { end } else { none }
 }

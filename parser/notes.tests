@@ -13,6 +13,7 @@ test "a year in a link or a note doesn't count" {
     "Accessed 4 May\n2019.",
     "Accessed 4\nMay 2019.",
     "Accessed Jan. 4\n2019.",
+    "Accessed Jan.\n4, 2019.",
     "Last accessed 4 May 2019",
     "Retrieved from https://a.org\non 4 May 2019",
     "(Original work published 1900)",

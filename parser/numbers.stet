@@ -37,11 +37,11 @@ pub fn year_ends(tokens: [Token], at: Size) -> List<Size> {
 // Such as "Jan.", "Spring", "March 3", "3 March" or "Jul./Aug.".
 pub fn month_ends(tokens: [Token], at: Size) -> List<Size> {
   var ends = List<Size>(), next = if is_day(tokens, at) { at + 1 } else { at }
-  if not is_among(tokens, next, months) { return [] }
+  if not is_month(tokens, next) { return [] }
 
   // The second time around is for the end of a range.
   for _ in 0..2 {
-    if is_among(tokens, next, months) {
+    if is_month(tokens, next) {
       ends.push(next + 1)
       next = after_period(tokens, next + 1)
       ends.push(next)
@@ -60,7 +60,9 @@ pub fn month_ends(tokens: [Token], at: Size) -> List<Size> {
   ends
 }
 
-pub fn is_day(tokens: [Token], at: Size) -> Bool {
+pub fn is_month(tokens: [Token], at: Int) -> Bool { is_among(tokens, at, months) }
+
+pub fn is_day(tokens: [Token], at: Int) -> Bool {
   word_at(tokens, at)?.to_int() is some(day) and 1 <= day <= 31
 }
 

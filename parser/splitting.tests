@@ -39,10 +39,14 @@ test "an entry that doesn't fit is kept apart from its neighbors" {
     "Doe J. Dogs of\nthe world. Lancet.\n2020;1:2-3.",
     "Doe, J. (2019).",
     "Doe, Jane. The dog book.\nBig Press,\n2001.",
-    "Week 2",
   )
 
   check("Li, K. (2020). Cats. Nature, 1.\n|{misfit}\n|Roe, A. (2021). Owls.")
+}
+
+test "a line with neither a name nor a year ends the entry above, unless it's set off" {
+  check("Li, K. (2020). Cats. Nature, 1.\nWeek 2\n|Roe, A. (2021). Owls.")
+  check("Li, K. (2020). Cats. Nature, 1.\n\n|Week 2\n|Roe, A. (2021). Owls.\n|Li, K. (2022). Bats.")
 }
 
 test "two entries that don't fit are kept apart from each other" {

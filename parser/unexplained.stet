@@ -1,6 +1,6 @@
 // Settles text that starts on a new line below a complete entry, and that the style explains
-// neither as more of that entry nor as a new one. It's an entry if it opens with a name or holds a
-// year.
+// neither as more of that entry nor as a new one. It's an entry of its own if it opens with a name
+// or holds a year, and otherwise it's the end of the entry above.
 
 import ./authors { starts_with_person }
 import ./boundaries { Piece, has_year, starts_with_in }
@@ -33,12 +33,12 @@ pub fn settle_unexplained(
     starts.push(piece.line)
     if not piece.fits { continue }
 
-    // The text may have begun inside the piece, and go on in the misfit below it.
-    below = pieces.get(index + 1)
-    end = if below is some(next) and could_be_more(tokens, next) { next.end } else { piece.end }
-    if find_next_entry(tokens[..end], lines, piece, style) is some(line)
-        and line.start < piece.end {
-      starts.push(line)
+    // The text may start inside the piece, or in the misfit below it, or run from one to the other.
+    end = nameless_misfit_end(tokens, pieces[index + 1..]) else piece.end
+    next_entry = find_next_entry(tokens[..end], lines, piece, style)
+    is_inside = next_entry is some(line) and line.start < piece.end
+    if is_inside or (end > piece.end and can_take_ending(tokens[..end], piece, style)) {
+      if next_entry is some(line) { starts.push(line) }
       settled_end = end
     }
   }
@@ -46,12 +46,29 @@ pub fn settle_unexplained(
   starts
 }
 
-fn could_be_more(tokens: [Token], piece: Piece) -> Bool {
-  // A piece that breaks off may have been cut from the rest of its name.
-  end = if word_at(tokens, piece.end - 1) is none { piece.end } else { tokens.size }
-  not piece.fits
-    and piece.line.mark is :unknown
-    and not opens_with_name(tokens[..end], piece.line.start)
+// Whether the piece is a complete entry that ends in a period or a link, or in half of a note.
+fn can_take_ending(tokens: [Token], piece: Piece, style: Style) -> Bool {
+  body = piece.line.body
+  last = piece.end - 1
+  in_note = find_notes(tokens[body..])
+  (is_period(tokens, last) or is_link(tokens, last) or in_note[piece.end - body])
+    and read_entry(tokens[body..piece.end], style) is not none
+}
+
+// Returns where the first piece ends, if it's a misfit with no mark and no name. One that breaks
+// off at a word may have been cut from the next.
+fn nameless_misfit_end(tokens: [Token], pieces: [Piece]) -> Size? {
+  var end: Size? = none
+  for piece in pieces {
+    breaks_off = word_at(tokens, piece.end - 1) is not none
+    has_name =
+      opens_with_name(if breaks_off { tokens } else { tokens[..piece.end] }, piece.line.start)
+    if piece.fits or piece.line.mark is not :unknown or has_name { break }
+    end = piece.end
+    if not breaks_off { break }
+  }
+
+  end
 }
 
 // Returns the line at which another entry starts, in the piece or in the tokens after it.
@@ -83,13 +100,15 @@ fn find_next_entry(all_tokens: [Token], all_lines: [Line], piece: Piece, style: 
 // Whether the line above ends in a period, a link or a note, and this one isn't more of that note.
 fn follows_end(tokens: [Token], in_note: [Bool], at: Size) -> Bool {
   last = at - 1
-  if not in_note[last] {
-    return is_mark(tokens, if is_mark(tokens, last, `"'`) { last - 1 } else { last }, ".")
-  }
-
+  if not in_note[last] { return is_period(tokens, last) }
   is_open =
     is_link(tokens, last) and (tokens[last].text.ends_with(",") or tokens[last].text.ends_with(";"))
   could_end_entry(tokens, last) and not is_open and (not in_note[at] or starts_note(tokens, at))
+}
+
+// It may be inside a closing quote.
+fn is_period(tokens: [Token], at: Int) -> Bool {
+  is_mark(tokens, at, ".") or (is_mark(tokens, at, `"'`) and is_mark(tokens, at - 1, "."))
 }
 
 // Returns how far the style explains the entry, or none if it isn't complete at any of the breaks.
@@ -149,13 +168,18 @@ fn explains_more(tokens: [Token], above: Reading, longer: Reading) -> Bool {
 // Returns the break at which an entry starts. Lines that only say where to find the entry above,
 // such as "JSTOR, www.jstor.org/x.", stay with it.
 fn entry_start(tokens: [Token], in_note: [Bool], breaks: [Size]) -> Size? {
-  var start = try breaks.first()
-  for at in breaks[1..] {
-    has_only_notes = in_note[start..at].all(is_inside => is_inside)
+  var start = try breaks.first(), has_link = false, has_only_notes = true
+  for index in 1..breaks.size {
+    (previous, at) = (breaks[index - 1], breaks[index])
+    if tokens[previous..at].any(token => token.kind is :link) { has_link = true }
+    if in_note[previous..at].has(false) { has_only_notes = false }
+
     could_start = could_start_entry(tokens, at) or starts_with_names(tokens, at)
-    if not has_only_notes and not (is_link(tokens, at - 1) and could_start) { continue }
+    if not has_only_notes and not (has_link and in_note[at - 1] and could_start) { continue }
     if is_entry(tokens[start..at], in_note[start..at]) { return start }
     start = at
+    has_link = false
+    has_only_notes = true
   }
 
   if is_entry(tokens[start..], in_note[start..]) { start } else { none }
@@ -176,6 +200,7 @@ fn opens_with_name(tokens: [Token], at: Size) -> Bool {
   end = read_person(tokens, at, :given_family, is_first: true)?.end() else return false
   (is_mark(tokens, end, ".,") or word_at(tokens, end) == "and")
     and end + 1 < tokens.size
+    and not starts_note(tokens, at)
     and not starts_note(tokens, end + 1)
     and not starts_with_place(tokens, at)
     and starts_with_person(tokens, at, :given_family)

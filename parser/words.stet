@@ -27,6 +27,8 @@ pub fn is_mark(tokens: [Token], at: Int, marks: Str) -> Bool {
   false
 }
 
+pub fn is_bracket(token: Token) -> Bool { token.kind is :mark('(' | ')' | '[' | ']') }
+
 pub fn is_dash(tokens: [Token], at: Int) -> Bool { tokens.get(at)?.kind is some(:dash) }
 
 pub fn is_link(tokens: [Token], at: Int) -> Bool { tokens.get(at)?.kind is some(:link) }
