@@ -23,3 +23,46 @@ test "a numbered article in ACM" {
     "whole: Cohen; Nutt; year=2007; title=Deciding equivalences; venue=J. ACM; volume=54; issue=2; pages=5; leftover=April 2007; leftover=50",
   ]
 }
+
+const titles: List<Text> = ["Cats", "Part one. The early years", "A study, 1990–1995"]
+
+test "a closing date is never part of a field" {
+  title = titles[each(0..titles.size)]
+  venue = each("New York Times", "Atlantic", "Psychology, Public Policy, and Law")
+  date = each("March 8, 2017", "Jan. 5, 2017", "17 April 2017", "July/August 2017", "March 8")
+  link = each("", " https://a.org")
+  expect read("{anderson}\nLi, Kim. 2017. “{title}.” {venue}, {date}.{link}")[1]
+    == "whole: Li; year=2017; title={title}; venue={venue}; leftover={date}{link.replace(" ", "; leftover=")}"
+}
+
+test "an article's number is its pages, and a count never is" {
+  title = titles[each(0..titles.size)]
+  venue = each("J. ACM", "ACM Trans. Inf. Syst.")
+  (numbers, fields) = each(
+    ("54, 2, Article 5 (May 2007), 50 pages", "issue=2; pages=5; leftover=May 2007; leftover=50"),
+    ("54, 2, Article 5 (May 2007)", "issue=2; pages=5; leftover=May 2007"),
+    ("54, Article 5 (2007), 1 page", "pages=5; leftover=2007; leftover=1"),
+    ("54, CSCW, Article 5 (2007), 50 pages", "leftover=CSCW; pages=5; leftover=2007; leftover=50"),
+    ("54, 2 (May 2007), 50 pages", "issue=2; leftover=May 2007; leftover=50"),
+    ("54, 2, Article 5 (2007), 5:1–5:50", "issue=2; leftover=5; leftover=2007; pages=5:1–5:50"),
+  )
+
+  entry = "Kim Li. 2007. {title}. {venue} {numbers}.".replace(" page", each(" page", "\npage"))
+  expect read("{lamport}\n{entry}")[1]
+    == "whole: Li; year=2007; title={title}; venue={venue}; volume=54; {fields}"
+}
+
+test "numbers in a form that the style lacks flag the entry, and don't hide in a field" {
+  text = each(
+    "{anderson}\nLi, Kim. 2017. “Cats.” {each("Times, March 8, 2017, 12", "Nature 12 (3), 45-67", "Nature (Spring): 1-2")}.",
+    "{lamport}\nKim Li. 2007. Cats. J. ACM 54, 2 (May 2007), {each("50 leaves", "n.p")}.",
+  )
+
+  expect not read(text)[1].starts_with("whole")
+}
+
+test "a title may still start with a quoted sentence" {
+  title = each("“Help me.” A study", "“Help me.” A study, 1990–1995")
+  expect read("{anderson}\nLi, Kim. 2017. {title}. London: Verso.")[1]
+    == "whole: Li; year=2017; title={title}; venue=London: Verso"
+}
