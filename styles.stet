@@ -45,7 +45,8 @@ pub fn mla() -> Style {
 pub fn chicago() -> Style {
   start = `<authors>. <year>. `
   described("Chicago", :first_inverted, [
-    start + `"<title>." <venue>[ <volume>[ (<issue>)|, no. <issue>][ (<month>)][: <pages>]].`,
+    start
+      + `"<title>." <venue>[, <date>| <volume>[ (<issue>)|, no. <issue>][ (<month>)][: <pages>]].`,
     start + `"<title>." In <venue>[, edited by <other>], <pages>.[ <other>.]`,
     start + `<title>.[ <venue>.]`,
   ])
@@ -75,8 +76,10 @@ pub fn vancouver() -> Style {
 // Kim Li and Jo A. Doe. 2020. Title. Venue 12, 3 (Jan. 2020), 45–67.
 pub fn acm() -> Style {
   start = `<authors>. <year>. <title>.`
+  count = `[, <other> pages|, <other> page].`
   described("ACM", :given_family, [
-    start + ` <venue> <volume>[, <issue>] (<other>)[, <pages>].`,
+    start + ` <venue> <volume>[, <issue>][, Article <other>] (<other>)[, <pages>]` + count,
+    start + ` <venue> <volume>[, <issue>|, <other>], Article <pages> (<other>)` + count,
     start + ` In <venue>[. <other>][, <pages>].`,
     start + `[ <venue>.]`,
   ])

@@ -176,6 +176,7 @@ fn slot_endings(tokens: [Token], slot: Slot, at: Size, names: NameOrder) -> List
     :authors => return read_authors(tokens, at, names).endings
     :year => numbers.year_ends(tokens, at)
     :month => numbers.month_ends(tokens, at)
+    :date => numbers.date_ends(tokens, at)
     :volume => numbers.volume_ends(tokens, at)
     :issue => numbers.issue_ends(tokens, at)
     :pages => numbers.pages_ends(tokens, at)
@@ -221,7 +222,7 @@ fn mark(edit roles: [Role], tokens: [Token], step: Step, start: Size, end: Size,
     :slot(:volume) => :volume
     :slot(:issue) => :issue
     :slot(:pages) => :pages
-    :slot(:month | :other) => :leftover
+    :slot(:month | :date | :other) => :leftover
     :word(_) | :symbol(_) | :space | :may_skip_to(_) | :skip_to(_) => :punctuation
   }
 

@@ -60,6 +60,18 @@ pub fn month_ends(tokens: [Token], at: Size) -> List<Size> {
   ends
 }
 
+// A month with a day, a year or both, such as "March 8, 2017", "Spring 2017" or "8 March".
+pub fn date_ends(tokens: [Token], at: Size) -> List<Size> {
+  var ends = List<Size>()
+  for end in month_ends(tokens, at) {
+    if is_day(tokens, at) or is_day(tokens, end - 1) { ends.push(end) }
+    year = if is_mark(tokens, end, ",") { end + 1 } else { end }
+    if is_year(tokens, year) { ends.push(year + 1) }
+  }
+
+  ends
+}
+
 pub fn is_month(tokens: [Token], at: Int) -> Bool { is_among(tokens, at, months) }
 
 pub fn is_day(tokens: [Token], at: Int) -> Bool {

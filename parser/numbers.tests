@@ -25,6 +25,12 @@ test "months" {
   expect readings(each("3", "Nature"), month_ends) == []
 }
 
+test "dates" {
+  expect readings("Jan. 5, 2020", date_ends) == ["Jan. 5", "Jan. 5, 2020"]
+  expect readings("Spring 2020", date_ends) == ["Spring 2020"]
+  expect readings(each("Spring", "2020", "5"), date_ends) == []
+}
+
 test "volumes and issues" {
   expect readings("12(3)", volume_ends) == ["12"] and readings("XIV,", volume_ends) == ["XIV"]
   expect readings(each("2nd", "MD", "-"), volume_ends) == []

@@ -66,11 +66,11 @@ const gaps: List<Text> = [" ", " ", " ", "", "\n", "\n  ", "\n\n"]
 
 const pattern_pieces: List<Text> = [
   "<authors>", "<year>", "<title>", "<venue>", "<volume>", "<issue>", "<pages>", "<month>",
-  "<other>", ". ", ", ", " ", "[", "]", "|", "(", ")", "in",
+  "<date>", "<other>", ". ", ", ", " ", "[", "]", "|", "(", ")", "in",
 ]
 
 const style_words = Set.of(
-  "in ed eds edn editor editors edited translated by vol no p pp article".words()
+  "in ed eds edn editor editors edited translated by vol no p pp page pages article".words()
     .map(word => copy word)
 )
 
