@@ -25,6 +25,7 @@ const missing_period_doubt = 1
 const year_like_doubt = 1
 const unexplained_end_doubt = 2
 const open_bracket_doubt = 6
+const hidden_numbers_doubt = 3
 
 // A route has matched the tokens before `at`. `step` took it there, from that step's route at index
 // `previous`.
@@ -125,7 +126,8 @@ fn advance_through_prose(
 ) -> List<Route> {
   gain = if kind is :other { 0 } else { field_score }
   var moved = List<Route>(), open: Route? = none, waiting: Size = 0
-  var depth = 0  // How many brackets the open route is inside.
+  var depth = 0                // How many brackets the open route is inside.
+  var has_left_quotes = false  // Whether it has gone on past a quoted sentence.
   for at in routes[0].at..tokens.size {
     if is_link(tokens, at) { open = none }
     if routes.get(waiting) is some(route) and route.at == at {
@@ -133,6 +135,7 @@ fn advance_through_prose(
       if prose.can_start(tokens, at, kind) and not (open is some(other) and other.score >= score) {
         open = Route { at, score, step: number, previous: waiting }
         depth = 0
+        has_left_quotes = false
       }
 
       waiting += 1
@@ -142,10 +145,18 @@ fn advance_through_prose(
     if is_mark(tokens, at, ")]") and depth > 0 { depth -= 1 }
     if edit open is some(route) {
       if prose.ending_doubt(tokens, at + 1, kind) is some(doubt) {
-        score = route.score - doubt - if depth > 0 { open_bracket_doubt } else { 0 }
+        var score = route.score - doubt
+        if depth > 0 { score -= open_bracket_doubt }
+
+        // A quoted title, and then text that ends in numbers, is an article and not one long title.
+        if has_left_quotes and prose.ends_with_numbers(tokens, at + 1) {
+          score -= hidden_numbers_doubt
+        }
+
         moved.push(Route { ..route, at: at + 1, score })
       }
 
+      if is_mark(tokens, at, `"`) and is_mark(tokens, at - 1, ".?!") { has_left_quotes = true }
       if depth == 0 { route.score -= prose.passing_doubt(tokens, at, kind) }
     }
   }

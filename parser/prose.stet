@@ -2,6 +2,7 @@
 // since it may end a field, an abbreviation or a sentence inside a title.
 
 import ./notes { find_notes, holds_year }
+import ./numbers { is_month, is_year }
 import ./tokens { Token }
 import ./words {
   after_period, has_digit, starts_lower, is_among, is_capitalized, is_capitals, is_dash, is_link,
@@ -73,12 +74,25 @@ pub fn passing_doubt(tokens: [Token], at: Size, prose: Prose) -> Int {
     return if ends_sentence(tokens, at) { 3 } else { 0 }
   }
 
+  // This outweighs the venue itself, so that the entry is flagged instead.
+  if prose is :venue and closes_date_of_issue(tokens, at) { return 7 }
+
   // Each word of "J. Cogn. Neurosci." looks like a whole sentence, which few real sentences are.
   is_shortened = is_capitalized(tokens, at - 1)
     and is_mark(tokens, at - 2, ".?!")
     and not starts_lower(tokens, at + 2)
 
   if (ends_sentence(tokens, at) and not is_shortened) or is_mark(tokens, at, "?!") { 4 } else { 0 }
+}
+
+// Such as the ) in "54, 2 (April 2007), 50", which only a journal's numbers have.
+fn closes_date_of_issue(tokens: [Token], at: Size) -> Bool {
+  if not is_mark(tokens, at, ")") or not is_mark(tokens, at + 1, ",") { return false }
+  month = if is_mark(tokens, at - 2, ".") { at - 3 } else { at - 2 }
+  is_year(tokens, at - 1)
+    and is_month(tokens, month)
+    and is_mark(tokens, month - 1, "(")
+    and has_digit(tokens, month - 2)
 }
 
 pub fn ends_sentence(tokens: [Token], at: Int) -> Bool {
@@ -174,7 +188,7 @@ fn is_dotted(tokens: [Token], at: Int) -> Bool {
 
 // A venue that ended in "45–67", "12(3)" or ", 12" would be hiding numbers in another style's form.
 // One that ended in ". 12" would have picked up the number of the page that it was pasted from.
-fn ends_with_numbers(tokens: [Token], end: Size) -> Bool {
+pub fn ends_with_numbers(tokens: [Token], end: Size) -> Bool {
   last = if is_mark(tokens, end - 1, ".") { end - 2 } else { end - 1 }
   if is_mark(tokens, last, ")") {
     return starts_with_digit(tokens, last - 1) and is_mark(tokens, last - 2, "(")

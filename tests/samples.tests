@@ -54,6 +54,7 @@ pub const samples: List<Samples> = [
     awkward: [
       "Bourdieu, Pierre. 1977. Outline. Translated by Richard Nice. Cambridge, MA: MIT Press.",
       "Roe, Ann. 1977. Letters. Reprinted by Penguin Books. 2001. With a new preface.",
+      "Manjoo, Farhad. 2017. “Snap Makes a Bet.” New York Times, March 8, 2017.",
       "Letter from Jane Doe, Chicago Public Library. 1999. Box 4.",
     ],
   },
