@@ -9,7 +9,7 @@ import ./style { Style }
 import ./tokens { Token }
 import ./words {
   after_period, is_among, is_bracket, is_capitalized, is_capitals, is_dash, is_mark, letter_count,
-  starts_lower, vocabulary,
+  starts_lower, vocabulary, word_at,
 }
 
 // A run of lines that could be an entry. It `fits` if the style explains it, in whole or in part.
@@ -100,11 +100,17 @@ fn is_made_up(tokens: [Token], above: Piece, piece: Piece, style: Style) -> Bool
   if starts_with_person(text, 0, style.names) { return false }
   if starts_with_place(text, 0) { return true }
 
-  looks_like_rest = starts_with_in(text, 0)
-    or (not above.fits and has_only_authors(tokens, above, style))
-    or (not above.fits and rests_on_bare_name(text, style) and has_publisher_for_title(text, style))
-
+  looks_like_rest =
+    starts_with_in(text, 0) or (not above.fits and could_complete(tokens, above, text, style))
   looks_like_rest and are_whole_together(tokens, above, piece, style)
+}
+
+// Whether the text looks more like what a misfit lacks than like an entry.
+fn could_complete(tokens: [Token], above: Piece, text: [Token], style: Style) -> Bool {
+  if has_only_authors(tokens, above, style) { return true }
+  breaks_off =
+    word_at(tokens, above.end - 1) is not none and not has_year(tokens[above.line.body..above.end])
+  rests_on_bare_name(text, style) and (breaks_off or has_publisher_for_title(text, style))
 }
 
 // Whether the title is read as one such as "Reading, MA: Pub" or "Oxford Univ".

@@ -14,6 +14,10 @@ import ./style { Style }
 import ./tokens { Token }
 import ./words { is_among, is_link, is_mark, vocabulary, word_at }
 
+// Reading an entry up to each break in a list of a thousand authors would take quadratic time. Any
+// other entry has fewer breaks than this.
+const max_breaks = 20
+
 // Capitalized words with one of these among them aren't a person's name, as in "Penguin Books".
 const publishing_words = vocabulary("""
   archive books conference dissertation edition issue journal library meeting online paper press
@@ -94,6 +98,9 @@ fn find_next_entry(all_tokens: [Token], all_lines: [Line], piece: Piece, style: 
 
   explained = try explained_end(tokens[..piece.end - body], breaks, style)
   start = try entry_start(tokens, in_note, breaks.filter(at => at >= explained))
+
+  // If the style reads an entry here, boundaries.stet has found it to be made up.
+  if read_entry(tokens[start..], style) is not none { return none }
   lines.first_where(line => line.start == body + start)
 }
 
@@ -114,7 +121,7 @@ fn is_period(tokens: [Token], at: Int) -> Bool {
 // Returns how far the style explains the entry, or none if it isn't complete at any of the breaks.
 fn explained_end(tokens: [Token], breaks: [Size], style: Style) -> Size? {
   var explained: Reading? = none
-  for end in breaks.filter(at => at < tokens.size) + [tokens.size] {
+  for end in breaks.filter(at => at < tokens.size).last_items(max_breaks) + [tokens.size] {
     reading = read_entry(tokens[..end], style) else continue
     is_better = if explained is some(above) {
       explains_more(tokens[..end], above, reading)

@@ -252,3 +252,13 @@ test "a line that closes a bracket doesn't start an entry" {
 test "a heading after a blank line isn't an ending" {
   expect split("{shannon}\n{lecun}\n\nWeek 2\n{lecun}") == [shannon, lecun, "Week 2", lecun]
 }
+
+test "a publisher below a complete entry isn't a work either" {
+  entries = read("{shannon}\nCambridge, U.K.: Cambridge Univ. Press, 2004.\n{lecun}")
+  expect entries.map(entry => copy entry.cut(':').0) == ["partial", "whole"]
+}
+
+test "nor is the rest of a title that breaks off at a number" {
+  entry = "Li K. Living with type 1\nDiabetes. A review. Lancet. 2020;1:2-3."
+  expect read(entry) == read(entry.replace("\n", " "))
+}
