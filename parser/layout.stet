@@ -2,6 +2,7 @@
 
 import ./labels { find_labels }
 import ./lines { Chance, Line, chance_at, could_end_entry, find_lines }
+import ./notes { find_notes }
 import ./prose { starts_note }
 import ./tokens { Token }
 import ./words { is_mark, letter_count, phrase_end, starts_with_digit }
@@ -90,11 +91,13 @@ pub fn lay_out(tokens: [Token]) -> List<Line> {
 // double-spaced. Then blank lines are common, and some are in the middle of an entry.
 fn find_section_starts(tokens: [Token], lines: [Line], chances: [Chance]) -> List<Size> {
   var starts = List<Size>(), blank_count = 0, breaks_an_entry = false
+  in_note = find_notes(tokens)
   for at, line in lines {
     if tokens[line.start].gap is not :blank_line { continue }
     blank_count += 1
     if chances[at] is :possible | :likely { starts.push(at) }
-    if is_continuation(tokens, line, chances[at]) { breaks_an_entry = true }
+    breaks_a_note = in_note[line.start] and in_note.get(line.start - 1) == true
+    if breaks_a_note or is_continuation(tokens, line, chances[at]) { breaks_an_entry = true }
   }
 
   if breaks_an_entry and 2 * blank_count >= lines.size { [] } else { starts }

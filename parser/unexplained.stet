@@ -141,7 +141,8 @@ fn explains_more(tokens: [Token], above: Reading, longer: Reading) -> Bool {
   start = above.roles.size
   end = 1 + (longer.roles.find_last_where(role => role is not :leftover) else return false)
   if end <= start or is_plainly_a_name(tokens, start) { return false }
-  if not longer.is_whole and has_year(tokens[end..]) { return false }
+  if longer.is_whole and not above.is_whole { return true }
+  if not longer.is_whole and holds_year(tokens[end..], find_notes(tokens[end..])) { return false }
 
   var adds_number = false, takes_year_for_number = false
   for at in start..end {

@@ -262,3 +262,12 @@ test "nor is the rest of a title that breaks off at a number" {
   entry = "Li K. Living with type 1\nDiabetes. A review. Lancet. 2020;1:2-3."
   expect read(entry) == read(entry.replace("\n", " "))
 }
+
+test "a title that ends in a year doesn't pass for a whole entry" {
+  entry = "Hoyert DL. Deaths. Final data for 2019. Lancet. 2021;70(8):1-87."
+  for wrapped in wraps_of(entry)[2..] { expect (wrapped, read(wrapped)) == (wrapped, read(entry)) }
+}
+
+test "a note that's wrapped shows that blank lines are only double spacing" {
+  expect read("{shannon} Accessed 4\n\nMay 2019.\n\n{lecun}").size == 2
+}
