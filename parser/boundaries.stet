@@ -1,7 +1,7 @@
 // Goes over the split that scored best, and holds it to rules that no score may outweigh.
 
 import ./authors { read_authors, starts_with_bare_name, starts_with_person }
-import ./lines { Line, could_end_entry, starts_with_names, starts_with_place }
+import ./lines { Line, could_end_entry, opens_with_name, starts_with_names, starts_with_place }
 import ./matching { read_entry }
 import ./numbers { is_year }
 import ./prose { ends_sentence }
@@ -51,7 +51,7 @@ fn has_lost_mark(tokens: [Token], above: Piece, piece: Piece, style: Style) -> B
 
   // Where the marks are in doubt, a name below a complete entry starts another, fit or not.
   if piece.line.chance is :likely and above.fits and not piece.fits {
-    return not are_whole_together(tokens, above, piece, style)
+    return opens_with_name(tokens, first) and not are_whole_together(tokens, above, piece, style)
   }
 
   if not piece.fits or starts_with_in(tokens, first) or is_linking_word(tokens, last) {

@@ -1,6 +1,7 @@
 // Judges, for each line, how likely it is to start an entry. This goes by the line's own text and
 // the end of the one above, whatever the style.
 
+import ./authors { starts_with_person }
 import ./people { NameOrder, read_person }
 import ./prose
 import ./tokens { Token }
@@ -27,7 +28,13 @@ pub data Line { start: Size, body: Size, chance: Chance, mark: Mark = :unknown }
 
 const conjunctions = vocabulary("and")
 
-// Those that aren't written like "MA" or "Mass.".
+// Capitalized words with one of these among them aren't a person's name, as in "Penguin Books".
+const publishing_words = vocabulary("""
+  archive books conference dissertation edition issue journal library meeting online paper press
+  publishers publishing report review series the thesis volume
+  """)
+
+// The regions that aren't written like "MA" or "Mass.".
 const regions: List<Text> = [
   "u . k .", "u . s . a .", "d . c .", "n . c .", "n . j .", "n . y .", "australia", "austria",
   "canada", "china", "england", "france", "germany", "india", "italy", "japan", "netherlands",
@@ -120,6 +127,25 @@ pub fn starts_with_names(tokens: [Token], at: Size) -> Bool {
         or is_mark(tokens, ending.end - 1, ".")
     })
   })
+}
+
+// Whether text that no style explains opens with a dash or a person's name. That has to be a
+// closer judgment than `starts_with_names`, since no reading will correct it.
+pub fn opens_with_name(tokens: [Token], at: Size) -> Bool {
+  if starts_with_names(tokens, at) {
+    return NameOrder.all.any(order => starts_with_person(tokens, at, order))
+      and not is_among(tokens, at + 1, publishing_words)
+  }
+
+  // Any two capitalized words look like "Jane Doe", so they need the rest of an entry after them.
+  end = read_person(tokens, at, :given_family, is_first: true)?.end() else return false
+  (is_mark(tokens, end, ".,") or word_at(tokens, end) == "and")
+    and end + 1 < tokens.size
+    and not prose.starts_note(tokens, at)
+    and not prose.starts_note(tokens, end + 1)
+    and not starts_with_place(tokens, at)
+    and starts_with_person(tokens, at, :given_family)
+    and not tokens[at..end].any(token => publishing_words.has(token.key))
 }
 
 // Whether a publisher's place starts here, such as "Cambridge, MA:" or "Oxford, U.K.:". It would

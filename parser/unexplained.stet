@@ -2,27 +2,20 @@
 // neither as more of that entry nor as a new one. It's an entry of its own if it opens with a name
 // or holds a year, and otherwise it's the end of the entry above.
 
-import ./authors { starts_with_person }
 import ./boundaries { Piece, has_year, starts_with_in }
-import ./lines { Line, could_end_entry, could_start_entry, starts_with_names, starts_with_place }
+import ./lines { Line, could_end_entry, could_start_entry, opens_with_name, starts_with_names }
 import ./matching { Reading, read_entry }
 import ./notes { find_notes, holds_year }
 import ./numbers { is_year }
-import ./people { NameOrder, read_person }
+import ./people { read_person }
 import ./prose { could_close_field, starts_note }
 import ./style { Style }
 import ./tokens { Token }
-import ./words { is_among, is_link, is_mark, vocabulary, word_at }
+import ./words { is_link, is_mark, word_at }
 
 // Reading an entry up to each break in a list of a thousand authors would take quadratic time. Any
 // other entry has fewer breaks than this.
 const max_breaks = 20
-
-// Capitalized words with one of these among them aren't a person's name, as in "Penguin Books".
-const publishing_words = vocabulary("""
-  archive books conference dissertation edition issue journal library meeting online paper press
-  publishers publishing report review series the thesis volume
-  """)
 
 // Returns the lines that start entries.
 pub fn settle_unexplained(
@@ -195,24 +188,6 @@ fn entry_start(tokens: [Token], in_note: [Bool], breaks: [Size]) -> Size? {
 
 fn is_entry(tokens: [Token], in_note: [Bool]) -> Bool {
   opens_with_name(tokens, 0) or holds_year(tokens, in_note)
-}
-
-// Whether a dash for repeated authors starts here, or a person's name in any order.
-fn opens_with_name(tokens: [Token], at: Size) -> Bool {
-  if starts_with_names(tokens, at) {
-    return NameOrder.all.any(order => starts_with_person(tokens, at, order))
-      and not is_among(tokens, at + 1, publishing_words)
-  }
-
-  // Any two capitalized words look like "Jane Doe", so they need the rest of an entry after them.
-  end = read_person(tokens, at, :given_family, is_first: true)?.end() else return false
-  (is_mark(tokens, end, ".,") or word_at(tokens, end) == "and")
-    and end + 1 < tokens.size
-    and not starts_note(tokens, at)
-    and not starts_note(tokens, end + 1)
-    and not starts_with_place(tokens, at)
-    and starts_with_person(tokens, at, :given_family)
-    and not tokens[at..end].any(token => publishing_words.has(token.key))
 }
 
 // Such as "Doe, J. (2019)" or "Doe, J., letter", which no title or venue starts like.

@@ -41,6 +41,7 @@ pub const samples: List<Samples> = [
       "Achebe, Chinua. Anthills of the Savannah. A Novel. Anchor Books, 1987.",
       "Wenders, Wim. Paris, Texas. The Screenplay. Ecco, 1984.",
       "Borroff, Marie. “Sound.” PMLA, vol. 107, 1992, pp. 131-44. JSTOR, www.a.org. Accessed 1 May 2019.",
+      "Borroff, Marie. “Sound.” PMLA, vol. 107, 1992, pp. 131-44. Project MUSE, doi:10.1353/x.",
       "“Fish of the Sea.” Time. New York. Time Inc., 1999.",
       "S. Boyd and L. Vandenberghe, Convex Optimization. Cambridge, U.K.: Cambridge Univ. Press, 2004.",
     ],
