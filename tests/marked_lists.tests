@@ -135,3 +135,9 @@ test "a misfit that has lost its mark flags the entry that it's joined to" {
   entries = read("1. {bland} https://doi.org/10.1000/x\n{lost}\n3. {higgins}")
   expect entries.size == 2 and entries[0].starts_with("partial")
 }
+
+test "a marked entry is found however oddly it starts" {
+  odd = each("2019 annual report.", "[Anonymous], letters (1850).", "1984. London.", "eBay, 2021.")
+  entries: List<Text> = [bland, odd, "WHO. Report. Geneva: WHO; 2020."]
+  expect split(set_out(entries, each(Marks.numbered, :bracketed, :bulleted))) == entries
+}
