@@ -5,7 +5,7 @@ import ./lines { Line, could_end_entry, could_start_entry, starts_with_names }
 import ./numbers { month_ends }
 import ./prose { starts_note }
 import ./tokens { Token }
-import ./words { has_digit, is_dash, is_mark, letter_count, touches, word_at }
+import ./words { has_digit, is_dash, is_mark, touches, word_at }
 
 // A bullet or a key such as "[Knu84]" has no number.
 type Label { start: Size, end: Size, number: Int? = none }
@@ -63,8 +63,8 @@ fn is_believable(tokens: [Token], label: Label, previous: Label?) -> Bool {
 
   // An entry that starts as oddly as "21st century" needs more.
   if not has_names and not could_start_entry(tokens, label.end) {
-    is_expected =
-      is_next and letter_count(tokens, label.end) > 0 and not starts_note(tokens, label.end)
+    has_words = tokens[label.end..].first_items(3).any(token => token.letter_count > 0)
+    is_expected = is_next and has_words and not starts_note(tokens, label.end)
     return follows_entry and (is_expected or (is_mark(tokens, at, "[•") and is_in_sequence))
   }
 
