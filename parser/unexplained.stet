@@ -89,7 +89,7 @@ fn find_next_entry(all_tokens: [Token], all_lines: [Line], piece: Piece, style: 
     return none
   }
 
-  explained = try explained_end(tokens[..piece.end - body], breaks, style)
+  explained = explained_end(tokens[..piece.end - body], breaks, style)
   start = try entry_start(tokens, in_note, breaks.filter(at => at >= explained))
 
   // If the style reads an entry here, boundaries.stet has found it to be made up.
@@ -111,10 +111,11 @@ fn is_period(tokens: [Token], at: Int) -> Bool {
   is_mark(tokens, at, ".") or (is_mark(tokens, at, `"'`) and is_mark(tokens, at - 1, "."))
 }
 
-// Returns how far the style explains the entry, or none if it isn't complete at any of the breaks.
-fn explained_end(tokens: [Token], breaks: [Size], style: Style) -> Size? {
+// Returns how far the style explains a piece that fits it.
+fn explained_end(tokens: [Token], breaks: [Size], style: Style) -> Size {
   var explained: Reading? = none
   for end in breaks.filter(at => at < tokens.size).last_items(max_breaks) + [tokens.size] {
+    if end == tokens.size and explained is none { break }
     reading = read_entry(tokens[..end], style) else continue
     is_better = if explained is some(above) {
       explains_more(tokens[..end], above, reading)
@@ -125,7 +126,7 @@ fn explained_end(tokens: [Token], breaks: [Size], style: Style) -> Size? {
     if is_better { explained = reading }
   }
 
-  explained?.roles.size
+  explained?.roles.size else tokens.size
 }
 
 // Whether the longer reading makes sense of the text below the shorter one. A title or a venue can
