@@ -151,14 +151,26 @@ fn support_for(
 
   // The wrapped lines may happen to look like names, as "J. Biol. Chem." does.
   is_deliberate = layout is :spaced or lines.any(line => tokens[line.start].indent > 1)
-  is_outweighed = 2 * starts.count(mark => not mark) > marked.size + 1
+  is_outweighed = 2 * starts.count(mark => not mark) > count_entries(tokens, lines, chances, marks)
   if is_deliberate and not marks.all(mark => mark) and not is_outweighed { :weak } else { none }
+}
+
+// Counts the marked lines, apart from headings, which have no punctuation and an entry below them.
+fn count_entries(tokens: [Token], lines: [Line], chances: [Chance], marks: [Bool]) -> Int {
+  var count = marks.count(mark => mark)
+  for at in 1..lines.size {
+    if not marks[at - 1] or not (marks[at] or chances[at] is :likely) { continue }
+    above = tokens[lines[at - 1].start..lines[at].start]
+    if above.all(token => token.kind is not :mark('.' | ',')) { count -= 1 }
+  }
+
+  count
 }
 
 fn is_mostly_true(votes: [Bool]) -> Bool { 3 * votes.count(vote => vote) >= 2 * votes.size }
 
-// A line without the mark can still start an entry, as boundaries.stet decides. A
-// blank line in the middle of a sentence may be a page break.
+// A line without the mark can still start an entry, as boundaries.stet decides. A blank line in the
+// middle of a sentence may be a page break.
 table settle(layout: Layout, support: Support, chance: Chance, is_marked: Bool) -> Chance {
   _       | _     | :certain                 | _     => :certain
   :spaced | _     | :impossible or :unlikely | true  => :possible

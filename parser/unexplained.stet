@@ -135,7 +135,6 @@ fn explains_more(tokens: [Token], above: Reading, longer: Reading) -> Bool {
   start = above.roles.size
   end = 1 + (longer.roles.find_last_where(role => role is not :leftover) else return false)
   if end <= start or is_plainly_a_name(tokens, start) { return false }
-  if longer.is_whole and not above.is_whole { return true }
   if not longer.is_whole and holds_year(tokens[end..], find_notes(tokens[end..])) { return false }
 
   var adds_number = false, takes_year_for_number = false
@@ -159,7 +158,8 @@ fn explains_more(tokens: [Token], above: Reading, longer: Reading) -> Bool {
   // What passed for the venue may have been a subtitle, if the real one follows with its numbers.
   title_end = max(start, (longer.roles.find_last_where(role => role is :title) else 0) + 1)
   if longer.roles.find(:year) != above.roles.find(:year) {
-    return adds_number and title_end == start and not longer.roles[..start].has(:venue)
+    swallows_entry = above.is_whole and longer.roles[..start].has(:venue)
+    return adds_number and title_end == start and not swallows_entry
   }
 
   title_hides_entry =

@@ -271,3 +271,17 @@ test "a title that ends in a year doesn't pass for a whole entry" {
 test "a note that's wrapped shows that blank lines are only double spacing" {
   expect read("{shannon} Accessed 4\n\nMay 2019.\n\n{lecun}").size == 2
 }
+
+test "one section's heading doesn't make a list spaced" {
+  entries: List<Text> = ["{shannon} https://a.org", stray_entries[1], "Week 2", lecun]
+  expect split(entries.join("\n").replace("Week", "\nWeek")) == entries
+}
+
+test "an entry isn't taken for more of one that only fits in part" {
+  entries: List<Text> = [
+    "Li, K. (2001). Cats. Penguin. Print.",
+    stray_entries[0],
+    samples[0].plain[0],
+  ]
+  expect split(entries.join("\n")) == entries
+}
