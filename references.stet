@@ -46,6 +46,13 @@ pub fn parse(text: Str, styles: [Style]) -> ReferenceList {
 
   claim authors_are_traced(result.entries)
 
+  // A dash never takes its authors from beyond a misfit.
+  claim every index in 1..result.entries.size {
+    if result.entries[index - 1].fit is :misfit {
+      every author in result.entries[index].authors { author.inherited_from is none }
+    }
+  }
+
   // Fields never overlap.
   claim never_overlap(result.entries)
   claim if result.heading is some(heading) {
