@@ -24,9 +24,9 @@ pub fn find_labels(tokens: [Token], edit lines: [Line]) {
     label = label_at(tokens, lines[at].start) else continue
 
     // A count that goes on from a doubtful label shows that it was one after all.
-    if doubtful?.number is some(number)
-        and label.number == number + 1
-        and previous?.number != number {
+    if label.number is some(number)
+        and doubtful?.number == number - 1
+        and previous?.number != number - 1 {
       previous = doubtful
     }
 
@@ -112,7 +112,7 @@ fn next_like(tokens: [Token], label: Label, previous: Label?, lines: [Line]) -> 
 }
 
 fn is_successor(tokens: [Token], label: Label, next: Label) -> Bool {
-  have_same_form(tokens, label, next) and next.number == label.number.map(number => number + 1)
+  have_same_form(tokens, label, next) and label.number == next.number.map(number => number - 1)
 }
 
 fn have_same_form(tokens: [Token], a: Label, b: Label) -> Bool {

@@ -64,3 +64,6 @@ test "a count may start again, or stay at 1" {
 
 expect labels("1. WHO. Cats.\n2) WHO. Dogs.\n3. WHO. Owls.\n4. WHO. Bats.")
   == ["1.", "2)", "3.", "4."]
+
+// The number after this one doesn't fit in an Int.
+expect labels("9223372036854775807. Cats.\n1. Dogs.\n2. Owls.").size == 3
