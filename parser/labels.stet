@@ -48,6 +48,13 @@ pub fn find_labels(tokens: [Token], edit lines: [Line]) {
 fn is_believable(tokens: [Token], label: Label, previous: Label?) -> Bool {
   at = label.start
 
+  // A number just before another label is the end of the entry above, as in "Box 4.".
+  if label_at(tokens, label.end) is some(next)
+      and have_same_form(tokens, label, next)
+      and tokens[label.end].gap is :new_line | :blank_line {
+    return false
+  }
+
   // Once a list is known to have labels, an entry needn't end in a period.
   follows_entry = at == 0
     or tokens[at].gap is :blank_line

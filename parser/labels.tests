@@ -67,3 +67,5 @@ expect labels("1. WHO. Cats.\n2) WHO. Dogs.\n3. WHO. Owls.\n4. WHO. Bats.")
 
 // The number after this one doesn't fit in an Int.
 expect labels("9223372036854775807. Cats.\n1. Dogs.\n2. Owls.").size == 3
+
+expect second_chance("1. Li K. Box\n2.\n2. Doe J. Dogs.") == :impossible
