@@ -1,15 +1,17 @@
 // Goes over the split that scored best, and holds it to rules that no score may outweigh.
 
 import ./authors { read_authors, starts_with_bare_name, starts_with_person }
-import ./lines { Line, could_end_entry, opens_with_name, starts_with_names, starts_with_place }
+import ./lines {
+  Line, could_be_heading, could_end_entry, opens_with_name, starts_with_names, starts_with_place,
+}
 import ./matching { read_entry }
 import ./numbers { is_year }
 import ./prose { ends_sentence }
 import ./style { Style }
 import ./tokens { Token }
 import ./words {
-  after_period, is_among, is_bracket, is_capitalized, is_capitals, is_dash, is_mark, letter_count,
-  starts_lower, vocabulary, word_at,
+  after_period, is_among, is_bracket, is_capitalized, is_capitals, is_dash, is_link, is_mark,
+  letter_count, starts_lower, vocabulary, word_at,
 }
 
 // A run of lines that could be an entry. It `fits` if the style explains it, in whole or in part.
@@ -51,14 +53,14 @@ fn has_lost_mark(tokens: [Token], above: Piece, piece: Piece, style: Style) -> B
 
   // Where the marks are in doubt, a name below a complete entry starts another, fit or not.
   if piece.line.chance is :likely and above.fits and not piece.fits {
-    return opens_with_name(tokens, first) and not are_whole_together(tokens, above, piece, style)
+    return opens_with_name(tokens, first) and not supplies_pages(tokens, above, piece, style)
   }
 
   if not piece.fits or starts_with_in(tokens, first) or is_linking_word(tokens, last) {
     return false
   }
 
-  if is_heading(tokens, above) { return true }
+  if could_be_heading(tokens, above.line, above.end) { return true }
 
   is_person = starts_with_person(tokens, first, style.names)
   if not could_end_entry(tokens, last) or letter_count(tokens, last) > 0 {
@@ -70,7 +72,8 @@ fn has_lost_mark(tokens: [Token], above: Piece, piece: Piece, style: Style) -> B
   if is_person { return not has_only_authors(tokens, above, style) }
 
   // Below a misfit that has a year of its own, the piece is unlikely to be the rest of it.
-  if is_mark(tokens, last, ".") and has_year(tokens[above.line.body..above.end]) { return true }
+  has_ended = is_mark(tokens, last, ".") or is_link(tokens, last)
+  if has_ended and has_year(tokens[above.line.body..above.end]) { return true }
   not rests_on_bare_name(tokens[first..piece.end], style)
     and not are_whole_together(tokens, above, piece, style)
 }
@@ -82,6 +85,12 @@ fn closes_bracket(tokens: [Token], above: Piece, piece: Piece) -> Bool {
   piece.line.body == piece.line.start
     and before is some(:mark('(' | '['))
     and after is some(:mark(')' | ']'))
+}
+
+// Such as "ACM, New York, NY, 1–10.", which starts like a name.
+fn supplies_pages(tokens: [Token], above: Piece, piece: Piece, style: Style) -> Bool {
+  reading = read_entry(tokens[above.line.body..piece.end], style) else return false
+  reading.is_whole and reading.roles[above.end - above.line.body..].has(:pages)
 }
 
 fn are_whole_together(tokens: [Token], above: Piece, piece: Piece, style: Style) -> Bool {
@@ -130,17 +139,6 @@ fn rests_on_bare_name(tokens: [Token], style: Style) -> Bool {
   roles = read_entry(tokens, style)?.roles else return false
   next = roles.find_where(role => role is not :family | :punctuation) else return false
   roles[next] is :title and not is_mark(tokens, next - 1, `"'`)
-}
-
-// Such as "Week 2": one line without punctuation, after a blank one, and in line with the next.
-fn is_heading(tokens: [Token], piece: Piece) -> Bool {
-  Line { start, body, .. } = piece.line
-  (start == 0 or tokens[start].gap is :blank_line)
-    and body == start
-    and tokens[start].indent == tokens[piece.end].indent
-    and tokens[start + 1..piece.end].all(token => {
-      token.gap is :touching | :space and token.kind is not :mark('.' | ',')
-    })
 }
 
 // A name after such a word is part of a sentence, as in "Comment on Smith, J.".

@@ -1,11 +1,18 @@
 // Finds the way in which the whole list sets its entries apart, and holds each line to it.
 
 import ./labels { find_labels }
-import ./lines { Chance, Line, chance_at, could_end_entry, find_lines }
+import ./lines {
+  Chance, Line, chance_at, could_be_heading, could_end_entry, find_lines, opens_with_name,
+  starts_with_names,
+}
 import ./notes { find_notes }
+import ./people { particles }
 import ./prose { starts_note }
 import ./tokens { Token }
-import ./words { is_mark, letter_count, phrase_end, starts_with_digit }
+import ./words {
+  is_among, is_capitalized, is_capitals, is_mark, letter_count, phrase_end, starts_with_digit,
+  vocabulary,
+}
 
 // What marks the first line of each entry. If several are shared, the first of them is used.
 type Layout = labeled | hanging | indented | spaced
@@ -30,6 +37,11 @@ const headings: List<Text> = [
   "required readings",
 ]
 
+const heading_words = vocabulary("""
+  articles bibliography books chapters papers reading readings references reports sources texts week
+  websites works
+  """)
+
 // Returns how many tokens there are in a first line such as "References" or "## 7. Bibliography:".
 pub fn heading_size(tokens: [Token]) -> Size {
   var size: Size = min(1, tokens.size)
@@ -50,13 +62,11 @@ pub fn lay_out(tokens: [Token]) -> List<Line> {
   find_labels(tokens, edit lines)
   margin = lines.map(line => tokens[line.start].indent).min() else return lines
 
-  // The length of a line depends on where it wraps, so it has no say in what the marks mean.
-  chances = lines.map(line => {
-    if line.chance is :likely {
-      chance_at(tokens, line.start, follows_short_line: false)
-    } else {
-      line.chance
-    }
+  // The length of a line depends on where it wraps, so it only has a say if the line is a heading.
+  below_headings = List.filled_by(lines.size, at => is_below_heading(tokens, lines, at))
+  chances = List.filled_by(lines.size, at => {
+    if lines[at].chance is not :likely or below_headings[at] { return lines[at].chance }
+    chance_at(tokens, lines[at].start, follows_short_line: false)
   })
 
   for layout in Layout.all {
@@ -79,12 +89,37 @@ pub fn lay_out(tokens: [Token]) -> List<Line> {
     break
   }
 
-  for at in find_section_starts(tokens, lines, chances) {
+  var section_starts = find_section_starts(tokens, lines, chances)
+  for at, is_below in below_headings {
+    if is_below and tokens[lines[at].start].gap is :new_line { section_starts.push(at) }
+  }
+
+  for at in section_starts {
     if lines[at].chance is not :certain { lines[at].chance = :likely }
     lines[at].mark = :present
   }
 
   lines
+}
+
+// Whether the line above is short, has no punctuation and comes after a blank one. So would a wrap
+// after "Leslie" in a spaced list, so it takes one more sign.
+fn is_below_heading(tokens: [Token], lines: [Line], at: Size) -> Bool {
+  if lines[at].chance is not :likely { return false }
+  start = lines[at].start
+  if not could_be_heading(tokens, lines[at - 1], start) { return false }
+
+  heading = tokens[lines[at - 1].start..start]
+  has_whole_name = starts_with_names(tokens, start)
+    and opens_with_name(tokens, start)
+    and not is_capitals(tokens, start, 4)
+    and is_capitalized(tokens, start - 1)
+    and not heading.any(token => token.key is "and" | "from" | "of")
+    and not is_among(tokens, start - 1, particles)
+
+  tokens[start].gap is :blank_line
+    or has_whole_name
+    or heading.any(token => heading_words.has(token.key))
 }
 
 // Whatever the layout, a blank line sets off something new, such as "Week 2", unless the text is
@@ -155,13 +190,12 @@ fn support_for(
   if is_deliberate and not marks.all(mark => mark) and not is_outweighed { :weak } else { none }
 }
 
-// Counts the marked lines, apart from headings, which have no punctuation and an entry below them.
+// Counts the marked lines, apart from headings.
 fn count_entries(tokens: [Token], lines: [Line], chances: [Chance], marks: [Bool]) -> Int {
   var count = marks.count(mark => mark)
   for at in 1..lines.size {
-    if not marks[at - 1] or not (marks[at] or chances[at] is :likely) { continue }
-    above = tokens[lines[at - 1].start..lines[at].start]
-    if above.all(token => token.kind is not :mark('.' | ',')) { count -= 1 }
+    is_above_entry = marks[at - 1] and (marks[at] or chances[at] is :likely)
+    if is_above_entry and could_be_heading(tokens, lines[at - 1], lines[at].start) { count -= 1 }
   }
 
   count

@@ -167,6 +167,16 @@ pub fn starts_with_place(tokens: [Token], at: Size) -> Bool {
     and (is_code or is_shortened or phrase_end(tokens, region, regions) == next)
 }
 
+// Such as "Week 2": one line without punctuation, after a blank one, and in line with the next.
+pub fn could_be_heading(tokens: [Token], line: Line, end: Size) -> Bool {
+  (line.start == 0 or tokens[line.start].gap is :blank_line)
+    and line.body == line.start
+    and tokens[line.start].indent == tokens[end].indent
+    and tokens[line.start + 1..end].all(token => {
+      token.gap is :touching | :space and token.kind is not :mark('.' | ',')
+    })
+}
+
 // Whether a line stopped well before it had to, so that it wasn't wrapped.
 fn is_cut_short(line: [Token], next: [Token]) -> Bool {
   first_word = next.find_where(token => token.gap is :space) else next.size

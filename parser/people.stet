@@ -28,7 +28,7 @@ pub fn Name.extend_to(edit self, end: Size, role: Role) { @roles.grow_to(end - @
 
 pub fn Name.may_end(edit self, doubt: Int = 0) { @endings.push(Ending { end: @end(), doubt }) }
 
-const particles = vocabulary("""
+pub const particles = vocabulary("""
   van von vom der den de del della dell di da das do dos du la le les el al ten ter te zu zur bin ibn
   ben af av op 't van't y
   """)

@@ -117,6 +117,7 @@ pub fn last_sentence_start(tokens: [Token]) -> Size {
   for at in reverse 1..tokens.size {
     follows_stop = ends_sentence(tokens, at - 1) or is_link(tokens, at - 1)
     is_sentence = is_capitalized(tokens, at) and not has_digit(tokens, at)
+    if follows_stop and is_dash(tokens, at) and is_mark(tokens, at + 1, ".,") { return at }
     if follows_stop and is_sentence and not is_note_word(tokens, at) { return at }
 
     // So could another entry, at a quote or a name like "3M". Checking each would take quadratic

@@ -130,8 +130,12 @@ test "nor do many" (marks: Marks, seed: u64) {
 }
 
 test "a misfit that has lost its mark flags the entry that it's joined to" {
-  lost =
-    each("3M Company, Annual report, 2019.", "“Fish of the Sea.” Time, 1999.", "Roe A, letter.")
+  lost = each(
+    "3M Company, Annual report, 2019.",
+    "“Fish of the Sea.” Time, 1999.",
+    "Roe A, letter.",
+    "———, letter.",
+  )
   entries = read("1. {bland} https://doi.org/10.1000/x\n{lost}\n3. {higgins}")
   expect entries.size == 2 and entries[0].starts_with("partial")
 }
@@ -140,4 +144,23 @@ test "a marked entry is found however oddly it starts" {
   odd = each("2019 annual report.", "[Anonymous], letters (1850).", "1984. London.", "eBay, 2021.")
   entries: List<Text> = [bland, odd, "WHO. Report. Geneva: WHO; 2020."]
   expect split(set_out(entries, each(Marks.numbered, :bracketed, :bulleted))) == entries
+}
+
+test "a heading isn't taken for the start of a name, whether or not other lines wrap" {
+  first = each(bland, bland.replace(" agr", "\nagr"))
+  who = "WHO. Report. Geneva: WHO; 2020."
+  (heading, gap, entry) = each(
+    ("Books", "\n", who),
+    ("Primary Sources", "\n", "Annual report of the trustees, with accounts, 2019."),
+    ("Ethics", "\n", higgins),
+    ("Ethics", "\n\n", who),
+  )
+
+  expect split("{first}\n\n{heading}{gap}{entry}\n\n{bland}") == [bland, heading, entry, bland]
+}
+
+test "one stray indent doesn't hide a misfit that starts with a name" {
+  lost = each("Roe, A. B., personal letter.", "———, personal letter.")
+  above = "{bland} https://a.org"
+  expect split("{above}\n    {lost}\n{higgins}") == [above, lost, higgins]
 }
