@@ -1,29 +1,35 @@
 # Notes
 
 ## Open questions about the spec
-- **What does it take to "explain" an entry?** We count an entry when the style accounts for all of it, apart from a closing link or note. One whose start alone fits is flagged, and only breaks a tie between styles.
-- **Should an entry that doesn't fit get some fields anyway?** We give it none, since they'd be guesses. Its text comes back as leftover.
-- **What does a dash mean below an entry that couldn't be read?** We leave it unfilled and flag it. Reaching further up would credit the wrong people.
+- **Which wins, where a wrap and a lost mark look the same?** In a marked list, a whole entry on an unmarked line is taken to have lost its mark, and a first line without punctuation above one, between blank lines, is taken for a heading. A misfit that has lost its mark can't be told from a wrap, so it's joined to the entry above, and flags it unless the style reads it as more of that entry. So is an organization's entry that has lost its mark below a misfit with no year.
+- **Is an entry that stops at its title complete?** We let the style read the next line as its venue, since that's the usual wrap. So "Doe J, letter." can vanish there, though "Doe, J., letter." can't.
 
 ## Rules that must always hold
 1. Every field that I get is a piece of my text, or is marked as inherited from an earlier entry.
 2. No piece of my text is in two fields, or in two entries.
 3. None of my text is lost. Whatever isn't a field, a label, punctuation or white space comes back as leftover.
 4. The style that's chosen explains at least as many entries as any other that I offered.
-5. An entry that doesn't fit that style is flagged, and a field that's missing stays missing.
-6. A dash gets its authors from the entry just above, and from nowhere else.
-7. Where the lines happen to wrap doesn't change what's read.
+5. An entry that doesn't fit that style is flagged and has no fields, and a field that's missing stays missing.
+6. A dash gets its authors from the entry just above, and from nowhere else. Below a misfit, it's left unfilled and flagged.
+7. Where numbers, bullets, indents or blank lines mark my entries, the places where lines wrap change no entry, field or flag. With no marks, an ending that holds a year may be split off, and an entry with neither a name nor a year may be joined to the one above. An entry there may also be cut at a line that opens like a person's name or follows a very short one, and a misfit may be cut wherever a piece of it fits.
+8. An entry that starts on its own line, and has a name or a year, never disappears into the complete entry above it. The open questions give the two exceptions.
 
 ## Other rules that a user would notice
+- A style explains an entry if it accounts for all of it, apart from a closing link or note.
 - A tie between styles goes to the one that explains more entries in part, then to the one that fills more fields with fewer doubtful boundaries, and then to the earlier one.
 - Each style splits the list for itself, so two styles may find different numbers of entries.
 - An entry starts at the start of a line. Two entries on one line come back as one.
-- Numbers, bullets, indents or blank lines decide where entries start, if most of the list agrees on them. Otherwise the style decides.
-- An entry is tried across at most 16 line breaks that could each have started another, and 3 that were likely to, not counting those in a list of five or more authors. What's beyond them comes back as a flagged entry.
-- Only a well-known heading on the first line is set aside. Any other, such as "Week 2", is a flagged entry or leftover. A running header in the middle of an entry isn't recognized.
+- Numbers, bullets, indents or blank lines decide where entries start, if most of the list agrees on them. Otherwise the style decides. A list with a blank line after every line may be double-spaced, so there the style can still join two lines.
+- A number or a bullet that's out of step with the list's others, as in a wrap before "1 May", isn't a mark.
+- README.md has the rule for text that a list without marks leaves unexplained. There, an entry is complete if the style reads it wholly or in part. Stretching its title or venue over the text only explains that text if it also finds a volume, an issue or pages.
+- A publisher's place, such as "Cambridge, MA:", isn't a name, and never starts a work. "Jane Doe" is a name only if more text follows, and if it has no word such as "Press" or "Books".
+- The known notes start with a word such as "Accessed", "Retrieved" or "Available", or stand alone in brackets.
+- With no marks, an entry is tried across at most 16 line breaks that could each have started another, and 3 that were likely to, not counting those in a list of five or more authors. What's beyond them comes back as a flagged entry.
+- Only a well-known heading on the first line is set aside. Any other, such as "Week 2", is a flagged entry if it's the first line or a blank line or a mark sets it off. Otherwise it's the end of the entry above. A running header in the middle of an entry isn't recognized.
 - Links, and notes such as "Retrieved from …" or "(Reprint)", may end an entry without flagging it. A title or a venue never holds a link.
 - An entry's last period may be missing, and so may the style's period after an initial, a question mark or a quoted sentence, or before "(2020)".
 - A year is four digits from 1000 to 2999, perhaps with a letter, or a pair such as "1900/1953" or "(1990–1995)". "n.d." and "in press" fit in its place, but are leftover, and the entry has no year.
+- An article's number, as in "Article 5", is its pages if it has no others. A count such as "50 pages" and a newspaper's closing date are leftover.
 - An organization, or a name of one word, is all `family`. A particle such as "van" is part of the family name, unless it's written after the given names.
 - A person's name has at most four words in each of its family and given names, apart from initials and particles.
 - A single dash at the start stands for all the authors above. Any other dash stands for the author at the same place in the list above. Nothing is inherited from an entry whose own dash is unfilled.
