@@ -2,7 +2,7 @@
 
 ## Open questions about the spec
 - **Which wins, where a wrap and a lost mark look the same?** In a marked list, a whole entry on an unmarked line is taken to have lost its mark, and a first line without punctuation above one, between blank lines, is taken for a heading. A misfit that has lost its mark can't be told from a wrap, so it's joined to the entry above, and flags it unless the style reads it as more of that entry. So is an organization's entry that has lost its mark below a misfit with no year.
-- **Is an entry that stops at its title complete?** We let the style read the next line as its venue, since that's the usual wrap. So "Doe J, letter." can vanish there, though "Doe, J., letter." can't.
+- **Is an entry that stops before its venue or publisher complete?** We let the style read the next line as that, since that's the usual wrap. So "Doe J, letter." can vanish there, though "Doe, J., letter." can't.
 
 ## Rules that must always hold
 1. Every field that I get is a piece of my text, or is marked as inherited from an earlier entry.
@@ -20,8 +20,8 @@
 - Each style splits the list for itself, so two styles may find different numbers of entries.
 - An entry starts at the start of a line. Two entries on one line come back as one.
 - Numbers, bullets, indents or blank lines decide where entries start, if most of the list agrees on them. Otherwise the style decides. A list with a blank line after every line may be double-spaced, so there the style can still join two lines.
-- A number or a bullet that's out of step with the list's others, as in a wrap before "1 May", isn't a mark.
-- README.md has the rule for text that a list without marks leaves unexplained. There, an entry is complete if the style reads it wholly or in part. Stretching its title or venue over the text only explains that text if it also finds a volume, an issue or pages.
+- A number or a bullet that's out of step with the list's others, as in a wrap before "1 May", isn't a mark. One that's in step is, such as a "4." that's wrapped to the start of a line in the last entry, number 3.
+- README.md has the rule for text that a list without marks leaves unexplained. There, an entry is complete if the style reads it wholly or in part. If it has a venue, stretching its title or venue over the text only explains that text if it also finds a volume, an issue or pages.
 - A publisher's place, such as "Cambridge, MA:", isn't a name, and never starts a work. "Jane Doe" is a name only if more text follows, and if it has no word such as "Press" or "Books".
 - The known notes start with a word such as "Accessed", "Retrieved" or "Available", or stand alone in brackets.
 - With no marks, an entry is tried across at most 16 line breaks that could each have started another, and 3 that were likely to, not counting those in a list of five or more authors. What's beyond them comes back as a flagged entry.
