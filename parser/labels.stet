@@ -1,11 +1,11 @@
 // Finds the numbers and bullets that start entries, and tells them from a "12." that was wrapped
 // onto a line of its own.
 
-import ./lines { Line, could_end_entry, could_start_entry, starts_with_names }
+import ./lines { Line, could_end_entry, could_start_entry, opens_with_name, starts_with_names }
 import ./numbers { month_ends }
 import ./prose { starts_note }
 import ./tokens { Token }
-import ./words { has_digit, is_dash, is_mark, touches, word_at }
+import ./words { has_digit, is_capitals, is_dash, is_mark, touches, word_at }
 
 // A bullet or a key such as "[Knu84]" has no number.
 type Label { start: Size, end: Size, number: Int? = none }
@@ -55,18 +55,19 @@ fn is_believable(tokens: [Token], label: Label, previous: Label?) -> Bool {
     return false
   }
 
-  // Once a list is known to have labels, an entry needn't end in a period.
+  // Once a list is known to have labels, an entry may end without a period, or as "U.K." does.
+  follows_initial = is_mark(tokens, at - 1, ".") and is_capitals(tokens, at - 2, 1)
   follows_entry = at == 0
     or tokens[at].gap is :blank_line
     or could_end_entry(tokens, at - 1)
-    or (previous is not none and word_at(tokens, at - 1) is not none)
+    or (previous is not none and (word_at(tokens, at - 1) is not none or follows_initial))
 
   is_next = label.number is some(number) and previous?.number == number - 1
   could_be_year = label.number is some(year) and 1000 <= year < 3000
   if could_be_year and not is_next and not (at == 0 and is_mark(tokens, at, "[")) { return false }
 
   is_in_sequence = at == 0 or is_next or label.number is none | some(1)
-  has_names = starts_with_names(tokens, label.end)
+  has_names = starts_with_names(tokens, label.end) or opens_with_name(tokens, label.end)
 
   // An entry that starts as oddly as "21st century" needs more.
   if not has_names and not could_start_entry(tokens, label.end) {

@@ -164,3 +164,24 @@ test "one stray indent doesn't hide a misfit that starts with a name" {
   above = "{bland} https://a.org"
   expect split("{above}\n    {lost}\n{higgins}") == [above, lost, higgins]
 }
+
+test "a label is found below an entry that ends in an initial" {
+  last = each("Kim Li. 2021. Dogs. Verso.", "UNESCO. 2021. Dogs. Verso.")
+  entries: List<Text> = ["Kim Li. 2020. Cats. Verso, Oxford, U.K.", last, last]
+  text = set_out(entries, each(Marks.numbered, :bracketed, :bulleted))
+  expect split(text) == entries and read(text).all(entry => entry.starts_with("whole"))
+}
+
+test "a skipped number doesn't hide the labels below it" {
+  Samples { plain, .. } = samples[each(0..samples.size)]
+  entries: List<Text> = [plain[0], plain[1], plain[0], plain[1]]
+  (open, close) = each(("", "."), ("[", "]"))
+  skipped = each(2..=4)
+  var text = ""
+  for index, entry in entries {
+    number = if index + 1 < skipped { index + 1 } else { index + 2 }
+    text.add("{open}{number}{close} {entry}\n")
+  }
+
+  expect read(text) == unwrapped_reading(entries)
+}
