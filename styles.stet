@@ -48,7 +48,7 @@ pub fn chicago() -> Style {
     start
       + `"<title>." <venue>[, <date>| <volume>[ (<issue>)|, no. <issue>][ (<month>)][: <pages>]].`,
     start + `"<title>." In <venue>[, edited by <other>], <pages>.[ <other>.]`,
-    start + `<title>.[ <venue>.]`,
+    start + `<title>.[ <other> ed.][ <venue>.]`,
   ])
 }
 

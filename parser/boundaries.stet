@@ -52,8 +52,9 @@ fn has_lost_mark(tokens: [Token], above: Piece, piece: Piece, style: Style) -> B
   last = above.end - 1
 
   // Where the marks are in doubt, a name below a complete entry starts another, fit or not.
+  // But a publisher such as "Verso, London." starts like one too.
   if piece.line.chance is :likely and above.fits and not piece.fits {
-    return opens_with_name(tokens, first) and not supplies_pages(tokens, above, piece, style)
+    return opens_with_name(tokens, first) and not are_whole_together(tokens, above, piece, style)
   }
 
   if not piece.fits or starts_with_in(tokens, first) or is_linking_word(tokens, last) {
@@ -73,7 +74,7 @@ fn has_lost_mark(tokens: [Token], above: Piece, piece: Piece, style: Style) -> B
 
   // Below a misfit that has a year of its own, the piece is unlikely to be the rest of it.
   has_ended = is_mark(tokens, last, ".") or is_link(tokens, last)
-  if has_ended and has_year(tokens[above.line.body..above.end]) { return true }
+  if has_ended and numbers.has_year(tokens[above.line.body..above.end]) { return true }
   not rests_on_bare_name(tokens[first..piece.end], style)
     and not are_whole_together(tokens, above, piece, style)
 }
@@ -85,12 +86,6 @@ fn closes_bracket(tokens: [Token], above: Piece, piece: Piece) -> Bool {
   piece.line.body == piece.line.start
     and before is some(:mark('(' | '['))
     and after is some(:mark(')' | ']'))
-}
-
-// Such as "ACM, New York, NY, 1–10.", which starts like a name.
-fn supplies_pages(tokens: [Token], above: Piece, piece: Piece, style: Style) -> Bool {
-  reading = read_entry(tokens[above.line.body..piece.end], style) else return false
-  reading.is_whole and reading.roles[above.end - above.line.body..].has(:pages)
 }
 
 fn are_whole_together(tokens: [Token], above: Piece, piece: Piece, style: Style) -> Bool {
@@ -117,8 +112,8 @@ fn is_made_up(tokens: [Token], above: Piece, piece: Piece, style: Style) -> Bool
 // Whether the text looks more like what a misfit lacks than like an entry.
 fn could_complete(tokens: [Token], above: Piece, text: [Token], style: Style) -> Bool {
   if has_only_authors(tokens, above, style) { return true }
-  breaks_off =
-    word_at(tokens, above.end - 1) is not none and not has_year(tokens[above.line.body..above.end])
+  breaks_off = word_at(tokens, above.end - 1) is not none
+    and not numbers.has_year(tokens[above.line.body..above.end])
   rests_on_bare_name(text, style) and (breaks_off or has_publisher_for_title(text, style))
 }
 
@@ -158,12 +153,4 @@ fn has_only_authors(tokens: [Token], piece: Piece, style: Style) -> Bool {
   after_period(tokens, end) == piece.end
     and (end > start + 1 or is_dash(tokens, start))
     and not starts_with_bare_name(tokens, start, style.names)
-}
-
-pub fn has_year(tokens: [Token]) -> Bool {
-  for at in 0..tokens.size {
-    if is_year(tokens, at) { return true }
-  }
-
-  false
 }

@@ -152,7 +152,13 @@ fn bracketed_label(tokens: [Token], at: Size) -> Label? {
 
 fn numbered_label(tokens: [Token], start: Size, at: Size) -> Label? {
   number = try word_at(tokens, at)?.to_int()
-  if is_mark(tokens, at + 1, ".)") { return Label { start, end: at + 2, number } }
+  is_decimal = is_mark(tokens, at + 1, ".")
+    and touches(tokens, at + 2)
+    and word_at(tokens, at + 2)?.to_int() is not none
+  if is_mark(tokens, at + 1, ".)") and not is_decimal {
+    return Label { start, end: at + 2, number }
+  }
+
   if touches(tokens, at + 1) { none } else { Label { start, end: at + 1, number } }
 }
 

@@ -13,6 +13,7 @@ import ./words {
   is_among, is_capitalized, is_capitals, is_mark, letter_count, phrase_end, starts_with_digit,
   vocabulary,
 }
+import ./numbers
 
 // What marks the first line of each entry. If several are shared, the first of them is used.
 type Layout = labeled | hanging | indented | spaced
@@ -186,8 +187,23 @@ fn support_for(
 
   // The wrapped lines may happen to look like names, as "J. Biol. Chem." does.
   is_deliberate = layout is :spaced or lines.any(line => tokens[line.start].indent > 1)
-  is_outweighed = 2 * starts.count(mark => not mark) > count_entries(tokens, lines, chances, marks)
+  is_outweighed = 2 * count_lost_marks(tokens, lines, chances, marks)
+    > count_entries(tokens, lines, chances, marks)
   if is_deliberate and not marks.all(mark => mark) and not is_outweighed { :weak } else { none }
+}
+
+// Counts the unmarked lines that look like the starts of entries. A publisher such as "Verso,
+// London." starts like one too, but has no year after it before the next mark.
+fn count_lost_marks(tokens: [Token], lines: [Line], chances: [Chance], marks: [Bool]) -> Int {
+  var count = 0, year_follows = false
+  for at in reverse 1..lines.size {
+    end = lines.get(at + 1)?.start else tokens.size
+    year_follows =
+      not marks[at] and (year_follows or numbers.has_year(tokens[lines[at].start..end]))
+    if year_follows and chances[at] is :likely | :certain { count += 1 }
+  }
+
+  count
 }
 
 // Counts the marked lines, apart from headings.

@@ -31,7 +31,7 @@ const conjunctions = vocabulary("and")
 // Capitalized words with one of these among them aren't a person's name, as in "Penguin Books".
 const publishing_words = vocabulary("""
   archive books conference dissertation edition issue journal library meeting online paper press
-  publishers publishing report review series the thesis volume
+  publishers publishing report review series the thesis univ volume
   """)
 
 // The regions that aren't written like "MA" or "Mass.".
@@ -99,9 +99,17 @@ pub fn chance_at(tokens: [Token], at: Size, follows_short_line: Bool) -> Chance 
 }
 
 pub fn could_end_entry(tokens: [Token], last: Int) -> Bool {
-  if is_mark(tokens, last, ".") { return not prose.expects_more(tokens, last - 1) }
+  if is_mark(tokens, last, ".") {
+    return not prose.expects_more(tokens, last - 1) or ends_with_region(tokens, last)
+  }
+
   if is_mark(tokens, last, `"'`) { return not is_mark(tokens, last - 1, ",") }
   is_mark(tokens, last, "?!)]") or is_link(tokens, last) or starts_with_digit(tokens, last)
+}
+
+// Such as "Oxford, U.K.", whose last letter would pass for an initial.
+fn ends_with_region(tokens: [Token], last: Int) -> Bool {
+  is_mark(tokens, last - 4, ",") and phrase_end(tokens, last - 3, regions) == last + 1
 }
 
 pub fn could_start_entry(tokens: [Token], at: Size) -> Bool {

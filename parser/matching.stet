@@ -20,6 +20,7 @@ pub data Reading { roles: List<Role>, is_whole: Bool, score: Int }
 
 // These are on the same scale as the doubts in prose.stet and authors.stet.
 const field_score = 4
+const edition_score = 3
 const literal_word_score = 1
 const missing_period_doubt = 1
 const year_like_doubt = 1
@@ -124,14 +125,13 @@ fn advance_through_prose(
   number: Size,
   routes: [Route],
 ) -> List<Route> {
-  gain = if kind is :other { 0 } else { field_score }
   var moved = List<Route>(), open: Route? = none, waiting: Size = 0
   var depth = 0                // How many brackets the open route is inside.
   var has_left_quotes = false  // Whether it has gone on past a quoted sentence.
   for at in routes[0].at..tokens.size {
     if is_link(tokens, at) { open = none }
     if routes.get(waiting) is some(route) and route.at == at {
-      score = route.score + gain
+      score = route.score + score_of_prose(tokens, at, kind)
       if prose.can_start(tokens, at, kind) and not (open is some(other) and other.score >= score) {
         open = Route { at, score, step: number, previous: waiting }
         depth = 0
@@ -253,4 +253,10 @@ fn score_of(step: Step) -> Int {
     :slot(_) => field_score
     else => 0
   }
+}
+
+// Other text could be anything, so it only scores if it starts as an edition does.
+fn score_of_prose(tokens: [Token], at: Size, kind: Prose) -> Int {
+  if kind is not :other { return field_score }
+  if prose.starts_edition(tokens, at) { edition_score } else { 0 }
 }

@@ -141,3 +141,11 @@ fn is_number(tokens: [Token], at: Size) -> Bool {
 fn is_roman(tokens: [Token], at: Size, digits: Str) -> Bool {
   word_at(tokens, at) is some(word) and word.bytes.all(byte => digits.has(byte))
 }
+
+pub fn has_year(tokens: [Token]) -> Bool {
+  for at in 0..tokens.size {
+    if is_year(tokens, at) { return true }
+  }
+
+  false
+}

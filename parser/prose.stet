@@ -19,8 +19,8 @@ const closing_abbreviations = vocabulary("al co corp ed eds etc inc jr ltd sr")
 
 // So do these, if they have a capital, but the field is nearly always a venue.
 const venue_abbreviations = vocabulary("""
-  acad am ann annu appl assoc biol bull chem clin comput conf dept eng inf inst int lett natl phys
-  proc psychol rep res rev sci soc symp syst trans univ
+  acad am amer ann annu appl assoc biol bull chem clin comput conf dept eng inf inst int lett math
+  natl phys proc psychol rep res rev sci soc symp syst trans univ
   """)
 
 // With a period and a number after it, one of these starts a volume, an issue or pages.
@@ -35,18 +35,22 @@ const note_words = vocabulary("""
 
 pub fn can_start(tokens: [Token], at: Size, prose: Prose) -> Bool {
   if is_link(tokens, at) or is_dash(tokens, at) or is_mark(tokens, at, ".,;:)]") { return false }
-  if prose is :title { return true }
+  if prose is :title { return not is_last_initial(tokens, at) }
   if is_note_word(tokens, at) { return false }
   if prose is :other { return true }
 
   // Without these tests, an edition or the numbers after a missing venue would be taken for one.
-  is_edition = starts_with_digit(tokens, at) and is_among(tokens, at + 1, edition_words)
   is_number_label = is_among(tokens, at, number_labels) and is_mark(tokens, at + 1, ".")
   is_wordy = letter_count(tokens, at) > 0 and not starts_with_digit(tokens, at)
   is_numbered_name = starts_with_digit(tokens, at)
     and (letter_count(tokens, at) > 1 or is_capitalized(tokens, at + 1))
 
-  (is_wordy or is_numbered_name) and not is_number_label and not is_edition
+  (is_wordy or is_numbered_name) and not is_number_label and not starts_edition(tokens, at)
+}
+
+// Such as "2nd ed.".
+pub fn starts_edition(tokens: [Token], at: Size) -> Bool {
+  starts_with_digit(tokens, at) and is_among(tokens, at + 1, edition_words)
 }
 
 // How unlikely it is that the text stops just before `end`, or none if it can't.
@@ -180,6 +184,11 @@ fn is_venue_abbreviation(tokens: [Token], at: Int) -> Bool {
 
 fn is_initial(tokens: [Token], at: Int) -> Bool {
   letter_count(tokens, at) == 1 and not has_digit(tokens, at)
+}
+
+// Such as the B in "Roe, A. B., letter".
+fn is_last_initial(tokens: [Token], at: Size) -> Bool {
+  is_initial(tokens, at) and is_mark(tokens, at + 1, ".") and is_mark(tokens, at + 2, ",")
 }
 
 // Such as the S in "U.S.".

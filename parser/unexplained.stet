@@ -2,7 +2,7 @@
 // neither as more of that entry nor as a new one. It's an entry of its own if it opens with a name
 // or holds a year, and otherwise it's the end of the entry above.
 
-import ./boundaries { Piece, has_year, starts_with_in }
+import ./boundaries { Piece, starts_with_in }
 import ./lines { Line, could_end_entry, could_start_entry, opens_with_name, starts_with_names }
 import ./matching { Reading, read_entry }
 import ./notes { find_notes, holds_year }
@@ -162,8 +162,8 @@ fn explains_more(tokens: [Token], above: Reading, longer: Reading) -> Bool {
     return adds_number and title_end == start and not swallows_entry
   }
 
-  title_hides_entry =
-    title_end > start and (starts_with_names(tokens, start) or has_year(tokens[start..title_end]))
+  title_hides_entry = title_end > start
+    and (starts_with_names(tokens, start) or numbers.has_year(tokens[start..title_end]))
   adds_number and not title_hides_entry
 }
 

@@ -185,3 +185,21 @@ test "a skipped number doesn't hide the labels below it" {
 
   expect read(text) == unwrapped_reading(entries)
 }
+
+test "a wrapped publisher that looks like a name stays with its book" {
+  book = each(
+    "Kim Li. 2020. Is it me? A reply.\nVerso, London.",
+    "Kim Li. 2020. Cats. Oxford Univ.\nPress, Oxford, U.K.",
+  )
+
+  entries: List<Text> = [book, book, book]
+  expect read(set_out(entries, each(Marks.all))) == unwrapped_reading(entries)
+}
+
+test "a wrap before a decimal isn't a label" {
+  entries: List<Text> = [
+    "Kim Li. 2020. Web\n2.0 and you. Verso, Oxford,\nU.K.",
+    "Jo Doe. 2021. Dogs. Verso.",
+  ]
+  expect read(set_out(entries, :numbered)) == unwrapped_reading(entries)
+}

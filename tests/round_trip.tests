@@ -1,10 +1,11 @@
 // Writes random works in each style, lays them out and wraps them, and expects to read them back.
 
-import random
+import random { Rng }
 import references { Entry, Span }
 import references/styles
 import ./works {
-  Manual, Work, expected_fields, expected_leftover, random_work, write, write_authors,
+  Kind, Manual, Work, expected_fields, expected_leftover, has_doubtful_subtitle, publishers, titles,
+  random_work, write, write_authors, write_publisher,
 }
 
 type Layout = flush | hanging | indented | spaced | numbered | bracketed | bulleted | double_spaced
@@ -57,32 +58,54 @@ fn without_label(text: Str, entry: Entry) -> Text {
   Span { ..entry.span, start: entry.label()?.end else entry.span.start }.unwrapped(text)
 }
 
+fn clear_work(edit rng: Rng, kind: Kind, manual: Manual) -> Work {
+  loop {
+    work = random_work(edit rng, kind)
+    if not has_doubtful_subtitle(work, manual) { return work }
+  }
+}
+
+// With no marks, rule 7 of NOTES.md lets an entry be cut before an ending that holds a year, or at
+// a line that opens like a person's name. No-break spaces keep a line from breaking where it would
+// be: where IEEE's "K. Li, 1984" looks complete, and at "W. W. Norton" or ACM's "Verso, London".
+fn with_ties(entry: Str, work: Work, manual: Manual, layout: Layout) -> Text {
+  if layout is not :flush | :double_spaced or work.kind is not :book { return entry }
+  if manual is :ieee { return entry.replace("1984 ", "1984\u{a0}") }
+  publisher = " {write_publisher(work.publisher, manual)}"
+  if manual is not :acm and publisher != " W. W. Norton" { return entry }
+  entry.replace(publisher, publisher.replace(" ", "\u{a0}"))
+}
+
 // One list in four has an entry that can't be read, and one entry in five has a dash if it can.
-fn check(manual: Manual, layout: Layout, width: Int, seed: u64) {
+fn check(kinds: [Kind], manual: Manual, layout: Layout, width: Int, seed: u64) {
   var rng = random.new(seed), written = List<Text>(), works = List<Work?>()
-  var leftovers = List<List<Text>>()
+  var leftovers = List<List<Text>>(), wrappable = List<Text>()
   misfit_at = rng.below(24)
   for index in 0..6 {
     if index == misfit_at {
       written.push("Roe, A. B., personal letter to the author")
+      wrappable.push(written[index])
       works.push(none)
       leftovers.push([written[index]])
       continue
     }
 
-    var work = random_work(edit rng), authors = write_authors(work.people, manual)
+    var work = clear_work(edit rng, kinds[rng.below(kinds.size)], manual)
+    var authors = write_authors(work.people, manual)
     if works.last() is some(some(above)) and rng.below(5) == 0 {
       work.people = above.people
       authors = "———"
     }
 
     link = if rng.below(4) == 0 { " https://doi.org/10.1000/{index}" } else { "" }
-    written.push(write(work, authors, manual) + link)
+    entry = write(work, authors, manual) + link
+    written.push(entry)
+    wrappable.push(with_ties(entry, work, manual, layout))
     works.push(work)
     leftovers.push(expected_leftover(work, manual) + link.words().map(word => copy word))
   }
 
-  text = set_out(written, layout, width)
+  text = set_out(wrappable, layout, width)
   list = references.parse(text, styles.all())
   expect list.entries.map(entry => without_label(text, entry)) == written
   expect list.style == Int(manual)
@@ -100,20 +123,87 @@ test "a list reads back as it was written" (
   width: Width,
   seed: u64,
 ) {
-  check(manual, layout, width, seed)
+  check([:article], manual, layout, width, seed)
 }
 
 test "so does one in each style and layout" {
   manual = each(Manual.all)
   layout = each(Layout.all)
   width = each(24, 45, 70, 1000)
-  check(manual, layout, width, u64(width * 100 + Int(manual) * 10 + Int(layout)))
+  check([:article], manual, layout, width, u64(width * 100 + Int(manual) * 10 + Int(layout)))
+}
+
+test "so does a list with other kinds of work in it" (
+  manual: Manual,
+  layout: Layout,
+  width: Width,
+  seed: u64,
+) {
+  // Books are short. If their only wraps come after periods, double spacing is just like a blank
+  // line between entries.
+  check(
+    Kind.all,
+    manual,
+    layout,
+    if layout is :double_spaced { min(width, 40) } else { width },
+    seed,
+  )
+}
+
+// Reads the works as a numbered list, and expects each one's fields and leftover.
+fn check_each(works: [Work], manual: Manual) {
+  written = works.map(work => write(work, write_authors(work.people, manual), manual))
+  text = set_out(written, :bracketed, 60)
+  list = references.parse(text, styles.all())
+  expect list.style == Int(manual) and list.entries.size == works.size
+  for index, entry in list.entries {
+    leftover = entry.leftover().map(span => span.unwrapped(text))
+    expect (written[index], fields(text, entry), leftover, entry.is_flagged())
+      == (
+        written[index],
+        expected_fields(works[index], manual),
+        expected_leftover(works[index], manual),
+        false,
+      )
+  }
+}
+
+test "a book reads back with each title, publisher and edition" {
+  set_time_limit(120s)
+  manual = each(Manual.all)
+  var rng = random.new(u64(Int(manual))), works = List<Work>()
+  for title in titles {
+    for publisher in publishers {
+      for edition in [none, some("2nd")] {
+        works.push(Work {
+          ..random_work(edit rng, :book),
+          title,
+          publisher,
+          edition: edition.map(number => copy number),
+        })
+      }
+    }
+  }
+
+  check_each(works.filter(work => not has_doubtful_subtitle(work, manual)), manual)
+}
+
+test "a subtitle that's taken for the publisher flags its book" {
+  manual = each(Manual.apa, :harvard, :chicago, :acm)
+  var rng = random.new(1)
+  work = Work { ..random_work(edit rng, :book), title: "Part one. The early years", edition: none }
+  text = write(work, write_authors(work.people, manual), manual)
+  [entry] = references.parse(text, [styles.all()[Int(manual)]]).entries else panic("it's one line")
+  expect entry.fit is :partial and entry.is_flagged()
+  expect entry.title()?.raw(text) == "Part one" and entry.venue()?.raw(text) == "The early years"
+  expect entry.leftover().map(span => span.unwrapped(text).trim_suffix(".") + "")
+    == [write_publisher(work.publisher, manual).trim_suffix(".") + ""]
 }
 
 test "an entry that has lost its year is flagged, and isn't given one" (manual: Manual, seed: u64) {
   var rng = random.new(seed), written = List<Text>()
   for index in 0..3 {
-    work = Work { ..random_work(edit rng), year: 2999 }
+    work = Work { ..random_work(edit rng, :article), year: 2999 }
     entry = write(work, write_authors(work.people, manual), manual)
     written.push(if index == 1 { entry.replace(" 2999", "").replace(" (2999)", "") } else { entry })
   }
@@ -126,7 +216,7 @@ test "an entry that has lost its year is flagged, and isn't given one" (manual: 
 test "a list of a thousand entries" {
   set_time_limit(120s)
   var rng = random.new(1)
-  works = List.filled_by(1000, _ => random_work(edit rng))
+  works = List.filled_by(1000, _ => random_work(edit rng, :article))
   text = set_out(works.map(work => write(work, write_authors(work.people, :apa), :apa)), :flush, 70)
   entries = references.parse(text, [styles.vancouver(), styles.apa()]).entries
   expect entries.map(entry => fields(text, entry)) == works.map(work => expected_fields(work, :apa))

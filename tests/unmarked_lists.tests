@@ -285,3 +285,18 @@ test "an entry isn't taken for more of one that only fits in part" {
   ]
   expect split(entries.join("\n")) == entries
 }
+
+test "a university's press isn't a person" {
+  book = "Li, K. (2020). Is it me? A reply.\nOxford Univ. Press."
+  expect read(book) == read(book.replace("\n", " ")) and read(book).size == 1
+}
+
+test "a misfit's last initial doesn't start a title that swallows the next entry" {
+  entries: List<Text> = [
+    "Roe, A. B., personal letter to the author",
+    "Smith, Jean-Paul. Lack of vitamin D. MIT Press, 1999.",
+    samples[2].plain[0],
+  ]
+
+  expect split(entries.join("\n")) == entries
+}

@@ -8,14 +8,22 @@ pub type Manual = apa | harvard | mla | chicago | ieee | vancouver | acm
 
 pub data Person { family: Text, given: Text, initials: Text }
 
+pub type Kind = article | book
+
+pub data Publisher { place: Text, name: Text }
+
+// Each kind of work only uses some of these.
 pub data Work {
+  kind: Kind,
   people: List<Person>,
   year: Int,
   title: Text,
-  venue: Text,
+  journal: Text,
   volume: Int,
   issue: Int,
   pages: Text,
+  publisher: Publisher,
+  edition: Text?,
 }
 
 const families: List<Text> = [
@@ -30,7 +38,7 @@ const givens: List<(Text, Text)> = [
   ("Émile", "É."),
 ]
 
-const titles: List<Text> = [
+pub const titles: List<Text> = [
   "Cats",
   "A study of U.S. policy, 1990–1995",
   "Why do cats purr?",
@@ -46,7 +54,7 @@ const titles: List<Text> = [
   "War and Peace in St. Petersburg",
 ]
 
-const venues: List<Text> = [
+const journals: List<Text> = [
   "Nature",
   "J. Biol. Chem.",
   "Journal of Cats and Dogs",
@@ -58,7 +66,19 @@ const venues: List<Text> = [
   "Phys Rev A",
 ]
 
-pub fn random_work(edit rng: Rng) -> Work {
+pub const publishers: List<Publisher> = [
+  Publisher { place: "London", name: "Verso" },
+  Publisher { place: "Cambridge, MA", name: "MIT Press" },
+  Publisher { place: "St. Louis", name: "Mosby" },
+  Publisher { place: "New York", name: "W. W. Norton" },
+  Publisher { place: "Oxford, U.K.", name: "Oxford Univ. Press" },
+  Publisher { place: "Providence, RI", name: "Amer. Math. Soc." },
+  Publisher { place: "Hoboken, NJ", name: "John Wiley & Sons" },
+]
+
+const editions: List<Text?> = [none, none, "2nd", "11th"]
+
+pub fn random_work(edit rng: Rng, kind: Kind) -> Work {
   var people = List<Person>()
   for _ in 0..=(if rng.below(8) == 0 { rng.below(12) } else { rng.below(3) }) {
     (given, initials) = givens[rng.below(givens.size)]
@@ -67,13 +87,16 @@ pub fn random_work(edit rng: Rng) -> Work {
 
   first_page = 1 + rng.below(2500)
   Work {
+    kind,
     people,
     year: 1900 + rng.below(125),
     title: titles[rng.below(titles.size)],
-    venue: venues[rng.below(venues.size)],
+    journal: journals[rng.below(journals.size)],
     volume: 1 + rng.below(40),
     issue: 1 + rng.below(4),
     pages: "{first_page}–{first_page + rng.below(30) + 1}",
+    publisher: publishers[rng.below(publishers.size)],
+    edition: editions[rng.below(editions.size)],
   }
 }
 
@@ -122,25 +145,88 @@ fn closed(text: Str, mark: Str = ".") -> Text {
 }
 
 pub fn write(work: Work, authors: Str, manual: Manual) -> Text {
-  Work { year, title, venue, volume, issue, pages, .. } = work
-  match manual {
-    :apa => "{closed(authors)} ({year}). {closed(title)} {venue}, {volume}({issue}), {pages}."
-    :harvard => "{authors} ({year}) ‘{title}’, {venue}, {volume}({issue}), pp. {pages}."
-    :mla => "{closed(authors)} “{closed(title)}” {venue}, vol. {volume}, no. {issue}, {year}, pp. {pages}."
-    :chicago => "{closed(authors)} {year}. “{closed(title)}” {venue} {volume} ({issue}): {pages}."
-    :ieee =>
-      "{authors}, “{closed(title, ",")}” {venue}, vol. {volume}, no. {issue}, pp. {pages}, {year}."
-    :vancouver => "{authors}. {closed(title)} {closed(venue)} {year};{volume}({issue}):{pages}."
-    :acm => "{authors}. {year}. {closed(title)} {venue} {volume}, {issue} (May {year}), {pages}."
+  match work.kind {
+    :article => write_article(work, authors, manual)
+    :book => write_book(work, authors, manual)
   }
 }
 
+fn write_article(work: Work, authors: Str, manual: Manual) -> Text {
+  Work { year, title, journal, volume, issue, pages, .. } = work
+  match manual {
+    :apa => "{closed(authors)} ({year}). {closed(title)} {journal}, {volume}({issue}), {pages}."
+    :harvard => "{authors} ({year}) ‘{title}’, {journal}, {volume}({issue}), pp. {pages}."
+    :mla => "{closed(authors)} “{closed(title)}” {journal}, vol. {volume}, no. {issue}, {year}, pp. {pages}."
+    :chicago => "{closed(authors)} {year}. “{closed(title)}” {journal} {volume} ({issue}): {pages}."
+    :ieee => "{authors}, “{closed(title, ",")}” {journal}, vol. {volume}, no. {issue}, pp. {pages}, {year}."
+    :vancouver => "{authors}. {closed(title)} {closed(journal)} {year};{volume}({issue}):{pages}."
+    :acm => "{authors}. {year}. {closed(title)} {journal} {volume}, {issue} (May {year}), {pages}."
+  }
+}
+
+fn write_book(work: Work, authors: Str, manual: Manual) -> Text {
+  year = work.year
+  title = title_of(work, manual)
+  publisher = write_publisher(work.publisher, manual)
+  word = if manual is :harvard { "edn." } else if manual is :mla { "ed.," } else { "ed." }
+  edition = work.edition.map(number => "{number} {word} ") else ""
+  match manual {
+    :apa => "{closed(authors)} ({year}). {closed(title)} {closed(publisher)}"
+    :harvard => "{authors} ({year}) {closed(title)} {edition}{closed(publisher)}"
+    :mla => "{closed(authors)} {closed(title)} {edition}{publisher}, {year}."
+    :chicago => "{closed(authors)} {year}. {closed(title)} {edition}{closed(publisher)}"
+    :ieee if edition == "" => "{authors}, {closed(title)} {publisher}, {year}."
+    :ieee => "{authors}, {title}, {edition}{publisher}, {year}."
+    :vancouver => "{authors}. {closed(title)} {edition}{publisher}; {year}."
+    :acm => "{authors}. {year}. {closed(title)} {closed(publisher)}"
+  }
+}
+
+// APA and ACM put a book's edition in its title.
+fn title_of(work: Work, manual: Manual) -> Text {
+  if work.kind is :book and manual is :apa | :acm and work.edition is some(edition) {
+    "{work.title} ({edition} ed.)"
+  } else {
+    work.title
+  }
+}
+
+pub fn write_publisher(publisher: Publisher, manual: Manual) -> Text {
+  match manual {
+    :apa | :mla => publisher.name
+    :acm => "{publisher.name}, {publisher.place}"
+    else => "{publisher.place}: {publisher.name}"
+  }
+}
+
+// Returns the authors, and then the year, title, venue, volume, issue and pages.
 pub fn expected_fields(work: Work, manual: Manual) -> List<Text> {
+  venue_and_numbers: List<Text> = match work.kind {
+    :article => [work.journal, "{work.volume}", "{work.issue}", work.pages]
+    :book => [write_publisher(work.publisher, manual), "", "", ""]
+  }
+
   work.people.map(person => "{person.family}/{given_names(person, manual)}")
-    + ["{work.year}", work.title, work.venue, "{work.volume}", "{work.issue}", work.pages]
+    + ["{work.year}", title_of(work, manual)]
+    + venue_and_numbers
 }
 
 // What the entry holds that's neither a field nor the style's own words.
 pub fn expected_leftover(work: Work, manual: Manual) -> List<Text> {
-  if manual is :acm { ["May {work.year}"] } else { [] }
+  match work.kind {
+    :article => if manual is :acm { ["May {work.year}"] } else { [] }
+    :book => if manual is not :apa | :acm and work.edition is some(edition) {
+      [edition]
+    } else {
+      []
+    }
+  }
+}
+
+// Where a book ends with its publisher, README.md says that a second sentence in its title is taken
+// for that.
+pub fn has_doubtful_subtitle(work: Work, manual: Manual) -> Bool {
+  work.kind is :book
+    and manual is :apa | :harvard | :chicago | :acm
+    and work.title == "Part one. The early years"
 }
