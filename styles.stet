@@ -25,7 +25,7 @@ pub fn harvard() -> Style {
   pages = `[, pp. <pages>|, p. <pages>].`
   described("Harvard", :family_comma_initials, [
     start + `'<title>', <venue>[, <volume>[(<issue>)]]` + pages,
-    start + `'<title>', in <other> ([ed.|eds.|eds]) <venue>[. <other>]` + pages,
+    start + `'<title>', in [<editors>|<other>] ([ed.|eds.|eds]) <venue>[. <other>]` + pages,
     start + `<title>.[ <other> edn.][ <venue>.]`,
   ])
 }
@@ -59,6 +59,7 @@ pub fn ieee() -> Style {
   described("IEEE", :initials_family, [
     `<authors>, "<title>," <venue>[, vol. <volume>][, no. <issue>]` + pages + date + ".",
     `<authors>, "<title>," [in ]<venue>[, vol. <volume>]` + date + pages + ".",
+    `<authors>, "<title>," in <venue>, <editors>, [Ed|Eds].[ <other>]` + date + pages + ".",
     `<authors>, <title>[, <other> ed]. <venue>, <year>` + pages + ".",
   ])
 }
@@ -69,7 +70,7 @@ pub fn vancouver() -> Style {
   described("Vancouver", :family_initials, [
     start + `<venue>[.] <year>[ <month>][;<volume>[(<issue>)| <issue>]][:<pages>].`,
     start + `[<other> ed. ]<venue>; <year>.[ p. <pages>.]`,
-    start + `In: <other>, [editor|editors]. <venue>. <other>; <year>.[ p. <pages>.]`,
+    start + `In: [<editors>|<other>], [editor|editors]. <venue>. <other>; <year>.[ p. <pages>.]`,
   ])
 }
 
@@ -80,7 +81,7 @@ pub fn acm() -> Style {
   described("ACM", :given_family, [
     start + ` <venue> <volume>[, <issue>][, Article <other>] (<other>)[, <pages>]` + count,
     start + ` <venue> <volume>[, <issue>|, <other>], Article <pages> (<other>)` + count,
-    start + ` In <venue>[. <other>][, <pages>].`,
+    start + ` In <venue>[, <editors> ([Ed|Eds].)][. <other>][, <pages>].`,
     start + `[ <venue>.]`,
   ])
 }

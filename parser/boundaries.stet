@@ -101,12 +101,22 @@ fn is_made_up(tokens: [Token], above: Piece, piece: Piece, style: Style) -> Bool
     return are_whole_together(tokens, above, piece, style)
   }
 
+  if starts_among_editors(tokens, above, piece, style) { return true }
   if starts_with_person(text, 0, style.names) { return false }
   if starts_with_place(text, 0) { return true }
 
   looks_like_rest =
     starts_with_in(text, 0) or (not above.fits and could_complete(tokens, above, text, style))
   looks_like_rest and are_whole_together(tokens, above, piece, style)
+}
+
+// From any of its editors on, a chapter reads as an edited book.
+fn starts_among_editors(tokens: [Token], above: Piece, piece: Piece, style: Style) -> Bool {
+  if could_end_entry(tokens, above.end - 1) { return false }
+  start = above.line.body
+  reading = read_entry(tokens[start..piece.end], style) else return false
+  at = piece.line.body - start
+  reading.is_whole and reading.roles[at] is :leftover and reading.roles[at..].has(:venue)
 }
 
 // Whether the text looks more like what a misfit lacks than like an entry.

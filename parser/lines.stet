@@ -41,9 +41,6 @@ const regions: List<Text> = [
   "the netherlands", "scotland", "spain", "switzerland",
 ]
 
-// This is enough for "Upper Saddle River, N.J., U.S.A.".
-const max_place_tokens = 16
-
 // "John Smith" is left out, since any two capitalized words look like that.
 const telling_orders: List<NameOrder> = [
   :family_comma_initials,
@@ -160,7 +157,7 @@ pub fn opens_with_name(tokens: [Token], at: Size) -> Bool {
 // pass for a person's name, and only its region and colon tell it from "Smith, J.: Title".
 pub fn starts_with_place(tokens: [Token], at: Size) -> Bool {
   var next = at, comma: Size? = none
-  while next < at + max_place_tokens
+  while next < at + prose.max_place_tokens
       and (is_capitalized(tokens, next) or is_mark(tokens, next, ".,")) {
     if is_mark(tokens, next, ",") { comma = next }
     next += 1

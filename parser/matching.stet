@@ -26,6 +26,7 @@ const missing_period_doubt = 1
 const year_like_doubt = 1
 const unexplained_end_doubt = 2
 const open_bracket_doubt = 6
+const open_quote_doubt = 6
 const hidden_numbers_doubt = 3
 
 // A route has matched the tokens before `at`. `step` took it there, from that step's route at index
@@ -128,6 +129,7 @@ fn advance_through_prose(
   var moved = List<Route>(), open: Route? = none, waiting: Size = 0
   var depth = 0                // How many brackets the open route is inside.
   var has_left_quotes = false  // Whether it has gone on past a quoted sentence.
+  var is_in_quotes = false     // Whether it started with a quote that's still open.
   for at in routes[0].at..tokens.size {
     if is_link(tokens, at) { open = none }
     if routes.get(waiting) is some(route) and route.at == at {
@@ -136,6 +138,7 @@ fn advance_through_prose(
         open = Route { at, score, step: number, previous: waiting }
         depth = 0
         has_left_quotes = false
+        is_in_quotes = false
       }
 
       waiting += 1
@@ -144,9 +147,11 @@ fn advance_through_prose(
     if is_mark(tokens, at, "([") { depth += 1 }
     if is_mark(tokens, at, ")]") and depth > 0 { depth -= 1 }
     if edit open is some(route) {
+      if is_mark(tokens, at, `"`) { is_in_quotes = at == route.at }
       if prose.ending_doubt(tokens, at + 1, kind) is some(doubt) {
         var score = route.score - doubt
         if depth > 0 { score -= open_bracket_doubt }
+        if is_in_quotes { score -= open_quote_doubt }
 
         // A quoted title, and then text that ends in numbers, is an article and not one long title.
         if has_left_quotes and prose.ends_with_numbers(tokens, at + 1) {
@@ -184,7 +189,7 @@ fn endings(tokens: [Token], step: Step, at: Size, names: NameOrder) -> List<Endi
 
 fn slot_endings(tokens: [Token], slot: Slot, at: Size, names: NameOrder) -> List<Ending> {
   ends = match slot {
-    :authors => return read_authors(tokens, at, names).endings
+    :authors | :editors => return read_authors(tokens, at, names).endings
     :year => numbers.year_ends(tokens, at)
     :month => numbers.month_ends(tokens, at)
     :date => numbers.date_ends(tokens, at)
@@ -233,7 +238,7 @@ fn mark(edit roles: [Role], tokens: [Token], step: Step, start: Size, end: Size,
     :slot(:volume) => :volume
     :slot(:issue) => :issue
     :slot(:pages) => :pages
-    :slot(:month | :date | :other) => :leftover
+    :slot(:editors | :month | :date | :other) => :leftover
     :word(_) | :symbol(_) | :space | :may_skip_to(_) | :skip_to(_) => :punctuation
   }
 

@@ -2,9 +2,20 @@
 
 import ./tokens { Kind, tokenize }
 
-// What can stand between < and >. A month, a date and other text are matched, but returned as
-// leftover.
-pub type Slot = authors | year | title | venue | volume | issue | pages | month | date | other
+// What can stand between < and >. Editors, a month, a date and other text are matched, but returned
+// as leftover.
+pub type Slot =
+  | authors
+  | year
+  | title
+  | venue
+  | volume
+  | issue
+  | pages
+  | editors
+  | month
+  | date
+  | other
 
 // Matching goes on to the next step, unless a step names another, which is always a later one.
 pub type Step = slot(Slot) | word(Text) | symbol(Kind) | space | may_skip_to(Size) | skip_to(Size)
@@ -81,7 +92,7 @@ fn Compiler.read(edit self, pattern: Str) fails Problem {
 
 fn Compiler.add_slot(edit self, name: Str) fails Problem {
   slot = Slot.from_name(name) else fail Problem.unknown_field(name)
-  if slot is not :month | :date | :other {
+  if slot is not :editors | :month | :date | :other {
     if @slots.has(slot) { fail Problem.repeated_field(name) }
     @slots.add(slot)
     if @groups.is_empty() { @has_required_field = true }

@@ -33,6 +33,9 @@ const note_words = vocabulary("""
   accessed available doi epub isbn issn pmcid pmid retrieved url viewed
   """)
 
+// This is enough for "Upper Saddle River, N.J., U.S.A.".
+pub const max_place_tokens = 16
+
 pub fn can_start(tokens: [Token], at: Size, prose: Prose) -> Bool {
   if is_link(tokens, at) or is_dash(tokens, at) or is_mark(tokens, at, ".,;:)]") { return false }
   if prose is :title { return not is_last_initial(tokens, at) }
@@ -86,7 +89,24 @@ pub fn passing_doubt(tokens: [Token], at: Size, prose: Prose) -> Int {
     and is_mark(tokens, at - 2, ".?!")
     and not starts_lower(tokens, at + 2)
 
-  if (ends_sentence(tokens, at) and not is_shortened) or is_mark(tokens, at, "?!") { 4 } else { 0 }
+  if (ends_sentence(tokens, at) and not is_shortened) or is_mark(tokens, at, "?!") { return 4 }
+
+  // So does the last word of "U.S. History", but a publisher's place after it shows the real end.
+  if ends_sentence(tokens, at) and starts_imprint(tokens, at + 1) { 4 } else { 0 }
+}
+
+// Such as "London:", "St. Louis:" or "Oxford, U.K.:".
+fn starts_imprint(tokens: [Token], start: Size) -> Bool {
+  for at in start..start + max_place_tokens {
+    if is_mark(tokens, at, ":") { return at > start }
+    is_in_place = is_capitalized(tokens, at)
+      or is_mark(tokens, at, ",")
+      or (is_mark(tokens, at, ".")
+        and (expects_more(tokens, at - 1) or is_mark(tokens, at + 1, ":")))
+    if not is_in_place { break }
+  }
+
+  false
 }
 
 // Such as the ) in "54, 2 (April 2007), 50", which only a journal's numbers have.

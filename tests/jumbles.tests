@@ -66,7 +66,7 @@ const gaps: List<Text> = [" ", " ", " ", "", "\n", "\n  ", "\n\n"]
 
 const pattern_pieces: List<Text> = [
   "<authors>", "<year>", "<title>", "<venue>", "<volume>", "<issue>", "<pages>", "<month>",
-  "<date>", "<other>", ". ", ", ", " ", "[", "]", "|", "(", ")", "in",
+  "<date>", "<editors>", "<other>", ". ", ", ", " ", "[", "]", "|", "(", ")", "in",
 ]
 
 const style_words = Set.of(

@@ -203,3 +203,12 @@ test "a wrap before a decimal isn't a label" {
   ]
   expect read(set_out(entries, :numbered)) == unwrapped_reading(entries)
 }
+
+test "a chapter that's wrapped among its editors isn't an edited book" {
+  chapter = "Li K. Part one. The early years. In: Doe JA, van der Berg JP, de la Cruz K, editors."
+    + " The Book of Cats. London: Verso; 1904. p. 797–824."
+  at = each(0..chapter.size)
+  if chapter[at] != ' ' { return }
+  entries: List<Text> = [bland, "{chapter[..at]}\n{chapter[at + 1..]}", higgins]
+  expect read(set_out(entries, each(Marks.all))) == unwrapped_reading(entries)
+}

@@ -4,8 +4,8 @@ import random { Rng }
 import references { Entry, Span }
 import references/styles
 import ./works {
-  Kind, Manual, Work, expected_fields, expected_leftover, has_doubtful_subtitle, publishers, titles,
-  random_work, write, write_authors, write_publisher,
+  Kind, Manual, Work, collections, expected_fields, expected_leftover, has_doubtful_subtitle,
+  publishers, titles, random_work, write, write_authors, write_publisher,
 }
 
 type Layout = flush | hanging | indented | spaced | numbered | bracketed | bulleted | double_spaced
@@ -69,11 +69,19 @@ fn clear_work(edit rng: Rng, kind: Kind, manual: Manual) -> Work {
 // a line that opens like a person's name. No-break spaces keep a line from breaking where it would
 // be: where IEEE's "K. Li, 1984" looks complete, and at "W. W. Norton" or ACM's "Verso, London".
 fn with_ties(entry: Str, work: Work, manual: Manual, layout: Layout) -> Text {
-  if layout is not :flush | :double_spaced or work.kind is not :book { return entry }
-  if manual is :ieee { return entry.replace("1984 ", "1984\u{a0}") }
+  if layout is not :flush | :double_spaced or work.kind is :article { return entry }
+  if manual is :ieee and work.kind is :book { return entry.replace("1984 ", "1984\u{a0}") }
   publisher = " {write_publisher(work.publisher, manual)}"
   if manual is not :acm and publisher != " W. W. Norton" { return entry }
   entry.replace(publisher, publisher.replace(" ", "\u{a0}"))
+}
+
+// A link is one span with any leftover that's just before it.
+fn with_link(take leftover: List<Text>, entry: Str, link: Str) -> List<Text> {
+  if link.is_empty() { return leftover }
+  if not (leftover.last() is some(last) and entry.ends_with(last + link)) { leftover.push("") }
+  leftover[leftover.size - 1] = (leftover[leftover.size - 1] + link).trim()
+  leftover
 }
 
 // One list in four has an entry that can't be read, and one entry in five has a dash if it can.
@@ -102,7 +110,7 @@ fn check(kinds: [Kind], manual: Manual, layout: Layout, width: Int, seed: u64) {
     written.push(entry)
     wrappable.push(with_ties(entry, work, manual, layout))
     works.push(work)
-    leftovers.push(expected_leftover(work, manual) + link.words().map(word => copy word))
+    leftovers.push(with_link(expected_leftover(work, manual), entry, link))
   }
 
   text = set_out(wrappable, layout, width)
@@ -186,6 +194,23 @@ test "a book reads back with each title, publisher and edition" {
   }
 
   check_each(works.filter(work => not has_doubtful_subtitle(work, manual)), manual)
+}
+
+test "so does a chapter, in each collection" {
+  set_time_limit(120s)
+  manual = each(Manual.all)
+  var rng = random.new(u64(Int(manual))), works = List<Work>()
+  for collection in collections {
+    for title in titles {
+      works.push(Work { ..random_work(edit rng, :chapter), collection, title })
+    }
+
+    for publisher in publishers {
+      works.push(Work { ..random_work(edit rng, :chapter), collection, publisher })
+    }
+  }
+
+  check_each(works, manual)
 }
 
 test "a subtitle that's taken for the publisher flags its book" {

@@ -300,3 +300,10 @@ test "a misfit's last initial doesn't start a title that swallows the next entry
 
   expect split(entries.join("\n")) == entries
 }
+
+test "a chapter below a misfit isn't cut among its editors" {
+  misfit = "Roe, A. B., personal letter to the author"
+  chapter =
+    "Li JP. Cats. In: van der\nBerg JP, Smith JP,\neditors. Dogs. London:\nVerso; 2006. p. 1-2."
+  expect split("{misfit}\n{chapter}") == [misfit, chapter.replace("\n", " ")]
+}

@@ -8,7 +8,7 @@ pub type Manual = apa | harvard | mla | chicago | ieee | vancouver | acm
 
 pub data Person { family: Text, given: Text, initials: Text }
 
-pub type Kind = article | book
+pub type Kind = article | book | chapter
 
 pub data Publisher { place: Text, name: Text }
 
@@ -24,6 +24,8 @@ pub data Work {
   pages: Text,
   publisher: Publisher,
   edition: Text?,
+  collection: Text,  // The book that a chapter is in.
+  editors: List<Person>,
 }
 
 const families: List<Text> = [
@@ -76,15 +78,27 @@ pub const publishers: List<Publisher> = [
   Publisher { place: "Hoboken, NJ", name: "John Wiley & Sons" },
 ]
 
+pub const collections: List<Text> = [
+  "The Book of Cats",
+  "Sleep: A handbook",
+  "Race, Class, and Gender",
+  "Essays on U.S. History",
+  "Who Owns the Past?",
+]
+
 const editions: List<Text?> = [none, none, "2nd", "11th"]
 
-pub fn random_work(edit rng: Rng, kind: Kind) -> Work {
-  var people = List<Person>()
-  for _ in 0..=(if rng.below(8) == 0 { rng.below(12) } else { rng.below(3) }) {
+fn random_people(edit rng: Rng, count: Int) -> List<Person> {
+  List.filled_by(count, _ => {
     (given, initials) = givens[rng.below(givens.size)]
-    people.push(Person { family: families[rng.below(families.size)], given, initials })
-  }
+    Person { family: families[rng.below(families.size)], given, initials }
+  })
+}
 
+pub fn random_work(edit rng: Rng, kind: Kind) -> Work {
+  author_count = 1 + if rng.below(8) == 0 { rng.below(12) } else { rng.below(3) }
+  editor_count = 1 + rng.below(3)
+  people = random_people(edit rng, author_count)
   first_page = 1 + rng.below(2500)
   Work {
     kind,
@@ -97,6 +111,8 @@ pub fn random_work(edit rng: Rng, kind: Kind) -> Work {
     pages: "{first_page}–{first_page + rng.below(30) + 1}",
     publisher: publishers[rng.below(publishers.size)],
     edition: editions[rng.below(editions.size)],
+    collection: collections[rng.below(collections.size)],
+    editors: random_people(edit rng, editor_count),
   }
 }
 
@@ -148,6 +164,7 @@ pub fn write(work: Work, authors: Str, manual: Manual) -> Text {
   match work.kind {
     :article => write_article(work, authors, manual)
     :book => write_book(work, authors, manual)
+    :chapter => write_chapter(work, authors, manual)
   }
 }
 
@@ -182,6 +199,40 @@ fn write_book(work: Work, authors: Str, manual: Manual) -> Text {
   }
 }
 
+fn write_chapter(work: Work, authors: Str, manual: Manual) -> Text {
+  Work { year, title, collection, pages, .. } = work
+  editors = write_editors(work.editors, manual)
+  plural = if work.editors.size > 1 { "s" } else { "" }
+  publisher = write_publisher(work.publisher, manual)
+  match manual {
+    :apa => "{closed(authors)} ({year}). {closed(title)} In {editors} (Ed{plural}.), {collection}"
+      + " (pp. {pages}). {closed(publisher)}"
+    :harvard =>
+      "{authors} ({year}) ‘{title}’, in {editors} ({if plural == "" { "ed." } else { "eds" }})"
+        + " {closed(collection)} {publisher}, pp. {pages}."
+    :mla => "{closed(authors)} “{closed(title)}” {collection}, edited by {editors}, {publisher},"
+      + " {year}, pp. {pages}."
+    :chicago => "{closed(authors)} {year}. “{closed(title)}” In {collection}, edited by {editors},"
+      + " {pages}. {closed(publisher)}"
+    :ieee =>
+      "{authors}, “{closed(title, ",")}” in {collection}, {editors}, Ed{plural}. {publisher},"
+        + " {year}, pp. {pages}."
+    :vancouver => "{authors}. {closed(title)} In: {editors}, editor{plural}. {closed(collection)}"
+      + " {publisher}; {year}. p. {pages}."
+    :acm => "{authors}. {year}. {closed(title)} In {collection}, {editors} (Ed{plural}.)."
+      + " {publisher}, {pages}."
+  }
+}
+
+// Some styles invert their authors' names, but not their editors'.
+fn write_editors(people: [Person], manual: Manual) -> Text {
+  match manual {
+    :apa => write_authors(people, :ieee).replace(" and ", " & ")
+    :mla | :chicago => write_authors(people, :acm)
+    else => write_authors(people, manual)
+  }
+}
+
 // APA and ACM put a book's edition in its title.
 fn title_of(work: Work, manual: Manual) -> Text {
   if work.kind is :book and manual is :apa | :acm and work.edition is some(edition) {
@@ -204,6 +255,7 @@ pub fn expected_fields(work: Work, manual: Manual) -> List<Text> {
   venue_and_numbers: List<Text> = match work.kind {
     :article => [work.journal, "{work.volume}", "{work.issue}", work.pages]
     :book => [write_publisher(work.publisher, manual), "", "", ""]
+    :chapter => [work.collection, "", "", work.pages]
   }
 
   work.people.map(person => "{person.family}/{given_names(person, manual)}")
@@ -213,13 +265,14 @@ pub fn expected_fields(work: Work, manual: Manual) -> List<Text> {
 
 // What the entry holds that's neither a field nor the style's own words.
 pub fn expected_leftover(work: Work, manual: Manual) -> List<Text> {
+  editors = write_editors(work.editors, manual)
+  publisher = write_publisher(work.publisher, manual)
   match work.kind {
-    :article => if manual is :acm { ["May {work.year}"] } else { [] }
-    :book => if manual is not :apa | :acm and work.edition is some(edition) {
-      [edition]
-    } else {
-      []
-    }
+    :article if manual is :acm => ["May {work.year}"]
+    :book if manual is not :apa | :acm and work.edition is some(edition) => [edition]
+    :article | :book => []
+    :chapter if manual is :mla => ["{editors}, {publisher}"]
+    :chapter => [editors, publisher]
   }
 }
 
