@@ -1,5 +1,5 @@
 // Descriptions of some common styles, to use as they are or to copy and change. Each covers
-// articles, books and chapters or conference papers, and not every rule of its manual.
+// articles, books, chapters and conference papers, and not every rule of its manual.
 
 pub module
 
@@ -25,7 +25,7 @@ pub fn harvard() -> Style {
   pages = `[, pp. <pages>|, p. <pages>].`
   described("Harvard", :family_comma_initials, [
     start + `'<title>', <venue>[, <volume>[(<issue>)]]` + pages,
-    start + `'<title>', in [<editors>|<other>] ([ed.|eds.|eds]) <venue>[. <other>]` + pages,
+    start + `'<title>', in [[<editors>|<other>] ([ed.|eds.|eds]) ]<venue>[. <other>]` + pages,
     start + `<title>.[ <other> edn.][ <venue>.]`,
   ])
 }
@@ -70,7 +70,7 @@ pub fn vancouver() -> Style {
   described("Vancouver", :family_initials, [
     start + `<venue>[.] <year>[ <month>][;<volume>[(<issue>)| <issue>]][:<pages>].`,
     start + `[<other> ed. ]<venue>; <year>.[ p. <pages>.]`,
-    start + `In: [<editors>|<other>], [editor|editors]. <venue>. <other>; <year>.[ p. <pages>.]`,
+    start + `In: [[<editors>|<other>], [editor|editors]. ]<venue>. <other>; <year>.[ p. <pages>.]`,
   ])
 }
 

@@ -6,7 +6,7 @@ import ./lines {
 }
 import ./matching { read_entry }
 import ./numbers { is_year }
-import ./prose { ends_sentence }
+import ./prose { announces_venue, ends_sentence }
 import ./style { Style }
 import ./tokens { Token }
 import ./words {
@@ -105,8 +105,11 @@ fn is_made_up(tokens: [Token], above: Piece, piece: Piece, style: Style) -> Bool
   if starts_with_person(text, 0, style.names) { return false }
   if starts_with_place(text, 0) { return true }
 
-  looks_like_rest =
-    starts_with_in(text, 0) or (not above.fits and could_complete(tokens, above, text, style))
+  // The name of a conference may start with its year, as in "In: 2019".
+  is_after_in = announces_venue(tokens, above.end - 3) and is_year(tokens, above.end - 1)
+  looks_like_rest = is_after_in
+    or starts_with_in(text, 0)
+    or (not above.fits and could_complete(tokens, above, text, style))
   looks_like_rest and are_whole_together(tokens, above, piece, style)
 }
 

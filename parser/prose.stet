@@ -78,6 +78,7 @@ pub fn ending_doubt(tokens: [Token], end: Size, prose: Prose) -> Int? {
 // How unlikely it is that the text goes on past the token at `at`.
 pub fn passing_doubt(tokens: [Token], at: Size, prose: Prose) -> Int {
   if prose is :title {
+    if announces_venue(tokens, at + 1) { return 4 }
     return if ends_sentence(tokens, at) { 3 } else { 0 }
   }
 
@@ -93,6 +94,13 @@ pub fn passing_doubt(tokens: [Token], at: Size, prose: Prose) -> Int {
 
   // So does the last word of "U.S. History", but a publisher's place after it shows the real end.
   if ends_sentence(tokens, at) and starts_imprint(tokens, at + 1) { 4 } else { 0 }
+}
+
+// Such as the last word of "“Cats,” in" or "Vitamin D. In:".
+pub fn announces_venue(tokens: [Token], at: Int) -> Bool {
+  if word_at(tokens, at) is not some("in" | "In") { return false }
+  follows_quote = is_mark(tokens, at - 1, `"`) and is_mark(tokens, at - 2, ",.?!")
+  follows_quote or (is_mark(tokens, at - 1, ".?!") and is_mark(tokens, at + 1, ":"))
 }
 
 // Such as "London:", "St. Louis:" or "Oxford, U.K.:".

@@ -4,8 +4,8 @@ import random { Rng }
 import references { Entry, Span }
 import references/styles
 import ./works {
-  Kind, Manual, Work, collections, expected_fields, expected_leftover, has_doubtful_subtitle,
-  publishers, titles, random_work, write, write_authors, write_publisher,
+  Kind, Manual, Work, collections, conferences, expected_fields, expected_leftover,
+  has_doubtful_subtitle, publishers, titles, random_work, write, write_authors, write_publisher,
 }
 
 type Layout = flush | hanging | indented | spaced | numbered | bracketed | bulleted | double_spaced
@@ -65,15 +65,27 @@ fn clear_work(edit rng: Rng, kind: Kind, manual: Manual) -> Work {
   }
 }
 
-// With no marks, rule 7 of NOTES.md lets an entry be cut before an ending that holds a year, or at
-// a line that opens like a person's name. No-break spaces keep a line from breaking where it would
-// be: where IEEE's "K. Li, 1984" looks complete, and at "W. W. Norton" or ACM's "Verso, London".
+// With no marks, rule 7 of NOTES.md lets an entry be cut at a line that opens like a person's name,
+// or before an ending that holds a year. These are the places where that can happen.
+fn doubtful_wraps(work: Work, manual: Manual) -> List<Text> {
+  match (manual, work.kind) {
+    (:acm, _) => [" {write_publisher(work.publisher, manual)}", " In 2019"]  // As "Verso, London".
+    (:apa, _) => [" W. W. Norton"]
+    (:ieee, :book) => ["1984 "]  // "K. Li and K. Yu, 1984" looks complete.
+    (:vancouver, _) => ["In: 2019 "]
+    else => []
+  }
+}
+
+// No-break spaces keep a list with no marks from wrapping there.
 fn with_ties(entry: Str, work: Work, manual: Manual, layout: Layout) -> Text {
-  if layout is not :flush | :double_spaced or work.kind is :article { return entry }
-  if manual is :ieee and work.kind is :book { return entry.replace("1984 ", "1984\u{a0}") }
-  publisher = " {write_publisher(work.publisher, manual)}"
-  if manual is not :acm and publisher != " W. W. Norton" { return entry }
-  entry.replace(publisher, publisher.replace(" ", "\u{a0}"))
+  var tied: Text = entry
+  if layout is not :flush | :double_spaced { return tied }
+  for phrase in doubtful_wraps(work, manual) {
+    tied = tied.replace(phrase, phrase.replace(" ", "\u{a0}"))
+  }
+
+  tied
 }
 
 // A link is one span with any leftover that's just before it.
@@ -207,6 +219,23 @@ test "so does a chapter, in each collection" {
 
     for publisher in publishers {
       works.push(Work { ..random_work(edit rng, :chapter), collection, publisher })
+    }
+  }
+
+  check_each(works, manual)
+}
+
+test "so does a paper, at each conference" {
+  set_time_limit(120s)
+  manual = each(Manual.all)
+  var rng = random.new(u64(Int(manual))), works = List<Work>()
+  for proceedings in conferences {
+    for title in titles {
+      works.push(Work { ..random_work(edit rng, :paper), proceedings, title })
+    }
+
+    for publisher in publishers {
+      works.push(Work { ..random_work(edit rng, :paper), proceedings, publisher })
     }
   }
 

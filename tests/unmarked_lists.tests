@@ -307,3 +307,10 @@ test "a chapter below a misfit isn't cut among its editors" {
     "Li JP. Cats. In: van der\nBerg JP, Smith JP,\neditors. Dogs. London:\nVerso; 2006. p. 1-2."
   expect split("{misfit}\n{chapter}") == [misfit, chapter.replace("\n", " ")]
 }
+
+test "a conference whose name starts with its year isn't a work" {
+  paper = "Smith J. Part one. The early years. In: 2019\nIEEE Conference on Computer Vision. London:\nVerso; 1996. p. 1-2."
+  expect read(paper) == [
+    "whole: Smith; title=Part one. The early years; venue=2019 IEEE Conference on Computer Vision; leftover=London: Verso; year=1996; pages=1-2",
+  ]
+}

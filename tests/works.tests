@@ -8,9 +8,12 @@ pub type Manual = apa | harvard | mla | chicago | ieee | vancouver | acm
 
 pub data Person { family: Text, given: Text, initials: Text }
 
-pub type Kind = article | book | chapter
+pub type Kind = article | book | chapter | paper
 
 pub data Publisher { place: Text, name: Text }
+
+// Only IEEE shortens the name.
+pub data Proceedings { name: Text, short_name: Text }
 
 // Each kind of work only uses some of these.
 pub data Work {
@@ -26,6 +29,7 @@ pub data Work {
   edition: Text?,
   collection: Text,  // The book that a chapter is in.
   editors: List<Person>,
+  proceedings: Proceedings,
 }
 
 const families: List<Text> = [
@@ -86,6 +90,22 @@ pub const collections: List<Text> = [
   "Who Owns the Past?",
 ]
 
+pub const conferences: List<Proceedings> = [
+  Proceedings { name: "Proceedings of CHI", short_name: "Proc. CHI" },
+  Proceedings {
+    name: "Proceedings of the 6th Symposium on Cats (CATS ’20)",
+    short_name: "Proc. 6th Symp. Cats (CATS)",
+  },
+  Proceedings {
+    name: "2019 IEEE Conference on Computer Vision",
+    short_name: "2019 IEEE Conf. Comput. Vis.",
+  },
+  Proceedings {
+    name: "Advances in Neural Information Processing Systems",
+    short_name: "Adv. Neural Inf. Process. Syst.",
+  },
+]
+
 const editions: List<Text?> = [none, none, "2nd", "11th"]
 
 fn random_people(edit rng: Rng, count: Int) -> List<Person> {
@@ -113,6 +133,7 @@ pub fn random_work(edit rng: Rng, kind: Kind) -> Work {
     edition: editions[rng.below(editions.size)],
     collection: collections[rng.below(collections.size)],
     editors: random_people(edit rng, editor_count),
+    proceedings: conferences[rng.below(conferences.size)],
   }
 }
 
@@ -165,6 +186,7 @@ pub fn write(work: Work, authors: Str, manual: Manual) -> Text {
     :article => write_article(work, authors, manual)
     :book => write_book(work, authors, manual)
     :chapter => write_chapter(work, authors, manual)
+    :paper => write_paper(work, authors, manual)
   }
 }
 
@@ -224,6 +246,27 @@ fn write_chapter(work: Work, authors: Str, manual: Manual) -> Text {
   }
 }
 
+fn write_paper(work: Work, authors: Str, manual: Manual) -> Text {
+  Work { year, title, pages, .. } = work
+  name = write_proceedings(work.proceedings, manual)
+  publisher = write_publisher(work.publisher, manual)
+  match manual {
+    :apa =>
+      "{closed(authors)} ({year}). {closed(title)} In {name} (pp. {pages}). {closed(publisher)}"
+    :harvard => "{authors} ({year}) ‘{title}’, in {name}. {publisher}, pp. {pages}."
+    :mla => "{closed(authors)} “{closed(title)}” {name}, {year}, pp. {pages}."
+    :chicago =>
+      "{closed(authors)} {year}. “{closed(title)}” In {name}, {pages}. {closed(publisher)}"
+    :ieee => "{authors}, “{closed(title, ",")}” in {name}, {year}, pp. {pages}."
+    :vancouver => "{authors}. {closed(title)} In: {name}. {publisher}; {year}. p. {pages}."
+    :acm => "{authors}. {year}. {closed(title)} In {name}. {publisher}, {pages}."
+  }
+}
+
+fn write_proceedings(proceedings: Proceedings, manual: Manual) -> Text {
+  if manual is :ieee { proceedings.short_name } else { proceedings.name }
+}
+
 // Some styles invert their authors' names, but not their editors'.
 fn write_editors(people: [Person], manual: Manual) -> Text {
   match manual {
@@ -256,6 +299,7 @@ pub fn expected_fields(work: Work, manual: Manual) -> List<Text> {
     :article => [work.journal, "{work.volume}", "{work.issue}", work.pages]
     :book => [write_publisher(work.publisher, manual), "", "", ""]
     :chapter => [work.collection, "", "", work.pages]
+    :paper => [write_proceedings(work.proceedings, manual), "", "", work.pages]
   }
 
   work.people.map(person => "{person.family}/{given_names(person, manual)}")
@@ -273,6 +317,7 @@ pub fn expected_leftover(work: Work, manual: Manual) -> List<Text> {
     :article | :book => []
     :chapter if manual is :mla => ["{editors}, {publisher}"]
     :chapter => [editors, publisher]
+    :paper => if manual is :mla | :ieee { [] } else { [publisher] }
   }
 }
 
