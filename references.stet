@@ -68,6 +68,17 @@ pub fn parse(text: Str, styles: [Style]) -> ReferenceList {
 
   // Nothing is made up for an entry that doesn't fit.
   claim misfits_have_no_fields(result.entries)
+  claim every entry in result.entries {
+    if entry.fit is :misfit {
+      entry.is_flagged()
+        and entry.year() is none
+        and entry.title() is none
+        and entry.venue() is none
+        and entry.volume() is none
+        and entry.issue() is none
+        and entry.pages() is none
+    }
+  }
 
   // The entries are those of the chosen style, and no other explains more.
   claim if result.style is some(index) {
@@ -117,6 +128,9 @@ pub fn parse(text: Str, styles: [Style]) -> ReferenceList {
 
 // All the text that's neither a field, a label nor the style's punctuation, in order.
 pub fn ReferenceList.leftover(self) -> List<Span> {
+  spec below_heading = @entries.flat_map(entry => entry.spans_with_role(:leftover))
+  claim result == if @heading is some(heading) { [heading] + below_heading } else { below_heading }
+
   var leftover = List<Span>()
   if @heading is some(heading) { leftover.push(heading) }
   for entry in @entries { leftover.extend(entry.leftover()) }

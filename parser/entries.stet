@@ -32,18 +32,57 @@ pub data Entry {
 }
 
 // Whether a person should look at this entry.
-pub fn Entry.is_flagged(self) -> Bool { @fit is not :whole or @has_unfilled_dash }
+pub fn Entry.is_flagged(self) -> Bool {
+  claim result == (@fit is :misfit | :partial or @has_unfilled_dash)
 
-pub fn Entry.label(self) -> Span? { @find(:label) }
-pub fn Entry.year(self) -> Span? { @find(:year) }
-pub fn Entry.title(self) -> Span? { @find(:title) }
-pub fn Entry.venue(self) -> Span? { @find(:venue) }
-pub fn Entry.volume(self) -> Span? { @find(:volume) }
-pub fn Entry.issue(self) -> Span? { @find(:issue) }
-pub fn Entry.pages(self) -> Span? { @find(:pages) }
+  @fit is not :whole or @has_unfilled_dash
+}
+
+pub fn Entry.label(self) -> Span? {
+  claim @is_first_with_role(result, :label)
+
+  @find(:label)
+}
+
+pub fn Entry.year(self) -> Span? {
+  claim @is_first_with_role(result, :year)
+
+  @find(:year)
+}
+
+pub fn Entry.title(self) -> Span? {
+  claim @is_first_with_role(result, :title)
+
+  @find(:title)
+}
+
+pub fn Entry.venue(self) -> Span? {
+  claim @is_first_with_role(result, :venue)
+
+  @find(:venue)
+}
+
+pub fn Entry.volume(self) -> Span? {
+  claim @is_first_with_role(result, :volume)
+
+  @find(:volume)
+}
+
+pub fn Entry.issue(self) -> Span? {
+  claim @is_first_with_role(result, :issue)
+
+  @find(:issue)
+}
+
+pub fn Entry.pages(self) -> Span? {
+  claim @is_first_with_role(result, :pages)
+
+  @find(:pages)
+}
 
 // The text that's neither a field, a label nor the style's punctuation, in order.
 pub fn Entry.leftover(self) -> List<Span> {
+  claim result == @spans_with_role(:leftover)
   claim every span in result { @has_part(:leftover, span) }
   claim every part in @parts {
     if part.role is :leftover { result.has(part.span) }
@@ -152,6 +191,18 @@ fn Entry.fill_dash(edit self, earlier: [Entry], place: Size, stands_for_all: Boo
 
 pub spec fn Entry.has_part(self, role: Role, span: Span) -> Bool {
   any part in @parts { part.role == role and part.span == span }
+}
+
+pub spec fn Entry.spans_with_role(self, role: Role) -> [Span] {
+  @parts.filter(part => part.role == role).map(part => part.span)
+}
+
+// Whether `found` is the first part that has the role, or is none if there's no such part.
+pub spec fn Entry.is_first_with_role(self, found: Span?, role: Role) -> Bool {
+  span = found else return every part in @parts { part.role != role }
+  any at, part in @parts {
+    part.role == role and part.span == span and every i in 0..at { @parts[i].role != role }
+  }
 }
 
 pub spec fn Entry.has_parts_in_order(self) -> Bool {
