@@ -3,9 +3,14 @@
 
 pub module
 
+import ./parser/credits {
+  dash_needs_authors_above, has_a_dash, has_only_a_dash, have_same_authors, lone_dash_repeats_all,
+}
 import ./parser/entries
 import ./parser/layout { heading_size, lay_out }
-import ./parser/lists { authors_are_traced, misfits_have_no_fields, never_overlap, read_list }
+import ./parser/lists {
+  authors_are_listed, authors_are_traced, misfits_have_no_fields, never_overlap, read_list,
+}
 import ./parser/patterns
 import ./parser/people
 import ./parser/roles
@@ -45,6 +50,30 @@ pub fn parse(text: Str, styles: [Style]) -> ReferenceList {
   }
 
   claim authors_are_traced(result.entries)
+
+  // A dash is filled whenever it can be, with just the authors that it stands for, in their order.
+  claim authors_are_listed(result.entries)
+
+  // So a work under a lone dash is credited to the same people as the one above.
+  claim every index in 1..result.entries.size {
+    (above, entry) = (result.entries[index - 1], result.entries[index])
+    if has_only_a_dash(entry) and above.authors.size > 0 and not above.has_unfilled_dash {
+      have_same_authors(entry, above) and not entry.has_unfilled_dash
+    }
+  } by {
+    if has_only_a_dash(result.entries[index]) {
+      lone_dash_repeats_all(result.entries[index], result.entries[..index])
+    }
+  }
+
+  // A dash at the top of the list or below a misfit is flagged.
+  claim every index, entry in result.entries {
+    if has_a_dash(entry) and (index == 0 or result.entries[index - 1].fit is :misfit) {
+      entry.is_flagged()
+    }
+  } by {
+    dash_needs_authors_above(entry, result.entries[..index])
+  }
 
   // A dash never takes its authors from beyond a misfit.
   claim every index in 1..result.entries.size {

@@ -1,5 +1,9 @@
 // Builds an entry's record from the roles of its tokens.
 
+import ./credits {
+  as_inherited, credit_of, credits_before, is_unfilled, lists_its_authors, place_of, stood_for,
+  takes_omission,
+}
 import ./roles { Role }
 import ./spans { Span }
 import ./tokens { Token, are_in_order }
@@ -107,6 +111,7 @@ pub fn build_entry(tokens: [Token], roles: [Role], fit: Fit, earlier: [Entry]) -
   claim result.has_parts_in_order() and are_cut_from(result.parts, tokens)
   claim every part in result.parts { roles.has(part.role) }
   claim every author in result.authors { result.writes(author) or result.inherits(author, earlier) }
+  claim lists_its_authors(result, earlier)
 
   parts = join_runs(tokens, roles)
   var entry = Entry {
@@ -119,7 +124,11 @@ pub fn build_entry(tokens: [Token], roles: [Role], fit: Fit, earlier: [Entry]) -
   is_only_dash = parts.count(part => part.role is :dash) == 1
   var place: Size = 0
   for at, part in parts {
-    invariant entry.parts == parts
+    invariant entry.parts == parts and place == place_of(parts, at)
+    invariant entry.authors.map(credit_of) == credits_before(parts, at, earlier)
+    invariant entry.has_unfilled_dash == any i in 0..at { is_unfilled(parts, i, earlier) }
+    invariant entry.omits_authors
+      == (roles.has(:omission) or any i in 0..at { takes_omission(parts, i, earlier) })
 
     if part.role is :family {
       entry.authors.push(written_author(parts, at))
@@ -138,10 +147,20 @@ fn join_runs(tokens: [Token], roles: [Role]) -> List<Part> {
   proved require are_in_order(tokens) and roles.size == tokens.size
   claim are_apart(result) and are_cut_from(result, tokens)
   claim every part in result { roles.has(part.role) }
+  claim every role in roles {
+    any part in result { part.role == role }
+  }
 
   var parts = List<Part>()
   for at, token in tokens {
     invariant are_apart(parts) and are_cut_from(parts, tokens[..at])
+    invariant every role in roles[..at] {
+      any part in parts { part.role == role }
+    }
+
+    invariant if at > 0 {
+      parts.size > 0 and parts[parts.size - 1].role == roles[at - 1]
+    }
 
     if at > 0 and roles[at] == roles[at - 1] {
       parts[parts.size - 1].span.end = token.span.end
@@ -168,6 +187,12 @@ fn written_author(parts: [Part], family: Size) -> Author {
 fn Entry.fill_dash(edit self, earlier: [Entry], place: Size, stands_for_all: Bool) {
   claim @parts == old @parts and @span == old @span and @fit == old @fit
   claim every author in @authors { (old @authors).has(author) or is_from_above(author, earlier) }
+  spec taken = stood_for(earlier, place, stands_for_all)
+  claim @authors.map(credit_of) == (old @authors).map(credit_of) + taken
+  claim @has_unfilled_dash == (old @has_unfilled_dash or taken.size == 0)
+  claim @omits_authors
+    == (old @omits_authors
+      or (stands_for_all and taken.size > 0 and earlier[earlier.size - 1].omits_authors))
 
   if not (earlier.last() is some(above)
       and not above.has_unfilled_dash
@@ -178,7 +203,10 @@ fn Entry.fill_dash(edit self, earlier: [Entry], place: Size, stands_for_all: Boo
 
   index = earlier.size - 1
   authors = earlier[index].authors
-  for author in if stands_for_all { authors[..] } else { authors[place..place + 1] } {
+  repeated = if stands_for_all { authors[..] } else { authors[place..place + 1] }
+  for at, author in repeated {
+    invariant @authors.map(credit_of)
+      == (old @authors).map(credit_of) + repeated[..at].map(each => as_inherited(each, index))
     invariant every each in @authors { (old @authors).has(each) or is_from_above(each, earlier) }
 
     @authors.push(Author { ..author, inherited_from: author.inherited_from else index })

@@ -1,5 +1,6 @@
 // Reads a whole list in one style.
 
+import ./credits { lists_its_authors }
 import ./entries { Entry, Fit, build_entry }
 import ./lines { Line }
 import ./matching { read_entry }
@@ -17,6 +18,7 @@ pub fn read_list(tokens: [Token], lines: [Line], style: Style) -> Attempt {
   claim lie_on(result.entries, tokens) and take_in(result.entries, tokens)
   claim misfits_have_no_fields(result.entries)
   claim authors_are_traced(result.entries)
+  claim authors_are_listed(result.entries)
 
   label_sizes = Map.of(split(tokens, lines, style), line => (line.start, line.body - line.start))
   var attempt = Attempt {}, start: Size = 0
@@ -30,6 +32,7 @@ pub fn read_list(tokens: [Token], lines: [Line], style: Style) -> Attempt {
     invariant lie_on(attempt.entries, tokens) and take_in(attempt.entries, tokens[..start])
     invariant misfits_have_no_fields(attempt.entries)
     invariant authors_are_traced(attempt.entries)
+    invariant authors_are_listed(attempt.entries)
 
     end = last + 1
     if end < tokens.size and not label_sizes.has(end) { continue }
@@ -98,6 +101,11 @@ pub spec fn authors_are_traced(entries: [Entry]) -> Bool {
       }
     }
   }
+}
+
+// Each entry's authors are exactly those that its names and dashes stand for, in order.
+pub spec fn authors_are_listed(entries: [Entry]) -> Bool {
+  every index, entry in entries { lists_its_authors(entry, entries[..index]) }
 }
 
 // Whether every part starts and ends where tokens do.

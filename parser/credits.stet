@@ -1,0 +1,132 @@
+// Defines, for claims, which authors an entry should have. None of this is built.
+
+import ./entries { Author, Entry, Part }
+import ./spans { Span }
+
+// Whether the authors are exactly those that the entry's names and dashes stand for, in order, and
+// its two flags say just which are missing. `earlier` is the entries above it.
+pub spec fn lists_its_authors(entry: Entry, earlier: [Entry]) -> Bool {
+  opaque
+  parts = entry.parts
+  has_omission = any part in parts { part.role is :omission }
+  entry.authors.map(credit_of) == credits_before(parts, parts.size, earlier)
+    and entry.has_unfilled_dash == (any at in 0..parts.size { is_unfilled(parts, at, earlier) })
+    and entry.omits_authors
+      == (has_omission or any at in 0..parts.size { takes_omission(parts, at, earlier) })
+}
+
+// An author who's written in the entry, by family name, or one who's inherited, with the index of
+// the entry that spells the name out.
+pub spec type Credit = written(Span) | inherited(Span, Span?, Span?, Int)
+
+pub spec fn credit_of(author: Author) -> Credit {
+  if author.inherited_from is some(source) {
+    as_inherited(author, source)
+  } else {
+    :written(author.family)
+  }
+}
+
+// `index` is that of the entry that the author is taken from.
+pub spec fn as_inherited(author: Author, index: Int) -> Credit {
+  :inherited(author.family, author.given, author.suffix, author.inherited_from else index)
+}
+
+pub spec fn credits_before(parts: [Part], end: Int, earlier: [Entry]) -> [Credit] {
+  if end <= 0 or end > parts.size { return [] }
+  credits_before(parts, end - 1, earlier) + credits_at(parts, end - 1, earlier)
+}
+
+spec fn credits_at(parts: [Part], at: Int, earlier: [Entry]) -> [Credit] {
+  part = parts.get(at) else return []
+  match part.role {
+    :family => [:written(part.span)]
+    :dash => stood_for(earlier, place_of(parts, at), is_single_dash_at_start(parts, at))
+    else => []
+  }
+}
+
+// A dash stands for all of the authors above, or for the one at its place. It stands for nobody if
+// there's no such author, or if the entry above has an unfilled dash of its own.
+pub spec fn stood_for(earlier: [Entry], place: Int, stands_for_all: Bool) -> [Credit] {
+  above = earlier.last() else return []
+  if above.has_unfilled_dash or place < 0 or place >= above.authors.size { return [] }
+  everyone = above.authors.map(author => as_inherited(author, earlier.size - 1))
+  if stands_for_all { everyone } else { [everyone[place]] }
+}
+
+// How many names and dashes come before this part.
+pub spec fn place_of(parts: [Part], at: Int) -> Int {
+  if 0 <= at <= parts.size { parts[..at].count(part => part.role is :family | :dash) } else { 0 }
+}
+
+spec fn is_single_dash_at_start(parts: [Part], at: Int) -> Bool {
+  place_of(parts, at) == 0 and parts.count(part => part.role is :dash) == 1
+}
+
+pub spec fn is_unfilled(parts: [Part], at: Int, earlier: [Entry]) -> Bool {
+  parts.get(at) is some(part) and part.role is :dash and credits_at(parts, at, earlier).size == 0
+}
+
+// A dash that stands for all the authors above stands for their "et al." too.
+pub spec fn takes_omission(parts: [Part], at: Int, earlier: [Entry]) -> Bool {
+  parts.get(at) is some(part)
+    and part.role is :dash
+    and is_single_dash_at_start(parts, at)
+    and credits_at(parts, at, earlier).size > 0
+    and earlier.last() is some(above)
+    and above.omits_authors
+}
+
+// Whether one dash is all that the entry has for its authors.
+pub spec fn has_only_a_dash(entry: Entry) -> Bool {
+  entry.parts.count(part => part.role is :dash) == 1
+    and every part in entry.parts { part.role is not :family }
+}
+
+pub spec fn has_a_dash(entry: Entry) -> Bool {
+  any part in entry.parts { part.role is :dash }
+}
+
+// Whether the two entries have the same people, in the same order.
+pub spec fn have_same_authors(a: Entry, b: Entry) -> Bool {
+  a.authors.size == b.authors.size and every at, author in a.authors {
+    other = b.authors[at]
+    author.family == other.family and author.given == other.given and author.suffix == other.suffix
+  }
+}
+
+pub proof fn dash_needs_authors_above(entry: Entry, earlier: [Entry]) {
+  require lists_its_authors(entry, earlier)
+  claim if has_a_dash(entry)
+      and (earlier.size == 0 or earlier[earlier.size - 1].authors.size == 0) {
+    entry.has_unfilled_dash
+  }
+}
+
+pub proof fn lone_dash_repeats_all(entry: Entry, earlier: [Entry]) {
+  require lists_its_authors(entry, earlier) and has_only_a_dash(entry)
+  require earlier.size > 0
+
+  spec above = earlier[earlier.size - 1]
+  claim if above.authors.size > 0 and not above.has_unfilled_dash {
+    have_same_authors(entry, above) and not entry.has_unfilled_dash
+  }
+
+  lone_dash_credits(entry.parts, entry.parts.size, earlier)
+}
+
+proof fn lone_dash_credits(parts: [Part], end: Int, earlier: [Entry]) {
+  require 0 <= end <= parts.size and parts.count(part => part.role is :dash) == 1
+  require every part in parts { part.role is not :family }
+
+  spec dashes = parts[..end].count(part => part.role is :dash)
+  claim place_of(parts, end) == dashes
+  claim credits_before(parts, end, earlier)
+    == if dashes == 0 { [] } else { stood_for(earlier, 0, true) }
+  claim every at in 0..end {
+    if parts[at].role is :dash { place_of(parts, at) == 0 }
+  }
+
+  if end > 0 { lone_dash_credits(parts, end - 1, earlier) }
+}
