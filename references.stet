@@ -3,13 +3,17 @@
 
 pub module
 
+import ./parser/choosing {
+  Choice, are_rising_indexes, choose_style, is_rival, outranks, whole_count,
+}
 import ./parser/credits {
   dash_needs_authors_above, has_a_dash, has_only_a_dash, have_same_authors, lone_dash_repeats_all,
 }
 import ./parser/entries
 import ./parser/layout { heading_size, lay_out }
 import ./parser/lists {
-  authors_are_listed, authors_are_traced, misfits_have_no_fields, never_overlap, read_list,
+  Attempt, are_all_misfits, authors_are_listed, authors_are_traced, misfits_have_no_fields,
+  never_overlap, read_list,
 }
 import ./parser/patterns
 import ./parser/people
@@ -111,40 +115,40 @@ pub fn parse(text: Str, styles: [Style]) -> ReferenceList {
 
   // The entries are those of the chosen style, and no other explains more.
   claim if result.style is some(index) {
-    index < styles.size and result.entries == entries_in(text, styles[index])
+    index < styles.size and result.entries == reading_in(text, styles[index]).entries
   }
 
   claim every other in styles {
-    whole_count(entries_in(text, other)) <= whole_count(result.entries)
+    whole_count(reading_in(text, other).entries) <= whole_count(result.entries)
+  }
+
+  // A tie goes to the style that explains more in part, then to the closer fit, and then to the
+  // earlier one. The rivals are the later ones that still tie, and read the list differently.
+  claim if result.style is some(chosen) and reading_in(text, styles[chosen]) returns winner {
+    every index, other in styles {
+      if reading_in(text, other) returns attempt {
+        not outranks(attempt, winner)
+          and (if index < chosen { outranks(winner, attempt) })
+          and result.rivals.has(index) == (index > chosen and is_rival(attempt, winner))
+      }
+    }
+  }
+
+  claim are_rising_indexes(result.rivals, styles.size)
+
+  // A style is chosen just when some entry fits one, at least in part.
+  claim (result.style is none) == are_all_misfits(result.entries)
+  claim if result.style is none {
+    result.rivals == [] and every other in styles {
+      if reading_in(text, other) returns attempt { are_all_misfits(attempt.entries) }
+    }
   }
 
   all_tokens = tokenize(text)
   skipped = heading_size(all_tokens)
   tokens = all_tokens[skipped..]
   lines = lay_out(tokens)
-
-  // Until a style does better, every entry is a misfit.
-  var best = read_list(tokens, lines, style.unknown_style())
-  var chosen: Size? = none, rivals = List<Size>()
-  for index, candidate in styles {
-    invariant best == read_list(
-      tokens,
-      lines,
-      if chosen is some(at) { styles[at] } else { style.unknown_style() },
-    )
-    invariant every other in styles[..index] {
-      whole_count(read_list(tokens, lines, other).entries) <= whole_count(best.entries)
-    }
-
-    attempt = read_list(tokens, lines, candidate)
-    if attempt.rank() > best.rank() {
-      best = attempt
-      chosen = index
-      rivals.clear()
-    } else if chosen is not none and attempt.rank() == best.rank() and attempt != best {
-      rivals.push(index)
-    }
-  }
+  Choice { chosen, rivals, best } = choose_style(tokens, lines, styles)
 
   heading: Span? = if skipped == 0 {
     none
@@ -166,11 +170,11 @@ pub fn ReferenceList.leftover(self) -> List<Span> {
   leftover
 }
 
-// The entries that one style would give, for claims to compare.
-fn entries_in(text: Str, candidate: Style) -> List<Entry> {
+// What one style would give, for claims to compare.
+fn reading_in(text: Str, candidate: Style) -> Attempt {
   all_tokens = tokenize(text)
   tokens = all_tokens[heading_size(all_tokens)..]
-  read_list(tokens, lay_out(tokens), candidate).entries
+  read_list(tokens, lay_out(tokens), candidate)
 }
 
 // Whether the byte is in the heading, or in a part of some entry.
@@ -179,5 +183,3 @@ spec fn ReferenceList.holds(self, at: Int) -> Bool {
     any part in entry.parts { part.span.holds(at) }
   }
 }
-
-spec fn whole_count(list: [Entry]) -> Int { list.count(entry => entry.fit is :whole) }

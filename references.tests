@@ -87,3 +87,18 @@ test "a section's heading is flagged, and isn't added to the entry above it" {
   expect entries.map(entry => entry.fit) == [:partial, :misfit, :whole]
   expect entries[1].span.raw(text) == "Week 2"
 }
+
+test "a tie in whole entries goes to the style that explains more in part" {
+  undated = Style.new("undated", :family_initials, ["<authors>. <title>. <venue>. <year>;<pages>."])
+  text = "1. Li K. Cats. Cell. 2020. Read it all.\n2. Doe J, letter"
+  expect parse(text, [undated, year_last()]).style == 1
+}
+
+test "the rivals are those of the style that wins in the end" {
+  in_order = Style.new("in order", :family_initials, ["<authors>. <title>. <venue>."])
+  swapped = Style.new("swapped", :family_initials, ["<authors>. <venue>. <title>."])
+  dated = Style.new("dated", :family_initials, ["<authors>. <venue>. <title>. <year>."])
+  text = "Li K. Nature. Science. 2020."
+  list = parse(text, [in_order, swapped, year_last(), dated, year_last(), dated])
+  expect list.style == 2 and list.rivals == [3, 5]
+}

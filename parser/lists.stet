@@ -19,6 +19,8 @@ pub fn read_list(tokens: [Token], lines: [Line], style: Style) -> Attempt {
   claim misfits_have_no_fields(result.entries)
   claim authors_are_traced(result.entries)
   claim authors_are_listed(result.entries)
+  claim if are_all_misfits(result.entries) { result.score == 0 }
+  claim if style.patterns.is_empty() { are_all_misfits(result.entries) }
 
   label_sizes = Map.of(split(tokens, lines, style), line => (line.start, line.body - line.start))
   var attempt = Attempt {}, start: Size = 0
@@ -33,6 +35,8 @@ pub fn read_list(tokens: [Token], lines: [Line], style: Style) -> Attempt {
     invariant misfits_have_no_fields(attempt.entries)
     invariant authors_are_traced(attempt.entries)
     invariant authors_are_listed(attempt.entries)
+    invariant if are_all_misfits(attempt.entries) { attempt.score == 0 }
+    invariant if style.patterns.is_empty() { are_all_misfits(attempt.entries) }
 
     end = last + 1
     if end < tokens.size and not label_sizes.has(end) { continue }
@@ -50,8 +54,10 @@ pub fn read_list(tokens: [Token], lines: [Line], style: Style) -> Attempt {
 // Returns a role for each of an entry's tokens, how well the entry fits, and its score.
 fn assign_roles(tokens: [Token], label_size: Int, style: Style) -> (List<Role>, Fit, Int) {
   claim if result.1 is :misfit {
-    every role in result.0 { role is :label | :leftover }
+    result.2 == 0 and every role in result.0 { role is :label | :leftover }
   }
+
+  claim if style.patterns.is_empty() { result.1 is :misfit }
 
   var roles = List.filled(label_size, Role.label)
   reading = read_entry(tokens[label_size..], style) else {
@@ -77,6 +83,10 @@ pub spec fn never_overlap(entries: [Entry]) -> Bool {
   every j, entry in entries {
     entry.has_parts_in_order() and every i in 0..j { entries[i].span.end <= entry.span.start }
   }
+}
+
+pub spec fn are_all_misfits(entries: [Entry]) -> Bool {
+  every entry in entries { entry.fit is :misfit }
 }
 
 pub spec fn misfits_have_no_fields(entries: [Entry]) -> Bool {

@@ -35,6 +35,8 @@ type Route { at: Size, score: Int, step: Size, previous: Size }
 
 // Returns none if the entry doesn't fit any of the style's patterns.
 pub fn read_entry(tokens: [Token], style: Style) -> Reading? {
+  claim if style.patterns.is_empty() { result is none }
+
   var best: Reading? = none
   for pattern in style.patterns {
     reading = read_by_pattern(tokens, pattern, style.names) else continue
