@@ -36,8 +36,13 @@ const further_author_credit = 2
 
 // Returns the authors that start at `at`, as one long name. It has no endings if there are none.
 pub fn read_authors(tokens: [Token], at: Size, order: NameOrder) -> Name {
+  claim result.start == at and result.hides_nothing(tokens)
+
   var list = Name { start: at }, doubt = 0, separator = Name { start: at }
   while read_author(tokens, separator, order) is some(author) {
+    invariant list.start == at and list.hides_nothing(tokens)
+    invariant separator.start == list.end() and separator.hides_nothing(tokens)
+
     list.roles.extend(separator.roles)
     list.roles.extend(author.roles)
     if not separator.roles.is_empty() { doubt -= further_author_credit }
@@ -71,6 +76,10 @@ pub fn starts_with_bare_name(tokens: [Token], at: Size, order: NameOrder) -> Boo
 }
 
 fn read_author(tokens: [Token], separator: Name, order: NameOrder) -> Name? {
+  claim if result is some(author) {
+    author.start == separator.end() and author.hides_nothing(tokens)
+  }
+
   at = separator.end()
   if is_dash(tokens, at) {
     var dash = Name { start: at }
@@ -102,6 +111,8 @@ fn read_author(tokens: [Token], separator: Name, order: NameOrder) -> Name? {
 
 // Such as ",", ", and", "&" or ", …".
 fn read_separator(tokens: [Token], at: Size) -> Name? {
+  claim if result is some(separator) { separator.start == at and separator.hides_nothing(tokens) }
+
   var separator = Name { start: at }
   if is_mark(tokens, at, ",;") { separator.roles.push(:name_separator) }
   if phrase_end(tokens, separator.end(), et_al) is not none { return none }
@@ -118,6 +129,9 @@ fn read_separator(tokens: [Token], at: Size) -> Name? {
 
 // Reads an "et al.", and then a note such as "(Eds.)".
 fn add_closing_words(edit list: Name, tokens: [Token], doubt: Int) {
+  claim list.start == old list.start
+  claim if (old list).hides_nothing(tokens) { list.hides_nothing(tokens) }
+
   at = if is_mark(tokens, list.end(), ",") { list.end() + 1 } else { list.end() }
   var credit = 0
   if phrase_end(tokens, at, et_al) is some(end) {
@@ -138,6 +152,8 @@ fn add_closing_words(edit list: Name, tokens: [Token], doubt: Int) {
 // Reads a name that isn't split, such as "U.S. Food and Drug Administration (FDA)". A bare one,
 // such as "UNESCO" or "Plato", has no word that shows it to be an organization.
 fn read_organization(tokens: [Token], at: Size, may_be_bare: Bool) -> Name? {
+  claim if result is some(name) { name.start == at and name.hides_nothing(tokens) }
+
   var end = try organization_word_end(tokens, at)
   var has_preposition = false, is_joined = false
   loop {

@@ -2,6 +2,7 @@
 
 import unicode
 import ./roles { Role }
+import ./set_aside { belongs_among_names, is_shown }
 import ./tokens { Token }
 import ./words {
   after_period, has_digit, is_among, is_capitalized, is_capitals, is_dash, is_mark, letter_count,
@@ -47,6 +48,8 @@ const max_name_tokens = 32
 
 // `is_first` says whether this is an entry's first author.
 pub fn read_person(all_tokens: [Token], at: Size, order: NameOrder, is_first: Bool) -> Name? {
+  claim if result is some(name) { name.start == at and name.hides_nothing(all_tokens) }
+
   tokens = all_tokens.first_items(at + max_name_tokens)
   var name = try match order {
     :family_comma_initials => family_comma_initials(tokens, at)
@@ -260,3 +263,11 @@ fn initial_follows(tokens: [Token], at: Size) -> Bool {
 }
 
 fn is_hyphen(tokens: [Token], at: Size) -> Bool { is_dash(tokens, at) and touches(tokens, at) }
+
+// Whether all that's set aside in the name is commas, dashes and the words that join or omit names.
+pub spec fn Name.hides_nothing(self, tokens: [Token]) -> Bool {
+  every offset, role in @roles {
+    is_shown(role)
+      or (tokens.get(@start + offset) is some(token) and belongs_among_names(token, role))
+  }
+}

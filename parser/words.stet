@@ -19,6 +19,8 @@ pub fn is_among(tokens: [Token], at: Int, words: Set<Text>) -> Bool {
 
 // Whether the token is one of the characters of `marks`.
 pub fn is_mark(tokens: [Token], at: Int, marks: Str) -> Bool {
+  claim result == (tokens.get(at)?.kind is some(:mark(mark)) and any c in marks.chars { c == mark })
+
   some(:mark(mark)) = tokens.get(at)?.kind else return false
   for c in marks.chars {
     if c == mark { return true }
@@ -77,6 +79,13 @@ pub fn after_period(tokens: [Token], at: Size) -> Size {
 // Returns where the first of the phrases that's at `at` ends. A phrase has a space between each two
 // of its tokens, as in "et al .".
 pub fn phrase_end(tokens: [Token], at: Size, phrases: [Text]) -> Size? {
+  claim if result is some(end) {
+    every position in at..end {
+      tokens.get(position) is some(token)
+        and any phrase in phrases { phrase.word_list().has(token.key) }
+    }
+  }
+
   for phrase in phrases {
     var end = at, matches = true
     for expected in phrase.words() {
