@@ -18,6 +18,7 @@ import ./parser/lists {
 import ./parser/patterns
 import ./parser/people
 import ./parser/roles
+import ./parser/set_aside { is_accounted_for }
 import ./parser/spans
 import ./parser/style
 import ./parser/tokens { is_visible, tokenize }
@@ -97,6 +98,15 @@ pub fn parse(text: Str, styles: [Style]) -> ReferenceList {
   // No text is lost.
   claim every at in 0..text.size {
     if is_visible(text, at) { result.holds(at) }
+  }
+
+  // Nor is any hidden. Each word or mark is in the heading, a label, a field or the leftover,
+  // unless it's spelled out in the chosen style, or it joins or omits authors.
+  claim if result.style is some(chosen) {
+    every token in tokenize(text) {
+      (result.heading is some(heading) and heading.covers(token.span))
+        or is_accounted_for(token, result.entries, styles[chosen])
+    }
   }
 
   // Nothing is made up for an entry that doesn't fit.

@@ -110,6 +110,7 @@ pub fn build_entry(tokens: [Token], roles: [Role], fit: Fit, earlier: [Entry]) -
     and result.span == Span { start: tokens[0].span.start, end: tokens[tokens.size - 1].span.end }
   claim result.has_parts_in_order() and are_cut_from(result.parts, tokens)
   claim every part in result.parts { roles.has(part.role) }
+  claim keep_roles(result.parts, tokens, roles)
   claim every author in result.authors { result.writes(author) or result.inherits(author, earlier) }
   claim lists_its_authors(result, earlier)
 
@@ -147,16 +148,12 @@ fn join_runs(tokens: [Token], roles: [Role]) -> List<Part> {
   proved require are_in_order(tokens) and roles.size == tokens.size
   claim are_apart(result) and are_cut_from(result, tokens)
   claim every part in result { roles.has(part.role) }
-  claim every role in roles {
-    any part in result { part.role == role }
-  }
+  claim keep_roles(result, tokens, roles)
 
   var parts = List<Part>()
   for at, token in tokens {
     invariant are_apart(parts) and are_cut_from(parts, tokens[..at])
-    invariant every role in roles[..at] {
-      any part in parts { part.role == role }
-    }
+    invariant keep_roles(parts, tokens[..at], roles)
 
     invariant if at > 0 {
       parts.size > 0 and parts[parts.size - 1].role == roles[at - 1]
@@ -284,4 +281,11 @@ pub spec fn are_cut_from(parts: [Part], tokens: [Token]) -> Bool {
         part.span.start <= token.span.start and token.span.end <= part.span.end
       }
     }
+}
+
+// Whether each token is inside a part that has its role.
+pub spec fn keep_roles(parts: [Part], tokens: [Token], roles: [Role]) -> Bool {
+  tokens.size <= roles.size and every at, token in tokens {
+    any part in parts { part.role == roles[at] and part.span.covers(token.span) }
+  }
 }

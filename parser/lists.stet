@@ -5,6 +5,7 @@ import ./entries { Entry, Fit, build_entry }
 import ./lines { Line }
 import ./matching { read_entry }
 import ./roles { Role }
+import ./set_aside { is_accounted_for, may_have_role }
 import ./splitting { split }
 import ./style { Style }
 import ./tokens { Token, are_in_order }
@@ -19,6 +20,7 @@ pub fn read_list(tokens: [Token], lines: [Line], style: Style) -> Attempt {
   claim misfits_have_no_fields(result.entries)
   claim authors_are_traced(result.entries)
   claim authors_are_listed(result.entries)
+  claim every token in tokens { is_accounted_for(token, result.entries, style) }
   claim if are_all_misfits(result.entries) { result.score == 0 }
   claim if style.patterns.is_empty() { are_all_misfits(result.entries) }
 
@@ -35,6 +37,7 @@ pub fn read_list(tokens: [Token], lines: [Line], style: Style) -> Attempt {
     invariant misfits_have_no_fields(attempt.entries)
     invariant authors_are_traced(attempt.entries)
     invariant authors_are_listed(attempt.entries)
+    invariant every token in tokens[..start] { is_accounted_for(token, attempt.entries, style) }
     invariant if are_all_misfits(attempt.entries) { attempt.score == 0 }
     invariant if style.patterns.is_empty() { are_all_misfits(attempt.entries) }
 
@@ -58,6 +61,8 @@ fn assign_roles(tokens: [Token], label_size: Int, style: Style) -> (List<Role>, 
   }
 
   claim if style.patterns.is_empty() { result.1 is :misfit }
+  claim result.0.size == tokens.size
+  claim every at, token in tokens { may_have_role(token, result.0[at], style) }
 
   var roles = List.filled(label_size, Role.label)
   reading = read_entry(tokens[label_size..], style) else {

@@ -11,6 +11,7 @@ import ./patterns { Pattern, Slot, Step }
 import ./people { Ending, NameOrder }
 import ./prose { Prose }
 import ./roles { Role }
+import ./set_aside { belongs_among_names, is_shown, may_have_role, spells }
 import ./style { Style }
 import ./tokens { Token }
 import ./words { has_digit, is_dash, is_link, is_mark, touches, word_at }
@@ -29,16 +30,19 @@ const open_bracket_doubt = 6
 const open_quote_doubt = 6
 const hidden_numbers_doubt = 3
 
-// A route has matched the tokens before `at`. `step` took it there, from that step's route at index
-// `previous`.
-type Route { at: Size, score: Int, step: Size, previous: Size }
+// A route has matched the tokens before `at`. `step` took it there from `start`, which is where
+// that step's route at index `previous` had got to.
+type Route { start: Size, at: Size, score: Int, step: Size, previous: Size }
 
 // Returns none if the entry doesn't fit any of the style's patterns.
 pub fn read_entry(tokens: [Token], style: Style) -> Reading? {
   claim if style.patterns.is_empty() { result is none }
+  claim if result is some(reading) { reading.hides_nothing(tokens, style) }
 
   var best: Reading? = none
   for pattern in style.patterns {
+    invariant if best is some(reading) { reading.hides_nothing(tokens, style) }
+
     reading = read_by_pattern(tokens, pattern, style.names) else continue
     if not (best is some(other) and other.score >= reading.score) { best = reading }
   }
@@ -47,10 +51,16 @@ pub fn read_entry(tokens: [Token], style: Style) -> Reading? {
 }
 
 fn read_by_pattern(tokens: [Token], pattern: Pattern, names: NameOrder) -> Reading? {
+  claim if result is some(reading) { are_allowed(reading.roles, tokens, pattern.steps) }
+
   steps = pattern.steps
   var routes = List.filled(steps.size + 1, List<Route>())
-  routes[0].push(Route { at: 0, score: 0, step: 0, previous: 0 })
+  routes[0].push(Route { start: 0, at: 0, score: 0, step: 0, previous: 0 })
   for number, step in steps {
+    invariant every list in routes {
+      every route in list { route.is_sound(tokens, steps) }
+    }
+
     if routes[number].is_empty() { continue }
     keep_best(edit routes[number])
     moved = advance(tokens, step, number, routes[number], names)
@@ -62,10 +72,11 @@ fn read_by_pattern(tokens: [Token], pattern: Pattern, names: NameOrder) -> Readi
   var roles = List.filled(tokens.size, Role.leftover), route = finish, number = steps.size
   if is_mark(tokens, finish.at, ",") { roles[finish.at] = :punctuation }  // As in ", doi:…".
   while number > 0 {
+    invariant route.is_sound(tokens, steps) and are_allowed(roles, tokens, steps)
+
     number = route.step
-    before = routes[number][route.previous]
-    mark(edit roles, tokens, steps[number], before.at, route.at, names)
-    route = before
+    mark(edit roles, tokens, steps[number], route.start, route.at, names)
+    route = routes[number][route.previous]
   }
 
   Reading { roles, is_whole, score: finish.score }
@@ -73,12 +84,18 @@ fn read_by_pattern(tokens: [Token], pattern: Pattern, names: NameOrder) -> Readi
 
 // Sorts routes by position, and keeps one for each. A tie goes to the one that came first.
 fn keep_best(edit routes: List<Route>) {
+  claim every route in routes { (old routes).has(route) }
+
   routes.sort_by(route => (route.at, -route.score))
   routes.dedup_by(route => route.at)
 }
 
 // Returns the best of the routes that got through the pattern, and whether it explains the entry.
 fn best_finish(tokens: [Token], routes: [Route]) -> (Route, Bool)? {
+  claim if result is some((finish, _)) {
+    any route in routes { finish == Route { ..route, score: finish.score } }
+  }
+
   if routes.is_empty() { return none }
   last_sentence = prose.last_sentence_start(tokens)
   var best: (Route, Bool)? = none
@@ -106,6 +123,10 @@ fn advance(
   routes: [Route],
   names: NameOrder,
 ) -> List<Route> {
+  claim every route in result {
+    route.step == number and matches(step, tokens, route.start, route.at)
+  }
+
   if step is :slot(slot) and prose_of(slot) is some(kind) {
     return advance_through_prose(tokens, kind, number, routes)
   }
@@ -114,7 +135,7 @@ fn advance(
   for previous, route in routes {
     for ending in endings(tokens, step, route.at, names) {
       score = route.score + score_of(step) - ending.doubt
-      moved.push(Route { at: ending.end, score, step: number, previous })
+      moved.push(Route { start: route.at, at: ending.end, score, step: number, previous })
     }
   }
 
@@ -128,16 +149,21 @@ fn advance_through_prose(
   number: Size,
   routes: [Route],
 ) -> List<Route> {
+  claim every route in result { route.step == number }
+
   var moved = List<Route>(), open: Route? = none, waiting: Size = 0
   var depth = 0                // How many brackets the open route is inside.
   var has_left_quotes = false  // Whether it has gone on past a quoted sentence.
   var is_in_quotes = false     // Whether it started with a quote that's still open.
   for at in routes[0].at..tokens.size {
+    invariant every route in moved { route.step == number }
+    invariant if open is some(route) { route.step == number }
+
     if is_link(tokens, at) { open = none }
     if routes.get(waiting) is some(route) and route.at == at {
       score = route.score + score_of_prose(tokens, at, kind)
       if prose.can_start(tokens, at, kind) and not (open is some(other) and other.score >= score) {
-        open = Route { at, score, step: number, previous: waiting }
+        open = Route { start: at, at, score, step: number, previous: waiting }
         depth = 0
         has_left_quotes = false
         is_in_quotes = false
@@ -149,7 +175,7 @@ fn advance_through_prose(
     if is_mark(tokens, at, "([") { depth += 1 }
     if is_mark(tokens, at, ")]") and depth > 0 { depth -= 1 }
     if edit open is some(route) {
-      if is_mark(tokens, at, `"`) { is_in_quotes = at == route.at }
+      if is_mark(tokens, at, `"`) { is_in_quotes = at == route.start }
       if prose.ending_doubt(tokens, at + 1, kind) is some(doubt) {
         var score = route.score - doubt
         if depth > 0 { score -= open_bracket_doubt }
@@ -173,11 +199,13 @@ fn advance_through_prose(
 
 // Where a step other than free text could end, if it starts at `at`.
 fn endings(tokens: [Token], step: Step, at: Size, names: NameOrder) -> List<Ending> {
+  claim every ending in result { matches(step, tokens, at, ending.end) }
+
   match step {
     :slot(slot) => slot_endings(tokens, slot, at, names)
     :word(word) => {
-      matches = tokens.get(at) is some(token) and unicode.equals_no_case(token.text, word)
-      if matches { [Ending { end: at + 1 }] } else { [] }
+      is_same = tokens.get(at) is some(token) and unicode.equals_no_case(token.text, word)
+      if is_same { [Ending { end: at + 1 }] } else { [] }
     }
     :symbol(kind) => {
       if tokens.get(at)?.kind == kind { return [Ending { end: at + 1 }] }
@@ -226,6 +254,11 @@ fn can_be_space(tokens: [Token], at: Size) -> Bool {
 
 // Gives roles to the tokens that a step matched.
 fn mark(edit roles: [Role], tokens: [Token], step: Step, start: Size, end: Size, names: NameOrder) {
+  proved require matches(step, tokens, start, end) and step is not :symbol(:word | :link)
+  claim every at, role in roles {
+    role == (old roles)[at] or is_allowed(role, tokens, at, [step])
+  }
+
   role: Role = match step {
     :slot(:authors) => {
       for offset, each in read_authors(tokens, start, names).roles[..end - start] {
@@ -266,4 +299,32 @@ fn score_of(step: Step) -> Int {
 fn score_of_prose(tokens: [Token], at: Size, kind: Prose) -> Int {
   if kind is not :other { return field_score }
   if prose.starts_edition(tokens, at) { edition_score } else { 0 }
+}
+
+// The claims are written in terms of these definitions.
+
+pub spec fn Reading.hides_nothing(self, tokens: [Token], style: Style) -> Bool {
+  @roles.size == tokens.size
+    and every at, token in tokens { may_have_role(token, @roles[at], style) }
+}
+
+spec fn are_allowed(roles: [Role], tokens: [Token], steps: [Step]) -> Bool {
+  roles.size == tokens.size and every at, role in roles { is_allowed(role, tokens, at, steps) }
+}
+
+spec fn is_allowed(role: Role, tokens: [Token], at: Int, steps: [Step]) -> Bool {
+  is_shown(role)
+    or (tokens.get(at) is some(token)
+      and (belongs_among_names(token, role)
+        or (role is :punctuation and any step in steps { spells(step, token) })))
+}
+
+// Whether the route's last step took in no text but a field or its own literal.
+spec fn Route.is_sound(self, tokens: [Token], steps: [Step]) -> Bool {
+  @start == @at or (steps.get(@step) is some(step) and matches(step, tokens, @start, @at))
+}
+
+spec fn matches(step: Step, tokens: [Token], start: Int, end: Int) -> Bool {
+  step is :slot(_) | :symbol(:word | :link)
+    or every at in start..end { tokens.get(at) is some(token) and spells(step, token) }
 }

@@ -21,6 +21,8 @@ pub type Slot =
 pub type Step = slot(Slot) | word(Text) | symbol(Kind) | space | may_skip_to(Size) | skip_to(Size)
 
 pub type Pattern { pub readonly steps: List<Step> }
+  // A symbol never stands for any word at all.
+  claim every step in @steps { step is not :symbol(:word | :link) }
 
 pub type Problem =
   | unknown_field(Text)
@@ -66,6 +68,7 @@ type Compiler {
   literal: Text = "",        // Text that hasn't been made into steps yet.
   has_required_field: Bool = false,
 }
+  claim every step in @steps { step is not :symbol(:word | :link) }
 
 fn Compiler.read(edit self, pattern: Str) fails Problem {
   var rest = pattern

@@ -50,3 +50,5 @@ pub spec fn Span.is_piece_of(self, text: Str) -> Bool {
 }
 
 pub spec fn Span.holds(self, at: Int) -> Bool { @start <= at < @end }
+
+pub spec fn Span.covers(self, inner: Span) -> Bool { @start <= inner.start and inner.end <= @end }

@@ -24,6 +24,7 @@ const tab_width = 8
 
 pub fn tokenize(text: Str) -> List<Token> {
   claim are_pieces_of(result, text) and are_in_order(result)
+  claim every token in result { token.is_true_to(text) }
   claim every at in 0..text.size {
     if is_visible(text, at) { is_in_a_token(result, at) }
   }
@@ -31,6 +32,7 @@ pub fn tokenize(text: Str) -> List<Token> {
   var tokens = List<Token>(), at: Size = 0
   while at < text.size {
     invariant every token in tokens { token.span.end <= at }
+    invariant every token in tokens { token.is_true_to(text) }
 
     start = space_end(text, at)
     if start == text.size { break }
@@ -60,6 +62,7 @@ pub fn tokenize(text: Str) -> List<Token> {
 // Returns the kind of the token that begins at `start`, and where it ends.
 fn scan(text: Str, start: Size) -> (Kind, Size) {
   claim start < result.1
+  claim is_of_kind(text, start, result.1, result.0)
 
   first = char_at(text, start) else panic("a token starts inside the text")
   next = start + first.utf8_size()
@@ -162,6 +165,29 @@ pub spec fn is_visible(text: Str, at: Int) -> Bool {
   text.bytes.decode_char(at) is some((c, _))
     and not c.is_space()
     and c is not '\u{200b}' | '\u{feff}'
+}
+
+// Whether the token says what's written at its span.
+spec fn Token.is_true_to(self, text: Str) -> Bool {
+  @span.is_piece_of(text)
+    and @text == text[@span.start..@span.end]
+    and @key == @text.lower_ascii()
+    and is_of_kind(text, @span.start, @span.end, @kind)
+}
+
+// A mark is just that character, or a curly quote for a straight one, and a dash holds only dashes.
+spec fn is_of_kind(text: Str, start: Int, end: Int, kind: Kind) -> Bool {
+  match kind {
+    :word | :link => true
+    :mark(mark) => text.bytes.decode_char(start) is some((c, size))
+      and end == start + size
+      and (c == mark or (mark == '"' and c is '“' | '”' | '„') or (mark == '\'' and c is '‘' | '’'))
+    :dash => every at in start..end {
+      if text.bytes.decode_char(at) is some((c, _)) {
+        c is '-' | '_' | '‐'..='―' | '−' | '─' | '⸺' | '⸻'
+      }
+    }
+  }
 }
 
 pub spec fn is_in_a_token(tokens: [Token], at: Int) -> Bool {
