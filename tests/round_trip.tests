@@ -1,6 +1,6 @@
 // Writes random works in each style, lays them out and wraps them, and expects to read them back.
 
-import random { Rng }
+import random
 import references { Entry, Span }
 import references/styles
 import ./works {
@@ -58,18 +58,11 @@ fn without_label(text: Str, entry: Entry) -> Text {
   Span { ..entry.span, start: entry.label()?.end else entry.span.start }.unwrapped(text)
 }
 
-fn clear_work(edit rng: Rng, kind: Kind, manual: Manual) -> Work {
-  loop {
-    work = random_work(edit rng, kind)
-    if not has_doubtful_subtitle(work, manual) { return work }
-  }
-}
-
 // With no marks, rule 7 of NOTES.md lets an entry be cut at a line that opens like a person's name,
 // or before an ending that holds a year. These are the places where that can happen.
 fn doubtful_wraps(work: Work, manual: Manual) -> List<Text> {
   match (manual, work.kind) {
-    (:acm, _) => [" {write_publisher(work.publisher, manual)}", " In 2019"]  // As "Verso, London".
+    (:acm, _) => [" {write_publisher(work.publisher, manual)}"]  // As "Verso, London" does.
     (:apa, _) => [" W. W. Norton"]
     (:ieee, :book) => ["1984 "]  // "K. Li and K. Yu, 1984" looks complete.
     (:vancouver, _) => ["In: 2019 "]
@@ -77,15 +70,10 @@ fn doubtful_wraps(work: Work, manual: Manual) -> List<Text> {
   }
 }
 
-// No-break spaces keep a list with no marks from wrapping there.
-fn with_ties(entry: Str, work: Work, manual: Manual, layout: Layout) -> Text {
-  var tied: Text = entry
-  if layout is not :flush | :double_spaced { return tied }
-  for phrase in doubtful_wraps(work, manual) {
-    tied = tied.replace(phrase, phrase.replace(" ", "\u{a0}"))
-  }
-
-  tied
+fn has_doubtful_wrap(entry: Str, work: Work, manual: Manual, layout: Layout, width: Int) -> Bool {
+  wrapped = set_out([entry], layout, width)
+  layout is :flush | :double_spaced
+    and doubtful_wraps(work, manual).any(phrase => wrapped.count(phrase) < entry.count(phrase))
 }
 
 // A link is one span with any leftover that's just before it.
@@ -99,18 +87,18 @@ fn with_link(take leftover: List<Text>, entry: Str, link: Str) -> List<Text> {
 // One list in four has an entry that can't be read, and one entry in five has a dash if it can.
 fn check(kinds: [Kind], manual: Manual, layout: Layout, width: Int, seed: u64) {
   var rng = random.new(seed), written = List<Text>(), works = List<Work?>()
-  var leftovers = List<List<Text>>(), wrappable = List<Text>()
+  var leftovers = List<List<Text>>()
   misfit_at = rng.below(24)
-  for index in 0..6 {
+  while written.size < 6 {
+    index = written.size
     if index == misfit_at {
       written.push("Roe, A. B., personal letter to the author")
-      wrappable.push(written[index])
       works.push(none)
       leftovers.push([written[index]])
       continue
     }
 
-    var work = clear_work(edit rng, kinds[rng.below(kinds.size)], manual)
+    var work = random_work(edit rng, kinds[rng.below(kinds.size)])
     var authors = write_authors(work.people, manual)
     if works.last() is some(some(above)) and rng.below(5) == 0 {
       work.people = above.people
@@ -119,13 +107,17 @@ fn check(kinds: [Kind], manual: Manual, layout: Layout, width: Int, seed: u64) {
 
     link = if rng.below(4) == 0 { " https://doi.org/10.1000/{index}" } else { "" }
     entry = write(work, authors, manual) + link
+    if has_doubtful_subtitle(work, manual)
+        or has_doubtful_wrap(entry, work, manual, layout, width) {
+      continue
+    }
+
     written.push(entry)
-    wrappable.push(with_ties(entry, work, manual, layout))
     works.push(work)
     leftovers.push(with_link(expected_leftover(work, manual), entry, link))
   }
 
-  text = set_out(wrappable, layout, width)
+  text = set_out(written, layout, width)
   list = references.parse(text, styles.all())
   expect list.entries.map(entry => without_label(text, entry)) == written
   expect list.style == Int(manual)
@@ -265,6 +257,38 @@ test "an entry that has lost its year is flagged, and isn't given one" (manual: 
   entries = references.parse(set_out(written, :numbered, 60), styles.all()).entries
   expect entries.map(entry => entry.is_flagged()) == [false, true, false]
   expect entries[1].year() is none
+}
+
+test "nor is any other kind of work" (manual: Manual, kind: Kind, seed: u64) {
+  var rng = random.new(seed)
+  work = Work { ..random_work(edit rng, kind), year: 2999 }
+  written = write(work, write_authors(work.people, manual), manual)
+  text = written.replace(" 2999", "").replace(" (2999)", "")
+  [entry] = references.parse(text, [styles.all()[Int(manual)]]).entries else panic("it's one line")
+  expect (text, entry.is_flagged(), entry.year()) == (text, true, none)
+}
+
+test "an entry that has lost its pages isn't given any" (manual: Manual, kind: Kind, seed: u64) {
+  if kind is :book { return }
+  var rng = random.new(seed)
+  work = Work { ..random_work(edit rng, kind), pages: "" }
+  var text = write(work, write_authors(work.people, manual), manual)
+  for (gap, closed) in [
+    (" (pp. )", ""),
+    (", pp. ", ""),
+    (" p. .", ""),
+    (": .", "."),
+    (":.", "."),
+    (", .", "."),
+  ] {
+    if text.contains(gap) {
+      text = text.replace(gap, closed)
+      break
+    }
+  }
+
+  [entry] = references.parse(text, [styles.all()[Int(manual)]]).entries else panic("it's one line")
+  expect (text, entry.pages()) == (text, none)
 }
 
 test "a list of a thousand entries" {
