@@ -1,9 +1,11 @@
 // Parses jumbles of the pieces that reference lists and patterns are made of. Nothing says how one
 // should be read, but it mustn't panic, and the rules that aren't proved still have to hold.
 
+import random
 import references { NameOrder, ReferenceList, Role, Span, Style }
 import unicode
 import references/styles
+import ./works { Kind, Manual, random_work, write, write_authors }
 
 const text_pieces: List<Text> = [
   "Li, K.",
@@ -122,3 +124,17 @@ test "a jumble, in a jumbled style" (
 }
 
 test "any text at all" (text: Text) { check(text, references.parse(text, styles.all())) }
+
+// Few jumbles fit a style, but most of these do.
+test "a real entry with a word dropped or replaced" (manual: Manual, kind: Kind, seed: u64) {
+  var rng = random.new(seed)
+  work = random_work(edit rng, kind)
+  var words = write(work, write_authors(work.people, manual), manual).words().map(word => copy word)
+  for _ in 0..=rng.below(2) {
+    at = rng.below(words.size)
+    words[at] = if rng.below(2) == 0 { "" } else { text_pieces[rng.below(text_pieces.size)] }
+  }
+
+  text = words.join(" ")
+  check(text, references.parse(text, styles.all()))
+}
