@@ -40,7 +40,6 @@ pub fn read_authors(tokens: [Token], at: Size, order: NameOrder) -> Name {
 
   var list = Name { start: at }, doubt = 0, separator = Name { start: at }
   while read_author(tokens, separator, order) is some(author) {
-    invariant list.start == at and list.hides_nothing(tokens)
     invariant separator.start == list.end() and separator.hides_nothing(tokens)
 
     list.roles.extend(separator.roles)

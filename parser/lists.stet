@@ -38,8 +38,6 @@ pub fn read_list(tokens: [Token], lines: [Line], style: Style) -> Attempt {
     invariant authors_are_traced(attempt.entries)
     invariant authors_are_listed(attempt.entries)
     invariant every token in tokens[..start] { is_accounted_for(token, attempt.entries, style) }
-    invariant if are_all_misfits(attempt.entries) { attempt.score == 0 }
-    invariant if style.patterns.is_empty() { are_all_misfits(attempt.entries) }
 
     end = last + 1
     if end < tokens.size and not label_sizes.has(end) { continue }

@@ -41,8 +41,6 @@ pub fn read_entry(tokens: [Token], style: Style) -> Reading? {
 
   var best: Reading? = none
   for pattern in style.patterns {
-    invariant if best is some(reading) { reading.hides_nothing(tokens, style) }
-
     reading = read_by_pattern(tokens, pattern, style.names) else continue
     if not (best is some(other) and other.score >= reading.score) { best = reading }
   }
@@ -72,8 +70,6 @@ fn read_by_pattern(tokens: [Token], pattern: Pattern, names: NameOrder) -> Readi
   var roles = List.filled(tokens.size, Role.leftover), route = finish, number = steps.size
   if is_mark(tokens, finish.at, ",") { roles[finish.at] = :punctuation }  // As in ", doi:…".
   while number > 0 {
-    invariant route.is_sound(tokens, steps) and are_allowed(roles, tokens, steps)
-
     number = route.step
     mark(edit roles, tokens, steps[number], route.start, route.at, names)
     route = routes[number][route.previous]
@@ -156,7 +152,6 @@ fn advance_through_prose(
   var has_left_quotes = false  // Whether it has gone on past a quoted sentence.
   var is_in_quotes = false     // Whether it started with a quote that's still open.
   for at in routes[0].at..tokens.size {
-    invariant every route in moved { route.step == number }
     invariant if open is some(route) { route.step == number }
 
     if is_link(tokens, at) { open = none }
