@@ -204,3 +204,13 @@ test "a shortened venue on a line of its own isn't an entry" {
       """,
   )
 }
+
+test "a long list of editors" {
+  chapter = "K. Li, “Cats,” in Dogs, EDITORS Eds. London: Verso, 2020."
+  fields_line = "\n= Li/K.|2020|Cats|Dogs|||"
+  check("IEEE", chapter.replace("EDITORS", "J. A. Doe, ".repeat(30)) + fields_line)
+
+  // Reading these from each comma once took 160 MB.
+  entries = references.parse(chapter.replace("EDITORS", "J. Doe, ".repeat(2000)), [ieee()]).entries
+  expect entries.size == 1
+}

@@ -30,6 +30,10 @@ const open_bracket_doubt = 6
 const open_quote_doubt = 6
 const hidden_numbers_doubt = 3
 
+// Editors are tried from each comma, so without this a long run of names would take quadratic time
+// and memory. It's enough for 30 people with two initials each.
+const max_editor_tokens = 200
+
 // A route has matched the tokens before `at`. `step` took it there from `start`, which is where
 // that step's route at index `previous` had got to.
 type Route { start: Size, at: Size, score: Int, step: Size, previous: Size }
@@ -214,7 +218,8 @@ fn endings(tokens: [Token], step: Step, at: Size, names: NameOrder) -> List<Endi
 
 fn slot_endings(tokens: [Token], slot: Slot, at: Size, names: NameOrder) -> List<Ending> {
   ends = match slot {
-    :authors | :editors => return read_authors(tokens, at, names).endings
+    :authors => return read_authors(tokens, at, names).endings
+    :editors => return read_authors(tokens.first_items(at + max_editor_tokens), at, names).endings
     :year => numbers.year_ends(tokens, at)
     :month => numbers.month_ends(tokens, at)
     :date => numbers.date_ends(tokens, at)
