@@ -5,7 +5,7 @@ import ./lines {
   Line, could_be_heading, could_end_entry, opens_with_name, starts_with_names, starts_with_place,
 }
 import ./matching { read_entry }
-import ./numbers { is_year }
+import ./numbers { has_year, is_year }
 import ./prose { announces_venue, ends_sentence }
 import ./style { Style }
 import ./tokens { Token }
@@ -74,7 +74,7 @@ fn has_lost_mark(tokens: [Token], above: Piece, piece: Piece, style: Style) -> B
 
   // Below a misfit that has a year of its own, the piece is unlikely to be the rest of it.
   has_ended = is_mark(tokens, last, ".") or is_link(tokens, last)
-  if has_ended and numbers.has_year(tokens[above.line.body..above.end]) { return true }
+  if has_ended and has_year(tokens[above.line.body..above.end]) { return true }
   not rests_on_bare_name(tokens[first..piece.end], style)
     and not are_whole_together(tokens, above, piece, style)
 }
@@ -125,8 +125,8 @@ fn starts_among_editors(tokens: [Token], above: Piece, piece: Piece, style: Styl
 // Whether the text looks more like what a misfit lacks than like an entry.
 fn could_complete(tokens: [Token], above: Piece, text: [Token], style: Style) -> Bool {
   if has_only_authors(tokens, above, style) { return true }
-  breaks_off = word_at(tokens, above.end - 1) is not none
-    and not numbers.has_year(tokens[above.line.body..above.end])
+  breaks_off =
+    word_at(tokens, above.end - 1) is not none and not has_year(tokens[above.line.body..above.end])
   rests_on_bare_name(text, style) and (breaks_off or has_publisher_for_title(text, style))
 }
 

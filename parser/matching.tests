@@ -96,3 +96,9 @@ test "brackets and quotes inside a title hold together" {
 expect after_year("Cats. Nature, doi:10.1/x") == "title=Cats|venue=Nature|leftover=doi:10.1/x"
 expect read("World Bank (2020). Cats.") == "family=World Bank|year=2020|title=Cats"
 expect after_year("Cats. Doubleday.\n12") == "title=Cats|venue=Doubleday|leftover=12"
+
+// "Math." is only shortened after another such word.
+expect after_year("Teaching Math. Commun. ACM, 12.")
+  == "title=Teaching Math|venue=Commun. ACM|volume=12"
+
+expect after_year("Vitamin D. Amer. Math. Soc.") == "title=Vitamin D|venue=Amer. Math. Soc."

@@ -19,8 +19,8 @@ const closing_abbreviations = vocabulary("al co corp ed eds etc inc jr ltd sr")
 
 // So do these, if they have a capital, but the field is nearly always a venue.
 const venue_abbreviations = vocabulary("""
-  acad am amer ann annu appl assoc biol bull chem clin comput conf dept eng inf inst int lett math
-  natl phys proc psychol rep res rev sci soc symp syst trans univ
+  acad am amer ann annu appl assoc biol bull chem clin comput conf dept eng inf inst int lett natl
+  phys proc psychol rep res rev sci soc symp syst trans univ
   """)
 
 // With a period and a number after it, one of these starts a volume, an issue or pages.
@@ -70,7 +70,9 @@ pub fn ending_doubt(tokens: [Token], end: Size, prose: Prose) -> Int? {
   // The period of a lone letter may be an initial's, or the style's after "vitamin D".
   word = period - 1
   is_lone_letter = is_initial(tokens, word) and not is_dotted(tokens, word)
-  is_doubtful = is_lone_letter or (prose is :title and is_venue_abbreviation(tokens, word))
+  is_in_venue = is_venue_abbreviation(tokens, word)
+    or (is_mark(tokens, word - 1, ".") and is_venue_abbreviation(tokens, word - 2))  // Amer. Math.
+  is_doubtful = is_lone_letter or (prose is :title and is_in_venue)
   owns_period = is_abbreviation(tokens, word) and not is_doubtful
   (if is_doubtful { 2 } else { 0 }) + (if keeps_period == owns_period { 0 } else { 1 })
 }
