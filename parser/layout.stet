@@ -13,7 +13,7 @@ import ./words {
   is_among, is_capitalized, is_capitals, is_mark, letter_count, phrase_end, starts_with_digit,
   vocabulary,
 }
-import ./numbers
+import ./numbers { has_year }
 
 // What marks the first line of each entry. If several are shared, the first of them is used.
 type Layout = labeled | hanging | indented | spaced
@@ -198,8 +198,7 @@ fn count_lost_marks(tokens: [Token], lines: [Line], chances: [Chance], marks: [B
   var count = 0, year_follows = false
   for at in reverse 1..lines.size {
     end = lines.get(at + 1)?.start else tokens.size
-    year_follows =
-      not marks[at] and (year_follows or numbers.has_year(tokens[lines[at].start..end]))
+    year_follows = not marks[at] and (year_follows or has_year(tokens[lines[at].start..end]))
     if year_follows and chances[at] is :likely | :certain { count += 1 }
   }
 

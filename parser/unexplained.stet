@@ -6,7 +6,7 @@ import ./boundaries { Piece, starts_with_in }
 import ./lines { Line, could_end_entry, could_start_entry, opens_with_name, starts_with_names }
 import ./matching { Reading, read_entry }
 import ./notes { find_notes, holds_year }
-import ./numbers { is_year }
+import ./numbers { has_year, is_year }
 import ./people { read_person }
 import ./prose { could_close_field, starts_note }
 import ./style { Style }
@@ -162,8 +162,8 @@ fn explains_more(tokens: [Token], above: Reading, longer: Reading) -> Bool {
     return adds_number and title_end == start and not swallows_entry
   }
 
-  title_hides_entry = title_end > start
-    and (starts_with_names(tokens, start) or numbers.has_year(tokens[start..title_end]))
+  title_hides_entry =
+    title_end > start and (starts_with_names(tokens, start) or has_year(tokens[start..title_end]))
   adds_number and not title_hides_entry
 }
 
