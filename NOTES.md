@@ -7,7 +7,7 @@
 ## Rules that must always hold
 1. Every field that I get is a piece of my text, or is marked as inherited from an earlier entry.
 2. No piece of my text is in two fields, or in two entries.
-3. None of my text is lost. Whatever isn't a field, a label, punctuation or white space comes back as leftover.
+3. None of my text is lost. Whatever isn't a field, a label, white space, the style's own punctuation and words, or what joins, repeats or omits authors, comes back as leftover.
 4. The style that's chosen explains at least as many entries as any other that I offered.
 5. An entry that doesn't fit that style is flagged and has no fields, and a field that's missing stays missing.
 6. A dash gets its authors from the entry just above, and from nowhere else. Below a misfit, it's left unfilled and flagged.
@@ -19,8 +19,8 @@
 - A tie between styles goes to the one that explains more entries in part, then to the one that fills more fields with fewer doubtful boundaries, and then to the earlier one.
 - Each style splits the list for itself, so two styles may find different numbers of entries.
 - An entry starts at the start of a line. Two entries on one line come back as one.
-- Numbers, bullets, indents or blank lines decide where entries start, if most of the list agrees on them. Otherwise the style decides. A list with a blank line after every line may be double-spaced, so there the style can still join two lines.
-- A number or a bullet that's out of step with the list's others, as in a wrap before "1 May", isn't a mark. One that's in step is, such as a "4." that's wrapped to the start of a line in the last entry, number 3.
+- Numbers, bullets, indents or blank lines decide where entries start, if most of the list agrees on them. Otherwise the style decides. A list with a blank line after every line may be double-spaced, so there the style can still join two lines. One that only wraps after periods may be taken for spaced.
+- A number or a bullet that's out of step with the list's others, as in a wrap before "1 May", isn't a mark, and nor is a decimal such as "2.0". One that's in step is, such as a "4." that's wrapped to the start of a line in the last entry, number 3. A count may skip a number.
 - README.md has the rule for text that a list without marks leaves unexplained. There, an entry is complete if the style reads it wholly or in part. If it has a venue, stretching its title or venue over the text only explains that text if it also finds a volume, an issue or pages.
 - A publisher's place, such as "Cambridge, MA:", isn't a name, and never starts a work. "Jane Doe" is a name only if more text follows, and if it has no word such as "Press" or "Books".
 - The known notes start with a word such as "Accessed", "Retrieved" or "Available", or stand alone in brackets.
@@ -30,6 +30,8 @@
 - An entry's last period may be missing, and so may the style's period after an initial, a question mark or a quoted sentence, or before "(2020)".
 - A year is four digits from 1000 to 2999, perhaps with a letter, or a pair such as "1900/1953" or "(1990–1995)". "n.d." and "in press" fit in its place, but are leftover, and the entry has no year.
 - An article's number, as in "Article 5", is its pages if it has no others. A count such as "50 pages" and a newspaper's closing date are leftover.
+- An edition is leftover, unless it's in brackets after the title, as in APA and ACM, where it's part of the title.
+- A chapter's or a paper's venue is its book or proceedings, and its editors and publisher are leftover. `<editors>` reads at most 200 words and marks, which is about 30 people. Beyond that, IEEE and ACM may put some in the venue.
 - An organization, or a name of one word, is all `family`. A particle such as "van" is part of the family name, unless it's written after the given names.
 - A person's name has at most four words in each of its family and given names, apart from initials and particles.
 - A single dash at the start stands for all the authors above. Any other dash stands for the author at the same place in the list above. Nothing is inherited from an entry whose own dash is unfilled.
