@@ -12,8 +12,8 @@ import ./parser/credits {
 import ./parser/entries
 import ./parser/layout { heading_size, lay_out }
 import ./parser/lists {
-  Attempt, are_all_misfits, authors_are_listed, authors_are_traced, lie_on, misfits_have_no_fields,
-  never_overlap, read_list,
+  Attempt, are_all_misfits, authors_are_listed, authors_are_traced, misfits_have_no_fields,
+  never_overlap, parts_are_whole_characters, read_list,
 }
 import ./parser/patterns
 import ./parser/people
@@ -21,7 +21,7 @@ import ./parser/roles
 import ./parser/set_aside { is_accounted_for }
 import ./parser/spans
 import ./parser/style
-import ./parser/tokens { are_pieces_of, is_visible, tokenize }
+import ./parser/tokens { is_visible, tokenize }
 
 pub type Style = style.Style
 pub type NameOrder = people.NameOrder
@@ -159,12 +159,7 @@ pub fn parse(text: Str, styles: [Style]) -> ReferenceList {
   tokens = all_tokens[skipped..]
   lines = lay_out(tokens)
   Choice { chosen, rivals, best } = choose_style(tokens, lines, styles)
-
-  // Parts start and end where tokens do, so they're whole characters.
-  prove are_pieces_of(tokens, text) and lie_on(best.entries, tokens)
-  prove every entry in best.entries {
-    every part in entry.parts { part.span.is_piece_of(text) }
-  }
+  proof parts_are_whole_characters(best.entries, tokens, text)
 
   heading: Span? = if skipped == 0 {
     none

@@ -8,7 +8,7 @@ import ./roles { Role }
 import ./set_aside { is_accounted_for, may_have_role }
 import ./splitting { split }
 import ./style { Style }
-import ./tokens { Token, are_in_order }
+import ./tokens { Token, are_in_order, are_pieces_of }
 
 // `score` is the total of the scores of the entries that fit, in whole or in part.
 pub data Attempt { entries: List<Entry> = [], score: Int = 0 }
@@ -139,5 +139,12 @@ pub spec fn take_in(entries: [Entry], tokens: [Token]) -> Bool {
         part.span.start <= token.span.start and token.span.end <= part.span.end
       }
     }
+  }
+}
+
+pub proof fn parts_are_whole_characters(entries: [Entry], tokens: [Token], text: Str) {
+  require are_pieces_of(tokens, text) and lie_on(entries, tokens) and never_overlap(entries)
+  claim every entry in entries {
+    every part in entry.parts { part.span.is_piece_of(text) }
   }
 }
