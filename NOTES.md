@@ -7,7 +7,7 @@
 ## Rules that must always hold
 1. Every field that I get is a piece of my text, or is marked as inherited from an earlier entry.
 2. No piece of my text is in two fields, or in two entries.
-3. None of my text is lost. Whatever isn't a field, a label, white space, the style's own punctuation and words, or what joins, repeats or omits authors, comes back as leftover.
+3. None of my text is lost. Whatever isn't a field, a label, punctuation or white space comes back as leftover. Only the style's own marks and words count as punctuation, and those that join, repeat or omit authors.
 4. The style that's chosen explains at least as many entries as any other that I offered.
 5. An entry that doesn't fit that style is flagged and has no fields, and a field that's missing stays missing.
 6. A dash gets its authors from the entry just above, and from nowhere else. Below a misfit, it's left unfilled and flagged.
