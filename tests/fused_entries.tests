@@ -1,6 +1,10 @@
 // An entry that lacks a field mustn't take it from the next work, whatever style that's in.
 
+import random
+import references { Span }
+import references/styles
 import ./readings { read }
+import ./works { Kind, Manual, Work, random_work, write, write_authors }
 
 const adams = "Adams, J. (2001). Cats. Penguin."
 const brown = "Brown, John (2002). Dogs. Nature, 3(2), 10–20."
@@ -33,4 +37,45 @@ test "a misfit with no last period doesn't take the book below it" {
     "misfit: leftover=J. Doe, private communication",
     "whole: Li; title=Cats; venue=London: Verso; year=2020",
   ]
+}
+
+// How the second work follows the first.
+type Joint = new_line | same_line | lost_label
+
+// The work as far as the end of its title, as one that's unpublished might be cited.
+fn up_to_title(work: Work, entry: Str) -> Text {
+  end = (entry.find_bytes(work.title) else panic("it has its title")) + work.title.size
+  stop = if work.title.ends_with("?") { "" } else { "." }
+  if entry.contains("‘") { return entry[..end] + "’." }
+  entry[..end] + stop + if entry.contains("“") { "”" } else { "" }
+}
+
+test "an entry that runs on into another work is always flagged" (
+  manual: Manual,
+  kind: Kind,
+  seed: u64,
+) {
+  set_time_limit(120s)
+  var rng = random.new(seed)
+  work = random_work(edit rng, kind)
+  whole = write(work, write_authors(work.people, manual), manual)
+  for other_manual in Manual.all {
+    other = random_work(edit rng, Kind.all[rng.below(Kind.all.size)])
+    second = write(other, write_authors(other.people, other_manual), other_manual)
+    first = if rng.below(3) == 0 { up_to_title(work, whole) } else { whole }
+    joint = Joint.all[rng.below(Joint.all.size)]
+    text = match joint {
+      :new_line => "{first}\n{second}"
+      :same_line => "{first} {second}"
+      :lost_label => "[1] {first}\n{second}\n[3] {whole}\n[4] {whole}"
+    }
+
+    entry = references.parse(text, [styles.all()[Int(manual)]]).entries[0]
+    read_as_one = Span { ..entry.span, start: entry.label()?.end else 0 }.unwrapped(text)
+
+    // On a line of its own, below a complete entry, the second work is kept apart too.
+    if not entry.is_flagged() or (first == whole and joint is :new_line) {
+      expect read_as_one == first
+    }
+  }
 }
