@@ -19,6 +19,7 @@
 - A tie between styles goes to the one that explains more entries in part, then to the one that fills more fields with fewer doubtful boundaries, and then to the earlier one.
 - Each style splits the list for itself, so two styles may find different numbers of entries.
 - An entry starts at the start of a line. Two entries on one line come back as one.
+- A title or a venue never runs on into another work. One is known by a sentence that starts with authors and then a year or a title, or by a second title in quotes. The entry is read only up to there, and is flagged if it holds any more.
 - Numbers, bullets, indents or blank lines decide where entries start, if most of the list agrees on them. Otherwise the style decides. A list with a blank line after every line may be double-spaced, so there the style can still join two lines. One that only wraps after periods may be taken for spaced.
 - A number or a bullet that's out of step with the list's others, as in a wrap before "1 May", isn't a mark, and nor is a decimal such as "2.0". One that's in step is, such as a "4." that's wrapped to the start of a line in the last entry, number 3. A count may skip a number.
 - README.md has the rule for text that a list without marks leaves unexplained. There, an entry is complete if the style reads it wholly or in part. If it has a venue, stretching its title or venue over the text only explains that text if it also finds a volume, an issue or pages.

@@ -150,7 +150,7 @@ fn rests_on_bare_name(tokens: [Token], style: Style) -> Bool {
 }
 
 // A name after such a word is part of a sentence, as in "Comment on Smith, J.".
-fn is_linking_word(tokens: [Token], at: Size) -> Bool {
+pub fn is_linking_word(tokens: [Token], at: Int) -> Bool {
   is_among(tokens, at, linking_words) and not is_capitals(tokens, at, 2)  // As in "Toronto, ON".
 }
 

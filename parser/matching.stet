@@ -11,6 +11,7 @@ import ./patterns { Pattern, Slot, Step }
 import ./people { Ending, NameOrder }
 import ./prose { Prose }
 import ./roles { Role }
+import ./second_work { second_work_start }
 import ./set_aside { belongs_among_names, is_shown, may_have_role, spells }
 import ./style { Style }
 import ./tokens { Token }
@@ -38,8 +39,31 @@ const max_editor_tokens = 200
 // that step's route at index `previous` had got to.
 type Route { start: Size, at: Size, score: Int, step: Size, previous: Size }
 
-// Returns none if the entry doesn't fit any of the style's patterns.
+// Returns none if the entry doesn't fit any of the style's patterns. If it holds a second work,
+// only the text before that is read.
 pub fn read_entry(tokens: [Token], style: Style) -> Reading? {
+  claim if style.patterns.is_empty() { result is none }
+  claim if result is some(reading) { reading.hides_nothing(tokens, style) }
+
+  reading = try best_reading(tokens, style)
+
+  // What a partial reading leaves unexplained is flagged already.
+  end = if reading.is_whole { tokens.size } else { reading.explained_end() }
+  second = second_work_start(tokens, reading.roles, end) else return reading
+  Reading { roles, score, .. } = try best_reading(tokens[..second], style)
+  Reading {
+    roles: roles + List.filled(tokens.size - second, Role.leftover),
+    is_whole: false,
+    score: score - unexplained_end_doubt,
+  }
+}
+
+// Returns the position after the last token that isn't leftover.
+pub fn Reading.explained_end(self) -> Size {
+  @roles.find_last_where(role => role is not :leftover).map(last => last + 1) else 0
+}
+
+fn best_reading(tokens: [Token], style: Style) -> Reading? {
   claim if style.patterns.is_empty() { result is none }
   claim if result is some(reading) { reading.hides_nothing(tokens, style) }
 

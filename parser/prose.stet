@@ -70,9 +70,7 @@ pub fn ending_doubt(tokens: [Token], end: Size, prose: Prose) -> Int? {
   // The period of a lone letter may be an initial's, or the style's after "vitamin D".
   word = period - 1
   is_lone_letter = is_initial(tokens, word) and not is_dotted(tokens, word)
-  is_in_venue = is_venue_abbreviation(tokens, word)
-    or (is_mark(tokens, word - 1, ".") and is_venue_abbreviation(tokens, word - 2))  // Amer. Math.
-  is_doubtful = is_lone_letter or (prose is :title and is_in_venue)
+  is_doubtful = is_lone_letter or (prose is :title and is_in_shortened_name(tokens, word))
   owns_period = is_abbreviation(tokens, word) and not is_doubtful
   (if is_doubtful { 2 } else { 0 }) + (if keeps_period == owns_period { 0 } else { 1 })
 }
@@ -206,6 +204,12 @@ fn is_abbreviation(tokens: [Token], at: Int) -> Bool {
     or is_venue_abbreviation(tokens, at)
     or is_among(tokens, at, closing_abbreviations)
     or is_among(tokens, at, leading_abbreviations)
+}
+
+// Such as either word of "Amer. Math.".
+pub fn is_in_shortened_name(tokens: [Token], at: Int) -> Bool {
+  is_venue_abbreviation(tokens, at)
+    or (is_mark(tokens, at - 1, ".") and is_venue_abbreviation(tokens, at - 2))
 }
 
 fn is_venue_abbreviation(tokens: [Token], at: Int) -> Bool {

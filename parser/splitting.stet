@@ -4,10 +4,11 @@ import ./authors { read_authors }
 import ./boundaries { Piece, join_wrapped }
 import ./lines { Line, could_end_entry }
 import ./matching { read_entry }
+import ./people { particles }
 import ./style { Style }
 import ./tokens { Token }
 import ./unexplained { settle_unexplained }
-import ./words { is_capitalized, is_mark }
+import ./words { is_among, is_capitalized, is_mark, starts_lower }
 
 // Trying every run of lines would take cubic time on text that isn't a list. So a run that's tried
 // as one entry has at most this many lines that could each have started another, and that were
@@ -78,6 +79,7 @@ fn best_plan(
     // One line inside an entry may look like a whole entry by chance, but two won't.
     is_convincing = lines[next].chance is :likely
       or (could_end_entry(tokens, end - 1) and not could_be_short_venue(tokens, end))
+      or (lines[next].chance is :possible and is_plain_word(tokens, end - 1))
 
     if plans[next].is_whole and is_convincing { entries_crossed += 1 }
     if lines[next].chance is :likely { likely_lines += 1 }
@@ -85,6 +87,11 @@ fn best_plan(
   }
 
   best
+}
+
+// A word that can't be part of a name on the next line, as "John" and "van" can.
+fn is_plain_word(tokens: [Token], at: Size) -> Bool {
+  starts_lower(tokens, at) and not is_among(tokens, at, particles)
 }
 
 // "Nat. Hum. Behav." and "IEEE Trans. Inf. Theory" would pass for an author, a title and a venue.

@@ -133,7 +133,7 @@ fn explained_end(tokens: [Token], breaks: [Size], style: Style) -> Size {
 // be stretched over almost anything, so fitting isn't enough.
 fn explains_more(tokens: [Token], above: Reading, longer: Reading) -> Bool {
   start = above.roles.size
-  end = 1 + (longer.roles.find_last_where(role => role is not :leftover) else return false)
+  end = longer.explained_end()
   if end <= start or is_plainly_a_name(tokens, start) { return false }
   if not longer.is_whole and holds_year(tokens[end..], find_notes(tokens[end..])) { return false }
 
