@@ -13,6 +13,13 @@ pub fn read(text: Str) -> List<Text> {
   references.parse(text, styles.all()).entries.map(entry => describe(text, entry))
 }
 
+// Reads a single entry, with only the named style on offer.
+pub fn read_in(style_name: Str, text: Str) -> Text {
+  offered = styles.all().filter(style => style.name == style_name)
+  [entry] = references.parse(text, offered).entries else panic("it's one line")
+  describe(text, entry)
+}
+
 // Returns the text of each entry, on one line and without its label.
 pub fn split(text: Str) -> List<Text> {
   references.parse(text, styles.all()).entries.map(entry => {

@@ -1,0 +1,71 @@
+// A volume, an issue or pages that the style has no place for mustn't hide in a title or a venue.
+
+import ./readings { read_in }
+
+test "numbers in a form that the style has are read" {
+  (style, entry, fields) = each(
+    (
+      "APA",
+      "Li, K. (2020). Cats. Nature, 12(3), p. 45.",
+      "venue=Nature; volume=12; issue=3; pages=45",
+    ),
+    (
+      "Harvard",
+      "Li, K. (2020) ‘Cats’, Nature, 12(3), article 5.",
+      "venue=Nature; volume=12; issue=3; pages=5",
+    ),
+    (
+      "Harvard",
+      "Li, K. (2020) ‘Cats’, The Guardian, 3 May, p. 4.",
+      "venue=The Guardian; leftover=3 May; pages=4",
+    ),
+    ("Chicago", "Li, Kim. 2020. “Cats.” Nature, no. 3: 1–9.", "venue=Nature; issue=3; pages=1–9"),
+    (
+      "IEEE",
+      "K. Li, “Cats,” Nature, vol. IT-13, no. 1, 2020.",
+      "venue=Nature; volume=IT-13; issue=1; year=2020",
+    ),
+    (
+      "IEEE",
+      "K. Li, “Cats,” in Dogs, vol. 3, J. Doe, Ed., 2020.",
+      "venue=Dogs; volume=3; leftover=J. Doe; year=2020",
+    ),
+    (
+      "ACM",
+      "Kim Li. 2020. Cats. In Dogs, Vol. 3. ACM, 1–9.",
+      "venue=Dogs; volume=3; leftover=ACM; pages=1–9",
+    ),
+  )
+
+  reading = read_in(style, entry)
+  expect reading.starts_with("whole") and reading.cut_text("title=Cats; ").1 == fields
+}
+
+test "those in any other form flag their entry" {
+  (style, entry) = each(
+    ("APA", "Li, K. (2020). Cats, Nature, 12(3), 45–67."),
+    ("APA", "Li, K. (2020). Cats. Nature, 12(Special Issue), 1–9."),
+    ("Harvard", "Li, K. (2020) ‘Cats’, Nature, 12, 45–67."),
+    ("Chicago", "Li, Kim. 2020. “Cats.” Nature, p. 9."),
+    ("Chicago", "Kim Li. 2020. Why? Nature 9, 1 (May 2020), 45–67."),
+    ("IEEE", "K. Li, “Cats,” Nature, vol. 39, no. 12, pp. 12 481–12 495, 2020."),
+    ("Vancouver", "Li K. Cats. Lancet. 2020;(1):2. 21st century hearts. BMJ. 2002;325:184."),
+  )
+
+  expect (entry, read_in(style, entry).starts_with("whole")) == (entry, false)
+}
+
+test "a title may still hold numbers" {
+  title = each(
+    "Cats, dogs, 1914, 1939–45",
+    "Cats at ages 3, 5, 7–9",
+    "Erratum: Cats (Nature, 12(3), 45)",
+    "The art of cats, Vol. 1: Basics",
+    "Symphony, No. 5",
+    "Synthesis of 2,4(1H)-diones",
+    "Cats in 2019; 30 cases",
+  )
+
+  expect read_in("APA", "Li, K. (2020). {title}. Nature, 1.")
+    == "whole: Li; year=2020; title={title}; venue=Nature; volume=1"
+}
