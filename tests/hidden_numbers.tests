@@ -69,3 +69,35 @@ test "a title may still hold numbers" {
   expect read_in("APA", "Li, K. (2020). {title}. Nature, 1.")
     == "whole: Li; year=2020; title={title}; venue=Nature; volume=1"
 }
+
+// An article in each style, with a % where its numbers go.
+const articles: List<(Text, Text)> = [
+  ("APA", "Li, K. (2020). Cats. Nature%."),
+  ("Harvard", "Li, K. (2020) ‘Cats’, Nature%."),
+  ("MLA", "Li, Kim. “Cats.” Nature%, 2020."),
+  ("Chicago", "Li, Kim. 2020. “Cats.” Nature%."),
+  ("IEEE", "K. Li, “Cats,” Nature%, 2020."),
+  ("Vancouver", "Li K. Cats. Nature%. 2020."),
+  ("ACM", "Kim Li. 2020. Cats. Nature%."),
+]
+
+test "however its numbers are written, an article is read rightly or flagged" {
+  set_time_limit(120s)
+  (style, article) = articles[each(0..articles.size)]
+  volume = each("", ", 12", ", vol. 12", ", Vol 12")
+  issue = each("", "(3)", " (3)", ", no. 3", ", issue 3")
+  pages = each("", ", 45–67", ": 45–67", ", pp. 45–67", ", p. 45", ", pp 45–67")
+
+  // Alone, "Nature (3)" could be a name.
+  if volume == "" and issue.ends_with(")") { return }
+  entry = article.replace("%", volume + issue + pages)
+  reading = read_in(style, entry)
+  if not reading.starts_with("whole") { return }
+
+  var expected: List<Text> = ["title=Cats", "venue=Nature"]
+  if volume != "" { expected.push("volume=12") }
+  if issue != "" { expected.push("issue=3") }
+  if pages != "" { expected.push("pages={pages.cut_last(' ').1 else ""}") }
+  expect "{entry} {reading.replace("; year=2020", "")}"
+    == "{entry} whole: Li; {expected.join("; ")}"
+}
