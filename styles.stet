@@ -13,7 +13,7 @@ pub fn all() -> List<Style> {
 pub fn apa() -> Style {
   start = `<authors>. (<year>[, <month>]). <title>.`
   described("APA", :family_comma_initials, [
-    start + `[ <venue>[, <volume>[(<issue>)]][, [pp. |Article ]<pages>].]`,
+    start + `[ <venue>[, <volume>[(<issue>)]][, [pp. |p. |Article ]<pages>].]`,
     start + ` In <other> ([Ed|Eds].), <venue>[ ([<other>, ]pp. <pages>)].[ <other>.]`,
     start + ` In <venue> (pp. <pages>).[ <other>.]`,
   ])
@@ -22,9 +22,9 @@ pub fn apa() -> Style {
 // Li, K. and Doe, J.A. (2020) 'Title', Venue, 12(3), pp. 45–67.
 pub fn harvard() -> Style {
   start = `<authors> (<year>) `
-  pages = `[, pp. <pages>|, p. <pages>].`
+  pages = `[, pp. <pages>|, p. <pages>|, article <pages>].`
   described("Harvard", :family_comma_initials, [
-    start + `'<title>', <venue>[, <volume>[(<issue>)]]` + pages,
+    start + `'<title>', <venue>[, <volume>[(<issue>)]|, <date>]` + pages,
     start + `'<title>', in [[<editors>|<other>] ([ed.|eds.|eds]) ]<venue>[. <other>]` + pages,
     start + `<title>.[ <other> edn.][ <venue>.]`,
   ])
@@ -36,7 +36,7 @@ pub fn mla() -> Style {
   end = `, [<month> ]<year>[, pp. <pages>|, p. <pages>].`
   described("MLA", :first_inverted, [
     start + `[, vol. <volume>][, no. <issue>]` + end,
-    start + `, edited by <other>` + end,
+    start + `[, vol. <volume>], edited by <other>` + end,
     `<authors>. <title>. [Translated by <other>, |Edited by <other>, |<other> ed., ]<venue>, <year>.`,
   ])
 }
@@ -44,22 +44,26 @@ pub fn mla() -> Style {
 // Chicago's author-date form: Li, Kim, and Jo Doe. 2020. "Title." Venue 12 (3): 45–67.
 pub fn chicago() -> Style {
   start = `<authors>. <year>. `
+  end = `[ (<month>)][: <pages>]`
+  numbers = ` <volume>[ (<issue>)|, no. <issue>]` + end + `|, no. <issue>` + end
+  book = `[, vol. <volume>[, edited by <other>]|, edited by <other>[, vol. <volume>]]`
   described("Chicago", :first_inverted, [
-    start
-      + `"<title>." <venue>[, <date>| <volume>[ (<issue>)|, no. <issue>][ (<month>)][: <pages>]].`,
-    start + `"<title>." In <venue>[, edited by <other>], <pages>.[ <other>.]`,
+    start + `"<title>." <venue>[, <date>|` + numbers + `].`,
+    start + `"<title>." In <venue>` + book + `, <pages>.[ <other>.]`,
     start + `<title>.[ <other> ed.][ <venue>.]`,
   ])
 }
 
 // K. Li and J. A. Doe, "Title," Venue, vol. 12, no. 3, pp. 45–67, Jan. 2020.
 pub fn ieee() -> Style {
+  start = `<authors>, "<title>," `
+  venue = `<venue>[, vol. <volume>]`
   pages = `[, pp. <pages>|, p. <pages>]`
   date = `, [<month> ]<year>`
   described("IEEE", :initials_family, [
-    `<authors>, "<title>," <venue>[, vol. <volume>][, no. <issue>]` + pages + date + ".",
-    `<authors>, "<title>," [in ]<venue>[, vol. <volume>]` + date + pages + ".",
-    `<authors>, "<title>," in <venue>, <editors>, [Ed|Eds].[ <other>]` + date + pages + ".",
+    start + venue + `[, no. <issue>]` + pages + date + ".",
+    start + `[in ]` + venue + date + pages + ".",
+    start + `in ` + venue + `, <editors>, [Ed|Eds].[ <other>]` + date + pages + ".",
     `<authors>, <title>[, <other> ed]. <venue>, <year>` + pages + ".",
   ])
 }
@@ -81,7 +85,7 @@ pub fn acm() -> Style {
   described("ACM", :given_family, [
     start + ` <venue> <volume>[, <issue>][, Article <other>] (<other>)[, <pages>]` + count,
     start + ` <venue> <volume>[, <issue>|, <other>], Article <pages> (<other>)` + count,
-    start + ` In <venue>[, <editors> ([Ed|Eds].)][. <other>][, <pages>].`,
+    start + ` In <venue>[, <editors> ([Ed|Eds].)][, Vol. <volume>][. <other>][, <pages>].`,
     start + `[ <venue>.]`,
   ])
 }

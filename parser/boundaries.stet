@@ -92,10 +92,12 @@ fn are_whole_together(tokens: [Token], above: Piece, piece: Piece, style: Style)
   read_entry(tokens[above.line.body..piece.end], style)?.is_whole == true
 }
 
-// Whether a piece fits the style by chance, and is really the rest of the entry above. An entry
-// that lacks a field mustn't take it from a real one, so it's not enough that the two fit together.
+// Whether a piece only passes for an entry by chance, and is really the rest of the one above. An
+// entry that lacks a field mustn't take it from a real one, so it's not enough that the two fit
+// together.
 fn is_made_up(tokens: [Token], above: Piece, piece: Piece, style: Style) -> Bool {
   text = tokens[piece.line.body..piece.end]
+  if starts_with_in(text, 0) and are_whole_together(tokens, above, piece, style) { return true }
   if not piece.fits { return false }
   if is_linking_word(tokens, above.end - 1) {
     return are_whole_together(tokens, above, piece, style)
@@ -107,9 +109,7 @@ fn is_made_up(tokens: [Token], above: Piece, piece: Piece, style: Style) -> Bool
 
   // The name of a conference may start with its year, as in "In: 2019".
   is_after_in = announces_venue(tokens, above.end - 3) and is_year(tokens, above.end - 1)
-  looks_like_rest = is_after_in
-    or starts_with_in(text, 0)
-    or (not above.fits and could_complete(tokens, above, text, style))
+  looks_like_rest = is_after_in or (not above.fits and could_complete(tokens, above, text, style))
   looks_like_rest and are_whole_together(tokens, above, piece, style)
 }
 

@@ -29,7 +29,6 @@ const year_like_doubt = 1
 const unexplained_end_doubt = 2
 const open_bracket_doubt = 6
 const open_quote_doubt = 6
-const hidden_numbers_doubt = 3
 
 // Editors are tried from each comma, so without this a long run of names would take quadratic time
 // and memory. It's enough for 30 people with two initials each.
@@ -177,12 +176,17 @@ fn advance_through_prose(
 
   var moved = List<Route>(), open: Route? = none, waiting: Size = 0
   var depth = 0                // How many brackets the open route is inside.
-  var has_left_quotes = false  // Whether it has gone on past a quoted sentence.
+  var has_left_quotes = false  // Whether it has gone on past what could be a quoted title.
   var is_in_quotes = false     // Whether it started with a quote that's still open.
   for at in routes[0].at..tokens.size {
     invariant if open is some(route) { route.step == number }
 
-    if is_link(tokens, at) { open = none }
+    // What follows a quoted title is likely to be a venue, so its numbers are judged as one's.
+    numbers_kind: Prose = if has_left_quotes and kind is :title { :venue } else { kind }
+    if is_link(tokens, at) or (depth == 0 and prose.starts_numbers(tokens, at, numbers_kind)) {
+      open = none
+    }
+
     if routes.get(waiting) is some(route) and route.at == at {
       score = route.score + score_of_prose(tokens, at, kind)
       if prose.can_start(tokens, at, kind) and not (open is some(other) and other.score >= score) {
@@ -199,20 +203,20 @@ fn advance_through_prose(
     if is_mark(tokens, at, ")]") and depth > 0 { depth -= 1 }
     if edit open is some(route) {
       if is_mark(tokens, at, `"`) { is_in_quotes = at == route.start }
-      if prose.ending_doubt(tokens, at + 1, kind) is some(doubt) {
-        var score = route.score - doubt
+      numbers_doubt: Int? = if has_left_quotes {
+        prose.hidden_numbers_doubt(tokens, at + 1)
+      } else {
+        0
+      }
+
+      if prose.ending_doubt(tokens, at + 1, kind) is some(doubt) and numbers_doubt is some(more) {
+        var score = route.score - doubt - more
         if depth > 0 { score -= open_bracket_doubt }
         if is_in_quotes { score -= open_quote_doubt }
-
-        // A quoted title, and then text that ends in numbers, is an article and not one long title.
-        if has_left_quotes and prose.ends_with_numbers(tokens, at + 1) {
-          score -= hidden_numbers_doubt
-        }
-
         moved.push(Route { ..route, at: at + 1, score })
       }
 
-      if is_mark(tokens, at, `"`) and is_mark(tokens, at - 1, ".?!") { has_left_quotes = true }
+      if prose.closes_quoted_title(tokens, route.start, at) { has_left_quotes = true }
       if depth == 0 { route.score -= prose.passing_doubt(tokens, at, kind) }
     }
   }

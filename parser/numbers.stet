@@ -3,8 +3,8 @@
 
 import ./tokens { Token }
 import ./words {
-  after_period, has_digit, is_among, is_dash, is_mark, phrase_end, starts_with_digit, touches,
-  vocabulary, word_at,
+  after_period, has_digit, is_among, is_capitals, is_dash, is_mark, phrase_end, starts_with_digit,
+  touches, vocabulary, word_at,
 }
 
 const undated: List<Text> = ["n . d .", "no date", "in press", "forthcoming"]
@@ -78,7 +78,10 @@ pub fn is_day(tokens: [Token], at: Int) -> Bool {
   word_at(tokens, at)?.to_int() is some(day) and 1 <= day <= 31
 }
 
+// Such as "12", "XII" or the "IT-13" of "vol. IT-13".
 pub fn volume_ends(tokens: [Token], at: Size) -> List<Size> {
+  has_prefix = is_capitals(tokens, at, 4) and is_dash(tokens, at + 1) and is_number(tokens, at + 2)
+  if has_prefix and word_at(tokens, at - 2) is some("vol" | "Vol") { return [at + 3] }
   if is_number(tokens, at) or is_roman(tokens, at, "IVXL") { [at + 1] } else { [] }
 }
 

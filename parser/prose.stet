@@ -26,6 +26,10 @@ const venue_abbreviations = vocabulary("""
 // With a period and a number after it, one of these starts a volume, an issue or pages.
 const number_labels = vocabulary("vol vols no p pp")
 
+const volume_labels = vocabulary("vol vols")
+const issue_labels = vocabulary("no nos issue")
+const page_labels = vocabulary("p pp article")
+
 const edition_words = vocabulary("ed edn edition")
 
 // These start a note on where the work can be found.
@@ -82,9 +86,6 @@ pub fn passing_doubt(tokens: [Token], at: Size, prose: Prose) -> Int {
     return if ends_sentence(tokens, at) { 3 } else { 0 }
   }
 
-  // This outweighs the venue itself, so that the entry is flagged instead.
-  if prose is :venue and closes_date_of_issue(tokens, at) { return 7 }
-
   // Each word of "J. Cogn. Neurosci." looks like a whole sentence, which few real sentences are.
   is_shortened = is_capitalized(tokens, at - 1)
     and is_mark(tokens, at - 2, ".?!")
@@ -117,14 +118,91 @@ fn starts_imprint(tokens: [Token], start: Size) -> Bool {
   false
 }
 
-// Such as the ) in "54, 2 (April 2007), 50", which only a journal's numbers have.
-fn closes_date_of_issue(tokens: [Token], at: Size) -> Bool {
-  if not is_mark(tokens, at, ")") or not is_mark(tokens, at + 1, ",") { return false }
-  month = if is_mark(tokens, at - 2, ".") { at - 3 } else { at - 2 }
-  is_year(tokens, at - 1)
-    and is_month(tokens, month)
-    and is_mark(tokens, month - 1, "(")
-    and has_digit(tokens, month - 2)
+// Whether a journal's numbers start here, in any style's form. A title or a venue that went on
+// would hide them.
+pub fn starts_numbers(tokens: [Token], at: Size, prose: Prose) -> Bool {
+  if prose is :other { return false }
+  next = at + 1
+  match tokens[at].kind {
+    :mark('(') => opens_date_of_issue(tokens, at)
+    :mark(';') => is_year(tokens, at - 1) and touches(tokens, next)  // As in "2020;12(3)".
+    :mark(':') => starts_closing_range(tokens, next)
+    :mark(',') => not touches(tokens, next)
+      and (starts_closing_range(tokens, next)
+        or starts_volume_and_issue(tokens, next)
+        or starts_labeled_number(tokens, next, prose))
+    else => false
+  }
+}
+
+// Such as "45–67" at the end of an entry, but not "1990–1995".
+fn starts_closing_range(tokens: [Token], at: Size) -> Bool {
+  starts_with_digit(tokens, at)
+    and not is_year(tokens, at)
+    and is_dash(tokens, at + 1)
+    and has_digit(tokens, at + 2)
+    and closes_entry(tokens, at + 3)
+}
+
+// Such as "12(3)", "12(Special Issue)" or "vol. 12, no. 3".
+fn starts_volume_and_issue(tokens: [Token], at: Size) -> Bool {
+  if labeled_number_end(tokens, at, volume_labels) is some(end) {
+    return (is_mark(tokens, end, "(") and has_digit(tokens, end + 1))
+      or (is_mark(tokens, end, ",")
+        and labeled_number_end(tokens, end + 1, issue_labels) is not none)
+  }
+
+  starts_with_digit(tokens, at)
+    and not is_year(tokens, at)
+    and is_mark(tokens, at + 1, "(")
+    and (touches(tokens, at + 1) or has_digit(tokens, at + 2))
+}
+
+// Such as "pp. 45" or "no. 3". A title may well hold "No. 5" or "Article 9".
+fn starts_labeled_number(tokens: [Token], at: Size, prose: Prose) -> Bool {
+  if labeled_number_end(tokens, at, page_labels) is not none {
+    return prose is :venue or starts_lower(tokens, at)
+  }
+
+  prose is :venue and labeled_number_end(tokens, at, issue_labels) is not none
+}
+
+// Such as "vol. 12" or "Issue 3".
+fn labeled_number_end(tokens: [Token], at: Size, labels: Set<Text>) -> Size? {
+  number = after_period(tokens, at + 1)
+  if is_among(tokens, at, labels) and has_digit(tokens, number) { number + 1 } else { none }
+}
+
+// Such as the ( in "54, 2 (April 2007), 50", which only a journal's numbers have.
+fn opens_date_of_issue(tokens: [Token], at: Size) -> Bool {
+  year = after_period(tokens, at + 2)
+  has_digit(tokens, at - 1)
+    and is_month(tokens, at + 1)
+    and is_year(tokens, year)
+    and is_mark(tokens, year + 1, ")")
+    and is_mark(tokens, year + 2, ",")
+}
+
+// Whether the text from `start` to `at` is in quotes, and closes as a style's title might.
+pub fn closes_quoted_title(tokens: [Token], start: Size, at: Size) -> Bool {
+  at > start
+    and is_mark(tokens, start, `"'`)
+    and tokens[at].kind == tokens[start].kind
+    and (is_mark(tokens, at - 1, ".,?!") or is_mark(tokens, at + 1, ".,"))
+}
+
+// A quoted title, and then text that ends in numbers, is an article and not one long title. That's
+// certain at the end of an entry, unless they're years, as in "“Help me.” A study, 1990–1995".
+pub fn hidden_numbers_doubt(tokens: [Token], end: Size) -> Int? {
+  if not ends_with_numbers(tokens, end) { return 0 }
+  last = if is_mark(tokens, end - 1, ".") { end - 2 } else { end - 1 }
+  if closes_entry(tokens, end) and not is_year(tokens, last) { none } else { 3 }
+}
+
+// Whether nothing is left but a period and notes.
+fn closes_entry(tokens: [Token], end: Size) -> Bool {
+  next = after_period(tokens, end)
+  next == tokens.size or starts_note(tokens, next)
 }
 
 pub fn ends_sentence(tokens: [Token], at: Int) -> Bool {
@@ -230,12 +308,18 @@ fn is_dotted(tokens: [Token], at: Int) -> Bool {
   touches(tokens, at) and is_mark(tokens, at - 1, ".")
 }
 
-// A venue that ended in "45–67", "12(3)" or ", 12" would be hiding numbers in another style's form.
-// One that ended in ". 12" would have picked up the number of the page that it was pasted from.
-pub fn ends_with_numbers(tokens: [Token], end: Size) -> Bool {
+// A venue that ended in "45–67", "12(3)", ", 12" or ", vol. 12" would be hiding numbers in another
+// style's form. One that ended in ". 12" would have picked up the number of the page that it was
+// pasted from.
+fn ends_with_numbers(tokens: [Token], end: Size) -> Bool {
   last = if is_mark(tokens, end - 1, ".") { end - 2 } else { end - 1 }
   if is_mark(tokens, last, ")") {
     return starts_with_digit(tokens, last - 1) and is_mark(tokens, last - 2, "(")
+  }
+
+  label = if is_mark(tokens, last - 1, ".") { last - 2 } else { last - 1 }
+  if [label, last].any(at => is_mark(tokens, at - 1, ",") and is_among(tokens, at, volume_labels)) {
+    return true
   }
 
   is_range = is_dash(tokens, last - 1) and has_digit(tokens, last - 2)
