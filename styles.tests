@@ -214,3 +214,15 @@ test "a long list of editors" {
   entries = references.parse(chapter.replace("EDITORS", "J. Doe, ".repeat(2000)), [ieee()]).entries
   expect entries.size == 1
 }
+
+test "a report or a short article isn't a book" {
+  check(
+    "IEEE",
+    """
+      K. Li, “Cats,” Stanford Univ., Stanford, CA, Tech. Rep. 12, 2020.
+      = Li/K.|2020|Cats|Stanford Univ., Stanford, CA, Tech. Rep. 12|||
+      K. Li, “Cats,” IEEE Signal Process. Mag., 2020.
+      = Li/K.|2020|Cats|IEEE Signal Process. Mag.|||
+      """,
+  )
+}
