@@ -299,3 +299,25 @@ test "a list of a thousand entries" {
   entries = references.parse(text, [styles.vancouver(), styles.apa()]).entries
   expect entries.map(entry => fields(text, entry)) == works.map(work => expected_fields(work, :apa))
 }
+
+test "a title in quotes ends at them, whatever venue follows with no numbers" {
+  set_time_limit(120s)
+  (style, form) =
+    each(("IEEE", "K. Li, “TITLE,” VENUE, 2020."), ("Harvard", "Li, K. (2020) ‘TITLE’, VENUE."))
+
+  venue = each(
+    "Nature",
+    "IEEE Signal Process. Mag.",
+    "J. Name Stand. Abbrev.",
+    "Dept. Elect. Eng., Harvard Univ., Tech. Rep. 12",
+    "Ph.D. dissertation. Osaka University",
+  )
+
+  for title in titles {
+    text =
+      form.replace("TITLE", title).replace("VENUE", venue).replace("?,", "?").replace("..", ".")
+    [entry] = references.parse(text, styles.all().filter(each => each.name == style)).entries
+      else panic("it's one line")
+    expect entry.title()?.raw(text) == title
+  }
+}
