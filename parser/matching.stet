@@ -29,6 +29,7 @@ const year_like_doubt = 1
 const unexplained_end_doubt = 2
 const open_bracket_doubt = 6
 const open_quote_doubt = 6
+const quoted_title_doubt = 6
 
 // Editors are tried from each comma, so without this a long run of names would take quadratic time
 // and memory. It's enough for 30 people with two initials each.
@@ -202,7 +203,10 @@ fn advance_through_prose(
     if is_mark(tokens, at, "([") { depth += 1 }
     if is_mark(tokens, at, ")]") and depth > 0 { depth -= 1 }
     if edit open is some(route) {
-      if is_mark(tokens, at, `"`) { is_in_quotes = at == route.start }
+      if is_mark(tokens, at, `"'`) and tokens[at].kind == tokens[route.start].kind {
+        is_in_quotes = at == route.start
+      }
+
       numbers_doubt: Int? = if has_left_quotes {
         prose.hidden_numbers_doubt(tokens, at + 1)
       } else {
@@ -216,7 +220,15 @@ fn advance_through_prose(
         moved.push(Route { ..route, at: at + 1, score })
       }
 
-      if prose.closes_quoted_title(tokens, route.start, at) { has_left_quotes = true }
+      if not has_left_quotes and prose.closes_quoted_title(tokens, route.start, at) {
+        has_left_quotes = true
+
+        // A longer title may start with a quoted sentence, but hardly with one set off by a comma.
+        if [route.start - 1, at - 1, at + 1].any(place => is_mark(tokens, place, ",")) {
+          route.score -= quoted_title_doubt
+        }
+      }
+
       if depth == 0 { route.score -= prose.passing_doubt(tokens, at, kind) }
     }
   }

@@ -60,6 +60,7 @@ test "a title may still hold numbers" {
     "Cats, dogs, 1914, 1939–45",
     "Cats at ages 3, 5, 7–9",
     "“It hurts.” Pain at ages 5–9",
+    "“Why me?” Pain at ages 5–9",
     "Erratum: Cats (Nature, 12(3), 45)",
     "The art of cats, Vol. 1: Basics",
     "Symphony, No. 5",
