@@ -1,6 +1,6 @@
 // Entries that end in a date, an article's number or a count of pages.
 
-import ./readings { read, style_of }
+import ./readings { read, read_in, style_of }
 
 const anderson = "Anderson, Benedict. 1983. Imagined Communities. London: Verso."
 const lamport = "Leslie Lamport. 1978. Time, clocks, and the ordering of events. Commun. ACM 21, 7 (July 1978), 558–565."
@@ -65,4 +65,9 @@ test "a title may still start with a quoted sentence" {
   title = each("“Help me.” A study", "“Help me.” A study, 1990–1995")
   expect read("{anderson}\nLi, Kim. 2017. {title}. London: Verso.")[1]
     == "whole: Li; year=2017; title={title}; venue=London: Verso"
+}
+
+test "a year after a publisher isn't a volume" {
+  expect read_in("APA", "Li, K. (2020). Cats. Penguin, 1999.")
+    == "partial: Li; year=2020; title=Cats; leftover=Penguin, 1999."
 }
