@@ -1,6 +1,10 @@
 // Entries that end in a date, an article's number or a count of pages.
 
+import random
+import references
+import references/styles
 import ./readings { read, read_in, style_of }
+import ./works { Kind, Manual, random_work, write, write_authors }
 
 const anderson = "Anderson, Benedict. 1983. Imagined Communities. London: Verso."
 const lamport = "Leslie Lamport. 1978. Time, clocks, and the ordering of events. Commun. ACM 21, 7 (July 1978), 558–565."
@@ -70,4 +74,40 @@ test "a title may still start with a quoted sentence" {
 test "a year after a publisher isn't a volume" {
   expect read_in("APA", "Li, K. (2020). Cats. Penguin, 1999.")
     == "partial: Li; year=2020; title=Cats; leftover=Penguin, 1999."
+}
+
+test "nor is it ever a volume or pages, after any venue in any style" (
+  manual: Manual,
+  kind: Kind,
+  seed: u64,
+) {
+  if kind is :article { return }
+  var rng = random.new(seed)
+  work = random_work(edit rng, kind)
+  written = write(work, write_authors(work.people, manual), manual)
+  for joint in [", ", " ", ". "] {
+    // The year comes after the whole entry, or takes the place of its pages.
+    for start in [
+      written.trim_suffix("."),
+      written.trim_suffix(", {work.pages}.").trim_suffix("."),
+    ] {
+      text = "{start}{joint}2999."
+      [entry] =
+        references.parse(text, [styles.all()[Int(manual)]]).entries else panic("it's one line")
+      numbers = [entry.volume(), entry.issue(), entry.pages()].filter_map(span => span?.raw(text))
+      expect (text, numbers.has("2999")) == (text, false)
+    }
+  }
+}
+
+test "but it may be one beside a label or another number" {
+  (style, entry, field) = each(
+    ("APA", "Li, K. (2014). Cats. BioMed Research, 2014, 123456.", "volume=2014"),
+    ("APA", "Li, K. (2020). Cats. Sensors, 20(7), 2014.", "pages=2014"),
+    ("APA", "Li, K. (2020). Cats. Sensors, 20, Article 2014.", "pages=2014"),
+    ("Vancouver", "Li K. Cats. Sensors. 2020;20:2014.", "pages=2014"),
+    ("Harvard", "Li, K. (2020) ‘Cats’, Sensors, p. 2014.", "pages=2014"),
+  )
+
+  expect read_in(style, entry).starts_with("whole") and read_in(style, entry).contains(field)
 }
