@@ -269,6 +269,7 @@ fn slot_endings(tokens: [Token], slot: Slot, at: Size, names: NameOrder) -> List
     :title | :venue | :other => panic("free text is matched in one sweep")
   }
 
+  if slot is :volume | :pages and prose.is_lone_year(tokens, at) { return [] }
   doubt = if slot is not :year and numbers.is_year(tokens, at) { year_like_doubt } else { 0 }
   ends.map(end => Ending { end, doubt })
 }

@@ -199,6 +199,20 @@ pub fn hidden_numbers_doubt(tokens: [Token], end: Size) -> Int? {
   if closes_entry(tokens, end) and not is_year(tokens, last) { none } else { 3 }
 }
 
+// Such as the end of "Penguin, 1999.", which has no label or other number to make it a volume or a
+// page.
+pub fn is_lone_year(tokens: [Token], at: Size) -> Bool {
+  before = if word_at(tokens, at - 1) is none { at - 2 } else { at - 1 }
+  is_labeled = is_among(tokens, before, volume_labels) or is_among(tokens, before, page_labels)
+  follows_issue = is_mark(tokens, before, ")") and has_digit(tokens, before - 1)
+  follows_volume = has_digit(tokens, before) and not is_dash(tokens, before - 1)
+  is_year(tokens, at)
+    and (is_mark(tokens, at + 1, ".") or closes_entry(tokens, at + 1))
+    and not is_labeled
+    and not follows_issue
+    and not follows_volume
+}
+
 // Whether nothing is left but a period and notes.
 fn closes_entry(tokens: [Token], end: Size) -> Bool {
   next = after_period(tokens, end)
