@@ -226,3 +226,13 @@ test "a report or a short article isn't a book" {
       """,
   )
 }
+
+test "a paper's pages are found, and its \"in\" isn't part of its venue" {
+  (style_name, entry, expected) = each(
+    ("IEEE", "K. Li, “Cats,” in Proc. CHI, pp. 1–9, 2020.", "Li/K.|2020|Cats|Proc. CHI|||1–9"),
+    ("ACM", "Kim Li. 2020. Cats. In Dogs. 770–778.", "Li/Kim|2020|Cats|Dogs|||770–778"),
+    ("ACM", "Kim Li. 2020. Cats. In Proc. CHI. ACM, 1–9.", "Li/Kim|2020|Cats|Proc. CHI|||1–9"),
+  )
+
+  check(style_name, "{entry}\n= {expected}")
+}
