@@ -321,3 +321,48 @@ test "a title in quotes ends at them, whatever venue follows with no numbers" {
     expect entry.title()?.raw(text) == title
   }
 }
+
+// Other forms that the manuals and their bibliography tools give.
+const other_forms: List<(Manual, Text)> = [
+  (:apa, "Li, K. (2020). Cats. In VENUE."),
+  (:apa, "Li, K. (2020). Cats. In VENUE, PAGES."),
+  (:apa, "Li, K. (2020). Cats. In VENUE (Vol. 3, pp. PAGES). Verso."),
+  (:ieee, "K. Li, “Cats,” in VENUE, 2020."),
+  (:ieee, "K. Li, “Cats,” in VENUE, pp. PAGES, 2020."),
+  (:ieee, "K. Li, “Cats,” in VENUE, vol. 3, pp. PAGES, May 2020."),
+  (:acm, "Kim Li. 2020. Cats. In VENUE."),
+  (:acm, "Kim Li. 2020. Cats. In VENUE. PAGES."),
+  (:acm, "Kim Li. 2020. Cats. In VENUE. ACM, New York, NY, PAGES."),
+  (:acm, "Kim Li. 2020. Cats. In VENUE. ACM, New York, NY, Article PAGES, 13 pages."),
+  (:acm, "Kim Li. 2020. Cats. VENUE (2020), PAGES."),
+]
+
+test "a paper in another form has its venue and pages too" {
+  set_time_limit(120s)
+  (manual, form) = other_forms[each(0..other_forms.size)]
+  pages: Text = if form.contains("Article") {
+    "4"
+  } else if form.contains("PAGES") {
+    "1–9"
+  } else {
+    ""
+  }
+
+  for proceedings in conferences {
+    for venue in [proceedings.name, proceedings.short_name] {
+      text = form.replace("VENUE", venue).replace("PAGES", pages).replace("..", ".")
+
+      // Nothing shows where such a name stops and a publisher starts. README.md says so.
+      if venue.ends_with(".") and form.contains("VENUE. ACM") { continue }
+      [entry] =
+        references.parse(text, [styles.all()[Int(manual)]]).entries else panic("it's one line")
+      expect [
+        text,
+        entry.title()?.raw(text) else "",
+        entry.venue()?.raw(text).trim_suffix(".") else "",
+        entry.pages()?.raw(text) else "",
+        entry.fit.name,
+      ] == [text, "Cats", venue.trim_suffix("."), pages, "whole"]
+    }
+  }
+}
