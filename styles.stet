@@ -15,7 +15,8 @@ pub fn apa() -> Style {
   described("APA", :family_comma_initials, [
     start + `[ <venue>[, <volume>[(<issue>)]][, [pp. |p. |Article ]<pages>].]`,
     start + ` In <other> ([Ed|Eds].), <venue>[ ([<other>, ]pp. <pages>)].[ <other>.]`,
-    start + ` In <venue> (pp. <pages>).[ <other>.]`,
+    start + ` In <venue> ([<other>, ]pp. <pages>).[ <other>.]`,
+    start + ` In <venue>[, [pp. ]<pages>].`,
   ])
 }
 
@@ -62,6 +63,7 @@ pub fn ieee() -> Style {
   date = `, [<month> ]<year>`
   described("IEEE", :initials_family, [
     start + venue + `[, no. <issue>]` + pages + date + ".",
+    start + `in ` + venue + pages + date + ".",
     start + `[in ]` + venue + date + pages + ".",
     start + `in ` + venue + `, <editors>, [Ed|Eds].[ <other>]` + date + pages + ".",
     `<authors>, <title>[, <other> ed]. <venue>, <year>` + pages + ".",
@@ -82,10 +84,12 @@ pub fn vancouver() -> Style {
 pub fn acm() -> Style {
   start = `<authors>. <year>. <title>.`
   count = `[, <other> pages|, <other> page].`
+  end = `[. <pages>|[. <other>][, [Article ]<pages>]]` + count
   described("ACM", :given_family, [
     start + ` <venue> <volume>[, <issue>][, Article <other>] (<other>)[, <pages>]` + count,
+    start + ` <venue>[ <volume>, <other>] (<other>), <pages>.`,
     start + ` <venue> <volume>[, <issue>|, <other>], Article <pages> (<other>)` + count,
-    start + ` In <venue>[, <editors> ([Ed|Eds].)][, Vol. <volume>][. <other>][, <pages>].`,
+    start + ` In <venue>[, <editors> ([Ed|Eds].)][, Vol. <volume>]` + end,
     start + `[ <venue>.]`,
   ])
 }

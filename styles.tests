@@ -227,6 +227,11 @@ test "a report or a short article isn't a book" {
   )
 }
 
+test "a journal's name may start with \"In\", and its issue may have a name" {
+  check("IEEE", "K. Li, “Cats,” In Vivo, vol. 3, no. 1, 2020.\n= Li/K.|2020|Cats|In Vivo|3|1|")
+  check("ACM", "Kim Li. 2020. Cats. PACMPL 3, POPL (2020), 1–9.\n= Li/Kim|2020|Cats|PACMPL|3||1–9")
+}
+
 test "a paper's pages are found, and its \"in\" isn't part of its venue" {
   (style_name, entry, expected) = each(
     ("IEEE", "K. Li, “Cats,” in Proc. CHI, pp. 1–9, 2020.", "Li/K.|2020|Cats|Proc. CHI|||1–9"),

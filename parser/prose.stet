@@ -19,8 +19,8 @@ const closing_abbreviations = vocabulary("al co corp ed eds etc inc jr ltd sr")
 
 // So do these, if they have a capital, but the field is nearly always a venue.
 const venue_abbreviations = vocabulary("""
-  acad am amer ann annu appl assoc biol bull chem clin comput conf dept eng inf inst int lett natl
-  phys proc psychol rep res rev sci soc symp syst trans univ
+  acad adv am amer ann annu appl assoc biol bull chem clin comput conf dept eng inf inst int lett
+  natl phys proc psychol rep res rev sci soc symp syst trans univ
   """)
 
 // With a period and a number after it, one of these starts a volume, an issue or pages.
@@ -86,8 +86,14 @@ pub fn passing_doubt(tokens: [Token], at: Size, prose: Prose) -> Int {
     return if ends_sentence(tokens, at) { 3 } else { 0 }
   }
 
+  // In "(CHI) (Vol. 3, pp. 1–9)", the text before the pages starts in the second bracket.
+  if prose is :other and is_mark(tokens, at, ")") and is_mark(tokens, at + 1, "(") { return 4 }
+
   // Each word of "J. Cogn. Neurosci." looks like a whole sentence, which few real sentences are.
+  // But an acronym, as in "Proc. CHI.", isn't shortened.
+  is_acronym = is_capitals(tokens, at - 1, 9) and not is_capitals(tokens, at - 3, 20)
   is_shortened = is_capitalized(tokens, at - 1)
+    and not is_acronym
     and is_mark(tokens, at - 2, ".?!")
     and not starts_lower(tokens, at + 2)
 
