@@ -241,3 +241,13 @@ test "a paper's pages are found, and its \"in\" isn't part of its venue" {
 
   check(style_name, "{entry}\n= {expected}")
 }
+
+test "half of a shortened journal name isn't part of the title" {
+  check(
+    "ACM",
+    """
+      Kim Li. 2020. Cats. IEEE Trans. Pattern Anal. Mach. Intell. 3, 1 (2020), 1–9.
+      = Li/Kim|2020|Cats|IEEE Trans. Pattern Anal. Mach. Intell.|3|1|1–9
+      """,
+  )
+}
