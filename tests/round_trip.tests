@@ -366,3 +366,54 @@ test "a paper in another form has its venue and pages too" {
     }
   }
 }
+
+// Real journals, as ISO 4 shortens them. Most have a whole word and then a shortened one.
+const shortened_journals: List<Text> = [
+  "ACM SIGOPS Oper. Syst. Rev.",
+  "ACM Trans. Database Syst.",
+  "ACS Appl. Mater. Interfaces",
+  "Am. J. Public Health",
+  "Appl. Catal. B Environ.",
+  "Brain Behav. Immun.",
+  "Cancer Epidemiol. Biomarkers Prev.",
+  "Data Min. Knowl. Discov.",
+  "Energy Environ. Sci.",
+  "IEEE Signal Process. Mag.",
+  "IEEE Trans. Knowl. Data Eng.",
+  "IEEE Trans. Neural Netw. Learn. Syst.",
+  "IEEE Trans. Pattern Anal. Mach. Intell.",
+  "Int. J. Heat Mass Transf.",
+  "J. Child Psychol. Psychiatry",
+  "J. Parallel Distrib. Comput.",
+  "J. Power Sources",
+  "Mon. Not. R. Astron. Soc.",
+  "Nat. Rev. Drug Discov.",
+  "Nucleic Acids Res.",
+  "Pattern Recognit. Lett.",
+  "Proc. ACM Program. Lang.",
+  "Proc. VLDB Endow.",
+  "Theory Pract. Log. Program.",
+  "Trends Cogn. Sci.",
+  "Water Resour. Res.",
+]
+
+test "an article reads back with each title and shortened journal" {
+  set_time_limit(120s)
+  manual = each(Manual.all)
+  style = styles.all()[Int(manual)]
+  journal = shortened_journals[each(0..shortened_journals.size)]
+  var rng = random.new(u64(Int(manual)))
+  for title in titles {
+    work = Work { ..random_work(edit rng, :article), title, journal }
+    text = write(work, write_authors(work.people, manual), manual)
+    [entry] = references.parse(text, [style]).entries else panic("it's one line")
+
+    // Where the style has a period after the venue, it may be the style's or the name's.
+    expect [
+      text,
+      entry.title()?.raw(text) else "",
+      entry.venue()?.raw(text).trim_suffix(".") else "",
+      entry.fit.name,
+    ] == [text, work.title, work.journal.trim_suffix("."), "whole"]
+  }
+}
