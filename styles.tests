@@ -200,7 +200,10 @@ test "a shortened venue on a line of its own isn't an entry" {
       = Li/K|1936|Part one. The early years|IEEE Trans. Inf. Theory|6|1|840–857
       Li K. Cats.
       Nat. Hum. Behav. 2020;4:1-9.
-      = Li/K|2020|Cats|Nat. Hum. Behav|4||1-9
+      = Li/K|2020|Cats|Nat. Hum. Behav.|4||1-9
+      Li K. Cats.
+      Nat. Clim. Chang. 2020;4:1-9.
+      = Li/K|2020|Cats|Nat. Clim. Chang|4||1-9
       """,
   )
 }

@@ -40,6 +40,8 @@ test "periods inside a title or a venue" {
     "Life in the U.S.",
     "Cats and vitamin D",
     "John F. Kennedy",
+    "Michael J. Fox",
+    "ACM Code",
     "Part one. The early years",
     "Why? A study",
     "Who I am",

@@ -19,8 +19,11 @@ const closing_abbreviations = vocabulary("al co corp ed eds etc inc jr ltd sr")
 
 // So do these, if they have a capital, but the field is nearly always a venue.
 const venue_abbreviations = vocabulary("""
-  acad adv am amer ann annu appl assoc biol bull chem clin comput conf dept eng inf inst int lett
-  natl phys proc psychol rep res rev sci soc symp syst trans univ
+  acad adv am amer anal ann annu appl artif assoc astron behav biochem biol biomed biotechnol bull
+  cardiovasc chem clin cogn commun comput conf dept distrib dyn ecol econ educ electr eng environ
+  epidemiol evol exp geophys immunol inf inst int intell knowl lett mach manag mech microbiol min
+  mol mon nat natl netw neurol neurosci nutr oncol oper pharm pharmacol phys physiol pract proc
+  psychol recognit rep res resour rev sci soc softw struct symp syst technol theor trans univ
   """)
 
 // With a period and a number after it, one of these starts a volume, an issue or pages.
@@ -39,6 +42,9 @@ const note_words = vocabulary("""
 
 // This is enough for "Upper Saddle River, N.J., U.S.A.".
 pub const max_place_tokens = 16
+
+// And this for the start of "IEEE Trans. Comput. Aided Des. Integr. Circuits Syst.".
+const max_journal_tokens = 12
 
 pub fn can_start(tokens: [Token], at: Size, prose: Prose) -> Bool {
   if is_link(tokens, at) or is_dash(tokens, at) or is_mark(tokens, at, ".,;:)]") { return false }
@@ -74,7 +80,9 @@ pub fn ending_doubt(tokens: [Token], end: Size, prose: Prose) -> Int? {
   // The period of a lone letter may be an initial's, or the style's after "vitamin D".
   word = period - 1
   is_lone_letter = is_initial(tokens, word) and not is_dotted(tokens, word)
-  is_doubtful = is_lone_letter or (prose is :title and is_in_shortened_name(tokens, word))
+  is_doubtful = is_lone_letter
+    or (prose is :title
+      and (is_in_shortened_name(tokens, word) or ends_start_of_journal(tokens, word)))
   owns_period = is_abbreviation(tokens, word) and not is_doubtful
   (if is_doubtful { 2 } else { 0 }) + (if keeps_period == owns_period { 0 } else { 1 })
 }
@@ -97,7 +105,11 @@ pub fn passing_doubt(tokens: [Token], at: Size, prose: Prose) -> Int {
     and is_mark(tokens, at - 2, ".?!")
     and not starts_lower(tokens, at + 2)
 
-  if (ends_sentence(tokens, at) and not is_shortened) or is_mark(tokens, at, "?!") { return 4 }
+  if is_mark(tokens, at, "?!") { return 4 }
+  if ends_sentence(tokens, at) and not is_shortened {
+    goes_on_shortened = is_mark(tokens, at + 2, ".") and not closes_entry(tokens, at + 2)
+    return if goes_on_shortened and ends_start_of_journal(tokens, at - 1) { 0 } else { 4 }
+  }
 
   // So does the last word of "U.S. History", but a publisher's place after it shows the real end.
   if ends_sentence(tokens, at) and starts_imprint(tokens, at + 1) { 4 } else { 0 }
@@ -302,6 +314,25 @@ fn is_abbreviation(tokens: [Token], at: Int) -> Bool {
     or is_venue_abbreviation(tokens, at)
     or is_among(tokens, at, closing_abbreviations)
     or is_among(tokens, at, leading_abbreviations)
+}
+
+// Whether the word's sentence reads like the start of a shortened journal's name, as "IEEE Trans.
+// Neural Netw" and "J. Parallel Distrib" do.
+fn ends_start_of_journal(tokens: [Token], word: Int) -> Bool {
+  var has_sign = false
+  for at in reverse max(0, word - max_journal_tokens)..=word {
+    // The sentence before may end as "vitamin D." does.
+    follows_letter =
+      is_mark(tokens, at, ".") and is_initial(tokens, at - 1) and starts_lower(tokens, at - 2)
+    if ends_sentence(tokens, at) or is_mark(tokens, at, "?!") or follows_letter { return has_sign }
+    if not is_capitalized(tokens, at) and not is_mark(tokens, at, ".") { break }
+    is_journal = tokens[at].text == "J" and word_at(tokens, at - 1) is none
+    if is_venue_abbreviation(tokens, at) or is_journal or tokens[at].text is "IEEE" | "ACM" {
+      has_sign = true
+    }
+  }
+
+  false
 }
 
 // Such as either word of "Amer. Math.".

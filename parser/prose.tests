@@ -39,7 +39,7 @@ expect can_start(
 )
 
 test "the periods of a shortened journal name aren't held against it" {
-  tokens = tokenize("J. Cogn. Neurosci. Meth. Its story")
+  tokens = tokenize("J. Sediment. Petrol. Meth. Its story")
   expect [1, 3, 5, 7].map(at => passing_doubt(tokens, at, :venue)) == [0, 0, 0, 4]
   expect [1, 3, 5, 7].map(at => passing_doubt(tokens, at, :title)) == [0, 3, 3, 3]
 }
