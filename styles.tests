@@ -254,3 +254,8 @@ test "half of a shortened journal name isn't part of the title" {
       """,
   )
 }
+
+test "an inverted name isn't an organization and a title" {
+  text = "Yu, John A. War and Peace. Mosby, 1929."
+  expect references.parse(text, [ieee()]).entries.map(entry => entry.fit) == [:misfit]
+}
