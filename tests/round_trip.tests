@@ -417,3 +417,32 @@ test "an article reads back with each title and shortened journal" {
     ] == [text, work.title, work.journal.trim_suffix("."), "whole"]
   }
 }
+
+test "a work in another style is flagged, unless it's read rightly" (
+  manual: Manual,
+  kind: Kind,
+  seed: u64,
+) {
+  var rng = random.new(seed)
+  work = random_work(edit rng, kind)
+  text = write(work, write_authors(work.people, manual), manual)
+  for index, style in styles.all() {
+    if index == Int(manual) { continue }
+
+    // "Li, Kim. Cats. Verso, 2020." is just like IEEE's "Plato, Republic. Book One. Verso, 2020.".
+    is_like_ieee = manual is :mla
+      and kind is :book
+      and work.people.size == 1
+      and not work.people[0].given.ends_with(".")
+    if style.name == "IEEE" and is_like_ieee { continue }
+
+    // And "Li, Mary Jane, Jo Doe" is just like ACM's "OpenAI, Mary Jane, Jo Doe".
+    if style.name == "ACM" and manual is :chicago and work.people[0].given == "Mary Jane" {
+      continue
+    }
+
+    [entry] = references.parse(text, [style]).entries else panic("it's one line")
+    is_right = fields(text, entry).last_items(6) == expected_fields(work, manual).last_items(6)
+    expect (if entry.is_flagged() or is_right { "" } else { "{style.name} misreads {text}" }) == ""
+  }
+}
