@@ -103,9 +103,28 @@ fn read_author(tokens: [Token], separator: Name, order: NameOrder) -> Name? {
 
   // After a plain comma, capitalized words are more likely to be the title.
   is_announced = is_first or not is_mark(tokens, at - 1, ",")
-  var organization = try read_organization(tokens, at, may_be_bare: is_announced)
+  may_be_bare = is_announced and not (is_first and is_inverted_name(tokens, at, order))
+  var organization = try read_organization(tokens, at, may_be_bare)
   if not is_announced { organization.endings[0].doubt += bare_name_doubt }
   organization
+}
+
+// Whether a name such as "Yu, John" starts here, in a style that doesn't write them so. "Plato,
+// Republic" looks the same, so it takes an initial, another author or a title in quotes to tell.
+fn is_inverted_name(tokens: [Token], at: Size, order: NameOrder) -> Bool {
+  name = read_person(tokens, at, :family_comma_given, is_first: true) else return false
+  given = at + (name.roles.find(:given) else panic("an inverted name has given names"))
+
+  // As in "OpenAI, J. Doe".
+  if read_person(tokens, given, order, is_first: false) is not none { return false }
+  name.endings.any(ending => {
+    next = after_period(tokens, ending.end)
+    has_initial = is_mark(tokens, ending.end - 1, ".") and letter_count(tokens, given) > 1
+    has_coauthor = is_mark(tokens, next, ",")
+      and read_separator(tokens, next) is some(separator)
+      and read_person(tokens, separator.end(), :given_family, is_first: false) is not none
+    has_initial or has_coauthor or is_mark(tokens, next, `"`)
+  })
 }
 
 // Such as ",", ", and", "&" or ", …".
