@@ -12,3 +12,5 @@ test "a word or a range that's broken at a hyphen is joined without a space" {
   expect unwrap("infor\u{ad}\nmation") == "information"
   expect unwrap("pre- and post-war -\na study") == "pre- and post-war - a study"
 }
+
+expect unwrap("pre-\nand post-war") == "pre- and post-war"
