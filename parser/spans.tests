@@ -14,3 +14,22 @@ test "a word or a range that's broken at a hyphen is joined without a space" {
 }
 
 expect unwrap("pre-\nand post-war") == "pre- and post-war"
+
+test "a wrap at any space, or after any hyphen inside a word, is undone" {
+  text = each(
+    "pre- and post-war",
+    "first-, second- or third-order",
+    "Vor- und Nachteile",
+    "black-and-white, 45–67",
+    "either-or - a study",
+  )
+
+  for at, byte in text.bytes {
+    if byte == ' ' { expect unwrap("{text[..at]}\n{text[at + 1..]}") == text }
+
+    // Only a wrap inside "either-or" is just like one in "either- or".
+    if byte == '-' and text[at + 1].is_letter() and not text[at..].starts_with("-or ") {
+      expect unwrap("{text[..at + 1]}\n{text[at + 1..]}") == text
+    }
+  }
+}
