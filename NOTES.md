@@ -39,4 +39,4 @@
 - A person's name has at most four words in each of its family and given names, apart from initials and particles.
 - A single dash at the start stands for all the authors above. Any other dash stands for the author at the same place in the list above. Nothing is inherited from an entry whose own dash is unfilled.
 - A title or a venue keeps a closing period only after an abbreviation that we know, such as "U.S." or "Soc.".
-- Unwrapping keeps a hyphen at the end of a line, since it may be part of the word. It drops soft hyphens.
+- Unwrapping keeps a hyphen at the end of a line, since it may be part of the word. It puts no space after it, except before "and", "or" or "und", as in "pre- and post-war". It drops soft hyphens.

@@ -24,7 +24,9 @@ pub fn Span.unwrapped(self, text: Str) -> Text {
   for line in unicode.split_where(@raw(text), is_line_break) {
     words = unicode.words(line)
     for index, word in words {
-      if index > 0 or not is_inside_word { joined.push(' ') }
+      // The hyphen in "pre- and post-war" stands for the rest of its word.
+      is_suspended = word is "and" | "or" | "und" and joined.ends_with("-")
+      if index > 0 or not is_inside_word or is_suspended { joined.push(' ') }
       joined.add(word)
     }
 
