@@ -16,6 +16,10 @@ const counted_words = vocabulary("""
   appendix book chapter hepatitis part phase section series type vitamin volume
   """)
 
+// Looking for a title after each of a thousand names would take quadratic time. Only the last few
+// places where the names could stop are in any doubt.
+const max_endings = 8
+
 // Returns where a second work starts before `end`, in what was read as the first one's free text.
 // This goes by the text alone, and not by where its lines wrap.
 pub fn second_work_start(tokens: [Token], roles: [Role], end: Size) -> Size? {
@@ -53,7 +57,8 @@ fn opens_work(tokens: [Token], roles: [Role], at: Size) -> Bool {
   if starts_with_in(tokens, at) or counted_words.has(tokens[at].key) { return false }
   NameOrder.all.any(order => {
     endings = read_authors(tokens, at, order).endings
-    endings.any(ending => are_authors_of_work(tokens, roles, at, ending, order))
+    endings.last_items(max_endings)
+      .any(ending => are_authors_of_work(tokens, roles, at, ending, order))
   })
 }
 

@@ -79,3 +79,8 @@ test "an entry that runs on into another work is always flagged" (
     }
   }
 }
+
+test "a second work is found after any number of authors" {
+  second = "J. A. Doe, ".repeat(2000) + "and K. Li, “Dogs,” Nature, 2020, pp. 1–9."
+  expect read("{adams} {second}")[0].starts_with("partial")
+}
