@@ -2,7 +2,14 @@
 
 ## Open questions about the spec
 - **Which wins, where a wrap and a lost mark look the same?** In a marked list, a whole entry on an unmarked line is taken to have lost its mark, and a first line without punctuation above one, between blank lines, is taken for a heading. A misfit that has lost its mark can't be told from a wrap, so it's joined to the entry above, and flags it unless the style reads it as more of that entry. So is an organization's entry that has lost its mark below a misfit with no year.
-- **Is an entry that stops before its venue or publisher complete?** We let the style read the next line as that, since that's the usual wrap. So "Doe J, letter." can vanish there, though "Doe, J., letter." can't.
+- **Is an entry that stops before its venue or publisher complete?** We let the style read the next line as that, since that's the usual wrap. So "Doe J, letter." can vanish there, though "Doe, J., letter." can't. So can a work that we can't tell from the rest of a title, such as one with no author: MLA's "Roe, Ann. Personal interview." above "Beowulf. Norton, 2000." comes back as one unflagged book.
+- **Should a reading that can't be told from another be flagged?** We take the likelier one and don't flag it, since flagging would also catch many entries that are read rightly. These come back wrong:
+  - A venue takes in its publisher in MLA's "Proceedings of CHI, ACM, 2020" and in ACM's "In Int. Conf. Mach. Learn. PMLR, 1–9".
+  - A year is the volume in APA's "Proc. CHI, 2020, 1–9", as it really is in some journals.
+  - The title runs on over the book's name in MLA's "“Cats.” Dogs. Norton, 2007.", as in "“Help me.” A study".
+  - "Li, Kim. Cats. Verso, 2020." in an IEEE list is by "Li", as "Plato, Republic" is by Plato. "Li, Mary Jane, Jo Doe" in an ACM list is three authors.
+  - The number in "10 Downing Street" is a label, if that's the list's first author.
+- **Does "———, and Al Roe" repeat all the authors above, or only the first?** We take all, so below "———, and Jo Doe" it credits Doe too. A list that means only the first gets an extra author, unflagged.
 
 ## Rules that must always hold
 1. Every field that I get is a piece of my text, or is marked as inherited from an earlier entry.
@@ -12,13 +19,13 @@
 5. An entry that doesn't fit that style is flagged and has no fields, and a field that's missing stays missing.
 6. A dash gets its authors from the entry just above, and from nowhere else. Below a misfit, it's left unfilled and flagged.
 7. Where numbers, bullets, indents or blank lines mark my entries, the places where lines wrap change no entry, field or flag. With no marks, an ending that holds a year may be split off, and an entry with neither a name nor a year may be joined to the one above. An entry there may also be cut at a line that opens like a person's name or follows a very short one, and a misfit may be cut wherever a piece of it fits.
-8. An entry that starts on its own line, and has a name or a year, never disappears into the complete entry above it. The open questions give the two exceptions.
+8. An entry that starts on its own line, and has a name or a year, never disappears into the complete entry above it. The first two open questions give the exceptions.
 
 ## Other rules that a user would notice
 - A style explains an entry if it accounts for all of it, apart from a closing link or note.
 - A tie between styles goes to the one that explains more entries in part, then to the one that fills more fields with fewer doubtful boundaries, and then to the earlier one.
 - Each style splits the list for itself, so two styles may find different numbers of entries.
-- An entry starts at the start of a line. Two entries on one line come back as one.
+- An entry starts at the start of a line. Two entries on one line come back as one, which is flagged if the second is known for a work, as below.
 - A title or a venue never runs on into another work. One is known by a sentence that starts with authors and then a year or a title, or by a second title in quotes. The entry is read only up to there, and is flagged if it holds any more.
 - Numbers, bullets, indents or blank lines decide where entries start, if most of the list agrees on them. Otherwise the style decides. A list with a blank line after every line may be double-spaced, so there the style can still join two lines. One that only wraps after periods may be taken for spaced.
 - A number or a bullet that's out of step with the list's others, as in a wrap before "1 May", isn't a mark, and nor is a decimal such as "2.0". One that's in step is, such as a "4." that's wrapped to the start of a line in the last entry, number 3. A count may skip a number.
