@@ -7,7 +7,8 @@ import ./parser/choosing {
   Choice, are_rising_indexes, choose_style, is_rival, outranks, whole_count,
 }
 import ./parser/credits {
-  dash_needs_authors_above, has_a_dash, has_only_a_dash, have_same_authors, lone_dash_repeats_all,
+  dash_needs_authors_above, has_a_dash, has_only_a_dash, have_same_authors, inherits_by_place,
+  lone_dash_repeats_all, name_count,
 }
 import ./parser/entries
 import ./parser/layout { heading_size, lay_out }
@@ -69,6 +70,12 @@ pub fn parse(text: Str, styles: [Style]) -> ReferenceList {
     if has_only_a_dash(result.entries[index]) {
       lone_dash_repeats_all(result.entries[index], result.entries[..index])
     }
+  }
+
+  // Beside other names or dashes, a dash gives one author at most, from the same place just above.
+  claim every index in 1..result.entries.size {
+    (above, entry) = (result.entries[index - 1], result.entries[index])
+    if name_count(entry) > 1 { inherits_by_place(entry, above) }
   }
 
   // A dash at the top of the list or below a misfit is flagged.

@@ -90,9 +90,25 @@ pub spec fn has_a_dash(entry: Entry) -> Bool {
 
 // Whether the two entries have the same people, in the same order.
 pub spec fn have_same_authors(a: Entry, b: Entry) -> Bool {
-  a.authors.size == b.authors.size and every at, author in a.authors {
-    other = b.authors[at]
-    author.family == other.family and author.given == other.given and author.suffix == other.suffix
+  a.authors.size == b.authors.size
+    and every at, author in a.authors { is_same_person(author, b.authors[at]) }
+}
+
+spec fn is_same_person(a: Author, b: Author) -> Bool {
+  a.family == b.family and a.given == b.given and a.suffix == b.suffix
+}
+
+// How many names and dashes are written in the entry.
+pub spec fn name_count(entry: Entry) -> Int {
+  entry.parts.count(part => part.role is :family | :dash)
+}
+
+// Whether the entry has no more authors than names and dashes, and each one that's inherited has
+// the same place above.
+pub spec fn inherits_by_place(entry: Entry, above: Entry) -> Bool {
+  entry.authors.size <= name_count(entry) and every at, author in entry.authors {
+    author.inherited_from is none
+      or (at < above.authors.size and is_same_person(author, above.authors[at]))
   }
 }
 
