@@ -9,7 +9,6 @@
   - The title runs on over the book's name in MLA's "“Cats.” Dogs. Norton, 2007.", as in "“Help me.” A study".
   - "Li, Kim. Cats. Verso, 2020." in an IEEE list is by "Li", as "Plato, Republic" is by Plato. "Li, Mary Jane, Jo Doe" in an ACM list is three authors.
   - The number in "10 Downing Street" is a label, if that's the list's first author.
-- **Does "———, and Al Roe" repeat all the authors above, or only the first?** We take all, so below "———, and Jo Doe" it credits Doe too. A list that means only the first gets an extra author, unflagged.
 
 ## Rules that must always hold
 1. Every field that I get is a piece of my text, or is marked as inherited from an earlier entry.
@@ -17,7 +16,7 @@
 3. None of my text is lost. Whatever isn't a field, a label, punctuation or white space comes back as leftover. Only the style's own marks and words count as punctuation, and those that join, repeat or omit authors.
 4. The style that's chosen explains at least as many entries as any other that I offered.
 5. An entry that doesn't fit that style is flagged and has no fields, and a field that's missing stays missing.
-6. A dash gets its authors from the entry just above, and from nowhere else. Below a misfit, it's left unfilled and flagged.
+6. A dash gets its authors from the entry just above, and from nowhere else. Beside other names, it gives me one author at most, from the same place there. Below a misfit, it's left unfilled and flagged.
 7. Where numbers, bullets, indents or blank lines mark my entries, the places where lines wrap change no entry, field or flag. With no marks, an ending that holds a year may be split off, and an entry with neither a name nor a year may be joined to the one above. An entry there may also be cut at a line that opens like a person's name or follows a very short one, and a misfit may be cut wherever a piece of it fits.
 8. An entry that starts on its own line, and has a name or a year, never disappears into the complete entry above it. The first two open questions give the exceptions.
 
@@ -44,6 +43,6 @@
 - A chapter's or a paper's venue is its book or proceedings, and its editors and publisher are leftover. `<editors>` reads at most 200 words and marks, which is about 30 people. Beyond that, IEEE and ACM may put some in the venue.
 - An organization, or a name of one word, is all `family`. A particle such as "van" is part of the family name, unless it's written after the given names.
 - A person's name has at most four words in each of its family and given names, apart from initials and particles.
-- A single dash at the start stands for all the authors above. Any other dash stands for the author at the same place in the list above. Nothing is inherited from an entry whose own dash is unfilled.
+- A dash stands for all the authors above only if its entry has no other name or dash. Otherwise it stands for the one author at its place, and takes no "et al." from above. Nothing is inherited from an entry whose own dash is unfilled.
 - A title or a venue keeps a closing period only after an abbreviation that we know, such as "U.S." or "Soc.".
 - Unwrapping keeps a hyphen at the end of a line, since it may be part of the word. It puts no space after it, except before "and", "or" or "und", as in "pre- and post-war". It drops soft hyphens.

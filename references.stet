@@ -7,8 +7,8 @@ import ./parser/choosing {
   Choice, are_rising_indexes, choose_style, is_rival, outranks, whole_count,
 }
 import ./parser/credits {
-  dash_needs_authors_above, has_a_dash, has_only_a_dash, have_same_authors, inherits_by_place,
-  lone_dash_repeats_all, name_count,
+  dash_needs_authors_above, dashes_keep_places, has_a_dash, has_only_a_dash, have_same_authors,
+  inherits_by_place, lone_dash_repeats_all, name_count,
 }
 import ./parser/entries
 import ./parser/layout { heading_size, lay_out }
@@ -76,6 +76,10 @@ pub fn parse(text: Str, styles: [Style]) -> ReferenceList {
   claim every index in 1..result.entries.size {
     (above, entry) = (result.entries[index - 1], result.entries[index])
     if name_count(entry) > 1 { inherits_by_place(entry, above) }
+  } by {
+    if name_count(result.entries[index]) > 1 {
+      dashes_keep_places(result.entries[index], result.entries[..index])
+    }
   }
 
   // A dash at the top of the list or below a misfit is flagged.
@@ -136,7 +140,9 @@ pub fn parse(text: Str, styles: [Style]) -> ReferenceList {
   }
 
   claim every other in styles {
-    whole_count(reading_in(text, other).entries) <= whole_count(result.entries)
+    if reading_in(text, other) returns attempt {
+      whole_count(attempt.entries) <= whole_count(result.entries)
+    }
   }
 
   // A tie goes to the style that explains more in part, then to the closer fit, and then to the

@@ -41,7 +41,7 @@ spec fn credits_at(parts: [Part], at: Int, earlier: [Entry]) -> [Credit] {
   part = parts.get(at) else return []
   match part.role {
     :family => [:written(part.span)]
-    :dash => stood_for(earlier, place_of(parts, at), is_single_dash_at_start(parts, at))
+    :dash => stood_for(earlier, place_of(parts, at), is_only_name(parts))
     else => []
   }
 }
@@ -60,8 +60,9 @@ pub spec fn place_of(parts: [Part], at: Int) -> Int {
   if 0 <= at <= parts.size { parts[..at].count(part => part.role is :family | :dash) } else { 0 }
 }
 
-spec fn is_single_dash_at_start(parts: [Part], at: Int) -> Bool {
-  place_of(parts, at) == 0 and parts.count(part => part.role is :dash) == 1
+// A dash stands for all of the authors above only if it has no other name or dash beside it.
+spec fn is_only_name(parts: [Part]) -> Bool {
+  parts.count(part => part.role is :family | :dash) == 1
 }
 
 pub spec fn is_unfilled(parts: [Part], at: Int, earlier: [Entry]) -> Bool {
@@ -72,7 +73,7 @@ pub spec fn is_unfilled(parts: [Part], at: Int, earlier: [Entry]) -> Bool {
 pub spec fn takes_omission(parts: [Part], at: Int, earlier: [Entry]) -> Bool {
   parts.get(at) is some(part)
     and part.role is :dash
-    and is_single_dash_at_start(parts, at)
+    and is_only_name(parts)
     and credits_at(parts, at, earlier).size > 0
     and earlier.last() is some(above)
     and above.omits_authors
@@ -145,4 +146,30 @@ proof fn lone_dash_credits(parts: [Part], end: Int, earlier: [Entry]) {
   }
 
   if end > 0 { lone_dash_credits(parts, end - 1, earlier) }
+}
+
+pub proof fn dashes_keep_places(entry: Entry, earlier: [Entry]) {
+  require lists_its_authors(entry, earlier) and name_count(entry) > 1 and earlier.size > 0
+  claim inherits_by_place(entry, earlier[earlier.size - 1])
+
+  credits_keep_places(entry.parts, entry.parts.size, earlier)
+}
+
+// An unfilled dash leaves a gap, but then every later dash is unfilled too.
+proof fn credits_keep_places(parts: [Part], end: Int, earlier: [Entry]) {
+  require 0 <= end <= parts.size and not is_only_name(parts) and earlier.size > 0
+
+  spec above = earlier[earlier.size - 1]
+  spec credits = credits_before(parts, end, earlier)
+  claim credits.size <= place_of(parts, end)
+  claim if credits.size < place_of(parts, end) {
+    above.has_unfilled_dash or above.authors.size <= place_of(parts, end)
+  }
+
+  claim every at, credit in credits {
+    credit is :written(_)
+      or (at < above.authors.size and credit == as_inherited(above.authors[at], earlier.size - 1))
+  }
+
+  if end > 0 { credits_keep_places(parts, end - 1, earlier) }
 }

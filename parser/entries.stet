@@ -122,7 +122,7 @@ pub fn build_entry(tokens: [Token], roles: [Role], fit: Fit, earlier: [Entry]) -
     omits_authors: roles.has(:omission),
   }
 
-  is_only_dash = parts.count(part => part.role is :dash) == 1
+  has_one_name = parts.count(part => part.role is :family | :dash) == 1
   var place: Size = 0
   for at, part in parts {
     invariant entry.parts == parts and place == place_of(parts, at)
@@ -135,7 +135,7 @@ pub fn build_entry(tokens: [Token], roles: [Role], fit: Fit, earlier: [Entry]) -
       entry.authors.push(written_author(parts, at))
       place += 1
     } else if part.role is :dash {
-      entry.fill_dash(earlier, place, stands_for_all: is_only_dash and place == 0)
+      entry.fill_dash(earlier, place, stands_for_all: has_one_name)
       place += 1
     }
   }

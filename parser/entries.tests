@@ -54,10 +54,10 @@ test "each field is a span of the text" {
   expect entry.span == Span { start: 0, end: text.size } and not entry.is_flagged()
 }
 
-test "a dash stands for all the authors above, and names the entry that spells them out" {
+test "a lone dash stands for all the authors above, and names the entry that spells them out" {
   dash = each("———", "---", "___", "—", "⸻")
   expect credits("Li, Kim, and Jo Doe. 2001. A.\n{dash}. 2002. B.\n{dash}, and Al Roe. 2003. C.")
-    == ["Li Doe", "Li@0 Doe@0", "Li@0 Doe@0 Roe"]
+    == ["Li Doe", "Li@0 Doe@0", "Li@0 Roe"]
 }
 
 test "each of several dashes stands for one author" {
@@ -73,7 +73,7 @@ test "a dash with no authors just above it is flagged, and left empty" {
     == ["Li", "", "?", "?"]
 }
 
-test "a dash inherits an et al." {
+test "a lone dash inherits an et al." {
   expect build("Li, Kim, et al. 2001. A.\n———. 2002. B.\nLi, Kim. 2003. C.")
       .map(entry => entry.omits_authors)
     == [true, true, false]
