@@ -1,6 +1,6 @@
 // Helpers that put what was read into words, so that two layouts of a list can be compared.
 
-import references { Entry, Span }
+import references { Entry, Span, Style }
 import references/styles
 
 pub fn style_of(text: Str) -> Text {
@@ -9,8 +9,10 @@ pub fn style_of(text: Str) -> Text {
 }
 
 // Returns a line for each entry, such as "whole: Li; year=2020; title=Cats". Labels are left out.
-pub fn read(text: Str) -> List<Text> {
-  references.parse(text, styles.all()).entries.map(entry => describe(text, entry))
+pub fn read(text: Str) -> List<Text> { read_with(styles.all(), text) }
+
+pub fn read_with(offered: [Style], text: Str) -> List<Text> {
+  references.parse(text, offered).entries.map(entry => describe(text, entry))
 }
 
 // Reads a single entry, with only the named style on offer.
