@@ -13,3 +13,39 @@ test "a pattern with no closing period fits an entry that has one" {
     "whole: Doe; year=2021; title=Dogs; venue=Science; volume=4",
   ]
 }
+
+// How a pattern ends, and how an entry does to match.
+const endings: List<(Text, Text)> = [
+  ("<title>", "Cats"),
+  (`"<title>"`, "“Cats”"),
+  ("<title>. <venue>", "Cats. Nature"),
+  ("<title>.[ <venue>]", "Cats. Nature"),
+  ("<title>. <venue>, <volume>", "Cats. Nature, 4"),
+  ("<title>. <venue>, <volume>(<issue>)", "Cats. Nature, 4(2)"),
+  ("<title>. <venue>[, <volume>][, <pages>]", "Cats. Nature, 4, 1–9"),
+  ("<title>. <venue>[, <pages>.|, vol. <volume>]", "Cats. Nature, vol. 4"),
+  ("<title>. <venue> (<year>)", "Cats. Nature (2020)"),
+  ("<title>. <venue>, <other> ed", "Cats. Verso, 2nd ed"),
+]
+
+test "a last period changes no field, however the pattern ends" {
+  (pattern, ending) = endings[each(0..endings.size)]
+  note = each("", " https://a.org", " Accessed 4 May 2019.")
+  closed = house("<authors>. {pattern}.")
+  open = house("<authors>. {pattern}")
+  entry = "Li, K. {ending}.{note}"
+  expected = read_with([closed], "{entry}\n{entry}")
+  expect expected.size == 2 and expected.all(reading => reading.starts_with("whole"))
+  expect read_with([each(open, closed)], "Li, K. {ending}{each("", ".")}{note}\n{entry}")
+    == expected
+}
+
+test "a period that isn't the last doesn't end such a pattern" {
+  entry = "Li, K. Cats, {each("4.5", "4. Read it.")}"
+  expect read_with([house("<authors>. <title>, <volume>")], entry) == ["misfit: leftover={entry}"]
+}
+
+test "the last period is leftover if the pattern has none at all" {
+  expect read_with([house("<authors> (<year>) <title>, <pages>")], "Li, K. (2020) Cats, 1–9.")
+    == ["whole: Li; year=2020; title=Cats; pages=1–9; leftover=."]
+}
