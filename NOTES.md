@@ -35,6 +35,7 @@
 - Only a well-known heading on the first line is set aside. Any other, such as "Week 2", is a flagged entry if it's the first line or a blank line or a mark sets it off. Otherwise it's the end of the entry above. A running header in the middle of an entry isn't recognized.
 - Links, and notes such as "Retrieved from …" or "(Reprint)", may end an entry without flagging it. A title or a venue never holds a link.
 - An entry's last period may be missing, and so may the style's period after an initial, a question mark or a quoted sentence, or before "(2020)".
+- An entry may have a last period that its pattern lacks. It's leftover only if the pattern has no period anywhere.
 - A year is four digits from 1000 to 2999, perhaps with a letter, or a pair such as "1900/1953" or "(1990–1995)". "n.d." and "in press" fit in its place, but are leftover, and the entry has no year.
 - An article's number, as in "Article 5", is its pages if it has no others. A count such as "50 pages" and a newspaper's closing date are leftover.
 - A volume, an issue or pages in a form that the style lacks flag the entry, and aren't left in its title or venue. A number with only a space before it, as in "Nature 12", may be taken for part of the venue's name, and so may a volume that a publisher follows.

@@ -97,6 +97,12 @@ fn read_by_pattern(tokens: [Token], pattern: Pattern, names: NameOrder) -> Readi
   (finish, is_whole) = try best_finish(tokens, routes[steps.size])
   var roles = List.filled(tokens.size, Role.leftover), route = finish, number = steps.size
   if is_mark(tokens, finish.at, ",") { roles[finish.at] = :punctuation }  // As in ", doi:…".
+
+  // Only a style's own marks may be set aside.
+  if is_extra_period(tokens, finish.at) and steps.has(:symbol(:mark('.'))) {
+    roles[finish.at] = :punctuation
+  }
+
   while number > 0 {
     number = route.step
     mark(edit roles, tokens, steps[number], route.start, route.at, names)
@@ -124,12 +130,13 @@ fn best_finish(tokens: [Token], routes: [Route]) -> (Route, Bool)? {
   last_sentence = prose.last_sentence_start(tokens)
   var best: (Route, Bool)? = none
   for route in routes {
-    at = route.at
+    at = if is_extra_period(tokens, route.at) { route.at + 1 } else { route.at }
     starts_note = prose.starts_note(tokens, at)
     if touches(tokens, at) and not starts_note { continue }
 
     has_only_notes = (starts_note or is_mark(tokens, at, "([")) and at > last_sentence
     is_whole = at == tokens.size or has_only_notes
+    if at > route.at and not is_whole { continue }
     score = route.score - if is_whole { 0 } else { unexplained_end_doubt }
     if not (best is some((other, _)) and other.score >= score) {
       best = (Route { ..route, score }, is_whole)
@@ -137,6 +144,11 @@ fn best_finish(tokens: [Token], routes: [Route]) -> (Route, Bool)? {
   }
 
   best
+}
+
+// Whether a period follows a pattern that ended at `at` without one. It may be the entry's last.
+fn is_extra_period(tokens: [Token], at: Size) -> Bool {
+  is_mark(tokens, at, ".") and not is_mark(tokens, at - 1, ".")
 }
 
 // Returns every route that one more step leads to.

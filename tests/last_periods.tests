@@ -31,13 +31,15 @@ const endings: List<(Text, Text)> = [
 test "a last period changes no field, however the pattern ends" {
   (pattern, ending) = endings[each(0..endings.size)]
   note = each("", " https://a.org", " Accessed 4 May 2019.")
+
+  // Without a period before it, "Accessed" is just one more word of a title.
+  period = if note.contains("Accessed") { "." } else { each("", ".") }
   closed = house("<authors>. {pattern}.")
   open = house("<authors>. {pattern}")
   entry = "Li, K. {ending}.{note}"
   expected = read_with([closed], "{entry}\n{entry}")
   expect expected.size == 2 and expected.all(reading => reading.starts_with("whole"))
-  expect read_with([each(open, closed)], "Li, K. {ending}{each("", ".")}{note}\n{entry}")
-    == expected
+  expect read_with([each(open, closed)], "Li, K. {ending}{period}{note}\n{entry}") == expected
 }
 
 test "a period that isn't the last doesn't end such a pattern" {
