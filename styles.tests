@@ -259,3 +259,14 @@ test "an inverted name isn't an organization and a title" {
   text = "Yu, John A. War and Peace. Mosby, 1929."
   expect references.parse(text, [ieee()]).entries.map(entry => entry.fit) == [:misfit]
 }
+
+test "editors beyond the first 30 don't spill into the venue" {
+  editors = "A. B. Roe, ".repeat(each(2, 59))
+  check(
+    "IEEE",
+    """
+      [1] K. Li, “Cats,” in Big Book, {editors}and B. Last, Eds. New York: Wiley, 2020, pp. 1–9.
+      = Li/K.|2020|Cats|Big Book|||1–9
+      """,
+  )
+}
