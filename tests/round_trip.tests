@@ -5,7 +5,8 @@ import references { Entry, Span }
 import references/styles
 import ./works {
   Kind, Manual, Work, collections, conferences, expected_fields, expected_leftover,
-  has_doubtful_subtitle, publishers, titles, random_work, write, write_authors, write_publisher,
+  has_doubtful_subtitle, publishers, titles, random_people, random_work, write, write_authors,
+  write_publisher,
 }
 
 type Layout = flush | hanging | indented | spaced | numbered | bracketed | bulleted | double_spaced
@@ -211,6 +212,20 @@ test "so does a chapter, in each collection" {
 
     for publisher in publishers {
       works.push(Work { ..random_work(edit rng, :chapter), collection, publisher })
+    }
+  }
+
+  check_each(works, manual)
+}
+
+test "and with any number of editors" {
+  set_time_limit(120s)
+  manual = each(Manual.all)
+  var rng = random.new(u64(Int(manual))), works = List<Work>()
+  for collection in collections {
+    for count in [8, 9, 30, 45, 70, 300] {
+      editors = random_people(edit rng, count)
+      works.push(Work { ..random_work(edit rng, :chapter), collection, editors })
     }
   }
 

@@ -108,7 +108,7 @@ pub const conferences: List<Proceedings> = [
 
 const editions: List<Text?> = [none, none, "2nd", "11th"]
 
-fn random_people(edit rng: Rng, count: Int) -> List<Person> {
+pub fn random_people(edit rng: Rng, count: Int) -> List<Person> {
   List.filled_by(count, _ => {
     (given, initials) = givens[rng.below(givens.size)]
     Person { family: families[rng.below(families.size)], given, initials }
