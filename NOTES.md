@@ -31,7 +31,7 @@
 - README.md has the rule for text that a list without marks leaves unexplained. There, an entry is complete if the style reads it wholly or in part. If it has a venue, stretching its title or venue over the text only explains that text if it also finds a volume, an issue or pages.
 - A publisher's place, such as "Cambridge, MA:", isn't a name, and never starts a work. "Jane Doe" is a name only if more text follows, and if it has no word such as "Press" or "Books".
 - The known notes start with a word such as "Accessed", "Retrieved" or "Available", or stand alone in brackets.
-- With no marks, an entry is tried across at most 16 line breaks that could each have started another, and 3 that were likely to, not counting those in a list of five or more authors. What's beyond them comes back as a flagged entry.
+- With no marks, an entry is tried across at most 16 line breaks that could each have started another, and 3 that were likely to, not counting those in a list of five or more authors or editors. What's beyond them comes back as a flagged entry.
 - Only a well-known heading on the first line is set aside. Any other, such as "Week 2", is a flagged entry if it's the first line or a blank line or a mark sets it off. Otherwise it's the end of the entry above. A running header in the middle of an entry isn't recognized.
 - Links, and notes such as "Retrieved from …" or "(Reprint)", may end an entry without flagging it. A title or a venue never holds a link.
 - An entry's last period may be missing, and so may the style's period after an initial, a question mark or a quoted sentence, or before "(2020)".
@@ -41,7 +41,7 @@
 - A volume, an issue or pages in a form that the style lacks flag the entry, and aren't left in its title or venue. A number with only a space before it, as in "Nature 12", may be taken for part of the venue's name, and so may a volume that a publisher follows.
 - A closing year with no label or other number beside it, as in "Penguin, 1999.", is never a volume or a page.
 - An edition is leftover, unless it's in brackets after the title, as in APA and ACM, where it's part of the title.
-- A chapter's or a paper's venue is its book or proceedings, and its editors and publisher are leftover. `<editors>` reads at most 200 words and marks, which is about 30 people. Beyond that, IEEE and ACM may put some in the venue.
+- A chapter's or a paper's venue is its book or proceedings, and its publisher and editors are leftover, however many there are.
 - An organization, or a name of one word, is all `family`. A particle such as "van" is part of the family name, unless it's written after the given names.
 - A person's name has at most four words in each of its family and given names, apart from initials and particles.
 - A dash stands for all the authors above only if its entry has no other name or dash. Otherwise it stands for the one author at its place, and takes no "et al." from above. Nothing is inherited from an entry whose own dash is unfilled.

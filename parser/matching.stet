@@ -31,9 +31,9 @@ const open_bracket_doubt = 6
 const open_quote_doubt = 6
 const quoted_title_doubt = 6
 
-// Editors are tried from each comma, so without this a long run of names would take quadratic time
-// and memory. It's enough for 30 people with two initials each.
-const max_editor_tokens = 200
+// Trying editors from each comma in a long run of names would take quadratic time and memory. Only
+// the first few are in any doubt, since the end of a venue may pass for names.
+const max_editor_starts = 8
 
 // A route has matched the tokens before `at`. `step` took it there from `start`, which is where
 // that step's route at index `previous` had got to.
@@ -167,9 +167,13 @@ fn advance(
     return advance_through_prose(tokens, kind, number, routes)
   }
 
-  var moved = List<Route>()
+  var moved = List<Route>(), run_end: Size = 0, starts_in_run = 0
   for previous, route in routes {
+    starts_in_run = if route.at < run_end { starts_in_run + 1 } else { 1 }
+    if step is :slot(:editors) and starts_in_run > max_editor_starts { continue }
+
     for ending in endings(tokens, step, route.at, names) {
+      run_end = max(run_end, ending.end)
       score = route.score + score_of(step) - ending.doubt
       moved.push(Route { start: route.at, at: ending.end, score, step: number, previous })
     }
@@ -270,8 +274,7 @@ fn endings(tokens: [Token], step: Step, at: Size, names: NameOrder) -> List<Endi
 
 fn slot_endings(tokens: [Token], slot: Slot, at: Size, names: NameOrder) -> List<Ending> {
   ends = match slot {
-    :authors => return read_authors(tokens, at, names).endings
-    :editors => return read_authors(tokens.first_items(at + max_editor_tokens), at, names).endings
+    :authors | :editors => return read_authors(tokens, at, names).endings
     :year => numbers.year_ends(tokens, at)
     :month => numbers.month_ends(tokens, at)
     :date => numbers.date_ends(tokens, at)

@@ -4,7 +4,7 @@ import ./authors { read_authors }
 import ./boundaries { Piece, join_wrapped }
 import ./lines { Line, could_end_entry }
 import ./matching { read_entry }
-import ./people { particles }
+import ./people { Name, particles }
 import ./style { Style }
 import ./tokens { Token }
 import ./unexplained { settle_unexplained }
@@ -102,7 +102,7 @@ fn could_be_short_venue(tokens: [Token], at: Size) -> Bool {
     and is_mark(tokens, period + 2, ".")
 }
 
-// Leaves out the lines that can't start an entry, and those inside a long list of authors, each of
+// Leaves out the lines that can't start an entry, and those inside a long list of names, each of
 // which would otherwise read as the start of an entry with fewer authors.
 fn possible_starts(tokens: [Token], all_lines: [Line], style: Style) -> List<Line> {
   lines = all_lines.filter(line => line.chance is not :impossible)
@@ -115,10 +115,18 @@ fn possible_starts(tokens: [Token], all_lines: [Line], style: Style) -> List<Lin
     if lines.get(index + 1) is some(next) and next.start < names_end { continue }
     authors = read_authors(tokens, line.body, style.names)
     names_end = authors.end()
-    if authors.roles.count(role => role is :name_separator) + 1 >= long_author_list {
+    if is_long(authors) {
       long_list_end = names_end
+    } else {
+      // A style that inverts its authors' names may not invert its editors'.
+      editors = read_authors(tokens, line.body, :initials_family)
+      if is_long(editors) { (names_end, long_list_end) = (editors.end(), editors.end()) }
     }
   }
 
   starts
+}
+
+fn is_long(names: Name) -> Bool {
+  names.roles.count(role => role is :name_separator) + 1 >= long_author_list
 }

@@ -249,6 +249,18 @@ test "so does a paper, at each conference" {
   check_each(works, manual)
 }
 
+test "with no marks, a chapter with many editors is read rightly or flagged" {
+  set_time_limit(120s)
+  manual = each(Manual.all)
+  width = each(30, 50, 70)
+  var rng = random.new(u64(width))
+  editors = random_people(edit rng, each(40, 150))
+  work = Work { ..random_work(edit rng, :chapter), editors }
+  text = set_out([write(work, write_authors(work.people, manual), manual)], :flush, width)
+  entry = references.parse(text, [styles.all()[Int(manual)]]).entries[0]
+  if not entry.is_flagged() { expect fields(text, entry) == expected_fields(work, manual) }
+}
+
 test "a subtitle that's taken for the publisher flags its book" {
   manual = each(Manual.apa, :harvard, :chicago, :acm)
   var rng = random.new(1)
