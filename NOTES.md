@@ -6,7 +6,6 @@
 - **Should a reading that can't be told from another be flagged?** We take the likelier one and don't flag it, since flagging would also catch many entries that are read rightly. These come back wrong:
   - A venue takes in its publisher in MLA's "Proceedings of CHI, ACM, 2020" and in ACM's "In Int. Conf. Mach. Learn. PMLR, 1–9".
   - A year is the volume in APA's "Proc. CHI, 2020, 1–9", as it really is in some journals.
-  - The title runs on over the book's name in MLA's "“Cats.” Dogs. Norton, 2007.", as in "“Help me.” A study".
   - "Li, Kim. Cats. Verso, 2020." in an IEEE list is by "Li", as "Plato, Republic" is by Plato. "Li, Mary Jane, Jo Doe" in an ACM list is three authors.
   - The number in "10 Downing Street" is a label, if that's the list's first author.
 
@@ -45,5 +44,6 @@
 - An organization, or a name of one word, is all `family`. A particle such as "van" is part of the family name, unless it's written after the given names.
 - A person's name has at most four words in each of its family and given names, apart from initials and particles.
 - A dash stands for all the authors above only if its entry has no other name or dash. Otherwise it stands for the one author at its place, and takes no "et al." from above. Nothing is inherited from an entry whose own dash is unfilled.
+- In a style with a pattern that quotes its title, a title that opens with a quotation ending in a period ends there, even a book's. The period may be just outside the quotes. It goes on if it's inside the style's own quotes, or if an abbreviation has the period and a lower-case word follows.
 - A title or a venue keeps a closing period only after an abbreviation that we know, such as "U.S." or "Soc.".
 - Unwrapping keeps a hyphen at the end of a line, since it may be part of the word. It puts no space after it, except before "and", "or" or "und", as in "pre- and post-war". It drops soft hyphens.

@@ -69,14 +69,14 @@ fn best_reading(tokens: [Token], style: Style) -> Reading? {
 
   var best: Reading? = none
   for pattern in style.patterns {
-    reading = read_by_pattern(tokens, pattern, style.names) else continue
+    reading = read_by_pattern(tokens, pattern, style) else continue
     if not (best is some(other) and other.score >= reading.score) { best = reading }
   }
 
   best
 }
 
-fn read_by_pattern(tokens: [Token], pattern: Pattern, names: NameOrder) -> Reading? {
+fn read_by_pattern(tokens: [Token], pattern: Pattern, style: Style) -> Reading? {
   claim if result is some(reading) { are_allowed(reading.roles, tokens, pattern.steps) }
 
   steps = pattern.steps
@@ -89,7 +89,7 @@ fn read_by_pattern(tokens: [Token], pattern: Pattern, names: NameOrder) -> Readi
 
     if routes[number].is_empty() { continue }
     keep_best(edit routes[number])
-    moved = advance(tokens, step, number, routes[number], names)
+    moved = advance(tokens, step, number, routes[number], style)
     if step is :may_skip_to(target) | :skip_to(target) { routes[target].extend(moved) }
     if step is not :skip_to(_) { routes[number + 1].extend(moved) }
   }
@@ -105,7 +105,7 @@ fn read_by_pattern(tokens: [Token], pattern: Pattern, names: NameOrder) -> Readi
 
   while number > 0 {
     number = route.step
-    mark(edit roles, tokens, steps[number], route.start, route.at, names)
+    mark(edit roles, tokens, steps[number], route.start, route.at, style.names)
     route = routes[number][route.previous]
   }
 
@@ -157,14 +157,14 @@ fn advance(
   step: Step,
   number: Size,
   routes: [Route],
-  names: NameOrder,
+  style: Style,
 ) -> List<Route> {
   claim every route in result {
     route.step == number and matches(step, tokens, route.start, route.at)
   }
 
   if step is :slot(slot) and prose_of(slot) is some(kind) {
-    return advance_through_prose(tokens, kind, number, routes)
+    return advance_through_prose(tokens, kind, number, routes, style)
   }
 
   var moved = List<Route>(), run_end: Size = 0, starts_in_run = 0
@@ -172,7 +172,7 @@ fn advance(
     starts_in_run = if route.at < run_end { starts_in_run + 1 } else { 1 }
     if step is :slot(:editors) and starts_in_run > max_editor_starts { continue }
 
-    for ending in endings(tokens, step, route.at, names) {
+    for ending in endings(tokens, step, route.at, style.names) {
       run_end = max(run_end, ending.end)
       score = route.score + score_of(step) - ending.doubt
       moved.push(Route { start: route.at, at: ending.end, score, step: number, previous })
@@ -188,6 +188,7 @@ fn advance_through_prose(
   kind: Prose,
   number: Size,
   routes: [Route],
+  style: Style,
 ) -> List<Route> {
   claim every route in result { route.step == number }
 
@@ -195,12 +196,15 @@ fn advance_through_prose(
   var depth = 0                // How many brackets the open route is inside.
   var has_left_quotes = false  // Whether it has gone on past what could be a quoted title.
   var is_in_quotes = false     // Whether it started with a quote that's still open.
+  var limit: Size? = none      // Where it has to stop, if it started with a quoted sentence.
   for at in routes[0].at..tokens.size {
     invariant if open is some(route) { route.step == number }
 
     // What follows a quoted title is likely to be a venue, so its numbers are judged as one's.
     numbers_kind: Prose = if has_left_quotes and kind is :title { :venue } else { kind }
-    if is_link(tokens, at) or (depth == 0 and prose.starts_numbers(tokens, at, numbers_kind)) {
+    if limit == at
+        or is_link(tokens, at)
+        or (depth == 0 and prose.starts_numbers(tokens, at, numbers_kind)) {
       open = none
     }
 
@@ -211,6 +215,11 @@ fn advance_through_prose(
         depth = 0
         has_left_quotes = false
         is_in_quotes = false
+        limit = if kind is :title and style.quotes_titles {
+          prose.quoted_sentence_end(tokens, at)
+        } else {
+          none
+        }
       }
 
       waiting += 1

@@ -24,6 +24,17 @@ pub type Pattern { pub readonly steps: List<Step> }
   // A symbol never stands for any word at all.
   claim every step in @steps { step is not :symbol(:word | :link) }
 
+// Whether the pattern opens a quote just before its title, even if that quote is optional.
+pub fn Pattern.quotes_title(self) -> Bool {
+  for at, step in @steps {
+    if step is :slot(:title) and @steps.get(at - 1) is some(:symbol(:mark('"' | '\''))) {
+      return true
+    }
+  }
+
+  false
+}
+
 pub type Problem =
   | unknown_field(Text)
   | repeated_field(Text)

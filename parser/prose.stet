@@ -209,6 +209,37 @@ pub fn closes_quoted_title(tokens: [Token], start: Size, at: Size) -> Bool {
     and (is_mark(tokens, at - 1, ".,?!") or is_mark(tokens, at + 1, ".,"))
 }
 
+// Returns where the quotation that opens at `start` ends, if it ends in a period and isn't inside
+// other quotes. The period in "“Made in the U.S.A.” and Other Stories" is only an abbreviation's.
+pub fn quoted_sentence_end(tokens: [Token], start: Size) -> Size? {
+  if not is_mark(tokens, start, `"'`) or is_mark(tokens, start - 1, `"'`) { return none }
+  close = try closing_quote(tokens, start)
+  last = if is_mark(tokens, close - 1, `"'`) { close - 2 } else { close - 1 }
+  goes_on = is_abbreviation(tokens, last - 1) and starts_lower(tokens, close + 1)
+  has_period = (is_mark(tokens, last, ".") and not goes_on) or is_mark(tokens, close + 1, ".")
+  if has_period { close + 1 } else { none }
+}
+
+// Passes over inner quotations, and the apostrophe in "the students’ view".
+fn closing_quote(tokens: [Token], start: Size) -> Size? {
+  var depth = 1
+  for at in start + 1..tokens.size {
+    if tokens[at].kind != tokens[start].kind { continue }
+    if not touches(tokens, at) and touches(tokens, at + 1) {
+      depth += 1
+      continue
+    }
+
+    is_apostrophe = is_mark(tokens, at, "'")
+      and tokens[at - 1].key.ends_with("s")
+      and word_at(tokens, at + 1) is not none
+    if not is_apostrophe { depth -= 1 }
+    if depth == 0 { return at }
+  }
+
+  none
+}
+
 // A quoted title, and then text that ends in numbers, is an article and not one long title. That's
 // certain at the end of an entry, unless they're years, as in "“Help me.” A study, 1990–1995".
 pub fn hidden_numbers_doubt(tokens: [Token], end: Size) -> Int? {

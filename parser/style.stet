@@ -7,6 +7,7 @@ pub type Style {
   pub readonly name: Text,
   pub readonly names: NameOrder,
   internal patterns: List<Pattern>,
+  internal quotes_titles: Bool = false,  // Whether any of its patterns does.
 }
 
 // Describes a style by how it writes names, and by a pattern for each kind of entry that it has.
@@ -15,7 +16,8 @@ pub type Style {
 pub fn Style.new(name: Str, names: NameOrder, patterns: [Str]) -> Style fails PatternError {
   var compiled = List<Pattern>()
   for pattern in patterns { compiled.push(compile(pattern)) }
-  Style { name, names, patterns: compiled }
+  quotes_titles = compiled.any(pattern => pattern.quotes_title())
+  Style { name, names, patterns: compiled, quotes_titles }
 }
 
 // A style that nothing fits.

@@ -65,10 +65,14 @@ test "numbers in a form that the style lacks flag the entry, and don't hide in a
   expect not read(text)[1].starts_with("whole")
 }
 
-test "a title may still start with a quoted sentence" {
-  title = each("“Help me.” A study", "“Help me.” A study, 1990–1995")
-  expect read("{anderson}\nLi, Kim. 2017. {title}. London: Verso.")[1]
-    == "whole: Li; year=2017; title={title}; venue=London: Verso"
+test "a book's title ends at a quoted sentence too, and years after that aren't pages" {
+  (rest, fit, fields) = each(
+    ("A study", "partial", "venue=A study; leftover=London: Verso."),
+    ("A study, 1990–1995", "whole", "venue=A study, 1990–1995. London: Verso"),
+  )
+
+  expect read("{anderson}\nLi, Kim. 2017. “Help me.” {rest}. London: Verso.")[1]
+    == "{fit}: Li; year=2017; title=Help me; {fields}"
 }
 
 test "a year after a publisher isn't a volume" {

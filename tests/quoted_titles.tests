@@ -54,6 +54,12 @@ test "no title goes on past the quoted sentence that it opens with" {
   }
 }
 
+test "nor past one that has other quotes inside it" {
+  quoted = each("“On ‘Lenore.’”", `"On "Lenore" and Others."`, "‘The students’ view.’")
+  reading = read_in("MLA", "Poe, Edgar. {quoted} Poems. Norton, 2007.")
+  expect reading.ends_with("; venue=Poems. Norton; year=2007")
+}
+
 test "any other title may open with a quotation" {
   title = each(
     "“Why Me?” A Study",
