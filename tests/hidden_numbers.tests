@@ -1,6 +1,6 @@
 // A volume, an issue or pages that the style has no place for mustn't hide in a title or a venue.
 
-import ./readings { read_in }
+import ./readings { read, read_in, style_of }
 
 test "numbers in a form that the style has are read" {
   (style, entry, fields) = each(
@@ -102,4 +102,17 @@ test "however its numbers are written, an article is read rightly or flagged" {
   if pages != "" { expected.push("pages={pages.cut_last(' ').1 else ""}") }
   expect "{entry} {reading.replace("; year=2020", "")}"
     == "{entry} whole: Li; {expected.join("; ")}"
+}
+
+test "a paper's pages don't hide before its place and publisher" {
+  rest = ", pages 4171–4186, Minneapolis, Minnesota. Association for Computational Linguistics."
+  text = """
+    Leslie Lamport. 1978. Time, clocks, and the ordering of events. Commun. ACM 21, 7 (July 1978), 558–565.
+    Jacob Devlin and Kenton Lee. 2019. Deep transformers. In Proceedings of NAACL-HLT{rest}
+    """
+
+  expect style_of(text) == "ACM"
+  expect read(text)[1..] == [
+    "partial: Devlin; Lee; year=2019; title=Deep transformers; venue=Proceedings of NAACL-HLT; leftover={rest}",
+  ]
 }
