@@ -116,3 +116,78 @@ test "a paper's pages don't hide before its place and publisher" {
     "partial: Devlin; Lee; year=2019; title=Deep transformers; venue=Proceedings of NAACL-HLT; leftover={rest}",
   ]
 }
+
+// A paper or a chapter in each style, with a % for its venue and all that follows that.
+const papers: List<(Text, Text)> = [
+  ("APA", "Li, K. (2020). Cats. In %."),
+  ("APA", "Li, K. (2020). Cats. In J. Doe (Ed.), %."),
+  ("Harvard", "Li, K. (2020) ‘Cats’, in %."),
+  ("MLA", "Li, Kim. “Cats.” %, 2020."),
+  ("Chicago", "Li, Kim. 2020. “Cats.” In %."),
+  ("IEEE", "K. Li, “Cats,” in %, 2020."),
+  ("Vancouver", "Li K. Cats. In: %; 2020."),
+  ("ACM", "Kim Li. 2020. Cats. In %."),
+  ("ACM", "Kim Li. 2020. Why cats? In %."),
+]
+
+const page_forms: List<Text> = [
+  ", pages 45–67",
+  ", Pages 45-67",
+  ", page 45",
+  ", pp. 45–67",
+  " pp. 45–67",
+  ". pp. 45–67",
+  " (pp. 45–67)",
+  " (Vol. 3, pp. 45–67)",
+  ", 45–67",
+  ": 45–67",
+  "; 45–67",
+  ", 4571–4586",
+]
+
+const imprints: List<Text> = [
+  "",
+  ", Berlin",
+  ". ACM",
+  " (Berlin)",
+  " Springer",
+  ". New York: ACM",
+  ". ACM, New York, NY",
+  ", Minneapolis, Minnesota. Association for Computational Linguistics",
+]
+
+test "whatever place or publisher follows them, pages are read or flag their entry" {
+  set_time_limit(120s)
+  (style, paper) = papers[each(0..papers.size)]
+  venue = each("Proceedings of NAACL-HLT", "Proc. NAACL", "Adv. Neural Inf. Process. Syst.")
+  for pages in page_forms {
+    for imprint in imprints {
+      entry = paper.replace("%", venue + pages + imprint).replace("..", ".")
+      reading = read_in(style, entry)
+      is_hidden = reading.starts_with("whole") and not reading.contains("pages=45")
+      expect (if is_hidden { "{entry} {reading}" } else { "" }) == ""
+    }
+  }
+}
+
+test "other numbers in a venue aren't pages" {
+  venue = each(
+    "Proc. CHI, 2–7 June",
+    "Proc. CHI, Jun. 2–7, Berlin",
+    "Europe, 1914–1918, Norton",
+    "Stanford Univ., Tech. Rep. 99-12, Stanford",
+    "Works, Vols. 1–3, Norton",
+    "Cats, 5–9 years old",
+    "Front Page 2",
+    "The First 1,000–2,000 Days",
+  )
+
+  expect read_in("IEEE", "K. Li, “Cats,” {venue}, 2020.")
+    == "whole: Li; title=Cats; venue={venue}; year=2020"
+}
+
+test "nor are those in a closing note" {
+  note = each("(Reprinted from Nature, 3, pp. 45–67)", "Available in Nature, pages 45–67.")
+  expect read_in("APA", "Li, K. (2020). Cats. Verso. {note}")
+    == "whole: Li; year=2020; title=Cats; venue=Verso; leftover={note}"
+}
