@@ -6,6 +6,7 @@
 
 import unicode
 import ./authors { read_authors }
+import ./hidden_pages { hidden_pages_start }
 import ./numbers
 import ./patterns { Pattern, Slot, Step }
 import ./people { Ending, NameOrder }
@@ -39,8 +40,8 @@ const max_editor_starts = 8
 // that step's route at index `previous` had got to.
 type Route { start: Size, at: Size, score: Int, step: Size, previous: Size }
 
-// Returns none if the entry doesn't fit any of the style's patterns. If it holds a second work,
-// only the text before that is read.
+// Returns none if the entry doesn't fit any of the style's patterns. If its free text holds a
+// second work or pages, only what comes before that is read.
 pub fn read_entry(tokens: [Token], style: Style) -> Reading? {
   claim if style.patterns.is_empty() { result is none }
   claim if result is some(reading) { reading.hides_nothing(tokens, style) }
@@ -49,10 +50,11 @@ pub fn read_entry(tokens: [Token], style: Style) -> Reading? {
 
   // What a partial reading leaves unexplained is flagged already.
   end = if reading.is_whole { tokens.size } else { reading.explained_end() }
-  second = second_work_start(tokens, reading.roles, end) else return reading
-  Reading { roles, score, .. } = try best_reading(tokens[..second], style)
+  pages = hidden_pages_start(tokens, reading.roles, end)
+  cut = second_work_start(tokens, reading.roles, pages else end) else pages else return reading
+  Reading { roles, score, .. } = try best_reading(tokens[..cut], style)
   Reading {
-    roles: roles + List.filled(tokens.size - second, Role.leftover),
+    roles: roles + List.filled(tokens.size - cut, Role.leftover),
     is_whole: false,
     score: score - unexplained_end_doubt,
   }

@@ -142,6 +142,7 @@ const page_forms: List<Text> = [
   ", 45–67",
   ": 45–67",
   "; 45–67",
+  ". 45–67",
   ", 4571–4586",
 ]
 
