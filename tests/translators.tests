@@ -1,6 +1,8 @@
 // In Chicago, a sentence after the title that credits a translator or an editor is leftover.
 
-import ./readings { read, style_of }
+import random
+import ./readings { read, read_in, style_of }
+import ./works { publishers, titles, write_publisher }
 
 test "a book's translator is neither in its title nor its publisher" {
   text = """
@@ -17,4 +19,77 @@ test "a book's translator is neither in its title nor its publisher" {
     "whole: Smith; year=1976; title=The Wealth of Nations; leftover=5th; leftover=Edwin Cannan; venue=Chicago: University of Chicago Press",
     "whole: Weber; year=1930; title=The Protestant Ethic; leftover=Talcott Parsons",
   ]
+}
+
+const names: List<Text> = [
+  "Ann Goldstein",
+  "A. M. Sheridan Smith",
+  "Edwin R. Cannan",
+  "J. Strachey",
+  "Henry Louis Gates Jr.",
+  "Henry Louis Gates Jr. and Nellie Y. McKay",
+  "Kim Li, Jo Doe, and Émile de la Cruz",
+  "Kim Li et al.",
+  "the author",
+]
+
+const orders: List<List<Text>> = [
+  ["Translated"],
+  ["Edited"],
+  ["edition", "Translated"],
+  ["Edited", "edition"],
+  ["Edited", "Translated"],
+  ["Translated", "edition", "Edited"],
+  ["edition", "Edited", "Translated"],
+]
+
+fn sentence(text: Str) -> Text {
+  if text.ends_with(".") or text.ends_with("?") { text } else { text + "." }
+}
+
+// Returns a random book, and how it should be read.
+fn credited_book(seed: u64) -> (Text, Text) {
+  var rng = random.new(seed)
+  title = titles[rng.below(titles.size)]
+  var entry = "Li, Kim. 2020. {sentence(title)}", expected = "whole: Li; year=2020; title={title}"
+  for kind in orders[rng.below(orders.size)] {
+    name = names[rng.below(names.size)]
+    entry.add(if kind == "edition" { " 2nd ed." } else { " {kind} by {sentence(name)}" })
+    expected.add("; leftover={if kind == "edition" { "2nd" } else { name }}")
+  }
+
+  // With no publisher, a title's second sentence is taken for one, as README.md says.
+  if rng.below(3) > 0 or title == "Part one. The early years" {
+    publisher = write_publisher(publishers[rng.below(publishers.size)], :chicago)
+    entry.add(" {sentence(publisher)}")
+    expected.add("; venue={publisher}")
+  }
+
+  (entry, expected)
+}
+
+test "any book reads back with any credits, in any order with its edition" {
+  set_time_limit(120s)
+  for seed in 0..2000 {
+    (entry, expected) = credited_book(u64(seed))
+    expect "{entry} {read_in("Chicago", entry)}" == "{entry} {expected}"
+  }
+}
+
+test "so does an article or a chapter" {
+  (rest, fields) = each(
+    ("Nature 12 (3): 1–9.", "venue=Nature; volume=12; issue=3; pages=1–9"),
+    ("In Dogs, 1–9. London: Verso.", "venue=Dogs; pages=1–9; leftover=London: Verso"),
+  )
+
+  name = names[each(0..names.size)]
+  expect read_in("Chicago", "Li, Kim. 2020. “Cats.” Translated by {name}. {rest}")
+    == "whole: Li; year=2020; title=Cats; leftover={name}; {fields}"
+}
+
+test "a credit after the publisher doesn't pull that into the title" {
+  title = each("Cats", "Why do cats purr?")
+  rest = "Translated by Ann Goldstein{each(".", " as Dogs. New York: Knopf.")}"
+  expect read_in("Chicago", "Li, Kim. 2020. {sentence(title)} Paris: Gallimard. {rest}")
+    == "partial: Li; year=2020; title={title}; venue=Paris: Gallimard; leftover={rest}"
 }
