@@ -41,6 +41,7 @@
 - That holds for pages before a place or a publisher too, and the entry is read only up to them. They're known by "p.", "pp.", "page" or "pages", or as a range that punctuation sets off. A range beside a month, or one that starts from 1000 to 2099, is taken for days or years.
 - A closing year with no label or other number beside it, as in "Penguin, 1999.", is never a volume or a page.
 - An edition is leftover, unless it's in brackets after the title, as in APA and ACM, where it's part of the title.
+- In Chicago, and in any style with "Translated by <other>." or "Edited by <other>." in a pattern, such a sentence is never a venue or part of a title, unless it's in brackets or the style's quotes. In Chicago, one or two may follow the title of any work, with an edition before or after a book's. Their names are leftover. One after the publisher flags the entry.
 - A chapter's or a paper's venue is its book or proceedings, and its publisher and editors are leftover, however many there are.
 - An organization, or a name of one word, is all `family`. A particle such as "van" is part of the family name, unless it's written after the given names.
 - A person's name has at most four words in each of its family and given names, apart from initials and particles.

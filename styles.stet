@@ -48,12 +48,17 @@ pub fn chicago() -> Style {
   end = `[ (<month>)][: <pages>]`
   numbers = ` <volume>[ (<issue>)|, no. <issue>]` + end + `|, no. <issue>` + end
   book = `[, vol. <volume>[, edited by <other>]|, edited by <other>[, vol. <volume>]]`
+  edition = `[ <other> ed.]`
+  credits = credit(edition + credit(edition))
   described("Chicago", :first_inverted, [
-    start + `"<title>." <venue>[, <date>|` + numbers + `].`,
-    start + `"<title>." In <venue>` + book + `, <pages>.[ <other>.]`,
-    start + `<title>.[ <other> ed.][ <venue>.]`,
+    start + `"<title>."` + credits + ` <venue>[, <date>|` + numbers + `].`,
+    start + `"<title>."` + credits + ` In <venue>` + book + `, <pages>.[ <other>.]`,
+    start + `<title>.` + edition + credits + `[ <venue>.]`,
   ])
 }
+
+// An optional sentence that names a translator or an editor, and what may follow it.
+fn credit(rest: Str) -> Text { "[ Translated by <other>.{rest}| Edited by <other>.{rest}]" }
 
 // K. Li and J. A. Doe, "Title," Venue, vol. 12, no. 3, pp. 45–67, Jan. 2020.
 pub fn ieee() -> Style {

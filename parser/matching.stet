@@ -16,6 +16,7 @@ import ./second_work { second_work_start }
 import ./set_aside { belongs_among_names, is_shown, may_have_role, spells }
 import ./style { Style }
 import ./tokens { Token }
+import ./translators { cuts_credit, starts_credit, starts_credited_imprint }
 import ./words { has_digit, is_dash, is_link, is_mark, touches, word_at }
 
 // There's a role for each token. `is_whole` is false if the style only explains the entry's start.
@@ -31,6 +32,8 @@ const unexplained_end_doubt = 2
 const open_bracket_doubt = 6
 const open_quote_doubt = 6
 const quoted_title_doubt = 6
+const cut_name_doubt = 6
+const imprint_in_title_doubt = 5
 
 // Trying editors from each comma in a long run of names would take quadratic time and memory. Only
 // the first few are in any doubt, since the end of a venue may pass for names.
@@ -212,7 +215,10 @@ fn advance_through_prose(
 
     if routes.get(waiting) is some(route) and route.at == at {
       score = route.score + score_of_prose(tokens, at, kind)
-      if prose.can_start(tokens, at, kind) and not (open is some(other) and other.score >= score) {
+      is_credit = style.has_credits and kind is :venue and starts_credit(tokens, at)
+      if prose.can_start(tokens, at, kind)
+          and not is_credit
+          and not (open is some(other) and other.score >= score) {
         open = Route { start: at, at, score, step: number, previous: waiting }
         depth = 0
         has_left_quotes = false
@@ -244,6 +250,10 @@ fn advance_through_prose(
         var score = route.score - doubt - more
         if depth > 0 { score -= open_bracket_doubt }
         if is_in_quotes { score -= open_quote_doubt }
+        if style.has_credits and cuts_credit(tokens, route.start, at + 1) {
+          score -= cut_name_doubt
+        }
+
         moved.push(Route { ..route, at: at + 1, score })
       }
 
@@ -257,6 +267,16 @@ fn advance_through_prose(
       }
 
       if depth == 0 { route.score -= prose.passing_doubt(tokens, at, kind) }
+
+      // A title or a venue stops at a credit, unless it's in brackets or the style's quotes.
+      if style.has_credits and kind is not :other and depth == 0 {
+        if kind is :title and starts_credited_imprint(tokens, at + 1) {
+          route.score -= imprint_in_title_doubt
+        }
+
+        is_quoted = kind is :title and is_mark(tokens, route.start - 1, `"'`)
+        if not is_quoted and starts_credit(tokens, at + 1) { open = none }
+      }
     }
   }
 

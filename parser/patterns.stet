@@ -35,6 +35,18 @@ pub fn Pattern.quotes_title(self) -> Bool {
   false
 }
 
+// Whether the pattern has "Translated by <other>." or "Edited by <other>.".
+pub fn Pattern.has_credit(self) -> Bool {
+  rest: List<Step> = [:space, :word("by"), :space, :slot(:other), :symbol(:mark('.'))]
+  for at, step in @steps {
+    if step is :word("Translated" | "Edited") and @steps[at + 1..].first_items(rest.size) == rest {
+      return true
+    }
+  }
+
+  false
+}
+
 pub type Problem =
   | unknown_field(Text)
   | repeated_field(Text)

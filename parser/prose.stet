@@ -123,7 +123,7 @@ pub fn announces_venue(tokens: [Token], at: Int) -> Bool {
 }
 
 // Such as "London:", "St. Louis:" or "Oxford, U.K.:".
-fn starts_imprint(tokens: [Token], start: Size) -> Bool {
+pub fn starts_imprint(tokens: [Token], start: Size) -> Bool {
   for at in start..start + max_place_tokens {
     if is_mark(tokens, at, ":") { return at > start }
     is_in_place = is_capitalized(tokens, at)
@@ -340,7 +340,7 @@ pub fn expects_more(tokens: [Token], at: Int) -> Bool {
     or is_among(tokens, at, number_labels)
 }
 
-fn is_abbreviation(tokens: [Token], at: Int) -> Bool {
+pub fn is_abbreviation(tokens: [Token], at: Int) -> Bool {
   is_initial(tokens, at)
     or is_venue_abbreviation(tokens, at)
     or is_among(tokens, at, closing_abbreviations)
@@ -376,7 +376,7 @@ fn is_venue_abbreviation(tokens: [Token], at: Int) -> Bool {
   is_capitalized(tokens, at) and is_among(tokens, at, venue_abbreviations)
 }
 
-fn is_initial(tokens: [Token], at: Int) -> Bool {
+pub fn is_initial(tokens: [Token], at: Int) -> Bool {
   letter_count(tokens, at) == 1 and not has_digit(tokens, at)
 }
 

@@ -7,7 +7,9 @@ pub type Style {
   pub readonly name: Text,
   pub readonly names: NameOrder,
   internal patterns: List<Pattern>,
-  internal quotes_titles: Bool = false,  // Whether any of its patterns does.
+  // Each of these is true if it is of any pattern.
+  internal quotes_titles: Bool = false,
+  internal has_credits: Bool = false,
 }
 
 // Describes a style by how it writes names, and by a pattern for each kind of entry that it has.
@@ -17,7 +19,8 @@ pub fn Style.new(name: Str, names: NameOrder, patterns: [Str]) -> Style fails Pa
   var compiled = List<Pattern>()
   for pattern in patterns { compiled.push(compile(pattern)) }
   quotes_titles = compiled.any(pattern => pattern.quotes_title())
-  Style { name, names, patterns: compiled, quotes_titles }
+  has_credits = compiled.any(pattern => pattern.has_credit())
+  Style { name, names, patterns: compiled, quotes_titles, has_credits }
 }
 
 // A style that nothing fits.

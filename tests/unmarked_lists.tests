@@ -179,7 +179,7 @@ test "nor does a year in the second half of a link" {
   expect entries.size == 2 and entries[0].starts_with("whole")
 }
 
-test "a publisher that's wrapped stays with its entry, which keeps its flag" {
+test "a publisher that's wrapped stays with its entry" {
   text = """
     Anderson, Benedict. 1983. Imagined Communities. London: Verso.
     Bourdieu, Pierre. 1977. Outline of a Theory of Practice. Translated by Richard Nice.
@@ -190,7 +190,7 @@ test "a publisher that's wrapped stays with its entry, which keeps its flag" {
   expect style_of(text) == "Chicago"
   expect read(text) == [
     "whole: Anderson; year=1983; title=Imagined Communities; venue=London: Verso",
-    "partial: Bourdieu; year=1977; title=Outline of a Theory of Practice; venue=Translated by Richard Nice; leftover=Cambridge: Cambridge University Press.",
+    "whole: Bourdieu; year=1977; title=Outline of a Theory of Practice; leftover=Richard Nice; venue=Cambridge: Cambridge University Press",
     "whole: Bourdieu@1; year=1990; title=The Logic of Practice; venue=Stanford: Stanford University Press",
   ]
 }
