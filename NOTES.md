@@ -16,7 +16,7 @@
 4. The style that's chosen explains at least as many entries as any other that I offered.
 5. An entry that doesn't fit that style is flagged and has no fields, and a field that's missing stays missing.
 6. A dash gets its authors from the entry just above, and from nowhere else. Beside other names, it gives me one author at most, from the same place there. Below a misfit, it's left unfilled and flagged.
-7. Where numbers, bullets, indents or blank lines mark my entries, the places where lines wrap change no entry, field or flag. With no marks, an ending that holds a year may be split off, and an entry with neither a name nor a year may be joined to the one above. An entry there may also be cut at a line that opens like a person's name or follows a very short one, and a misfit may be cut wherever a piece of it fits.
+7. Where numbers, bullets, indents or blank lines mark my entries, the places where lines wrap change no entry, field or flag. With no marks, an ending that holds a year may be split off, and an entry with neither a name nor a year may be joined to the one above. A line there that opens with a person's name, and breaks off later in the list of authors, belongs with the next whenever the two fit as one entry, so a heading that looks like such names may join the entry below. Anywhere else, an entry there may still be cut at a line that opens like a person's name or follows a very short one, and a misfit may be cut wherever a piece of it fits.
 8. An entry that starts on its own line, and has a name or a year, never disappears into the complete entry above it. The first two open questions give the exceptions.
 
 ## Other rules that a user would notice
@@ -29,6 +29,7 @@
 - A number or a bullet that's out of step with the list's others, as in a wrap before "1 May", isn't a mark, and nor is a decimal such as "2.0". One that's in step is, such as a "4." that's wrapped to the start of a line in the last entry, number 3. A count may skip a number.
 - README.md has the rule for text that a list without marks leaves unexplained. There, an entry is complete if the style reads it wholly or in part. If it has a venue, stretching its title or venue over the text only explains that text if it also finds a volume, an issue or pages.
 - A publisher's place, such as "Cambridge, MA:", isn't a name, and never starts a work. "Jane Doe" is a name only if more text follows, and if it has no word such as "Press" or "Books".
+- A line of authors may open with a dash too. It doesn't open with a person's name if it follows a comma, or if the name ends in a word such as "Books" and has no initial.
 - The known notes start with a word such as "Accessed", "Retrieved" or "Available", or stand alone in brackets.
 - With no marks, an entry is tried across at most 16 line breaks that could each have started another, and 3 that were likely to, not counting those in a list of five or more authors or editors. What's beyond them comes back as a flagged entry.
 - Only a well-known heading on the first line is set aside. Any other, such as "Week 2", is a flagged entry if it's the first line or a blank line or a mark sets it off. Otherwise it's the end of the entry above. A running header in the middle of an entry isn't recognized.

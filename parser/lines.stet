@@ -29,7 +29,7 @@ pub data Line { start: Size, body: Size, chance: Chance, mark: Mark = :unknown }
 const conjunctions = vocabulary("and")
 
 // Capitalized words with one of these among them aren't a person's name, as in "Penguin Books".
-const publishing_words = vocabulary("""
+pub const publishing_words = vocabulary("""
   archive books conference dissertation edition issue journal library meeting online paper press
   publishers publishing report review series the thesis univ volume
   """)
@@ -74,9 +74,7 @@ pub fn chance_at(tokens: [Token], at: Size, follows_short_line: Bool) -> Chance 
   has_names = starts_with_names(tokens, at)
   could_start = has_names or could_start_entry(tokens, at)
   last = at - 1
-  if is_mark(tokens, last, ",;:&(")
-      or is_dash(tokens, last)
-      or is_among(tokens, last, conjunctions) {
+  if is_joint(tokens, last) {
     return if has_names { :unlikely } else { :impossible }
   }
 
@@ -93,6 +91,11 @@ pub fn chance_at(tokens: [Token], at: Size, follows_short_line: Bool) -> Chance 
   if follows_short_line { return :likely }
   could_be_one_name = is_capitalized(tokens, last) and is_capitals(tokens, at, 1)  // John A. Smith
   if has_names and not could_be_one_name { :possible } else { :unlikely }
+}
+
+// Whether the token joins what's before it to what's after it, as a comma does.
+pub fn is_joint(tokens: [Token], at: Int) -> Bool {
+  is_mark(tokens, at, ",;:&(") or is_dash(tokens, at) or is_among(tokens, at, conjunctions)
 }
 
 pub fn could_end_entry(tokens: [Token], last: Int) -> Bool {

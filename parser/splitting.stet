@@ -9,12 +9,13 @@ import ./style { Style }
 import ./tokens { Token }
 import ./unexplained { settle_unexplained }
 import ./words { is_among, is_capitalized, is_mark, starts_lower }
+import ./wrapped_authors { without_wrapped_authors }
 
 // Trying every run of lines would take cubic time on text that isn't a list. So a run that's tried
 // as one entry has at most this many lines that could each have started another, and that were
 // likely to.
-const max_doubtful_lines = 16
-const max_likely_lines = 3
+pub const max_doubtful_lines = 16
+pub const max_likely_lines = 3
 
 // With this many authors, a line break among them is no longer in doubt.
 const long_author_list = 5
@@ -30,7 +31,7 @@ type Plan { score: Int, next: Size, fits: Bool = false, is_whole: Bool = false }
 
 // Returns the lines that start entries.
 pub fn split(tokens: [Token], all_lines: [Line], style: Style) -> List<Line> {
-  lines = possible_starts(tokens, all_lines, style)
+  lines = without_wrapped_authors(tokens, possible_starts(tokens, all_lines, style), style)
   var plans = List.filled(lines.size, Plan { score: 0, next: lines.size })
 
   // The best that can follow an entry that doesn't fit, and that has gone on to the current line.
