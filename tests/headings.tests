@@ -1,6 +1,11 @@
 // A syllabus's headings, such as "Week 3: Networks", are flagged entries of their own.
 
-import ./readings { read, style_of }
+import random
+import references { Style }
+import references/styles
+import ./readings { read, read_with, split, style_of }
+import ./samples { samples }
+import ./works { Kind, Manual, random_work, write, write_authors }
 
 test "a syllabus's headings aren't publishers" {
   (bullet, gap) = each(("", ""), ("• ", ""), ("", "\n"))
@@ -25,4 +30,128 @@ test "a syllabus's headings aren't publishers" {
     "misfit: leftover=Unit 4 – Power",
     "whole: Cohen; year=1992; title=Outcomes at Week 12: A primer; venue=Psychological Bulletin; volume=112; issue=1; pages=155–159",
   ]
+}
+
+type Layout = flush | numbered | bulleted | hanging | indented | spaced
+
+// Each line break in the entry is a wrap.
+fn set_out(entry: Str, number: Int, layout: Layout) -> Text {
+  match layout {
+    :flush | :spaced => entry
+    :numbered => "{number}. {entry}"
+    :bulleted => "• {entry}"
+    :hanging => entry.replace("\n", "\n    ")
+    :indented => "    {entry}"
+  }
+}
+
+const headings: List<Text> = [
+  "Week 2",
+  "WEEK 10",
+  "session 3",
+  "Week 3: Social Networks",
+  "Lecture 7: Race, Class, and Gender",
+  "Unit 4 – Power",
+  "Unit 5-What we fight for",
+  "Session 12 — Europe, 1914–1918 (part 2)",
+  "Week 6: Why do cats purr?",
+]
+
+// A work that may have lost its last period, its publisher or both, or one that fits no style.
+fn random_entry(edit rng: random.Rng, manual: Manual) -> Text {
+  if rng.below(8) == 0 { return "Roe, A. B., personal letter to the author" }
+  work = random_work(edit rng, Kind.all[rng.below(Kind.all.size)])
+  var entry = write(work, write_authors(work.people, manual), manual)
+  if work.kind is :book and manual is :apa | :harvard | :chicago | :acm and rng.below(2) == 0 {
+    entry = entry.cut_text(work.title).0
+      + work.title
+      + if work.title.ends_with("?") { "" } else { "." }
+  }
+
+  if rng.below(3) == 0 { entry.trim_suffix(".") } else { entry }
+}
+
+test "in any layout, headings stand alone and change nothing else" (
+  manual: Manual,
+  layout: Layout,
+  seed: u64,
+) {
+  set_time_limit(120s)
+  var rng = random.new(seed), text = "", expected = List<Text>()
+  offered = [styles.all()[Int(manual)]]
+  indent = ["", "", "        "][rng.below(3)]
+  above = ["\n", "\n\n"][rng.below(2)]
+  below = ["\n", "\n", "\n\n"][rng.below(3)]
+  gap = if layout is :spaced { "\n\n" } else { "\n" }
+  var number = 0
+  for section in 0..4 {
+    for _ in 0..=rng.below(2) {
+      if section == 0 and rng.below(2) == 0 { break }
+      heading = headings[rng.below(headings.size)]
+      text = text.trim_end() + above + indent + heading + below
+      expected.push("misfit: leftover={heading}")
+    }
+
+    // The list may end with its headings.
+    if section == 3 and rng.below(2) == 0 { break }
+
+    // An entry that's damaged has a section to itself, so that only headings are beside it.
+    entries: List<Text> = if rng.below(2) == 0 {
+      [random_entry(edit rng, manual)]
+    } else {
+      [samples[Int(manual)].plain[0], samples[Int(manual)].plain[1]]
+    }
+
+    for entry in entries {
+      number += 1
+      wrapped = if layout is :flush { entry } else { wrap_last_word(entry) }
+      text.add(set_out(wrapped, number, layout) + gap)
+      expected.append(read_with(offered, entry))
+    }
+  }
+
+  expect (text, read_with(offered, text)) == (text, expected)
+}
+
+fn wrap_last_word(entry: Str) -> Text {
+  (start, last) = entry.cut_last(' ')
+  "{start}\n{last else ""}"
+}
+
+test "a heading is flagged even in a style that it would fit" {
+  style = Style.new("titles", :given_family, ["<title>"])
+  expect read_with([style], "• Cats\nWeek 2\n• Dogs")
+    == ["whole: title=Cats", "misfit: leftover=Week 2", "whole: title=Dogs"]
+}
+
+test "a dash below a heading is left unfilled" {
+  expect read("Li, K. (2020). Cats.\nWeek 2\n———. (2021). Dogs.")[2]
+    == "whole: unfilled dash; year=2021; title=Dogs"
+}
+
+test "a line that only looks like a heading is a wrap, if no entry starts below it" {
+  (style, entry) = each(
+    (0, "Cohen, J. (1992). Outcomes at\nWeek 12\nin adults. Nature, 112(1), 155–159."),
+    (0, "Cohen, J. (1992). Cats.\nWeek 12: lessons from\nSouth Africa. Nature, 112(1), 155–159."),
+    (0, "Cohen, J. (1992). Trial outcomes\nWeek 12: Urban\nSouth Africa. Nature, 112(1), 155–159."),
+    (0, "Unit 731: Japan’s secret\nbiological warfare. (1989). Free Press."),
+    (2, "Roe, Ann.\nUnit 731: The\nSecret Army. A History. Norton, 2000."),
+    (4, "K. Li, “Cats,” in Proc. CHI,\nSession 3: Dogs,\nJ. Doe, Ed. London: Verso, 2020."),
+    (5, "Li K. Cats.\nWeek 12: results of the\nGlobal Health Study. A review. Lancet. 2020;1:2."),
+  )
+
+  layout = each(Layout.all)
+  entries: List<Text> = [samples[style].plain[0], entry, samples[style].plain[1]]
+  var text = ""
+  for index, each_entry in entries {
+    text.add(set_out(each_entry, index + 1, layout) + if layout is :spaced { "\n\n" } else { "\n" })
+  }
+
+  expect (text, split(text)) == (text, entries.map(each => each.replace("\n", " ")))
+}
+
+test "any other heading is the end of the entry above, as a wrap would be" {
+  heading = each("Week two", "Topic 2", "Week 2 Networks", "Week 2: St. Paul", "Weeks 2", "Week 2a")
+  above = "Li, K. (2020). Cats. Nature, 1."
+  expect split("{above}\n{heading}\n{above}") == ["{above} {heading}", above]
 }
