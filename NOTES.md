@@ -16,8 +16,9 @@
 4. The style that's chosen explains at least as many entries as any other that I offered.
 5. An entry that doesn't fit that style is flagged and has no fields, and a field that's missing stays missing.
 6. A dash gets its authors from the entry just above, and from nowhere else. Beside other names, it gives me one author at most, from the same place there. Below a misfit, it's left unfilled and flagged.
-7. Where numbers, bullets, indents or blank lines mark my entries, the places where lines wrap change no entry, field or flag. With no marks, an ending that holds a year may be split off, and an entry with neither a name nor a year may be joined to the one above. A line there that opens with a person's name, and breaks off later in the list of authors, belongs with the next whenever the two fit as one entry, so a heading that looks like such names may join the entry below. Anywhere else, an entry there may still be cut at a line that opens like a person's name or follows a very short one, and a misfit may be cut wherever a piece of it fits.
+7. Where numbers, bullets, indents or blank lines mark my entries, the places where lines wrap change no entry, field or flag, except that between blank lines, a wrap after an entry's first word may pass for a heading. In any layout, a wrapped ending that looks like a syllabus's heading is taken for one. With no marks, an ending that holds a year may be split off, and an entry with neither a name nor a year may be joined to the one above. A line there that opens with a person's name, and breaks off later in the list of authors, belongs with the next whenever the two fit as one entry, so a heading that looks like such names may join the entry below. Anywhere else, an entry there may still be cut at a line that opens like a person's name or follows a very short one, and a misfit may be cut wherever a piece of it fits.
 8. An entry that starts on its own line, and has a name or a year, never disappears into the complete entry above it. The first two open questions give the exceptions.
+9. A syllabus's heading, as defined below, is a flagged entry of its own. It's never in a field, and never flags the entry above it.
 
 ## Other rules that a user would notice
 - A style explains an entry if it accounts for all of it, apart from a closing link or note.
@@ -32,7 +33,9 @@
 - A line of authors may open with a dash too. It doesn't open with a person's name if it follows a comma, or if the name ends in a word such as "Books" and has no initial.
 - The known notes start with a word such as "Accessed", "Retrieved" or "Available", or stand alone in brackets.
 - With no marks, an entry is tried across at most 16 line breaks that could each have started another, and 3 that were likely to, not counting those in a list of five or more authors or editors. What's beyond them comes back as a flagged entry.
-- Only a well-known heading on the first line is set aside. Any other, such as "Week 2", is a flagged entry if it's the first line or a blank line or a mark sets it off. Otherwise it's the end of the entry above. A running header in the middle of an entry isn't recognized.
+- A syllabus's heading is a line that's just "Week", "Unit", "Session" or "Lecture", in any case, and a number in digits, perhaps followed by a colon or a dash and any text with no period. The next line has to start an entry or be another heading, or the list has to end. It's a misfit in every layout and style, so a dash below it is left unfilled.
+- The next line starts an entry there if it has the list's mark. With no marks, it does if it fits, opens with a name or holds a year, unless it reads better as the rest of the entry above. The layout is judged without such headings, and blank lines beside them only mark entries if the list has other blank lines too.
+- Only a well-known heading on the first line is set aside. Any other that isn't a syllabus's, such as "Books", is a flagged entry if it's the first line or a blank line or a mark sets it off. Otherwise it's the end of the entry above. A running header in the middle of an entry isn't recognized.
 - Links, and notes such as "Retrieved from …" or "(Reprint)", may end an entry without flagging it. A title or a venue never holds a link.
 - An entry's last period may be missing, and so may the style's period after an initial, a question mark or a quoted sentence, or before "(2020)".
 - An entry may have a last period that its pattern lacks. It's leftover only if the pattern has no period anywhere.

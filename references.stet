@@ -13,8 +13,8 @@ import ./parser/credits {
 import ./parser/entries
 import ./parser/layout { heading_size, lay_out }
 import ./parser/lists {
-  Attempt, are_all_misfits, authors_are_listed, authors_are_traced, misfits_have_no_fields,
-  never_overlap, parts_are_whole_characters, read_list,
+  Attempt, are_all_misfits, authors_are_listed, authors_are_traced, headings_stand_alone,
+  misfits_have_no_fields, never_overlap, parts_are_whole_characters, read_list,
 }
 import ./parser/patterns
 import ./parser/people
@@ -119,6 +119,9 @@ pub fn parse(text: Str, styles: [Style]) -> ReferenceList {
         or is_accounted_for(token, result.entries, styles[chosen])
     }
   }
+
+  // A line such as "Week 2" is a misfit of its own, if the next starts an entry or the list ends.
+  claim headings_stand_alone(result.entries, tokenize(text)[heading_size(tokenize(text))..])
 
   // Nothing is made up for an entry that doesn't fit.
   claim misfits_have_no_fields(result.entries)

@@ -2,11 +2,11 @@
 
 import ./credits { lists_its_authors }
 import ./entries { Entry, Fit, build_entry }
+import ./headings { find_cuts, heading_end, split_between_headings }
 import ./lines { Line }
 import ./matching { read_entry }
 import ./roles { Role }
 import ./set_aside { is_accounted_for, may_have_role }
-import ./splitting { split }
 import ./style { Style }
 import ./tokens { Token, are_in_order, are_pieces_of }
 
@@ -21,10 +21,13 @@ pub fn read_list(tokens: [Token], lines: [Line], style: Style) -> Attempt {
   claim authors_are_traced(result.entries)
   claim authors_are_listed(result.entries)
   claim every token in tokens { is_accounted_for(token, result.entries, style) }
+  claim headings_stand_alone(result.entries, tokens)
   claim if are_all_misfits(result.entries) { result.score == 0 }
   claim if style.patterns.is_empty() { are_all_misfits(result.entries) }
 
-  label_sizes = Map.of(split(tokens, lines, style), line => (line.start, line.body - line.start))
+  starts = split_between_headings(tokens, lines, style)
+  label_sizes = Map.of(starts, line => (line.start, line.body - line.start))
+  cuts = find_cuts(tokens, label_sizes)
   var attempt = Attempt {}, start: Size = 0
   for last in 0..tokens.size {
     invariant start <= last and (last < tokens.size or start == last)
@@ -37,13 +40,21 @@ pub fn read_list(tokens: [Token], lines: [Line], style: Style) -> Attempt {
     invariant misfits_have_no_fields(attempt.entries)
     invariant authors_are_traced(attempt.entries)
     invariant authors_are_listed(attempt.entries)
+    invariant headings_stand_alone(attempt.entries, tokens)
+    invariant (start == 0 or cuts[start])
+      and every at in start + 1..=last { at == tokens.size or not cuts[at] }
     invariant every token in tokens[..start] { is_accounted_for(token, attempt.entries, style) }
 
     end = last + 1
-    if end < tokens.size and not label_sizes.has(end) { continue }
+    if not cuts[end] { continue }
 
-    label_size = label_sizes.get(start) else panic("the first line starts an entry")
-    (roles, fit, score) = assign_roles(tokens[start..end], label_size, style)
+    (roles, fit, score) = if heading_end(tokens, start) == end {
+      (List.filled(end - start, Role.leftover), Fit.misfit, 0)
+    } else {
+      label_size = label_sizes.get(start) else panic("the first line starts an entry")
+      assign_roles(tokens[start..end], label_size, style)
+    }
+
     attempt.entries.push(build_entry(tokens[start..end], roles, fit, attempt.entries))
     attempt.score += score
     start = end
@@ -119,6 +130,17 @@ pub spec fn authors_are_traced(entries: [Entry]) -> Bool {
 // Each entry's authors are exactly those that its names and dashes stand for, in order.
 pub spec fn authors_are_listed(entries: [Entry]) -> Bool {
   every index, entry in entries { lists_its_authors(entry, entries[..index]) }
+}
+
+// If an entry ends with a line that has a heading's form, it's just that line, and a misfit.
+pub spec fn headings_stand_alone(entries: [Entry], tokens: [Token]) -> Bool {
+  every entry in entries {
+    every at in 0..tokens.size {
+      if heading_end(tokens, at) is some(end) and entry.span.end == tokens[end - 1].span.end {
+        entry.span.start == tokens[at].span.start and entry.fit is :misfit
+      }
+    }
+  }
 }
 
 // Whether every part starts and ends where tokens do.

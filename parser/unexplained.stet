@@ -131,7 +131,7 @@ fn explained_end(tokens: [Token], breaks: [Size], style: Style) -> Size {
 
 // Whether the longer reading makes sense of the text below the shorter one. A title or a venue can
 // be stretched over almost anything, so fitting isn't enough.
-fn explains_more(tokens: [Token], above: Reading, longer: Reading) -> Bool {
+pub fn explains_more(tokens: [Token], above: Reading, longer: Reading) -> Bool {
   start = above.roles.size
   end = longer.explained_end()
   if end <= start or is_plainly_a_name(tokens, start) { return false }

@@ -54,6 +54,7 @@ const headings: List<Text> = [
   "Unit 4 – Power",
   "Unit 5-What we fight for",
   "Session 12 — Europe, 1914–1918 (part 2)",
+  "Week 4:",
   "Week 6: Why do cats purr?",
 ]
 
@@ -118,6 +119,28 @@ fn wrap_last_word(entry: Str) -> Text {
   "{start}\n{last else ""}"
 }
 
+test "a heading above an entry that doesn't fit leaves the one above alone" {
+  above = "Li, K. (2020). Cats. {each("Verso.", "Verso", "Nature, 1.")}"
+  heading = each("Week 2", "Week 4:", "Week 3: Social Networks")
+  misfit = each("3M Company, Annual report, 2019.", "Doe J, letter.")
+  text = each("{above}\n{heading}\n{misfit}", "1. {above}\n{heading}\n1. {misfit}\n2. {above}")
+  expect read_with([styles.apa()], text)[..3]
+    == read(above) + ["misfit: leftover={heading}", "misfit: leftover={misfit}"]
+}
+
+test "blank lines around headings don't make a list spaced" {
+  [first, second] = samples[0].plain else panic("there are two plain entries")
+  entries: List<Text> = [first, "3M Company, Annual report, 2019.", "Week 2", second]
+  expect split(entries.join("\n").replace("Week 2", "\nWeek 2\n")) == entries
+}
+
+test "a label that's alone above a heading is a misfit" {
+  entry = samples[0].plain[0]
+  entries = read("1. {entry}\n2.\nWeek 2\n{entry}")
+  expect entries[1].starts_with("misfit")
+    and entries[2..] == ["misfit: leftover=Week 2"] + read(entry)
+}
+
 test "a heading is flagged even in a style that it would fit" {
   style = Style.new("titles", :given_family, ["<title>"])
   expect read_with([style], "• Cats\nWeek 2\n• Dogs")
@@ -136,6 +159,7 @@ test "a line that only looks like a heading is a wrap, if no entry starts below 
     (0, "Cohen, J. (1992). Trial outcomes\nWeek 12: Urban\nSouth Africa. Nature, 112(1), 155–159."),
     (0, "Unit 731: Japan’s secret\nbiological warfare. (1989). Free Press."),
     (2, "Roe, Ann.\nUnit 731: The\nSecret Army. A History. Norton, 2000."),
+    (5, "Google. Cats.\nLecture 3: The Rise of\nModern Europe. 2nd ed. St. Louis: Mosby; 1909."),
     (4, "K. Li, “Cats,” in Proc. CHI,\nSession 3: Dogs,\nJ. Doe, Ed. London: Verso, 2020."),
     (5, "Li K. Cats.\nWeek 12: results of the\nGlobal Health Study. A review. Lancet. 2020;1:2."),
   )

@@ -46,6 +46,10 @@ const text_pieces: List<Text> = [
   "•",
   "É",
   "References",
+  "Week 2",
+  "\nUnit 3: Cats\n",
+  "Translated by",
+  "pages",
   ".",
   ".",
   ",",
