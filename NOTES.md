@@ -42,7 +42,7 @@
 - A year is four digits from 1000 to 2999, perhaps with a letter, or a pair such as "1900/1953" or "(1990–1995)". "n.d." and "in press" fit in its place, but are leftover, and the entry has no year.
 - An article's number, as in "Article 5", is its pages if it has no others. A count such as "50 pages" and a newspaper's closing date are leftover.
 - A volume, an issue or pages in a form that the style lacks flag the entry, and aren't left in its title or venue. A number with only a space before it, as in "Nature 12", may be taken for part of the venue's name, and so may a volume that a publisher follows.
-- That holds for pages before a place or a publisher too, and the entry is read only up to them. They're known by "p.", "pp.", "page" or "pages", or as a range that punctuation sets off. A range beside a month, or one that starts from 1000 to 2099, is taken for days or years.
+- That holds for pages before a place or a publisher too, and the entry is read only up to them. They're known by "p.", "pp.", "page" or "pages", or as a range that punctuation sets off. A range beside a month is taken for days. One that starts from 1000 to 2099 is taken for years, except after a word such as "Proceedings" or "Conference".
 - A closing year with no label or other number beside it, as in "Penguin, 1999.", is never a volume or a page.
 - An edition is leftover, unless it's in brackets after the title, as in APA and ACM, where it's part of the title.
 - In Chicago, and in any style with "Translated by <other>." or "Edited by <other>." in a pattern, such a sentence is never a venue or part of a title, unless it's in brackets or the style's quotes. In Chicago, one or two may follow the title of any work, with an edition before or after a book's. Their names are leftover. One after the publisher flags the entry.

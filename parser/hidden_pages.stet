@@ -12,6 +12,8 @@ import ./words {
 
 const page_labels = vocabulary("p pp page pages")
 
+const meeting_words = vocabulary("conf conference meeting proc proceedings symp symposium workshop")
+
 // A range after one of these numbers something else, as in "Tech. Rep. 99-12".
 const other_labels = vocabulary("ch chap chaps doc no nos pt pts pub rep ser vol vols")
 
@@ -19,7 +21,7 @@ const other_labels = vocabulary("ch chap chaps doc no nos pt pts pub rep ser vol
 pub fn hidden_pages_start(tokens: [Token], roles: [Role], end: Size) -> Size? {
   first = try roles.find_where(role => role is :title | :venue)
   has_pages = roles.has(:pages)
-  var bracket: Size? = none
+  var bracket: Size? = none, is_meeting = false
 
   // A title may hold any numbers, but its second sentence may really be the venue.
   var is_past_title = roles[first] is :venue
@@ -30,6 +32,7 @@ pub fn hidden_pages_start(tokens: [Token], roles: [Role], end: Size) -> Size? {
       is_past_title = true
     }
 
+    if is_past_title and is_among(tokens, at, meeting_words) { is_meeting = true }
     if is_mark(tokens, at, "([") { bracket = at }
     if is_mark(tokens, at, ")]") { bracket = none }
 
@@ -40,7 +43,7 @@ pub fn hidden_pages_start(tokens: [Token], roles: [Role], end: Size) -> Size? {
       role is :venue and starts_labeled_pages(tokens, at)
     } else {
       (role is :venue or could_hide)
-        and (starts_labeled_pages(tokens, at) or starts_range(tokens, at))
+        and (starts_labeled_pages(tokens, at) or starts_range(tokens, at, is_meeting))
     }
 
     if is_hidden {
@@ -61,7 +64,7 @@ fn starts_labeled_pages(tokens: [Token], at: Size) -> Bool {
 }
 
 // Such as the "45–67" of "Proc. CHI, 45–67, Berlin", but not days, years or "5–9 years old".
-fn starts_range(tokens: [Token], at: Size) -> Bool {
+fn starts_range(tokens: [Token], at: Size, is_meeting: Bool) -> Bool {
   if not starts_with_digit(tokens, at) or not is_dash(tokens, at + 1) { return false }
   before = at - 1
   is_set_off = is_mark(tokens, before, ";:(")
@@ -72,8 +75,8 @@ fn starts_range(tokens: [Token], at: Size) -> Bool {
   is_counted = starts_lower(tokens, after) or is_dash(tokens, after)
   is_date = is_month(tokens, before - 1) or is_month(tokens, after)
 
-  // Many proceedings have more than 2,100 pages, and few names hold a year that's so late.
-  is_span_of_years = is_year(tokens, at) and tokens[at].text < "2100"
+  // A book's name may hold years, though hardly such late ones. A meeting's doesn't.
+  is_span_of_years = is_year(tokens, at) and tokens[at].text < "2100" and not is_meeting
   is_set_off
     and starts_with_digit(tokens, at + 2)
     and not is_counted

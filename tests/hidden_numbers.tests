@@ -171,6 +171,12 @@ test "whatever place or publisher follows them, pages are read or flag their ent
   }
 }
 
+test "a paper's pages aren't taken for years" {
+  (style, paper) = papers[each(0..papers.size)]
+  entry = paper.replace("%", "Proceedings of ACL, 1715–1725, Berlin")
+  expect (entry, read_in(style, entry).starts_with("whole")) == (entry, false)
+}
+
 test "other numbers in a venue aren't pages" {
   venue = each(
     "Proc. CHI, 2–7 June",
