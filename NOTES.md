@@ -1,13 +1,8 @@
 # Notes
 
 ## Open questions about the spec
-- **Which wins, where a wrap and a lost mark look the same?** In a marked list, a whole entry on an unmarked line is taken to have lost its mark, and a first line without punctuation above one, between blank lines, is taken for a heading. A misfit that has lost its mark can't be told from a wrap, so it's joined to the entry above, and flags it unless the style reads it as more of that entry. So is an organization's entry that has lost its mark below a misfit with no year.
-- **Is an entry that stops before its venue or publisher complete?** We let the style read the next line as that, since that's the usual wrap. So "Doe J, letter." can vanish there, though "Doe, J., letter." can't. So can a work that we can't tell from the rest of a title, such as one with no author: MLA's "Roe, Ann. Personal interview." above "Beowulf. Norton, 2000." comes back as one unflagged book.
-- **Should a reading that can't be told from another be flagged?** We take the likelier one and don't flag it, since flagging would also catch many entries that are read rightly. These come back wrong:
-  - A venue takes in its publisher in MLA's "Proceedings of CHI, ACM, 2020" and in ACM's "In Int. Conf. Mach. Learn. PMLR, 1–9".
-  - A year is the volume in APA's "Proc. CHI, 2020, 1–9", as it really is in some journals.
-  - "Li, Kim. Cats. Verso, 2020." in an IEEE list is by "Li", as "Plato, Republic" is by Plato. "Li, Mary Jane, Jo Doe" in an ACM list is three authors.
-  - The number in "10 Downing Street" is a label, if that's the list's first author.
+- **May rule 7 keep what's left of its exception for lists with no marks?** Wraps after the first author no longer need it, but some others do, so the rule still admits them. "Halpern" above "SD, Ubel PA. …" gives a flagged "Halpern" and a work by "SD", since that looks just like the heading "Reports" above "WHO, Li K. …". A publisher such as "W. W. Norton" on a line of its own may be split off too.
+- **Is a publisher that looks like names part of the entry below?** We take it to be, as rule 7 says of any such line. So in an ACM list with no marks, "Springer Verlag, Berlin" on a line of its own, with no last period, joins the authors below it, unflagged.
 
 ## Rules that must always hold
 1. Every field that I get is a piece of my text, or is marked as inherited from an earlier entry.
@@ -16,8 +11,12 @@
 4. The style that's chosen explains at least as many entries as any other that I offered.
 5. An entry that doesn't fit that style is flagged and has no fields, and a field that's missing stays missing.
 6. A dash gets its authors from the entry just above, and from nowhere else. Beside other names, it gives me one author at most, from the same place there. Below a misfit, it's left unfilled and flagged.
-7. Where numbers, bullets, indents or blank lines mark my entries, the places where lines wrap change no entry, field or flag, except that between blank lines, a wrap after an entry's first word may pass for a heading. In any layout, a wrapped ending that looks like a syllabus's heading is taken for one. With no marks, an ending that holds a year may be split off, and an entry with neither a name nor a year may be joined to the one above. A line there that opens with a person's name, and breaks off later in the list of authors, belongs with the next whenever the two fit as one entry, so a heading that looks like such names may join the entry below. Anywhere else, an entry there may still be cut at a line that opens like a person's name or follows a very short one, and a misfit may be cut wherever a piece of it fits.
-8. An entry that starts on its own line, and has a name or a year, never disappears into the complete entry above it. The first two open questions give the exceptions.
+7. Where numbers, bullets, indents or blank lines mark my entries, the places where lines wrap change no entry, field or flag. With no marks, a line that opens with a person's name, and breaks off later in the list of authors, belongs with the next whenever the two fit as one entry. These are the exceptions:
+   - In any layout, a wrapped ending that looks like a syllabus's heading is taken for one.
+   - Between blank lines, a wrap after an entry's first word, or its first few, may pass for a heading.
+   - With no marks, a heading that looks like a line of authors may join the entry below.
+   - With no marks, an ending that holds a year may be split off, and an entry with neither a name nor a year may be joined to the one above. Apart from those wraps among its authors, an entry there may be cut at a line that opens like a person's name or follows a very short one, and a misfit may be cut wherever a piece of it fits.
+8. An entry that starts on its own line, and has a name or a year, never disappears into the complete entry above it. The exceptions are below, for an entry that has lost its mark and for one below an entry that stops at its title.
 9. A syllabus's heading, as defined below, is a flagged entry of its own. It's never in a field, and never flags the entry above it.
 
 ## Other rules that a user would notice
@@ -27,6 +26,9 @@
 - An entry starts at the start of a line. Two entries on one line come back as one, which is flagged if the second is known for a work, as below.
 - A title or a venue never runs on into another work. One is known by a sentence that starts with authors and then a year or a title, or by a second title in quotes. The entry is read only up to there, and is flagged if it holds any more.
 - Numbers, bullets, indents or blank lines decide where entries start, if most of the list agrees on them. Otherwise the style decides. A list with a blank line after every line may be double-spaced, so there the style can still join two lines. One that only wraps after periods may be taken for spaced.
+- In a marked list, a whole entry on an unmarked line is taken to have lost its mark, and a first line without punctuation above one, between blank lines, is taken for a heading. A misfit that has lost its mark can't be told from a wrap, so it's joined to the entry above, and flags it unless the style reads it as more of that entry. So is an organization's entry that has lost its mark below a misfit with no year.
+- Below an entry that stops before its venue or publisher, the style may read the next line as that, since that's the usual wrap. So "Doe J, letter." can vanish there, though "Doe, J., letter." can't. So can a work that we can't tell from the rest of a title, such as one with no author.
+- Where two readings can't be told apart, we take the likelier one and don't flag it. README.md lists those that come back wrong.
 - A number or a bullet that's out of step with the list's others, as in a wrap before "1 May", isn't a mark, and nor is a decimal such as "2.0". One that's in step is, such as a "4." that's wrapped to the start of a line in the last entry, number 3. A count may skip a number.
 - README.md has the rule for text that a list without marks leaves unexplained. There, an entry is complete if the style reads it wholly or in part. If it has a venue, stretching its title or venue over the text only explains that text if it also finds a volume, an issue or pages.
 - A publisher's place, such as "Cambridge, MA:", isn't a name, and never starts a work. "Jane Doe" is a name only if more text follows, and if it has no word such as "Press" or "Books".
