@@ -36,7 +36,7 @@
 - The known notes start with a word such as "Accessed", "Retrieved" or "Available", or stand alone in brackets.
 - With no marks, an entry is tried across at most 16 line breaks that could each have started another, and 3 that were likely to, not counting those in a list of five or more authors or editors. What's beyond them comes back as a flagged entry.
 - A syllabus's heading is a line that's just "Week", "Unit", "Session" or "Lecture", in any case, and a number in digits, perhaps followed by a colon or a dash and any text with no period. The next line has to start an entry or be another heading, or the list has to end. It's a misfit in every layout and style, so a dash below it is left unfilled.
-- The next line starts an entry there if it has the list's mark. With no marks, it does if it fits, opens with a name or holds a year, unless it reads better as the rest of the entry above. The layout is judged without such headings, and blank lines beside them only mark entries if the list has other blank lines too.
+- The next line starts an entry there if it has the list's mark. With no marks, it does if it fits, opens with a name or holds a year, unless it reads better as the rest of the entry above. If it lacks the list's mark, it has to fit, or open with a name such as "Doe, J.,". The layout is judged without such headings, and blank lines beside them only mark entries if the list has other blank lines too.
 - Only a well-known heading on the first line is set aside. Any other that isn't a syllabus's, such as "Books", is a flagged entry if it's the first line or a blank line or a mark sets it off. Otherwise it's the end of the entry above. A running header in the middle of an entry isn't recognized.
 - Links, and notes such as "Retrieved from …" or "(Reprint)", may end an entry without flagging it. A title or a venue never holds a link.
 - An entry's last period may be missing, and so may the style's period after an initial, a question mark or a quoted sentence, or before "(2020)".

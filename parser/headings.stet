@@ -14,7 +14,7 @@ import ./numbers { has_year, month_ends }
 import ./splitting { split }
 import ./style { Style }
 import ./tokens { Token }
-import ./unexplained { explains_more }
+import ./unexplained { explains_more, is_plainly_a_name }
 import ./words { is_among, is_dash, is_mark, vocabulary, word_at }
 
 // The tokens of some lines that follow one another.
@@ -186,20 +186,30 @@ fn read_better_apart(tokens: [Token], above: Found, below: Found, style: Style) 
   start = below.line.start
   text = tokens[start..below.end]
   fits = read_entry(text, style) is not none
+  is_by_person = fits and starts_with_person(text, 0, style.names)
+  lacks_mark = below.line.mark is :missing
   has_topic = not is_among(tokens, start - 3, heading_words)  // Unlike "Week 2:".
   runs_on = has_topic and breaks_off(tokens, start)
-  is_by_person = fits and not runs_on and starts_with_person(text, 0, style.names)
-  upper = read_entry(tokens[above.line.body..above.end], style)
-  if below.line.mark is :missing {
-    has_ended = could_end_entry(tokens, above.end - 1) and fits and not runs_on
-    return upper is not none and (is_by_person or has_ended)
-  }
+
+  // After a comma, even that may be a place, as in "Washington, D.C., 2020".
+  if is_plainly_a_name(text, 0) and not (has_topic and is_joint(tokens, start - 1)) { return true }
 
   together = tokens[above.line.body..below.end]
-  longer = read_entry(together, style) else return true
-  shorter = upper else return is_by_person
-  has_name = not runs_on and starts_with_names(text, 0) and opens_with_name(text, 0)
-  if is_by_person or has_name { return true }
+  joined = read_entry(together, style)
+  shorter = read_entry(tokens[above.line.body..above.end], style) else {
+    // A name in another style's order only fits by chance, as an organization's.
+    is_foreign = starts_with_names(together, 0) and not starts_with_person(together, 0, style.names)
+    if lacks_mark { return is_by_person and (joined is none or is_foreign) }
+    return joined is none or (fits and is_foreign) or (is_by_person and not runs_on)
+  }
+
+  if is_by_person { return true }
+  if lacks_mark {
+    return fits and could_end_entry(tokens, above.end - 1) and not runs_on
+  }
+
+  longer = joined else return true
+  if starts_with_names(text, 0) and opens_with_name(text, 0) and not runs_on { return true }
 
   // What's unexplained above may be the start of the entry that the block is in.
   if not shorter.is_whole { return false }

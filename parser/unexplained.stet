@@ -134,7 +134,8 @@ fn explained_end(tokens: [Token], breaks: [Size], style: Style) -> Size {
 pub fn explains_more(tokens: [Token], above: Reading, longer: Reading) -> Bool {
   start = above.roles.size
   end = longer.explained_end()
-  if end <= start or is_plainly_a_name(tokens, start) { return false }
+  starts_name = could_end_entry(tokens, start - 1) and is_plainly_a_name(tokens, start)
+  if end <= start or starts_name { return false }
   if not longer.is_whole and holds_year(tokens[end..], find_notes(tokens[end..])) { return false }
 
   var adds_number = false, takes_year_for_number = false
@@ -192,10 +193,7 @@ fn is_entry(tokens: [Token], in_note: [Bool]) -> Bool {
 }
 
 // Such as "Doe, J. (2019)" or "Doe, J., letter", which no title or venue starts like.
-fn is_plainly_a_name(tokens: [Token], at: Size) -> Bool {
+pub fn is_plainly_a_name(tokens: [Token], at: Size) -> Bool {
   end = read_person(tokens, at, :family_comma_initials, is_first: true)?.end() else return false
-  could_end_entry(tokens, at - 1)
-    and is_mark(tokens, end - 1, ".")
-    and is_mark(tokens, end, ",(&")
-    and not starts_with_in(tokens, at)
+  is_mark(tokens, end - 1, ".") and is_mark(tokens, end, ",(&") and not starts_with_in(tokens, at)
 }

@@ -128,6 +128,27 @@ test "a heading above an entry that doesn't fit leaves the one above alone" {
     == read(above) + ["misfit: leftover={heading}", "misfit: leftover={misfit}"]
 }
 
+test "below a misfit, a heading is found above an entry that has lost its mark" {
+  [first, second] = samples[each(0..samples.size)].plain else panic("there are two plain entries")
+  misfit = "Roe, A. B., personal letter to the author"
+  expect split("{first}\n\n{misfit}\nWeek 4:\n{second}\n\n{first}")
+    == [first, misfit, "Week 4:", second, first]
+}
+
+test "so is one that ends in the middle of a phrase" {
+  [first, second] = samples[each(0..samples.size)].plain else panic("there are two plain entries")
+  heading = "Unit 5: What we fight for"
+  expect split("{first}\n\n{first}\n{heading}\n{second}\n\n{first}")
+    == [first, first, heading, second, first]
+}
+
+test "and one above a misfit that has lost its mark, if that plainly starts with a name" {
+  book = "Li, K. (2020). Cats. Verso"
+  misfit = "Roe, A. B., personal letter to the author"
+  expect split("• {book}\n• {book}\nWeek 2\n{misfit}\n• {book}")
+    == [book, book, "Week 2", misfit, book]
+}
+
 test "blank lines around headings don't make a list spaced" {
   [first, second] = samples[0].plain else panic("there are two plain entries")
   entries: List<Text> = [first, "3M Company, Annual report, 2019.", "Week 2", second]
