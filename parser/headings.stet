@@ -191,7 +191,7 @@ fn read_better_apart(tokens: [Token], above: Found, below: Found, style: Style) 
   has_topic = not is_among(tokens, start - 3, heading_words)  // Unlike "Week 2:".
   runs_on = has_topic and breaks_off(tokens, start)
 
-  // After a comma, even that may be a place, as in "Washington, D.C., 2020".
+  // After a comma, even the plainest name may be a place, as in "Washington, D.C., 2020".
   if is_plainly_a_name(text, 0) and not (has_topic and is_joint(tokens, start - 1)) { return true }
 
   together = tokens[above.line.body..below.end]

@@ -55,7 +55,9 @@ pub fn read_list(tokens: [Token], lines: [Line], style: Style) -> Attempt {
       assign_roles(tokens[start..end], label_size, style)
     }
 
-    attempt.entries.push(build_entry(tokens[start..end], roles, fit, attempt.entries))
+    built = build_entry(tokens[start..end], roles, fit, attempt.entries)
+    prove misfits_have_no_fields([built])
+    attempt.entries.push(built)
     attempt.score += score
     start = end
   }
