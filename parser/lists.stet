@@ -30,6 +30,7 @@ pub fn read_list(tokens: [Token], lines: [Line], style: Style) -> Attempt {
   cuts = find_cuts(tokens, label_sizes)
   var attempt = Attempt {}, start: Size = 0
   for last in 0..tokens.size {
+    // The claims hold of the entries so far, which cover the tokens up to the latest cut, `start`.
     invariant start <= last and (last < tokens.size or start == last)
     invariant never_overlap(attempt.entries)
     invariant every entry in attempt.entries {
