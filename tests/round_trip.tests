@@ -456,14 +456,7 @@ test "a work in another style is flagged, unless it's read rightly" (
   for index, style in styles.all() {
     if index == Int(manual) { continue }
 
-    // "Li, Kim. Cats. Verso, 2020." is just like IEEE's "Plato, Republic. Book One. Verso, 2020.".
-    is_like_ieee = manual is :mla
-      and kind is :book
-      and work.people.size == 1
-      and not work.people[0].given.ends_with(".")
-    if style.name == "IEEE" and is_like_ieee { continue }
-
-    // And "Li, Mary Jane, Jo Doe" is just like ACM's "OpenAI, Mary Jane, Jo Doe".
+    // "Li, Mary Jane, Jo Doe" is just like ACM's "OpenAI, Mary Jane, Jo Doe".
     if style.name == "ACM" and manual is :chicago and work.people[0].given == "Mary Jane" {
       continue
     }
