@@ -18,6 +18,7 @@
    - With no marks, an ending that holds a year may be split off, and an entry with neither a name nor a year may be joined to the one above. Apart from those wraps among its authors, an entry there may be cut at a line that opens like a person's name or follows a very short one, and a misfit may be cut wherever a piece of it fits.
 8. An entry that starts on its own line, and has a name or a year, never disappears into the complete entry above it. The exceptions are below, for an entry that has lost its mark and for one below an entry that stops at its title.
 9. A syllabus's heading, as defined below, is a flagged entry of its own. It's never in a field, and never flags the entry above it.
+10. A book that opens like "Achebe, Chinua." never comes back with "Chinua" in its title, whatever else is in its list. Rule 7 comes first, so one that has lost its mark may be taken for a wrap in the entry above.
 
 ## Other rules that a user would notice
 - A style explains an entry if it accounts for all of it, apart from a closing link or note.
@@ -49,6 +50,7 @@
 - An edition is leftover, unless it's in brackets after the title, as in APA and ACM, where it's part of the title.
 - In Chicago, and in any style with "Translated by <other>." or "Edited by <other>." in a pattern, such a sentence is never a venue or part of a title, unless it's in brackets or the style's quotes. In Chicago, one or two may follow the title of any work, with an edition before or after a book's. Their names are leftover. One after the publisher flags the entry.
 - A chapter's or a paper's venue is its book or proceedings, and its publisher and editors are leftover, however many there are.
+- A style puts initials first if its names are `:initials_family`. README.md has its rule for an entry that opens with one word and a comma. A word may have apostrophes and hyphens, as "O'Brien" and "Lévi-Strauss" do. "W3C" is all capitals, and a word in a script that has none isn't.
 - An organization, or a name of one word, is all `family`. A particle such as "van" is part of the family name, unless it's written after the given names.
 - A person's name has at most four words in each of its family and given names, apart from initials and particles.
 - A dash stands for all the authors above only if its entry has no other name or dash. Otherwise it stands for the one author at its place, and takes no "et al." from above. Nothing is inherited from an entry whose own dash is unfilled.

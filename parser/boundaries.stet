@@ -6,6 +6,7 @@ import ./lines {
 }
 import ./matching { read_entry }
 import ./numbers { has_year, is_year }
+import ./one_word_authors { opens_with_inverted_name }
 import ./prose { announces_venue, ends_sentence }
 import ./style { Style }
 import ./tokens { Token }
@@ -106,6 +107,7 @@ fn is_made_up(tokens: [Token], above: Piece, piece: Piece, style: Style) -> Bool
   if starts_among_editors(tokens, above, piece, style) { return true }
   if starts_with_person(text, 0, style.names) { return false }
   if starts_with_place(text, 0) { return true }
+  if opens_with_inverted_name(text, style) { return false }
 
   // The name of a conference may start with its year, as in "In: 2019".
   is_after_in = announces_venue(tokens, above.end - 3) and is_year(tokens, above.end - 1)

@@ -5,6 +5,7 @@ import ./entries { Entry, Fit, build_entry }
 import ./headings { find_cuts, heading_end, split_between_headings }
 import ./lines { Line }
 import ./matching { read_entry }
+import ./one_word_authors { may_misread_name }
 import ./roles { Role }
 import ./set_aside { is_accounted_for, may_have_role }
 import ./style { Style }
@@ -77,13 +78,16 @@ fn assign_roles(tokens: [Token], label_size: Int, style: Style) -> (List<Role>, 
   claim every at, token in tokens { may_have_role(token, result.0[at], style) }
 
   var roles = List.filled(label_size, Role.label)
-  reading = read_entry(tokens[label_size..], style) else {
-    roles.grow_to(tokens.size, :leftover)
-    return (roles, :misfit, 0)
+  body = tokens[label_size..]
+
+  // A misread name is only refused here, after splitting, since its line still starts an entry.
+  if read_entry(body, style) is some(reading) and not may_misread_name(body, reading.roles, style) {
+    roles.extend(reading.roles)
+    return (roles, if reading.is_whole { :whole } else { :partial }, reading.score)
   }
 
-  roles.extend(reading.roles)
-  (roles, if reading.is_whole { :whole } else { :partial }, reading.score)
+  roles.grow_to(tokens.size, :leftover)
+  (roles, :misfit, 0)
 }
 
 fn count_fits(entries: [Entry], fit: Fit) -> Int { entries.count(entry => entry.fit == fit) }

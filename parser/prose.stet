@@ -221,7 +221,7 @@ pub fn quoted_sentence_end(tokens: [Token], start: Size) -> Size? {
 }
 
 // Passes over inner quotations, and the apostrophe in "the students’ view".
-fn closing_quote(tokens: [Token], start: Size) -> Size? {
+pub fn closing_quote(tokens: [Token], start: Size) -> Size? {
   var depth = 1
   for at in start + 1..tokens.size {
     if tokens[at].kind != tokens[start].kind { continue }

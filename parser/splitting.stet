@@ -1,9 +1,10 @@
 // Chooses which of the doubtful lines start entries, by how well a style reads the results.
 
-import ./authors { read_authors }
+import ./authors { read_authors, starts_with_person }
 import ./boundaries { Piece, join_wrapped }
 import ./lines { Line, could_end_entry }
 import ./matching { read_entry }
+import ./one_word_authors { opens_with_inverted_name }
 import ./people { Name, particles }
 import ./style { Style }
 import ./tokens { Token }
@@ -81,6 +82,8 @@ fn best_plan(
     is_convincing = lines[next].chance is :likely
       or (could_end_entry(tokens, end - 1) and not could_be_short_venue(tokens, end))
       or (lines[next].chance is :possible and is_plain_word(tokens, end - 1))
+      or (opens_with_inverted_name(tokens[end..], style)
+        and not starts_with_person(tokens, lines[first].body, style.names))
 
     if plans[next].is_whole and is_convincing { entries_crossed += 1 }
     if lines[next].chance is :likely { likely_lines += 1 }

@@ -87,7 +87,7 @@ test "an author's given name is never in a title, whatever else is in the list" 
   for seed in 0..1500 {
     text = list_with_book(u64(seed))
     titles = references.parse(text, styles.all()).entries.filter_map(entry => entry.title())
-    expect (text, titles.any(title => title.raw(text).contains("Chinua"))) == (text, false)
+    expect (if titles.any(title => title.raw(text).contains("Chinua")) { text } else { "" }) == ""
   }
 }
 
@@ -126,4 +126,17 @@ test "capitals, a longer name or a title in quotes still fit" {
   )
 
   expect read_in("IEEE", "{opening} Verso, 2020.").starts_with("whole")
+}
+
+test "with no marks, such a book isn't joined to a line above that breaks off" {
+  above = each("Books", "Primary Sources", "Research Methods", "J. Doe, private communication")
+  book = "Achebe, Chinua. {each("Why?", "Things Fall Apart.")} Anchor Books, 1994."
+  titles = read_with([styles.ieee()], "{above}\n{book}").filter(entry => entry.contains("title="))
+  expect titles == []
+}
+
+test "but a wrap inside a longer family name changes nothing" {
+  entry = each("G. García Márquez, Solitude. Verso, 2020.", "K. de la Cruz, Cats. Verso, 2020.")
+  wrapped = entry.replace(" Márquez", "\nMárquez").replace(" Cruz", "\nCruz")
+  expect read_with([styles.ieee()], wrapped) == [read_in("IEEE", entry)]
 }
