@@ -1,6 +1,10 @@
 // In MLA, the sentences between a book's title and its publisher are in neither.
 
-import ./readings { read, style_of }
+import random { Rng }
+import references
+import references/styles
+import ./readings { read, read_in, style_of }
+import ./works { publishers, titles, write_publisher }
 
 test "a Chicago bibliography's credits and editions are leftover" {
   text = """
@@ -49,4 +53,189 @@ test "so is a first edition's year, unless it's the title" {
     "whole: Eliot; title=The Waste Land; leftover=1922; leftover=Michael North; venue=W. W. Norton; year=2001",
     "whole: Orwell; title=1984; venue=Signet; year=1950",
   ]
+}
+
+const authors: List<Text> = [
+  "Li, Kim.",
+  "Eliot, T. S.",
+  "Morrison, T.",
+  "Kuhn, Thomas S.",
+  "Li, Kim, and Jo Doe.",
+  "Homer.",
+]
+
+// Some look like one of the sentences, or like the start of another work.
+const odd_titles: List<Text> = [
+  "1984",
+  "Edited by Hand",
+  "Vol. 1",
+  "Second Edition",
+  "Life in the U.S.",
+  "Cats. Early Years",
+  "Cats. A History of Science",
+  "Teaching. Essays on Higher Ed.",
+]
+
+const credit_openings: List<Text> = [
+  "Translated by",
+  "Edited by",
+  "Edited and translated by",
+  "Trans.",
+  "Ed.",
+  "Ed. and trans.",
+]
+
+const names: List<Text> = [
+  "Ann Goldstein",
+  "George Bull",
+  "Jenkins",
+  "A. M. Sheridan Smith",
+  "Edwin R. Cannan",
+  "J. Strachey, K. Li, and A. Roe",
+  "Henry Louis Gates Jr.",
+  "Henry Louis Gates, Jr.",
+  "Henry Louis Gates Jr. and Nellie Y. McKay",
+  "Kim Li, Jo Doe, and Émile de la Cruz",
+  "Kim Li, Jo Doe",
+  "Kim Li et al.",
+  "Dr. Wm. St. John",
+  "Malcolm X.",
+  "the author",
+]
+
+const editions: List<Text> = [
+  "2nd ed.",
+  "2d ed.",
+  "Rev. ed.",
+  "3rd rev. ed.",
+  "Rev. and enl. ed.",
+  "3rd ed., rev.",
+  "2nd Ed.",
+  "Second edition.",
+  "Revised Edition.",
+  "50th anniversary ed.",
+  "Norton Critical ed.",
+  "2nd edn.",
+]
+
+fn pick(edit rng: Rng, choices: [Text]) -> Text { choices[rng.below(choices.size)] }
+
+fn sentence(text: Str) -> Text {
+  if text.ends_with(".") or text.ends_with("?") { text } else { text + "." }
+}
+
+// `bare` is the entry without the sentences, and `leftover` has those that aren't its volume.
+data Book { entry: Text, bare: Text, volume: Text?, leftover: List<Text> }
+
+fn random_book(seed: u64) -> Book {
+  var rng = random.new(seed)
+  start = "{pick(edit rng, authors)} {sentence(pick(edit rng, titles + odd_titles))}"
+  leftover = List.filled_by(rng.below(6), _ => match rng.below(4) {
+    0 => "{1600 + rng.below(400)}."
+    1 => pick(edit rng, editions)
+    else => "{pick(edit rng, credit_openings)} {sentence(pick(edit rng, names))}"
+  })
+
+  var sentences = copy leftover, volume: Text? = none
+  if sentences.is_empty() or rng.below(3) == 0 {
+    number = pick(edit rng, ["1", "12", "II"])
+    sentences.insert(rng.below(sentences.size + 1), "Vol. {number}.")
+    volume = number
+  }
+
+  publisher = publishers[rng.below(publishers.size)]
+  end = match rng.below(5) {
+    0 | 1 => write_publisher(publisher, :chicago)
+    2 | 3 => publisher.name
+    else => pick(edit rng, ["Edited by Al Roe, ", "Translated by A. Roe, ", "4th ed., "]) + "Verso"
+  }
+
+  entry = "{start} {sentences.join(" ")} {end}, 2020."
+  Book { entry, bare: "{start} {end}, 2020.", volume, leftover }
+}
+
+fn fields(text: Str) -> List<Text> {
+  [entry] = references.parse(text, [styles.mla()]).entries else panic("it's one line")
+  others = [entry.title(), entry.venue(), entry.year(), entry.volume()]
+  [copy entry.fit.name] + others.map(field => field?.unwrapped(text) else "")
+}
+
+test "a book reads the same with any of these sentences, in any order" {
+  set_time_limit(120s)
+  for seed in 0..3000 {
+    Book { entry, bare, volume, leftover } = random_book(u64(seed))
+    expected = ["whole"] + fields(bare)[1..3] + ["2020", volume else ""]
+    expect "{entry} {fields(entry)}" == "{entry} {expected}"
+
+    found = references.parse(entry, [styles.mla()]).leftover().map(span => span.unwrapped(entry))
+    expect leftover.all(text => found.any(piece => piece.contains(text.trim_suffix("."))))
+  }
+}
+
+test "and wherever a line ends among them, even with no marks" {
+  set_time_limit(120s)
+  (above, below) = ("Roe, Ann. Owls. Knopf, 1987.", "Doe, Jo. Bats. Knopf, 1988.")
+  for seed in 0..100 {
+    Book { entry, bare, .. } = random_book(u64(seed))
+    expected = read("{above}\n{entry}\n{below}")
+    expect expected.size == 3 and expected[1] == read_in("MLA", entry)
+
+    title = fields(bare)[1]
+    title_end = (entry.find_bytes(title) else panic("it has its title")) + title.size
+    for at in title_end..entry.size {
+      if entry[at] != ' ' { continue }
+      wrapped = "{entry[..at]}\n{entry[at + 1..]}"
+      expect "{wrapped} {read("{above}\n{wrapped}\n{below}")}" == "{wrapped} {expected}"
+    }
+  }
+}
+
+test "a credit or an edition before a sentence that we don't know flags its book" {
+  known = each("Ed. Harold Jenkins.", "Translated by Al Roe.", "2nd ed.")
+  other = each("Arden Shakespeare.", "3 vols.", "Arden: Second Series.", "Vol. 1. Vol. 2.")
+  publisher = each("London: Methuen", "Methuen")
+  if other == "Arden: Second Series." and publisher == "Methuen" { return }  // Just like a place.
+  expect fields("Li, Kim. Hamlet. {known} {other} {publisher}, 1982.")[0] == "misfit"
+}
+
+test "a year or a volume stays in a title that goes on after it" {
+  title = each("Berlin. 1945. The Downfall", "Capital. Vol. 1. The Process of Production")
+  expect fields("Li, Kim. {title}. Verso, 2020.") == ["whole", title, "Verso", "2020", ""]
+}
+
+test "a form with a comma ends at the comma, whatever periods are near it" {
+  name = each("Al Roe", "Edwin R. Cannan", "A. M. Smith", "Henry Louis Gates Jr.")
+  publisher = each(
+    "W. W. Norton",
+    "Alfred A. Knopf",
+    "London: Verso",
+    "Oxford Univ. Press",
+    "Amer. Math. Soc.",
+    "Hackett Pub. Co.",
+    "U of Mich. P",
+    "Wm. B. Eerdmans",
+    "St. Martin's",
+  )
+
+  expect read_in("MLA", "Li, Kim. Cats. Edited by {name}, {publisher}, 2020.")
+    == "whole: Li; title=Cats; leftover={name}; venue={publisher}; year=2020"
+}
+
+test "what follows a title in quotes is still its venue" {
+  venue = each("Trans. Roy. Soc.", "Trans. Faraday Soc. Lond.")
+  expect read_in("MLA", "Li, Kim. “Cats.” {venue}, 2020.")
+    == "whole: Li; title=Cats; venue={venue}; year=2020"
+}
+
+test "an entry that stops at its title doesn't take in such a book" {
+  book = each(
+    "Orwell, George. 1984. Signet, 1950.",
+    "Marx, Karl. Capital. Vol. 1. London: Penguin, 1976.",
+    "Marx, Karl. Capital. 1867. London: Penguin, 1976.",
+    "Marx, Karl. Capital. Trans. Ben Fowkes. London: Penguin, 1976.",
+  )
+
+  above = each("Roe, Ann. Interview.", "Roe, Ann. Cats. 1903.", "Roe, Ann. Cats. Ed. Al Roe.")
+  expect read("{above}\n{book}")[1..] == [read_in("MLA", book)]
+  expect fields("{above} {book}")[0] != "whole"
 }
