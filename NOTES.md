@@ -3,6 +3,7 @@
 ## Open questions about the spec
 - **May rule 7 keep what's left of its exception for lists with no marks?** Wraps after the first author no longer need it, but some others do, so the rule still admits them. "Halpern" above "SD, Ubel PA. …" gives a flagged "Halpern" and a work by "SD", since that looks just like the heading "Reports" above "WHO, Li K. …". A publisher such as "W. W. Norton" on a line of its own may be split off too.
 - **Is a publisher that looks like names part of the entry below?** We take it to be, as rule 7 says of any such line. So in an ACM list with no marks, "Springer Verlag, Berlin" on a line of its own, with no last period, joins the authors below it, unflagged.
+- **May a book's details change its reading where keeping it would be wrong?** We take it that they may, though rule 11 says otherwise. "Cats. Life in the U.S. Verso, 2020." loses its subtitle to the venue, but is read rightly with "2nd ed." before "Verso". And in "Hamlet. Ed. Harold Jenkins. Arden Shakespeare. Methuen, 1982.", no span could be the title that it has without "Ed. Harold Jenkins.", so it's a misfit.
 
 ## Rules that must always hold
 1. Every field that I get is a piece of my text, or is marked as inherited from an earlier entry.
@@ -19,6 +20,7 @@
 8. An entry that starts on its own line, and has a name or a year, never disappears into the complete entry above it. The exceptions are below, for an entry that has lost its mark and for one below an entry that stops at its title.
 9. A syllabus's heading, as defined below, is a flagged entry of its own. It's never in a field, and never flags the entry above it.
 10. A book that opens like "Achebe, Chinua." never comes back with "Chinua" in its title, whatever else is in its list. Rule 7 comes first, so one that has lost its mark may be taken for a wrap in the entry above.
+11. In MLA, a book's title and venue are the same with or without its details, as defined below. The exceptions are in the open questions.
 
 ## Other rules that a user would notice
 - A style explains an entry if it accounts for all of it, apart from a closing link or note.
@@ -49,6 +51,13 @@
 - A closing year with no label or other number beside it, as in "Penguin, 1999.", is never a volume or a page.
 - An edition is leftover, unless it's in brackets after the title, as in APA and ACM, where it's part of the title.
 - In Chicago, and in any style with "Translated by <other>." or "Edited by <other>." in a pattern, such a sentence is never a venue or part of a title, unless it's in brackets or the style's quotes. In Chicago, one or two may follow the title of any work, with an edition before or after a book's. Their names are leftover. One after the publisher flags the entry.
+- In MLA, any number of details may stand between a book's title and its publisher, in any order. None is in the title or the venue, and none flags the entry. They're these sentences, each leftover with its opening words, apart from the volume:
+  - One that starts "Translated by", "Edited by", "Edited and translated by", "Trans." or "Ed.". If a comma joins it to the publisher, it isn't a detail.
+  - An edition.
+  - A year alone, which is the first edition's. The entry's year is the closing one.
+  - "Vol." and a number, which is the entry's volume. A second one flags the entry.
+- The first sentence after an MLA book's authors is always part of its title, and the last of several initials never is. A year or a volume stays in a title that goes on after it, as in "Berlin. 1945. The Downfall". Any other sentence after a credit or an edition makes the entry a misfit.
+- An edition there is a few words and then "ed.", "edn." or "edition", perhaps followed by ", rev." or the like. That word may only have a capital after an ordinal or a word such as "Revised".
 - A chapter's or a paper's venue is its book or proceedings, and its publisher and editors are leftover, however many there are.
 - A style puts initials first if its names are `:initials_family`. README.md has its rule for an entry that opens with one word and a comma. A word may have apostrophes and hyphens, as "O'Brien" and "Lévi-Strauss" do. "W3C" is all capitals, and a word in a script that has none isn't.
 - An organization, or a name of one word, is all `family`. A particle such as "van" is part of the family name, unless it's written after the given names.

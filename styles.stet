@@ -35,10 +35,13 @@ pub fn harvard() -> Style {
 pub fn mla() -> Style {
   start = `<authors>. "<title>." <venue>`
   end = `, [<month> ]<year>[, pp. <pages>|, p. <pages>].`
+  details = `[<details>. ][Vol. <volume>. [<details>. ]]`
+  with_comma = `[Translated by <other>, |Edited by <other>, |<other> ed., ]`
   described("MLA", :first_inverted, [
     start + `[, vol. <volume>][, no. <issue>]` + end,
     start + `[, vol. <volume>], edited by <other>` + end,
-    `<authors>. <title>. [Translated by <other>, |Edited by <other>, |<other> ed., ]<venue>, <year>.`,
+    `<authors>. "<title>." ` + details + `<venue>, <year>.`,
+    `<authors>. <title>. ` + details + with_comma + `<venue>, <year>.`,
   ])
 }
 

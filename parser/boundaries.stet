@@ -1,6 +1,7 @@
 // Goes over the split that scored best, and holds it to rules that no score may outweigh.
 
 import ./authors { read_authors, starts_with_bare_name, starts_with_person }
+import ./details { find_details }
 import ./lines {
   Line, could_be_heading, could_end_entry, opens_with_name, starts_with_names, starts_with_place,
 }
@@ -105,6 +106,7 @@ fn is_made_up(tokens: [Token], above: Piece, piece: Piece, style: Style) -> Bool
   }
 
   if starts_among_editors(tokens, above, piece, style) { return true }
+  if starts_among_details(tokens, above, piece, style) { return true }
   if starts_with_person(text, 0, style.names) { return false }
   if starts_with_place(text, 0) { return true }
   if opens_with_inverted_name(text, style) { return false }
@@ -122,6 +124,15 @@ fn starts_among_editors(tokens: [Token], above: Piece, piece: Piece, style: Styl
   reading = read_entry(tokens[start..piece.end], style) else return false
   at = piece.line.body - start
   reading.is_whole and reading.roles[at] is :leftover and reading.roles[at..].has(:venue)
+}
+
+// From any of its details on, a book reads as one by "Ed" or by its translator.
+fn starts_among_details(tokens: [Token], above: Piece, piece: Piece, style: Style) -> Bool {
+  if not style.has_details { return false }
+  text = tokens[above.line.body..piece.end]
+  reading = read_entry(text, style) else return false
+  (start, venue) = find_details(text, reading.roles) else return false
+  reading.is_whole and start <= piece.line.body - above.line.body <= venue
 }
 
 // Whether the text looks more like what a misfit lacks than like an entry.

@@ -6,6 +6,7 @@
 
 import unicode
 import ./authors { read_authors }
+import ./details { can_start_publisher, can_start_title, details_end, starts_detail }
 import ./hidden_pages { hidden_pages_start }
 import ./numbers
 import ./patterns { Pattern, Slot, Step }
@@ -54,7 +55,9 @@ pub fn read_entry(tokens: [Token], style: Style) -> Reading? {
   // What a partial reading leaves unexplained is flagged already.
   end = if reading.is_whole { tokens.size } else { reading.explained_end() }
   pages = hidden_pages_start(tokens, reading.roles, end)
-  cut = second_work_start(tokens, reading.roles, pages else end) else pages else return reading
+  cut = second_work_start(tokens, reading.roles, pages else end, style)
+    else pages
+    else return reading
   Reading { roles, score, .. } = try best_reading(tokens[..cut], style)
   Reading {
     roles: roles + List.filled(tokens.size - cut, Role.leftover),
@@ -85,6 +88,7 @@ fn read_by_pattern(tokens: [Token], pattern: Pattern, style: Style) -> Reading? 
   claim if result is some(reading) { are_allowed(reading.roles, tokens, pattern.steps) }
 
   steps = pattern.steps
+  has_details = style.has_details and pattern.has_details()
   var routes = List.filled(steps.size + 1, List<Route>())
   routes[0].push(Route { start: 0, at: 0, score: 0, step: 0, previous: 0 })
   for number, step in steps {
@@ -94,7 +98,7 @@ fn read_by_pattern(tokens: [Token], pattern: Pattern, style: Style) -> Reading? 
 
     if routes[number].is_empty() { continue }
     keep_best(edit routes[number])
-    moved = advance(tokens, step, number, routes[number], style)
+    moved = advance(tokens, step, number, routes[number], style, has_details)
     if step is :may_skip_to(target) | :skip_to(target) { routes[target].extend(moved) }
     if step is not :skip_to(_) { routes[number + 1].extend(moved) }
   }
@@ -163,13 +167,14 @@ fn advance(
   number: Size,
   routes: [Route],
   style: Style,
+  has_details: Bool,
 ) -> List<Route> {
   claim every route in result {
     route.step == number and matches(step, tokens, route.start, route.at)
   }
 
   if step is :slot(slot) and prose_of(slot) is some(kind) {
-    return advance_through_prose(tokens, kind, number, routes, style)
+    return advance_through_prose(tokens, kind, number, routes, style, has_details)
   }
 
   var moved = List<Route>(), run_end: Size = 0, starts_in_run = 0
@@ -194,6 +199,7 @@ fn advance_through_prose(
   number: Size,
   routes: [Route],
   style: Style,
+  has_details: Bool,  // Whether the pattern has a place for them.
 ) -> List<Route> {
   claim every route in result { route.step == number }
 
@@ -218,6 +224,7 @@ fn advance_through_prose(
       is_credit = style.has_credits and kind is :venue and starts_credit(tokens, at)
       if prose.can_start(tokens, at, kind)
           and not is_credit
+          and (not has_details or can_start_beside_details(tokens, at, kind))
           and not (open is some(other) and other.score >= score) {
         open = Route { start: at, at, score, step: number, previous: waiting }
         depth = 0
@@ -277,10 +284,16 @@ fn advance_through_prose(
         is_quoted = kind is :title and is_mark(tokens, route.start - 1, `"'`)
         if not is_quoted and starts_credit(tokens, at + 1) { open = none }
       }
+
+      if has_details and depth == 0 and starts_detail(tokens, at + 1) { open = none }
     }
   }
 
   moved
+}
+
+fn can_start_beside_details(tokens: [Token], at: Size, kind: Prose) -> Bool {
+  if kind is :title { can_start_title(tokens, at) } else { can_start_publisher(tokens, at) }
 }
 
 // Where a step other than free text could end, if it starts at `at`.
@@ -312,6 +325,7 @@ fn slot_endings(tokens: [Token], slot: Slot, at: Size, names: NameOrder) -> List
     :volume => numbers.volume_ends(tokens, at)
     :issue => numbers.issue_ends(tokens, at)
     :pages => numbers.pages_ends(tokens, at)
+    :details => return if details_end(tokens, at) is some(end) { [Ending { end }] } else { [] }
     :title | :venue | :other => panic("free text is matched in one sweep")
   }
 
@@ -360,7 +374,7 @@ fn mark(edit roles: [Role], tokens: [Token], step: Step, start: Size, end: Size,
     :slot(:volume) => :volume
     :slot(:issue) => :issue
     :slot(:pages) => :pages
-    :slot(:editors | :month | :date | :other) => :leftover
+    :slot(:editors | :month | :date | :details | :other) => :leftover
     :word(_) | :symbol(_) | :space | :may_skip_to(_) | :skip_to(_) => :punctuation
   }
 
@@ -377,6 +391,7 @@ table prose_of(slot: Slot) -> Prose? {
 fn score_of(step: Step) -> Int {
   match step {
     :slot(:month) | :word(_) => literal_word_score
+    :slot(:details) => 0  // They'd tip the balance towards a title that's really an initial.
     :slot(_) => field_score
     else => 0
   }

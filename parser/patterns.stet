@@ -2,8 +2,7 @@
 
 import ./tokens { Kind, tokenize }
 
-// What can stand between < and >. Editors, a month, a date and other text are matched, but returned
-// as leftover.
+// What can stand between < and >. Those from `editors` on are matched, but returned as leftover.
 pub type Slot =
   | authors
   | year
@@ -15,6 +14,7 @@ pub type Slot =
   | editors
   | month
   | date
+  | details
   | other
 
 // Matching goes on to the next step, unless a step names another, which is always a later one.
@@ -46,6 +46,8 @@ pub fn Pattern.has_credit(self) -> Bool {
 
   false
 }
+
+pub fn Pattern.has_details(self) -> Bool { @steps.has(:slot(:details)) }
 
 pub type Problem =
   | unknown_field(Text)
@@ -118,7 +120,7 @@ fn Compiler.read(edit self, pattern: Str) fails Problem {
 
 fn Compiler.add_slot(edit self, name: Str) fails Problem {
   slot = Slot.from_name(name) else fail Problem.unknown_field(name)
-  if slot is not :editors | :month | :date | :other {
+  if slot is not :editors | :month | :date | :details | :other {
     if @slots.has(slot) { fail Problem.repeated_field(name) }
     @slots.add(slot)
     if @groups.is_empty() { @has_required_field = true }

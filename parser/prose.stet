@@ -33,7 +33,7 @@ const volume_labels = vocabulary("vol vols")
 const issue_labels = vocabulary("no nos issue")
 const page_labels = vocabulary("p pp article")
 
-const edition_words = vocabulary("ed edn edition")
+pub const edition_words = vocabulary("ed edn edition")
 
 // These start a note on where the work can be found.
 const note_words = vocabulary("""

@@ -3,11 +3,13 @@
 
 import ./authors { read_authors, starts_with_bare_name, starts_with_person }
 import ./boundaries { is_linking_word, starts_with_in }
-import ./lines { could_end_entry, opens_with_name }
+import ./details { find_details }
+import ./lines { could_end_entry, opens_with_name, starts_with_names }
 import ./numbers { year_ends }
 import ./people { Ending, NameOrder }
 import ./prose { announces_venue, ends_sentence, is_in_shortened_name, starts_note }
 import ./roles { Role }
+import ./style { Style }
 import ./tokens { Token }
 import ./words { after_period, is_mark, letter_count, starts_lower, touches, vocabulary, word_at }
 
@@ -22,10 +24,14 @@ const max_endings = 8
 
 // Returns where a second work starts before `end`, in what was read as the first one's free text.
 // This goes by the text alone, and not by where its lines wrap.
-pub fn second_work_start(tokens: [Token], roles: [Role], end: Size) -> Size? {
+pub fn second_work_start(tokens: [Token], roles: [Role], end: Size, style: Style) -> Size? {
   first = try roles.find_where(role => role is :title | :venue)
+  details = if style.has_details { find_details(tokens, roles) } else { none }
   for at in first + 1..end {
-    if is_free_text(roles, at) and follows_stop(tokens, at) and opens_work(tokens, roles, at) {
+    if details is some((start, venue)) and start <= at < venue { continue }
+    if is_free_text(roles, at)
+        and follows_stop(tokens, at)
+        and opens_work(tokens, roles, at, details?.0) {
       return at
     }
   }
@@ -48,7 +54,8 @@ fn follows_stop(tokens: [Token], at: Size) -> Bool {
       and not is_linking_word(tokens, last - 2))
 }
 
-fn opens_work(tokens: [Token], roles: [Role], at: Size) -> Bool {
+// `details` is where the reading has a book's details start, if it has any.
+fn opens_work(tokens: [Token], roles: [Role], at: Size, details: Size?) -> Bool {
   // A work may start with its title, but no work has two in quotes.
   if is_mark(tokens, at, `"`) {
     return ends_sentence(tokens, at - 1) and tokens[..at].any(token => token.kind is :mark('"'))
@@ -58,7 +65,7 @@ fn opens_work(tokens: [Token], roles: [Role], at: Size) -> Bool {
   NameOrder.all.any(order => {
     endings = read_authors(tokens, at, order).endings
     endings.last_items(max_endings)
-      .any(ending => are_authors_of_work(tokens, roles, at, ending, order))
+      .any(ending => are_authors_of_work(tokens, roles, at, ending, order, details))
   })
 }
 
@@ -69,9 +76,16 @@ fn are_authors_of_work(
   at: Size,
   ending: Ending,
   order: NameOrder,
+  details: Size?,
 ) -> Bool {
   next = if is_mark(tokens, ending.end, ".,") { ending.end + 1 } else { ending.end }
   if not is_free_text(roles, next) { return false }
+
+  // Before details, a subtitle is likelier than any name but one such as "Orwell, George. 1984.".
+  if next == details {
+    return starts_year(tokens, roles, next) and starts_with_names(tokens, at)
+  }
+
   if starts_year(tokens, roles, next) {
     if starts_with_person(tokens, at, order) { return opens_with_name(tokens, at) }
     return ends_sentence(tokens, at - 1) and not starts_with_bare_name(tokens, at, order)
@@ -84,7 +98,7 @@ fn are_authors_of_work(
     and ending.doubt <= 0
     and starts_with_person(tokens, at, order)
     and opens_with_name(tokens, at)
-    and starts_title(tokens, roles, next)
+    and starts_title(tokens, roles, next, details)
 }
 
 // Such as "(2020) Cats" or "2020. Cats", where the year isn't the first work's own.
@@ -99,10 +113,11 @@ fn starts_year(tokens: [Token], roles: [Role], at: Size) -> Bool {
 }
 
 // Whether a title starts here that's in quotes, or that has more free text after its sentence.
-fn starts_title(tokens: [Token], roles: [Role], start: Size) -> Bool {
+fn starts_title(tokens: [Token], roles: [Role], start: Size, details: Size?) -> Bool {
   if is_mark(tokens, start, `"`) { return true }
   if not starts_text(tokens, start) { return false }
   for end in start + 1..roles.size {
+    if end == details { return true }
     if roles[end] is :year | :volume | :issue | :pages { break }
     if follows_stop(tokens, end) and not is_in_shortened_name(tokens, end - 2) {
       return (is_free_text(roles, end) and starts_text(tokens, end)) or announces_venue(tokens, end)

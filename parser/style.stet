@@ -10,6 +10,7 @@ pub type Style {
   // Each of these is true if it is of any pattern.
   internal quotes_titles: Bool = false,
   internal has_credits: Bool = false,
+  internal has_details: Bool = false,
 }
 
 // Describes a style by how it writes names, and by a pattern for each kind of entry that it has.
@@ -20,7 +21,8 @@ pub fn Style.new(name: Str, names: NameOrder, patterns: [Str]) -> Style fails Pa
   for pattern in patterns { compiled.push(compile(pattern)) }
   quotes_titles = compiled.any(pattern => pattern.quotes_title())
   has_credits = compiled.any(pattern => pattern.has_credit())
-  Style { name, names, patterns: compiled, quotes_titles, has_credits }
+  has_details = compiled.any(pattern => pattern.has_details())
+  Style { name, names, patterns: compiled, quotes_titles, has_credits, has_details }
 }
 
 // A style that nothing fits.

@@ -71,9 +71,10 @@ const odd_titles: List<Text> = [
   "Vol. 1",
   "Second Edition",
   "Life in the U.S.",
+  "“The Raven”",
+  "On “Lenore”",
   "Cats. Early Years",
   "Cats. A History of Science",
-  "Teaching. Essays on Higher Ed.",
 ]
 
 const credit_openings: List<Text> = [
@@ -98,6 +99,7 @@ const names: List<Text> = [
   "Kim Li, Jo Doe, and Émile de la Cruz",
   "Kim Li, Jo Doe",
   "Kim Li et al.",
+  "Kim Li, trans. Jo Doe",
   "Dr. Wm. St. John",
   "Malcolm X.",
   "the author",
@@ -116,6 +118,10 @@ const editions: List<Text> = [
   "50th anniversary ed.",
   "Norton Critical ed.",
   "2nd edn.",
+  "2nd. ed.",
+  "1st U.S. ed.",
+  "1st Amer. ed.",
+  "Bilingual and annotated ed.",
 ]
 
 fn pick(edit rng: Rng, choices: [Text]) -> Text { choices[rng.below(choices.size)] }
@@ -160,6 +166,9 @@ fn fields(text: Str) -> List<Text> {
   [copy entry.fit.name] + others.map(field => field?.unwrapped(text) else "")
 }
 
+// The "by" of a credit may be the style's own word, if a form with a comma follows.
+fn without_opening(text: Str) -> Str { (text.cut_text(" by ").1 else text).trim_suffix(".") }
+
 test "a book reads the same with any of these sentences, in any order" {
   set_time_limit(120s)
   for seed in 0..3000 {
@@ -168,7 +177,8 @@ test "a book reads the same with any of these sentences, in any order" {
     expect "{entry} {fields(entry)}" == "{entry} {expected}"
 
     found = references.parse(entry, [styles.mla()]).leftover().map(span => span.unwrapped(entry))
-    expect leftover.all(text => found.any(piece => piece.contains(text.trim_suffix("."))))
+    is_left = leftover.all(text => found.any(piece => piece.contains(without_opening(text))))
+    expect (if is_left { "" } else { "{entry} {found}" }) == ""
   }
 }
 
@@ -202,6 +212,21 @@ test "a year or a volume stays in a title that goes on after it" {
   title = each("Berlin. 1945. The Downfall", "Capital. Vol. 1. The Process of Production")
   expect fields("Li, Kim. {title}. Verso, 2020.") == ["whole", title, "Verso", "2020", ""]
 }
+
+// Without the sentence, nothing shows that the subtitle isn't the start of the publisher's name.
+test "a subtitle that ends in an abbreviation stays in the title" {
+  title = each("Teaching. New Essays on Higher Ed.", "Cats. Life in the U.S.")
+  known = each("1903.", "2nd ed.", "Ed. Al Roe.")
+  expect fields("Li, Kim. {title} {known} Verso, 2020.") == ["whole", title, "Verso", "2020", ""]
+}
+
+test "a publisher's initials and abbreviations stay in its name" {
+  known = each("1903.", "2nd ed.", "Trans. Al Roe.", "Vol. 1.")
+  publisher = each("A. A. Knopf", "Hackett Pub. Co.", "U of Mich. P", "Washington: Govt. Office")
+  expect fields("Li, Kim. Cats. {known} {publisher}, 2020.")[..3] == ["whole", "Cats", publisher]
+}
+
+expect fields("Pynchon, Thomas. V. 1963. Harper, 2005.") == ["whole", "V", "Harper", "2005", ""]
 
 test "a form with a comma ends at the comma, whatever periods are near it" {
   name = each("Al Roe", "Edwin R. Cannan", "A. M. Smith", "Henry Louis Gates Jr.")

@@ -49,6 +49,9 @@ const text_pieces: List<Text> = [
   "Week 2",
   "\nUnit 3: Cats\n",
   "Translated by",
+  "Ed.",
+  "2nd ed.",
+  "Vol. 1.",
   "pages",
   ".",
   ".",
@@ -72,7 +75,7 @@ const gaps: List<Text> = [" ", " ", " ", "", "\n", "\n  ", "\n\n"]
 
 const pattern_pieces: List<Text> = [
   "<authors>", "<year>", "<title>", "<venue>", "<volume>", "<issue>", "<pages>", "<month>",
-  "<date>", "<editors>", "<other>", ". ", ", ", " ", "[", "]", "|", "(", ")", "in",
+  "<date>", "<editors>", "<details>", "<other>", ". ", ", ", " ", "[", "]", "|", "(", ")", "in",
 ]
 
 const style_words = Set.of(
