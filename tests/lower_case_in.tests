@@ -1,6 +1,8 @@
 // In IEEE and Harvard, a lower-case "in" just after a quoted title isn't part of the venue.
 
-import ./readings { read, style_of }
+import random
+import ./readings { read, read_in, style_of }
+import ./works { Manual, random_work, write, write_authors }
 
 test "a journal's name doesn't start with the \"in\" before it" {
   text = """
@@ -22,4 +24,59 @@ test "nor does it in Harvard" {
   expect style_of(text) == "Harvard"
   expect read(text)
     == ["whole: Li; year=2013; title=Cats; venue=Journal of Cats; volume=110; issue=3; pages=5–9"]
+}
+
+test "any article reads the same with an \"in\" as without" {
+  set_time_limit(120s)
+  (name, manual, close) = each(("IEEE", Manual.ieee, "” "), ("Harvard", Manual.harvard, "’, "))
+  var rng = random.new(1)
+  for _ in 0..300 {
+    work = random_work(edit rng, :article)
+    plain = write(work, write_authors(work.people, manual), manual)
+    entry = plain.replace(close, close + "in ")
+    expect entry != plain
+    expect "{entry} {read_in(name, entry)}" == "{entry} {read_in(name, plain)}"
+  }
+}
+
+// Each way in which the two styles go on from a quoted title, with a % for the "in" and the venue.
+const forms: List<(Text, Text)> = [
+  ("IEEE", "K. Li, “Cats,” %, 2020."),
+  ("IEEE", "K. Li, “Why?” %, vol. 3, no. 1, 2020."),
+  ("IEEE", "K. Li, “Cats,” %, no. 1, pp. 1–9, May 2020."),
+  ("IEEE", "K. Li, “Cats,” %, vol. 3, 2020, pp. 1–9."),
+  ("IEEE", "K. Li, “Cats.” %, 2020."),
+  ("Harvard", "Li, K. (2020) ‘Cats’, %."),
+  ("Harvard", "Li, K. (2020) ‘Cats’, %, 3, pp. 1–9."),
+  ("Harvard", "Li, K. (2020) ‘Why?’, %, 3(1), article 5."),
+  ("Harvard", "Li, K. (2020) ‘Cats’, %, 8 March, p. 4."),
+  ("Harvard", "Li, K. (2020) ‘Cats.’ %."),
+]
+
+test "whatever the venue starts with, and whatever follows it" {
+  (name, form) = forms[each(0..forms.size)]
+  venue = each(
+    "Nature",
+    "In Vivo",
+    "eLife",
+    "3 Biotech",
+    "2019 5th International Conference on Cats",
+    "“Big” Data",
+    "Available Light",
+  )
+
+  reading = read_in(name, form.replace("%", "{each("in", "in:")} {venue}")) + ";"
+  expect reading.starts_with("whole") and reading.contains("; venue={venue};")
+}
+
+test "any other \"in\" stays in the venue" {
+  (name, entry, venue) = each(
+    ("IEEE", "K. Li, “Cats,” In Vivo, no. 1, 2020.", "In Vivo"),
+    ("IEEE", "K. Li, “Cats,” in-Training, vol. 3, no. 1, 2020.", "in-Training"),
+    ("Harvard", "Li, K. (2020) ‘Cats’, In Vivo, 34, pp. 1–9.", "In Vivo"),
+    ("Harvard", "Li, K. (2020) Cats. in Focus Press.", "in Focus Press"),
+    ("MLA", "Li, Kim. “Cats.” in silico Plants, vol. 3, 2020.", "in silico Plants"),
+  )
+
+  expect "{read_in(name, entry)};".contains("; venue={venue};")
 }
