@@ -5,6 +5,9 @@ pub module
 
 import ./references { NameOrder, Style }
 
+// An "in" before a journal, which mustn't match the start of "In Vivo".
+const lower_in = `[<in>[:] ]`
+
 pub fn all() -> List<Style> {
   [apa(), harvard(), mla(), chicago(), ieee(), vancouver(), acm()]
 }
@@ -25,9 +28,9 @@ pub fn harvard() -> Style {
   start = `<authors> (<year>) `
   pages = `[, pp. <pages>|, p. <pages>|, article <pages>].`
   described("Harvard", :family_comma_initials, [
-    start + `'<title>', <venue>[, <volume>[(<issue>)]|, <date>]` + pages,
+    start + `'<title>', ` + lower_in + `<venue>[, <volume>[(<issue>)]|, <date>]` + pages,
     start + `'<title>', in [[<editors>|<other>] ([ed.|eds.|eds]) ]<venue>[. <other>]` + pages,
-    start + `<title>.[ <other> edn.][ <venue>.]`,
+    start + `<title>.[ <other> edn.][ ` + lower_in + `<venue>.]`,
   ])
 }
 
@@ -70,11 +73,11 @@ pub fn ieee() -> Style {
   pages = `[, pp. <pages>|, p. <pages>]`
   date = `, [<month> ]<year>`
   described("IEEE", :initials_family, [
-    start + venue + `[, no. <issue>]` + pages + date + ".",
+    start + lower_in + venue + `[, no. <issue>]` + pages + date + ".",
     start + `in ` + venue + pages + date + ".",
-    start + `[in ]` + venue + date + pages + ".",
+    start + `[in |<in>: ]` + venue + date + pages + ".",
     start + `in ` + venue + `, <editors>, [Ed|Eds].[ <other>]` + date + pages + ".",
-    `<authors>, <title>[, <other> ed]. <venue>, <year>` + pages + ".",
+    `<authors>, <title>[, <other> ed]. ` + lower_in + `<venue>, <year>` + pages + ".",
   ])
 }
 

@@ -221,10 +221,7 @@ fn advance_through_prose(
 
     if routes.get(waiting) is some(route) and route.at == at {
       score = route.score + score_of_prose(tokens, at, kind)
-      is_credit = style.has_credits and kind is :venue and starts_credit(tokens, at)
-      if prose.can_start(tokens, at, kind)
-          and not is_credit
-          and (not has_details or can_start_beside_details(tokens, at, kind))
+      if can_open(tokens, at, kind, style, has_details)
           and not (open is some(other) and other.score >= score) {
         open = Route { start: at, at, score, step: number, previous: waiting }
         depth = 0
@@ -292,8 +289,25 @@ fn advance_through_prose(
   moved
 }
 
-fn can_start_beside_details(tokens: [Token], at: Size, kind: Prose) -> Bool {
-  if kind is :title { can_start_title(tokens, at) } else { can_start_publisher(tokens, at) }
+// Whether free text could start here, given what else the style has a place for.
+fn can_open(tokens: [Token], at: Size, kind: Prose, style: Style, has_details: Bool) -> Bool {
+  if has_details {
+    is_free = if kind is :title {
+      can_start_title(tokens, at)
+    } else {
+      can_start_publisher(tokens, at)
+    }
+
+    if not is_free { return false }
+  }
+
+  if kind is :venue {
+    if style.has_credits and starts_credit(tokens, at) { return false }
+    if style.has_lower_in and prose.is_lower_in(tokens, at) { return false }
+    if style.has_lower_in and prose.can_start_after_in(tokens, at) { return true }
+  }
+
+  prose.can_start(tokens, at, kind)
 }
 
 // Where a step other than free text could end, if it starts at `at`.
@@ -306,6 +320,7 @@ fn endings(tokens: [Token], step: Step, at: Size, names: NameOrder) -> List<Endi
       is_same = tokens.get(at) is some(token) and unicode.equals_no_case(token.text, word)
       if is_same { [Ending { end: at + 1 }] } else { [] }
     }
+    :lower_in => if prose.is_lower_in(tokens, at) { [Ending { end: at + 1 }] } else { [] }
     :symbol(kind) => {
       if tokens.get(at)?.kind == kind { return [Ending { end: at + 1 }] }
       :mark(c) = kind else return []
@@ -375,7 +390,7 @@ fn mark(edit roles: [Role], tokens: [Token], step: Step, start: Size, end: Size,
     :slot(:issue) => :issue
     :slot(:pages) => :pages
     :slot(:editors | :month | :date | :details | :other) => :leftover
-    :word(_) | :symbol(_) | :space | :may_skip_to(_) | :skip_to(_) => :punctuation
+    :word(_) | :lower_in | :symbol(_) | :space | :may_skip_to(_) | :skip_to(_) => :punctuation
   }
 
   for at in start..end { roles[at] = role }

@@ -18,7 +18,14 @@ pub type Slot =
   | other
 
 // Matching goes on to the next step, unless a step names another, which is always a later one.
-pub type Step = slot(Slot) | word(Text) | symbol(Kind) | space | may_skip_to(Size) | skip_to(Size)
+pub type Step =
+  | slot(Slot)
+  | word(Text)
+  | lower_in  // A lower-case "in" just after a quoted title, which a pattern writes as <in>.
+  | symbol(Kind)
+  | space
+  | may_skip_to(Size)
+  | skip_to(Size)
 
 pub type Pattern { pub readonly steps: List<Step> }
   // A symbol never stands for any word at all.
@@ -103,7 +110,8 @@ fn Compiler.read(edit self, pattern: Str) fails Problem {
       '<' => {
         (name, after) = rest.cut('>')
         rest = after else fail Problem.unclosed(c)
-        @add_slot(name)
+        @end_literal()
+        if name == "in" { @steps.push(:lower_in) } else { @add_slot(name) }
       }
       '>' => fail Problem.unexpected(c)
       '[' => @open_group()
@@ -126,7 +134,6 @@ fn Compiler.add_slot(edit self, name: Str) fails Problem {
     if @groups.is_empty() { @has_required_field = true }
   }
 
-  @end_literal()
   @steps.push(:slot(slot))
 }
 

@@ -61,6 +61,24 @@ pub fn can_start(tokens: [Token], at: Size, prose: Prose) -> Bool {
   (is_wordy or is_numbered_name) and not is_number_label and not starts_edition(tokens, at)
 }
 
+// Whether the word is a lower-case "in" just after a quoted title, and not as in "in-Training".
+pub fn is_lower_in(tokens: [Token], at: Int) -> Bool {
+  claim if result { tokens.get(at) is some(token) and token.text == "in" }
+
+  quote = if is_mark(tokens, at - 1, ",.") { at - 2 } else { at - 1 }
+  word_at(tokens, at) == "in"
+    and is_mark(tokens, quote, `"'`)
+    and not (is_dash(tokens, at + 1) and touches(tokens, at + 1))
+}
+
+// Such an "in" shows that a venue is next, even one that starts as "2019 5th Conference" does.
+pub fn can_start_after_in(tokens: [Token], at: Size) -> Bool {
+  word = if is_mark(tokens, at - 1, ":") { at - 2 } else { at - 1 }
+  is_lower_in(tokens, word)
+    and (word_at(tokens, at) is not none or is_mark(tokens, at, `"'([`))
+    and labeled_number_end(tokens, at, number_labels) is none
+}
+
 // Such as "2nd ed.".
 pub fn starts_edition(tokens: [Token], at: Size) -> Bool {
   starts_with_digit(tokens, at) and is_among(tokens, at + 1, edition_words)

@@ -30,6 +30,7 @@ pub spec fn may_have_role(token: Token, role: Role, style: Style) -> Bool {
 pub spec fn spells(step: Step, token: Token) -> Bool {
   match step {
     :word(word) => unicode.folded(token.text) == unicode.folded(word)
+    :lower_in => token.text == "in"
     :symbol(kind) => token.kind == kind and kind is :mark(_) | :dash
     else => false
   }

@@ -11,6 +11,7 @@ pub type Style {
   internal quotes_titles: Bool = false,
   internal has_credits: Bool = false,
   internal has_details: Bool = false,
+  internal has_lower_in: Bool = false,
 }
 
 // Describes a style by how it writes names, and by a pattern for each kind of entry that it has.
@@ -22,7 +23,8 @@ pub fn Style.new(name: Str, names: NameOrder, patterns: [Str]) -> Style fails Pa
   quotes_titles = compiled.any(pattern => pattern.quotes_title())
   has_credits = compiled.any(pattern => pattern.has_credit())
   has_details = compiled.any(pattern => pattern.has_details())
-  Style { name, names, patterns: compiled, quotes_titles, has_credits, has_details }
+  has_lower_in = compiled.any(pattern => pattern.steps.has(:lower_in))
+  Style { name, names, patterns: compiled, quotes_titles, has_credits, has_details, has_lower_in }
 }
 
 // A style that nothing fits.

@@ -75,7 +75,8 @@ const gaps: List<Text> = [" ", " ", " ", "", "\n", "\n  ", "\n\n"]
 
 const pattern_pieces: List<Text> = [
   "<authors>", "<year>", "<title>", "<venue>", "<volume>", "<issue>", "<pages>", "<month>",
-  "<date>", "<editors>", "<details>", "<other>", ". ", ", ", " ", "[", "]", "|", "(", ")", "in",
+  "<date>", "<editors>", "<details>", "<in>", "<other>", ". ", ", ", " ", "[", "]", "|", "(", ")",
+  "in",
 ]
 
 const style_words = Set.of(
