@@ -1,6 +1,10 @@
 // An IEEE chapter's venue is its book alone.
 
-import ./readings { read, style_of }
+import random { Rng }
+import references
+import references/styles
+import ./readings { read, read_in, style_of }
+import ./works { collections, publishers, random_people, write_authors, write_publisher }
 
 test "a chapter's editors, edition and publisher are leftover" {
   text = """
@@ -17,4 +21,107 @@ test "a chapter's editors, edition and publisher are leftover" {
     "whole: LeCun; title=Efficient backprop; venue=Neural Networks; leftover=G. Montavon and K.-R. Müller; leftover=Berlin, Germany: Springer; year=2012; pages=9–48",
     "whole: Li; title=Teaching cats; venue=IEEE Trans. Ed.; volume=3; issue=1; pages=1–9; year=2020",
   ]
+}
+
+const odd_books: List<Text> = [
+  "Ethics, Law and Society",
+  "Cats, Dogs: A History",
+  "Life in the U.S.",
+]
+
+const editions: List<Text> = ["2nd ed.", "Rev. ed.", "3rd rev. ed.", "Second Edition"]
+
+const odd_publishers: List<Text> = [
+  "New York, NY, USA: McGraw-Hill",
+  "Berlin, Germany: Springer",
+  "Berlin, Heidelberg: Springer",
+  "Stockholm, Sweden: Almqvist",
+  "Cambridge, Massachusetts: MIT Press",
+  "Englewood Cliffs, N.J.: Prentice-Hall, Inc.",
+]
+
+fn pick(edit rng: Rng, choices: [Text]) -> Text { choices[rng.below(choices.size)] }
+
+data Chapter { entry: Text, book: Text, volume: Text, leftover: List<Text> }
+
+// It has any of an edition, a volume and editors, in any order, and perhaps a publisher.
+fn random_chapter(seed: u64) -> Chapter {
+  var rng = random.new(seed), pieces = List<Text>(), leftover = List<Text>(), volume = ""
+  if rng.below(2) == 0 {
+    edition = pick(edit rng, editions)
+    pieces.push(edition)
+    leftover.push(edition)
+  }
+
+  if rng.below(2) == 0 {
+    volume = "3"
+    pieces.push("vol. 3")
+  }
+
+  if rng.below(3) > 0 {
+    count = 1 + rng.below(3)
+    editors = write_authors(random_people(edit rng, count), :ieee)
+    pieces.push("{editors}, {if count == 1 { "Ed." } else { "Eds." }}")
+    leftover.push(editors)
+  }
+
+  rng.shuffle(edit pieces)
+  book = pick(edit rng, collections + odd_books)
+  var text = ([book] + pieces).join(", ")
+  if rng.below(4) > 0 {
+    choices = publishers.map(publisher => write_publisher(publisher, :ieee)) + odd_publishers
+    publisher = pick(edit rng, choices)
+    text.add("{pick(edit rng, [",", "."])} {publisher}")
+    leftover.push(publisher)
+  }
+
+  end = pick(edit rng, ["2020, pp. 1–9", "pp. 1–9, 2020", "May 2020, pp. 1–9"])
+  entry = "K. Li, “Cats,” in {text}, {end}.".replace("..", ".").replace("?.", "?")
+  Chapter { entry, book, volume, leftover }
+}
+
+test "a chapter has its book for a venue, with any of those in any order" {
+  set_time_limit(120s)
+  for seed in 0..3000 {
+    Chapter { entry: text, book, volume, leftover } = random_chapter(u64(seed))
+    [entry] = references.parse(text, [styles.ieee()]).entries else panic("it's one line")
+    fields = [entry.title(), entry.venue(), entry.volume(), entry.year(), entry.pages()]
+    found = entry.leftover().map(span => span.unwrapped(text))
+    missing = leftover.filter(piece => not found.any(left => left.contains(piece.trim_suffix("."))))
+    expect "{text} {entry.fit.name} {fields.map(field => field?.raw(text) else "").join("|")} {missing}"
+      == "{text} whole Cats|{book}|{volume}|2020|1–9 []"
+  }
+}
+
+test "and wherever a line ends after its book, even with no marks" {
+  set_time_limit(120s)
+  other = "A. Roe, “Owls,” Nature, vol. 3, 1987."
+  for seed in 0..100 {
+    Chapter { entry, book, .. } = random_chapter(u64(seed))
+    expected = [other, entry, other].map(text => read_in("IEEE", text))
+    for at in (entry.find_bytes(book) else panic("it has its book")) + book.size..entry.size {
+      if entry[at] != ' ' { continue }
+      wrapped = "{entry[..at]}\n{entry[at + 1..]}"
+      expect "{wrapped} {read("{other}\n{wrapped}\n{other}")}" == "{wrapped} {expected}"
+    }
+  }
+}
+
+test "a venue that only looks as if it had one of them stays whole" {
+  venue = each(
+    "IEEE Trans. Ed.",
+    "Angew. Chem., Int. Ed.",
+    "Plastics (2nd ed.)",
+    "Plastics 2nd ed.",
+    "Cats, Dogs and Mice 2nd ed.",
+    "Cats, Essays on Higher Ed.",
+    "Race, Class, Gender: A Reader",
+    "Proc. ACL, Volume 1: Long Papers",
+    "Proc. Conf. Assoc. Comput. Linguistics: Human Lang. Technol.",
+    "Colloids Surf. B: Biointerfaces",
+    "Proc. CHI, Paris, France",
+  )
+
+  expect read_in("IEEE", "K. Li, “Cats,” in {venue}, 2020, pp. 1–9.")
+    == "whole: Li; title=Cats; venue={venue}; year=2020; pages=1–9"
 }
