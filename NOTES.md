@@ -57,9 +57,10 @@
   - A year alone, which is the first edition's. The entry's year is the closing one.
   - "Vol." and a number, which is the entry's volume. A second one flags the entry.
 - The first sentence after an MLA book's authors is always part of its title, and the last of several initials never is. A year or a volume stays in a title that goes on after it, as in "Berlin. 1945. The Downfall". Any other sentence after a credit or an edition makes the entry a misfit.
-- An edition there is a few words and then "ed.", "edn." or "edition", perhaps followed by ", rev." or the like. That word may only have a capital after an ordinal or a word such as "Revised".
+- An edition there, or in an IEEE chapter, is a few words and then "ed.", "edn." or "edition", perhaps followed by ", rev." or the like. That word may only have a capital after an ordinal or a word such as "Revised".
 - In IEEE and Harvard, a lower-case "in" or "in:" just after a quoted title is the style's word. It's never part of the venue, even in "in silico Plants", and flags nothing. A capital "In" is only the style's where the entry has the form of a chapter or a paper.
 - A chapter's or a paper's venue is its book or proceedings, and its publisher and editors are leftover, however many there are.
+- In IEEE, a chapter's editors, its volume and an edition that a comma sets off may follow its book in any order, and a comma may follow "Ed." or "Eds.". The edition is leftover, and so is any other text between it or the editors and the pages or the date. Without either, a publisher is known by its place and colon.
 - A style puts initials first if its names are `:initials_family`. README.md has its rule for an entry that opens with one word and a comma. A word may have apostrophes and hyphens, as "O'Brien" and "Lévi-Strauss" do. "W3C" is all capitals, and a word in a script that has none isn't.
 - An organization, or a name of one word, is all `family`. A particle such as "van" is part of the family name, unless it's written after the given names.
 - A person's name has at most four words in each of its family and given names, apart from initials and particles.

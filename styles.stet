@@ -74,11 +74,29 @@ pub fn ieee() -> Style {
   date = `, [<month> ]<year>`
   described("IEEE", :initials_family, [
     start + lower_in + venue + `[, no. <issue>]` + pages + date + ".",
-    start + `in ` + venue + pages + date + ".",
+    start + `in ` + ieee_book() + pages + date + ".",
     start + `[in |<in>: ]` + venue + date + pages + ".",
-    start + `in ` + venue + `, <editors>, [Ed|Eds].[ <other>]` + date + pages + ".",
+    start + `in ` + ieee_book() + date + pages + ".",
     `<authors>, <title>[, <other> ed]. ` + lower_in + `<venue>, <year>` + pages + ".",
   ])
+}
+
+// A chapter's book, with any of its edition, volume and editors in any order, and its publisher.
+// Editors or an edition show where the book's name ends, so any text may follow them. Without
+// those, it takes a publisher's place to show that.
+fn ieee_book() -> Text {
+  volume = `, vol. <volume>`
+  publisher = `[,|.] <publisher>`
+  rest = `[,|.][ <publisher>| <other>]`
+  volume_and_rest = "[{volume}[, no. <issue>][, <edition>]{rest}|{rest}[{volume}]]"
+  "<venue>[[, <edition>]{volume}[{editors_or_edition(rest)}|{publisher}]"
+    + "|{editors_or_edition(volume_and_rest)}|{publisher}[{volume}]]"
+}
+
+// Two alternatives, which between them have either or both, and what may follow.
+fn editors_or_edition(rest: Str) -> Text {
+  editors = `, <editors>, [Ed|Eds].`
+  ", <edition>[{editors}]{rest}|{editors}[, <edition>]{rest}"
 }
 
 // Li K, Doe JA. Title. Venue. 2020 Jan;12(3):45-67.

@@ -36,14 +36,14 @@ const publisher_endings = vocabulary("co corp inc ltd p press")
 
 // Returns where the details that start at `start` end, if the volume or the publisher follows them.
 // The last period is left to the style, unless it's an abbreviation's.
-pub fn details_end(tokens: [Token], start: Size) -> Size? {
+pub fn details_ends(tokens: [Token], start: Size) -> List<Size> {
   var next = start
   while detail_at(tokens, next) is some(detail) and detail.kind is not :volume {
     next = detail.period + 1
   }
 
-  if next == start or not leads_to_publisher(tokens, next) { return none }
-  if is_abbreviation(tokens, next - 2) { next } else { next - 1 }
+  if next == start or not leads_to_publisher(tokens, next) { return [] }
+  if is_abbreviation(tokens, next - 2) { [next] } else { [next - 1] }
 }
 
 // Whether a sentence starts here that no title or venue takes in. A year or a volume isn't one if

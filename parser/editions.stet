@@ -1,6 +1,6 @@
 // Recognizes an edition, such as "2nd ed.", "Rev. and enl. ed." or "Second Edition".
 
-import ./prose { edition_words, is_initial }
+import ./prose { edition_words, is_abbreviation, is_initial }
 import ./tokens { Token }
 import ./words {
   after_period, has_digit, is_among, is_capitalized, is_mark, letter_count, starts_lower,
@@ -39,6 +39,12 @@ pub fn edition_end(tokens: [Token], start: Size) -> Size? {
     if not is_joined or not is_described { return end }
     end = joint + 2
   }
+}
+
+// The same for a pattern's <edition>, which keeps the period of its "ed.".
+pub fn edition_ends(tokens: [Token], start: Size) -> List<Size> {
+  end = edition_end(tokens, start) else return []
+  if is_abbreviation(tokens, end - 1) { [after_period(tokens, end)] } else { [end] }
 }
 
 // Other words may come before the "ed.", as in "50th anniversary ed." and "1st Amer. ed.".

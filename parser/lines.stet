@@ -37,8 +37,9 @@ pub const publishing_words = vocabulary("""
 // The regions that aren't written like "MA" or "Mass.".
 const regions: List<Text> = [
   "u . k .", "u . s . a .", "d . c .", "n . c .", "n . j .", "n . y .", "australia", "austria",
-  "canada", "china", "england", "france", "germany", "india", "italy", "japan", "netherlands",
-  "the netherlands", "scotland", "spain", "switzerland",
+  "belgium", "brazil", "canada", "china", "denmark", "england", "finland", "france", "germany",
+  "greece", "india", "ireland", "italy", "japan", "netherlands", "the netherlands", "norway",
+  "poland", "portugal", "russia", "scotland", "south korea", "spain", "sweden", "switzerland",
 ]
 
 // "John Smith" is left out, since any two capitalized words look like that.
@@ -166,13 +167,15 @@ pub fn starts_with_place(tokens: [Token], at: Size) -> Bool {
     next += 1
   }
 
-  region = (comma else return false) + 1
-  is_code =
-    next == region + 1 and is_capitals(tokens, region, 3) and letter_count(tokens, region) > 1
-  is_shortened =
-    next == region + 2 and letter_count(tokens, region) > 1 and is_mark(tokens, region + 1, ".")
-  is_mark(tokens, next, ":")
-    and (is_code or is_shortened or phrase_end(tokens, region, regions) == next)
+  is_mark(tokens, next, ":") and is_region(tokens, (comma else return false) + 1, next)
+}
+
+// Such as "MA", "Mass." or "Germany".
+pub fn is_region(tokens: [Token], start: Size, end: Size) -> Bool {
+  is_code = end == start + 1 and is_capitals(tokens, start, 3)
+  is_shortened = end == start + 2 and is_mark(tokens, start + 1, ".")
+  ((is_code or is_shortened) and letter_count(tokens, start) > 1)
+    or phrase_end(tokens, start, regions) == end
 }
 
 // Such as "Week 2": one line without punctuation, after a blank one, and in line with the next.

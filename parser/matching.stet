@@ -5,13 +5,15 @@
 // for each field that it fills, and loses for each unlikely boundary.
 
 import unicode
-import ./authors { read_authors }
-import ./details { can_start_publisher, can_start_title, details_end, starts_detail }
+import ./authors { read_authors, starts_with_person }
+import ./details { can_start_publisher, can_start_title, details_ends, starts_detail }
+import ./editions { edition_ends }
 import ./hidden_pages { hidden_pages_start }
 import ./numbers
 import ./patterns { Pattern, Slot, Step }
 import ./people { Ending, NameOrder }
 import ./prose { Prose }
+import ./publishers { publisher_ends }
 import ./roles { Role }
 import ./second_work { second_work_start }
 import ./set_aside { belongs_among_names, is_shown, may_have_role, spells }
@@ -29,6 +31,7 @@ const edition_score = 3
 const literal_word_score = 1
 const missing_period_doubt = 1
 const year_like_doubt = 1
+const nameless_editor_doubt = 1
 const unexplained_end_doubt = 2
 const open_bracket_doubt = 6
 const open_quote_doubt = 6
@@ -333,20 +336,31 @@ fn endings(tokens: [Token], step: Step, at: Size, names: NameOrder) -> List<Endi
 
 fn slot_endings(tokens: [Token], slot: Slot, at: Size, names: NameOrder) -> List<Ending> {
   ends = match slot {
-    :authors | :editors => return read_authors(tokens, at, names).endings
+    :authors => return read_authors(tokens, at, names).endings
+    :editors => return editor_endings(tokens, at, names)
     :year => numbers.year_ends(tokens, at)
     :month => numbers.month_ends(tokens, at)
     :date => numbers.date_ends(tokens, at)
     :volume => numbers.volume_ends(tokens, at)
     :issue => numbers.issue_ends(tokens, at)
     :pages => numbers.pages_ends(tokens, at)
-    :details => return if details_end(tokens, at) is some(end) { [Ending { end }] } else { [] }
+    :details => return details_ends(tokens, at).map(end => Ending { end })
+    :edition => edition_ends(tokens, at)
+    :publisher => publisher_ends(tokens, at)
     :title | :venue | :other => panic("free text is matched in one sweep")
   }
 
   if slot is :volume | :pages and prose.is_lone_year(tokens, at) { return [] }
   doubt = if slot is not :year and numbers.is_year(tokens, at) { year_like_doubt } else { 0 }
   ends.map(end => Ending { end, doubt })
+}
+
+// Where initials come first, words with none are likelier to end a book's name than to start its
+// editors, as in "Ethics, Law and Society, J. Doe, Ed.".
+fn editor_endings(tokens: [Token], at: Size, names: NameOrder) -> List<Ending> {
+  found = read_authors(tokens, at, names).endings
+  if names is not :initials_family or starts_with_person(tokens, at, names) { return found }
+  found.map(ending => Ending { ..ending, doubt: max(ending.doubt, nameless_editor_doubt) })
 }
 
 // Writers leave out a style's mark after "Smith, J.", "Why?" or a quoted sentence, and often the
@@ -389,7 +403,7 @@ fn mark(edit roles: [Role], tokens: [Token], step: Step, start: Size, end: Size,
     :slot(:volume) => :volume
     :slot(:issue) => :issue
     :slot(:pages) => :pages
-    :slot(:editors | :month | :date | :details | :other) => :leftover
+    :slot(:editors | :month | :date | :details | :edition | :publisher | :other) => :leftover
     :word(_) | :lower_in | :symbol(_) | :space | :may_skip_to(_) | :skip_to(_) => :punctuation
   }
 

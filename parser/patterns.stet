@@ -15,6 +15,8 @@ pub type Slot =
   | month
   | date
   | details
+  | edition
+  | publisher
   | other
 
 // Matching goes on to the next step, unless a step names another, which is always a later one.
@@ -128,7 +130,7 @@ fn Compiler.read(edit self, pattern: Str) fails Problem {
 
 fn Compiler.add_slot(edit self, name: Str) fails Problem {
   slot = Slot.from_name(name) else fail Problem.unknown_field(name)
-  if slot is not :editors | :month | :date | :details | :other {
+  if slot is not :editors | :month | :date | :details | :edition | :publisher | :other {
     if @slots.has(slot) { fail Problem.repeated_field(name) }
     @slots.add(slot)
     if @groups.is_empty() { @has_required_field = true }

@@ -27,6 +27,7 @@ const odd_books: List<Text> = [
   "Ethics, Law and Society",
   "Cats, Dogs: A History",
   "Life in the U.S.",
+  "Lack of Vitamin D",
 ]
 
 const editions: List<Text> = ["2nd ed.", "Rev. ed.", "3rd rev. ed.", "Second Edition"]
@@ -35,7 +36,7 @@ const odd_publishers: List<Text> = [
   "New York, NY, USA: McGraw-Hill",
   "Berlin, Germany: Springer",
   "Berlin, Heidelberg: Springer",
-  "Stockholm, Sweden: Almqvist",
+  "Lund, Sweden: Studentlitteratur",
   "Cambridge, Massachusetts: MIT Press",
   "Englewood Cliffs, N.J.: Prentice-Hall, Inc.",
 ]
@@ -105,6 +106,19 @@ test "and wherever a line ends after its book, even with no marks" {
       expect "{wrapped} {read("{other}\n{wrapped}\n{other}")}" == "{wrapped} {expected}"
     }
   }
+}
+
+test "a publisher is found after a shortened name, and after an editor with no initials" {
+  (text, venue) = each(
+    ("Proc. Conf. Comput. Vis., New York, NY, USA: ACM", "Proc. Conf. Comput. Vis."),
+    ("Adv. Neural Inf. Process. Syst. Cambridge, MA: MIT Press", "Adv. Neural Inf. Process. Syst."),
+    ("Dogs, OECD, Ed., Paris: OECD", "Dogs"),
+    ("Dogs, J. Doe, Ed., Wiley", "Dogs"),
+    ("Dogs, 2nd ed., Wiley", "Dogs"),
+  )
+
+  expect read_in("IEEE", "K. Li, “Cats,” in {text}, 2020.")
+    .starts_with("whole: Li; title=Cats; venue={venue}; leftover=")
 }
 
 test "a venue that only looks as if it had one of them stays whole" {

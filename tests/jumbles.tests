@@ -52,6 +52,7 @@ const text_pieces: List<Text> = [
   "Ed.",
   "2nd ed.",
   "Vol. 1.",
+  "London: Verso",
   "pages",
   ".",
   ".",
@@ -75,8 +76,8 @@ const gaps: List<Text> = [" ", " ", " ", "", "\n", "\n  ", "\n\n"]
 
 const pattern_pieces: List<Text> = [
   "<authors>", "<year>", "<title>", "<venue>", "<volume>", "<issue>", "<pages>", "<month>",
-  "<date>", "<editors>", "<details>", "<in>", "<other>", ". ", ", ", " ", "[", "]", "|", "(", ")",
-  "in",
+  "<date>", "<editors>", "<details>", "<in>", "<edition>", "<publisher>", "<other>", ". ", ", ",
+  " ", "[", "]", "|", "(", ")", "in",
 ]
 
 const style_words = Set.of(
