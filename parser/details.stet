@@ -49,8 +49,7 @@ pub fn details_ends(tokens: [Token], start: Size) -> List<Size> {
 // Whether a sentence starts here that no title or venue takes in. A year or a volume isn't one if
 // the title goes on after it, as in "Berlin. 1945. The Downfall".
 pub fn starts_detail(tokens: [Token], at: Int) -> Bool {
-  stop = if is_mark(tokens, at - 1, `"'`) { at - 2 } else { at - 1 }
-  if not is_mark(tokens, stop, ".?!") or touches(tokens, at) { return false }
+  if not follows_stop(tokens, at) { return false }
   detail = detail_at(tokens, at) else return false
   ending_doubt(tokens, at, :title) is not none
     and (detail.kind is :credit | :edition or leads_to_publisher(tokens, detail.period + 1))
@@ -147,6 +146,11 @@ fn credit_period(tokens: [Token], names: Size) -> Size? {
   var at = names, has_comma = false
   var last_initial: Size? = none  // As in "Malcolm X. Verso", if nothing else closes the names.
   while not ends_publisher(tokens, at) and not is_mark(tokens, at, ":") {
+    // Searching on from each of many unclosed credits would take quadratic time.
+    if at > names and follows_stop(tokens, at) and names_start(tokens, at) is not none {
+      return none
+    }
+
     if is_mark(tokens, at, ",") {
       if last_initial is some(period) and is_city_and_region(tokens, period + 1) { break }
       has_comma = true
@@ -202,4 +206,9 @@ fn is_inside_name(tokens: [Token], at: Size) -> Bool {
 
 fn is_closing_period(tokens: [Token], at: Size) -> Bool {
   is_mark(tokens, at, ".") and not touches(tokens, at + 1)
+}
+
+fn follows_stop(tokens: [Token], at: Int) -> Bool {
+  stop = if is_mark(tokens, at - 1, `"'`) { at - 2 } else { at - 1 }
+  is_mark(tokens, stop, ".?!") and not touches(tokens, at)
 }

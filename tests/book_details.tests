@@ -264,3 +264,9 @@ test "an entry that stops at its title doesn't take in such a book" {
   expect read("{above}\n{book}")[1..] == [read_in("MLA", book)]
   expect fields("{above} {book}")[0] != "whole"
 }
+
+// With credits that never close, this once took 20 seconds.
+test "thousands of details, or of things like them, are read quickly" {
+  piece = each(" 1903.", " Ed. Al Roe. 2nd ed.", " Trans. a?")
+  expect fields("Li, Kim. Cats.{piece.repeat(5000)} Verso, 2020.")[3] == "2020"
+}
