@@ -29,7 +29,7 @@ const credit_openings: List<Text> = [
 ]
 
 // More of a name follows each of these, as in "Wm. Smith" and "Harper Bros. Publishers".
-const shortened_names = vocabulary("bros chas geo jas pub publ rev thos wm")
+const shortened_names = vocabulary("bros chas geo govt jas pub publ rev thos wm")
 
 // And these end a publisher's name, as in "U of Mich. P", so none starts one.
 const publisher_endings = vocabulary("co corp inc ltd p press")
@@ -111,15 +111,12 @@ fn leads_to_publisher(tokens: [Token], at: Size) -> Bool {
   detail_at(tokens, at) is not none or is_only_publisher(tokens, at)
 }
 
-// Whether one sentence runs from here to the closing year. After a place, as in "Washington: Govt.
-// Printing Office", only another place shows a second one.
+// Whether one sentence runs from here to the closing year.
 fn is_only_publisher(tokens: [Token], start: Size) -> Bool {
-  has_place = starts_imprint(tokens, start)
   var at = start
   while not ends_publisher(tokens, at) {
     if is_closing_period(tokens, at) and opens_detail(tokens, at + 1) { return false }
-    is_stop = passing_doubt(tokens, at, :venue) > 0 and not is_inside_name(tokens, at)
-    if is_stop and (not has_place or starts_imprint(tokens, at + 1)) {
+    if passing_doubt(tokens, at, :venue) > 0 and not is_inside_name(tokens, at) {
       return ends_publisher(tokens, at + 1)
     }
 

@@ -204,12 +204,11 @@ test "a credit or an edition before a sentence that we don't know flags its book
   known = each("Ed. Harold Jenkins.", "Translated by Al Roe.", "2nd ed.")
   other = each("Arden Shakespeare.", "3 vols.", "Arden: Second Series.", "Vol. 1. Vol. 2.")
   publisher = each("London: Methuen", "Methuen")
-  if other == "Arden: Second Series." and publisher == "Methuen" { return }  // Just like a place.
   expect fields("Li, Kim. Hamlet. {known} {other} {publisher}, 1982.")[0] == "misfit"
 }
 
 test "a year or a volume stays in a title that goes on after it" {
-  title = each("Berlin. 1945. The Downfall", "Capital. Vol. 1. The Process of Production")
+  title = each("Berlin. 1945. The Downfall", "Capital. Vol. 1. Book One: Production")
   expect fields("Li, Kim. {title}. Verso, 2020.") == ["whole", title, "Verso", "2020", ""]
 }
 
