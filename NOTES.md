@@ -1,8 +1,6 @@
 # Notes
 
 ## Open questions about the spec
-- **May rule 7 keep what's left of its exception for lists with no marks?** Wraps after the first author no longer need it, but some others do, so the rule still admits them. "Halpern" above "SD, Ubel PA. …" gives a flagged "Halpern" and a work by "SD", since that looks just like the heading "Reports" above "WHO, Li K. …". A publisher such as "W. W. Norton" on a line of its own may be split off too.
-- **Is a publisher that looks like names part of the entry below?** We take it to be, as rule 7 says of any such line. So in an ACM list with no marks, "Springer Verlag, Berlin" on a line of its own, with no last period, joins the authors below it, unflagged.
 - **May a book's details change its reading where keeping it would be wrong?** We take it that they may, though rule 11 says otherwise. "Cats. Life in the U.S. Verso, 2020." loses its subtitle to the venue, but is read rightly with "2nd ed." before "Verso". And in "Hamlet. Ed. Harold Jenkins. Arden Shakespeare. Methuen, 1982.", no span could be the title that it has without "Ed. Harold Jenkins.", so it's a misfit.
 
 ## Rules that must always hold
@@ -15,8 +13,9 @@
 7. Where numbers, bullets, indents or blank lines mark my entries, the places where lines wrap change no entry, field or flag. With no marks, a line that opens with a person's name, and breaks off later in the list of authors, belongs with the next whenever the two fit as one entry. These are the exceptions:
    - In any layout, a wrapped ending that looks like a syllabus's heading is taken for one.
    - Between blank lines, a wrap after an entry's first word, or its first few, may pass for a heading.
-   - With no marks, a heading that looks like a line of authors may join the entry below.
-   - With no marks, an ending that holds a year may be split off, and an entry with neither a name nor a year may be joined to the one above. Apart from those wraps among its authors, an entry there may be cut at a line that opens like a person's name or follows a very short one, and a misfit may be cut wherever a piece of it fits.
+   - With no marks, a heading that looks like a line of authors may join the entry below. So may a publisher with no last period, such as "Springer Verlag, Berlin" in ACM.
+   - With no marks, a wrap inside the first name may cut the entry, since "Halpern" above "SD, Ubel PA. …" looks just like "Reports" above "WHO, Li K. …".
+   - With no marks, an ending that holds a year may be split off, and an entry with neither a name nor a year may be joined to the one above. Apart from those wraps among its authors, an entry there may be cut at a line that opens like a person's name, such as "W. W. Norton", or follows a very short one, and a misfit may be cut wherever a piece of it fits.
 8. An entry that starts on its own line, and has a name or a year, never disappears into the complete entry above it. The exceptions are below, for an entry that has lost its mark and for one below an entry that stops at its title.
 9. A syllabus's heading, as defined below, is a flagged entry of its own. It's never in a field, and never flags the entry above it.
 10. A book that opens like "Achebe, Chinua." never comes back with "Chinua" in its title, whatever else is in its list. Rule 7 comes first, so one that has lost its mark may be taken for a wrap in the entry above.
