@@ -18,7 +18,7 @@
    - With no marks, an ending that holds a year may be split off, and an entry with neither a name nor a year may be joined to the one above. Apart from those wraps among its authors, an entry there may be cut at a line that opens like a person's name, such as "W. W. Norton", or follows a very short one, and a misfit may be cut wherever a piece of it fits.
 8. An entry that starts on its own line, and has a name or a year, never disappears into the complete entry above it. The exceptions are below, for an entry that has lost its mark and for one below an entry that stops at its title.
 9. A syllabus's heading, as defined below, is a flagged entry of its own. It's never in a field, and never flags the entry above it.
-10. A book that opens like "Achebe, Chinua." never comes back with "Chinua" in its title, whatever else is in its list. Rule 7 comes first, so one that has lost its mark may be taken for a wrap in the entry above.
+10. A book that opens like "Achebe, Chinua." never comes back with "Chinua" in its title, whatever else is in its list, in any built-in style or one that puts initials first. Rule 7 comes first, so one that has lost its mark may be taken for a wrap in the entry above.
 11. In MLA, a book's title and venue are the same with or without its details, as defined below. The exceptions are in the open questions.
 
 ## Other rules that a user would notice
