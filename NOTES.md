@@ -1,17 +1,19 @@
 # Notes
 
 ## Open questions about the spec
-- **May a book's details change its reading where keeping it would be wrong?** We take it that they may, though rule 11 says otherwise. "Cats. Life in the U.S. Verso, 2020." loses its subtitle to the venue, but is read rightly with "2nd ed." before "Verso". And in "Hamlet. Ed. Harold Jenkins. Arden Shakespeare. Methuen, 1982.", no span could be the title that it has without "Ed. Harold Jenkins.", so it's a misfit.
+- **Is a second DOI "the first other link"?** We take it that it isn't. The URL is the first link that's no DOI, and a second DOI stays leftover, even one written as "https://doi.org/…".
+- **What's the edition in "3rd ed., rev."?** A span can't skip the "ed.", so we take all of it, rather than "3rd" with "rev." left over.
 
 ## Rules that must always hold
 1. Every field that I get is a piece of my text, or is marked as inherited from an earlier entry.
 2. No piece of my text is in two fields, or in two entries.
-3. None of my text is lost. Whatever isn't a field, a label, punctuation or white space comes back as leftover. Only the style's own marks and words count as punctuation, and those that join, repeat or omit authors.
+3. None of my text is lost. Whatever isn't a field, a label, punctuation or white space comes back as leftover. Only the style's own marks and words count as punctuation, those that join names or repeat or omit authors, and those that only mark or close a field, such as "Translated by", an edition's "ed.", "doi:" and "https://doi.org/".
 4. The style that's chosen explains at least as many entries as any other that I offered.
 5. An entry that doesn't fit that style is flagged and has no fields, and a field that's missing stays missing.
 6. A dash gets its authors from the entry just above, and from nowhere else. Beside other names, it gives me one author at most, from the same place there. Below a misfit, it's left unfilled and flagged.
 7. Where numbers, bullets, indents or blank lines mark my entries, the places where lines wrap change no entry, field or flag. With no marks, a line that opens with a person's name, and breaks off later in the list of authors, belongs with the next whenever the two fit as one entry. These are the exceptions:
    - In any layout, a wrapped ending that looks like a syllabus's heading is taken for one.
+   - In any layout, a link that ends a line goes on in the next line's first word, unless a comma closes the link, or that word starts a note, a phrase or another link.
    - Between blank lines, a wrap after an entry's first word, or its first few, may pass for a heading.
    - With no marks, a heading that looks like a line of authors may join the entry below. So may a publisher with no last period, such as "Springer Verlag, Berlin" in ACM.
    - With no marks, a wrap inside the first name may cut the entry, since "Halpern" above "SD, Ubel PA. …" looks just like "Reports" above "WHO, Li K. …".
@@ -19,7 +21,10 @@
 8. An entry that starts on its own line, and has a name or a year, never disappears into the complete entry above it. The exceptions are below, for an entry that has lost its mark and for one below an entry that stops at its title.
 9. A syllabus's heading, as defined below, is a flagged entry of its own. It's never in a field, and never flags the entry above it.
 10. A book that opens like "Achebe, Chinua." never comes back with "Chinua" in its title, whatever else is in its list, in any built-in style or one that puts initials first. Rule 7 comes first, so one that has lost its mark may be taken for a wrap in the entry above.
-11. In MLA, a book's title and venue are the same with or without its details, as defined below. The exceptions are in the open questions.
+11. In MLA, a book's title and venue are the same with or without its details, as defined below. There are two exceptions, where keeping the reading would be wrong. "Cats. Life in the U.S. Verso, 2020." loses its subtitle to the venue, but is read rightly with "2nd ed." before "Verso". And "Hamlet. Ed. Harold Jenkins. Arden Shakespeare. Methuen, 1982." is a misfit, since no span could be the title that it has without "Ed. Harold Jenkins.".
+12. Editors, translators, the edition, the publisher, the DOI and the URL are fields, so the rules above cover them. They come only from text that would otherwise be leftover, and never from a partial entry's unexplained end. They change no entry, other field, flag or chosen style.
+13. In an export, every entry but a syllabus's heading gives exactly one record, in order. No pasted text can add a line to a record or end it.
+14. A record has all its entry's fields and leftover words, and nothing from another entry but inherited authors and its heading.
 
 ## Other rules that a user would notice
 - A style explains an entry if it accounts for all of it, apart from a closing link or note.
@@ -48,18 +53,24 @@
 - A volume, an issue or pages in a form that the style lacks flag the entry, and aren't left in its title or venue. A number with only a space before it, as in "Nature 12", may be taken for part of the venue's name, and so may a volume that a publisher follows.
 - That holds for pages before a place or a publisher too, and the entry is read only up to them. They're known by "p.", "pp.", "page" or "pages", or as a range that punctuation sets off. A range beside a month is taken for days. One that starts from 1000 to 2099 is taken for years, except after a word such as "Proceedings" or "Conference".
 - A closing year with no label or other number beside it, as in "Penguin, 1999.", is never a volume or a page.
-- An edition is leftover, unless it's in brackets after the title, as in APA and ACM, where it's part of the title.
-- In Chicago, and in any style with "Translated by <other>." or "Edited by <other>." in a pattern, such a sentence is never a venue or part of a title, unless it's in brackets or the style's quotes. In Chicago, one or two may follow the title of any work, with an edition before or after a book's. Their names are leftover. One after the publisher flags the entry.
-- In MLA, any number of details may stand between a book's title and its publisher, in any order. None is in the title or the venue, and none flags the entry. They're these sentences, each leftover with its opening words, apart from the volume:
+- An edition in brackets after the title, as in APA and ACM, is part of the title, and one that a venue takes in stays there. A second edition or publisher in an entry is leftover.
+- In Chicago, and in any style with "Translated by <other>." or "Edited by <other>." in a pattern, such a sentence is never a venue or part of a title, unless it's in brackets or the style's quotes. In Chicago, one or two may follow the title of any work, with an edition before or after a book's. One after the publisher flags the entry.
+- In MLA, any number of details may stand between a book's title and its publisher, in any order. None is in the title or the venue, and none flags the entry. They're these sentences:
   - One that starts "Translated by", "Edited by", "Edited and translated by", "Trans." or "Ed.". If a comma joins it to the publisher, it isn't a detail.
   - An edition.
-  - A year alone, which is the first edition's. The entry's year is the closing one.
+  - A year alone, which is the first edition's, and is leftover. The entry's year is the closing one.
   - "Vol." and a number, which is the entry's volume. A second one flags the entry.
 - The first sentence after an MLA book's authors is always part of its title, and the last of several initials never is. A year or a volume stays in a title that goes on after it, as in "Berlin. 1945. The Downfall". Any other sentence after a credit or an edition makes the entry a misfit.
 - An edition there, or in an IEEE chapter, is a few words and then "ed.", "edn." or "edition", perhaps followed by ", rev." or the like. That word may only have a capital after an ordinal or a word such as "Revised".
 - In IEEE and Harvard, a lower-case "in" or "in:" just after a quoted title is the style's word. It's never part of the venue, even in "in silico Plants", and flags nothing. A capital "In" is only the style's where the entry has the form of a chapter or a paper.
-- A chapter's or a paper's venue is its book or proceedings, and its publisher and editors are leftover, however many there are.
-- In IEEE, a chapter's editors, its volume and an edition that a comma sets off may follow its book in any order, and a comma may follow "Ed." or "Eds.". The edition is leftover, and so is any other text between it or the editors and the pages or the date. Without either, a publisher is known by its place and colon.
+- A chapter's or a paper's venue is its book or proceedings, without its publisher or its editors, however many there are.
+- In IEEE, a chapter's editors, its volume and an edition that a comma sets off may follow its book in any order, and a comma may follow "Ed." or "Eds.". Any other text between the edition or the editors and the pages or the date is the publisher or leftover. Without either, a publisher is known by its place and colon.
+- "Edited and translated by" and "Ed. and trans." give editors, and no translators. Text that isn't names, such as "the author" or the editors' "et al.", stays leftover, and so does a credit in a closing note.
+- Where a comma joins editors to a publisher, as in an MLA chapter, their names end with the one after "and", or with "et al.". With neither, there's one editor.
+- A chapter's or a paper's publisher is the last sentence after its book, with its place. A series or a meeting before it is leftover, and so is a volume, a date, a note in brackets or a place alone.
+- A DOI starts at "10.", and is written bare, or after "doi:", "DOI" or a doi.org address. Any other address is a URL, even if it has a DOI in it. Both stop before closing punctuation and at an unmatched bracket.
+- For a wrapped link, a note starts with a known word, a label such as "arXiv:", a quote or a bracket, though not as in "(20)30183-5". A phrase is a plain word or number with another after it. A link that can't have ended, as "https://" or one that ends in a hyphen can't, always goes on.
+- In an export, a control character in a value becomes a space, since some programs end a line or a file at one.
 - A style puts initials first if its names are `:initials_family`. README.md has its rule for an entry that opens with one word and a comma. A word may have apostrophes and hyphens, as "O'Brien" and "Lévi-Strauss" do. "W3C" is all capitals, and a word in a script that has none isn't.
 - An organization, or a name of one word, is all `family`. A particle such as "van" is part of the family name, unless it's written after the given names.
 - A person's name has at most four words in each of its family and given names, apart from initials and particles.
