@@ -159,13 +159,16 @@ fn add_closing_words(edit list: Name, tokens: [Token], doubt: Int) {
     list.may_end(doubt - credit)
   }
 
-  if phrase_end(tokens, list.end(), editor_notes) is some(end) {
+  if editor_note_end(tokens, list.end()) is some(end) {
     if is_mark(tokens, list.end(), ",") { list.roles.push(:punctuation) }
     list.extend_to(end, :leftover)
     credit += further_author_credit
     list.may_end(doubt - credit)
   }
 }
+
+// Such as "(Eds.)" or ", editor".
+pub fn editor_note_end(tokens: [Token], at: Size) -> Size? { phrase_end(tokens, at, editor_notes) }
 
 // Reads a name that isn't split, such as "U.S. Food and Drug Administration (FDA)". A bare one,
 // such as "UNESCO" or "Plato", has no word that shows it to be an organization.

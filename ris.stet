@@ -1,0 +1,124 @@
+// Writes a parsed list as RIS, the text that reference managers import. README.md has the tags.
+
+pub module
+
+import unicode
+import ./parser/authors { editor_note_end }
+import ./parser/headings { heading_end }
+import ./parser/tokens { tokenize }
+import ./parser/work_kinds { kind_of }
+import ./references { Author, Entry, ReferenceList, Span }
+
+type Tag = ty | au | ed | py | ti | t2 | vl | issue | sp | cy | pb | kw | n1 | er
+
+type Line { tag: Tag, value: Text }
+
+// The lines before the closing ER.
+type Record { lines: List<Line> = [] }
+
+// Returns a record for each entry but a syllabus's headings. `text` has to be the text that was
+// parsed.
+pub fn write(text: Str, list: ReferenceList) -> Text {
+  var output = ""
+  for record in records_of(text, list.entries) {
+    for line in record.lines { output.add(written(line.tag, line.value)) }
+    output.add(written(:er, ""))
+  }
+
+  output
+}
+
+fn written(tag: Tag, value: Str) -> Text {
+  name = if tag is :issue { "IS" } else { tag.name.upper_ascii() }
+  "{name}  - {value}\n"
+}
+
+fn records_of(text: Str, entries: [Entry]) -> List<Record> {
+  var records = List<Record>(), heading: Span? = none
+  for entry in entries {
+    if is_heading(text, entry) {
+      heading = entry.span
+    } else {
+      records.push(record_of(text, entry, heading))
+    }
+  }
+
+  records
+}
+
+// Whether the entry is a line such as "Week 3: Networks".
+fn is_heading(text: Str, entry: Entry) -> Bool {
+  if entry.fit is not :misfit { return false }
+  tokens = tokenize(entry.span.raw(text))
+  heading_end(tokens, 0) == tokens.size
+}
+
+fn record_of(text: Str, entry: Entry, heading: Span?) -> Record {
+  kind = kind_of(text, entry)
+  var record = Record {}
+  record.add(:ty, kind.name.upper_ascii())
+  record.add_names(if authors_are_editors(text, entry) { :ed } else { :au }, text, entry.authors)
+  record.add_span(:py, text, entry.year())
+  record.add_span(:ti, text, entry.title())
+  if kind is not :book { record.add_span(:t2, text, entry.venue()) }
+  record.add_span(:vl, text, entry.volume())
+  record.add_span(:issue, text, entry.issue())
+  record.add_span(:sp, text, entry.pages())
+  if kind is :book and entry.venue() is some(publisher) {
+    record.add_publisher(publisher.unwrapped(text))
+  }
+
+  record.add_span(:kw, text, heading)
+  if entry.is_flagged() {
+    record.add(:kw, "check")
+    record.add_span(:n1, text, Span {
+      ..entry.span,
+      start: entry.label()?.end else entry.span.start,
+    })
+  } else {
+    if entry.omits_authors { record.add(:n1, "et al.") }
+    for piece in entry.leftover() {
+      if has_letter_or_digit(piece.raw(text)) { record.add_span(:n1, text, piece) }
+    }
+  }
+
+  record
+}
+
+// An empty value has no line.
+fn Record.add(edit self, tag: Tag, value: Str) {
+  // Some programs end a line, or the file, at a control character.
+  spaced = Text.from_chars(value.char_list().map(c => if c < ' ' { ' ' } else { c }))
+  if not spaced.is_blank() { @lines.push(Line { tag, value: spaced.trim() }) }
+}
+
+fn Record.add_span(edit self, tag: Tag, text: Str, field: Span?) {
+  if field is some(span) { @add(tag, span.unwrapped(text)) }
+}
+
+fn Record.add_names(edit self, tag: Tag, text: Str, names: [Author]) {
+  for name in names {
+    pieces: List<Span?> = [name.family, name.given, name.suffix]
+    @add(tag, pieces.filter_map(piece => piece?.unwrapped(text)).join(", "))
+  }
+}
+
+fn Record.add_publisher(edit self, publisher: Str) {
+  (before, after) = publisher.cut_text(": ")
+  if after is not none { @add(:cy, before) }
+  @add(:pb, after else before)
+}
+
+// Whether a note such as "(Eds.)" follows the entry's own names or dash.
+fn authors_are_editors(text: Str, entry: Entry) -> Bool {
+  parts = entry.parts
+  last = parts.find_last_where(part => part.role is :family | :given | :suffix | :dash | :omission)
+    else return false
+  var end = last + 1
+  while end < parts.size and parts[end].role is :punctuation | :leftover { end += 1 }
+  editor_note_end(tokenize(text[parts[last].span.end..parts[end - 1].span.end]), 0) is not none
+}
+
+fn has_letter_or_digit(text: Str) -> Bool {
+  text.char_list().any(c => unicode.is_letter(c) or unicode.is_digit(c))
+}
