@@ -1,7 +1,10 @@
-// Prints the fields of the reference list in a file, or of a sample if no file is named.
+// Prints the fields of the reference list in a file, or of a sample if no file is named. With
+// --ris, it prints the list as RIS instead.
 
 import io
 import references { Author, Entry, ReferenceList, Span }
+import system { Stdout }
+import references/ris
 import references/styles
 
 const sample = """
@@ -19,17 +22,23 @@ const sample = """
   """
 
 fn main() -> u8 {
-  text: Text = match Env.args() {
+  args = Env.args()
+  text: Text = match args.filter(arg => arg != "--ris") {
     [] => sample
     [path] => io.read_text("{path}")
     else => {
-      Log.line("usage: demo [FILE]")
+      Log.line("usage: demo [--ris] [FILE]")
       return 2
     }
   }
 
   candidates = styles.all()
   list = references.parse(text, candidates)
+  if args.any(arg => arg == "--ris") {
+    Stdout.write(ris.write(text, list))
+    return 0
+  }
+
   Console.print("Style: {list.style.map(index => copy candidates[index].name) else "none fits"}")
   for index in list.rivals { Console.print("Fits as well: {candidates[index].name}") }
   for index, entry in list.entries { print_entry(text, index, entry) }
