@@ -32,8 +32,10 @@ test "an entry that doesn't fit the chosen style is flagged, even if another wou
 }
 
 test "leftover text is returned" {
-  expect parse(mixed, [author_date()]).leftover().map(span => span.raw(mixed))
-    == ["References", "https://a.org", "Doe J. Dogs. Lancet. 2019.", "Read this first."]
+  list = parse(mixed, [author_date()])
+  expect list.entries[0].url()?.raw(mixed) == "https://a.org"
+  expect list.leftover().map(span => span.raw(mixed))
+    == ["References", "Doe J. Dogs. Lancet. 2019.", "Read this first."]
 }
 
 test "with no style that fits, the list is still split" {

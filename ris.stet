@@ -9,7 +9,7 @@ import ./parser/tokens { tokenize }
 import ./parser/work_kinds { kind_of }
 import ./references { Author, Entry, ReferenceList, Span }
 
-type Tag = ty | au | ed | py | ti | t2 | vl | issue | sp | cy | pb | kw | n1 | er
+type Tag = ty | au | ed | py | ti | t2 | vl | issue | sp | cy | pb | do | ur | kw | n1 | er
 
 type Line { tag: Tag, value: Text }
 
@@ -68,6 +68,8 @@ fn record_of(text: Str, entry: Entry, heading: Span?) -> Record {
     record.add_publisher(publisher.unwrapped(text))
   }
 
+  record.add(:do, entry.doi()?.joined(text) else "")
+  record.add(:ur, entry.url()?.joined(text) else "")
   record.add_span(:kw, text, heading)
   if entry.is_flagged() {
     record.add(:kw, "check")

@@ -1,4 +1,4 @@
-// Builds an entry's record from the roles of its tokens.
+// Builds an entry's record from its parts.
 
 import ./credits {
   as_inherited, credit_of, credits_before, is_unfilled, lists_its_authors, place_of, stood_for,
@@ -6,7 +6,6 @@ import ./credits {
 }
 import ./roles { Role }
 import ./spans { Span }
-import ./tokens { Token, are_in_order }
 
 pub type Fit =
   | whole    // The style explains all of the entry, apart from any closing links and notes.
@@ -84,6 +83,20 @@ pub fn Entry.pages(self) -> Span? {
   @find(:pages)
 }
 
+// It starts at "10.". A link may be wrapped, so `Span.joined` gives its value.
+pub fn Entry.doi(self) -> Span? {
+  claim @is_first_with_role(result, :doi)
+
+  @find(:doi)
+}
+
+// The first link that isn't a DOI.
+pub fn Entry.url(self) -> Span? {
+  claim @is_first_with_role(result, :url)
+
+  @find(:url)
+}
+
 // The text that's neither a field, a label nor the style's punctuation, in order.
 pub fn Entry.leftover(self) -> List<Span> {
   claim result == @spans_with_role(:leftover)
@@ -103,25 +116,13 @@ fn Entry.find(self, role: Role) -> Span? {
 }
 
 // `earlier` is the list's entries so far, which a dash can refer to.
-pub fn build_entry(tokens: [Token], roles: [Role], fit: Fit, earlier: [Entry]) -> Entry {
-  require tokens.size > 0 and roles.size == tokens.size
-  proved require are_in_order(tokens)
-  claim result.fit == fit
-    and result.span == Span { start: tokens[0].span.start, end: tokens[tokens.size - 1].span.end }
-  claim result.has_parts_in_order() and are_cut_from(result.parts, tokens)
-  claim every part in result.parts { roles.has(part.role) }
-  claim keep_roles(result.parts, tokens, roles)
+pub fn build_entry(span: Span, parts: [Part], fit: Fit, earlier: [Entry]) -> Entry {
+  claim result.span == span and result.parts == parts and result.fit == fit
   claim every author in result.authors { result.writes(author) or result.inherits(author, earlier) }
   claim lists_its_authors(result, earlier)
 
-  parts = join_runs(tokens, roles)
-  var entry = Entry {
-    span: Span { start: tokens[0].span.start, end: tokens[tokens.size - 1].span.end },
-    fit,
-    parts,
-    omits_authors: roles.has(:omission),
-  }
-
+  has_omission = parts.any(part => part.role is :omission)
+  var entry = Entry { span, fit, parts, omits_authors: has_omission }
   has_one_name = parts.count(part => part.role is :family | :dash) == 1
   var place: Size = 0
   for at, part in parts {
@@ -129,7 +130,7 @@ pub fn build_entry(tokens: [Token], roles: [Role], fit: Fit, earlier: [Entry]) -
     invariant entry.authors.map(credit_of) == credits_before(parts, at, earlier)
     invariant entry.has_unfilled_dash == any i in 0..at { is_unfilled(parts, i, earlier) }
     invariant entry.omits_authors
-      == (roles.has(:omission) or any i in 0..at { takes_omission(parts, i, earlier) })
+      == (has_omission or any i in 0..at { takes_omission(parts, i, earlier) })
 
     if part.role is :family {
       entry.authors.push(written_author(parts, at))
@@ -141,32 +142,6 @@ pub fn build_entry(tokens: [Token], roles: [Role], fit: Fit, earlier: [Entry]) -
   }
 
   entry
-}
-
-// Makes one part of each run of tokens that have the same role.
-fn join_runs(tokens: [Token], roles: [Role]) -> List<Part> {
-  proved require are_in_order(tokens) and roles.size == tokens.size
-  claim are_apart(result) and are_cut_from(result, tokens)
-  claim every part in result { roles.has(part.role) }
-  claim keep_roles(result, tokens, roles)
-
-  var parts = List<Part>()
-  for at, token in tokens {
-    invariant are_apart(parts) and are_cut_from(parts, tokens[..at])
-    invariant keep_roles(parts, tokens[..at], roles)
-
-    invariant if at > 0 {
-      parts.size > 0 and parts[parts.size - 1].role == roles[at - 1]
-    }
-
-    if at > 0 and roles[at] == roles[at - 1] {
-      parts[parts.size - 1].span.end = token.span.end
-    } else {
-      parts.push(Part { role: roles[at], span: token.span })
-    }
-  }
-
-  parts
 }
 
 fn written_author(parts: [Part], family: Size) -> Author {
@@ -262,30 +237,8 @@ spec fn is_from_above(author: Author, earlier: [Entry]) -> Bool {
   }
 }
 
-spec fn are_apart(parts: [Part]) -> Bool {
+pub spec fn are_apart(parts: [Part]) -> Bool {
   every j, part in parts {
     part.span.start < part.span.end and every i in 0..j { parts[i].span.end <= part.span.start }
-  }
-}
-
-// Whether the parts start and end where tokens do, and take in every token.
-pub spec fn are_cut_from(parts: [Part], tokens: [Token]) -> Bool {
-  (every part in parts {
-    any token in tokens { token.span.start == part.span.start }
-  })
-    and (every part in parts {
-      any token in tokens { token.span.end == part.span.end }
-    })
-    and every token in tokens {
-      any part in parts {
-        part.span.start <= token.span.start and token.span.end <= part.span.end
-      }
-    }
-}
-
-// Whether each token is inside a part that has its role.
-pub spec fn keep_roles(parts: [Part], tokens: [Token], roles: [Role]) -> Bool {
-  tokens.size <= roles.size and every at, token in tokens {
-    any part in parts { part.role == roles[at] and part.span.covers(token.span) }
   }
 }

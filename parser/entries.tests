@@ -1,4 +1,5 @@
 import ./matching { read_entry }
+import ./parts { cut_into_parts }
 import ./style { Style }
 import ./tokens { tokenize }
 
@@ -10,14 +11,14 @@ fn build(text: Str) -> List<Entry> {
   for end in 1..=tokens.size {
     if end < tokens.size and tokens[end].gap is not :new_line { continue }
     line = tokens[start..end]
-    entries.push(
-      if read_entry(line, style) is some(reading) {
-        build_entry(line, reading.roles, :whole, entries)
-      } else {
-        build_entry(line, List.filled(line.size, Role.leftover), :misfit, entries)
-      }
-    )
+    (roles, fit) = if read_entry(line, style) is some(reading) {
+      (reading.roles, Fit.whole)
+    } else {
+      (List.filled(line.size, Role.leftover), Fit.misfit)
+    }
 
+    span = Span { start: line[0].span.start, end: tokens[end - 1].span.end }
+    entries.push(build_entry(span, cut_into_parts(line, roles, []), fit, entries))
     start = end
   }
 

@@ -1,13 +1,16 @@
 // Reads a whole list in one style.
 
 import ./credits { lists_its_authors }
-import ./entries { Entry, Fit, build_entry }
+import ./entries { Entry, Fit, Part, build_entry }
 import ./headings { find_cuts, heading_end, split_between_headings }
 import ./lines { Line }
+import ./links { find_links }
 import ./matching { read_entry }
 import ./one_word_authors { may_misread_name }
+import ./parts { cut_into_parts }
 import ./roles { Role }
-import ./set_aside { is_accounted_for, may_have_role }
+import ./set_aside { is_accounted_for }
+import ./spans { Span }
 import ./style { Style }
 import ./tokens { Token, are_in_order, are_pieces_of }
 
@@ -50,14 +53,15 @@ pub fn read_list(tokens: [Token], lines: [Line], style: Style) -> Attempt {
     end = last + 1
     if not cuts[end] { continue }
 
-    (roles, fit, score) = if heading_end(tokens, start) == end {
-      (List.filled(end - start, Role.leftover), Fit.misfit, 0)
+    (parts, fit, score) = if heading_end(tokens, start) == end {
+      (misfit_parts(tokens[start..end], 0), Fit.misfit, 0)
     } else {
       label_size = label_sizes.get(start) else panic("the first line starts an entry")
-      assign_roles(tokens[start..end], label_size, style)
+      read_parts(tokens[start..end], label_size, style)
     }
 
-    built = build_entry(tokens[start..end], roles, fit, attempt.entries)
+    span = Span { start: tokens[start].span.start, end: tokens[last].span.end }
+    built = build_entry(span, parts, fit, attempt.entries)
     prove misfits_have_no_fields([built])
     attempt.entries.push(built)
     attempt.score += score
@@ -67,27 +71,33 @@ pub fn read_list(tokens: [Token], lines: [Line], style: Style) -> Attempt {
   attempt
 }
 
-// Returns a role for each of an entry's tokens, how well the entry fits, and its score.
-fn assign_roles(tokens: [Token], label_size: Int, style: Style) -> (List<Role>, Fit, Int) {
+// Returns an entry's parts, how well it fits, and its score.
+fn read_parts(tokens: [Token], label_size: Int, style: Style) -> (List<Part>, Fit, Int) {
   claim if result.1 is :misfit {
-    result.2 == 0 and every role in result.0 { role is :label | :leftover }
+    result.2 == 0 and every part in result.0 { part.role is :label | :leftover }
   }
 
   claim if style.patterns.is_empty() { result.1 is :misfit }
-  claim result.0.size == tokens.size
-  claim every at, token in tokens { may_have_role(token, result.0[at], style) }
 
-  var roles = List.filled(label_size, Role.label)
   body = tokens[label_size..]
 
   // A misread name is only refused here, after splitting, since its line still starts an entry.
   if read_entry(body, style) is some(reading) and not may_misread_name(body, reading.roles, style) {
-    roles.extend(reading.roles)
-    return (roles, if reading.is_whole { :whole } else { :partial }, reading.score)
+    roles = List.filled(label_size, Role.label) + reading.roles
+
+    // A partial entry's links are in its unexplained end, and may be another work's.
+    found = if reading.is_whole { find_links(body, reading.roles) } else { List<Part>() }
+    fit: Fit = if reading.is_whole { :whole } else { :partial }
+    return (cut_into_parts(tokens, roles, found), fit, reading.score)
   }
 
+  (misfit_parts(tokens, label_size), :misfit, 0)
+}
+
+fn misfit_parts(tokens: [Token], label_size: Int) -> List<Part> {
+  var roles = List.filled(label_size, Role.label)
   roles.grow_to(tokens.size, :leftover)
-  (roles, :misfit, 0)
+  cut_into_parts(tokens, roles, [])
 }
 
 fn count_fits(entries: [Entry], fit: Fit) -> Int { entries.count(entry => entry.fit == fit) }

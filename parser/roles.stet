@@ -1,4 +1,4 @@
-// What a piece of an entry is. Every token gets exactly one role, so fields can't overlap.
+// What a piece of an entry is. Every piece gets exactly one role, so fields can't overlap.
 
 pub type Role =
   | label           // The entry's number or bullet, such as "[3]".
@@ -14,5 +14,8 @@ pub type Role =
   | volume
   | issue
   | pages
+  | doi  // From its "10.".
+  | url
+  | marker  // What only marks or closes a field that was found in the leftover, such as "doi:".
   | punctuation  // The style's own marks and words, such as ", pp.".
   | leftover

@@ -36,6 +36,13 @@ pub fn Span.unwrapped(self, text: Str) -> Text {
   joined.replace(soft_hyphen, "")
 }
 
+// Returns the span with no white space, which is how a wrapped DOI or URL should be read.
+pub fn Span.joined(self, text: Str) -> Text {
+  require @fits_in(text)
+
+  @unwrapped(text).replace(" ", "")
+}
+
 pub fn Span.fits_in(self, text: Str) -> Bool { text.slice(@start, @end) is not none }
 
 fn is_broken_off(word: Str) -> Bool {

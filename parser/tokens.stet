@@ -100,7 +100,7 @@ fn space_end(text: Str, start: Size) -> Size {
   end
 }
 
-fn starts_link(rest: Str) -> Bool {
+pub fn starts_link(rest: Str) -> Bool {
   has_scheme = ["http://", "https://", "ftp://", "www.", "doi:", "doi.org/"].any(prefix => {
     rest.first_bytes(prefix.size).equals_no_case_ascii(prefix)
   })

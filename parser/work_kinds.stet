@@ -4,8 +4,8 @@ import ./entries { Entry, Part }
 import ./tokens { tokenize }
 import ./words { phrase_end }
 
-// These are RIS's names: anything, a paper, a chapter, an article and a book.
-pub type WorkKind = gen | cpaper | chap | jour | book
+// These are RIS's names: anything, a paper, a chapter, an article, a web page and a book.
+pub type WorkKind = gen | cpaper | chap | jour | elec | book
 
 const conference_words: List<Text> = ["proceedings", "proc .", "conference", "conf ."]
 
@@ -18,11 +18,9 @@ pub fn kind_of(text: Str, entry: Entry) -> WorkKind {
   }
 
   if entry.volume() is none and has_in_before_venue(text, entry.parts) { return :chap }
-  if has_numbers_after_venue(entry.parts) or has_quoted_title(text, entry.parts) {
-    :jour
-  } else {
-    :book
-  }
+  if has_numbers_after_venue(entry.parts) { return :jour }
+  if entry.url() is not none { return :elec }
+  if has_quoted_title(text, entry.parts) { :jour } else { :book }
 }
 
 fn names_conference(venue: Str) -> Bool {

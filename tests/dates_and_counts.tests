@@ -36,7 +36,7 @@ test "a closing date is never part of a field" {
   date = each("March 8, 2017", "Jan. 5, 2017", "17 April 2017", "July/August 2017", "March 8")
   link = each("", " https://a.org")
   expect read("{anderson}\nLi, Kim. 2017. “{title}.” {venue}, {date}.{link}")[1]
-    == "whole: Li; year=2017; title={title}; venue={venue}; leftover={date}{link.replace(" ", "; leftover=")}"
+    == "whole: Li; year=2017; title={title}; venue={venue}; leftover={date}{link.replace(" ", "; url=")}"
 }
 
 test "an article's number is its pages, and a count never is" {

@@ -13,7 +13,7 @@ test "a journal's name doesn't start with the \"in\" before it" {
 
   expect style_of(text) == "IEEE"
   expect read(text) == [
-    "whole: Candes; Romberg; Tao; title=Robust uncertainty principles; venue=IEEE Transactions on Information Theory; volume=52; issue=2; pages=489-509; leftover=Feb.; year=2006; leftover=doi: 10.1109/TIT.2005.862083.",
+    "whole: Candes; Romberg; Tao; title=Robust uncertainty principles; venue=IEEE Transactions on Information Theory; volume=52; issue=2; pages=489-509; leftover=Feb.; year=2006; doi=10.1109/TIT.2005.862083",
     "whole: Adadi; Berrada; title=Peeking Inside the Black-Box; venue=IEEE Access; volume=6; pages=52138-52160; year=2018",
     "whole: Roe; title=Cats; venue=In Vivo; volume=34; issue=3; pages=1-9; year=2020",
   ]

@@ -39,6 +39,8 @@ fn describe(text: Str, entry: Entry) -> Text {
   for part in entry.parts {
     if part.role is :year | :title | :venue | :volume | :issue | :pages | :leftover {
       pieces.push("{part.role.name}={part.span.unwrapped(text)}")
+    } else if part.role is :doi | :url {
+      pieces.push("{part.role.name}={part.span.joined(text)}")
     }
   }
 

@@ -77,14 +77,6 @@ fn has_doubtful_wrap(entry: Str, work: Work, manual: Manual, layout: Layout, wid
     and doubtful_wraps(work, manual).any(phrase => wrapped.count(phrase) < entry.count(phrase))
 }
 
-// A link is one span with any leftover that's just before it.
-fn with_link(take leftover: List<Text>, entry: Str, link: Str) -> List<Text> {
-  if link.is_empty() { return leftover }
-  if not (leftover.last() is some(last) and entry.ends_with(last + link)) { leftover.push("") }
-  leftover[leftover.size - 1] = (leftover[leftover.size - 1] + link).trim()
-  leftover
-}
-
 // One list in four has an entry that can't be read, and one entry in five has a dash if it can.
 fn check(kinds: [Kind], manual: Manual, layout: Layout, width: Int, seed: u64) {
   var rng = random.new(seed), written = List<Text>(), works = List<Work?>()
@@ -115,7 +107,7 @@ fn check(kinds: [Kind], manual: Manual, layout: Layout, width: Int, seed: u64) {
 
     written.push(entry)
     works.push(work)
-    leftovers.push(with_link(expected_leftover(work, manual), entry, link))
+    leftovers.push(expected_leftover(work, manual))
   }
 
   text = set_out(written, layout, width)
@@ -127,6 +119,7 @@ fn check(kinds: [Kind], manual: Manual, layout: Layout, width: Int, seed: u64) {
     expect fields(text, entry)
       == (works[index].map(work => expected_fields(work, manual)) else List<Text>.filled(6, ""))
     expect entry.leftover().map(span => span.unwrapped(text)) == leftovers[index]
+    expect entry.doi()?.raw(text) == written[index].cut_text("https://doi.org/").1
   }
 }
 

@@ -84,7 +84,7 @@ test "an entry after a link is flagged, and a dash doesn't reach over it" {
 
   expect style_of(text) == "APA"
   expect read(text) == [
-    "whole: Adams; year=2001; title=Cats and dogs; venue=Animal Studies; volume=3; issue=2; pages=10–20; leftover=https://doi.org/10.1000/x",
+    "whole: Adams; year=2001; title=Cats and dogs; venue=Animal Studies; volume=3; issue=2; pages=10–20; doi=10.1000/x",
     "misfit: leftover=3M Company, Annual report, 2019.",
     "whole: unfilled dash; year=2020; title=Owls at night; venue=Bird Journal; volume=4; issue=1; pages=5–9",
   ]
@@ -99,7 +99,7 @@ test "so is one that starts with its title" {
 
   expect style_of(text) == "MLA"
   expect read(text) == [
-    "whole: Achebe; title=An Image of Africa; venue=Massachusetts Review; volume=18; issue=4; year=1977; pages=782-94; leftover=https://doi.org/10.1000/x",
+    "whole: Achebe; title=An Image of Africa; venue=Massachusetts Review; volume=18; issue=4; year=1977; pages=782-94; doi=10.1000/x",
     `misfit: leftover="Fish of the Sea." Time, 3 May 1999, p. 4.`,
     "whole: Morrison; title=Beloved; venue=Knopf; year=1987",
   ]

@@ -1,0 +1,182 @@
+// Finds an entry's DOI and URL in its leftover. A link's token may hold more than its value, as
+// "doi:10.1000/x." does, and a wrapped link takes several tokens.
+
+import unicode
+import ./entries { Part }
+import ./prose { is_note_word, starts_note }
+import ./roles { Role }
+import ./spans { Span }
+import ./tokens { Token, starts_link }
+import ./words { has_digit, is_bracket, is_link, is_mark, letter_count, touches, word_at }
+
+// Any run of these may come before a DOI.
+const doi_leads: List<Text> = ["doi:", "https://", "http://", "www.", "dx.", "doi.org/"]
+
+const closing_marks = `.,;:!?"'”’»…`
+const opening_brackets = `([{<`
+const closing_brackets = `)]}>`
+
+// This is enough for "dx.doi.org/" or "https://", wherever it's wrapped.
+const max_scheme_tokens = 8
+
+// Returns the first DOI and the first other link, with what only marks or closes them, in order.
+pub fn find_links(tokens: [Token], roles: [Role]) -> List<Part> {
+  var found = List<Part>(), next: Size = 0
+  for at, role in roles {
+    if at < next or role is not :leftover or not could_start_link(tokens, at) { continue }
+    next = link_end(tokens, at)
+    parts = read_link(tokens[at..next])
+    field = parts.first_where(part => part.role is not :marker)?.role else continue
+    if found.any(part => part.role == field) { continue }
+
+    // As in "DOI 10.1000/x" and "DOI : 10.1000/x".
+    label = if is_mark(tokens, at - 1, ":") { at - 2 } else { at - 1 }
+    if field is :doi and tokens.get(label) is some(word) and word.key == "doi" {
+      found.push(Part { role: :marker, span: Span { ..word.span, end: tokens[at - 1].span.end } })
+    }
+
+    found.extend(parts)
+  }
+
+  found
+}
+
+// A wrap may hide the start of one from the tokenizer, as in "https:" above "//a.org".
+fn could_start_link(tokens: [Token], at: Size) -> Bool {
+  if word_at(tokens, at) is none { return is_link(tokens, at) }
+  has_scheme(joined(tokens[at..].first_items(max_scheme_tokens)))
+}
+
+fn has_scheme(link: Str) -> Bool { starts_link(link.trim_prefix("dx.")) }
+
+fn joined(tokens: [Token]) -> Text { tokens.map(token => token.key[..]).join("") }
+
+fn link_end(tokens: [Token], start: Size) -> Size {
+  var end = word_end(tokens, start), link = joined(tokens[start..end])
+  while end < tokens.size and goes_on(link, tokens, end) {
+    next = word_end(tokens, end)
+    link.add(joined(tokens[end..next]))
+    end = next
+  }
+
+  end
+}
+
+// Returns where the next white space is.
+fn word_end(tokens: [Token], start: Size) -> Size {
+  var end = start + 1
+  while touches(tokens, end) { end += 1 }
+  end
+}
+
+// Whether the word at `at` is more of the link. Rule 7 of NOTES.md has the choice that this makes.
+fn goes_on(link: Str, tokens: [Token], at: Size) -> Bool {
+  end = word_end(tokens, at)
+  word = joined(tokens[at..end])
+  if link.ends_with("doi:") or link.ends_with("doi.org/") {
+    if word == "10" or word[lead_size(word)..].starts_with("10.") or lead_size(word) > 0 {
+      return true
+    }
+  }
+
+  if tokens[at].gap is :space or link.ends_with(",") { return false }
+  if not has_scheme(link) or ["-", "://", "www.", "dx."].any(last => link.ends_with(last)) {
+    return true
+  }
+
+  // An address may have a DOI in it, as "https://a.org/doi/10.1000/x" does.
+  if could_start_link(tokens, at) { return link.ends_with("/") and word.starts_with("10.") }
+  not opens_note(tokens, at, end) and not opens_phrase(tokens, at, end)
+}
+
+// Such as "(Accessed:", "PMID" or "arXiv:1", but not "(20)30183-5" or "doi/full".
+fn opens_note(tokens: [Token], start: Size, end: Size) -> Bool {
+  if is_mark(tokens, start, `(["'`) {
+    close = tokens[start + 1..end].find_where(is_bracket) else return true
+    after = start + 1 + close + 1
+    return after == end or word_at(tokens, after) is none
+  }
+
+  is_label = letter_count(tokens, start) > 1
+    and not has_digit(tokens, start)
+    and is_mark(tokens, start + 1, ":")
+  is_known =
+    is_note_word(tokens, start) or (tokens[start].key == "last" and is_note_word(tokens, start + 1))
+
+  is_label or (is_known and not tokens[start..end].any(token => token.kind is :mark('/')))
+}
+
+// Such as "on 4 May" or "4 May".
+fn opens_phrase(tokens: [Token], start: Size, end: Size) -> Bool {
+  is_plain = letter_count(tokens, start) == 0 or not has_digit(tokens, start)
+  is_plain
+    and end == start + 1
+    and word_at(tokens, end) is not none
+    and not starts_note(tokens, end)
+}
+
+// Returns no parts for something like "doi:none" or "https://".
+fn read_link(tokens: [Token]) -> List<Part> {
+  link = joined(tokens)
+  end = value_end(link)
+  lead = lead_size(link[..end])
+  is_doi = link[lead..end].starts_with("10.") and (lead == 0 or link[..lead].contains("doi"))
+  if not has_scheme(link[..end]) or lead == end { return [] }
+  if not is_doi and link.starts_with("doi:") { return [] }
+
+  start = if is_doi { lead } else { 0 }
+  (closing, _) = unicode.split_prefix_where(link[end..], c => {
+    holds(closing_marks, c) or holds(closing_brackets, c)
+  })
+
+  pieces: List<(Role, Size, Size)> = [
+    (:marker, 0, start),
+    (if is_doi { :doi } else { :url }, start, end),
+    (:marker, end, end + closing.size),
+  ]
+
+  pieces.filter(((_, from, to)) => from < to).map(((role, from, to)) => Part {
+    role,
+    span: Span { start: position(tokens, from), end: position(tokens, to - 1) + 1 },
+  })
+}
+
+fn lead_size(link: Str) -> Size {
+  var size: Size = 0
+  while doi_leads.first_where(lead => link[size..].starts_with(lead)) is some(lead) {
+    size += lead.size
+  }
+
+  size
+}
+
+// A link stops at an unmatched bracket, and before any closing punctuation.
+fn value_end(link: Str) -> Size {
+  var end = link.size, open = List<(Size, Size)>()  // Where each bracket is, and which it is.
+  for at, byte in link.bytes {
+    if opening_brackets.bytes.find(byte) is some(kind) { open.push((at, kind)) }
+    kind = closing_brackets.bytes.find(byte) else continue
+    if open.last()?.1 != kind {
+      end = at
+      break
+    }
+
+    _ = open.pop()
+  }
+
+  value = link[..open.first()?.0 else end]
+  unicode.split_suffix_where(value, c => holds(closing_marks, c)).0.size
+}
+
+fn holds(marks: Str, c: Char) -> Bool { marks.char_list().has(c) }
+
+// Returns where a byte of the joined tokens is in the text.
+fn position(tokens: [Token], offset: Size) -> Size {
+  var rest = offset
+  for token in tokens {
+    if rest < token.text.size { return token.span.start + rest }
+    rest -= token.text.size
+  }
+
+  panic("the offset is inside the link")
+}
