@@ -9,7 +9,7 @@ import ./parser/tokens { tokenize }
 import ./parser/work_kinds { kind_of }
 import ./references { Author, Entry, ReferenceList, Span }
 
-type Tag = ty | au | ed | py | ti | t2 | vl | issue | sp | cy | pb | do | ur | kw | n1 | er
+type Tag = ty | au | ed | py | ti | t2 | et | vl | issue | sp | cy | pb | do | ur | kw | n1 | er
 
 type Line { tag: Tag, value: Text }
 
@@ -61,6 +61,7 @@ fn record_of(text: Str, entry: Entry, heading: Span?) -> Record {
   record.add_span(:py, text, entry.year())
   record.add_span(:ti, text, entry.title())
   if kind is not :book { record.add_span(:t2, text, entry.venue()) }
+  record.add_span(:et, text, entry.edition())
   record.add_span(:vl, text, entry.volume())
   record.add_span(:issue, text, entry.issue())
   record.add_span(:sp, text, entry.pages())

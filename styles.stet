@@ -17,8 +17,9 @@ pub fn apa() -> Style {
   start = `<authors>. (<year>[, <month>]). <title>.`
   described("APA", :family_comma_initials, [
     start + `[ <venue>[, <volume>[(<issue>)]][, [pp. |p. |Article ]<pages>].]`,
-    start + ` In <other> ([Ed|Eds].), <venue>[ ([<other>, ]pp. <pages>)].[ <other>.]`,
-    start + ` In <venue> ([<other>, ]pp. <pages>).[ <other>.]`,
+    start
+      + ` In <other> ([Ed|Eds].), <venue>[ ([<other:details>, ]pp. <pages>)].[ <other:publisher>.]`,
+    start + ` In <venue> ([<other:details>, ]pp. <pages>).[ <other:publisher>.]`,
     start + ` In <venue>[, [pp. ]<pages>].`,
   ])
 }
@@ -29,8 +30,10 @@ pub fn harvard() -> Style {
   pages = `[, pp. <pages>|, p. <pages>|, article <pages>].`
   described("Harvard", :family_comma_initials, [
     start + `'<title>', ` + lower_in + `<venue>[, <volume>[(<issue>)]|, <date>]` + pages,
-    start + `'<title>', in [[<editors>|<other>] ([ed.|eds.|eds]) ]<venue>[. <other>]` + pages,
-    start + `<title>.[ <other> edn.][ ` + lower_in + `<venue>.]`,
+    start
+      + `'<title>', in [[<editors>|<other>] ([ed.|eds.|eds]) ]<venue>[. <other:publisher>]`
+      + pages,
+    start + `<title>.[ <other:edition> edn.][ ` + lower_in + `<venue>.]`,
   ])
 }
 
@@ -39,7 +42,7 @@ pub fn mla() -> Style {
   start = `<authors>. "<title>." <venue>`
   end = `, [<month> ]<year>[, pp. <pages>|, p. <pages>].`
   details = `[<details>. ][Vol. <volume>. [<details>. ]]`
-  with_comma = `[Translated by <other>, |Edited by <other>, |<other> ed., ]`
+  with_comma = `[Translated by <other>, |Edited by <other>, |<other:edition> ed., ]`
   described("MLA", :first_inverted, [
     start + `[, vol. <volume>][, no. <issue>]` + end,
     start + `[, vol. <volume>], edited by <other>` + end,
@@ -54,11 +57,11 @@ pub fn chicago() -> Style {
   end = `[ (<month>)][: <pages>]`
   numbers = ` <volume>[ (<issue>)|, no. <issue>]` + end + `|, no. <issue>` + end
   book = `[, vol. <volume>[, edited by <other>]|, edited by <other>[, vol. <volume>]]`
-  edition = `[ <other> ed.]`
+  edition = `[ <other:edition> ed.]`
   credits = credit(edition + credit(edition))
   described("Chicago", :first_inverted, [
     start + `"<title>."` + credits + ` <venue>[, <date>|` + numbers + `].`,
-    start + `"<title>."` + credits + ` In <venue>` + book + `, <pages>.[ <other>.]`,
+    start + `"<title>."` + credits + ` In <venue>` + book + `, <pages>.[ <other:publisher>.]`,
     start + `<title>.` + edition + credits + `[ <venue>.]`,
   ])
 }
@@ -77,7 +80,7 @@ pub fn ieee() -> Style {
     start + `in ` + ieee_book() + pages + date + ".",
     start + `[in |<in>: ]` + venue + date + pages + ".",
     start + `in ` + ieee_book() + date + pages + ".",
-    `<authors>, <title>[, <other> ed]. ` + lower_in + `<venue>, <year>` + pages + ".",
+    `<authors>, <title>[, <other:edition> ed]. ` + lower_in + `<venue>, <year>` + pages + ".",
   ])
 }
 
@@ -87,7 +90,7 @@ pub fn ieee() -> Style {
 fn ieee_book() -> Text {
   volume = `, vol. <volume>`
   publisher = `[,|.] <publisher>`
-  rest = `[,|.][ <publisher>| <other>]`
+  rest = `[,|.][ <publisher>| <other:publisher>]`
   volume_and_rest = "[{volume}[, no. <issue>][, <edition>]{rest}|{rest}[{volume}]]"
   "<venue>[[, <edition>]{volume}[{editors_or_edition(rest)}|{publisher}]"
     + "|{editors_or_edition(volume_and_rest)}|{publisher}[{volume}]]"
@@ -104,8 +107,9 @@ pub fn vancouver() -> Style {
   start = `<authors>. <title>. `
   described("Vancouver", :family_initials, [
     start + `<venue>[.] <year>[ <month>][;<volume>[(<issue>)| <issue>]][:<pages>].`,
-    start + `[<other> ed. ]<venue>; <year>.[ p. <pages>.]`,
-    start + `In: [[<editors>|<other>], [editor|editors]. ]<venue>. <other>; <year>.[ p. <pages>.]`,
+    start + `[<other:edition> ed. ]<venue>; <year>.[ p. <pages>.]`,
+    start
+      + `In: [[<editors>|<other>], [editor|editors]. ]<venue>. <other:publisher>; <year>.[ p. <pages>.]`,
   ])
 }
 
@@ -113,7 +117,7 @@ pub fn vancouver() -> Style {
 pub fn acm() -> Style {
   start = `<authors>. <year>. <title>.`
   count = `[, <other> pages|, <other> page].`
-  end = `[. <pages>|[. <other>][, [Article ]<pages>]]` + count
+  end = `[. <pages>|[. <other:publisher>][, [Article ]<pages>]]` + count
   described("ACM", :given_family, [
     start + ` <venue> <volume>[, <issue>][, Article <other>] (<other>)[, <pages>]` + count,
     start + ` <venue>[ <volume>, <other>] (<other>), <pages>.`,

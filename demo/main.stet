@@ -49,7 +49,7 @@ fn print_entry(text: Str, index: Int, entry: Entry) {
   Console.print("\nEntry {index + 1}{verdict(entry)}")
   for author in entry.authors { Console.print("  author    {full_name(text, author)}") }
   for part in entry.parts {
-    if part.role is :year | :title | :venue | :volume | :issue | :pages | :leftover {
+    if part.role is :year | :title | :venue | :volume | :issue | :pages | :edition | :leftover {
       Console.print("  {part.role.name.pad_end(9)} {part.span.unwrapped(text)}")
     } else if part.role is :doi | :url {
       Console.print("  {part.role.name.pad_end(9)} {part.span.joined(text)}")

@@ -83,6 +83,13 @@ pub fn Entry.pages(self) -> Span? {
   @find(:pages)
 }
 
+// Such as "2nd" or "Rev.".
+pub fn Entry.edition(self) -> Span? {
+  claim @is_first_with_role(result, :edition)
+
+  @find(:edition)
+}
+
 // It starts at "10.". A link may be wrapped, so `Span.joined` gives its value.
 pub fn Entry.doi(self) -> Span? {
   claim @is_first_with_role(result, :doi)

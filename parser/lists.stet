@@ -2,9 +2,9 @@
 
 import ./credits { lists_its_authors }
 import ./entries { Entry, Fit, Part, build_entry }
+import ./extras { find_extras }
 import ./headings { find_cuts, heading_end, split_between_headings }
 import ./lines { Line }
-import ./links { find_links }
 import ./matching { read_entry }
 import ./one_word_authors { may_misread_name }
 import ./parts { cut_into_parts }
@@ -84,11 +84,8 @@ fn read_parts(tokens: [Token], label_size: Int, style: Style) -> (List<Part>, Fi
   // A misread name is only refused here, after splitting, since its line still starts an entry.
   if read_entry(body, style) is some(reading) and not may_misread_name(body, reading.roles, style) {
     roles = List.filled(label_size, Role.label) + reading.roles
-
-    // A partial entry's links are in its unexplained end, and may be another work's.
-    found = if reading.is_whole { find_links(body, reading.roles) } else { List<Part>() }
     fit: Fit = if reading.is_whole { :whole } else { :partial }
-    return (cut_into_parts(tokens, roles, found), fit, reading.score)
+    return (cut_into_parts(tokens, roles, find_extras(body, reading)), fit, reading.score)
   }
 
   (misfit_parts(tokens, label_size), :misfit, 0)

@@ -10,7 +10,7 @@ import ./details { can_start_publisher, can_start_title, details_ends, starts_de
 import ./editions { edition_ends }
 import ./hidden_pages { hidden_pages_start }
 import ./numbers
-import ./patterns { Pattern, Slot, Step }
+import ./patterns { Contents, Pattern, Slot, Step }
 import ./people { Ending, NameOrder }
 import ./prose { Prose }
 import ./publishers { publisher_ends }
@@ -23,7 +23,11 @@ import ./translators { cuts_credit, starts_credit, starts_credited_imprint }
 import ./words { has_digit, is_dash, is_link, is_mark, touches, word_at }
 
 // There's a role for each token. `is_whole` is false if the style only explains the entry's start.
-pub data Reading { roles: List<Role>, is_whole: Bool, score: Int }
+pub data Reading { roles: List<Role>, is_whole: Bool, score: Int, stretches: List<Stretch> }
+
+// Leftover tokens that one slot matched, and that may hold fields. They're free text if the slot is
+// an <other>.
+pub data Stretch { start: Size, end: Size, contents: Contents, is_free: Bool }
 
 // These are on the same scale as the doubts in prose.stet and authors.stet.
 const field_score = 4
@@ -61,11 +65,12 @@ pub fn read_entry(tokens: [Token], style: Style) -> Reading? {
   cut = second_work_start(tokens, reading.roles, pages else end, style)
     else pages
     else return reading
-  Reading { roles, score, .. } = try best_reading(tokens[..cut], style)
+  Reading { roles, score, stretches, .. } = try best_reading(tokens[..cut], style)
   Reading {
     roles: roles + List.filled(tokens.size - cut, Role.leftover),
     is_whole: false,
     score: score - unexplained_end_doubt,
+    stretches,
   }
 }
 
@@ -115,13 +120,20 @@ fn read_by_pattern(tokens: [Token], pattern: Pattern, style: Style) -> Reading? 
     roles[finish.at] = :punctuation
   }
 
+  var stretches = List<Stretch>()
   while number > 0 {
     number = route.step
+    if pattern.contents_at(number) is some(contents) {
+      is_free = steps[number] is :slot(:other)
+      stretches.push(Stretch { start: route.start, end: route.at, contents, is_free })
+    }
+
     mark(edit roles, tokens, steps[number], route.start, route.at, style.names)
     route = routes[number][route.previous]
   }
 
-  Reading { roles, is_whole, score: finish.score }
+  stretches.reverse()
+  Reading { roles, is_whole, score: finish.score, stretches }
 }
 
 // Sorts routes by position, and keeps one for each. A tie goes to the one that came first.

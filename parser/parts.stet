@@ -13,7 +13,7 @@ const link_marks = `https://www.dx.doi.org/HTTPS://WWW.DX.DOI.ORG/,;!?"'”’»
 // A wrap may cut the address before a DOI anywhere.
 const doi_address = "https://www.dx.doi.org/"
 
-const marks = vocabulary(`. , ; : ! ? " ' ” ’ » … ( ) ] } >`)
+const markers = vocabulary(`ed edn edition . , ; : ! ? " ' ” ’ » … ( ) ] } >`)
 
 // `found` has to be in order. It only counts where a token is leftover.
 pub fn cut_into_parts(tokens: [Token], roles: [Role], found: [Part]) -> List<Part> {
@@ -59,9 +59,9 @@ fn next_piece(token: Token, start: Size, found: [Part]) -> Part {
 // Whatever else was found beside a field stays leftover, so that no text is hidden.
 fn can_have_role(token: Token, piece: Str, role: Role) -> Bool {
   match role {
-    :doi | :url => true
+    :edition | :doi | :url => true
     :marker if token.kind is :link => piece.bytes.all(byte => link_marks.has(byte))
-    :marker => marks.has(token.key) or doi_address.contains(token.key)
+    :marker => markers.has(token.key) or doi_address.contains(token.key)
     else => false
   }
 }

@@ -2,7 +2,8 @@
 
 import ./tokens { Kind, tokenize }
 
-// What can stand between < and >. Those from `editors` on are matched, but returned as leftover.
+// What can stand between < and >. Matching makes those from `editors` on leftover, and extras.stet
+// then looks in some of them for fields.
 pub type Slot =
   | authors
   | year
@@ -19,6 +20,9 @@ pub type Slot =
   | publisher
   | other
 
+// What a slot's text may hold. A pattern says so of free text, as in <other:edition>.
+pub type Contents = edition | details | publisher
+
 // Matching goes on to the next step, unless a step names another, which is always a later one.
 pub type Step =
   | slot(Slot)
@@ -29,7 +33,8 @@ pub type Step =
   | may_skip_to(Size)
   | skip_to(Size)
 
-pub type Pattern { pub readonly steps: List<Step> }
+// `hints` has what each <other:…> holds, by its step.
+pub type Pattern { pub readonly steps: List<Step>, hints: Map<Size, Contents> }
   // A symbol never stands for any word at all.
   claim every step in @steps { step is not :symbol(:word | :link) }
 
@@ -58,6 +63,15 @@ pub fn Pattern.has_credit(self) -> Bool {
 
 pub fn Pattern.has_details(self) -> Bool { @steps.has(:slot(:details)) }
 
+pub fn Pattern.contents_at(self, number: Size) -> Contents? {
+  match @steps[number] {
+    :slot(:edition) => :edition
+    :slot(:details) => :details
+    :slot(:other) => @hints.get(number)
+    else => none
+  }
+}
+
 pub type Problem =
   | unknown_field(Text)
   | repeated_field(Text)
@@ -84,7 +98,7 @@ PatternError is Shown {
 pub fn compile(pattern: Str) -> Pattern fails PatternError {
   var compiler = Compiler {}
   compiler.read(pattern.trim()) catch problem { fail PatternError { pattern, problem } }
-  Pattern { steps: take compiler.steps }
+  Pattern { steps: take compiler.steps, hints: take compiler.hints }
 }
 
 // A [ that hasn't been closed yet. Its jumps are filled in once their targets are known.
@@ -97,6 +111,7 @@ type Group {
 
 type Compiler {
   steps: List<Step> = [],
+  hints: Map<Size, Contents> = Map(),
   groups: List<Group> = [],
   slots: Set<Slot> = Set(),  // Those that could have been matched on the way here.
   literal: Text = "",        // Text that hasn't been made into steps yet.
@@ -129,6 +144,12 @@ fn Compiler.read(edit self, pattern: Str) fails Problem {
 }
 
 fn Compiler.add_slot(edit self, name: Str) fails Problem {
+  if name.strip_prefix("other:") is some(hint) {
+    @hints[@steps.size] = Contents.from_name(hint) else fail Problem.unknown_field(name)
+    @steps.push(:slot(:other))
+    return
+  }
+
   slot = Slot.from_name(name) else fail Problem.unknown_field(name)
   if slot is not :editors | :month | :date | :details | :edition | :publisher | :other {
     if @slots.has(slot) { fail Problem.repeated_field(name) }

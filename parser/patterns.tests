@@ -19,6 +19,7 @@ fn problem_with(pattern: Str) -> Problem? {
 
 test "a mistake in a pattern is refused" {
   expect problem_with("<author>.") == :unknown_field("author")
+  expect problem_with("<title> <other:year>") == :unknown_field("other:year")
   expect problem_with("<title") == :unclosed('<')
   expect problem_with("<title>[, <year>") == :unclosed('[')
   expect problem_with("<title>]") == :unexpected(']')

@@ -14,7 +14,8 @@ pub type Role =
   | volume
   | issue
   | pages
-  | doi  // From its "10.".
+  | edition  // Without its "ed.".
+  | doi      // From its "10.".
   | url
   | marker  // What only marks or closes a field that was found in the leftover, such as "doi:".
   | punctuation  // The style's own marks and words, such as ", pp.".

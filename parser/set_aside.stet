@@ -39,7 +39,7 @@ pub spec fn spells(step: Step, token: Token) -> Bool {
 // Whether text with this role comes back as a field, a label or leftover.
 pub spec fn is_shown(role: Role) -> Bool {
   role is :label | :family | :given | :suffix | :year | :title | :venue | :volume | :issue | :pages
-    | :doi | :url | :leftover
+    | :edition | :doi | :url | :leftover
 }
 
 // What any style may set aside in a list of authors.

@@ -17,8 +17,8 @@ test "a Chicago bibliography's credits and editions are leftover" {
   expect style_of(text) == "MLA"
   expect read(text) == [
     "whole: Bourdieu; title=Outline of a Theory of Practice; leftover=Translated by Richard Nice; venue=Cambridge: Cambridge University Press; year=1977",
-    "whole: Kuhn; title=The Structure of Scientific Revolutions; leftover=2nd ed.; venue=Chicago: University of Chicago Press; year=1970",
-    "whole: Smith; title=The Wealth of Nations; leftover=Edited by Edwin Cannan. 5th ed.; venue=Chicago: University of Chicago Press; year=1976",
+    "whole: Kuhn; title=The Structure of Scientific Revolutions; edition=2nd; venue=Chicago: University of Chicago Press; year=1970",
+    "whole: Smith; title=The Wealth of Nations; leftover=Edited by Edwin Cannan; edition=5th; venue=Chicago: University of Chicago Press; year=1976",
     "whole: Weber; title=Essays in Sociology; leftover=Edited and translated by Hans Gerth; venue=New York: Oxford University Press; year=1946",
   ]
 }
@@ -33,7 +33,7 @@ test "so are older MLA's, and a volume is found among them" {
 
   expect style_of(text) == "MLA"
   expect read(text) == [
-    "whole: Anderson; title=Imagined Communities; leftover=Rev. ed.; venue=London: Verso; year=2006",
+    "whole: Anderson; title=Imagined Communities; edition=Rev.; venue=London: Verso; year=2006",
     "whole: Dostoevsky; title=Crime and Punishment; leftover=Trans. Richard Pevear and Larissa Volokhonsky; venue=New York: Vintage; year=1993",
     "whole: Marx; title=Capital; leftover=Translated by Ben Fowkes; volume=1; venue=London: Penguin; year=1976",
     "whole: Shakespeare; title=Hamlet; leftover=Ed. Harold Jenkins; venue=London: Methuen; year=1982",
@@ -130,13 +130,14 @@ fn sentence(text: Str) -> Text {
   if text.ends_with(".") or text.ends_with("?") { text } else { text + "." }
 }
 
-// `bare` is the entry without the sentences, and `leftover` has those that aren't its volume.
-data Book { entry: Text, bare: Text, volume: Text?, leftover: List<Text> }
+// `bare` is the entry without the sentences, and `leftover` has those that aren't its volume or
+// its first edition.
+data Book { entry: Text, bare: Text, volume: Text?, edition: Text?, leftover: List<Text> }
 
 fn random_book(seed: u64) -> Book {
   var rng = random.new(seed)
   start = "{pick(edit rng, authors)} {sentence(pick(edit rng, titles + odd_titles))}"
-  leftover = List.filled_by(rng.below(6), _ => match rng.below(4) {
+  var leftover = List.filled_by(rng.below(6), _ => match rng.below(4) {
     0 => "{1600 + rng.below(400)}."
     1 => pick(edit rng, editions)
     else => "{pick(edit rng, credit_openings)} {sentence(pick(edit rng, names))}"
@@ -157,7 +158,17 @@ fn random_book(seed: u64) -> Book {
   }
 
   entry = "{start} {sentences.join(" ")} {end}, 2020."
-  Book { entry, bare: "{start} {end}, 2020.", volume, leftover }
+  var edition: Text? = if end.starts_with("4th") { "4th" } else { none }
+  if leftover.find_where(text => editions.has(text)) is some(first) {
+    edition = edition_value(leftover.remove(first))
+  }
+
+  Book { entry, bare: "{start} {end}, 2020.", volume, edition, leftover }
+}
+
+fn edition_value(written: Str) -> Text {
+  if written.contains(",") { return written }
+  written.cut_last(' ').0.replace("2nd.", "2nd")
 }
 
 fn fields(text: Str) -> List<Text> {
@@ -172,11 +183,15 @@ fn without_opening(text: Str) -> Str { (text.cut_text(" by ").1 else text).trim_
 test "a book reads the same with any of these sentences, in any order" {
   set_time_limit(120s)
   for seed in 0..3000 {
-    Book { entry, bare, volume, leftover } = random_book(u64(seed))
+    Book { entry, bare, volume, edition, leftover } = random_book(u64(seed))
     expected = ["whole"] + fields(bare)[1..3] + ["2020", volume else ""]
     expect "{entry} {fields(entry)}" == "{entry} {expected}"
 
-    found = references.parse(entry, [styles.mla()]).leftover().map(span => span.unwrapped(entry))
+    book = references.parse(entry, [styles.mla()]).entries[0]
+    expect (entry, book.edition()?.raw(entry).trim_suffix(".") else "")
+      == (entry, edition?.trim_suffix(".") else "")
+
+    found = book.leftover().map(span => span.unwrapped(entry))
     is_left = leftover.all(text => found.any(piece => piece.contains(without_opening(text))))
     expect (if is_left { "" } else { "{entry} {found}" }) == ""
   }

@@ -17,7 +17,7 @@ test "a chapter's editors, edition and publisher are leftover" {
   expect style_of(text) == "IEEE"
   expect read(text) == [
     "whole: Stein; title=Random patterns; venue=Computers and You; leftover=J. S. Brake; leftover=New York, NY, USA: Wiley; year=1994; pages=55–70",
-    "whole: Young; title=Synthetic structure of industrial plastics; venue=Plastics; leftover=2nd ed.; volume=3; leftover=J. Peters; leftover=New York, NY, USA: McGraw-Hill; year=1964; pages=15–64",
+    "whole: Young; title=Synthetic structure of industrial plastics; venue=Plastics; edition=2nd; volume=3; leftover=J. Peters; leftover=New York, NY, USA: McGraw-Hill; year=1964; pages=15–64",
     "whole: LeCun; title=Efficient backprop; venue=Neural Networks; leftover=G. Montavon and K.-R. Müller; leftover=Berlin, Germany: Springer; year=2012; pages=9–48",
     "whole: Li; title=Teaching cats; venue=IEEE Trans. Ed.; volume=3; issue=1; pages=1–9; year=2020",
   ]
@@ -43,15 +43,16 @@ const odd_publishers: List<Text> = [
 
 fn pick(edit rng: Rng, choices: [Text]) -> Text { choices[rng.below(choices.size)] }
 
-data Chapter { entry: Text, book: Text, volume: Text, leftover: List<Text> }
+data Chapter { entry: Text, book: Text, volume: Text, edition: Text, leftover: List<Text> }
 
 // It has any of an edition, a volume and editors, in any order, and perhaps a publisher.
 fn random_chapter(seed: u64) -> Chapter {
   var rng = random.new(seed), pieces = List<Text>(), leftover = List<Text>(), volume = ""
+  var edition = ""
   if rng.below(2) == 0 {
-    edition = pick(edit rng, editions)
-    pieces.push(edition)
-    leftover.push(edition)
+    written = pick(edit rng, editions)
+    pieces.push(written)
+    edition = written.cut_last(' ').0
   }
 
   if rng.below(2) == 0 {
@@ -78,19 +79,26 @@ fn random_chapter(seed: u64) -> Chapter {
 
   end = pick(edit rng, ["2020, pp. 1–9", "pp. 1–9, 2020", "May 2020, pp. 1–9"])
   entry = "K. Li, “Cats,” in {text}, {end}.".replace("..", ".").replace("?.", "?")
-  Chapter { entry, book, volume, leftover }
+  Chapter { entry, book, volume, edition, leftover }
 }
 
 test "a chapter has its book for a venue, with any of those in any order" {
   set_time_limit(120s)
   for seed in 0..3000 {
-    Chapter { entry: text, book, volume, leftover } = random_chapter(u64(seed))
+    Chapter { entry: text, book, volume, edition, leftover } = random_chapter(u64(seed))
     [entry] = references.parse(text, [styles.ieee()]).entries else panic("it's one line")
-    fields = [entry.title(), entry.venue(), entry.volume(), entry.year(), entry.pages()]
+    fields = [
+      entry.title(),
+      entry.venue(),
+      entry.volume(),
+      entry.edition(),
+      entry.year(),
+      entry.pages(),
+    ]
     found = entry.leftover().map(span => span.unwrapped(text))
     missing = leftover.filter(piece => not found.any(left => left.contains(piece.trim_suffix("."))))
     expect "{text} {entry.fit.name} {fields.map(field => field?.raw(text) else "").join("|")} {missing}"
-      == "{text} whole Cats|{book}|{volume}|2020|1–9 []"
+      == "{text} whole Cats|{book}|{volume}|{edition}|2020|1–9 []"
   }
 }
 
@@ -109,16 +117,22 @@ test "and wherever a line ends after its book, even with no marks" {
 }
 
 test "a publisher is found after a shortened name, and after an editor with no initials" {
-  (text, venue) = each(
-    ("Proc. Conf. Comput. Vis., New York, NY, USA: ACM", "Proc. Conf. Comput. Vis."),
-    ("Adv. Neural Inf. Process. Syst. Cambridge, MA: MIT Press", "Adv. Neural Inf. Process. Syst."),
-    ("Dogs, OECD, Ed., Paris: OECD", "Dogs"),
-    ("Dogs, J. Doe, Ed., Wiley", "Dogs"),
-    ("Dogs, 2nd ed., Wiley", "Dogs"),
+  (text, fields) = each(
+    (
+      "Proc. Conf. Comput. Vis., New York, NY, USA: ACM",
+      "Proc. Conf. Comput. Vis.; leftover=New York, NY, USA: ACM",
+    ),
+    (
+      "Adv. Neural Inf. Process. Syst. Cambridge, MA: MIT Press",
+      "Adv. Neural Inf. Process. Syst.; leftover=Cambridge, MA: MIT Press",
+    ),
+    ("Dogs, OECD, Ed., Paris: OECD", "Dogs; leftover=OECD; leftover=Paris: OECD"),
+    ("Dogs, J. Doe, Ed., Wiley", "Dogs; leftover=J. Doe; leftover=Wiley"),
+    ("Dogs, 2nd ed., Wiley", "Dogs; edition=2nd; leftover=Wiley"),
   )
 
   expect read_in("IEEE", "K. Li, “Cats,” in {text}, 2020.")
-    .starts_with("whole: Li; title=Cats; venue={venue}; leftover=")
+    == "whole: Li; title=Cats; venue={fields}; year=2020"
 }
 
 test "a venue that only looks as if it had one of them stays whole" {

@@ -37,7 +37,7 @@ fn describe(text: Str, entry: Entry) -> Text {
 
   if entry.has_unfilled_dash { pieces.push("unfilled dash") }
   for part in entry.parts {
-    if part.role is :year | :title | :venue | :volume | :issue | :pages | :leftover {
+    if part.role is :year | :title | :venue | :volume | :issue | :pages | :edition | :leftover {
       pieces.push("{part.role.name}={part.span.unwrapped(text)}")
     } else if part.role is :doi | :url {
       pieces.push("{part.role.name}={part.span.joined(text)}")

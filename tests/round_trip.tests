@@ -4,7 +4,7 @@ import random
 import references { Entry, Span }
 import references/styles
 import ./works {
-  Kind, Manual, Work, collections, conferences, expected_fields, expected_leftover,
+  Kind, Manual, Work, collections, conferences, expected_fields, expected_extras,
   has_doubtful_subtitle, publishers, titles, random_people, random_work, write, write_authors,
   write_publisher,
 }
@@ -55,6 +55,12 @@ fn fields(text: Str, entry: Entry) -> List<Text> {
   ) + others.map(field => field?.unwrapped(text) else "")
 }
 
+fn extras(text: Str, entry: Entry) -> List<Text> {
+  entry.parts
+    .filter(part => part.role is :edition | :leftover)
+    .map(part => "{part.role.name}={part.span.unwrapped(text)}")
+}
+
 fn without_label(text: Str, entry: Entry) -> Text {
   Span { ..entry.span, start: entry.label()?.end else entry.span.start }.unwrapped(text)
 }
@@ -80,14 +86,14 @@ fn has_doubtful_wrap(entry: Str, work: Work, manual: Manual, layout: Layout, wid
 // One list in four has an entry that can't be read, and one entry in five has a dash if it can.
 fn check(kinds: [Kind], manual: Manual, layout: Layout, width: Int, seed: u64) {
   var rng = random.new(seed), written = List<Text>(), works = List<Work?>()
-  var leftovers = List<List<Text>>()
+  var all_extras = List<List<Text>>()
   misfit_at = rng.below(24)
   while written.size < 6 {
     index = written.size
     if index == misfit_at {
       written.push("Roe, A. B., personal letter to the author")
       works.push(none)
-      leftovers.push([written[index]])
+      all_extras.push(["leftover={written[index]}"])
       continue
     }
 
@@ -107,7 +113,7 @@ fn check(kinds: [Kind], manual: Manual, layout: Layout, width: Int, seed: u64) {
 
     written.push(entry)
     works.push(work)
-    leftovers.push(expected_leftover(work, manual))
+    all_extras.push(expected_extras(work, manual))
   }
 
   text = set_out(written, layout, width)
@@ -118,7 +124,7 @@ fn check(kinds: [Kind], manual: Manual, layout: Layout, width: Int, seed: u64) {
     expect entry.is_flagged() == (works[index] is none)
     expect fields(text, entry)
       == (works[index].map(work => expected_fields(work, manual)) else List<Text>.filled(6, ""))
-    expect entry.leftover().map(span => span.unwrapped(text)) == leftovers[index]
+    expect extras(text, entry) == all_extras[index]
     expect entry.doi()?.raw(text) == written[index].cut_text("https://doi.org/").1
   }
 }
@@ -163,12 +169,11 @@ fn check_each(works: [Work], manual: Manual) {
   list = references.parse(text, styles.all())
   expect list.style == Int(manual) and list.entries.size == works.size
   for index, entry in list.entries {
-    leftover = entry.leftover().map(span => span.unwrapped(text))
-    expect (written[index], fields(text, entry), leftover, entry.is_flagged())
+    expect (written[index], fields(text, entry), extras(text, entry), entry.is_flagged())
       == (
         written[index],
         expected_fields(works[index], manual),
-        expected_leftover(works[index], manual),
+        expected_extras(works[index], manual),
         false,
       )
   }

@@ -14,9 +14,9 @@ test "a book's translator is neither in its title nor its publisher" {
 
   expect style_of(text) == "Chicago"
   expect read(text) == [
-    "whole: Foucault; year=1995; title=Discipline and Punish; leftover=Alan Sheridan; leftover=2nd; venue=New York: Vintage",
+    "whole: Foucault; year=1995; title=Discipline and Punish; leftover=Alan Sheridan; edition=2nd; venue=New York: Vintage",
     "whole: Lahiri; year=2016; title=In Other Words; leftover=Ann Goldstein; venue=New York: Knopf",
-    "whole: Smith; year=1976; title=The Wealth of Nations; leftover=5th; leftover=Edwin Cannan; venue=Chicago: University of Chicago Press",
+    "whole: Smith; year=1976; title=The Wealth of Nations; edition=5th; leftover=Edwin Cannan; venue=Chicago: University of Chicago Press",
     "whole: Weber; year=1930; title=The Protestant Ethic; leftover=Talcott Parsons",
   ]
 }
@@ -55,7 +55,7 @@ fn credited_book(seed: u64) -> (Text, Text) {
   for kind in orders[rng.below(orders.size)] {
     name = names[rng.below(names.size)]
     entry.add(if kind == "edition" { " 2nd ed." } else { " {kind} by {sentence(name)}" })
-    expected.add("; leftover={if kind == "edition" { "2nd" } else { name }}")
+    expected.add(if kind == "edition" { "; edition=2nd" } else { "; leftover={name}" })
   }
 
   // With no publisher, a title's second sentence is taken for one, as README.md says.
@@ -65,8 +65,7 @@ fn credited_book(seed: u64) -> (Text, Text) {
     expected.add("; venue={publisher}")
   }
 
-  // No punctuation parts a name that keeps its period from an edition, so they're one span.
-  (entry, expected.replace(".; leftover=2nd", ". 2nd"))
+  (entry, expected)
 }
 
 test "any book reads back with any credits, in any order with its edition" {

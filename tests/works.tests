@@ -307,17 +307,17 @@ pub fn expected_fields(work: Work, manual: Manual) -> List<Text> {
     + venue_and_numbers
 }
 
-// What the entry holds that's neither a field nor the style's own words.
-pub fn expected_leftover(work: Work, manual: Manual) -> List<Text> {
+// What the entry holds besides those fields and the style's own words, in order, as "role=text".
+pub fn expected_extras(work: Work, manual: Manual) -> List<Text> {
   editors = write_editors(work.editors, manual)
   publisher = write_publisher(work.publisher, manual)
   match work.kind {
-    :article if manual is :acm => ["May {work.year}"]
-    :book if manual is not :apa | :acm and work.edition is some(edition) => [edition]
+    :article if manual is :acm => ["leftover=May {work.year}"]
+    :book if manual is not :apa | :acm and work.edition is some(edition) => ["edition={edition}"]
     :article | :book => []
-    :chapter if manual is :mla => ["{editors}, {publisher}"]
-    :chapter => [editors, publisher]
-    :paper => if manual is :mla | :ieee { [] } else { [publisher] }
+    :chapter if manual is :mla => ["leftover={editors}, {publisher}"]
+    :chapter => ["leftover={editors}", "leftover={publisher}"]
+    :paper => if manual is :mla | :ieee { [] } else { ["leftover={publisher}"] }
   }
 }
 

@@ -1,0 +1,65 @@
+// An edition that matching leaves over is a field, without its "ed.".
+
+import references { Style }
+import ./readings { read_in, read_with }
+
+test "each style's edition is found, where it isn't in a title or a venue" {
+  (style, form) = each(
+    ("APA", "Li, K. (2020). Cats. In Dogs (EDITION ed., pp. 1–9)."),
+    ("Harvard", "Li, K. (2020) Cats. EDITION edn. London: Verso."),
+    ("Harvard", "Li, K. (2020) ‘Cats’, in Dogs. EDITION edn, pp. 1–9."),
+    ("MLA", "Li, Kim. Cats. EDITION ed. Verso, 2020."),
+    ("MLA", "Li, Kim. Cats. EDITION ed., Verso, 2020."),
+    ("Chicago", "Li, Kim. 2020. Cats. EDITION ed. London: Verso."),
+    ("IEEE", "K. Li, Cats, EDITION ed. London: Verso, 2020."),
+    ("IEEE", "K. Li, “Cats,” in Dogs, EDITION ed., 2020, pp. 1–9."),
+    ("Vancouver", "Li K. Cats. EDITION ed. London: Verso; 2020."),
+    ("ACM", "Kim Li. 2020. Cats. In Dogs. EDITION ed., 1–9."),
+  )
+
+  edition = each("2nd", "3rd rev.", "50th anniversary")
+
+  // An IEEE book's longer edition is in its title and venue, and so has to stay there.
+  if form.starts_with("K. Li, Cats") and edition != "2nd" { return }
+  reading = read_in(style, form.replace("EDITION", edition))
+  expect (reading, "{reading};".contains("; edition={edition};"), reading.contains("leftover"))
+    == (reading, true, false)
+}
+
+test "its other forms" {
+  (written, edition) = each(
+    ("Rev. ed.", "Rev."),
+    ("Rev. and enl. ed.", "Rev. and enl."),
+    ("Second Edition.", "Second"),
+    ("2nd. ed.", "2nd"),
+    ("Norton Critical ed.", "Norton Critical"),
+    ("3rd ed., revised.", "3rd ed., revised"),
+  )
+
+  expect read_in("MLA", "Li, Kim. Cats. {written} Verso, 2020.")
+    == "whole: Li; title=Cats; edition={edition}; venue=Verso; year=2020"
+}
+
+test "the style's \"ed.\" shows that a few words are an edition" {
+  expect read_in("MLA", "Li, Kim. Cats. 2 ed., Verso, 2020.")
+    == "whole: Li; title=Cats; edition=2; venue=Verso; year=2020"
+}
+
+test "an edition stays in a title or a venue, and a second is leftover" {
+  expect read_in("APA", "Li, K. (2020). Cats (2nd ed.). Verso.")
+    == "whole: Li; year=2020; title=Cats (2nd ed.); venue=Verso"
+  expect read_in("MLA", "Li, Kim. Cats. 1903. 2nd ed. Rev. ed. Verso, 2020.")
+    == "whole: Li; title=Cats; leftover=1903; edition=2nd; leftover=Rev. ed.; venue=Verso; year=2020"
+}
+
+test "in a style of my own, other text is leftover unless the pattern says what it holds" {
+  (slot, found) = each(
+    ("<edition>", "edition=2nd"),
+    ("<other:details>", "edition=2nd"),
+    ("<other:edition> ed.", "edition=2nd"),
+    ("<other> ed.", "leftover=2nd"),
+  )
+
+  style = Style.new("mine", :given_family, ["<authors>: <title> ({slot})."])
+  expect read_with([style], "Kim Li: Cats (2nd ed.).") == ["whole: Li; title=Cats; {found}"]
+}
