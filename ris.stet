@@ -9,7 +9,25 @@ import ./parser/tokens { tokenize }
 import ./parser/work_kinds { kind_of }
 import ./references { Author, Entry, ReferenceList, Span }
 
-type Tag = ty | au | ed | py | ti | t2 | et | vl | issue | sp | cy | pb | do | ur | kw | n1 | er
+type Tag =
+  | ty
+  | au
+  | ed
+  | a4
+  | py
+  | ti
+  | t2
+  | et
+  | vl
+  | issue
+  | sp
+  | cy
+  | pb
+  | do
+  | ur
+  | kw
+  | n1
+  | er
 
 type Line { tag: Tag, value: Text }
 
@@ -58,6 +76,8 @@ fn record_of(text: Str, entry: Entry, heading: Span?) -> Record {
   var record = Record {}
   record.add(:ty, kind.name.upper_ascii())
   record.add_names(if authors_are_editors(text, entry) { :ed } else { :au }, text, entry.authors)
+  record.add_names(:ed, text, entry.editors())
+  record.add_names(:a4, text, entry.translators())
   record.add_span(:py, text, entry.year())
   record.add_span(:ti, text, entry.title())
   if kind is not :book { record.add_span(:t2, text, entry.venue()) }
@@ -119,7 +139,14 @@ fn authors_are_editors(text: Str, entry: Entry) -> Bool {
     else return false
   var end = last + 1
   while end < parts.size and parts[end].role is :punctuation | :leftover { end += 1 }
-  editor_note_end(tokenize(text[parts[last].span.end..parts[end - 1].span.end]), 0) is not none
+
+  // The style's own "ed." may open the editors instead, as in "<authors>, ed. <editors>".
+  opens_editors = parts.get(end)?.role is some(:editor_family | :editor_given)
+    and parts[last + 1..end].all(part => part.role is :punctuation)
+
+  not opens_editors
+    and editor_note_end(tokenize(text[parts[last].span.end..parts[end - 1].span.end]), 0)
+      is not none
 }
 
 fn has_letter_or_digit(text: Str) -> Bool {

@@ -18,7 +18,7 @@ pub fn apa() -> Style {
   described("APA", :family_comma_initials, [
     start + `[ <venue>[, <volume>[(<issue>)]][, [pp. |p. |Article ]<pages>].]`,
     start
-      + ` In <other> ([Ed|Eds].), <venue>[ ([<other:details>, ]pp. <pages>)].[ <other:publisher>.]`,
+      + ` In <other:editors> ([Ed|Eds].), <venue>[ ([<other:details>, ]pp. <pages>)].[ <other:publisher>.]`,
     start + ` In <venue> ([<other:details>, ]pp. <pages>).[ <other:publisher>.]`,
     start + ` In <venue>[, [pp. ]<pages>].`,
   ])
@@ -31,7 +31,7 @@ pub fn harvard() -> Style {
   described("Harvard", :family_comma_initials, [
     start + `'<title>', ` + lower_in + `<venue>[, <volume>[(<issue>)]|, <date>]` + pages,
     start
-      + `'<title>', in [[<editors>|<other>] ([ed.|eds.|eds]) ]<venue>[. <other:publisher>]`
+      + `'<title>', in [[<editors>|<other:editors>] ([ed.|eds.|eds]) ]<venue>[. <other:publisher>]`
       + pages,
     start + `<title>.[ <other:edition> edn.][ ` + lower_in + `<venue>.]`,
   ])
@@ -42,10 +42,11 @@ pub fn mla() -> Style {
   start = `<authors>. "<title>." <venue>`
   end = `, [<month> ]<year>[, pp. <pages>|, p. <pages>].`
   details = `[<details>. ][Vol. <volume>. [<details>. ]]`
-  with_comma = `[Translated by <other>, |Edited by <other>, |<other:edition> ed., ]`
+  with_comma =
+    `[Translated by <other:translators>, |Edited by <other:editors>, |<other:edition> ed., ]`
   described("MLA", :first_inverted, [
     start + `[, vol. <volume>][, no. <issue>]` + end,
-    start + `[, vol. <volume>], edited by <other>` + end,
+    start + `[, vol. <volume>], edited by <other:editors_and_publisher>` + end,
     `<authors>. "<title>." ` + details + `<venue>, <year>.`,
     `<authors>. <title>. ` + details + with_comma + `<venue>, <year>.`,
   ])
@@ -56,7 +57,8 @@ pub fn chicago() -> Style {
   start = `<authors>. <year>. `
   end = `[ (<month>)][: <pages>]`
   numbers = ` <volume>[ (<issue>)|, no. <issue>]` + end + `|, no. <issue>` + end
-  book = `[, vol. <volume>[, edited by <other>]|, edited by <other>[, vol. <volume>]]`
+  book =
+    `[, vol. <volume>[, edited by <other:editors>]|, edited by <other:editors>[, vol. <volume>]]`
   edition = `[ <other:edition> ed.]`
   credits = credit(edition + credit(edition))
   described("Chicago", :first_inverted, [
@@ -67,7 +69,9 @@ pub fn chicago() -> Style {
 }
 
 // An optional sentence that names a translator or an editor, and what may follow it.
-fn credit(rest: Str) -> Text { "[ Translated by <other>.{rest}| Edited by <other>.{rest}]" }
+fn credit(rest: Str) -> Text {
+  "[ Translated by <other:translators>.{rest}| Edited by <other:editors>.{rest}]"
+}
 
 // K. Li and J. A. Doe, "Title," Venue, vol. 12, no. 3, pp. 45–67, Jan. 2020.
 pub fn ieee() -> Style {
@@ -109,7 +113,7 @@ pub fn vancouver() -> Style {
     start + `<venue>[.] <year>[ <month>][;<volume>[(<issue>)| <issue>]][:<pages>].`,
     start + `[<other:edition> ed. ]<venue>; <year>.[ p. <pages>.]`,
     start
-      + `In: [[<editors>|<other>], [editor|editors]. ]<venue>. <other:publisher>; <year>.[ p. <pages>.]`,
+      + `In: [[<editors>|<other:editors>], [editor|editors]. ]<venue>. <other:publisher>; <year>.[ p. <pages>.]`,
   ])
 }
 

@@ -48,6 +48,11 @@ fn main() -> u8 {
 fn print_entry(text: Str, index: Int, entry: Entry) {
   Console.print("\nEntry {index + 1}{verdict(entry)}")
   for author in entry.authors { Console.print("  author    {full_name(text, author)}") }
+  for editor in entry.editors() { Console.print("  editor    {full_name(text, editor)}") }
+  for translator in entry.translators() {
+    Console.print("  trans.    {full_name(text, translator)}")
+  }
+
   for part in entry.parts {
     if part.role is :year | :title | :venue | :volume | :issue | :pages | :edition | :leftover {
       Console.print("  {part.role.name.pad_end(9)} {part.span.unwrapped(text)}")

@@ -194,7 +194,7 @@ fn closes_names(tokens: [Token], period: Size, could_be_publisher: Bool) -> Bool
 }
 
 // Whether the token is a period such as that in "Wm. Smith", or the first in "Hackett Pub. Co.".
-fn is_inside_name(tokens: [Token], at: Size) -> Bool {
+pub fn is_inside_name(tokens: [Token], at: Size) -> Bool {
   is_before_ending = is_among(tokens, at + 1, publisher_endings)
     and is_mark(tokens, after_period(tokens, at + 2), ",")
 

@@ -4,7 +4,7 @@ import ./credits {
   as_inherited, credit_of, credits_before, is_unfilled, lists_its_authors, place_of, stood_for,
   takes_omission,
 }
-import ./roles { Role }
+import ./roles { NameRoles, Role, editor_roles, translator_roles }
 import ./spans { Span }
 
 pub type Fit =
@@ -83,6 +83,11 @@ pub fn Entry.pages(self) -> Span? {
   @find(:pages)
 }
 
+// These are never inherited. Authors whom the entry marks as editors are among its `authors`.
+pub fn Entry.editors(self) -> List<Author> { @names_with(editor_roles) }
+
+pub fn Entry.translators(self) -> List<Author> { @names_with(translator_roles) }
+
 // Such as "2nd" or "Rev.".
 pub fn Entry.edition(self) -> Span? {
   claim @is_first_with_role(result, :edition)
@@ -113,6 +118,31 @@ pub fn Entry.leftover(self) -> List<Span> {
   }
 
   @parts.filter(part => part.role is :leftover).map(part => part.span)
+}
+
+fn Entry.names_with(self, roles: NameRoles) -> List<Author> {
+  var names = List<Author>()
+  for at, part in @parts {
+    if part.role != roles.family { continue }
+
+    // Given names that are just before a family name are that one's.
+    var end = at + 1
+    while @parts.get(end)?.role is some(role)
+        and (role is :punctuation
+          or role == roles.suffix
+          or (role == roles.given and @parts.get(end + 1)?.role != roles.family)) {
+      end += 1
+    }
+
+    pieces = @parts[max(at - 1, 0)..end]
+    names.push(Author {
+      family: part.span,
+      given: pieces.first_where(piece => piece.role == roles.given)?.span,
+      suffix: pieces.first_where(piece => piece.role == roles.suffix)?.span,
+    })
+  }
+
+  names
 }
 
 fn Entry.find(self, role: Role) -> Span? {

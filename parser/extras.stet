@@ -1,11 +1,14 @@
 // Finds the fields that matching leaves as leftover. This comes after an entry is read and scored,
 // so it can't change how the list is split or which style is chosen.
 
+import ./authors { read_authors }
+import ./contributors { Job, opening_at, read_names, read_names_and_job, with_job }
 import ./editions { edition_end }
 import ./entries { Part }
 import ./links { find_links }
 import ./matching { Reading, Stretch }
-import ./people { Name }
+import ./patterns { Contents }
+import ./people { Name, NameOrder }
 import ./prose { edition_words, ends_sentence }
 import ./roles { Role }
 import ./tokens { Token }
@@ -18,9 +21,9 @@ import ./words {
 const max_unknown_edition_tokens = 4
 
 // Returns the fields, and what only marks or closes them, in order.
-pub fn find_extras(tokens: [Token], reading: Reading) -> List<Part> {
+pub fn find_extras(tokens: [Token], reading: Reading, order: NameOrder) -> List<Part> {
   var roles = copy reading.roles
-  for stretch in reading.stretches { read_stretch(edit roles, tokens, stretch) }
+  for stretch in reading.stretches { read_stretch(edit roles, tokens, stretch, order) }
 
   // A partial entry's links are in its unexplained end, and may be another work's.
   var found = if reading.is_whole { find_links(tokens, roles) } else { List<Part>() }
@@ -31,16 +34,77 @@ pub fn find_extras(tokens: [Token], reading: Reading) -> List<Part> {
   found.sorted_by(part => part.span.start)
 }
 
-fn read_stretch(edit roles: [Role], tokens: [Token], stretch: Stretch) {
-  var at = stretch.start, has_edition = roles.has(:edition)
-  while at < stretch.end {
-    if not has_edition and edition_in(tokens, at, stretch) is some(edition) {
-      at = add_field(edit roles, tokens, edition, stretch)
-      has_edition = true
-    } else {
-      at += 1
-    }
+fn read_stretch(edit roles: [Role], tokens: [Token], stretch: Stretch, order: NameOrder) {
+  inside = tokens[..stretch.end]
+  if not stretch.is_free and opening_job(stretch.contents) is some(job) {
+    _ = add_field(
+      edit roles,
+      tokens,
+      with_job(read_authors(tokens, stretch.start, order), job),
+      stretch,
+    )
+    return
   }
+
+  var at = stretch.start, has_edition = roles.has(:edition)
+  var rest = stretch.start  // Where the text after the latest field starts.
+  while at < stretch.end {
+    if credit_at(inside, at, stretch, order, follows_field: at == rest) is some(credit) {
+      rest = add_field(edit roles, tokens, credit, stretch)
+    } else if edition_in(tokens, at, stretch) is some(edition) {
+      // A second edition stays leftover.
+      rest = if has_edition {
+        edition.end()
+      } else {
+        add_field(edit roles, tokens, edition, stretch)
+      }
+
+      has_edition = true
+    }
+
+    at = max(at + 1, rest)
+  }
+}
+
+table opening_job(contents: Contents) -> Job? {
+  :editors or :editors_and_publisher => :editor
+  :translators                       => :translator
+  else                               => none
+}
+
+// Reads editors or translators, with any words that say which they are.
+fn credit_at(
+  tokens: [Token],
+  at: Size,
+  stretch: Stretch,
+  order: NameOrder,
+  follows_field: Bool,
+) -> Name? {
+  opening: (Job, Size)? = if at == stretch.start and opening_job(stretch.contents) is some(job) {
+    (job, at)
+  } else if at == stretch.start or starts_clause(tokens, at) {
+    opening_at(tokens, at)
+  } else {
+    none
+  }
+
+  (job, start) = opening else {
+    starts_sentence = follows_field or ends_sentence(tokens, at - 1)
+    return if starts_sentence { read_names_and_job(tokens, at, order) } else { none }
+  }
+
+  // The "2nd" of "Jo Doe, 2nd ed." would pass for a suffix.
+  var end = start + 1
+  while end < tokens.size and not opens_field(tokens, end) { end += 1 }
+  precedes_publisher =
+    stretch.contents is :publisher | :editors_and_publisher and end >= tokens.size
+  names = try read_names(tokens.first_items(end), start, order, precedes_publisher)
+  Name { start: at, roles: List.filled(start - at, Role.marker) + with_job(names, job).roles }
+}
+
+fn opens_field(tokens: [Token], at: Size) -> Bool {
+  starts_clause(tokens, at)
+    and (opening_at(tokens, at) is not none or edition_at(tokens, at) is not none)
 }
 
 // Gives a field its roles, and sets aside the marks that part it from the rest of the stretch.
@@ -49,8 +113,11 @@ fn add_field(edit roles: [Role], tokens: [Token], field: Name, stretch: Stretch)
   var start = field.start, end = min(field.end(), stretch.end)
   for at in start..end { roles[at] = field.roles[at - start] }
 
-  if start > stretch.start and roles[start - 1] is :leftover and is_parting(tokens, start - 1) {
-    roles[start - 1] = :marker
+  while start > stretch.start
+      and roles[start - 1] is :leftover
+      and (is_parting(tokens, start - 1) or word_at(tokens, start - 1) == "and") {
+    start -= 1
+    roles[start] = :marker
   }
 
   while end < stretch.end and is_mark(tokens, end, ".,;") {
@@ -73,7 +140,9 @@ fn clause_end(tokens: [Token], start: Size) -> Size {
 }
 
 fn starts_clause(tokens: [Token], at: Size) -> Bool {
-  is_mark(tokens, at - 1, ",;") or (is_mark(tokens, at - 1, ".?!") and not touches(tokens, at))
+  is_mark(tokens, at - 1, ",;")
+    or (is_mark(tokens, at - 1, ".?!") and not touches(tokens, at))
+    or word_at(tokens, at - 1) == "and"
 }
 
 // The style may have the edition's "ed." just after the stretch.

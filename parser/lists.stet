@@ -85,7 +85,11 @@ fn read_parts(tokens: [Token], label_size: Int, style: Style) -> (List<Part>, Fi
   if read_entry(body, style) is some(reading) and not may_misread_name(body, reading.roles, style) {
     roles = List.filled(label_size, Role.label) + reading.roles
     fit: Fit = if reading.is_whole { :whole } else { :partial }
-    return (cut_into_parts(tokens, roles, find_extras(body, reading)), fit, reading.score)
+    return (
+      cut_into_parts(tokens, roles, find_extras(body, reading, style.names)),
+      fit,
+      reading.score,
+    )
   }
 
   (misfit_parts(tokens, label_size), :misfit, 0)

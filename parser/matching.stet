@@ -195,7 +195,7 @@ fn advance(
   var moved = List<Route>(), run_end: Size = 0, starts_in_run = 0
   for previous, route in routes {
     starts_in_run = if route.at < run_end { starts_in_run + 1 } else { 1 }
-    if step is :slot(:editors) and starts_in_run > max_editor_starts { continue }
+    if step is :slot(:editors | :translators) and starts_in_run > max_editor_starts { continue }
 
     for ending in endings(tokens, step, route.at, style.names) {
       run_end = max(run_end, ending.end)
@@ -349,7 +349,7 @@ fn endings(tokens: [Token], step: Step, at: Size, names: NameOrder) -> List<Endi
 fn slot_endings(tokens: [Token], slot: Slot, at: Size, names: NameOrder) -> List<Ending> {
   ends = match slot {
     :authors => return read_authors(tokens, at, names).endings
-    :editors => return editor_endings(tokens, at, names)
+    :editors | :translators => return editor_endings(tokens, at, names)
     :year => numbers.year_ends(tokens, at)
     :month => numbers.month_ends(tokens, at)
     :date => numbers.date_ends(tokens, at)
@@ -415,7 +415,8 @@ fn mark(edit roles: [Role], tokens: [Token], step: Step, start: Size, end: Size,
     :slot(:volume) => :volume
     :slot(:issue) => :issue
     :slot(:pages) => :pages
-    :slot(:editors | :month | :date | :details | :edition | :publisher | :other) => :leftover
+    :slot(:editors | :translators | :month | :date | :details | :edition | :publisher | :other) =>
+      :leftover
     :word(_) | :lower_in | :symbol(_) | :space | :may_skip_to(_) | :skip_to(_) => :punctuation
   }
 

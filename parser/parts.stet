@@ -13,7 +13,10 @@ const link_marks = `https://www.dx.doi.org/HTTPS://WWW.DX.DOI.ORG/,;!?"'”’»
 // A wrap may cut the address before a DOI anywhere.
 const doi_address = "https://www.dx.doi.org/"
 
-const markers = vocabulary(`ed edn edition . , ; : ! ? " ' ” ’ » … ( ) ] } >`)
+const markers = vocabulary("""
+  and by ed edited edition editor editors edn eds trans translated translator translators
+  . , ; : ! ? " ' ” ’ » … ( ) ] } >
+  """)
 
 // `found` has to be in order. It only counts where a token is leftover.
 pub fn cut_into_parts(tokens: [Token], roles: [Role], found: [Part]) -> List<Part> {
@@ -59,7 +62,11 @@ fn next_piece(token: Token, start: Size, found: [Part]) -> Part {
 // Whatever else was found beside a field stays leftover, so that no text is hidden.
 fn can_have_role(token: Token, piece: Str, role: Role) -> Bool {
   match role {
+    :editor_family | :editor_given | :editor_suffix => true
+    :translator_family | :translator_given | :translator_suffix => true
     :edition | :doi | :url => true
+    :punctuation => token.kind is :mark(',')
+    :name_separator => token.kind is :mark(',' | ';' | '&') or token.key is "and" | "und" | "et"
     :marker if token.kind is :link => piece.bytes.all(byte => link_marks.has(byte))
     :marker => markers.has(token.key) or doi_address.contains(token.key)
     else => false

@@ -13,6 +13,7 @@ pub type Slot =
   | issue
   | pages
   | editors
+  | translators
   | month
   | date
   | details
@@ -21,7 +22,7 @@ pub type Slot =
   | other
 
 // What a slot's text may hold. A pattern says so of free text, as in <other:edition>.
-pub type Contents = edition | details | publisher
+pub type Contents = editors | translators | edition | details | publisher | editors_and_publisher
 
 // Matching goes on to the next step, unless a step names another, which is always a later one.
 pub type Step =
@@ -65,6 +66,8 @@ pub fn Pattern.has_details(self) -> Bool { @steps.has(:slot(:details)) }
 
 pub fn Pattern.contents_at(self, number: Size) -> Contents? {
   match @steps[number] {
+    :slot(:editors) => :editors
+    :slot(:translators) => :translators
     :slot(:edition) => :edition
     :slot(:details) => :details
     :slot(:other) => @hints.get(number)
@@ -151,7 +154,8 @@ fn Compiler.add_slot(edit self, name: Str) fails Problem {
   }
 
   slot = Slot.from_name(name) else fail Problem.unknown_field(name)
-  if slot is not :editors | :month | :date | :details | :edition | :publisher | :other {
+  if slot is not :editors | :translators | :month | :date | :details | :edition | :publisher
+      | :other {
     if @slots.has(slot) { fail Problem.repeated_field(name) }
     @slots.add(slot)
     if @groups.is_empty() { @has_required_field = true }

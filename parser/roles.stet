@@ -5,7 +5,7 @@ pub type Role =
   | family          // A family name, or the whole name of an organization.
   | given           // Given names or initials.
   | suffix          // Such as "Jr.".
-  | name_separator  // What stands between two authors, such as ", and".
+  | name_separator  // What stands between two names, such as ", and".
   | dash            // A dash that stands for repeated authors.
   | omission        // An "et al." or an ellipsis among the authors.
   | year
@@ -14,9 +14,30 @@ pub type Role =
   | volume
   | issue
   | pages
+  | editor_family
+  | editor_given
+  | editor_suffix
+  | translator_family
+  | translator_given
+  | translator_suffix
   | edition  // Without its "ed.".
   | doi      // From its "10.".
   | url
   | marker  // What only marks or closes a field that was found in the leftover, such as "doi:".
   | punctuation  // The style's own marks and words, such as ", pp.".
   | leftover
+
+// The roles of the pieces of a name.
+pub data NameRoles { family: Role, given: Role, suffix: Role }
+
+pub const editor_roles = NameRoles {
+  family: :editor_family,
+  given: :editor_given,
+  suffix: :editor_suffix,
+}
+
+pub const translator_roles = NameRoles {
+  family: :translator_family,
+  given: :translator_given,
+  suffix: :translator_suffix,
+}

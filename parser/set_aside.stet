@@ -39,7 +39,8 @@ pub spec fn spells(step: Step, token: Token) -> Bool {
 // Whether text with this role comes back as a field, a label or leftover.
 pub spec fn is_shown(role: Role) -> Bool {
   role is :label | :family | :given | :suffix | :year | :title | :venue | :volume | :issue | :pages
-    | :edition | :doi | :url | :leftover
+    | :editor_family | :editor_given | :editor_suffix | :translator_family | :translator_given
+    | :translator_suffix | :edition | :doi | :url | :leftover
 }
 
 // What any style may set aside in a list of authors.

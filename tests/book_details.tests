@@ -3,10 +3,10 @@
 import random { Rng }
 import references
 import references/styles
-import ./readings { read, read_in, style_of }
-import ./works { publishers, titles, write_publisher }
+import ./readings { name_at, read, read_in, style_of }
+import ./works { Credit, credits, publishers, titles, write_publisher }
 
-test "a Chicago bibliography's credits and editions are leftover" {
+test "a Chicago bibliography's credits and editions are fields of their own" {
   text = """
     Bourdieu, Pierre. Outline of a Theory of Practice. Translated by Richard Nice. Cambridge: Cambridge University Press, 1977.
     Kuhn, Thomas S. The Structure of Scientific Revolutions. 2nd ed. Chicago: University of Chicago Press, 1970.
@@ -16,10 +16,10 @@ test "a Chicago bibliography's credits and editions are leftover" {
 
   expect style_of(text) == "MLA"
   expect read(text) == [
-    "whole: Bourdieu; title=Outline of a Theory of Practice; leftover=Translated by Richard Nice; venue=Cambridge: Cambridge University Press; year=1977",
+    "whole: Bourdieu; title=Outline of a Theory of Practice; translator=Nice/Richard; venue=Cambridge: Cambridge University Press; year=1977",
     "whole: Kuhn; title=The Structure of Scientific Revolutions; edition=2nd; venue=Chicago: University of Chicago Press; year=1970",
-    "whole: Smith; title=The Wealth of Nations; leftover=Edited by Edwin Cannan; edition=5th; venue=Chicago: University of Chicago Press; year=1976",
-    "whole: Weber; title=Essays in Sociology; leftover=Edited and translated by Hans Gerth; venue=New York: Oxford University Press; year=1946",
+    "whole: Smith; title=The Wealth of Nations; editor=Cannan/Edwin; edition=5th; venue=Chicago: University of Chicago Press; year=1976",
+    "whole: Weber; title=Essays in Sociology; editor=Gerth/Hans; venue=New York: Oxford University Press; year=1946",
   ]
 }
 
@@ -34,13 +34,13 @@ test "so are older MLA's, and a volume is found among them" {
   expect style_of(text) == "MLA"
   expect read(text) == [
     "whole: Anderson; title=Imagined Communities; edition=Rev.; venue=London: Verso; year=2006",
-    "whole: Dostoevsky; title=Crime and Punishment; leftover=Trans. Richard Pevear and Larissa Volokhonsky; venue=New York: Vintage; year=1993",
-    "whole: Marx; title=Capital; leftover=Translated by Ben Fowkes; volume=1; venue=London: Penguin; year=1976",
-    "whole: Shakespeare; title=Hamlet; leftover=Ed. Harold Jenkins; venue=London: Methuen; year=1982",
+    "whole: Dostoevsky; title=Crime and Punishment; translator=Pevear/Richard; translator=Volokhonsky/Larissa; venue=New York: Vintage; year=1993",
+    "whole: Marx; title=Capital; translator=Fowkes/Ben; volume=1; venue=London: Penguin; year=1976",
+    "whole: Shakespeare; title=Hamlet; editor=Jenkins/Harold; venue=London: Methuen; year=1982",
   ]
 }
 
-test "so is a first edition's year, unless it's the title" {
+test "a first edition's year is leftover, unless it's the title" {
   text = """
     Du Bois, W. E. B. The Souls of Black Folk. 1903. Oxford UP, 2007.
     Eliot, T. S. The Waste Land. 1922. Edited by Michael North, W. W. Norton, 2001.
@@ -50,7 +50,7 @@ test "so is a first edition's year, unless it's the title" {
   expect style_of(text) == "MLA"
   expect read(text) == [
     "whole: Du Bois; title=The Souls of Black Folk; leftover=1903; venue=Oxford UP; year=2007",
-    "whole: Eliot; title=The Waste Land; leftover=1922; leftover=Michael North; venue=W. W. Norton; year=2001",
+    "whole: Eliot; title=The Waste Land; leftover=1922; editor=North/Michael; venue=W. W. Norton; year=2001",
     "whole: Orwell; title=1984; venue=Signet; year=1950",
   ]
 }
@@ -86,23 +86,15 @@ const credit_openings: List<Text> = [
   "Ed. and trans.",
 ]
 
-const names: List<Text> = [
-  "Ann Goldstein",
-  "George Bull",
-  "Jenkins",
-  "A. M. Sheridan Smith",
-  "Edwin R. Cannan",
-  "J. Strachey, K. Li, and A. Roe",
-  "Henry Louis Gates Jr.",
-  "Henry Louis Gates, Jr.",
-  "Henry Louis Gates Jr. and Nellie Y. McKay",
-  "Kim Li, Jo Doe, and Émile de la Cruz",
-  "Kim Li, Jo Doe",
-  "Kim Li et al.",
-  "Kim Li, trans. Jo Doe",
-  "Dr. Wm. St. John",
-  "Malcolm X.",
-  "the author",
+const odd_credits: List<Credit> = [
+  Credit { written: "George Bull", names: ["Bull/George"] },
+  Credit { written: "Jenkins", names: ["Jenkins"] },
+  Credit { written: "J. Strachey, K. Li, and A. Roe", names: ["Strachey/J.", "Li/K.", "Roe/A."] },
+  Credit { written: "Henry Louis Gates, Jr.", names: ["Gates/Henry Louis/Jr."] },
+  Credit { written: "Kim Li, Jo Doe", names: ["Li/Kim", "Doe/Jo"] },
+  Credit { written: "Kim Li, trans. Jo Doe", names: ["Li/Kim"] },
+  Credit { written: "Dr. Wm. St. John", leftover: "Dr. Wm. St. John" },
+  Credit { written: "Malcolm X.", leftover: "Malcolm X." },
 ]
 
 const editions: List<Text> = [
@@ -130,24 +122,49 @@ fn sentence(text: Str) -> Text {
   if text.ends_with(".") or text.ends_with("?") { text } else { text + "." }
 }
 
-// `bare` is the entry without the sentences, and `leftover` has those that aren't its volume or
-// its first edition.
-data Book { entry: Text, bare: Text, volume: Text?, edition: Text?, leftover: List<Text> }
+// `bare` is the entry without the sentences, and `leftover` has what gives no field.
+data Book {
+  entry: Text = "",
+  bare: Text = "",
+  volume: Text? = none,
+  edition: Text? = none,
+  names: List<Text> = [],
+  leftover: List<Text> = [],
+}
+
+// Returns a sentence, and notes what it gives.
+fn Book.add_detail(edit self, edit rng: Rng) -> Text {
+  match rng.below(4) {
+    0 => {
+      @leftover.push("{1600 + rng.below(400)}.")
+      @leftover[@leftover.size - 1]
+    }
+    1 => {
+      written = pick(edit rng, editions)
+      if @edition is none { @edition = edition_value(written) } else { @leftover.push(written) }
+      written
+    }
+    else => {
+      opening = pick(edit rng, credit_openings)
+      all = credits + odd_credits
+      credit = all[rng.below(all.size)]
+      job = if opening.starts_with("Ed") { "editor" } else { "translator" }
+      @names.extend(credit.names.map(name => "{job}={name}"))
+      if credit.written.contains("trans.") { @names.push("translator=Doe/Jo") }
+      if credit.leftover != "" { @leftover.push(credit.leftover) }
+      "{opening} {sentence(credit.written)}"
+    }
+  }
+}
 
 fn random_book(seed: u64) -> Book {
-  var rng = random.new(seed)
+  var rng = random.new(seed), book = Book {}
   start = "{pick(edit rng, authors)} {sentence(pick(edit rng, titles + odd_titles))}"
-  var leftover = List.filled_by(rng.below(6), _ => match rng.below(4) {
-    0 => "{1600 + rng.below(400)}."
-    1 => pick(edit rng, editions)
-    else => "{pick(edit rng, credit_openings)} {sentence(pick(edit rng, names))}"
-  })
-
-  var sentences = copy leftover, volume: Text? = none
+  var sentences = List.filled_by(rng.below(6), _ => book.add_detail(edit rng))
   if sentences.is_empty() or rng.below(3) == 0 {
     number = pick(edit rng, ["1", "12", "II"])
     sentences.insert(rng.below(sentences.size + 1), "Vol. {number}.")
-    volume = number
+    book.volume = number
   }
 
   publisher = publishers[rng.below(publishers.size)]
@@ -157,13 +174,10 @@ fn random_book(seed: u64) -> Book {
     else => pick(edit rng, ["Edited by Al Roe, ", "Translated by A. Roe, ", "4th ed., "]) + "Verso"
   }
 
-  entry = "{start} {sentences.join(" ")} {end}, 2020."
-  var edition: Text? = if end.starts_with("4th") { "4th" } else { none }
-  if leftover.find_where(text => editions.has(text)) is some(first) {
-    edition = edition_value(leftover.remove(first))
-  }
-
-  Book { entry, bare: "{start} {end}, 2020.", volume, edition, leftover }
+  if end.starts_with("Edited") { book.names.push("editor=Roe/Al") }
+  if end.starts_with("Translated") { book.names.push("translator=Roe/A.") }
+  if end.starts_with("4th") and book.edition is none { book.edition = "4th" }
+  Book { ..book, entry: "{start} {sentences.join(" ")} {end}, 2020.", bare: "{start} {end}, 2020." }
 }
 
 fn edition_value(written: Str) -> Text {
@@ -177,13 +191,10 @@ fn fields(text: Str) -> List<Text> {
   [copy entry.fit.name] + others.map(field => field?.unwrapped(text) else "")
 }
 
-// The "by" of a credit may be the style's own word, if a form with a comma follows.
-fn without_opening(text: Str) -> Str { (text.cut_text(" by ").1 else text).trim_suffix(".") }
-
 test "a book reads the same with any of these sentences, in any order" {
   set_time_limit(120s)
   for seed in 0..3000 {
-    Book { entry, bare, volume, edition, leftover } = random_book(u64(seed))
+    Book { entry, bare, volume, edition, names, leftover } = random_book(u64(seed))
     expected = ["whole"] + fields(bare)[1..3] + ["2020", volume else ""]
     expect "{entry} {fields(entry)}" == "{entry} {expected}"
 
@@ -191,8 +202,10 @@ test "a book reads the same with any of these sentences, in any order" {
     expect (entry, book.edition()?.raw(entry).trim_suffix(".") else "")
       == (entry, edition?.trim_suffix(".") else "")
 
+    expect (entry, book.parts.filter_map(part => name_at(entry, book, part))) == (entry, names)
+
     found = book.leftover().map(span => span.unwrapped(entry))
-    is_left = leftover.all(text => found.any(piece => piece.contains(without_opening(text))))
+    is_left = leftover.all(text => found.any(piece => piece.contains(text.trim_suffix("."))))
     expect (if is_left { "" } else { "{entry} {found}" }) == ""
   }
 }
@@ -243,7 +256,13 @@ test "a publisher's initials and abbreviations stay in its name" {
 expect fields("Pynchon, Thomas. V. 1963. Harper, 2005.") == ["whole", "V", "Harper", "2005", ""]
 
 test "a form with a comma ends at the comma, whatever periods are near it" {
-  name = each("Al Roe", "Edwin R. Cannan", "A. M. Smith", "Henry Louis Gates Jr.")
+  (name, editor) = each(
+    ("Al Roe", "Roe/Al"),
+    ("Edwin R. Cannan", "Cannan/Edwin R."),
+    ("A. M. Smith", "Smith/A. M."),
+    ("Henry Louis Gates Jr.", "Gates/Henry Louis/Jr."),
+  )
+
   publisher = each(
     "W. W. Norton",
     "Alfred A. Knopf",
@@ -257,7 +276,7 @@ test "a form with a comma ends at the comma, whatever periods are near it" {
   )
 
   expect read_in("MLA", "Li, Kim. Cats. Edited by {name}, {publisher}, 2020.")
-    == "whole: Li; title=Cats; leftover={name}; venue={publisher}; year=2020"
+    == "whole: Li; title=Cats; editor={editor}; venue={publisher}; year=2020"
 }
 
 test "what follows a title in quotes is still its venue" {

@@ -28,7 +28,7 @@ test "numbers in a form that the style has are read" {
     (
       "IEEE",
       "K. Li, “Cats,” in Dogs, vol. 3, J. Doe, Ed., 2020.",
-      "venue=Dogs; volume=3; leftover=J. Doe; year=2020",
+      "venue=Dogs; volume=3; editor=Doe/J.; year=2020",
     ),
     (
       "ACM",

@@ -3,10 +3,10 @@
 import random { Rng }
 import references
 import references/styles
-import ./readings { read, read_in, style_of }
+import ./readings { name_at, read, read_in, style_of }
 import ./works { collections, publishers, random_people, write_authors, write_publisher }
 
-test "a chapter's editors, edition and publisher are leftover" {
+test "a chapter's editors, edition and publisher aren't in its venue" {
   text = """
     [1] L. Stein, “Random patterns,” in Computers and You, J. S. Brake, Ed., New York, NY, USA: Wiley, 1994, pp. 55–70.
     [2] G. O. Young, “Synthetic structure of industrial plastics,” in Plastics, 2nd ed., vol. 3, J. Peters, Ed. New York, NY, USA: McGraw-Hill, 1964, pp. 15–64.
@@ -16,9 +16,9 @@ test "a chapter's editors, edition and publisher are leftover" {
 
   expect style_of(text) == "IEEE"
   expect read(text) == [
-    "whole: Stein; title=Random patterns; venue=Computers and You; leftover=J. S. Brake; leftover=New York, NY, USA: Wiley; year=1994; pages=55–70",
-    "whole: Young; title=Synthetic structure of industrial plastics; venue=Plastics; edition=2nd; volume=3; leftover=J. Peters; leftover=New York, NY, USA: McGraw-Hill; year=1964; pages=15–64",
-    "whole: LeCun; title=Efficient backprop; venue=Neural Networks; leftover=G. Montavon and K.-R. Müller; leftover=Berlin, Germany: Springer; year=2012; pages=9–48",
+    "whole: Stein; title=Random patterns; venue=Computers and You; editor=Brake/J. S.; leftover=New York, NY, USA: Wiley; year=1994; pages=55–70",
+    "whole: Young; title=Synthetic structure of industrial plastics; venue=Plastics; edition=2nd; volume=3; editor=Peters/J.; leftover=New York, NY, USA: McGraw-Hill; year=1964; pages=15–64",
+    "whole: LeCun; title=Efficient backprop; venue=Neural Networks; editor=Montavon/G.; editor=Müller/K.-R.; leftover=Berlin, Germany: Springer; year=2012; pages=9–48",
     "whole: Li; title=Teaching cats; venue=IEEE Trans. Ed.; volume=3; issue=1; pages=1–9; year=2020",
   ]
 }
@@ -43,12 +43,19 @@ const odd_publishers: List<Text> = [
 
 fn pick(edit rng: Rng, choices: [Text]) -> Text { choices[rng.below(choices.size)] }
 
-data Chapter { entry: Text, book: Text, volume: Text, edition: Text, leftover: List<Text> }
+data Chapter {
+  entry: Text,
+  book: Text,
+  volume: Text,
+  edition: Text,
+  editors: List<Text>,
+  leftover: List<Text>,
+}
 
 // It has any of an edition, a volume and editors, in any order, and perhaps a publisher.
 fn random_chapter(seed: u64) -> Chapter {
   var rng = random.new(seed), pieces = List<Text>(), leftover = List<Text>(), volume = ""
-  var edition = ""
+  var edition = "", editors = List<Text>()
   if rng.below(2) == 0 {
     written = pick(edit rng, editions)
     pieces.push(written)
@@ -62,9 +69,9 @@ fn random_chapter(seed: u64) -> Chapter {
 
   if rng.below(3) > 0 {
     count = 1 + rng.below(3)
-    editors = write_authors(random_people(edit rng, count), :ieee)
-    pieces.push("{editors}, {if count == 1 { "Ed." } else { "Eds." }}")
-    leftover.push(editors)
+    people = random_people(edit rng, count)
+    pieces.push("{write_authors(people, :ieee)}, {if count == 1 { "Ed." } else { "Eds." }}")
+    editors = people.map(person => "editor={person.family}/{person.initials}")
   }
 
   rng.shuffle(edit pieces)
@@ -79,13 +86,13 @@ fn random_chapter(seed: u64) -> Chapter {
 
   end = pick(edit rng, ["2020, pp. 1–9", "pp. 1–9, 2020", "May 2020, pp. 1–9"])
   entry = "K. Li, “Cats,” in {text}, {end}.".replace("..", ".").replace("?.", "?")
-  Chapter { entry, book, volume, edition, leftover }
+  Chapter { entry, book, volume, edition, editors, leftover }
 }
 
 test "a chapter has its book for a venue, with any of those in any order" {
   set_time_limit(120s)
   for seed in 0..3000 {
-    Chapter { entry: text, book, volume, edition, leftover } = random_chapter(u64(seed))
+    Chapter { entry: text, book, volume, edition, editors, leftover } = random_chapter(u64(seed))
     [entry] = references.parse(text, [styles.ieee()]).entries else panic("it's one line")
     fields = [
       entry.title(),
@@ -95,6 +102,7 @@ test "a chapter has its book for a venue, with any of those in any order" {
       entry.year(),
       entry.pages(),
     ]
+    expect (text, entry.parts.filter_map(part => name_at(text, entry, part))) == (text, editors)
     found = entry.leftover().map(span => span.unwrapped(text))
     missing = leftover.filter(piece => not found.any(left => left.contains(piece.trim_suffix("."))))
     expect "{text} {entry.fit.name} {fields.map(field => field?.raw(text) else "").join("|")} {missing}"
@@ -126,8 +134,8 @@ test "a publisher is found after a shortened name, and after an editor with no i
       "Adv. Neural Inf. Process. Syst. Cambridge, MA: MIT Press",
       "Adv. Neural Inf. Process. Syst.; leftover=Cambridge, MA: MIT Press",
     ),
-    ("Dogs, OECD, Ed., Paris: OECD", "Dogs; leftover=OECD; leftover=Paris: OECD"),
-    ("Dogs, J. Doe, Ed., Wiley", "Dogs; leftover=J. Doe; leftover=Wiley"),
+    ("Dogs, OECD, Ed., Paris: OECD", "Dogs; editor=OECD; leftover=Paris: OECD"),
+    ("Dogs, J. Doe, Ed., Wiley", "Dogs; editor=Doe/J.; leftover=Wiley"),
     ("Dogs, 2nd ed., Wiley", "Dogs; edition=2nd; leftover=Wiley"),
   )
 

@@ -76,8 +76,9 @@ const gaps: List<Text> = [" ", " ", " ", "", "\n", "\n  ", "\n\n"]
 
 const pattern_pieces: List<Text> = [
   "<authors>", "<year>", "<title>", "<venue>", "<volume>", "<issue>", "<pages>", "<month>",
-  "<date>", "<editors>", "<details>", "<in>", "<edition>", "<publisher>", "<other>", ". ", ", ",
-  " ", "[", "]", "|", "(", ")", "in",
+  "<date>", "<editors>", "<translators>", "<other:editors_and_publisher>", "<other:edition>",
+  "<details>", "<in>", "<edition>", "<publisher>", "<other>", ". ", ", ", " ", "[", "]", "|", "(",
+  ")", "in",
 ]
 
 const style_words = Set.of(

@@ -1,6 +1,6 @@
 // Helpers that put what was read into words, so that two layouts of a list can be compared.
 
-import references { Entry, Span, Style }
+import references { Entry, Part, Span, Style }
 import references/styles
 
 pub fn style_of(text: Str) -> Text {
@@ -37,6 +37,7 @@ fn describe(text: Str, entry: Entry) -> Text {
 
   if entry.has_unfilled_dash { pieces.push("unfilled dash") }
   for part in entry.parts {
+    if name_at(text, entry, part) is some(name) { pieces.push(name) }
     if part.role is :year | :title | :venue | :volume | :issue | :pages | :edition | :leftover {
       pieces.push("{part.role.name}={part.span.unwrapped(text)}")
     } else if part.role is :doi | :url {
@@ -45,4 +46,13 @@ fn describe(text: Str, entry: Entry) -> Text {
   }
 
   "{entry.fit.name}: {pieces.join("; ")}"
+}
+
+// Such as "editor=Gates/Henry Louis/Jr.", if the part is an editor's or a translator's family name.
+pub fn name_at(text: Str, entry: Entry, part: Part) -> Text? {
+  job = try part.role.name.strip_suffix("_family")
+  names = if job == "editor" { entry.editors() } else { entry.translators() }
+  name = names.first_where(name => name.family == part.span) else panic("each is listed")
+  pieces: List<Span?> = [name.family, name.given, name.suffix]
+  "{job}={pieces.filter_map(piece => piece?.unwrapped(text)).join("/")}"
 }

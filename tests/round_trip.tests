@@ -3,6 +3,7 @@
 import random
 import references { Entry, Span }
 import references/styles
+import ./readings { name_at }
 import ./works {
   Kind, Manual, Work, collections, conferences, expected_fields, expected_extras,
   has_doubtful_subtitle, publishers, titles, random_people, random_work, write, write_authors,
@@ -56,9 +57,10 @@ fn fields(text: Str, entry: Entry) -> List<Text> {
 }
 
 fn extras(text: Str, entry: Entry) -> List<Text> {
-  entry.parts
-    .filter(part => part.role is :edition | :leftover)
-    .map(part => "{part.role.name}={part.span.unwrapped(text)}")
+  entry.parts.filter_map(part => {
+    if part.role is not :edition | :leftover { return name_at(text, entry, part) }
+    "{part.role.name}={part.span.unwrapped(text)}"
+  })
 }
 
 fn without_label(text: Str, entry: Entry) -> Text {

@@ -1,8 +1,8 @@
-// In Chicago, a sentence after the title that credits a translator or an editor is leftover.
+// In Chicago, a sentence after the title that credits a translator or an editor gives their names.
 
 import random
 import ./readings { read, read_in, style_of }
-import ./works { publishers, titles, write_publisher }
+import ./works { Credit, credits, publishers, titles, write_publisher }
 
 test "a book's translator is neither in its title nor its publisher" {
   text = """
@@ -14,24 +14,12 @@ test "a book's translator is neither in its title nor its publisher" {
 
   expect style_of(text) == "Chicago"
   expect read(text) == [
-    "whole: Foucault; year=1995; title=Discipline and Punish; leftover=Alan Sheridan; edition=2nd; venue=New York: Vintage",
-    "whole: Lahiri; year=2016; title=In Other Words; leftover=Ann Goldstein; venue=New York: Knopf",
-    "whole: Smith; year=1976; title=The Wealth of Nations; edition=5th; leftover=Edwin Cannan; venue=Chicago: University of Chicago Press",
-    "whole: Weber; year=1930; title=The Protestant Ethic; leftover=Talcott Parsons",
+    "whole: Foucault; year=1995; title=Discipline and Punish; translator=Sheridan/Alan; edition=2nd; venue=New York: Vintage",
+    "whole: Lahiri; year=2016; title=In Other Words; translator=Goldstein/Ann; venue=New York: Knopf",
+    "whole: Smith; year=1976; title=The Wealth of Nations; edition=5th; editor=Cannan/Edwin; venue=Chicago: University of Chicago Press",
+    "whole: Weber; year=1930; title=The Protestant Ethic; translator=Parsons/Talcott",
   ]
 }
-
-const names: List<Text> = [
-  "Ann Goldstein",
-  "A. M. Sheridan Smith",
-  "Edwin R. Cannan",
-  "J. Strachey",
-  "Henry Louis Gates Jr.",
-  "Henry Louis Gates Jr. and Nellie Y. McKay",
-  "Kim Li, Jo Doe, and Émile de la Cruz",
-  "Kim Li et al.",
-  "the author",
-]
 
 const orders: List<List<Text>> = [
   ["Translated"],
@@ -47,15 +35,26 @@ fn sentence(text: Str) -> Text {
   if text.ends_with(".") or text.ends_with("?") { text } else { text + "." }
 }
 
+fn described(credit: Credit, job: Str) -> Text {
+  credit.names.map(name => "; {job}={name}").join("")
+    + if credit.leftover == "" { "" } else { "; leftover={credit.leftover}" }
+}
+
 // Returns a random book, and how it should be read.
 fn credited_book(seed: u64) -> (Text, Text) {
   var rng = random.new(seed)
   title = titles[rng.below(titles.size)]
   var entry = "Li, Kim. 2020. {sentence(title)}", expected = "whole: Li; year=2020; title={title}"
   for kind in orders[rng.below(orders.size)] {
-    name = names[rng.below(names.size)]
-    entry.add(if kind == "edition" { " 2nd ed." } else { " {kind} by {sentence(name)}" })
-    expected.add(if kind == "edition" { "; edition=2nd" } else { "; leftover={name}" })
+    credit = credits[rng.below(credits.size)]
+    entry.add(if kind == "edition" { " 2nd ed." } else { " {kind} by {sentence(credit.written)}" })
+    expected.add(
+      if kind == "edition" {
+        "; edition=2nd"
+      } else {
+        described(credit, if kind == "Edited" { "editor" } else { "translator" })
+      }
+    )
   }
 
   // With no publisher, a title's second sentence is taken for one, as README.md says.
@@ -82,9 +81,9 @@ test "so does an article or a chapter" {
     ("In Dogs, 1–9. London: Verso.", "venue=Dogs; pages=1–9; leftover=London: Verso"),
   )
 
-  name = names[each(0..names.size)]
-  expect read_in("Chicago", "Li, Kim. 2020. “Cats.” Translated by {name}. {rest}")
-    == "whole: Li; year=2020; title=Cats; leftover={name}; {fields}"
+  credit = credits[each(0..credits.size)]
+  expect read_in("Chicago", "Li, Kim. 2020. “Cats.” Translated by {credit.written}. {rest}")
+    == "whole: Li; year=2020; title=Cats{described(credit, "translator")}; {fields}"
 }
 
 test "a credit after the publisher doesn't pull that into the title" {

@@ -190,7 +190,7 @@ test "a publisher that's wrapped stays with its entry" {
   expect style_of(text) == "Chicago"
   expect read(text) == [
     "whole: Anderson; year=1983; title=Imagined Communities; venue=London: Verso",
-    "whole: Bourdieu; year=1977; title=Outline of a Theory of Practice; leftover=Richard Nice; venue=Cambridge: Cambridge University Press",
+    "whole: Bourdieu; year=1977; title=Outline of a Theory of Practice; translator=Nice/Richard; venue=Cambridge: Cambridge University Press",
     "whole: Bourdieu@1; year=1990; title=The Logic of Practice; venue=Stanford: Stanford University Press",
   ]
 }

@@ -106,6 +106,27 @@ pub const conferences: List<Proceedings> = [
   },
 ]
 
+// What follows "Edited by", with each name in it as "family/given/suffix", and the rest.
+pub data Credit { written: Text, names: List<Text> = [], leftover: Text = "" }
+
+pub const credits: List<Credit> = [
+  Credit { written: "Ann Goldstein", names: ["Goldstein/Ann"] },
+  Credit { written: "A. M. Sheridan Smith", names: ["Smith/A. M. Sheridan"] },
+  Credit { written: "Edwin R. Cannan", names: ["Cannan/Edwin R."] },
+  Credit { written: "J. Strachey", names: ["Strachey/J."] },
+  Credit { written: "Henry Louis Gates Jr.", names: ["Gates/Henry Louis/Jr."] },
+  Credit {
+    written: "Henry Louis Gates Jr. and Nellie Y. McKay",
+    names: ["Gates/Henry Louis/Jr.", "McKay/Nellie Y."],
+  },
+  Credit {
+    written: "Kim Li, Jo Doe, and Émile de la Cruz",
+    names: ["Li/Kim", "Doe/Jo", "de la Cruz/Émile"],
+  },
+  Credit { written: "Kim Li et al.", names: ["Li/Kim"], leftover: "et al." },
+  Credit { written: "the author", leftover: "the author" },
+]
+
 const editions: List<Text?> = [none, none, "2nd", "11th"]
 
 pub fn random_people(edit rng: Rng, count: Int) -> List<Person> {
@@ -309,14 +330,13 @@ pub fn expected_fields(work: Work, manual: Manual) -> List<Text> {
 
 // What the entry holds besides those fields and the style's own words, in order, as "role=text".
 pub fn expected_extras(work: Work, manual: Manual) -> List<Text> {
-  editors = write_editors(work.editors, manual)
+  editors = work.editors.map(person => "editor={person.family}/{given_names(person, manual)}")
   publisher = write_publisher(work.publisher, manual)
   match work.kind {
     :article if manual is :acm => ["leftover=May {work.year}"]
     :book if manual is not :apa | :acm and work.edition is some(edition) => ["edition={edition}"]
     :article | :book => []
-    :chapter if manual is :mla => ["leftover={editors}, {publisher}"]
-    :chapter => ["leftover={editors}", "leftover={publisher}"]
+    :chapter => editors + ["leftover={publisher}"]
     :paper => if manual is :mla | :ieee { [] } else { ["leftover={publisher}"] }
   }
 }
