@@ -85,10 +85,8 @@ fn record_of(text: Str, entry: Entry, heading: Span?) -> Record {
   record.add_span(:vl, text, entry.volume())
   record.add_span(:issue, text, entry.issue())
   record.add_span(:sp, text, entry.pages())
-  if kind is :book and entry.venue() is some(publisher) {
-    record.add_publisher(publisher.unwrapped(text))
-  }
-
+  publisher = if kind is :book { entry.venue() } else { entry.publisher() }
+  record.add_publisher(publisher?.unwrapped(text) else "")
   record.add(:do, entry.doi()?.joined(text) else "")
   record.add(:ur, entry.url()?.joined(text) else "")
   record.add_span(:kw, text, heading)

@@ -54,7 +54,8 @@ fn print_entry(text: Str, index: Int, entry: Entry) {
   }
 
   for part in entry.parts {
-    if part.role is :year | :title | :venue | :volume | :issue | :pages | :edition | :leftover {
+    if part.role is :year | :title | :venue | :volume | :issue | :pages | :edition | :publisher
+        | :leftover {
       Console.print("  {part.role.name.pad_end(9)} {part.span.unwrapped(text)}")
     } else if part.role is :doi | :url {
       Console.print("  {part.role.name.pad_end(9)} {part.span.joined(text)}")

@@ -95,6 +95,13 @@ pub fn Entry.edition(self) -> Span? {
   @find(:edition)
 }
 
+// A chapter's or a paper's, with its place. A book's publisher is its venue.
+pub fn Entry.publisher(self) -> Span? {
+  claim @is_first_with_role(result, :publisher)
+
+  @find(:publisher)
+}
+
 // It starts at "10.". A link may be wrapped, so `Span.joined` gives its value.
 pub fn Entry.doi(self) -> Span? {
   claim @is_first_with_role(result, :doi)

@@ -5,6 +5,7 @@ import ./authors { read_authors }
 import ./contributors { Job, opening_at, read_names, read_names_and_job, with_job }
 import ./editions { edition_end }
 import ./entries { Part }
+import ./imprints { Run, find_imprint }
 import ./links { find_links }
 import ./matching { Reading, Stretch }
 import ./patterns { Contents }
@@ -35,35 +36,73 @@ pub fn find_extras(tokens: [Token], reading: Reading, order: NameOrder) -> List<
 }
 
 fn read_stretch(edit roles: [Role], tokens: [Token], stretch: Stretch, order: NameOrder) {
-  inside = tokens[..stretch.end]
+  start = stretch.start
   if not stretch.is_free and opening_job(stretch.contents) is some(job) {
-    _ = add_field(
-      edit roles,
-      tokens,
-      with_job(read_authors(tokens, stretch.start, order), job),
-      stretch,
-    )
-    return
+    _ = add_field(edit roles, tokens, with_job(read_authors(tokens, start, order), job), stretch)
+  } else if not stretch.is_free and stretch.contents is :publisher {
+    add_publisher(edit roles, tokens, Run { start, end: stretch.end }, stretch)
+  } else {
+    rest = add_details(edit roles, tokens, stretch, order)
+    if not has_publisher(stretch) { return }
+    for text in reverse rest {
+      name = publisher_in(tokens, text, stretch) else continue
+      add_publisher(edit roles, tokens, name, stretch)
+      break
+    }
   }
+}
 
-  var at = stretch.start, has_edition = roles.has(:edition)
-  var rest = stretch.start  // Where the text after the latest field starts.
+// Adds the stretch's credits and its edition, and returns the text around them.
+fn add_details(
+  edit roles: [Role],
+  tokens: [Token],
+  stretch: Stretch,
+  order: NameOrder,
+) -> List<Run> {
+  var rest = List<Run>(), start = stretch.start, at = start, has_edition = roles.has(:edition)
   while at < stretch.end {
-    if credit_at(inside, at, stretch, order, follows_field: at == rest) is some(credit) {
-      rest = add_field(edit roles, tokens, credit, stretch)
-    } else if edition_in(tokens, at, stretch) is some(edition) {
-      // A second edition stays leftover.
-      rest = if has_edition {
-        edition.end()
-      } else {
-        add_field(edit roles, tokens, edition, stretch)
-      }
-
-      has_edition = true
+    credit = credit_at(tokens[..stretch.end], at, stretch, order, follows_field: at == start)
+    field = credit else edition_in(tokens, at, stretch) else {
+      at += 1
+      continue
     }
 
-    at = max(at + 1, rest)
+    // A second edition stays leftover.
+    rest.push(Run { start, end: at })
+    start = if credit is none and has_edition {
+      field.end()
+    } else {
+      add_field(edit roles, tokens, field, stretch)
+    }
+
+    at = start
+    if credit is none { has_edition = true }
   }
+
+  rest + [Run { start, end: stretch.end }]
+}
+
+fn has_publisher(stretch: Stretch) -> Bool {
+  stretch.contents is :publisher | :editors_and_publisher
+}
+
+fn publisher_in(tokens: [Token], text: Run, stretch: Stretch) -> Run? {
+  // It isn't in a credit's clause, as "the author" and the end of "Al Roe with Jo Doe" are.
+  is_in_credit = if text.start == stretch.start {
+    opening_job(stretch.contents) is not none
+  } else {
+    not is_mark(tokens, text.start - 1, ".,;")
+  }
+
+  start = if is_in_credit { clause_end(tokens[..text.end], text.start) + 1 } else { text.start }
+  if start < text.end { find_imprint(tokens, Run { ..text, start }) } else { none }
+}
+
+// A second one stays leftover.
+fn add_publisher(edit roles: [Role], tokens: [Token], name: Run, stretch: Stretch) {
+  if roles.has(:publisher) { return }
+  field = Name { start: name.start, roles: List.filled(name.end - name.start, Role.publisher) }
+  _ = add_field(edit roles, tokens, field, stretch)
 }
 
 table opening_job(contents: Contents) -> Job? {
@@ -96,8 +135,7 @@ fn credit_at(
   // The "2nd" of "Jo Doe, 2nd ed." would pass for a suffix.
   var end = start + 1
   while end < tokens.size and not opens_field(tokens, end) { end += 1 }
-  precedes_publisher =
-    stretch.contents is :publisher | :editors_and_publisher and end >= tokens.size
+  precedes_publisher = has_publisher(stretch) and end >= tokens.size
   names = try read_names(tokens.first_items(end), start, order, precedes_publisher)
   Name { start: at, roles: List.filled(start - at, Role.marker) + with_job(names, job).roles }
 }

@@ -42,7 +42,7 @@ pub fn find_links(tokens: [Token], roles: [Role]) -> List<Part> {
 }
 
 // A wrap may hide the start of one from the tokenizer, as in "https:" above "//a.org".
-fn could_start_link(tokens: [Token], at: Size) -> Bool {
+pub fn could_start_link(tokens: [Token], at: Size) -> Bool {
   if word_at(tokens, at) is none { return is_link(tokens, at) }
   has_scheme(joined(tokens[at..].first_items(max_scheme_tokens)))
 }

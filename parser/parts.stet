@@ -64,7 +64,7 @@ fn can_have_role(token: Token, piece: Str, role: Role) -> Bool {
   match role {
     :editor_family | :editor_given | :editor_suffix => true
     :translator_family | :translator_given | :translator_suffix => true
-    :edition | :doi | :url => true
+    :edition | :publisher | :doi | :url => true
     :punctuation => token.kind is :mark(',')
     :name_separator => token.kind is :mark(',' | ';' | '&') or token.key is "and" | "und" | "et"
     :marker if token.kind is :link => piece.bytes.all(byte => link_marks.has(byte))

@@ -70,6 +70,7 @@ pub fn Pattern.contents_at(self, number: Size) -> Contents? {
     :slot(:translators) => :translators
     :slot(:edition) => :edition
     :slot(:details) => :details
+    :slot(:publisher) => :publisher
     :slot(:other) => @hints.get(number)
     else => none
   }

@@ -29,6 +29,8 @@ pub fn publisher_ends(tokens: [Token], start: Size) -> List<Size> {
   ends
 }
 
+pub fn city_end(tokens: [Token], at: Size) -> Size? { phrase_end(tokens, at, cities) }
+
 fn is_colon(token: Token) -> Bool { token.kind is :mark(':') }
 
 // The B of "Colloids Surf. B: Biointerfaces" doesn't.
@@ -40,11 +42,10 @@ fn starts_sentence(tokens: [Token], at: Size) -> Bool {
 }
 
 // It starts with one of the cities, or it's any city and then only regions, as "Troy, NY, USA" is.
-fn is_known_place(tokens: [Token], start: Size, colon: Size) -> Bool {
-  if phrase_end(tokens, start, cities) is some(end) and is_mark(tokens, end, ",:") {
+pub fn is_known_place(tokens: [Token], start: Size, colon: Size) -> Bool {
+  if city_end(tokens, start) is some(end) and is_mark(tokens, end, ",:") {
     // In "Berlin, Heidelberg", the place starts at the first.
-    return not (is_mark(tokens, start - 3, ",.")
-      and phrase_end(tokens, start - 2, cities) == start - 1)
+    return not (is_mark(tokens, start - 3, ",.") and city_end(tokens, start - 2) == start - 1)
   }
 
   var end = colon

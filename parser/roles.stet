@@ -20,8 +20,9 @@ pub type Role =
   | translator_family
   | translator_given
   | translator_suffix
-  | edition  // Without its "ed.".
-  | doi      // From its "10.".
+  | edition    // Without its "ed.".
+  | publisher  // A chapter's or a paper's, with its place. A book's is its venue.
+  | doi        // From its "10.".
   | url
   | marker  // What only marks or closes a field that was found in the leftover, such as "doi:".
   | punctuation  // The style's own marks and words, such as ", pp.".

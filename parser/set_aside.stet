@@ -40,7 +40,7 @@ pub spec fn spells(step: Step, token: Token) -> Bool {
 pub spec fn is_shown(role: Role) -> Bool {
   role is :label | :family | :given | :suffix | :year | :title | :venue | :volume | :issue | :pages
     | :editor_family | :editor_given | :editor_suffix | :translator_family | :translator_given
-    | :translator_suffix | :edition | :doi | :url | :leftover
+    | :translator_suffix | :edition | :publisher | :doi | :url | :leftover
 }
 
 // What any style may set aside in a list of authors.

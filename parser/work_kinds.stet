@@ -17,6 +17,7 @@ pub fn kind_of(text: Str, entry: Entry) -> WorkKind {
     return :cpaper
   }
 
+  if entry.publisher() is not none { return :chap }
   if entry.volume() is none and has_in_before_venue(text, entry.parts) { return :chap }
   if has_numbers_after_venue(entry.parts) { return :jour }
   if entry.url() is not none { return :elec }

@@ -33,7 +33,7 @@ test "numbers in a form that the style has are read" {
     (
       "ACM",
       "Kim Li. 2020. Cats. In Dogs, Vol. 3. ACM, 1–9.",
-      "venue=Dogs; volume=3; leftover=ACM; pages=1–9",
+      "venue=Dogs; volume=3; publisher=ACM; pages=1–9",
     ),
   )
 

@@ -16,9 +16,9 @@ test "a chapter's editors, edition and publisher aren't in its venue" {
 
   expect style_of(text) == "IEEE"
   expect read(text) == [
-    "whole: Stein; title=Random patterns; venue=Computers and You; editor=Brake/J. S.; leftover=New York, NY, USA: Wiley; year=1994; pages=55–70",
-    "whole: Young; title=Synthetic structure of industrial plastics; venue=Plastics; edition=2nd; volume=3; editor=Peters/J.; leftover=New York, NY, USA: McGraw-Hill; year=1964; pages=15–64",
-    "whole: LeCun; title=Efficient backprop; venue=Neural Networks; editor=Montavon/G.; editor=Müller/K.-R.; leftover=Berlin, Germany: Springer; year=2012; pages=9–48",
+    "whole: Stein; title=Random patterns; venue=Computers and You; editor=Brake/J. S.; publisher=New York, NY, USA: Wiley; year=1994; pages=55–70",
+    "whole: Young; title=Synthetic structure of industrial plastics; venue=Plastics; edition=2nd; volume=3; editor=Peters/J.; publisher=New York, NY, USA: McGraw-Hill; year=1964; pages=15–64",
+    "whole: LeCun; title=Efficient backprop; venue=Neural Networks; editor=Montavon/G.; editor=Müller/K.-R.; publisher=Berlin, Germany: Springer; year=2012; pages=9–48",
     "whole: Li; title=Teaching cats; venue=IEEE Trans. Ed.; volume=3; issue=1; pages=1–9; year=2020",
   ]
 }
@@ -49,13 +49,13 @@ data Chapter {
   volume: Text,
   edition: Text,
   editors: List<Text>,
-  leftover: List<Text>,
+  publisher: Text,
 }
 
 // It has any of an edition, a volume and editors, in any order, and perhaps a publisher.
 fn random_chapter(seed: u64) -> Chapter {
-  var rng = random.new(seed), pieces = List<Text>(), leftover = List<Text>(), volume = ""
-  var edition = "", editors = List<Text>()
+  var rng = random.new(seed), pieces = List<Text>(), volume = ""
+  var edition = "", publisher = "", editors = List<Text>()
   if rng.below(2) == 0 {
     written = pick(edit rng, editions)
     pieces.push(written)
@@ -78,21 +78,20 @@ fn random_chapter(seed: u64) -> Chapter {
   book = pick(edit rng, collections + odd_books)
   var text = ([book] + pieces).join(", ")
   if rng.below(4) > 0 {
-    choices = publishers.map(publisher => write_publisher(publisher, :ieee)) + odd_publishers
+    choices = publishers.map(each => write_publisher(each, :ieee)) + odd_publishers
     publisher = pick(edit rng, choices)
     text.add("{pick(edit rng, [",", "."])} {publisher}")
-    leftover.push(publisher)
   }
 
   end = pick(edit rng, ["2020, pp. 1–9", "pp. 1–9, 2020", "May 2020, pp. 1–9"])
   entry = "K. Li, “Cats,” in {text}, {end}.".replace("..", ".").replace("?.", "?")
-  Chapter { entry, book, volume, edition, editors, leftover }
+  Chapter { entry, book, volume, edition, editors, publisher }
 }
 
 test "a chapter has its book for a venue, with any of those in any order" {
   set_time_limit(120s)
   for seed in 0..3000 {
-    Chapter { entry: text, book, volume, edition, editors, leftover } = random_chapter(u64(seed))
+    Chapter { entry: text, book, volume, edition, editors, publisher } = random_chapter(u64(seed))
     [entry] = references.parse(text, [styles.ieee()]).entries else panic("it's one line")
     fields = [
       entry.title(),
@@ -101,12 +100,11 @@ test "a chapter has its book for a venue, with any of those in any order" {
       entry.edition(),
       entry.year(),
       entry.pages(),
+      entry.publisher(),
     ]
     expect (text, entry.parts.filter_map(part => name_at(text, entry, part))) == (text, editors)
-    found = entry.leftover().map(span => span.unwrapped(text))
-    missing = leftover.filter(piece => not found.any(left => left.contains(piece.trim_suffix("."))))
-    expect "{text} {entry.fit.name} {fields.map(field => field?.raw(text) else "").join("|")} {missing}"
-      == "{text} whole Cats|{book}|{volume}|{edition}|2020|1–9 []"
+    expect "{text} {entry.fit.name} {fields.map(field => field?.raw(text) else "").join("|")}"
+      == "{text} whole Cats|{book}|{volume}|{edition}|2020|1–9|{publisher}"
   }
 }
 
@@ -128,15 +126,15 @@ test "a publisher is found after a shortened name, and after an editor with no i
   (text, fields) = each(
     (
       "Proc. Conf. Comput. Vis., New York, NY, USA: ACM",
-      "Proc. Conf. Comput. Vis.; leftover=New York, NY, USA: ACM",
+      "Proc. Conf. Comput. Vis.; publisher=New York, NY, USA: ACM",
     ),
     (
       "Adv. Neural Inf. Process. Syst. Cambridge, MA: MIT Press",
-      "Adv. Neural Inf. Process. Syst.; leftover=Cambridge, MA: MIT Press",
+      "Adv. Neural Inf. Process. Syst.; publisher=Cambridge, MA: MIT Press",
     ),
-    ("Dogs, OECD, Ed., Paris: OECD", "Dogs; editor=OECD; leftover=Paris: OECD"),
-    ("Dogs, J. Doe, Ed., Wiley", "Dogs; editor=Doe/J.; leftover=Wiley"),
-    ("Dogs, 2nd ed., Wiley", "Dogs; edition=2nd; leftover=Wiley"),
+    ("Dogs, OECD, Ed., Paris: OECD", "Dogs; editor=OECD; publisher=Paris: OECD"),
+    ("Dogs, J. Doe, Ed., Wiley", "Dogs; editor=Doe/J.; publisher=Wiley"),
+    ("Dogs, 2nd ed., Wiley", "Dogs; edition=2nd; publisher=Wiley"),
   )
 
   expect read_in("IEEE", "K. Li, “Cats,” in {text}, 2020.")

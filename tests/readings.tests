@@ -38,7 +38,8 @@ fn describe(text: Str, entry: Entry) -> Text {
   if entry.has_unfilled_dash { pieces.push("unfilled dash") }
   for part in entry.parts {
     if name_at(text, entry, part) is some(name) { pieces.push(name) }
-    if part.role is :year | :title | :venue | :volume | :issue | :pages | :edition | :leftover {
+    if part.role is :year | :title | :venue | :volume | :issue | :pages | :edition | :publisher
+        | :leftover {
       pieces.push("{part.role.name}={part.span.unwrapped(text)}")
     } else if part.role is :doi | :url {
       pieces.push("{part.role.name}={part.span.joined(text)}")

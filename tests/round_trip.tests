@@ -58,7 +58,7 @@ fn fields(text: Str, entry: Entry) -> List<Text> {
 
 fn extras(text: Str, entry: Entry) -> List<Text> {
   entry.parts.filter_map(part => {
-    if part.role is not :edition | :leftover { return name_at(text, entry, part) }
+    if part.role is not :edition | :publisher | :leftover { return name_at(text, entry, part) }
     "{part.role.name}={part.span.unwrapped(text)}"
   })
 }

@@ -78,7 +78,7 @@ test "any book reads back with any credits, in any order with its edition" {
 test "so does an article or a chapter" {
   (rest, fields) = each(
     ("Nature 12 (3): 1–9.", "venue=Nature; volume=12; issue=3; pages=1–9"),
-    ("In Dogs, 1–9. London: Verso.", "venue=Dogs; pages=1–9; leftover=London: Verso"),
+    ("In Dogs, 1–9. London: Verso.", "venue=Dogs; pages=1–9; publisher=London: Verso"),
   )
 
   credit = credits[each(0..credits.size)]

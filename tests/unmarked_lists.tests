@@ -311,6 +311,6 @@ test "a chapter below a misfit isn't cut among its editors" {
 test "a conference whose name starts with its year isn't a work" {
   paper = "Smith J. Part one. The early years. In: 2019\nIEEE Conference on Computer Vision. London:\nVerso; 1996. p. 1-2."
   expect read(paper) == [
-    "whole: Smith; title=Part one. The early years; venue=2019 IEEE Conference on Computer Vision; leftover=London: Verso; year=1996; pages=1-2",
+    "whole: Smith; title=Part one. The early years; venue=2019 IEEE Conference on Computer Vision; publisher=London: Verso; year=1996; pages=1-2",
   ]
 }

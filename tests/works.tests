@@ -336,8 +336,8 @@ pub fn expected_extras(work: Work, manual: Manual) -> List<Text> {
     :article if manual is :acm => ["leftover=May {work.year}"]
     :book if manual is not :apa | :acm and work.edition is some(edition) => ["edition={edition}"]
     :article | :book => []
-    :chapter => editors + ["leftover={publisher}"]
-    :paper => if manual is :mla | :ieee { [] } else { ["leftover={publisher}"] }
+    :chapter => editors + ["publisher={publisher}"]
+    :paper => if manual is :mla | :ieee { [] } else { ["publisher={publisher}"] }
   }
 }
 
