@@ -14,12 +14,14 @@ import ./prose { edition_words, ends_sentence }
 import ./roles { Role }
 import ./tokens { Token }
 import ./words {
-  after_period, is_among, is_capitalized, is_mark, letter_count, starts_with_digit, touches,
-  word_at,
+  after_period, is_among, is_capitalized, is_mark, letter_count, starts_lower, starts_with_digit,
+  touches, vocabulary, word_at,
 }
 
 // This is enough for the "Int. student" of an edition that only the style's "ed." shows to be one.
 const max_unknown_edition_tokens = 4
+
+const editor_ranks = vocabulary("general guest managing series volume")
 
 // Returns the fields, and what only marks or closes them, in order.
 pub fn find_extras(tokens: [Token], reading: Reading, order: NameOrder) -> List<Part> {
@@ -203,7 +205,7 @@ fn edition_in(tokens: [Token], at: Size, stretch: Stretch) -> Name? {
 
 // The field is what comes before the "ed.", unless more follows that, as in "3rd ed., rev.".
 fn edition_at(tokens: [Token], start: Size) -> Name? {
-  end = try edition_end(tokens, start)
+  end = try (edition_end(tokens, start) else unknown_edition_end(tokens, start))
   last = end - 1
   if end < tokens.size and not is_mark(tokens, end, ".,;") { return none }
   if word_at(tokens, last - 1) == "and" and is_among(tokens, last, edition_words) { return none }
@@ -219,4 +221,14 @@ fn edition_at(tokens: [Token], start: Size) -> Name? {
   }
 
   edition
+}
+
+// Such as "shorter 8th ed.", but not the job in "Jo Doe, general ed.".
+fn unknown_edition_end(tokens: [Token], start: Size) -> Size? {
+  for at in start + 1..start + max_unknown_edition_tokens {
+    if word_at(tokens, at - 1) is none or is_among(tokens, at - 1, editor_ranks) { break }
+    if is_among(tokens, at, edition_words) and starts_lower(tokens, at) { return at + 1 }
+  }
+
+  none
 }

@@ -147,7 +147,10 @@ fn is_aside(tokens: [Token], clause: Run) -> Bool {
   is_labeled
     or is_bare_number(tokens, start)
     or opens_numbers(tokens, start)
-    or holds(clause, at => word_at(tokens, at) == "by" or is_in_date(tokens, at))
+    or holds(
+      clause,
+      at => word_at(tokens, at) is some("by" | "ed" | "eds") or is_in_date(tokens, at),
+    )
     or (not has_colon(tokens, clause)
       and holds(clause, at => phrase_end(tokens, at, series_words) is not none))
 }

@@ -119,6 +119,8 @@ test "MLA's editors end at the name after \"and\", or else at the first" {
     ("Al Roe et al.", "editor=Roe/Al; leftover=et al."),
     ("Al Roe, translated by Bo Poe", "editor=Roe/Al; translator=Poe/Bo"),
     ("Al Roe, 2nd ed., vol. 3", "editor=Roe/Al; edition=2nd; leftover=vol. 3"),
+    ("Al Roe, shorter 8th ed.", "editor=Roe/Al; edition=shorter 8th"),
+    ("Al Roe, general ed.", "editor=Roe/Al; leftover=general ed."),
     ("Al Roe, introduction by Bo Poe", "editor=Roe/Al; leftover=introduction by Bo Poe"),
     ("Al Roe with Bo Poe", "editor=Roe/Al; leftover=with Bo Poe"),
     ("the author", "leftover=the author"),
