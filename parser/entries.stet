@@ -127,29 +127,25 @@ pub fn Entry.leftover(self) -> List<Span> {
   @parts.filter(part => part.role is :leftover).map(part => part.span)
 }
 
+// Only the style's punctuation may part two lists of names, or nothing may. So this works
+// backwards, and a family name only takes given names from before it if it has none after it.
 fn Entry.names_with(self, roles: NameRoles) -> List<Author> {
-  var names = List<Author>()
-  for at, part in @parts {
+  var names = List<Author>(), end = @parts.size
+  for at, part in reverse @parts {
     if part.role != roles.family { continue }
-
-    // Given names that are just before a family name are that one's.
-    var end = at + 1
-    while @parts.get(end)?.role is some(role)
-        and (role is :punctuation
-          or role == roles.suffix
-          or (role == roles.given and @parts.get(end + 1)?.role != roles.family)) {
-      end += 1
-    }
-
-    pieces = @parts[max(at - 1, 0)..end]
+    after = @parts[at + 1..end]
+    given = after.first_where(piece => piece.role == roles.given)?.span
+    has_given_first = given is none and at > 0 and @parts[at - 1].role == roles.given
     names.push(Author {
       family: part.span,
-      given: pieces.first_where(piece => piece.role == roles.given)?.span,
-      suffix: pieces.first_where(piece => piece.role == roles.suffix)?.span,
+      given: if has_given_first { @parts[at - 1].span } else { given },
+      suffix: after.first_where(piece => piece.role == roles.suffix)?.span,
     })
+
+    end = if has_given_first { at - 1 } else { at }
   }
 
-  names
+  names.reversed()
 }
 
 fn Entry.find(self, role: Role) -> Span? {

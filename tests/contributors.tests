@@ -102,3 +102,9 @@ test "in a style of my own, they're written as its authors are" {
       "whole: Li; title=Cats; translator=Roe/Al; translator=Poe/Bo; editor=Doe/Jo; leftover=Edited by Al Roe",
     ]
 }
+
+test "two lists of names may have nothing between them" {
+  style = Style.new("mine", :family_comma_initials, ["<title> (<editors>. <editors>)"])
+  expect read_with([style], "Cats (Doe, J. Roe, A.)")
+    == ["whole: title=Cats; editor=Doe/J.; editor=Roe/A."]
+}

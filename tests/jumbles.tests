@@ -2,8 +2,9 @@
 // should be read, but it mustn't panic, and the rules that aren't proved still have to hold.
 
 import random
-import references { NameOrder, ReferenceList, Role, Span, Style }
+import references { Author, Entry, NameOrder, ReferenceList, Role, Span, Style }
 import unicode
+import references/ris
 import references/styles
 import ./works { Kind, Manual, random_work, write, write_authors }
 
@@ -40,6 +41,15 @@ const text_pieces: List<Text> = [
   "(3)",
   "4–5",
   "doi:1",
+  "doi:",
+  "10.1000/x(1)-",
+  "https://doi.org/10.1000/é”).",
+  "www.a.org](x",
+  "ER  - ",
+  "edited by",
+  "Trans.",
+  "Li, Kim. “Cats.” Dogs, edited by",
+  "Kim Li. 2020. Cats. In Dogs.",
   "Retrieved",
   "[1]",
   "2.",
@@ -93,7 +103,19 @@ fn jumble(picks: [(u8, u8)]) -> Text {
 }
 
 fn check(text: Str, list: ReferenceList) {
-  single_roles: List<Role> = [:label, :year, :title, :venue, :volume, :issue, :pages]
+  single_roles: List<Role> = [
+    :label,
+    :year,
+    :title,
+    :venue,
+    :volume,
+    :issue,
+    :pages,
+    :edition,
+    :publisher,
+    :doi,
+    :url,
+  ]
   for entry in list.entries {
     expect single_roles.all(role => entry.parts.count(part => part.role == role) <= 1)
 
@@ -104,17 +126,112 @@ fn check(text: Str, list: ReferenceList) {
       expect words.all(word => word.is_empty() or style_words.has(word.lower_ascii()))
     }
 
-    // Each piece of a name belongs to exactly one author.
-    var pieces = List<Span>()
-    for author in entry.authors.filter(author => author.inherited_from is none) {
-      pieces.push(author.family)
-      if author.given is some(given) { pieces.push(given) }
-      if author.suffix is some(suffix) { pieces.push(suffix) }
+    // Each piece of a name belongs to exactly one author, editor or translator.
+    for (prefix, names) in [
+      ("", entry.authors.filter(author => author.inherited_from is none)),
+      ("editor_", entry.editors()),
+      ("translator_", entry.translators()),
+    ] {
+      name_parts = entry.parts.filter(
+        part => part.role.name.strip_prefix(prefix) is some("family" | "given" | "suffix")
+      )
+      expect pieces_of(names).sorted_by(span => span.start) == name_parts.map(part => part.span)
     }
 
-    name_parts = entry.parts.filter(part => part.role is :family | :given | :suffix)
-    expect pieces.sorted_by(span => span.start) == name_parts.map(part => part.span)
+    if entry.doi() is some(doi) { expect doi.joined(text).starts_with("10.") }
+    if entry.fit is not :whole { expect entry.doi() is none and entry.url() is none }
   }
+
+  check_export(text, list)
+}
+
+fn pieces_of(names: [Author]) -> List<Span> {
+  var pieces = List<Span>()
+  for name in names {
+    pieces.push(name.family)
+    if name.given is some(given) { pieces.push(given) }
+    if name.suffix is some(suffix) { pieces.push(suffix) }
+  }
+
+  pieces
+}
+
+const tags = [
+  "TY", "AU", "ED", "A4", "PY", "TI", "T2", "ET", "VL", "IS", "SP", "CY", "PB", "DO", "UR", "KW",
+  "N1",
+]
+
+// Each record has its tags in order, and exactly the letters and digits that it should.
+fn check_export(text: Str, list: ReferenceList) {
+  records = ris.write(text, list).split_text("\nER  - \n")
+  var index = 0, heading = ""
+  for entry in list.entries {
+    if is_heading(entry.span.raw(text)) {
+      heading = entry.span.raw(text)
+      continue
+    }
+
+    lines = records[index].split('\n').list()
+    places = lines.map(line => tags.find(line[..2]) else panic("it's a known tag"))
+    expect places.is_sorted() and places.count(place => place == 0) == 1
+    expect lines.all(line => line[2..6] == "  - " and line.size > 6)
+    expect lines.all(
+      line => line.char_list().all(c => c >= ' ' and c is not '\u{85}' | '\u{2028}' | '\u{2029}')
+    )
+    expect letters_of(lines[1..].map(line => line[6..]).join(""))
+      == letters_of(heading + contents_of(text, entry))
+    index += 1
+  }
+
+  expect records[index..] == [""]
+}
+
+// This follows README.md, and shares nothing with the parser.
+fn is_heading(entry: Str) -> Bool {
+  (word, rest) = unicode.split_prefix_where(entry, c => not is_space(c))
+  (number, topic) =
+    unicode.split_prefix_where(unicode.trim_where(rest, is_space), c => c is '0'..='9')
+  word.lower_ascii() is "week" | "unit" | "session" | "lecture"
+    and not number.is_empty()
+    and entry.char_list().all(c => c is not '.' | '\n'..='\r' | '\u{85}' | '\u{2028}' | '\u{2029}')
+    and unicode.trim_where(topic, is_space).char_list().first() is none
+      | some(':' | '-' | '_' | '‐'..='―' | '−' | '─' | '⸺' | '⸻')
+}
+
+fn is_space(c: Char) -> Bool { c.is_space() or c is '\u{200b}' | '\u{feff}' }
+
+fn contents_of(text: Str, entry: Entry) -> Text {
+  fields = [
+    entry.year(),
+    entry.title(),
+    entry.venue(),
+    entry.edition(),
+    entry.volume(),
+    entry.issue(),
+    entry.pages(),
+    entry.publisher(),
+    entry.doi(),
+    entry.url(),
+  ]
+  var spans = pieces_of(entry.authors + entry.editors() + entry.translators())
+  for field in fields {
+    if field is some(span) { spans.push(span) }
+  }
+
+  notes = if entry.is_flagged() {
+    "check" + text[(entry.label()?.end else entry.span.start)..entry.span.end]
+  } else {
+    entry.leftover().map(span => span.raw(text)).join("")
+      + if entry.omits_authors { "et al" } else { "" }
+  }
+
+  spans.map(span => span.raw(text)).join("") + notes
+}
+
+fn letters_of(text: Str) -> Text {
+  Text.from_chars(
+    text.char_list().filter(c => unicode.is_letter(c) or unicode.is_digit(c)).sorted()
+  )
 }
 
 test "a jumble, in the common styles" (picks: List<(u8, u8)>) {
@@ -147,4 +264,24 @@ test "a real entry with a word dropped or replaced" (manual: Manual, kind: Kind,
 
   text = words.join(" ")
   check(text, references.parse(text, styles.all()))
+}
+
+fn old_fields(text: Str, style: Style) -> List<Entry> {
+  references.parse(text, [style]).entries.map(entry => Entry {
+    ..entry,
+    parts: entry.parts.filter(part => {
+      part.role is :label | :family | :given | :suffix | :year | :title | :venue | :volume | :issue
+        | :pages
+    }),
+  })
+}
+
+test "saying what free text holds changes no entry, other field or flag" (picks: List<(u8, u8)>) {
+  hint = each("editors", "translators", "edition", "details", "publisher", "editors_and_publisher")
+  pattern = "<authors>. <year>. <title>.[ <other>.][ In <venue>[. <other>][, <pages>].]"
+  plain = Style.new("plain", :given_family, [pattern])
+  hinted = Style.new("hinted", :given_family, [pattern.replace("<other>", "<other:{hint}>")])
+  text = "Kim Li. 2020. Cats. In Dogs. {jumble(picks)}, 1–9."
+  expect old_fields(text, hinted) == old_fields(text, plain)
+  check(text, references.parse(text, [hinted]))
 }
