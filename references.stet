@@ -112,7 +112,8 @@ pub fn parse(text: Str, styles: [Style]) -> ReferenceList {
   }
 
   // Nor is any hidden. Each word or mark is in the heading, a label, a field or the leftover,
-  // unless it's spelled out in the chosen style, or it joins or omits authors.
+  // unless it's spelled out in the chosen style, joins or omits names, or only marks or closes a
+  // field.
   claim if result.style is some(chosen) {
     every token in tokenize(text) {
       (result.heading is some(heading) and heading.covers(token.span))
@@ -134,6 +135,12 @@ pub fn parse(text: Str, styles: [Style]) -> ReferenceList {
         and entry.volume() is none
         and entry.issue() is none
         and entry.pages() is none
+        and entry.edition() is none
+        and entry.publisher() is none
+        and entry.doi() is none
+        and entry.url() is none
+        and entry.editors().size == 0
+        and entry.translators().size == 0
     }
   }
 

@@ -84,9 +84,17 @@ pub fn Entry.pages(self) -> Span? {
 }
 
 // These are never inherited. Authors whom the entry marks as editors are among its `authors`.
-pub fn Entry.editors(self) -> List<Author> { @names_with(editor_roles) }
+pub fn Entry.editors(self) -> List<Author> {
+  claim @lists_names(result, editor_roles)
 
-pub fn Entry.translators(self) -> List<Author> { @names_with(translator_roles) }
+  @names_with(editor_roles)
+}
+
+pub fn Entry.translators(self) -> List<Author> {
+  claim @lists_names(result, translator_roles)
+
+  @names_with(translator_roles)
+}
 
 // Such as "2nd" or "Rev.".
 pub fn Entry.edition(self) -> Span? {
@@ -130,8 +138,17 @@ pub fn Entry.leftover(self) -> List<Span> {
 // Only the style's punctuation may part two lists of names, or nothing may. So this works
 // backwards, and a family name only takes given names from before it if it has none after it.
 fn Entry.names_with(self, roles: NameRoles) -> List<Author> {
+  claim @lists_names(result, roles)
+
   var names = List<Author>(), end = @parts.size
   for at, part in reverse @parts {
+    invariant every name in names { @has_name(name, roles) }
+    invariant every i in at..@parts.size {
+      if @parts[i].role == roles.family {
+        any name in names { name.family == @parts[i].span }
+      }
+    }
+
     if part.role != roles.family { continue }
     after = @parts[at + 1..end]
     given = after.first_where(piece => piece.role == roles.given)?.span
@@ -256,6 +273,22 @@ pub spec fn Entry.spells_out(self, author: Author) -> Bool {
   @has_part(:family, author.family)
     and (if author.given is some(given) { @has_part(:given, given) })
     and (if author.suffix is some(suffix) { @has_part(:suffix, suffix) })
+}
+
+// Whether each name is made of parts with these roles, and no such family name is left out.
+spec fn Entry.lists_names(self, names: [Author], roles: NameRoles) -> Bool {
+  (every name in names { @has_name(name, roles) }) and every part in @parts {
+    if part.role == roles.family {
+      any name in names { name.family == part.span }
+    }
+  }
+}
+
+spec fn Entry.has_name(self, name: Author, roles: NameRoles) -> Bool {
+  name.inherited_from is none
+    and @has_part(roles.family, name.family)
+    and (if name.given is some(given) { @has_part(roles.given, given) })
+    and (if name.suffix is some(suffix) { @has_part(roles.suffix, suffix) })
 }
 
 pub spec fn Entry.writes(self, author: Author) -> Bool {

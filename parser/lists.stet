@@ -1,18 +1,18 @@
 // Reads a whole list in one style.
 
 import ./credits { lists_its_authors }
-import ./entries { Entry, Fit, Part, build_entry }
+import ./entries { Entry, Fit, Part, are_apart, build_entry }
 import ./extras { find_extras }
 import ./headings { find_cuts, heading_end, split_between_headings }
 import ./lines { Line }
 import ./matching { read_entry }
 import ./one_word_authors { may_misread_name }
-import ./parts { cut_into_parts }
+import ./parts { are_cut_from, cut_into_parts }
 import ./roles { Role }
-import ./set_aside { is_accounted_for }
+import ./set_aside { account_for, is_accounted_for }
 import ./spans { Span }
 import ./style { Style }
-import ./tokens { Token, are_in_order, are_pieces_of }
+import ./tokens { Token, are_in_order }
 
 // `score` is the total of the scores of the entries that fit, in whole or in part.
 pub data Attempt { entries: List<Entry> = [], score: Int = 0 }
@@ -73,11 +73,14 @@ pub fn read_list(tokens: [Token], lines: [Line], style: Style) -> Attempt {
 
 // Returns an entry's parts, how well it fits, and its score.
 fn read_parts(tokens: [Token], label_size: Int, style: Style) -> (List<Part>, Fit, Int) {
+  proved require are_in_order(tokens)
   claim if result.1 is :misfit {
     result.2 == 0 and every part in result.0 { part.role is :label | :leftover }
   }
 
   claim if style.patterns.is_empty() { result.1 is :misfit }
+  claim are_apart(result.0) and are_cut_from(result.0, tokens)
+  claim every token in tokens { account_for(result.0, token, style) }
 
   body = tokens[label_size..]
 
@@ -96,6 +99,9 @@ fn read_parts(tokens: [Token], label_size: Int, style: Style) -> (List<Part>, Fi
 }
 
 fn misfit_parts(tokens: [Token], label_size: Int) -> List<Part> {
+  require label_size <= tokens.size
+  proved require are_in_order(tokens)
+
   var roles = List.filled(label_size, Role.label)
   roles.grow_to(tokens.size, :leftover)
   cut_into_parts(tokens, roles, [])
@@ -161,29 +167,25 @@ pub spec fn headings_stand_alone(entries: [Entry], tokens: [Token]) -> Bool {
   }
 }
 
-// Whether every part starts and ends where tokens do.
+// Whether every part starts and ends between the characters of tokens.
 pub spec fn lie_on(entries: [Entry], tokens: [Token]) -> Bool {
-  every entry in entries {
-    every part in entry.parts {
-      (any token in tokens { token.span.start == part.span.start })
-        and any token in tokens { token.span.end == part.span.end }
-    }
-  }
+  every entry in entries { are_cut_from(entry.parts, tokens) }
 }
 
-// Whether every token is inside some part.
+// Whether every byte of every token is in some part.
 pub spec fn take_in(entries: [Entry], tokens: [Token]) -> Bool {
   every token in tokens {
-    any entry in entries {
-      any part in entry.parts {
-        part.span.start <= token.span.start and token.span.end <= part.span.end
+    every at in token.span.start..token.span.end {
+      any entry in entries {
+        any part in entry.parts { part.span.holds(at) }
       }
     }
   }
 }
 
 pub proof fn parts_are_whole_characters(entries: [Entry], tokens: [Token], text: Str) {
-  require are_pieces_of(tokens, text) and lie_on(entries, tokens) and never_overlap(entries)
+  require every token in tokens { token.is_true_to(text) }
+  require lie_on(entries, tokens) and never_overlap(entries)
   claim every entry in entries {
     every part in entry.parts { part.span.is_piece_of(text) }
   }

@@ -168,7 +168,7 @@ pub spec fn is_visible(text: Str, at: Int) -> Bool {
 }
 
 // Whether the token says what's written at its span.
-spec fn Token.is_true_to(self, text: Str) -> Bool {
+pub spec fn Token.is_true_to(self, text: Str) -> Bool {
   @span.is_piece_of(text)
     and @text == text[@span.start..@span.end]
     and @key == @text.lower_ascii()
