@@ -4,57 +4,74 @@ pub module
 
 import unicode
 import ./parser/authors { editor_note_end }
-import ./parser/headings { heading_end }
 import ./parser/tokens { tokenize }
 import ./parser/work_kinds { kind_of }
 import ./references { Author, Entry, ReferenceList, Span }
 
-type Tag =
-  | ty
-  | au
-  | ed
-  | a4
-  | py
-  | ti
-  | t2
-  | et
-  | vl
-  | issue
-  | sp
-  | cy
-  | pb
-  | do
-  | ur
-  | kw
-  | n1
-  | er
+// ER isn't one of these, so none of a record's lines can end it.
+type Tag = ty | au | ed | a4 | py | ti | t2 | et | vl | issue | sp | cy | pb | do | ur | kw | n1
 
 type Line { tag: Tag, value: Text }
 
 // The lines before the closing ER.
 type Record { lines: List<Line> = [] }
+  // No pasted text can add a line to a record.
+  claim every line in @lines { is_one_line(line.value) }
 
 // Returns a record for each entry but a syllabus's headings. `text` has to be the text that was
 // parsed.
 pub fn write(text: Str, list: ReferenceList) -> Text {
+  // The only line feeds are those that end the records' own lines.
+  claim line_count(result) == records_of(text, list.entries).sum(record => record.lines.size + 1)
+
   var output = ""
-  for record in records_of(text, list.entries) {
-    for line in record.lines { output.add(written(line.tag, line.value)) }
-    output.add(written(:er, ""))
+  records = records_of(text, list.entries)
+  for index, record in records {
+    invariant line_count(output) == records[..index].sum(each => each.lines.size + 1)
+
+    spec before = line_count(output)
+    for at, line in record.lines {
+      invariant line_count(output) == before + at
+
+      output.add(written(line.tag, line.value))
+    }
+
+    output.add("ER  - \n")
   }
 
   output
 }
 
 fn written(tag: Tag, value: Str) -> Text {
+  claim if is_one_line(value) { line_count(result) == 1 }
+
   name = if tag is :issue { "IS" } else { tag.name.upper_ascii() }
   "{name}  - {value}\n"
 }
 
 fn records_of(text: Str, entries: [Entry]) -> List<Record> {
+  // Each entry but a heading gives one record, in order. It's made from that entry and the nearest
+  // heading above it, and from nothing else.
+  claim result.size == work_count(entries)
+  claim every index, entry in entries {
+    if not entry.is_heading {
+      result.get(work_count(entries[..index])) is some(record)
+        and record == record_of(text, entry, last_heading(entries[..index]))
+    }
+  }
+
   var records = List<Record>(), heading: Span? = none
-  for entry in entries {
-    if is_heading(text, entry) {
+  for at, entry in entries {
+    invariant records.size == work_count(entries[..at])
+    invariant heading == last_heading(entries[..at])
+    invariant every index in 0..at {
+      if not entries[index].is_heading {
+        records.get(work_count(entries[..index])) is some(record)
+          and record == record_of(text, entries[index], last_heading(entries[..index]))
+      }
+    }
+
+    if entry.is_heading {
       heading = entry.span
     } else {
       records.push(record_of(text, entry, heading))
@@ -62,13 +79,6 @@ fn records_of(text: Str, entries: [Entry]) -> List<Record> {
   }
 
   records
-}
-
-// Whether the entry is a line such as "Week 3: Networks".
-fn is_heading(text: Str, entry: Entry) -> Bool {
-  if entry.fit is not :misfit { return false }
-  tokens = tokenize(entry.span.raw(text))
-  heading_end(tokens, 0) == tokens.size
 }
 
 fn record_of(text: Str, entry: Entry, heading: Span?) -> Record {
@@ -109,7 +119,7 @@ fn record_of(text: Str, entry: Entry, heading: Span?) -> Record {
 // An empty value has no line.
 fn Record.add(edit self, tag: Tag, value: Str) {
   // Some programs end a line, or the file, at a control character.
-  spaced = Text.from_chars(value.char_list().map(c => if c < ' ' { ' ' } else { c }))
+  spaced = value.bytes.map(byte => max(byte, ' ')).into_text() else panic("only ASCII has changed")
   if not spaced.is_blank() { @lines.push(Line { tag, value: spaced.trim() }) }
 }
 
@@ -149,4 +159,20 @@ fn authors_are_editors(text: Str, entry: Entry) -> Bool {
 
 fn has_letter_or_digit(text: Str) -> Bool {
   text.char_list().any(c => unicode.is_letter(c) or unicode.is_digit(c))
+}
+
+// The claims are written in terms of these definitions.
+
+// Whether the value has no line feed, carriage return or other ASCII control below a space.
+spec fn is_one_line(value: Str) -> Bool {
+  every byte in value.bytes { byte >= ' ' }
+}
+
+spec fn line_count(text: Str) -> Int { text.bytes.count(byte => byte == '\n') }
+
+spec fn work_count(entries: [Entry]) -> Int { entries.count(entry => not entry.is_heading) }
+
+spec fn last_heading(entries: [Entry]) -> Span? {
+  last = entries.last() else return none
+  if last.is_heading { last.span } else { last_heading(entries[..entries.size - 1]) }
 }

@@ -32,6 +32,7 @@ pub data Entry {
   authors: List<Author> = [],
   omits_authors: Bool = false,      // There are more authors than these, as "et al." says.
   has_unfilled_dash: Bool = false,  // The entry above had no authors for a dash to stand for.
+  is_heading: Bool = false,         // It's a misfit such as "Week 3: Networks" in a syllabus.
 }
 
 // Whether a person should look at this entry.
@@ -173,13 +174,20 @@ fn Entry.find(self, role: Role) -> Span? {
 }
 
 // `earlier` is the list's entries so far, which a dash can refer to.
-pub fn build_entry(span: Span, parts: [Part], fit: Fit, earlier: [Entry]) -> Entry {
+pub fn build_entry(
+  span: Span,
+  parts: [Part],
+  fit: Fit,
+  earlier: [Entry],
+  is_heading: Bool = false,
+) -> Entry {
   claim result.span == span and result.parts == parts and result.fit == fit
+  claim result.is_heading == is_heading
   claim every author in result.authors { result.writes(author) or result.inherits(author, earlier) }
   claim lists_its_authors(result, earlier)
 
   has_omission = parts.any(part => part.role is :omission)
-  var entry = Entry { span, fit, parts, omits_authors: has_omission }
+  var entry = Entry { span, fit, parts, omits_authors: has_omission, is_heading }
   has_one_name = parts.count(part => part.role is :family | :dash) == 1
   var place: Size = 0
   for at, part in parts {
@@ -215,6 +223,7 @@ fn written_author(parts: [Part], family: Size) -> Author {
 // A dash stands for all of the authors above, or else for the one at the same place in the list.
 fn Entry.fill_dash(edit self, earlier: [Entry], place: Size, stands_for_all: Bool) {
   claim @parts == old @parts and @span == old @span and @fit == old @fit
+  claim @is_heading == old @is_heading
   claim every author in @authors { (old @authors).has(author) or is_from_above(author, earlier) }
   spec taken = stood_for(earlier, place, stands_for_all)
   claim @authors.map(credit_of) == (old @authors).map(credit_of) + taken

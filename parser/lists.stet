@@ -53,7 +53,8 @@ pub fn read_list(tokens: [Token], lines: [Line], style: Style) -> Attempt {
     end = last + 1
     if not cuts[end] { continue }
 
-    (parts, fit, score) = if heading_end(tokens, start) == end {
+    is_heading = heading_end(tokens, start) == end
+    (parts, fit, score) = if is_heading {
       (misfit_parts(tokens[start..end], 0), Fit.misfit, 0)
     } else {
       label_size = label_sizes.get(start) else panic("the first line starts an entry")
@@ -61,7 +62,7 @@ pub fn read_list(tokens: [Token], lines: [Line], style: Style) -> Attempt {
     }
 
     span = Span { start: tokens[start].span.start, end: tokens[last].span.end }
-    built = build_entry(span, parts, fit, attempt.entries)
+    built = build_entry(span, parts, fit, attempt.entries, is_heading)
     prove misfits_have_no_fields([built])
     attempt.entries.push(built)
     attempt.score += score
@@ -156,14 +157,20 @@ pub spec fn authors_are_listed(entries: [Entry]) -> Bool {
   every index, entry in entries { lists_its_authors(entry, entries[..index]) }
 }
 
-// If an entry ends with a line that has a heading's form, it's just that line, and a misfit.
+// If an entry ends with a line that has a heading's form, it's just that line, a misfit and a
+// heading. No other entry is a heading.
 pub spec fn headings_stand_alone(entries: [Entry], tokens: [Token]) -> Bool {
   every entry in entries {
-    every at in 0..tokens.size {
+    (every at in 0..tokens.size {
       if heading_end(tokens, at) is some(end) and entry.span.end == tokens[end - 1].span.end {
-        entry.span.start == tokens[at].span.start and entry.fit is :misfit
+        entry.span.start == tokens[at].span.start and entry.fit is :misfit and entry.is_heading
       }
-    }
+    })
+      and if entry.is_heading {
+        any at in 0..tokens.size {
+          heading_end(tokens, at) is some(end) and entry.span.end == tokens[end - 1].span.end
+        }
+      }
   }
 }
 
