@@ -25,6 +25,7 @@ pub fn find_links(tokens: [Token], roles: [Role]) -> List<Part> {
   for at, role in roles {
     if at < next or role is not :leftover or not could_start_link(tokens, at) { continue }
     next = link_end(tokens, at)
+    if roles[at..next].any(each => each is not :leftover) { continue }
     parts = read_link(tokens[at..next])
     field = parts.first_where(part => part.role is not :marker)?.role else continue
     if found.any(part => part.role == field) { continue }

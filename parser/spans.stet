@@ -40,7 +40,7 @@ pub fn Span.unwrapped(self, text: Str) -> Text {
 pub fn Span.joined(self, text: Str) -> Text {
   require @fits_in(text)
 
-  @unwrapped(text).replace(" ", "")
+  @unwrapped(text).replace(" ", "").replace("\u{200b}", "").replace("\u{feff}", "")
 }
 
 pub fn Span.fits_in(self, text: Str) -> Bool { text.slice(@start, @end) is not none }

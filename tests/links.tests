@@ -1,6 +1,6 @@
 // An entry's first DOI and first other link are fields, however they're marked, closed or wrapped.
 
-import references
+import references { Style }
 import references/ris
 import references/styles
 import ./readings { read_in, read_with }
@@ -127,6 +127,14 @@ test "a note, a phrase or another link on the next line isn't part of one" {
   )
 
   expect ending("{link}\n{rest}") == ending("{link} {rest}")
+}
+
+expect ending("https://a.org/\u{200b}\n\u{feff}cats/x") == "url=https://a.org/cats/x"
+
+test "a link that another field has part of stays leftover" {
+  style = Style.new("mine", :given_family, ["<authors>: <title> (<other>-<year>-<other>)"])
+  expect read_with([style], "Kim Li: Cats (https:\n//a.org/x-2020-y)")
+    == ["whole: Li; title=Cats; leftover=https: //a.org/x; year=2020; leftover=y"]
 }
 
 expect ending("https://a.org,\n2019") == "url=https://a.org; leftover=2019"
