@@ -20,8 +20,7 @@ pub data Run { start: Size, end: Size }
 const number_labels = vocabulary("ch chap chapter no part pt sec vol vols volume")
 const series_words: List<Text> = ["lecture notes", "lncs", "ser .", "series"]
 
-const meeting_words =
-  vocabulary("conf conference congress meeting proc proceedings symposium workshop")
+const meeting_words = vocabulary("conf conference meeting proc proceedings symposium workshop")
 
 // A period after one of the first or before one of the second is inside a publisher's name.
 const shortened_words = vocabulary("ft intl ser")
@@ -145,7 +144,7 @@ fn is_aside(tokens: [Token], clause: Run) -> Bool {
     and (is_mark(tokens, start + 1, ".") or has_digit(tokens, start + 1))
 
   is_labeled
-    or is_bare_number(tokens, start)
+    or (is_bare_number(tokens, start) and not is_capitalized(tokens, start + 1))
     or opens_numbers(tokens, start)
     or holds(
       clause,

@@ -39,6 +39,8 @@ test "a publisher keeps its abbreviations" {
     "IEEE Computer Society, USA",
     "de Gruyter",
     "3M",
+    "100 Flowers Press",
+    "Library of Congress",
   )
 
   expect after_book("ACM", name) == "publisher={name}"
