@@ -67,7 +67,7 @@
 - In IEEE, a chapter's editors, its volume and an edition that a comma sets off may follow its book in any order, and a comma may follow "Ed." or "Eds.". Any other text between the edition or the editors and the pages or the date is the publisher or leftover. Without either, a publisher is known by its place and colon.
 - "Edited and translated by" and "Ed. and trans." give editors, and no translators. Text that isn't names, such as "the author" or the editors' "et al.", stays leftover, and so does a credit in a closing note.
 - Where a comma joins editors to a publisher, as in an MLA chapter, their names end with the one after "and", or with "et al.". With neither, there's one editor.
-- A chapter's or a paper's publisher is the last sentence after its book, with its place. A series or a meeting before it is leftover, and so is a volume, a date, a note in brackets or a place alone.
+- A chapter's or a paper's publisher, with its place, is the last sentence after its book, unless an earlier one opens with a known place and a colon. A series or a meeting before it is leftover, and so is a volume, a date, a note in brackets or a place alone.
 - A DOI starts at "10.", and is written bare, or after "doi:", "DOI" or a doi.org address. Any other address is a URL, even if it has a DOI in it. Both stop before closing punctuation and at an unmatched bracket.
 - For a wrapped link, a note starts with a known word, a label such as "arXiv:", a quote or a bracket, though not as in "(20)30183-5". A phrase is a plain word or number with another after it. A link that can't have ended, as "https://" or one that ends in a hyphen can't, always goes on.
 - In an export, a control character in a value becomes a space, since some programs end a line or a file at one.
