@@ -63,7 +63,7 @@ fn add_details(
 ) -> List<Run> {
   var rest = List<Run>(), start = stretch.start, at = start, has_edition = roles.has(:edition)
   while at < stretch.end {
-    credit = credit_at(tokens[..stretch.end], at, stretch, order, follows_field: at == start)
+    credit = credit_at(tokens, at, stretch, order, follows_field: at == start)
     field = credit else edition_in(tokens, at, stretch) else {
       at += 1
       continue
@@ -115,12 +115,13 @@ table opening_job(contents: Contents) -> Job? {
 
 // Reads editors or translators, with any words that say which they are.
 fn credit_at(
-  tokens: [Token],
+  all_tokens: [Token],
   at: Size,
   stretch: Stretch,
   order: NameOrder,
   follows_field: Bool,
 ) -> Name? {
+  tokens = all_tokens[..stretch.end]
   opening: (Job, Size)? = if at == stretch.start and opening_job(stretch.contents) is some(job) {
     (job, at)
   } else if at == stretch.start or starts_clause(tokens, at) {
@@ -136,15 +137,16 @@ fn credit_at(
 
   // The "2nd" of "Jo Doe, 2nd ed." would pass for a suffix.
   var end = start + 1
-  while end < tokens.size and not opens_field(tokens, end) { end += 1 }
+  while end < tokens.size and not opens_field(all_tokens, end, stretch) { end += 1 }
   precedes_publisher = has_publisher(stretch) and end >= tokens.size
   names = try read_names(tokens.first_items(end), start, order, precedes_publisher)
   Name { start: at, roles: List.filled(start - at, Role.marker) + with_job(names, job).roles }
 }
 
-fn opens_field(tokens: [Token], at: Size) -> Bool {
+fn opens_field(tokens: [Token], at: Size, stretch: Stretch) -> Bool {
   starts_clause(tokens, at)
-    and (opening_at(tokens, at) is not none or edition_at(tokens, at) is not none)
+    and (opening_at(tokens[..stretch.end], at) is not none
+      or edition_in(tokens, at, stretch) is not none)
 }
 
 // Gives a field its roles, and sets aside the marks that part it from the rest of the stretch.

@@ -55,9 +55,8 @@ pub fn find_imprint(all_tokens: [Token], text: Run) -> Run? {
 
   // With no colon, the rest of its sentence may show that it's a series or a meeting.
   name = trimmed(tokens, try runs.last())
-  is_series = is_among(tokens, name.end + 1, number_labels)
-      and tokens[name.end + 1].key.starts_with("vol")
-    or is_bare_number(tokens, name.end - 1)
+  has_volume = tokens.get(name.end + 1) is some(next) and next.key is "vol" | "volume"
+  is_series = has_volume or is_bare_number(tokens, name.end - 1)
   is_meeting = holds(sentence, at => is_among(tokens, at, meeting_words) or is_in_date(tokens, at))
   if is_series or is_meeting or is_only_a_place(tokens, name) { none } else { name }
 }

@@ -46,6 +46,12 @@ test "one credit may follow another, or an edition may" {
     == "editor=Doe/Jo; {found}"
 }
 
+test "an edition isn't a suffix, even where its \"ed.\" is the style's" {
+  style = Style.new("mine", :given_family, ["<title> (<other:edition> ed.)"])
+  expect read_with([style], "Cats (Translated by A. Roe, 2nd ed.)")
+    == ["whole: title=Cats; translator=Roe/A.; edition=2nd"]
+}
+
 test "names may come before their job, in a style with initials" {
   expect rest_of("APA", "Li, K. (2020). Cats. In Dogs (A. Roe, Trans.; 2nd ed., Vol. 3, pp. 1–9).")
     == "translator=Roe/A.; edition=2nd; leftover=Vol. 3"
