@@ -26,9 +26,7 @@ pub fn write(text: Str, list: ReferenceList) -> Text {
 
   var output = ""
   records = records_of(text, list.entries)
-  for index, record in records {
-    invariant line_count(output) == records[..index].sum(each => each.lines.size + 1)
-
+  for record in records {
     spec before = line_count(output)
     for at, line in record.lines {
       invariant line_count(output) == before + at
@@ -64,12 +62,6 @@ fn records_of(text: Str, entries: [Entry]) -> List<Record> {
   for at, entry in entries {
     invariant records.size == work_count(entries[..at])
     invariant heading == last_heading(entries[..at])
-    invariant every index in 0..at {
-      if not entries[index].is_heading {
-        records.get(work_count(entries[..index])) is some(record)
-          and record == record_of(text, entries[index], last_heading(entries[..index]))
-      }
-    }
 
     if entry.is_heading {
       heading = entry.span

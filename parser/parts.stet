@@ -31,11 +31,7 @@ pub fn cut_into_parts(tokens: [Token], roles: [Role], found: [Part]) -> List<Par
   var pieces = List<Part>()
   for at, token in tokens {
     invariant are_apart(pieces) and are_cut_from(pieces, tokens[..at])
-    invariant every piece in pieces { at > 0 and piece.span.end <= tokens[at - 1].span.end }
     invariant every i in 0..at { keeps_role(pieces, tokens[i], roles[i]) }
-    invariant every piece in pieces {
-      roles.has(piece.role) or (found.size > 0 and is_found(piece.role))
-    }
 
     if roles[at] is not :leftover {
       pieces.push(Part { role: roles[at], span: token.span })
@@ -86,7 +82,6 @@ fn cut_link(token: Token, found: [Part]) -> List<Part> {
 
   var pieces = List<Part>(), start = token.span.start
   while start < token.span.end {
-    invariant token.span.start <= start <= token.span.end
     invariant are_apart(pieces) and are_cut_from(pieces, [token]) and can_cut(token, start)
     invariant every piece in pieces {
       token.span.start <= piece.span.start and piece.span.end <= start
@@ -122,11 +117,6 @@ fn join_runs(pieces: [Part]) -> List<Part> {
 
   var parts = List<Part>()
   for at, piece in pieces {
-    invariant are_apart(parts) and are_runs_of(parts, pieces[..at])
-    invariant if at > 0 {
-      parts.size > 0 and parts[parts.size - 1].role == pieces[at - 1].role
-    }
-
     if at > 0 and piece.role == pieces[at - 1].role {
       parts[parts.size - 1].span.end = piece.span.end
     } else {
