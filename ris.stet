@@ -21,6 +21,8 @@ type Record { lines: List<Line> = [] }
 // Returns a record for each entry but a syllabus's headings. `text` has to be the text that was
 // parsed.
 pub fn write(text: Str, list: ReferenceList) -> Text {
+  require list.entries.all(entry => entry.parts.all(part => part.span.fits_in(text)))
+
   // The only line feeds are those that end the records' own lines.
   claim line_count(result) == records_of(text, list.entries).sum(record => record.lines.size + 1)
 

@@ -2,7 +2,7 @@
 
 import ./entries { Entry }
 import ./lines { Line }
-import ./lists { Attempt, are_all_misfits, lie_on, never_overlap, read_list }
+import ./lists { Attempt, are_all_misfits, authors_are_traced, lie_on, never_overlap, read_list }
 import ./style { Style, unknown_style }
 import ./tokens { Token, are_in_order }
 
@@ -18,6 +18,7 @@ pub fn choose_style(tokens: [Token], lines: [Line], styles: [Style]) -> Choice {
     if result.chosen is some(at) { styles[at] } else { unknown_style() },
   )
   claim lie_on(result.best.entries, tokens) and never_overlap(result.best.entries)
+  claim authors_are_traced(result.best.entries)
   claim (result.chosen is none) == are_all_misfits(result.best.entries)
   claim are_rising_indexes(result.rivals, styles.size)
   claim every index, other in styles { result.accounts_for(index, read_list(tokens, lines, other)) }
