@@ -6,7 +6,7 @@ import ./authors { starts_with_person }
 import ./boundaries { is_linking_word }
 import ./layout { lay_out }
 import ./lines {
-  Line, could_end_entry, could_start_entry, is_joint, opens_with_name, starts_with_names,
+  Line, chance_at, could_end_entry, could_start_entry, is_joint, opens_with_name, starts_with_names,
 }
 import ./matching { read_entry }
 import ./notes { find_notes, holds_year }
@@ -104,7 +104,8 @@ fn split_sections(tokens: [Token], headings: [Block], style: Style) -> List<Foun
     end: headings.get(index)?.start else tokens.size,
   })
 
-  all_lines = lay_out(without_headings(tokens, sections))
+  rest = without_headings(tokens, sections)
+  all_lines = lay_out(rest)
   var found = List<Found>(), offset = 0
   for section in sections.filter(section => section.start < section.end) {
     size = section.end - section.start
@@ -117,7 +118,16 @@ fn split_sections(tokens: [Token], headings: [Block], style: Style) -> List<Foun
     edit last_line = lines[lines.size - 1]
     if last_line.body == size { last_line.body = last_line.start }
 
-    starts = split(tokens[section.start..section.end], lines, style)
+    // A name doesn't run across a heading, as "D." above one and "Li, Kim" below it would.
+    text = tokens[section.start..section.end]
+    if last_line.mark is :unknown
+        and last_line.start > 0
+        and starts_with_names(rest, offset + last_line.start)
+        and not starts_with_names(text, last_line.start) {
+      last_line.chance = chance_at(text, last_line.start, follows_short_line: false)
+    }
+
+    starts = split(text, lines, style)
     for index, line in starts {
       end = starts.get(index + 1)?.start else size
       found.push(Found { line: moved(line, section.start), end: section.start + end })

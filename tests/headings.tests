@@ -200,3 +200,8 @@ test "any other heading is the end of the entry above, as a wrap would be" {
   above = "Li, K. (2020). Cats. Nature, 1."
   expect split("{above}\n{heading}\n{above}") == ["{above} {heading}", above]
 }
+
+test "a letter above a heading isn't the initial of the name below it" {
+  expect split("Li, Kim. 1967. Lack of vitamin\nD.\nWeek 2\nLi, Jean-Paul. 1923. Cats.")
+    == ["Li, Kim. 1967. Lack of vitamin D.", "Week 2", "Li, Jean-Paul. 1923. Cats."]
+}
