@@ -1,9 +1,12 @@
 // A link that can't have ended goes on in the next line, unless an entry or a heading starts there.
 
+import random { Rng }
 import references
 import references/ris
 import references/styles
 import ./readings { read, style_of }
+import ./samples { samples }
+import ./works { Kind, Manual, random_work, write, write_authors }
 
 fn export_of(text: Str) -> Text { ris.write(text, references.parse(text, styles.all())) }
 
@@ -135,4 +138,189 @@ test "nor in an author or a heading" {
     "misfit: leftover=Week 2",
     "whole: Zuse; year=1969; title=Calculating space; venue=Vieweg",
   ]
+}
+
+type Layout = flush | hanging | indented | spaced | numbered | bracketed | bulleted | double_spaced
+
+// Each line break in an entry is a wrap.
+fn set_out(entries: [Text], layout: Layout) -> Text {
+  var marked = List<Text>()
+  for index, entry in entries {
+    marked.push(match layout {
+      :flush | :spaced => entry
+      :hanging => entry.replace("\n", "\n    ")
+      :indented => "    {entry}"
+      :numbered => "{index + 1}. {entry}"
+      :bracketed => "[{index + 1}] {entry}"
+      :bulleted => "• {entry}"
+      :double_spaced => entry.replace("\n", " \r\n\r\n")
+    })
+  }
+
+  marked.join(if layout is :spaced | :double_spaced { "\n\n" } else { "\n" })
+}
+
+// A | marks a place where the ticket says that the link can't have ended. A line break is a wrap
+// at which it could have.
+const links: List<Text> = [
+  "https:|/|/|www.|nytimes.com/2019/03/22/health/memory.html",
+  "http:|/|/|www.|R-|project.org/",
+  "www.|Example.org/all-|about-|Nets",
+  "HTTPS:|/|/|WWW.|EXAMPLE.ORG/COVID-|19",
+  "https:|/|/|a.org/how-|to-|log-|in",
+  "https:|/|/|a.org/vitamin-|D",
+  "https:|/|/|a.org/report-|2019",
+  "https:|/|/|a.org/data-|available",
+  "https:|/|/|a.org/cat-|(animal)",
+  "https:|/|/|a.org/2019/\nall-|about-|Nets",
+  "https:|/|/|web.archive.org/web/2020/http:|/|/|Example.org",
+  "https:|/|/|doi.org/1|0|.|11|45|/|359545.359563",
+  "https:|/|/|doi.org/10.|1016/|S0140-|6736(20)30183-|1",
+  "https:|/|/|doi.org/10.|1002/|(SICI)1097-|4571(199806)49:8<693::AID-|ASI4>3.0.CO;2-|X",
+  "https://doi.\norg/10.|1038/|nature14539",
+  "doi: 1|0|.|11|09|/|CVPR.2016.90",
+  "doi:\n10.|1109/|ACCESS.2018.2870052",
+  "doi:10.|1056/|NEJMra070553",
+  "DOI 10.|2307/|462806",
+  "10.|1007/|978-|3-|642-|35289-|8_3",
+]
+
+// The * is the link. The last two flag their entry.
+const endings: List<Text> = [
+  "*",
+  "*.",
+  "Retrieved from * on 4 May 2019.",
+  "Available at: * (Accessed: 3 March 2022).",
+  "*. Accessed 4 May 2019.",
+  "* [cited 2021 Mar 3]",
+  "* PMID: 12.",
+  "www.b.org doi:10.1000/x *",
+  "JSTOR, *.",
+  "*. Read it all.",
+]
+
+// The note that repeats a flagged entry's text is left out, since it shows where lines wrap.
+fn outcome(text: Str) -> (Size?, List<Size>, List<Text>) {
+  list = references.parse(text, styles.all())
+  var lines = List<Text>()
+  for line in ris.write(text, list).lines() {
+    is_repeat = lines.last() is some("KW  - check")
+    lines.push(if is_repeat { "N1" } else { line })
+  }
+
+  (list.style, list.rivals, lines)
+}
+
+// `marked` has a | wherever a link is wrapped.
+fn check_wraps(marked: [Text], layout: Layout) {
+  wrapped = set_out(marked.map(entry => entry.replace("|", "\n")), layout)
+  on_one_line = set_out(marked.map(entry => entry.replace("|", "")), layout)
+  expect (wrapped, outcome(wrapped)) == (wrapped, outcome(on_one_line))
+}
+
+// Replaces each mark with one text, one time in `odds`, and otherwise with the other.
+fn scatter(edit rng: Rng, text: Str, mark: Str, odds: Int, rare: Str, usual: Str) -> Text {
+  var scattered = ""
+  for index, piece in text.split_text(mark) {
+    if index > 0 {
+      scattered.add(if rng.below(odds) == 0 { rare } else { usual })
+    }
+
+    scattered.add(piece)
+  }
+
+  scattered
+}
+
+test "wraps where links can't have ended change nothing" (
+  manual: Manual,
+  layout: Layout,
+  seed: u64,
+) {
+  var rng = random.new(seed), entries = List<Text>()
+  for _ in 0..3 {
+    work = random_work(edit rng, Kind.all[rng.below(Kind.all.size)])
+    entry = write(work, write_authors(work.people, manual), manual)
+    link = scatter(edit rng, links[rng.below(links.size)], "|", 3, "|", "")
+    ending = endings[rng.below(endings.size)].replace("*", link)
+
+    // Double spacing only shows if some line breaks off, so each entry has an early wrap.
+    entries.push(scatter(edit rng, "{entry} {ending}", " ", 8, "\n", " ").replace_first(" ", "\n"))
+  }
+
+  check_wraps(entries, layout)
+}
+
+// Returns the link with each of its marks alone.
+fn single_wraps(link: Str) -> List<Text> {
+  pieces = link.split_text("|")
+  List.filled_by(pieces.size - 1, at => "{pieces[..at + 1].join("")}|{pieces[at + 1..].join("")}")
+}
+
+test "nor does any one of them, above any kind of entry" {
+  set_time_limit(120s)
+  link = links[each(0..links.size)]
+  layout = each(Layout.flush, :hanging, :numbered)
+  below = each("Zou, H.", "World Health Organization.", "UNESCO.", "———.")
+  for marked in single_wraps(link) {
+    check_wraps(["Li, K. (2020). Why cats? Time. {marked}", "{below} (2005). Nets. Verso."], layout)
+  }
+}
+
+const unfinished_links: List<Text> = [
+  "https:",
+  "https:/",
+  "https://",
+  "Retrieved from http:",
+  "https://www.",
+  "www.",
+  "doi: 10.",
+  "doi: 10.1109",
+  "https://doi.org/10.1038/",
+  "https://a.org/nets-",
+  "https:\n//a.org/nets-",
+  "https://a.org/\nall-about-",
+]
+
+// These fit some of the styles, or none.
+const odd_entries: List<Text> = [
+  "Week 2",
+  "Unit 3: Nets",
+  "UNESCO. (2021). Dogs. Verso.",
+  "UNESCO.\n(n.d.). Dogs. Verso.",
+  "UNESCO, “Dogs,” Time, 2021.",
+  "Bank of England (2020) Cats.",
+  "World Health\nOrganization. Cats. Geneva: WHO; 2020.",
+  "Amazon.com. (2020). Annual report.",
+  "ISO/IEC. 2011. Cats. ISO.",
+  "COVID-19 Task Force. (2020). Masks.",
+  "van der Berg, J. (2020). Cats. Verso.",
+  "hooks, b. (2000). All about love.",
+  "Zou,\nH. (2005). Nets. Verso.",
+  "———. (2020). Owls. Verso.",
+  "Jane Doe, personal letter.",
+  "3M Company, Annual report, 2019.",
+  "“Fish of the Sea.” Time, 3 May 1999, p. 4.",
+  "2019 annual report of the trustees.",
+  "[Anonymous], eleven letters (1850).",
+  "eBay, terms of use, 2021.",
+]
+
+// Returns the text of each entry, with no white space.
+fn texts_of(text: Str) -> List<Text> {
+  references.parse(text, styles.all()).entries.map(entry => entry.span.joined(text))
+}
+
+test "an entry or a heading below an unfinished link is found, as it is below a whole one" (
+  layout: Layout,
+  seed: u64,
+) {
+  var rng = random.new(seed)
+  plain = samples[rng.below(samples.size)].plain
+  link = unfinished_links[rng.below(unfinished_links.size)]
+  below = (odd_entries + plain)[rng.below(odd_entries.size + plain.size)]
+  last = plain[1].replace_first(" ", "\n")
+  text = set_out(["{plain[0]} {link}", below, last], layout)
+  expected = texts_of(set_out(["{plain[0]} https://a.org", below, last], layout))
+  expect (text, texts_of(text)[1..]) == (text, expected[1..])
 }
