@@ -22,7 +22,8 @@ import ./parser/roles
 import ./parser/set_aside { is_accounted_for }
 import ./parser/spans
 import ./parser/style
-import ./parser/tokens { is_visible, tokenize }
+import ./parser/tokens { is_visible }
+import ./parser/wrapped_links { tokenize_list }
 
 pub type Style = style.Style
 pub type NameOrder = people.NameOrder
@@ -115,14 +116,17 @@ pub fn parse(text: Str, styles: [Style]) -> ReferenceList {
   // unless it's spelled out in the chosen style, joins or omits names, or only marks or closes a
   // field.
   claim if result.style is some(chosen) {
-    every token in tokenize(text) {
+    every token in tokenize_list(text) {
       (result.heading is some(heading) and heading.covers(token.span))
         or is_accounted_for(token, result.entries, styles[chosen])
     }
   }
 
   // A line such as "Week 2" is a misfit of its own, if the next starts an entry or the list ends.
-  claim headings_stand_alone(result.entries, tokenize(text)[heading_size(tokenize(text))..])
+  claim headings_stand_alone(
+    result.entries,
+    tokenize_list(text)[heading_size(tokenize_list(text))..],
+  )
 
   // Nothing is made up for an entry that doesn't fit.
   claim misfits_have_no_fields(result.entries)
@@ -177,7 +181,7 @@ pub fn parse(text: Str, styles: [Style]) -> ReferenceList {
     }
   }
 
-  all_tokens = tokenize(text)
+  all_tokens = tokenize_list(text)
   skipped = heading_size(all_tokens)
   tokens = all_tokens[skipped..]
   lines = lay_out(tokens)
@@ -206,7 +210,7 @@ pub fn ReferenceList.leftover(self) -> List<Span> {
 
 // What one style would give, for claims to compare.
 fn reading_in(text: Str, candidate: Style) -> Attempt {
-  all_tokens = tokenize(text)
+  all_tokens = tokenize_list(text)
   tokens = all_tokens[heading_size(all_tokens)..]
   read_list(tokens, lay_out(tokens), candidate)
 }

@@ -6,6 +6,7 @@ import unicode
 import ./parser/authors { editor_note_end }
 import ./parser/tokens { tokenize }
 import ./parser/work_kinds { kind_of }
+import ./parser/wrapped_links { with_whole_links }
 import ./references { Author, Entry, ReferenceList, Span }
 
 // ER isn't one of these, so none of a record's lines can end it.
@@ -103,7 +104,7 @@ fn record_of(text: Str, entry: Entry, heading: Span?) -> Record {
   } else {
     if entry.omits_authors { record.add(:n1, "et al.") }
     for piece in entry.leftover() {
-      if has_letter_or_digit(piece.raw(text)) { record.add_span(:n1, text, piece) }
+      if has_letter_or_digit(piece.raw(text)) { record.add(:n1, with_whole_links(piece.raw(text))) }
     }
   }
 

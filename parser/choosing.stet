@@ -2,7 +2,11 @@
 
 import ./entries { Entry }
 import ./lines { Line }
-import ./lists { Attempt, are_all_misfits, authors_are_traced, lie_on, never_overlap, read_list }
+import ./lists {
+  Attempt, are_all_misfits, authors_are_listed, authors_are_traced, headings_stand_alone, lie_on,
+  misfits_have_no_fields, never_overlap, read_list, take_in,
+}
+import ./set_aside { is_accounted_for }
 import ./style { Style, unknown_style }
 import ./tokens { Token, are_in_order }
 
@@ -18,7 +22,13 @@ pub fn choose_style(tokens: [Token], lines: [Line], styles: [Style]) -> Choice {
     if result.chosen is some(at) { styles[at] } else { unknown_style() },
   )
   claim lie_on(result.best.entries, tokens) and never_overlap(result.best.entries)
-  claim authors_are_traced(result.best.entries)
+  claim take_in(result.best.entries, tokens) and headings_stand_alone(result.best.entries, tokens)
+  claim authors_are_traced(result.best.entries) and authors_are_listed(result.best.entries)
+  claim misfits_have_no_fields(result.best.entries)
+  claim if result.chosen is some(at) {
+    every token in tokens { is_accounted_for(token, result.best.entries, styles[at]) }
+  }
+
   claim (result.chosen is none) == are_all_misfits(result.best.entries)
   claim are_rising_indexes(result.rivals, styles.size)
   claim every index, other in styles { result.accounts_for(index, read_list(tokens, lines, other)) }

@@ -87,12 +87,14 @@ pub fn Entry.pages(self) -> Span? {
 // These are never inherited. Authors whom the entry marks as editors are among its `authors`.
 pub fn Entry.editors(self) -> List<Author> {
   claim @lists_names(result, editor_roles)
+  claim result.size == 0 or any part in @parts { part.role is :editor_family }
 
   @names_with(editor_roles)
 }
 
 pub fn Entry.translators(self) -> List<Author> {
   claim @lists_names(result, translator_roles)
+  claim result.size == 0 or any part in @parts { part.role is :translator_family }
 
   @names_with(translator_roles)
 }

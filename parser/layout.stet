@@ -45,6 +45,8 @@ const heading_words = vocabulary("""
 
 // Returns how many tokens there are in a first line such as "References" or "## 7. Bibliography:".
 pub fn heading_size(tokens: [Token]) -> Size {
+  claim result <= tokens.size
+
   var size: Size = min(1, tokens.size)
   while size < tokens.size and tokens[size].gap is :touching | :space { size += 1 }
 

@@ -26,6 +26,9 @@ pub type Mark = unknown | present | missing
 // `start` is the line's first token, and `body` is the first after its label, if it has one.
 pub data Line { start: Size, body: Size, chance: Chance, mark: Mark = :unknown }
 
+// No list is wrapped at fewer characters than this.
+const narrowest_column = 24
+
 const conjunctions = vocabulary("and")
 
 // Capitalized words with one of these among them aren't a person's name, as in "Penguin Books".
@@ -191,7 +194,14 @@ pub fn could_be_heading(tokens: [Token], line: Line, end: Size) -> Bool {
 // Whether a line stopped well before it had to, so that it wasn't wrapped.
 fn is_cut_short(line: [Token], next: [Token]) -> Bool {
   first_word = next.find_where(token => token.gap is :space) else next.size
-  2 * (width(line) + width(next[..first_word])) < width(next)
+  filled = width(line) + width(next[..first_word])
+
+  // A link may run past the margin, as a mended one does, so it can't show that prose is short.
+  link = next.find_where(token => token.kind is :link) else next.size
+  is_full_prose =
+    line.any(token => token.gap is :space) and filled >= max(narrowest_column, width(next[..link]))
+
+  2 * filled < width(next) and not is_full_prose
 }
 
 fn width(line: [Token]) -> Int {

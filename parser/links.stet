@@ -3,21 +3,26 @@
 
 import unicode
 import ./entries { Part }
+import ./numbers { is_year }
 import ./prose { is_note_word, starts_note }
 import ./roles { Role }
 import ./spans { Span }
-import ./tokens { Token, starts_link }
-import ./words { has_digit, is_bracket, is_link, is_mark, letter_count, touches, word_at }
+import ./tokens { Token, is_bare_doi, starts_link }
+import ./words { has_digit, is_bracket, is_dash, is_mark, letter_count, touches, word_at }
 
 // Any run of these may come before a DOI.
 const doi_leads: List<Text> = ["doi:", "https://", "http://", "www.", "dx.", "doi.org/"]
+
+const unfinished_ends: List<Text> = [
+  "http:", "http:/", "http://", "https:", "https:/", "https://", "://www.", "-", "‐", "‑",
+]
 
 const closing_marks = `.,;:!?"'”’»…`
 const opening_brackets = `([{<`
 const closing_brackets = `)]}>`
 
 // This is enough for "dx.doi.org/" or "https://", wherever it's wrapped.
-const max_scheme_tokens = 8
+pub const max_scheme_tokens = 8
 
 // Returns the first DOI and the first other link, with what only marks or closes them, in order.
 pub fn find_links(tokens: [Token], roles: [Role]) -> List<Part> {
@@ -44,13 +49,13 @@ pub fn find_links(tokens: [Token], roles: [Role]) -> List<Part> {
 
 // A wrap may hide the start of one from the tokenizer, as in "https:" above "//a.org".
 pub fn could_start_link(tokens: [Token], at: Size) -> Bool {
-  if word_at(tokens, at) is none { return is_link(tokens, at) }
-  has_scheme(joined(tokens[at..].first_items(max_scheme_tokens)))
+  tokens[at].kind is :word | :link
+    and has_scheme(joined(tokens[at..].first_items(max_scheme_tokens)))
 }
 
 fn has_scheme(link: Str) -> Bool { starts_link(link.trim_prefix("dx.")) }
 
-fn joined(tokens: [Token]) -> Text { tokens.map(token => token.key[..]).join("") }
+pub fn joined(tokens: [Token]) -> Text { tokens.map(token => token.key[..]).join("") }
 
 fn link_end(tokens: [Token], start: Size) -> Size {
   var end = word_end(tokens, start), link = joined(tokens[start..end])
@@ -64,30 +69,75 @@ fn link_end(tokens: [Token], start: Size) -> Size {
 }
 
 // Returns where the next white space is.
-fn word_end(tokens: [Token], start: Size) -> Size {
+pub fn word_end(tokens: [Token], start: Size) -> Size {
   var end = start + 1
   while touches(tokens, end) { end += 1 }
   end
 }
 
 // Whether the word at `at` is more of the link. Rule 7 of NOTES.md has the choice that this makes.
-fn goes_on(link: Str, tokens: [Token], at: Size) -> Bool {
+pub fn goes_on(link: Str, tokens: [Token], at: Size) -> Bool {
   end = word_end(tokens, at)
   word = joined(tokens[at..end])
   if link.ends_with("doi:") or link.ends_with("doi.org/") {
-    if word == "10" or word[lead_size(word)..].starts_with("10.") or lead_size(word) > 0 {
+    if word is "1" | "10" or word[lead_size(word)..].starts_with("10.") or lead_size(word) > 0 {
       return true
     }
   }
 
   if tokens[at].gap is :space or link.ends_with(",") { return false }
-  if not has_scheme(link) or ["-", "://", "www.", "dx."].any(last => link.ends_with(last)) {
+  if is_unfinished(link, tokens, at) { return true }
+  if not has_scheme(link) or ["://", "www.", "dx."].any(last => link.ends_with(last)) {
     return true
   }
 
   // An address may have a DOI in it, as "https://a.org/doi/10.1000/x" does.
   if could_start_link(tokens, at) { return link.ends_with("/") and word.starts_with("10.") }
   not opens_note(tokens, at, end) and not opens_phrase(tokens, at, end)
+}
+
+// Whether the link can't have ended before the word at `at`.
+pub fn is_unfinished(link: Str, tokens: [Token], at: Size) -> Bool {
+  end = word_end(tokens, at)
+  word = joined(tokens[at..end])
+
+  // "WWW." is a conference too.
+  if link == "www." {
+    return tokens[at - 1].text == "www." or word.trim_suffix(".").has('.')
+  }
+
+  if unfinished_ends.any(last => link.ends_with(last)) { return true }
+
+  lead = lead_size(link)
+  if link[..lead].contains("doi") and lacks_suffix(link[lead..]) { return true }
+
+  // With no such lead, only its whole prefix shows that a DOI has started.
+  (before, after) = link.trim_suffix("/").cut_last('/')
+  last = after else before
+  if link.ends_with("/") { return is_bare_doi("{last}/".bytes) }
+  is_bare_doi("{last}{word}".bytes) and not is_just_years(tokens, at, end)
+}
+
+// Whether the link tokens just before `end` stop where they can't have ended. Only a link's start
+// takes more than one token to tell.
+pub fn ends_unfinished(tokens: [Token], end: Size) -> Bool {
+  last = tokens[..end].last_items(max_scheme_tokens)
+  start = last.find_last_where(token => token.kind is not :link).map(at => at + 1) else 0
+  is_unfinished(joined(last[start..]), tokens, end)
+}
+
+// Whether it's the start of a DOI, with nothing after its first slash.
+fn lacks_suffix(doi: Str) -> Bool {
+  prefix = doi.strip_prefix("10.") else return doi is "1" | "10"
+  prefix.trim_suffix("/").bytes.all(byte => byte.is_digit() or byte == '.')
+}
+
+// Such as "1900/1953." or "2019–20".
+pub fn is_just_years(tokens: [Token], start: Size, end: Size) -> Bool {
+  is_year(tokens, start)
+    and (is_mark(tokens, start + 1, "/") or is_dash(tokens, start + 1))
+    and (is_year(tokens, start + 2) or word_at(tokens, start + 2)?.size == 2)
+    and tokens[start..end].count(token => token.kind is :word) == 2
 }
 
 // Such as "(Accessed:", "PMID" or "arXiv:1", but not "(20)30183-5" or "doi/full".

@@ -1,6 +1,7 @@
 // Finds links, and notes such as "Accessed 4 May 2019", whose years say nothing about a work.
 
 import ./lines { could_end_entry, could_start_entry }
+import ./links { ends_unfinished }
 import ./numbers { is_day, is_month, is_year }
 import ./prose { ends_sentence, is_note_word, starts_note }
 import ./tokens { Token }
@@ -46,10 +47,11 @@ fn note_end(tokens: [Token], at: Size, follows_note: Bool) -> Size? {
   if opens_sentence and is_mark(tokens, at, "([") { bracket_end(tokens, at) } else { none }
 }
 
-// A link that was wrapped goes on in the first word of the next line.
+// A link that was wrapped goes on in the first word of the next line. An unfinished one has been
+// mended already, unless that line starts an entry.
 fn link_end(tokens: [Token], at: Size) -> Size {
   var end = at + 1
-  while end < tokens.size and ends_line(tokens, end) {
+  while end < tokens.size and ends_line(tokens, end) and not ends_unfinished(tokens, end) {
     var word_end = end + 1
     while touches(tokens, word_end) { word_end += 1 }
     if not is_rest_of_link(tokens, end, word_end) { break }
@@ -77,8 +79,8 @@ fn sentence_end(tokens: [Token], start: Size) -> Size {
   var end = start + 1
   while end < tokens.size {
     last = end - 1
-    is_stop =
-      ends_sentence(tokens, last) or (is_link(tokens, last) and tokens[last].text.ends_with("."))
+    is_stop = ends_sentence(tokens, last)
+      or (is_link(tokens, last) and tokens[last].text.ends_with(".") and not touches(tokens, end))
     could_stop = ends_line(tokens, end)
       and could_end_entry(tokens, last)
       and tokens[end].text is not "on" | "from" | "at"

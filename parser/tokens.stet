@@ -4,7 +4,8 @@ import unicode
 import ./spans { Span, is_line_break }
 
 // A word is a run of letters and digits, and a dash is a run of hyphens, dashes or underscores.
-// A link is a URL or a DOI. A mark is any other character, with curly quotes made straight.
+// A link is a URL or a DOI, or one line's piece of it. A mark is any other character, with curly
+// quotes made straight.
 pub type Kind = word | link | dash | mark(Char)
 
 // The white space before a token.
@@ -20,9 +21,13 @@ pub data Token {
   letter_count: Int,  // This is 0 for anything but a word.
 }
 
+// The bytes at which a link starts, though its own line may not show that, and those at which one
+// goes on from the line above. A token there touches the one before it.
+pub data Mends { link_starts: Set<Size> = Set(), link_rests: Set<Size> = Set() }
+
 const tab_width = 8
 
-pub fn tokenize(text: Str) -> List<Token> {
+pub fn tokenize(text: Str, mends: Mends = Mends {}) -> List<Token> {
   claim are_pieces_of(result, text) and are_in_order(result)
   claim every token in result { token.is_true_to(text) }
   claim every at in 0..text.size {
@@ -37,8 +42,10 @@ pub fn tokenize(text: Str) -> List<Token> {
     start = space_end(text, at)
     if start == text.size { break }
 
-    (kind, end) = scan(text, start)
-    space = text[at..start]
+    is_rest = mends.link_rests.has(start)
+    is_link = mends.link_starts.has(start) or (is_rest and tokens.last()?.kind is some(:link))
+    (kind, end) = scan(text, start, is_link)
+    space = if is_rest { "" } else { text[at..start] }
     tokens.push(Token {
       text: text[start..end],
       span: Span { start, end },
@@ -60,13 +67,16 @@ pub fn tokenize(text: Str) -> List<Token> {
 }
 
 // Returns the kind of the token that begins at `start`, and where it ends.
-fn scan(text: Str, start: Size) -> (Kind, Size) {
+fn scan(text: Str, start: Size, is_link: Bool) -> (Kind, Size) {
   claim start < result.1
   claim is_of_kind(text, start, result.1, result.0)
 
   first = char_at(text, start) else panic("a token starts inside the text")
   next = start + first.utf8_size()
-  if starts_link(text[start..]) { return (:link, run_end(text, next, c => not is_space(c))) }
+  if is_link or starts_link(text[start..]) {
+    return (:link, run_end(text, next, c => not is_space(c)))
+  }
+
   if is_dash(first) { return (:dash, run_end(text, next, is_dash)) }
   if not is_word_char(first) { return (:mark(straightened(first)), next) }
 
@@ -109,7 +119,7 @@ pub fn starts_link(rest: Str) -> Bool {
 }
 
 // Such as 10.1000/182.
-fn is_bare_doi(rest: [u8]) -> Bool {
+pub fn is_bare_doi(rest: [u8]) -> Bool {
   registrant = rest.strip_prefix("10.") else return false
   end = registrant.find_where(byte => not byte.is_digit()) else return false
   end >= 4 and registrant[end] == '/'

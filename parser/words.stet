@@ -12,9 +12,9 @@ pub fn word_at(tokens: [Token], at: Int) -> Str? {
   if token.kind is :word { token.text } else { none }
 }
 
-// The case of the word doesn't matter.
+// The case of the word doesn't matter. The "in" below "a.org/log-" isn't a word.
 pub fn is_among(tokens: [Token], at: Int, words: Set<Text>) -> Bool {
-  tokens.get(at) is some(token) and words.has(token.key)
+  tokens.get(at) is some(token) and token.kind is not :link and words.has(token.key)
 }
 
 // Whether the token is one of the characters of `marks`.

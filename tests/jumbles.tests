@@ -42,6 +42,10 @@ const text_pieces: List<Text> = [
   "4–5",
   "doi:1",
   "doi:",
+  "https:",
+  "//www.",
+  "10.",
+  "1000/",
   "10.1000/x(1)-",
   "https://doi.org/10.1000/é”).",
   "www.a.org](x",

@@ -133,8 +133,12 @@ expect ending("https://a.org/\u{200b}\n\u{feff}cats/x") == "url=https://a.org/ca
 
 test "a link that another field has part of stays leftover" {
   style = Style.new("mine", :given_family, ["<authors>: <title> (<other>-<year>-<other>)"])
-  expect read_with([style], "Kim Li: Cats (https:\n//a.org/x-2020-y)")
-    == ["whole: Li; title=Cats; leftover=https: //a.org/x; year=2020; leftover=y"]
+  expect read_with([style], "Kim Li: Cats (htt\nps://a.org/x-2020-y)")
+    == ["whole: Li; title=Cats; leftover=htt ps://a.org/x; year=2020; leftover=y"]
+
+  // A mended link has no part to spare, just as one on one line hasn't.
+  text = "Kim Li: Cats (https:{each("\n", "")}//a.org/x-2020-y)"
+  expect read_with([style], text) == ["misfit: leftover={text.replace("\n", " ")}"]
 }
 
 expect ending("https://a.org,\n2019") == "url=https://a.org; leftover=2019"

@@ -232,6 +232,10 @@ fn scatter(edit rng: Rng, text: Str, mark: Str, odds: Int, rare: Str, usual: Str
   scattered
 }
 
+fn is_plain_word(word: Str) -> Bool {
+  not word.is_empty() and word.bytes.all(byte => byte.is_letter() or byte.is_digit())
+}
+
 test "wraps where links can't have ended change nothing" (
   manual: Manual,
   layout: Layout,
@@ -243,6 +247,9 @@ test "wraps where links can't have ended change nothing" (
     entry = write(work, write_authors(work.people, manual), manual)
     link = scatter(edit rng, links[rng.below(links.size)], "|", 3, "|", "")
     ending = endings[rng.below(endings.size)].replace("*", link)
+
+    // NOTES.md has the limit: "2019. Read it all." is just like the entry "1984. London.".
+    if ending.ends_with("all.") and is_plain_word(link.cut_last('|').1 else "") { continue }
 
     // Double spacing only shows if some line breaks off, so each entry has an early wrap.
     entries.push(scatter(edit rng, "{entry} {ending}", " ", 8, "\n", " ").replace_first(" ", "\n"))
@@ -319,8 +326,77 @@ test "an entry or a heading below an unfinished link is found, as it is below a 
   plain = samples[rng.below(samples.size)].plain
   link = unfinished_links[rng.below(unfinished_links.size)]
   below = (odd_entries + plain)[rng.below(odd_entries.size + plain.size)]
-  last = plain[1].replace_first(" ", "\n")
-  text = set_out(["{plain[0]} {link}", below, last], layout)
-  expected = texts_of(set_out(["{plain[0]} https://a.org", below, last], layout))
+
+  // A wrap shows the layout. And a note ends the whole link, which could take in "ISO/IEC".
+  above = plain[0].replace_first(", ", ",\n")
+  text = set_out(["{above} {link}", below, plain[1]], layout)
+  expected = texts_of(set_out(["{above} www.a.org. Accessed 4 May 2019.", below, plain[1]], layout))
   expect (text, texts_of(text)[1..]) == (text, expected[1..])
+}
+
+test "the link above such an entry is kept as far as it goes" {
+  (link, field) = each(
+    ("https:", "leftover=https:"),
+    ("https:/", "leftover=https:/"),
+    ("doi: 10.", "leftover=doi: 10."),
+    ("https://a.org/\nall-about-", "url=https://a.org/all-about-"),
+  )
+
+  expect read("Li, K. (2020). Cats. Verso. {link}\nWorld Bank. (2018). Poverty.") == [
+    "whole: Li; year=2020; title=Cats; venue=Verso; {field}",
+    "whole: World Bank; year=2018; title=Poverty",
+  ]
+}
+
+test "an entry that has lost its mark is still found there" {
+  lost = each("Doe J. Dogs. Lancet. 2020;1:2-3.", "World Bank. Poverty.\nLondon: Verso; 2020.")
+  plain = "Li K. Cats. Lancet. 1986;1:307-10."
+  entries =
+    read("1. {plain} {unfinished_links[each(0..unfinished_links.size)]}\n{lost}\n3. {plain}")
+  expect entries.size == 3 and entries[1] == read(lost)[0]
+}
+
+test "a number that's alone on its line is only a label in a list that has others" {
+  book = "Li, K. (2020). Cats. Verso."
+  expect export_of("{book} doi:10.1/x-\n1.\n{book}") == export_of("{book} doi:10.1/x-1.\n{book}")
+  expect export_of("1.\n{book} doi:10.1/x-\n2.\n{book}") == export_of("{book} doi:10.1/x-\n{book}")
+}
+
+test "text that only looks like the start of a link reads as it does on one line" {
+  entry = each(
+    "Gourley, D. (2002). HTTP:\nThe definitive guide. Verso.",
+    "Li, K. (2020). Moving to https:\na guide. Verso.",
+    "Kim Li. 2020. Cats. In Proceedings of WWW.\nACM.",
+    "Li, K. (2020). Cats. Nature, 10.\n1900/1953.",
+  )
+
+  entries: List<Text> = [entry, entry, entry]
+  expect read(set_out(entries, :numbered))
+    == read(set_out(entries.map(each => each.replace("\n", " ")), :numbered))
+}
+
+test "a long link doesn't make the line above it look like a heading" {
+  link = "https://www.nytimes.com/can-we-get-better-at-|forgetting-some-things-are-not-worth-"
+    + "|remembering-and-science-is-working-out-how-to-do-it.html"
+  text = "Carey, B. (2019). Can we forget? The New\nYork Times. {link.replace("|", each("\n", ""))}"
+  expect read(text) == [
+    "whole: Carey; year=2019; title=Can we forget?; venue=The New York Times; url={link.replace("|", "")}",
+  ]
+}
+
+test "a link that stays leftover is whole in its note" {
+  text =
+    "Li, K. (2020). Cats. Verso. www.a.org https:\n//www.\nB.org/x doi: 10.1/x doi: 10.\n1038/y"
+  expect export_of(text).ends_with("N1  - https://www.B.org/x\nN1  - doi: 10.1038/y\nER  - \n")
+}
+
+test "a heading above the list doesn't hide its indents" {
+  book = "    Li, K. (2020). Cats.\nVerso."
+  text = "{each("References", "Week 1")}\n{book} www.a.org/x-\nNets, 2020.\n{book} www.a.org/y-"
+    + "\n    Handouts\n{book}"
+  expect read(text).last_items(4)[..3] == [
+    "whole: Li; year=2020; title=Cats; venue=Verso; url=www.a.org/x-Nets; leftover=2020.",
+    "whole: Li; year=2020; title=Cats; venue=Verso; url=www.a.org/y-",
+    "misfit: leftover=Handouts",
+  ]
 }

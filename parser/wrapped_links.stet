@@ -1,0 +1,153 @@
+// Mends each link that's wrapped where it can't have ended, before anything else reads the list.
+// Its pieces become tokens that touch, so no later step sees a line break there.
+
+import ./headings { heading_end, starts_line }
+import ./layout { heading_size, lay_out }
+import ./lines { Line, could_start_entry, starts_with_names }
+import ./lines_below_links { has_other_labels, starts_entry }
+import ./links { could_start_link, goes_on, is_unfinished, joined, max_scheme_tokens, word_end }
+import ./prose { is_note_word }
+import ./spans { Span }
+import ./tokens {
+  Mends, Token, are_in_order, are_pieces_of, is_in_a_token, is_visible, starts_link, tokenize,
+}
+import ./words { is_link, is_mark, word_at }
+
+// A line break after an unfinished link. `start` is the link's first token since the last break
+// that it could have ended at, and `below` is the first token of the next line.
+type Break { start: Size, below: Size, is_wrap: Bool }
+
+pub fn tokenize_list(text: Str) -> List<Token> {
+  claim are_pieces_of(result, text) and are_in_order(result)
+  claim every token in result { token.is_true_to(text) }
+  claim every at in 0..text.size {
+    if is_visible(text, at) { is_in_a_token(result, at) }
+  }
+
+  tokenize(text, mends_of(text))
+}
+
+// Returns the text on one line, with no space where a link was unfinished. It has to be part of one
+// entry.
+pub fn with_whole_links(text: Str) -> Text {
+  tokens = tokenize(text)
+  var whole = "", start: Size = 0
+  for Break { below, .. } in find_breaks(tokens, _ => true) {
+    whole.add(text[start..tokens[below - 1].span.end])
+    start = tokens[below].span.start
+  }
+
+  whole.add(text[start..])
+  Span { start: 0, end: whole.size }.unwrapped(whole)
+}
+
+fn mends_of(text: Str) -> Mends {
+  tokens = tokenize(text)
+  find_mends(tokens[heading_size(tokens)..])
+}
+
+fn find_mends(tokens: [Token]) -> Mends {
+  // No link takes in a line that has the form of a syllabus's heading.
+  claim every start in result.link_rests {
+    any at, token in tokens {
+      token.span.start == start and heading_end(tokens, at) is none
+    }
+  }
+
+  all_breaks = find_breaks(tokens, _ => true)
+  var mends = Mends {}
+  if all_breaks.is_empty() { return mends }
+
+  lines = lay_out_unmended(copy tokens, all_breaks)
+  is_labeled = has_other_labels(lines, Set.of(all_breaks.map(each => each.below)))
+  for each in find_breaks(tokens, at => not starts_entry(tokens, lines, at, is_labeled)) {
+    if each.is_wrap { mends.link_rests.add(tokens[each.below].span.start) }
+    start = if each.is_wrap {
+      hidden_start(tokens, each)
+    } else if hides_end(tokens, each) {
+      some(each.start)
+    } else {
+      none
+    }
+
+    if start is some(at) { mends.link_starts.add(tokens[at].span.start) }
+  }
+
+  mends
+}
+
+// Judges the layout as if each link had ended at its break, and each of a syllabus's headings were
+// in line with the entry below it.
+fn lay_out_unmended(take tokens: List<Token>, breaks: [Break]) -> List<Line> {
+  for each in breaks.filter(each => hides_end(tokens, each)) { tokens[each.below - 1].kind = :link }
+  for at in reverse 0..tokens.size {
+    if heading_end(tokens, at) is some(end) and end < tokens.size {
+      tokens[at].indent = tokens[end].indent
+    }
+  }
+
+  lay_out(tokens)
+}
+
+// A link ends at a break unless `is_wrap` says that the line at that token is more of it.
+fn find_breaks(tokens: [Token], is_wrap: pure fn(Size) -> Bool) -> List<Break> {
+  claim every each in result {
+    each.below < tokens.size and each.is_wrap == is_wrap(each.below)
+  }
+
+  var breaks = List<Break>(), at: Size = 0
+  while at < tokens.size {
+    if not could_start_link(tokens, at) and not is_lone_scheme(tokens, at) {
+      at += 1
+      continue
+    }
+
+    var start = at, link = ""
+    loop {
+      end = word_end(tokens, at)
+      link.add(joined(tokens[at..end]))
+      at = end
+      if starts_line(tokens, at) and is_unfinished(link, tokens, at) {
+        goes_on_below = is_wrap(at)
+        breaks.push(Break { start, below: at, is_wrap: goes_on_below })
+        if not goes_on_below { break }
+      } else if at < tokens.size and goes_on(link, tokens, at) {
+        start = at
+      } else {
+        break
+      }
+    }
+  }
+
+  breaks
+}
+
+// Whether a line ends in the start of a link, and not in the middle of a title such as "HTTP: The
+// Definitive Guide" or "Moving to https: A guide".
+fn is_lone_scheme(tokens: [Token], at: Size) -> Bool {
+  if word_at(tokens, at) is not some("http" | "https") or not is_mark(tokens, at + 1, ":") {
+    return false
+  }
+
+  if is_mark(tokens, at + 2, "/") { return starts_line(tokens, at + 3) }
+  starts_line(tokens, at + 2)
+    and (word_at(tokens, at - 1) is none | some("at" | "from") or is_note_word(tokens, at - 1))
+}
+
+// Returns where the link starts, if it takes the line below to show that it's one.
+fn hidden_start(tokens: [Token], wrap: Break) -> Size? {
+  word = tokens[..word_end(tokens, wrap.below)]
+  for at in max(wrap.start, wrap.below - max_scheme_tokens)..wrap.below {
+    if starts_link(joined(word[at..].first_items(max_scheme_tokens))) { return at }
+  }
+
+  none
+}
+
+// Whether the link's last word would pass for prose, as "https:" would, and so take in an entry
+// below. "Lloyd-" below a link may really be prose.
+fn hides_end(tokens: [Token], each: Break) -> Bool {
+  not is_link(tokens, each.below - 1)
+    and not could_start_entry(tokens, each.start)
+    and not starts_with_names(tokens, each.start)
+}
