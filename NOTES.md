@@ -1,8 +1,8 @@
 # Notes
 
 ## Open questions about the spec
-- **Is a second DOI "the first other link"?** We take it that it isn't. The URL is the first link that's no DOI, and a second DOI stays leftover, even one written as "https://doi.org/…".
-- **What's the edition in "3rd ed., rev."?** A span can't skip the "ed.", so we take all of it, rather than "3rd" with "rev." left over.
+- **Can a link have ended inside a DOI or an address that it only holds?** We take it that it can't, so "https://dl.acm.org/doi/10.1145/" and "https://web.archive.org/web/2020/http:" go on in the next line.
+- **What if the line below an unfinished link could be either its rest or an entry?** "2019. Read it all." looks just like "1984. London.". We put rule 8 before rule 15, and leave such a line as it would be below any link. Rule 15 lists those lines.
 
 ## Rules that must always hold
 1. Every field that I get is a piece of my text, or is marked as inherited from an earlier entry.
@@ -13,7 +13,8 @@
 6. A dash gets its authors from the entry just above, and from nowhere else. Beside other names, it gives me one author at most, from the same place there. Below a misfit, it's left unfilled and flagged.
 7. Where numbers, bullets, indents or blank lines mark my entries, the places where lines wrap change no entry, field or flag. With no marks, a line that opens with a person's name, and breaks off later in the list of authors, belongs with the next whenever the two fit as one entry. These are the exceptions:
    - In any layout, a wrapped ending that looks like a syllabus's heading is taken for one.
-   - In any layout, a link that ends a line goes on in the next line's first word, unless a comma closes the link, or that word starts a note, a phrase or another link.
+   - In any layout, a link that ends a line where it could have ended goes on in the next line's first word, unless a comma closes the link, or that word starts a note, a phrase or another link. If that word is capitalized and has no digit, it may flag the entry instead.
+   - In any layout, an unfinished link goes on in that word whatever it is, as rule 15 says.
    - Between blank lines, a wrap after an entry's first word, or its first few, may pass for a heading.
    - With no marks, a heading that looks like a line of authors may join the entry below. So may a publisher with no last period, such as "Springer Verlag, Berlin" in ACM.
    - With no marks, a wrap inside the first name may cut the entry, since "Halpern" above "SD, Ubel PA. …" looks just like "Reports" above "WHO, Li K. …".
@@ -25,6 +26,8 @@
 12. Editors, translators, the edition, the publisher, the DOI and the URL are fields, so the rules above cover them. They come only from text that would otherwise be leftover, and never from a partial entry's unexplained end. They change no entry, other field, flag or chosen style.
 13. In an export, every entry but a syllabus's heading gives exactly one record, in order. No pasted text can add a line to a record or end it.
 14. A record has all its entry's fields and leftover words, and nothing from another entry but inherited authors and its heading.
+15. A wrap in an unfinished link, as defined below, changes no entry, field value, flag or chosen style. Its entry is exported as if the link were on one line, apart from the note that repeats a flagged entry's text. Rule 16 comes first, so a line that looks like the start of an entry isn't joined to the link. That's one that has the list's mark, or whose first word could open an entry, and starts a name or has another sentence or a year after it. Between blank lines, a capitalized word alone may pass for a heading too.
+16. An entry or a heading below an unfinished link never disappears into it. With no marks, an entry whose first word is alone on its line may lose that word, and one with no name, year or second sentence is taken for the link's rest.
 
 ## Other rules that a user would notice
 - A style explains an entry if it accounts for all of it, apart from a closing link or note.
@@ -62,6 +65,7 @@
   - "Vol." and a number, which is the entry's volume. A second one flags the entry.
 - The first sentence after an MLA book's authors is always part of its title, and the last of several initials never is. A year or a volume stays in a title that goes on after it, as in "Berlin. 1945. The Downfall". Any other sentence after a credit or an edition makes the entry a misfit.
 - An edition there, or in an IEEE chapter, is a few words and then "ed.", "edn." or "edition", perhaps followed by ", rev." or the like. That word may only have a capital after an ordinal or a word such as "Revised".
+- A span can't skip the "ed." in "3rd ed., rev.", so the edition is all of that.
 - In IEEE and Harvard, a lower-case "in" or "in:" just after a quoted title is the style's word. It's never part of the venue, even in "in silico Plants", and flags nothing. A capital "In" is only the style's where the entry has the form of a chapter or a paper.
 - A chapter's or a paper's venue is its book or proceedings, without its publisher or its editors, however many there are.
 - In IEEE, a chapter's editors, its volume and an edition that a comma sets off may follow its book in any order, and a comma may follow "Ed." or "Eds.". Any other text between the edition or the editors and the pages or the date is the publisher or leftover. Without either, a publisher is known by its place and colon.
@@ -69,7 +73,11 @@
 - Where a comma joins editors to a publisher, as in an MLA chapter, their names end with the one after "and", or with "et al.". With neither, there's one editor.
 - A chapter's or a paper's publisher, with its place, is the last sentence after its book, unless an earlier one opens with a known place and a colon. A series or a meeting before it is leftover, and so is a volume, a date, a note in brackets or a place alone.
 - A DOI starts at "10.", and is written bare, or after "doi:", "DOI" or a doi.org address. Any other address is a URL, even if it has a DOI in it. Both stop before closing punctuation and at an unmatched bracket.
-- For a wrapped link, a note starts with a known word, a label such as "arXiv:", a quote or a bracket, though not as in "(20)30183-5". A phrase is a plain word or number with another after it. A link that can't have ended, as "https://" or one that ends in a hyphen can't, always goes on.
+- The URL is the first link that's no DOI. A second DOI stays leftover, even one written as "https://doi.org/…".
+- A link is unfinished, and can't have ended, if its line stops after "http:" or "https:", after either slash that follows, or after its opening "www.", or in a DOI that has nothing yet after its first slash, or after a hyphen in it. Where that text could be prose, as "HTTP:", "WWW." and a bare "10." could, the next word has to show that it's a link.
+- Below an unfinished link, a word such as "//a.org", "cats/dogs" or "CVPR.2016.90" can't open an entry, unless it has the list's label or indent. A number alone on its line is only a label if the list has others. In a marked list, a year only shows an entry that has lost its mark if a capitalized word is there too.
+- A link that stays unfinished is kept as far as it goes, and doesn't flag its entry. One with no value, such as "https:", is leftover.
+- For a wrapped link, a note starts with a known word, a label such as "arXiv:", a quote or a bracket, though not as in "(20)30183-5". A phrase is a plain word or number with another after it.
 - In an export, a control character in a value becomes a space, since some programs end a line or a file at one.
 - A style puts initials first if its names are `:initials_family`. README.md has its rule for an entry that opens with one word and a comma. A word may have apostrophes and hyphens, as "O'Brien" and "Lévi-Strauss" do. "W3C" is all capitals, and a word in a script that has none isn't.
 - An organization, or a name of one word, is all `family`. A particle such as "van" is part of the family name, unless it's written after the given names.
