@@ -1,18 +1,19 @@
 # Notes
 
 ## Open questions about the spec
-- **Can a link have ended inside a DOI or an address that it only holds?** We take it that it can't, so "https://dl.acm.org/doi/10.1145/" and "https://web.archive.org/web/2020/http:" go on in the next line.
-- **What if the line below an unfinished link could be either its rest or an entry?** "2019. Read it all." looks just like "1984. London.". We put rule 8 before rule 15, and leave such a line as it would be below any link. Rule 15 lists those lines.
+- **What if a wrap leaves an entry's own number alone on a line?** "2" below "10.1038/s41586-020-2649-" and "1987" below "Knopf," look just like page numbers. Skipping them would break rules 7 and 15, so where the text shows that such a number is the entry's, we keep it, as rule 19 says. Anywhere else the two can't be told apart, and we skip it, since no bare number could be skipped in a marked list otherwise.
+- **Should a page number come back at all?** Rule 3 says that no text is lost, so we return it in the list's leftover, though not in any entry's.
 
 ## Rules that must always hold
 1. Every field that I get is a piece of my text, or is marked as inherited from an earlier entry.
 2. No piece of my text is in two fields, or in two entries.
-3. None of my text is lost. Whatever isn't a field, a label, punctuation or white space comes back as leftover. Only the style's own marks and words count as punctuation, those that join names or repeat or omit authors, and those that only mark or close a field, such as "Translated by", an edition's "ed.", "doi:" and "https://doi.org/".
+3. None of my text is lost. Whatever isn't a field, a label, punctuation or white space comes back as leftover, and a page number comes back as the list's. Only the style's own marks and words count as punctuation, those that join names or repeat or omit authors, and those that only mark or close a field, such as "Translated by", an edition's "ed.", "doi:" and "https://doi.org/".
 4. The style that's chosen explains at least as many entries as any other that I offered.
 5. An entry that doesn't fit that style is flagged and has no fields, and a field that's missing stays missing.
 6. A dash gets its authors from the entry just above, and from nowhere else. Beside other names, it gives me one author at most, from the same place there. Below a misfit, it's left unfilled and flagged.
 7. Where numbers, bullets, indents or blank lines mark my entries, the places where lines wrap change no entry, field or flag. With no marks, a line that opens with a person's name, and breaks off later in the list of authors, belongs with the next whenever the two fit as one entry. These are the exceptions:
    - In any layout, a wrapped ending that looks like a syllabus's heading is taken for one.
+   - In any layout, a wrap that leaves a line with the form of a page number loses that line, unless rule 19 keeps it.
    - In any layout, a link that ends a line where it could have ended goes on in the next line's first word, unless a comma closes the link, or that word starts a note, a phrase or another link. If that word is capitalized and has no digit, it may flag the entry instead.
    - In any layout, an unfinished link goes on in that word whatever it is, as rule 15 says.
    - Between blank lines, a wrap after an entry's first word, or its first few, may pass for a heading.
@@ -26,8 +27,14 @@
 12. Editors, translators, the edition, the publisher, the DOI and the URL are fields, so the rules above cover them. They come only from text that would otherwise be leftover, and never from a partial entry's unexplained end. They change no entry, other field, flag or chosen style.
 13. In an export, every entry but a syllabus's heading gives exactly one record, in order. No pasted text can add a line to a record or end it.
 14. A record has all its entry's fields and leftover words, and nothing from another entry but inherited authors and its heading.
-15. A wrap in an unfinished link, as defined below, changes no entry, field value, flag or chosen style. Its entry is exported as if the link were on one line, apart from the note that repeats a flagged entry's text. Rule 16 comes first, so a line that looks like the start of an entry isn't joined to the link. That's one that has the list's mark, or whose first word could open an entry, and starts a name or has another sentence or a year after it. Between blank lines, a capitalized word alone may pass for a heading too.
+15. A wrap in an unfinished link, as defined below, changes no entry, field value, flag or chosen style. Its entry is exported as if the link were on one line, apart from the note that repeats a flagged entry's text. Rule 16 comes first, so a line that looks like the start of an entry isn't joined to the link. That's one that has the list's mark, or whose first word could open an entry, and starts a name or has another sentence or a year after it. Between blank lines, a capitalized word alone may pass for a heading too. Rule 19 says when a number alone is the link's.
 16. An entry or a heading below an unfinished link never disappears into it. With no marks, an entry whose first word is alone on its line may lose that word, and one with no name, year or second sentence is taken for the link's rest.
+17. A page number, as README.md defines it, is never an entry or a record of its own, and never joins two entries. The list has the entries, fields, flags and chosen style that it has without that line. It's exported the same too, apart from the note that repeats a flagged entry's text.
+18. Skipping page numbers changes nothing in a list that has none.
+19. Rules 7 and 15 come before rule 17, so a number alone on its line is no page number in these places:
+    - In a DOI that would have fewer than four digits before its first slash without it.
+    - Below an unfinished link, the dash of a range, or a label such as "vol." or "p.", if a note, a link or a closing mark follows it. A link that stops at its scheme or its "www." doesn't count.
+    - At the end of an entry, below such a link. In a marked list, that also goes for one just below such a dash or label, or below a number and a comma, a colon or a semicolon, and for a year below a comma or a month. But it's a page number if it has the indent that marks the entries.
 
 ## Other rules that a user would notice
 - A style explains an entry if it accounts for all of it, apart from a closing link or note.
@@ -47,6 +54,9 @@
 - With no marks, an entry is tried across at most 16 line breaks that could each have started another, and 3 that were likely to, not counting those in a list of five or more authors or editors. What's beyond them comes back as a flagged entry.
 - A syllabus's heading is a line that's just "Week", "Unit", "Session" or "Lecture", in any case, and a number in digits, perhaps followed by a colon or a dash and any text with no period. The next line has to start an entry or be another heading, or the list has to end. It's a misfit in every layout and style, so a dash below it is left unfilled.
 - The next line starts an entry there if it has the list's mark. With no marks, it does if it fits, opens with a name or holds a year, unless it reads better as the rest of the entry above. If it lacks the list's mark, it has to fit, or open with a name such as "Doe, J.,". The layout is judged without such headings, and blank lines beside them only mark entries if the list has other blank lines too.
+- Blank lines beside a page number only mark entries if the list has other blank lines too. Those around the list or below its heading don't count, and those beside a syllabus's heading only count for another such heading.
+- A page number has the digits 0 to 9, just one hyphen or dash on each side if any, and white space after "Page" and around "of", which may be in any case too.
+- A number alone on its line, with no period or bracket, is never a label.
 - Only a well-known heading on the first line is set aside. Any other that isn't a syllabus's, such as "Books", is a flagged entry if it's the first line or a blank line or a mark sets it off. Otherwise it's the end of the entry above. A running header in the middle of an entry isn't recognized.
 - Links, and notes such as "Retrieved from …" or "(Reprint)", may end an entry without flagging it. A title or a venue never holds a link.
 - An entry's last period may be missing, and so may the style's period after an initial, a question mark or a quoted sentence, or before "(2020)".
@@ -75,7 +85,8 @@
 - A DOI starts at "10.", and is written bare, or after "doi:", "DOI" or a doi.org address. Any other address is a URL, even if it has a DOI in it. Both stop before closing punctuation and at an unmatched bracket.
 - The URL is the first link that's no DOI. A second DOI stays leftover, even one written as "https://doi.org/…".
 - A link is unfinished, and can't have ended, if its line stops after "http:" or "https:", after either slash that follows, or after its opening "www.", or in a DOI that has nothing yet after its first slash, or after a hyphen in it. Where that text could be prose, as "HTTP:", "WWW." and a bare "10." could, the next word has to show that it's a link.
-- Below an unfinished link, a word such as "//a.org", "cats/dogs" or "CVPR.2016.90" can't open an entry, unless it has the list's label or indent. A number alone on its line is only a label if the list has others. In a marked list, a year only shows an entry that has lost its mark if a capitalized word is there too.
+- That goes for a DOI or an address that a link only holds too, so "https://dl.acm.org/doi/10.1145/" and "https://web.archive.org/web/2020/http:" go on in the next line.
+- Below an unfinished link, a word such as "//a.org", "cats/dogs" or "CVPR.2016.90" can't open an entry, unless it has the list's label or indent. A "1." alone on its line is only a label if the list has others. In a marked list, a year only shows an entry that has lost its mark if a capitalized word is there too.
 - A link that stays unfinished is kept as far as it goes, and doesn't flag its entry. One with no value, such as "https:", is leftover.
 - For a wrapped link, a note starts with a known word, a label such as "arXiv:", a quote or a bracket, though not as in "(20)30183-5". A phrase is a plain word or number with another after it.
 - In an export, a control character in a value becomes a space, since some programs end a line or a file at one.
