@@ -16,6 +16,7 @@ import ./parser/lists {
   Attempt, are_all_misfits, authors_are_listed, authors_are_traced, headings_stand_alone,
   misfits_have_no_fields, never_overlap, parts_are_whole_characters, read_list,
 }
+import ./parser/page_numbers { find_page_numbers }
 import ./parser/patterns
 import ./parser/people
 import ./parser/roles
@@ -45,6 +46,8 @@ pub data ReferenceList {
   // A first line such as "References", which belongs to no entry.
   heading: Span?,
   entries: List<Entry>,
+  // The lines such as "Page 3" that were skipped, in order.
+  page_numbers: List<Span> = [],
 }
 
 // Reads the list in each style, and returns the reading that wholly explains the most entries. A
@@ -116,7 +119,7 @@ pub fn parse(text: Str, styles: [Style]) -> ReferenceList {
   // unless it's spelled out in the chosen style, joins or omits names, or only marks or closes a
   // field.
   claim if result.style is some(chosen) {
-    every token in tokenize_list(text) {
+    every token in tokenize_list(text, result.page_numbers) {
       (result.heading is some(heading) and heading.covers(token.span))
         or is_accounted_for(token, result.entries, styles[chosen])
     }
@@ -125,7 +128,9 @@ pub fn parse(text: Str, styles: [Style]) -> ReferenceList {
   // A line such as "Week 2" is a misfit of its own, if the next starts an entry or the list ends.
   claim headings_stand_alone(
     result.entries,
-    tokenize_list(text)[heading_size(tokenize_list(text))..],
+    tokenize_list(text, result.page_numbers)[
+      heading_size(tokenize_list(text, result.page_numbers))..
+    ],
   )
 
   // Nothing is made up for an entry that doesn't fit.
@@ -181,7 +186,8 @@ pub fn parse(text: Str, styles: [Style]) -> ReferenceList {
     }
   }
 
-  all_tokens = tokenize_list(text)
+  page_numbers = find_page_numbers(text)
+  all_tokens = tokenize_list(text, page_numbers)
   skipped = heading_size(all_tokens)
   tokens = all_tokens[skipped..]
   lines = lay_out(tokens)
@@ -194,30 +200,36 @@ pub fn parse(text: Str, styles: [Style]) -> ReferenceList {
     Span { start: all_tokens[0].span.start, end: all_tokens[skipped - 1].span.end }
   }
 
-  ReferenceList { style: chosen, rivals, heading, entries: take best.entries }
+  ReferenceList { style: chosen, rivals, heading, entries: take best.entries, page_numbers }
 }
 
-// All the text that's neither a field, a label nor the style's punctuation, in order.
+// All the text that's neither a field, a label nor the style's punctuation, in order. That includes
+// each page number, even one that a field or other leftover runs across.
 pub fn ReferenceList.leftover(self) -> List<Span> {
   spec below_heading = @entries.flat_map(entry => entry.spans_with_role(:leftover))
-  claim result == if @heading is some(heading) { [heading] + below_heading } else { below_heading }
+  spec read = if @heading is some(heading) { [heading] + below_heading } else { below_heading }
+  claim is_permutation(result, read + @page_numbers)
+  claim every at in 1..result.size { result[at - 1].start <= result[at].start }
 
   var leftover = List<Span>()
   if @heading is some(heading) { leftover.push(heading) }
   for entry in @entries { leftover.extend(entry.leftover()) }
-  leftover
+  leftover.extend(@page_numbers)
+  leftover.sorted_by(span => span.start)
 }
 
 // What one style would give, for claims to compare.
 fn reading_in(text: Str, candidate: Style) -> Attempt {
-  all_tokens = tokenize_list(text)
+  all_tokens = tokenize_list(text, find_page_numbers(text))
   tokens = all_tokens[heading_size(all_tokens)..]
   read_list(tokens, lay_out(tokens), candidate)
 }
 
-// Whether the byte is in the heading, or in a part of some entry.
+// Whether the byte is in the heading, in a page number, or in a part of some entry.
 spec fn ReferenceList.holds(self, at: Int) -> Bool {
-  (@heading is some(heading) and heading.holds(at)) or any entry in @entries {
-    any part in entry.parts { part.span.holds(at) }
-  }
+  (@heading is some(heading) and heading.holds(at))
+    or (any line in @page_numbers { line.holds(at) })
+    or any entry in @entries {
+      any part in entry.parts { part.span.holds(at) }
+    }
 }

@@ -21,9 +21,15 @@ pub data Token {
   letter_count: Int,  // This is 0 for anything but a word.
 }
 
-// The bytes at which a link starts, though its own line may not show that, and those at which one
-// goes on from the line above. A token there touches the one before it.
-pub data Mends { link_starts: Set<Size> = Set(), link_rests: Set<Size> = Set() }
+// What to read otherwise than it's written, by the byte at which it starts.
+pub data Mends {
+  // A link starts here, though its own line may not show that.
+  link_starts: Set<Size> = Set(),
+  // A link goes on here from the line above, so the token touches the one before it.
+  link_rests: Set<Size> = Set(),
+  // A whole line to leave out, with where its text ends.
+  skipped_lines: Map<Size, Size> = Map(),
+}
 
 const tab_width = 8
 
@@ -31,7 +37,7 @@ pub fn tokenize(text: Str, mends: Mends = Mends {}) -> List<Token> {
   claim are_pieces_of(result, text) and are_in_order(result)
   claim every token in result { token.is_true_to(text) }
   claim every at in 0..text.size {
-    if is_visible(text, at) { is_in_a_token(result, at) }
+    if is_visible(text, at) { is_in_a_token(result, at) or mends.skips(at) }
   }
 
   var tokens = List<Token>(), at: Size = 0
@@ -39,7 +45,12 @@ pub fn tokenize(text: Str, mends: Mends = Mends {}) -> List<Token> {
     invariant every token in tokens { token.span.end <= at }
     invariant every token in tokens { token.is_true_to(text) }
 
-    start = space_end(text, at)
+    var start = space_end(text, at), skipped_count = 0
+    while mends.skipped_lines.get(start) is some(line_end) {
+      start = space_end(text, line_end)
+      skipped_count += 1
+    }
+
     if start == text.size { break }
 
     is_rest = mends.link_rests.has(start)
@@ -50,7 +61,7 @@ pub fn tokenize(text: Str, mends: Mends = Mends {}) -> List<Token> {
       text: text[start..end],
       span: Span { start, end },
       kind,
-      gap: gap_of(space),
+      gap: gap_of(space, skipped_count),
       indent: indent_of(space),
       key: text[start..end].lower_ascii(),
       letter_count: if kind is :word {
@@ -93,13 +104,13 @@ fn scan(text: Str, start: Size, is_link: Bool) -> (Kind, Size) {
 
 fn char_at(text: Str, at: Size) -> Char? { text.bytes.decode_char(at)?.0 }
 
-fn run_end(text: Str, start: Size, belongs: fn(Char) -> Bool) -> Size {
+pub fn run_end(text: Str, start: Size, belongs: fn(Char) -> Bool) -> Size {
   var end = start
   while char_at(text, end) is some(c) and belongs(c) { end += c.utf8_size() }
   end
 }
 
-fn space_end(text: Str, start: Size) -> Size {
+pub fn space_end(text: Str, start: Size) -> Size {
   require start <= text.size
   claim start <= result <= text.size
   claim every at in start..result { not is_visible(text, at) }
@@ -126,9 +137,9 @@ pub fn is_bare_doi(rest: [u8]) -> Bool {
 }
 
 // Pasted text often has a zero-width space or a byte order mark in it.
-fn is_space(c: Char) -> Bool { c.is_space() or c is '\u{200b}' | '\u{feff}' }
+pub fn is_space(c: Char) -> Bool { c.is_space() or c is '\u{200b}' | '\u{feff}' }
 
-fn is_dash(c: Char) -> Bool {
+pub fn is_dash(c: Char) -> Bool {
   c is '-' | '_' | '\u{2010}'..='\u{2015}' | '−' | '─' | '⸺' | '⸻'
 }
 
@@ -143,15 +154,20 @@ table straightened(c: Char) -> Char {
   else              => c
 }
 
-fn gap_of(space: Str) -> Gap {
-  var breaks = 0, previous: Char = ' '
+// Each line that's skipped in the space takes one line break with it.
+fn gap_of(space: Str, skipped_count: Int) -> Gap {
+  var breaks = -skipped_count, previous: Char = ' '
   for c in space.chars {
     if is_line_break(c) and not (previous == '\r' and c == '\n') { breaks += 1 }
     previous = c
   }
 
   match breaks {
-    0 => if space.is_empty() { :touching } else { :space }
+    0 => if space.is_empty() or (skipped_count > 0 and indent_of(space) == 0) {
+      :touching
+    } else {
+      :space
+    }
     1 => :new_line
     else => :blank_line
   }
@@ -175,6 +191,10 @@ pub spec fn is_visible(text: Str, at: Int) -> Bool {
   text.bytes.decode_char(at) is some((c, _))
     and not c.is_space()
     and c is not '\u{200b}' | '\u{feff}'
+}
+
+pub spec fn Mends.skips(self, at: Int) -> Bool {
+  any start, end in @skipped_lines { start <= at < end }
 }
 
 // Whether the token says what's written at its span.

@@ -6,6 +6,7 @@ import ./layout { heading_size, lay_out }
 import ./lines { Line, could_start_entry, starts_with_names }
 import ./lines_below_links { has_other_labels, starts_entry }
 import ./links { could_start_link, goes_on, is_unfinished, joined, max_scheme_tokens, word_end }
+import ./page_numbers { skipping }
 import ./prose { is_note_word }
 import ./spans { Span }
 import ./tokens {
@@ -17,14 +18,18 @@ import ./words { is_link, is_mark, word_at }
 // that it could have ended at, and `below` is the first token of the next line.
 type Break { start: Size, below: Size, is_wrap: Bool }
 
-pub fn tokenize_list(text: Str) -> List<Token> {
+pub fn tokenize_list(text: Str, page_numbers: [Span]) -> List<Token> {
   claim are_pieces_of(result, text) and are_in_order(result)
   claim every token in result { token.is_true_to(text) }
   claim every at in 0..text.size {
-    if is_visible(text, at) { is_in_a_token(result, at) }
+    if is_visible(text, at) {
+      is_in_a_token(result, at) or any line in page_numbers { line.holds(at) }
+    }
   }
 
-  tokenize(text, mends_of(text))
+  skips = skipping(page_numbers)
+  links = link_mends_of(text, skips)
+  tokenize(text, Mends { ..skips, link_starts: links.link_starts, link_rests: links.link_rests })
 }
 
 // Returns the text on one line, with no space where a link was unfinished. It has to be part of one
@@ -41,8 +46,8 @@ pub fn with_whole_links(text: Str) -> Text {
   Span { start: 0, end: whole.size }.unwrapped(whole)
 }
 
-fn mends_of(text: Str) -> Mends {
-  tokens = tokenize(text)
+fn link_mends_of(text: Str, skips: Mends) -> Mends {
+  tokens = tokenize(text, skips)
   find_mends(tokens[heading_size(tokens)..])
 }
 

@@ -1,0 +1,50 @@
+// Finds the lines that only hold a page's number. The tokenizer skips them, so no later step sees
+// them.
+
+import unicode
+import ./spans { Span, is_line_break }
+import ./tokens { Mends, is_dash, is_space, run_end, space_end }
+
+const max_digits = 4
+
+// Returns them in order, without the white space around them.
+pub fn find_page_numbers(text: Str) -> List<Span> {
+  var found = List<Span>(), at: Size = 0
+  while at < text.size {
+    start = space_end(text, at)
+    at = run_end(text, start, c => not is_line_break(c))
+    (line, _) = unicode.split_suffix_where(text[start..at], is_space)
+    if has_page_form(line) { found.push(Span { start, end: start + line.size }) }
+  }
+
+  found
+}
+
+// Returns what the tokenizer needs in order to skip them.
+pub fn skipping(page_numbers: [Span]) -> Mends {
+  Mends { skipped_lines: Map.of(page_numbers, line => (line.start, line.end)) }
+}
+
+fn has_page_form(line: Str) -> Bool { is_between_dashes(line) or is_after_page(line) }
+
+// Such as "- 7 -".
+fn is_between_dashes(line: Str) -> Bool {
+  (open, rest) = unicode.split_prefix_where(line, is_dash)
+  (inside, close) = unicode.split_suffix_where(rest, is_dash)
+  [open, close].all(dash => dash.char_count() == 1 and dash != "_")
+    and is_short_number(unicode.trim_where(inside, is_space))
+}
+
+// Such as "Page 3 of 12". But "page3" may be the end of a link.
+fn is_after_page(line: Str) -> Bool {
+  if not line.first_bytes("page".size).equals_no_case_ascii("page") { return false }
+  match unicode.split_where(line.lower_ascii(), is_space).filter(word => not word.is_empty()) {
+    ["page", number] => is_short_number(number)
+    ["page", number, "of", total] => is_short_number(number) and is_short_number(total)
+    else => false
+  }
+}
+
+fn is_short_number(word: Str) -> Bool {
+  1 <= word.size <= max_digits and word.bytes.all(byte => byte.is_digit())
+}

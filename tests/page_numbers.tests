@@ -1,0 +1,132 @@
+// A list reads and exports as it does without the lines that only hold a page's number.
+
+import references
+import references/ris
+import references/styles
+import ./readings { read, style_of }
+
+fn export_of(text: Str) -> Text { ris.write(text, references.parse(text, styles.all())) }
+
+fn skipped_in(text: Str) -> List<Text> {
+  references.parse(text, styles.all()).page_numbers.map(line => copy line.raw(text))
+}
+
+const zou = "Zou, H. (2005). Nets. Verso."
+const zuse = "Zuse, K. (1969). Calculating space. Vieweg."
+
+test "each form is skipped, on any line" {
+  line =
+    each("- 7 -", "–7–", "—\u{a0}1234 -", "Page 3", "page\t3", "PAGE 9999 OF  9999", "Page 3 of 12")
+
+  padded = each("{line}", " \t{line} ", "\u{feff}{line}\u{200b}")
+  var lines: List<Text> = ["References", zou, zuse]
+  lines.insert(each(0..=3), padded)
+  text = lines.join(each("\n", "\r\n", "\u{c}"))
+  expect skipped_in(text) == [line]
+  expect export_of(text) == export_of("{zou}\n{zuse}")
+}
+
+test "no other line is" {
+  line = each(
+    "- 7",
+    "7 -",
+    "- -",
+    "-- 7 --",
+    "_7_",
+    "- 12345 -",
+    "- 7 8 -",
+    "- iv -",
+    "Page",
+    "Page3",
+    "Pages 3",
+    "Page 3.",
+    "Page iv",
+    "Page 12345",
+    "Page 3 of",
+    "Page 3 to 12",
+    "Page 3 of 12345",
+    "Page 3 of 12 Cats",
+    "See page 3",
+    "p. 3",
+    "3 of 12",
+  )
+
+  expect skipped_in("{zou}\n{line}\n{zuse}") == []
+}
+
+test "page numbers alone give no entry" {
+  text = each("Page 1", "- 1 -\n\n- 2 -\n", "Page 1\nReferences\nPage 2")
+  expect read(text) == [] and export_of(text) == ""
+}
+
+test "they come back in the list's leftover, and in no entry's" {
+  text = "Page 1\nReferences\n{zou} Read it.\n- 2 -\n{zuse} Skim it.\nPage 3"
+  list = references.parse(text, styles.all())
+  expect list.leftover().map(span => span.raw(text))
+    == ["Page 1", "References", "Read it.", "- 2 -", "Skim it.", "Page 3"]
+  expect list.entries.map(entry => entry.leftover().size) == [1, 1]
+}
+
+test "a syllabus's heading is found above one" {
+  text = "Week 1\n{zou}\nWeek 2\nPage 2\n{zuse}"
+  expect read(text) == [
+    "misfit: leftover=Week 1",
+    "whole: Zou; year=2005; title=Nets; venue=Verso",
+    "misfit: leftover=Week 2",
+    "whole: Zuse; year=1969; title=Calculating space; venue=Vieweg",
+  ]
+
+  // Editors strip the space that ends an ER line.
+  expect export_of(text).replace("ER  - \n", "ER\n") == """
+    TY  - BOOK
+    AU  - Zou, H.
+    PY  - 2005
+    TI  - Nets
+    PB  - Verso
+    KW  - Week 1
+    ER
+    TY  - BOOK
+    AU  - Zuse, K.
+    PY  - 1969
+    TI  - Calculating space
+    PB  - Vieweg
+    KW  - Week 2
+    ER
+
+    """
+}
+
+test "one isn't taken for a line of a hanging entry" {
+  text = """
+    Roe, A. (2020). Cats and their habits.
+    Page 3 of 12
+        Nature, 12(3), 1–9. https://doi.org/10.1038/nature14539
+    PAGE 4
+    Zou, H. (2005). Nets. Verso.
+    """
+
+  expect style_of(text) == "APA"
+  expect read(text) == [
+    "whole: Roe; year=2020; title=Cats and their habits; venue=Nature; volume=12; issue=3; pages=1–9; doi=10.1038/nature14539",
+    "whole: Zou; year=2005; title=Nets; venue=Verso",
+  ]
+
+  expect export_of(text) == export_of(text.replace("Page 3 of 12\n", "").replace("PAGE 4\n", ""))
+}
+
+test "a running header and a Roman numeral aren't skipped" {
+  text = """
+    1. Roe A. Cats. Lancet. 2020;395(1):497-506.
+    214 THE LANCET
+    2. Li K. Owls. Lancet. 2022;399(3):10-19.
+    xiv
+    3. Poe B. Dogs. Lancet. 2021;397(2):1-9.
+    """
+
+  expect style_of(text) == "Vancouver"
+  expect read(text) == [
+    "partial: Roe; title=Cats; venue=Lancet; year=2020; volume=395; issue=1; pages=497-506; leftover=214 THE LANCET",
+    "partial: Li; title=Owls; venue=Lancet; year=2022; volume=399; issue=3; pages=10-19; leftover=xiv",
+    "whole: Poe; title=Dogs; venue=Lancet; year=2021; volume=397; issue=2; pages=1-9",
+  ]
+}
