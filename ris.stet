@@ -4,6 +4,7 @@ pub module
 
 import unicode
 import ./parser/authors { editor_note_end }
+import ./parser/page_numbers { without_page_numbers }
 import ./parser/tokens { tokenize }
 import ./parser/work_kinds { kind_of }
 import ./parser/wrapped_links { with_whole_links }
@@ -104,7 +105,8 @@ fn record_of(text: Str, entry: Entry, heading: Span?) -> Record {
   } else {
     if entry.omits_authors { record.add(:n1, "et al.") }
     for piece in entry.leftover() {
-      if has_letter_or_digit(piece.raw(text)) { record.add(:n1, with_whole_links(piece.raw(text))) }
+      note = without_page_numbers(piece.raw(text))
+      if has_letter_or_digit(note) { record.add(:n1, with_whole_links(note)) }
     }
   }
 
@@ -147,9 +149,8 @@ fn authors_are_editors(text: Str, entry: Entry) -> Bool {
   opens_editors = parts.get(end)?.role is some(:editor_family | :editor_given)
     and parts[last + 1..end].all(part => part.role is :punctuation)
 
-  not opens_editors
-    and editor_note_end(tokenize(text[parts[last].span.end..parts[end - 1].span.end]), 0)
-      is not none
+  after_names = without_page_numbers(text[parts[last].span.end..parts[end - 1].span.end])
+  not opens_editors and editor_note_end(tokenize(after_names), 0) is not none
 }
 
 fn has_letter_or_digit(text: Str) -> Bool {

@@ -25,6 +25,21 @@ pub fn skipping(page_numbers: [Span]) -> Mends {
   Mends { skipped_lines: Map.of(page_numbers, line => (line.start, line.end)) }
 }
 
+// Returns a piece of one entry with its page numbers' lines left blank. No such piece starts or
+// ends in a page number, so its first and last lines always stay.
+pub fn without_page_numbers(piece: Str) -> Text {
+  var rest = "", start: Size = 0
+  for line in find_page_numbers(piece) {
+    (above, _) = unicode.split_suffix_where(piece[start..line.start], c => not is_line_break(c))
+    end = run_end(piece, line.end, c => not is_line_break(c))
+    if above.is_empty() or end == piece.size { continue }
+    rest.add(above)
+    start = end
+  }
+
+  rest + piece[start..]
+}
+
 fn has_page_form(line: Str) -> Bool { is_between_dashes(line) or is_after_page(line) }
 
 // Such as "- 7 -".

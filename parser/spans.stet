@@ -1,6 +1,7 @@
 // Positions in the caller's text.
 
 import unicode
+import ./page_numbers { without_page_numbers }
 
 // The bytes of a text from `start` up to but not including `end`.
 pub data Span { start: Size, end: Size }
@@ -15,13 +16,15 @@ pub fn Span.raw(self, text: Str) -> Str {
   text[@start..@end]
 }
 
-// Returns the span on one line, with single spaces. `text` has to be the text that was parsed.
+// Returns the span on one line, with single spaces, and without any page number that it runs
+// across. `text` has to be the text that was parsed.
 // A hyphen at the end of a line is kept, since "self-" and "infor-" can't be told apart.
 pub fn Span.unwrapped(self, text: Str) -> Text {
   require @fits_in(text)
 
   var joined = "", is_inside_word = true
-  for line in unicode.split_where(@raw(text), is_line_break) {
+  lines = without_page_numbers(@raw(text))
+  for line in unicode.split_where(lines, is_line_break) {
     words = unicode.words(line)
     for index, word in words {
       // The hyphen in "pre- and post-war" stands for the rest of its word.

@@ -33,3 +33,13 @@ test "a wrap at any space, or after any hyphen inside a word, is undone" {
     }
   }
 }
+
+test "a page number that a span runs across is left out" {
+  expect unwrap("A long\n\u{200b} Page 3 \r\n- 4 -\n\ntitle") == "A long title"
+  expect unwrap("self-\n- 7 -\naware") == "self-aware"
+}
+
+test "but a span may start or end with words that look like one" {
+  expect unwrap("Page 3\nof the\nPage 4") == "Page 3 of the Page 4"
+  expect unwrap(" Page 3\nof it") == "Page 3 of it"
+}

@@ -130,3 +130,21 @@ test "a running header and a Roman numeral aren't skipped" {
     "whole: Poe; title=Dogs; venue=Lancet; year=2021; volume=397; issue=2; pages=1-9",
   ]
 }
+
+// Each | is a wrap, with or without a page number in it.
+test "one inside a field, a link or a note isn't in its value" {
+  entry = each(
+    "Roe, A., & van der|Berg, J.|P. (2020). Cats and|their self-|control. The New|York Times.",
+    "Roe, A.|(Ed.). (2020). Cats. Verso. Retrieved|May 4, 2019.",
+    "Roe, A. (2020). Cats. In J. Doe|(Ed.), Pets (pp. 1–|9). W. W.|Norton.",
+    "Roe, A. (2020). Cats. Verso. https:|//doi.org/10.|1109/|CVPR.2016.|90.",
+    "Roe, A. (2020). Cats. Verso. www.a.org https://www.|B.org/all-about-|Nets",
+    "Roe, A. (2020). Cats. Verso. (|(https://a.org).",
+    "Roe, A., personal|letter.",
+  )
+
+  plain = "1. {entry.replace("|", "\n")}\n2. {zou}\n3. {zuse}"
+  paged = "1. {entry.replace("|", "\n{each("Page 3", "- 7 -")}\n")}\n2. {zou}\n3. {zuse}"
+  expect read(paged) == read(plain)
+  expect export_of(paged) == export_of(plain)
+}
