@@ -29,6 +29,8 @@ pub data Mends {
   link_rests: Set<Size> = Set(),
   // A whole line to leave out, with where its text ends.
   skipped_lines: Map<Size, Size> = Map(),
+  // The blank lines above this token don't count.
+  single_breaks: Set<Size> = Set(),
 }
 
 const tab_width = 8
@@ -57,11 +59,12 @@ pub fn tokenize(text: Str, mends: Mends = Mends {}) -> List<Token> {
     is_link = mends.link_starts.has(start) or (is_rest and tokens.last()?.kind is some(:link))
     (kind, end) = scan(text, start, is_link)
     space = if is_rest { "" } else { text[at..start] }
+    gap = gap_of(space, skipped_count)
     tokens.push(Token {
       text: text[start..end],
       span: Span { start, end },
       kind,
-      gap: gap_of(space, skipped_count),
+      gap: if gap is :blank_line and mends.single_breaks.has(start) { :new_line } else { gap },
       indent: indent_of(space),
       key: text[start..end].lower_ascii(),
       letter_count: if kind is :word {

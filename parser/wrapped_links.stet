@@ -27,7 +27,7 @@ pub fn tokenize_list(text: Str, page_numbers: [Span]) -> List<Token> {
     }
   }
 
-  skips = skipping(page_numbers)
+  skips = skipping(text, page_numbers)
   links = link_mends_of(text, skips)
   tokenize(text, Mends { ..skips, link_starts: links.link_starts, link_rests: links.link_rests })
 }

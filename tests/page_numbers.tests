@@ -148,3 +148,59 @@ test "one inside a field, a link or a note isn't in its value" {
   expect read(paged) == read(plain)
   expect export_of(paged) == export_of(plain)
 }
+
+test "one between dashes doesn't stand for the author above" {
+  text = """
+    Achebe, Chinua. Things Fall Apart. Anchor Books, 1994.
+
+    - 7 -
+
+    Morrison, Toni. Beloved. Knopf, 1987.
+
+    – 8 –
+
+    Woolf, Virginia. Mrs. Dalloway. Harcourt, 1925.
+    """
+
+  expect style_of(text) == "MLA"
+  expect read(text) == [
+    "whole: Achebe; title=Things Fall Apart; venue=Anchor Books; year=1994",
+    "whole: Morrison; title=Beloved; venue=Knopf; year=1987",
+    "whole: Woolf; title=Mrs. Dalloway; venue=Harcourt; year=1925",
+  ]
+
+  expect export_of(text) == export_of(text.replace("- 7 -\n", "").replace("– 8 –\n", ""))
+}
+
+// The | is a page break, with a blank line on either side of its number or on both.
+fn with_blank_break(text: Str, shape: Size) -> Text {
+  text.replace("|", ["\n\nPage 2\n", "\nPage 2\n\n", "\n\nPage 2\n\n\u{c}"][shape])
+}
+
+test "blank lines beside one mark nothing in a list that has no others" {
+  text = each(
+    "Roe, A. (2020). Cats.|Basic Books.\n{zou}",
+    "\n\nReferences\n\nRoe, A. (2020). Cats.|Basic Books.\n{zou}\n\n",
+    "Week 1\n\nRoe, A. (2020). Cats.|Basic Books.\n\nWeek 2\n\n{zou}",
+    "Roe, A. (2020). Cats.|    Basic Books.\n{zou}",
+    "1. Roe, A. (2020). Cats.|Basic Books.\n2. {zou}\n3. {zuse}",
+    "1. {zou}\nWeek 2|2. Handouts\n3. {zuse}",
+  )
+
+  expect read(with_blank_break(text, each(0..3))) == read(text.replace("|", "\n"))
+}
+
+test "but they do in one that has" {
+  text = with_blank_break("{zou}\n\n{zuse}|Handouts\n\n{zou}", each(0..3))
+  expect read(text) == read("{zou}\n\n{zuse}\n\nHandouts\n\n{zou}") and read(text).size == 4
+}
+
+test "and beside a heading, if another heading has them" {
+  text = "Week 1\n\nRoe, A. (2020). Cats.|Week 2\nUNESCO, letters, 2019."
+  expect read(with_blank_break(text, each(0..3))) == read(text.replace("|", "\n\n"))
+}
+
+test "one alone doesn't make a blank line" {
+  text = "{zou}\n\nRoe, A. (2020). Cats.\nPage 2\n- 3 -\nBasic Books.\n\n{zuse}"
+  expect read(text)[1] == "whole: Roe; year=2020; title=Cats; venue=Basic Books"
+}
