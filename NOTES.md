@@ -1,7 +1,7 @@
 # Notes
 
 ## Open questions about the spec
-- **What if a wrap leaves an entry's own number alone on a line?** "2" below "10.1038/s41586-020-2649-" and "1987" below "Knopf," look just like page numbers. Skipping them would break rules 7 and 15, so where the text shows that such a number is the entry's, we keep it, as rule 19 says. Anywhere else the two can't be told apart, and we skip it, since no bare number could be skipped in a marked list otherwise.
+- **What if a wrap leaves an entry's own number alone on a line?** "2" below "10.1038/s41586-020-2649-" and "1987" below "Knopf," look just like page numbers. Skipping them would break rules 7, 8 and 15, so where the text shows that such a number is the entry's, we keep it, as rule 19 says. Anywhere else the two can't be told apart, and we skip it, since no bare number could be skipped in a marked list otherwise.
 - **Should a page number come back at all?** Rule 3 says that no text is lost, so we return it in the list's leftover, though not in any entry's.
 
 ## Rules that must always hold
@@ -20,7 +20,7 @@
    - With no marks, a heading that looks like a line of authors may join the entry below. So may a publisher with no last period, such as "Springer Verlag, Berlin" in ACM.
    - With no marks, a wrap inside the first name may cut the entry, since "Halpern" above "SD, Ubel PA. …" looks just like "Reports" above "WHO, Li K. …".
    - With no marks, an ending that holds a year may be split off, and an entry with neither a name nor a year may be joined to the one above. Apart from those wraps among its authors, an entry there may be cut at a line that opens like a person's name, such as "W. W. Norton", or follows a very short one, and a misfit may be cut wherever a piece of it fits.
-8. An entry that starts on its own line, and has a name or a year, never disappears into the complete entry above it. The exceptions are below, for an entry that has lost its mark and for one below an entry that stops at its title.
+8. An entry that starts on its own line, and has a name or a year, never disappears into the complete entry above it. The exceptions are below, for an entry that has lost its mark and for one below an entry that stops at its title. A year that's taken for a page number doesn't count.
 9. A syllabus's heading, as defined below, is a flagged entry of its own. It's never in a field, and never flags the entry above it.
 10. A book that opens like "Achebe, Chinua." never comes back with "Chinua" in its title, whatever else is in its list, in any built-in style or one that puts initials first. Rule 7 comes first, so one that has lost its mark may be taken for a wrap in the entry above.
 11. In MLA, a book's title and venue are the same with or without its details, as defined below. There are two exceptions, where keeping the reading would be wrong. "Cats. Life in the U.S. Verso, 2020." loses its subtitle to the venue, but is read rightly with "2nd ed." before "Verso". And "Hamlet. Ed. Harold Jenkins. Arden Shakespeare. Methuen, 1982." is a misfit, since no span could be the title that it has without "Ed. Harold Jenkins.".
@@ -31,10 +31,14 @@
 16. An entry or a heading below an unfinished link never disappears into it. With no marks, an entry whose first word is alone on its line may lose that word, and one with no name, year or second sentence is taken for the link's rest.
 17. A page number, as README.md defines it, is never an entry or a record of its own, and never joins two entries. The list has the entries, fields, flags and chosen style that it has without that line. It's exported the same too, apart from the note that repeats a flagged entry's text.
 18. Skipping page numbers changes nothing in a list that has none.
-19. Rules 7 and 15 come before rule 17, so a number alone on its line is no page number in these places:
+19. Rules 7, 8 and 15 come before rule 17, so a number alone on its line is no page number in these places:
     - In a DOI that would have fewer than four digits before its first slash without it.
-    - Below an unfinished link, the dash of a range, or a label such as "vol." or "p.", if a note, a link or a closing mark follows it. A link that stops at its scheme or its "www." doesn't count.
-    - At the end of an entry, below such a link. In a marked list, that also goes for one just below such a dash or label, or below a number and a comma, a colon or a semicolon, and for a year below a comma or a month. But it's a page number if it has the indent that marks the entries.
+    - Below a link's hyphen or a DOI's first slash, the dash of a range, or a label such as "vol." or "p.", if a note, another link or a closing mark follows it.
+    - At the end of an entry, below such a hyphen or slash. With no marks, a next line that could open a name is taken to show that end.
+    - At the end of an entry in a marked list, just below such a dash or label, or below "12(3),", "395:", "PMID:" or the like. So is a year there below a comma, a semicolon or a month. If a blank line or the number's own indent is the only mark, the next entry has to open with a name.
+    - As the year that opens "2019 annual report", below a period or a link and above two lower-case words.
+
+    At the end of an entry, it's still a page number if it has the indent that marks the entries. Of two numbers in a row, only the first may be kept, unless a DOI needs both.
 
 ## Other rules that a user would notice
 - A style explains an entry if it accounts for all of it, apart from a closing link or note.

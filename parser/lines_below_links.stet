@@ -7,6 +7,7 @@ import ./lines { Line, could_start_entry, opens_with_name, starts_with_names }
 import ./links { is_just_years, word_end }
 import ./notes { find_notes, holds_year }
 import ./numbers { date_ends, is_month, is_year, year_ends }
+import ./own_numbers { is_lone_number }
 import ./prose { is_initial, is_note_word, last_sentence_start, starts_note }
 import ./splitting { max_doubtful_lines }
 import ./tokens { Token }
@@ -27,6 +28,10 @@ pub fn starts_entry(all_tokens: [Token], lines: [Line], at: Size, is_labeled: Bo
   claim result or heading_end(all_tokens, at) is none
 
   if heading_end(all_tokens, at) is not none { return true }
+
+  // A page number would have been skipped by now.
+  if is_lone_number(all_tokens, at) { return false }
+
   index = lines.partition_point(line => line.start < at)
   line = lines[index]
   end = word_end(all_tokens, at)

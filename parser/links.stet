@@ -141,7 +141,7 @@ pub fn is_just_years(tokens: [Token], start: Size, end: Size) -> Bool {
 }
 
 // Such as "(Accessed:", "PMID" or "arXiv:1", but not "(20)30183-5" or "doi/full".
-fn opens_note(tokens: [Token], start: Size, end: Size) -> Bool {
+pub fn opens_note(tokens: [Token], start: Size, end: Size) -> Bool {
   if is_mark(tokens, start, `(["'`) {
     close = tokens[start + 1..end].find_where(is_bracket) else return true
     after = start + 1 + close + 1

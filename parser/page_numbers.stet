@@ -4,6 +4,7 @@
 import unicode
 import ./headings { heading_end }
 import ./layout { heading_size }
+import ./own_numbers { find_own_numbers, judge_by_words }
 import ./spans { Span, is_line_break }
 import ./tokens { Mends, Token, is_dash, is_space, run_end, space_end, tokenize }
 
@@ -14,6 +15,12 @@ const max_digits = 4
 
 // Returns them in order, without the white space around them.
 pub fn find_page_numbers(text: Str) -> List<Span> {
+  numbered = find_numbered_lines(text)
+  own = find_own_numbers(text, numbered)
+  numbered.filter(line => not own.has(line.start))
+}
+
+fn find_numbered_lines(text: Str) -> List<Span> {
   var found = List<Span>(), at: Size = 0
   while at < text.size {
     start = space_end(text, at)
@@ -27,7 +34,7 @@ pub fn find_page_numbers(text: Str) -> List<Span> {
 
 // Returns what the tokenizer needs in order to skip them.
 pub fn skipping(text: Str, page_numbers: [Span]) -> Mends {
-  var mends = Mends { skipped_lines: Map.of(page_numbers, line => (line.start, line.end)) }
+  var mends = leaving_out(page_numbers)
   if page_numbers.is_empty() { return mends }
 
   // Blank lines beside a page number only count if the list has others. A syllabus's headings have
@@ -40,6 +47,10 @@ pub fn skipping(text: Str, page_numbers: [Span]) -> Mends {
   }
 
   mends
+}
+
+pub fn leaving_out(lines: [Span]) -> Mends {
+  Mends { skipped_lines: Map.of(lines, line => (line.start, line.end)) }
 }
 
 // One that's above the whole list only matters if it's beside a page number.
@@ -65,11 +76,13 @@ fn find_blanks(tokens: [Token], page_numbers: [Span]) -> List<Blank> {
 // Returns a piece of one entry with its page numbers' lines left blank. No such piece starts or
 // ends in a page number, so its first and last lines always stay.
 pub fn without_page_numbers(piece: Str) -> Text {
+  numbered = find_numbered_lines(piece)
+  (own, _) = judge_by_words(piece, numbered)
   var rest = "", start: Size = 0
-  for line in find_page_numbers(piece) {
+  for line in numbered {
     (above, _) = unicode.split_suffix_where(piece[start..line.start], c => not is_line_break(c))
     end = run_end(piece, line.end, c => not is_line_break(c))
-    if above.is_empty() or end == piece.size { continue }
+    if above.is_empty() or end == piece.size or own.has(line.start) { continue }
     rest.add(above)
     start = end
   }
@@ -77,7 +90,9 @@ pub fn without_page_numbers(piece: Str) -> Text {
   rest + piece[start..]
 }
 
-fn has_page_form(line: Str) -> Bool { is_between_dashes(line) or is_after_page(line) }
+fn has_page_form(line: Str) -> Bool {
+  is_short_number(line) or is_between_dashes(line) or is_after_page(line)
+}
 
 // Such as "- 7 -".
 fn is_between_dashes(line: Str) -> Bool {
@@ -97,6 +112,6 @@ fn is_after_page(line: Str) -> Bool {
   }
 }
 
-fn is_short_number(word: Str) -> Bool {
+pub fn is_short_number(word: Str) -> Bool {
   1 <= word.size <= max_digits and word.bytes.all(byte => byte.is_digit())
 }

@@ -27,7 +27,7 @@ const venue_abbreviations = vocabulary("""
   """)
 
 // With a period and a number after it, one of these starts a volume, an issue or pages.
-const number_labels = vocabulary("vol vols no p pp")
+pub const number_labels = vocabulary("vol vols no p pp")
 
 const volume_labels = vocabulary("vol vols")
 const issue_labels = vocabulary("no nos issue")

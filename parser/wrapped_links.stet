@@ -16,7 +16,7 @@ import ./words { is_link, is_mark, word_at }
 
 // A line break after an unfinished link. `start` is the link's first token since the last break
 // that it could have ended at, and `below` is the first token of the next line.
-type Break { start: Size, below: Size, is_wrap: Bool }
+pub data Break { start: Size, below: Size, is_wrap: Bool }
 
 pub fn tokenize_list(text: Str, page_numbers: [Span]) -> List<Token> {
   claim are_pieces_of(result, text) and are_in_order(result)
@@ -83,7 +83,7 @@ fn find_mends(tokens: [Token]) -> Mends {
 
 // Judges the layout as if each link had ended at its break, and each of a syllabus's headings were
 // in line with the entry below it.
-fn lay_out_unmended(take tokens: List<Token>, breaks: [Break]) -> List<Line> {
+pub fn lay_out_unmended(take tokens: List<Token>, breaks: [Break]) -> List<Line> {
   for each in breaks.filter(each => hides_end(tokens, each)) { tokens[each.below - 1].kind = :link }
   for at in reverse 0..tokens.size {
     if heading_end(tokens, at) is some(end) and end < tokens.size {
@@ -95,7 +95,7 @@ fn lay_out_unmended(take tokens: List<Token>, breaks: [Break]) -> List<Line> {
 }
 
 // A link ends at a break unless `is_wrap` says that the line at that token is more of it.
-fn find_breaks(tokens: [Token], is_wrap: pure fn(Size) -> Bool) -> List<Break> {
+pub fn find_breaks(tokens: [Token], is_wrap: pure fn(Size) -> Bool) -> List<Break> {
   claim every each in result {
     each.below < tokens.size and each.is_wrap == is_wrap(each.below)
   }

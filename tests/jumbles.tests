@@ -61,6 +61,9 @@ const text_pieces: List<Text> = [
   "É",
   "References",
   "Week 2",
+  "\n214\n",
+  "\n- 7 -\n",
+  "Page 3",
   "\nUnit 3: Cats\n",
   "Translated by",
   "Ed.",
@@ -168,6 +171,7 @@ const tags = [
 // Each record has its tags in order, and exactly the letters and digits that it should.
 fn check_export(text: Str, list: ReferenceList) {
   records = ris.write(text, list).split_text("\nER  - \n")
+  bare = blank_out(text, list.page_numbers)
   var index = 0, heading = ""
   for entry in list.entries {
     if is_heading(entry.span.raw(text)) {
@@ -183,11 +187,20 @@ fn check_export(text: Str, list: ReferenceList) {
       line => line.char_list().all(c => c >= ' ' and c is not '\u{85}' | '\u{2028}' | '\u{2029}')
     )
     expect letters_of(lines[1..].map(line => line[6..]).join(""))
-      == letters_of(heading + contents_of(text, entry))
+      == letters_of(heading + contents_of(bare, entry))
     index += 1
   }
 
   expect records[index..] == [""]
+}
+
+fn blank_out(text: Str, lines: [Span]) -> Text {
+  var bare = ""
+  for line in lines {
+    bare.add(text[bare.size..line.start] + " ".repeat(line.end - line.start))
+  }
+
+  bare + text[bare.size..]
 }
 
 // This follows README.md, and shares nothing with the parser.

@@ -101,6 +101,14 @@ test "a link that's wrapped anywhere has the same value" {
     }
 
     if link[at..] == "(animal)" { continue }
+
+    // A short number alone on its line is a page's, below a link that could have ended.
+    rest = "{link[at..]}{after}"
+    if rest.size <= 4 and rest.parse_digits(10) is not none and not link[..at].ends_with("-") {
+      expect ending(wrapped) == ending("Available at: {link[..at]}")
+      continue
+    }
+
     expect (wrapped, ending(wrapped)) == (wrapped, expected)
   }
 }

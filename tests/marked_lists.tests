@@ -121,6 +121,13 @@ test "nor do many" (marks: Marks, seed: u64) {
       wrapped.add(word)
     }
 
+    // A number alone on its line may be a page's, so it stays on the line above.
+    for line in (copy wrapped).lines() {
+      if line.size <= 4 and line.parse_digits(10) is not none {
+        wrapped = wrapped.replace("\n{line}\n", " {line}\n")
+      }
+    }
+
     entries.push(
       if has_heading(wrapped, marks) { wrapped.replace_first("\n", " ") } else { wrapped }
     )

@@ -15,8 +15,18 @@ const zou = "Zou, H. (2005). Nets. Verso."
 const zuse = "Zuse, K. (1969). Calculating space. Vieweg."
 
 test "each form is skipped, on any line" {
-  line =
-    each("- 7 -", "–7–", "—\u{a0}1234 -", "Page 3", "page\t3", "PAGE 9999 OF  9999", "Page 3 of 12")
+  line = each(
+    "7",
+    "0042",
+    "2019",
+    "- 7 -",
+    "–7–",
+    "—\u{a0}1234 -",
+    "Page 3",
+    "page\t3",
+    "PAGE 9999 OF  9999",
+    "Page 3 of 12",
+  )
 
   padded = each("{line}", " \t{line} ", "\u{feff}{line}\u{200b}")
   var lines: List<Text> = ["References", zou, zuse]
@@ -28,6 +38,11 @@ test "each form is skipped, on any line" {
 
 test "no other line is" {
   line = each(
+    "12345",
+    "214.",
+    "[214]",
+    "2 14",
+    "٢١٤",
     "- 7",
     "7 -",
     "- -",
@@ -55,7 +70,7 @@ test "no other line is" {
 }
 
 test "page numbers alone give no entry" {
-  text = each("Page 1", "- 1 -\n\n- 2 -\n", "Page 1\nReferences\nPage 2")
+  text = each("1", "1\n2\n3", "Page 1", "- 1 -\n\n- 2 -\n", "Page 1\nReferences\nPage 2")
   expect read(text) == [] and export_of(text) == ""
 }
 
@@ -144,7 +159,8 @@ test "one inside a field, a link or a note isn't in its value" {
   )
 
   plain = "1. {entry.replace("|", "\n")}\n2. {zou}\n3. {zuse}"
-  paged = "1. {entry.replace("|", "\n{each("Page 3", "- 7 -")}\n")}\n2. {zou}\n3. {zuse}"
+  paged =
+    "1. {entry.replace("|", "\n{each("214", "1999", "Page 3", "- 7 -")}\n")}\n2. {zou}\n3. {zuse}"
   expect read(paged) == read(plain)
   expect export_of(paged) == export_of(plain)
 }
@@ -203,4 +219,37 @@ test "and beside a heading, if another heading has them" {
 test "one alone doesn't make a blank line" {
   text = "{zou}\n\nRoe, A. (2020). Cats.\nPage 2\n- 3 -\nBasic Books.\n\n{zuse}"
   expect read(text)[1] == "whole: Roe; year=2020; title=Cats; venue=Basic Books"
+}
+
+test "a bare number doesn't flag the entry above it" {
+  text = """
+    [1] A. Roe, “Cats,” Nature, vol. 5, pp. 1–9, 2015.
+    214
+    [2] B. Poe, “Dogs,” Science, vol. 6, pp. 2–8, 2016.
+    215
+    """
+
+  list = references.parse(text, styles.all())
+  expect style_of(text) == "IEEE"
+  expect list.entries.map(entry => entry.label()?.raw(text) else "") == ["[1]", "[2]"]
+  expect read(text) == [
+    "whole: Roe; title=Cats; venue=Nature; volume=5; pages=1–9; year=2015",
+    "whole: Poe; title=Dogs; venue=Science; volume=6; pages=2–8; year=2016",
+  ]
+
+  expect export_of(text) == export_of(text.replace("\n214", "").replace("\n215", ""))
+}
+
+test "nor is it a label, and nor does it hide the list's heading" {
+  text = "31\nReferences\n{zou}\n{zuse}\n\n32\n\n———. (1970). The computer. Springer."
+  list = references.parse(text, styles.all())
+  expect style_of(text) == "APA" and list.heading?.raw(text) == "References"
+  expect list.entries.all(entry => entry.label() is none and not entry.is_flagged())
+  expect read(text) == [
+    "whole: Zou; year=2005; title=Nets; venue=Verso",
+    "whole: Zuse; year=1969; title=Calculating space; venue=Vieweg",
+    "whole: Zuse@1; year=1970; title=The computer; venue=Springer",
+  ]
+
+  expect export_of(text) == export_of(text.replace("31\n", "").replace("32\n", ""))
 }

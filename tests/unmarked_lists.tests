@@ -168,7 +168,14 @@ test "a wrapped link or note stays with its entry, and doesn't flag it" {
   expected = read("{entry} {note}\n{below}")
   expect expected.size == 2 and expected[0].starts_with("whole")
   for wrapped in wraps_of(" {note}") + wraps_of(note).map(wrap => "\n{wrap}") {
-    expect (wrapped, read("{entry}{wrapped}\n{below}")) == (wrapped, expected)
+    // With no marks, a number alone on its line is a page's.
+    kept = if wrapped.ends_with("\n1763") {
+      expected.map(reading => reading.replace(" 1763", ""))
+    } else {
+      expected
+    }
+
+    expect (wrapped, read("{entry}{wrapped}\n{below}")) == (wrapped, kept)
   }
 }
 

@@ -1,0 +1,198 @@
+// Tells a page number from an entry's own number that a wrap has left alone on its line. Rule 19 of
+// NOTES.md lists the places where the text shows that. This goes by no style.
+
+import ./headings { heading_end, starts_line }
+import ./layout { heading_size }
+import ./lines { Line, could_end_entry, opens_with_name, starts_with_names }
+import ./lines_below_links { has_other_labels, starts_entry }
+import ./links { could_start_link, joined, max_scheme_tokens, opens_note, word_end }
+import ./numbers { date_ends, is_month, is_year }
+import ./page_numbers { is_short_number, leaving_out, skipping }
+import ./people { particles }
+import ./prose { is_note_word, number_labels, starts_note }
+import ./spans { Span }
+import ./tokens { Token, is_bare_doi, tokenize }
+import ./words {
+  is_among, is_capitals, is_dash, is_mark, starts_lower, starts_with_digit, touches, word_at,
+}
+import ./wrapped_links { find_breaks, lay_out_unmended }
+
+// A number that's its entry's if the entry ends with it. `start` is its first byte. It `is_set_off`
+// if a blank line or another indent follows it.
+pub type Ending { start: Size, is_in_link: Bool, is_set_off: Bool }
+
+// Returns the bytes at which a list's own numbers start, among the lines with a page number's form.
+pub fn find_own_numbers(text: Str, numbered: [Span]) -> Set<Size> {
+  (inner, endings) = judge_by_words(text, numbered)
+  if endings.is_empty() {
+    inner
+  } else {
+    inner.union(judge_by_layout(text, numbered, inner, endings))
+  }
+}
+
+// Returns the numbers that the words around them show to be an entry's, and those that may end one.
+// The first are all that a piece of an entry can run across, so `Span.unwrapped` asks only this.
+pub fn judge_by_words(text: Str, numbered: [Span]) -> (Set<Size>, List<Ending>) {
+  var inner = Set<Size>(), endings = List<Ending>()
+  others = numbered.filter(line => not is_short_number(line.raw(text)))
+  if others.size == numbered.size { return (inner, endings) }
+
+  tokens = tokenize(text, leaving_out(others))
+  below_links = Set.of(find_breaks(tokens, _ => true).map(each => each.below))
+  for at, token in tokens {
+    if at == 0 or not is_lone_number(tokens, at) { continue }
+    if completes_doi(tokens, at) or opens_entry(tokens, at) {
+      inner.add(token.span.start)
+      continue
+    }
+
+    is_in_link = below_links.has(at) and could_end_in_number(tokens, at)
+    is_needed = is_in_link or needs_number(tokens, at)
+    if not is_needed and not may_need_number(tokens, at) { continue }
+
+    var next = at + 1
+    while is_lone_number(tokens, next) { next += 1 }
+    if is_needed and follows_field(tokens, next) {
+      inner.add(token.span.start)
+    } else if is_in_link or token.gap is :new_line {
+      below = tokens.get(next) else tokens[0]
+      is_set_off = below.gap is :blank_line or below.indent != token.indent
+      endings.push(Ending { start: token.span.start, is_in_link, is_set_off })
+    }
+  }
+
+  (inner, endings)
+}
+
+pub fn is_lone_number(tokens: [Token], at: Size) -> Bool {
+  starts_line(tokens, at)
+    and (at + 1 == tokens.size or starts_line(tokens, at + 1))
+    and is_short_number(word_at(tokens, at) else "")
+}
+
+// Whether a DOI's prefix would be too short without the number, as in "10." above "1145" above
+// "/x".
+fn completes_doi(tokens: [Token], at: Size) -> Bool {
+  rest = joined(tokens[at + 1..].first_items(max_scheme_tokens))
+  for start in max(0, at - max_scheme_tokens)..at {
+    link = joined(tokens[start..at])
+    head = (link.cut_last('/').1 else link[..]).trim_prefix("doi:")
+    if is_bare_doi("{head}{tokens[at].text}{rest}".bytes)
+        and not is_bare_doi("{head}{rest}".bytes) {
+      return true
+    }
+  }
+
+  false
+}
+
+// Whether it's the year in "2019 annual report", without which that would join the entry above.
+fn opens_entry(tokens: [Token], at: Size) -> Bool {
+  is_year(tokens, at)
+    and could_end_entry(tokens, at - 1)
+    and (is_mark(tokens, at - 1, ".") or tokens[at - 1].kind is :link)
+    and starts_lower(tokens, at + 1)
+    and starts_lower(tokens, at + 2)
+    and not starts_line(tokens, at + 2)
+    and not is_among(tokens, at + 1, particles)
+    and not starts_note(tokens, at + 1)
+}
+
+// Whether the unfinished link above stops at a hyphen or at a DOI's slash. No host is just a
+// number.
+fn could_end_in_number(tokens: [Token], at: Size) -> Bool {
+  link = joined(tokens[..at].last_items("://".size))
+  ["-", "‐", "‑", "/"].any(last => link.ends_with(last))
+    and not [":/", "://"].any(last => link.ends_with(last))
+}
+
+// Whether the line above ends as "497-" or ", vol." does, and not as "50 pp." or "Li, P." does.
+fn needs_number(tokens: [Token], at: Size) -> Bool {
+  (word, last) = (at - 2, at - 1)
+  if is_dash(tokens, last) {
+    return touches(tokens, last) and starts_with_digit(tokens, word)
+  }
+
+  is_mark(tokens, last, ".")
+    and is_among(tokens, word, number_labels)
+    and not is_capitals(tokens, word, 2)
+    and (is_mark(tokens, word - 1, "(")
+      or (is_mark(tokens, word - 1, ".,;") and not touches(tokens, word)))
+}
+
+// Whether the line above ends as "12(3),", "2020;395:" or "PMID:" does, or as "Knopf," or "May"
+// does above a year. More than a number may follow those.
+fn may_need_number(tokens: [Token], at: Size) -> Bool {
+  last = at - 1
+  volume = if is_mark(tokens, last - 1, ")") { last - 4 } else { last - 1 }
+  if is_mark(tokens, last, ",:;") and starts_with_digit(tokens, volume) { return true }
+  if is_mark(tokens, last, ":") and is_note_word(tokens, last - 1) { return true }
+  is_year(tokens, at)
+    and (is_month(tokens, last) or [",", ";"].any(mark => tokens[last].text.ends_with(mark)))
+}
+
+// Whether a note, a link or a closing mark starts here, so that the field above has ended. This
+// looks at little more than one word, so that a piece of the list gets the same answer.
+fn follows_field(tokens: [Token], at: Size) -> Bool {
+  if at == tokens.size { return false }
+  word = tokens[..word_end(tokens, at)]
+  could_start_link(word, at)
+    or opens_note(word, at, word.size)
+    or (is_mark(word, at, ".,;)") and word_at(word, at + 1) is none)
+    or (word_at(word, at) == "on" and not date_ends(tokens, at + 1).is_empty())
+}
+
+// Returns those that do end an entry. The layout is judged with each of them on the line above it.
+fn judge_by_layout(text: Str, numbered: [Span], inner: Set<Size>, endings: [Ending]) -> Set<Size> {
+  var mends = skipping(text, numbered.filter(line => not inner.has(line.start)))
+  for ending in endings { _ = mends.skipped_lines.swap_remove(ending.start) }
+  var tokens = tokenize(text, mends)
+  tokens.remove_range(0, heading_size(tokens))
+  places = endings.map(ending => tokens.partition_point(token => token.span.start < ending.start))
+  for at in places { tokens[at].gap = :space }
+
+  lines = lay_out_unmended(copy tokens, find_breaks(tokens, _ => true))
+  is_labeled = has_other_labels(lines, Set.of(places.map(at => at + 1)))
+  entry_indents =
+    Set.of(lines.filter(line => line.mark is :present).map(line => tokens[line.start].indent))
+  wrap_indents =
+    Set.of(lines.filter(line => line.mark is :missing).map(line => tokens[line.start].indent))
+  var own = Set<Size>()
+  for index, ending in endings {
+    (indent, next) = (tokens[places[index]].indent, places[index] + 1)
+    if entry_indents.has(indent) and not wrap_indents.is_empty() and not wrap_indents.has(indent) {
+      continue
+    }
+
+    below = lines.partition_point(line => line.start < next)
+    is_last = if next == tokens.size or heading_end(tokens, next) is not none {
+      ending.is_in_link or ending.is_set_off or not entry_indents.is_empty()
+    } else if ending.is_in_link {
+      starts_entry(tokens, lines, next, is_labeled) or has_wrapped_name(tokens, lines[below])
+    } else {
+      is_marked_entry(tokens, lines[below], ending)
+    }
+
+    if is_last { own.add(ending.start) }
+  }
+
+  own
+}
+
+// Such as "Kim" above "Li. 2020.", which a link would take in.
+fn has_wrapped_name(tokens: [Token], line: Line) -> Bool {
+  line.mark is not :missing
+    and (starts_with_names(tokens, line.start) or opens_with_name(tokens, line.start))
+}
+
+// A blank line may be the page's break, and the number's own line may be the list's only wrap. So
+// either takes a name too.
+fn is_marked_entry(tokens: [Token], line: Line, above: Ending) -> Bool {
+  has_name = opens_with_name(tokens, line.start)
+  match line.mark {
+    :present => has_name or line.body > line.start or tokens[line.start].gap is :new_line
+    :unknown => has_name and above.is_set_off
+    :missing => false
+  }
+}

@@ -1,0 +1,114 @@
+// A wrap may leave an entry's own number alone on a line. It's kept where the text shows that.
+
+import references
+import references/ris
+import references/styles
+
+type Layout = flush | hanging | indented | spaced | numbered | bulleted
+
+// Each line break in an entry is a wrap.
+fn set_out(entries: [Text], layout: Layout) -> Text {
+  var marked = List<Text>()
+  for index, entry in entries {
+    marked.push(match layout {
+      :flush | :spaced => entry
+      :hanging => entry.replace("\n", "\n    ")
+      :indented => "    {entry}"
+      :numbered => "{index + 1}. {entry}"
+      :bulleted => "• {entry}"
+    })
+  }
+
+  marked.join(if layout is :spaced { "\n\n" } else { "\n" })
+}
+
+fn export_of(text: Str) -> Text { ris.write(text, references.parse(text, styles.all())) }
+
+const apa = "Zou, H. (2005). Nets. Verso."
+const mla = "Morrison, Toni. Beloved. Knopf, 1987."
+const vancouver = "Li K. Owls. Lancet. 2022;399(3):10-19."
+
+// A | is a wrap inside a word, and a ^ is one at a space.
+fn check_kept(entry: Str, other: Text, layout: Layout) {
+  wrapped = entry.replace("|", "\n").replace("^", "\n")
+  whole = entry.replace("|", "").replace("^", " ")
+  for count in [0, 1] {
+    below = List.filled(count, other)
+    text = set_out([other, wrapped] + below, layout)
+    expect (text, references.parse(text, styles.all()).page_numbers) == (text, [])
+    expect (text, export_of(text)) == (text, export_of(set_out([other, whole] + below, layout)))
+  }
+}
+
+test "the end of an unfinished link is kept, in any layout" {
+  link = each(
+    "https://doi.org/10.1038/s41586-020-2649-|2",
+    "doi:10.1000/|182",
+    "https://a.org/report-|2019^(Accessed: 3 March 2022).",
+    "Retrieved from https://a.org/covid-|19^on 4 May 2020.",
+    "https://doi.org/10.|1145|/359545",
+    "doi: 10.|11|45|/359545",
+  )
+
+  check_kept("Roe, A. (2020). Cats. Verso. {link}", apa, each(Layout.all))
+}
+
+test "so is the end of an entry that breaks off above it, in a marked list" {
+  (entry, other) = each(
+    ("Roe A. Cats. Lancet. 2020;395(1):497-|506", vancouver),
+    ("Roe A. Cats. Lancet. 2020;395(1):497-|506^https://a.org/cats", vancouver),
+    ("Roe A. Cats. Lancet. 2020;395(1):|497", vancouver),
+    ("Roe A. Cats. London: Verso;^2020", vancouver),
+    ("Roe A. Cats. Lancet. 2020;395(1):497. PMID:^1763", vancouver),
+    ("Roe, A. (2020). Cats. Nature, 12(3),^5", apa),
+    ("Achebe, Chinua. Things Fall Apart. Anchor Books,^1994", mla),
+    ("Roe, Ann. “Cats.” Time, 3 May 1999, p.^4", mla),
+    ("Roe, Ann. “Cats.” Time, vol.^12|, no. 3, 1999.", mla),
+    ("Roe, Ann. “Cats.” Time, 1999, www.a.org. Accessed 4 May^2019", mla),
+  )
+
+  layout = each(Layout.hanging, :indented, :spaced, :numbered, :bulleted)
+  check_kept(entry, other, layout)
+}
+
+test "a page number beside such a number is still skipped" {
+  wrapped = each("2649-\n2|\n{apa}", "2649-\n2|\nPMID: 12.\n{apa}")
+
+  text = "Roe, A. (2020). Cats. Verso. doi:10.1038/{wrapped}"
+  expected = export_of(text.replace("|", ""))
+  expect expected.contains("DO  - 10.1038/2649-2\n")
+  expect export_of(text.replace("|", each("\n214", "\n\n214\n", "\nPage 3"))) == expected
+  expect export_of(text.replace("|", "").replace("-\n", "-\nPage 3\n")) == expected
+}
+
+// The | is where the page breaks.
+test "and so is one where an entry only seems to break off" {
+  text = each(
+    "Roe, A.,|Doe, J. (2020). Cats. Verso.\n{apa}",
+    "Roe, A. P.|(2020). Cats. Verso.\n{apa}",
+    "Roe, A. (2020). COVID-19:|A review. Verso.\n{apa}",
+    "Roe, A. (2020). A 5-|year study. Nature, 12(3),|1–|9.\n{apa}",
+    "1. Roe, A. (2020). Just say no.|2. {apa} 50 pp.|3. {apa}",
+    "Roe, A. (2020). Cats. Verso. https://doi.org/10.1038/nature14539|{apa}",
+    "Roe, A. (2020). Cats. Verso. https://|www.|a.org/all-about-|nets.html\n{apa}",
+    "Roe, A. (2020). Cats. Verso. https://|{apa}",
+  )
+
+  page_break = each("\n214\n", "\n        214\n", "\n\n214\n\n", "\n214\n\n")
+  expect export_of(text.replace("|", page_break)) == export_of(text.replace("|", "\n"))
+}
+
+test "or that has the indent of the list's entries" {
+  text = "Roe, A. (2020). Cats.\n    Nature, {each("1–", "1. doi:10.1038/")}|{apa}"
+  expect export_of(text.replace("|", "\n214\n")) == export_of(text.replace("|", "\n"))
+}
+
+test "where nothing shows whose it is, a number is a page's" {
+  text = each(
+    "1. Roe, A. (2020). The class of|revisited. Verso.\n2. {apa}\n3. {apa}",
+    "1. Roe A. Cats. Lancet.|2. {vancouver}\n3. {vancouver}",
+    "Achebe, Chinua. Things Fall Apart. Anchor Books,|{mla}",
+  )
+
+  expect export_of(text.replace("|", "\n1994\n")) == export_of(text.replace("|", "\n"))
+}
