@@ -127,7 +127,7 @@ fn may_need_number(tokens: [Token], at: Size) -> Bool {
   last = at - 1
   volume = if is_mark(tokens, last - 1, ")") { last - 4 } else { last - 1 }
   if is_mark(tokens, last, ",:;") and starts_with_digit(tokens, volume) { return true }
-  if is_mark(tokens, last, ":") and is_note_word(tokens, last - 1) { return true }
+  if is_mark(tokens, last, ":") and last > 0 and is_note_word(tokens, last - 1) { return true }
   is_year(tokens, at)
     and (is_month(tokens, last) or [",", ";"].any(mark => tokens[last].text.ends_with(mark)))
 }

@@ -59,7 +59,7 @@ pub fn tokenize(text: Str, mends: Mends = Mends {}) -> List<Token> {
     is_link = mends.link_starts.has(start) or (is_rest and tokens.last()?.kind is some(:link))
     (kind, end) = scan(text, start, is_link)
     space = if is_rest { "" } else { text[at..start] }
-    gap = gap_of(space, skipped_count)
+    gap: Gap = if is_rest { :touching } else { gap_of(space, skipped_count) }
     tokens.push(Token {
       text: text[start..end],
       span: Span { start, end },

@@ -103,6 +103,9 @@ test "or that has the indent of the list's entries" {
   expect export_of(text.replace("|", "\n214\n")) == export_of(text.replace("|", "\n"))
 }
 
+// This once panicked.
+expect references.parse(":\n7", styles.all()).page_numbers.size == 1
+
 test "where nothing shows whose it is, a number is a page's" {
   text = each(
     "1. Roe, A. (2020). The class of|revisited. Verso.\n2. {apa}\n3. {apa}",

@@ -1,9 +1,11 @@
 // A list reads and exports as it does without the lines that only hold a page's number.
 
+import random { Rng }
 import references
 import references/ris
 import references/styles
 import ./readings { read, style_of }
+import ./works { Kind, Manual, random_work, write, write_authors }
 
 fn export_of(text: Str) -> Text { ris.write(text, references.parse(text, styles.all())) }
 
@@ -252,4 +254,103 @@ test "nor is it a label, and nor does it hide the list's heading" {
   ]
 
   expect export_of(text) == export_of(text.replace("31\n", "").replace("32\n", ""))
+}
+
+type Layout = flush | hanging | indented | spaced | numbered | bracketed | bulleted | double_spaced
+
+// Returns the list's lines. An entry is wrapped at some of its spaces, hyphens and slashes.
+fn set_out(edit rng: Rng, entries: [Text], layout: Layout) -> List<Text> {
+  var lines = List<Text>()
+  width = 24 + rng.below(60)
+  for index, entry in entries {
+    var line: Text = match layout {
+      :indented => "    "
+      :numbered => "{index + 1}. "
+      :bracketed => "[{index + 1}] "
+      :bulleted => "• "
+      else => ""
+    }
+
+    for c in entry.chars {
+      if line.size >= width and line.char_list().last() is some(' ' | '-' | '–' | '/') {
+        lines.push(line)
+        if layout is :double_spaced { lines.push("") }
+        line = if layout is :hanging { "    " } else { "" }
+      }
+
+      line.push_char(c)
+    }
+
+    lines.push(line)
+    if layout is :spaced | :double_spaced { lines.push("") }
+  }
+
+  lines
+}
+
+const endings: List<Text> = [
+  "",
+  "",
+  " https://doi.org/10.1109/CVPR.2016.90",
+  " doi: 10.1016/S0140-6736(20)30183-x.",
+  " Retrieved from https://a.org/how-to-find-cats.html on 4 May 2019.",
+  " Read it all.",
+]
+
+fn random_entry(edit rng: Rng, manual: Manual, index: Int) -> Text {
+  work = random_work(edit rng, Kind.all[rng.below(Kind.all.size)])
+  ending = endings[rng.below(endings.size)]
+  match rng.below(10) {
+    0 => "Roe, A. B., personal letter to the author"
+    1 if index > 1 => "Week {index}"
+    2 => write(work, "———", manual) + ending
+    else => write(work, write_authors(work.people, manual), manual) + ending
+  }
+}
+
+fn random_page_number(edit rng: Rng, above: Str) -> Text {
+  number = rng.below([10, 1000, 10_000][rng.below(3)])
+
+  // Rule 19 of NOTES.md may keep a bare year below a comma or a semicolon.
+  if 1000 <= number < 3000 and above.trim().bytes.last() is some(',' | ';') { return "–{number}–" }
+
+  forms: List<Text> = ["{number}", "{number}", "- {number} -", "Page {number} of 9999"]
+  " ".repeat([0, 4, 30][rng.below(3)]) + forms[rng.below(forms.size)]
+}
+
+fn outcome(text: Str) -> (Size?, List<Size>, List<Text>, Text) {
+  list = references.parse(text, styles.all())
+  (list.style, list.rivals, read(text), ris.write(text, list))
+}
+
+test "page numbers change nothing, wherever they stand" (
+  manual: Manual,
+  layout: Layout,
+  seed: u64,
+) {
+  var rng = random.new(seed)
+  entries = List.filled_by(4, index => random_entry(edit rng, manual, index))
+  lines = set_out(edit rng, entries, layout)
+
+  // The list's first blank line has no page number beside it, so that all of them count.
+  blank = lines.find("")
+  var paged = List<Text>()
+  for at, line in lines + [""] {
+    if rng.below(4) == 0 and blank != at and blank != at - 1 {
+      if blank is none and rng.below(2) == 0 { paged.push("") }
+      paged.push(random_page_number(edit rng, lines.get(at - 1) else ""))
+      if blank is none and rng.below(2) == 0 { paged.push("") }
+    }
+
+    paged.push(line)
+  }
+
+  text = paged.join("\n")
+  expect (text, outcome(text)) == (text, outcome(lines.join("\n")))
+}
+
+// This once cut the entry in two.
+test "a link that's mended across one has no blank line in it" {
+  text = "{zou} Retrieved from https:/\n- 7 -\n/a.org/nets.html on 4 May 2019.\n{zuse}"
+  expect export_of(text) == export_of(text.replace("\n- 7 -\n", ""))
 }
