@@ -4,7 +4,7 @@ pub module
 
 import unicode
 import ./parser/authors { editor_note_end }
-import ./parser/page_numbers { without_page_numbers }
+import ./parser/spans { unwrap, without_spaces }
 import ./parser/tokens { tokenize }
 import ./parser/work_kinds { kind_of }
 import ./parser/wrapped_links { with_whole_links }
@@ -26,10 +26,11 @@ pub fn write(text: Str, list: ReferenceList) -> Text {
   require list.entries.all(entry => entry.parts.all(part => part.span.fits_in(text)))
 
   // The only line feeds are those that end the records' own lines.
-  claim line_count(result) == records_of(text, list.entries).sum(record => record.lines.size + 1)
+  claim line_count(result) == records_of(blank_out(text, list.page_numbers), list.entries)
+    .sum(record => record.lines.size + 1)
 
   var output = ""
-  records = records_of(text, list.entries)
+  records = records_of(blank_out(text, list.page_numbers), list.entries)
   for record in records {
     spec before = line_count(output)
     for at, line in record.lines {
@@ -43,6 +44,21 @@ pub fn write(text: Str, list: ReferenceList) -> Text {
 
   output
 }
+
+// Returns the text with spaces for its page numbers, so that every span stays where it is.
+// `Span.unwrapped` only sees its own piece, so it could take one of an entry's numbers for a
+// page's.
+fn blank_out(text: Str, page_numbers: [Span]) -> Text {
+  var bare = ""
+  for line in page_numbers {
+    bare.add(text[bare.size..line.start])
+    bare.add(" ".repeat(line.end - line.start))
+  }
+
+  bare + text[bare.size..]
+}
+
+fn value_of(text: Str, field: Span?) -> Text { unwrap(field?.raw(text) else "") }
 
 fn written(tag: Tag, value: Str) -> Text {
   claim if is_one_line(value) { line_count(result) == 1 }
@@ -92,9 +108,9 @@ fn record_of(text: Str, entry: Entry, heading: Span?) -> Record {
   record.add_span(:issue, text, entry.issue())
   record.add_span(:sp, text, entry.pages())
   publisher = if kind is :book { entry.venue() } else { entry.publisher() }
-  record.add_publisher(publisher?.unwrapped(text) else "")
-  record.add(:do, entry.doi()?.joined(text) else "")
-  record.add(:ur, entry.url()?.joined(text) else "")
+  record.add_publisher(value_of(text, publisher))
+  record.add(:do, without_spaces(value_of(text, entry.doi())))
+  record.add(:ur, without_spaces(value_of(text, entry.url())))
   record.add_span(:kw, text, heading)
   if entry.is_flagged() {
     record.add(:kw, "check")
@@ -105,8 +121,7 @@ fn record_of(text: Str, entry: Entry, heading: Span?) -> Record {
   } else {
     if entry.omits_authors { record.add(:n1, "et al.") }
     for piece in entry.leftover() {
-      note = without_page_numbers(piece.raw(text))
-      if has_letter_or_digit(note) { record.add(:n1, with_whole_links(note)) }
+      if has_letter_or_digit(piece.raw(text)) { record.add(:n1, with_whole_links(piece.raw(text))) }
     }
   }
 
@@ -121,13 +136,13 @@ fn Record.add(edit self, tag: Tag, value: Str) {
 }
 
 fn Record.add_span(edit self, tag: Tag, text: Str, field: Span?) {
-  if field is some(span) { @add(tag, span.unwrapped(text)) }
+  @add(tag, value_of(text, field))
 }
 
 fn Record.add_names(edit self, tag: Tag, text: Str, names: [Author]) {
   for name in names {
     pieces: List<Span?> = [name.family, name.given, name.suffix]
-    @add(tag, pieces.filter_map(piece => piece?.unwrapped(text)).join(", "))
+    @add(tag, pieces.filter_map(piece => piece.map(span => unwrap(span.raw(text)))).join(", "))
   }
 }
 
@@ -149,8 +164,9 @@ fn authors_are_editors(text: Str, entry: Entry) -> Bool {
   opens_editors = parts.get(end)?.role is some(:editor_family | :editor_given)
     and parts[last + 1..end].all(part => part.role is :punctuation)
 
-  after_names = without_page_numbers(text[parts[last].span.end..parts[end - 1].span.end])
-  not opens_editors and editor_note_end(tokenize(after_names), 0) is not none
+  not opens_editors
+    and editor_note_end(tokenize(text[parts[last].span.end..parts[end - 1].span.end]), 0)
+      is not none
 }
 
 fn has_letter_or_digit(text: Str) -> Bool {

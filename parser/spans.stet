@@ -22,8 +22,11 @@ pub fn Span.raw(self, text: Str) -> Str {
 pub fn Span.unwrapped(self, text: Str) -> Text {
   require @fits_in(text)
 
+  unwrap(without_page_numbers(@raw(text)))
+}
+
+pub fn unwrap(lines: Str) -> Text {
   var joined = "", is_inside_word = true
-  lines = without_page_numbers(@raw(text))
   for line in unicode.split_where(lines, is_line_break) {
     words = unicode.words(line)
     for index, word in words {
@@ -43,7 +46,11 @@ pub fn Span.unwrapped(self, text: Str) -> Text {
 pub fn Span.joined(self, text: Str) -> Text {
   require @fits_in(text)
 
-  @unwrapped(text).replace(" ", "").replace("\u{200b}", "").replace("\u{feff}", "")
+  without_spaces(@unwrapped(text))
+}
+
+pub fn without_spaces(line: Str) -> Text {
+  line.replace(" ", "").replace("\u{200b}", "").replace("\u{feff}", "")
 }
 
 pub fn Span.fits_in(self, text: Str) -> Bool { text.slice(@start, @end) is not none }

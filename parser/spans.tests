@@ -1,19 +1,19 @@
-fn unwrap(text: Str) -> Text { Span { start: 0, end: text.size }.unwrapped(text) }
+fn unwrapped(text: Str) -> Text { Span { start: 0, end: text.size }.unwrapped(text) }
 
 expect Span { start: 2, end: 8 }.raw("Zoë\n Li.") == "ë\n Li"
 
 test "wrapped lines are joined by one space" {
-  expect unwrap("A long\r\n    title,\u{a0} wrapped\n\ntwice") == "A long title, wrapped twice"
+  expect unwrapped("A long\r\n    title,\u{a0} wrapped\n\ntwice") == "A long title, wrapped twice"
 }
 
 test "a word or a range that's broken at a hyphen is joined without a space" {
-  expect unwrap("self-\n  aware") == "self-aware"
-  expect unwrap("45–\n67") == "45–67"
-  expect unwrap("infor\u{ad}\nmation") == "information"
-  expect unwrap("pre- and post-war -\na study") == "pre- and post-war - a study"
+  expect unwrapped("self-\n  aware") == "self-aware"
+  expect unwrapped("45–\n67") == "45–67"
+  expect unwrapped("infor\u{ad}\nmation") == "information"
+  expect unwrapped("pre- and post-war -\na study") == "pre- and post-war - a study"
 }
 
-expect unwrap("pre-\nand post-war") == "pre- and post-war"
+expect unwrapped("pre-\nand post-war") == "pre- and post-war"
 
 test "a wrap at any space, or after any hyphen inside a word, is undone" {
   text = each(
@@ -25,21 +25,21 @@ test "a wrap at any space, or after any hyphen inside a word, is undone" {
   )
 
   for at, byte in text.bytes {
-    if byte == ' ' { expect unwrap("{text[..at]}\n{text[at + 1..]}") == text }
+    if byte == ' ' { expect unwrapped("{text[..at]}\n{text[at + 1..]}") == text }
 
     // Only a wrap inside "either-or" is just like one in "either- or".
     if byte == '-' and text[at + 1].is_letter() and not text[at..].starts_with("-or ") {
-      expect unwrap("{text[..at + 1]}\n{text[at + 1..]}") == text
+      expect unwrapped("{text[..at + 1]}\n{text[at + 1..]}") == text
     }
   }
 }
 
 test "a page number that a span runs across is left out" {
-  expect unwrap("A long\n\u{200b} Page 3 \r\n- 4 -\n\ntitle") == "A long title"
-  expect unwrap("self-\n- 7 -\naware") == "self-aware"
+  expect unwrapped("A long\n\u{200b} Page 3 \r\n- 4 -\n\ntitle") == "A long title"
+  expect unwrapped("self-\n- 7 -\naware") == "self-aware"
 }
 
 test "but a span may start or end with words that look like one" {
-  expect unwrap("Page 3\nof the\nPage 4") == "Page 3 of the Page 4"
-  expect unwrap(" Page 3\nof it") == "Page 3 of it"
+  expect unwrapped("Page 3\nof the\nPage 4") == "Page 3 of the Page 4"
+  expect unwrapped(" Page 3\nof it") == "Page 3 of it"
 }

@@ -8,7 +8,7 @@ import ./lines_below_links { has_other_labels, starts_entry }
 import ./links { could_start_link, goes_on, is_unfinished, joined, max_scheme_tokens, word_end }
 import ./page_numbers { skipping }
 import ./prose { is_note_word }
-import ./spans { Span }
+import ./spans { Span, unwrap }
 import ./tokens {
   Mends, Token, are_in_order, are_pieces_of, is_in_a_token, is_visible, starts_link, tokenize,
 }
@@ -43,7 +43,7 @@ pub fn with_whole_links(text: Str) -> Text {
   }
 
   whole.add(text[start..])
-  Span { start: 0, end: whole.size }.unwrapped(whole)
+  unwrap(whole)
 }
 
 fn link_mends_of(text: Str, skips: Mends) -> Mends {

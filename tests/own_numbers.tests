@@ -103,6 +103,13 @@ test "or that has the indent of the list's entries" {
   expect export_of(text.replace("|", "\n214\n")) == export_of(text.replace("|", "\n"))
 }
 
+test "a number that's kept is exported, even if its entry turns out to go on" {
+  text = "Handout https://a.org/x-\n214\nLi K"
+  list = references.parse(text, [])
+  expect list.page_numbers == [] and list.entries.size == 1
+  expect ris.write(text, list).contains("214")
+}
+
 // This once panicked.
 expect references.parse(":\n7", styles.all()).page_numbers.size == 1
 
