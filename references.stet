@@ -16,7 +16,7 @@ import ./parser/lists {
   Attempt, are_all_misfits, authors_are_listed, authors_are_traced, headings_stand_alone,
   misfits_have_no_fields, never_overlap, parts_are_whole_characters, read_list,
 }
-import ./parser/page_numbers { find_page_numbers }
+import ./parser/page_numbers { find_page_numbers, is_numbered }
 import ./parser/patterns
 import ./parser/people
 import ./parser/roles
@@ -115,7 +115,12 @@ pub fn parse(text: Str, styles: [Style]) -> ReferenceList {
     if is_visible(text, at) { result.holds(at) }
   }
 
-  // Nor is any hidden. Each word or mark is in the heading, a label, a field or the leftover,
+  // Only text with a page number's form is skipped, and no entry starts at it.
+  claim every line in result.page_numbers {
+    is_numbered(text, line) and every entry in result.entries { entry.span.start != line.start }
+  }
+
+  // No other text is hidden. Each word or mark is in the heading, a label, a field or the leftover,
   // unless it's spelled out in the chosen style, joins or omits names, or only marks or closes a
   // field.
   claim if result.style is some(chosen) {
@@ -155,20 +160,22 @@ pub fn parse(text: Str, styles: [Style]) -> ReferenceList {
 
   // The entries are those of the chosen style, and no other explains more.
   claim if result.style is some(index) {
-    index < styles.size and result.entries == reading_in(text, styles[index]).entries
+    index < styles.size
+      and result.entries == reading_in(text, result.page_numbers, styles[index]).entries
   }
 
   claim every other in styles {
-    if reading_in(text, other) returns attempt {
+    if reading_in(text, result.page_numbers, other) returns attempt {
       whole_count(attempt.entries) <= whole_count(result.entries)
     }
   }
 
   // A tie goes to the style that explains more in part, then to the closer fit, and then to the
   // earlier one. The rivals are the later ones that still tie, and read the list differently.
-  claim if result.style is some(chosen) and reading_in(text, styles[chosen]) returns winner {
+  claim if result.style is some(chosen)
+      and reading_in(text, result.page_numbers, styles[chosen]) returns winner {
     every index, other in styles {
-      if reading_in(text, other) returns attempt {
+      if reading_in(text, result.page_numbers, other) returns attempt {
         not outranks(attempt, winner)
           and (if index < chosen { outranks(winner, attempt) })
           and result.rivals.has(index) == (index > chosen and is_rival(attempt, winner))
@@ -182,7 +189,9 @@ pub fn parse(text: Str, styles: [Style]) -> ReferenceList {
   claim (result.style is none) == are_all_misfits(result.entries)
   claim if result.style is none {
     result.rivals == [] and every other in styles {
-      if reading_in(text, other) returns attempt { are_all_misfits(attempt.entries) }
+      if reading_in(text, result.page_numbers, other) returns attempt {
+        are_all_misfits(attempt.entries)
+      }
     }
   }
 
@@ -192,6 +201,9 @@ pub fn parse(text: Str, styles: [Style]) -> ReferenceList {
   tokens = all_tokens[skipped..]
   lines = lay_out(tokens)
   Choice { chosen, rivals, best } = choose_style(tokens, lines, styles)
+  prove if chosen is some(at) { best == read_list(tokens, lines, styles[at]) }
+  prove tokenize_list(text, page_numbers) == all_tokens
+  prove if chosen is some(at) { best == reading_in(text, page_numbers, styles[at]) }
   proof parts_are_whole_characters(best.entries, tokens, text)
 
   heading: Span? = if skipped == 0 {
@@ -219,8 +231,8 @@ pub fn ReferenceList.leftover(self) -> List<Span> {
 }
 
 // What one style would give, for claims to compare.
-fn reading_in(text: Str, candidate: Style) -> Attempt {
-  all_tokens = tokenize_list(text, find_page_numbers(text))
+fn reading_in(text: Str, page_numbers: [Span], candidate: Style) -> Attempt {
+  all_tokens = tokenize_list(text, page_numbers)
   tokens = all_tokens[heading_size(all_tokens)..]
   read_list(tokens, lay_out(tokens), candidate)
 }

@@ -4,7 +4,7 @@ import ./entries { Entry }
 import ./lines { Line }
 import ./lists {
   Attempt, are_all_misfits, authors_are_listed, authors_are_traced, headings_stand_alone, lie_on,
-  misfits_have_no_fields, never_overlap, read_list, take_in,
+  misfits_have_no_fields, never_overlap, read_list, start_at_tokens, take_in,
 }
 import ./set_aside { is_accounted_for }
 import ./style { Style, unknown_style }
@@ -24,7 +24,7 @@ pub fn choose_style(tokens: [Token], lines: [Line], styles: [Style]) -> Choice {
   claim lie_on(result.best.entries, tokens) and never_overlap(result.best.entries)
   claim take_in(result.best.entries, tokens) and headings_stand_alone(result.best.entries, tokens)
   claim authors_are_traced(result.best.entries) and authors_are_listed(result.best.entries)
-  claim misfits_have_no_fields(result.best.entries)
+  claim misfits_have_no_fields(result.best.entries) and start_at_tokens(result.best.entries, tokens)
   claim if result.chosen is some(at) {
     every token in tokens { is_accounted_for(token, result.best.entries, styles[at]) }
   }

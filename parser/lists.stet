@@ -21,6 +21,7 @@ pub fn read_list(tokens: [Token], lines: [Line], style: Style) -> Attempt {
   proved require are_in_order(tokens)
   claim never_overlap(result.entries)
   claim lie_on(result.entries, tokens) and take_in(result.entries, tokens)
+  claim start_at_tokens(result.entries, tokens)
   claim misfits_have_no_fields(result.entries)
   claim authors_are_traced(result.entries)
   claim authors_are_listed(result.entries)
@@ -42,6 +43,7 @@ pub fn read_list(tokens: [Token], lines: [Line], style: Style) -> Attempt {
     }
 
     invariant lie_on(attempt.entries, tokens) and take_in(attempt.entries, tokens[..start])
+    invariant start_at_tokens(attempt.entries, tokens)
     invariant misfits_have_no_fields(attempt.entries)
     invariant authors_are_traced(attempt.entries)
     invariant authors_are_listed(attempt.entries)
@@ -171,6 +173,13 @@ pub spec fn headings_stand_alone(entries: [Entry], tokens: [Token]) -> Bool {
           heading_end(tokens, at) is some(end) and entry.span.end == tokens[end - 1].span.end
         }
       }
+  }
+}
+
+pub spec fn start_at_tokens(entries: [Entry], tokens: [Token]) -> Bool {
+  opaque
+  every entry in entries {
+    any token in tokens { entry.span.start == token.span.start }
   }
 }
 

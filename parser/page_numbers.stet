@@ -15,12 +15,16 @@ const max_digits = 4
 
 // Returns them in order, without the white space around them.
 pub fn find_page_numbers(text: Str) -> List<Span> {
+  claim every line in result { is_numbered(text, line) }
+
   numbered = find_numbered_lines(text)
   own = find_own_numbers(text, numbered)
   numbered.filter(line => not own.has(line.start))
 }
 
 fn find_numbered_lines(text: Str) -> List<Span> {
+  claim every line in result { is_numbered(text, line) }
+
   var found = List<Span>(), at: Size = 0
   while at < text.size {
     start = space_end(text, at)
@@ -34,6 +38,8 @@ fn find_numbered_lines(text: Str) -> List<Span> {
 
 // Returns what the tokenizer needs in order to skip them.
 pub fn skipping(text: Str, page_numbers: [Span]) -> Mends {
+  claim identical(result.skipped_lines, leaving_out(page_numbers).skipped_lines)
+
   var mends = leaving_out(page_numbers)
   if page_numbers.is_empty() { return mends }
 
@@ -114,4 +120,11 @@ fn is_after_page(line: Str) -> Bool {
 
 pub fn is_short_number(word: Str) -> Bool {
   1 <= word.size <= max_digits and word.bytes.all(byte => byte.is_digit())
+}
+
+// Whether the span is a piece of the text that has a page number's form.
+pub spec fn is_numbered(text: Str, line: Span) -> Bool {
+  line.start <= line.end
+    and text.slice(line.start, line.end) is some(words)
+    and has_page_form(words)
 }

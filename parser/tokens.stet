@@ -38,6 +38,7 @@ const tab_width = 8
 pub fn tokenize(text: Str, mends: Mends = Mends {}) -> List<Token> {
   claim are_pieces_of(result, text) and are_in_order(result)
   claim every token in result { token.is_true_to(text) }
+  claim every token in result { not mends.skipped_lines.has(token.span.start) }
   claim every at in 0..text.size {
     if is_visible(text, at) { is_in_a_token(result, at) or mends.skips(at) }
   }
@@ -47,12 +48,7 @@ pub fn tokenize(text: Str, mends: Mends = Mends {}) -> List<Token> {
     invariant every token in tokens { token.span.end <= at }
     invariant every token in tokens { token.is_true_to(text) }
 
-    var start = space_end(text, at), skipped_count = 0
-    while mends.skipped_lines.get(start) is some(line_end) {
-      start = space_end(text, line_end)
-      skipped_count += 1
-    }
-
+    (start, skipped_count) = next_start(text, at, mends)
     if start == text.size { break }
 
     is_rest = mends.link_rests.has(start)
@@ -78,6 +74,29 @@ pub fn tokenize(text: Str, mends: Mends = Mends {}) -> List<Token> {
   }
 
   tokens
+}
+
+// Returns where the next token starts, and how many lines are skipped on the way.
+fn next_start(text: Str, from: Size, mends: Mends) -> (Size, Int) {
+  require from <= text.size
+  claim from <= result.0 <= text.size and not mends.skipped_lines.has(result.0)
+  claim every at in from..result.0 {
+    if is_visible(text, at) { mends.skips(at) }
+  }
+
+  var start = space_end(text, from), count = 0
+  while mends.skipped_lines.get(start) is some(end) {
+    invariant from <= start <= text.size
+    invariant every at in from..start {
+      if is_visible(text, at) { mends.skips(at) }
+    }
+
+    if end <= start { panic("a skipped line has some text") }
+    start = space_end(text, end)
+    count += 1
+  }
+
+  (start, count)
 }
 
 // Returns the kind of the token that begins at `start`, and where it ends.

@@ -21,6 +21,10 @@ pub data Break { start: Size, below: Size, is_wrap: Bool }
 pub fn tokenize_list(text: Str, page_numbers: [Span]) -> List<Token> {
   claim are_pieces_of(result, text) and are_in_order(result)
   claim every token in result { token.is_true_to(text) }
+  claim every token in result {
+    every line in page_numbers { token.span.start != line.start }
+  }
+
   claim every at in 0..text.size {
     if is_visible(text, at) {
       is_in_a_token(result, at) or any line in page_numbers { line.holds(at) }
