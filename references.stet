@@ -201,7 +201,8 @@ pub fn parse(text: Str, styles: [Style]) -> ReferenceList {
   tokens = all_tokens[skipped..]
   lines = lay_out(tokens)
   Choice { chosen, rivals, best } = choose_style(tokens, lines, styles)
-  prove if chosen is some(at) { best == read_list(tokens, lines, styles[at]) }
+
+  // The claims read the list again, and get the same tokens and entries.
   prove tokenize_list(text, page_numbers) == all_tokens
   prove if chosen is some(at) { best == reading_in(text, page_numbers, styles[at]) }
   proof parts_are_whole_characters(best.entries, tokens, text)

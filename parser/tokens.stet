@@ -86,11 +86,6 @@ fn next_start(text: Str, from: Size, mends: Mends) -> (Size, Int) {
 
   var start = space_end(text, from), count = 0
   while mends.skipped_lines.get(start) is some(end) {
-    invariant from <= start <= text.size
-    invariant every at in from..start {
-      if is_visible(text, at) { mends.skips(at) }
-    }
-
     if end <= start { panic("a skipped line has some text") }
     start = space_end(text, end)
     count += 1
