@@ -24,6 +24,7 @@ type Record { lines: List<Line> = [] }
 // parsed.
 pub fn write(text: Str, list: ReferenceList) -> Text {
   require list.entries.all(entry => entry.parts.all(part => part.span.fits_in(text)))
+  require list.page_numbers.all(line => line.fits_in(text))
 
   // The only line feeds are those that end the records' own lines.
   claim line_count(result) == records_of(blank_out(text, list.page_numbers), list.entries)

@@ -174,8 +174,11 @@ fn check_export(text: Str, list: ReferenceList) {
   bare = blank_out(text, list.page_numbers)
   var index = 0, heading = ""
   for entry in list.entries {
-    if is_heading(entry.span.raw(text)) {
-      heading = entry.span.raw(text)
+    // A heading's line may go on in the next, but only in an unfinished link.
+    raw = entry.span.raw(bare)
+    is_mended = entry.is_heading and ["doi:", "https:"].any(lead => raw.cut('\n').0.contains(lead))
+    if is_heading(if is_mended { raw.replace("\n", " ") } else { raw }) {
+      heading = raw
       continue
     }
 
@@ -265,6 +268,11 @@ test "a jumble, in a jumbled style" (
   style = Style.new("jumbled", names, [pattern]) catch _ { return }
   text = jumble(picks)
   check(text, references.parse(text, [style]))
+}
+
+test "a heading whose link is wrapped" {
+  text = "Week 2 : doi:1\n…\n\nLi, K. "
+  check(text, references.parse(text, styles.all()))
 }
 
 test "any text at all" (text: Text) { check(text, references.parse(text, styles.all())) }
