@@ -3,7 +3,7 @@
 
 import ./headings { heading_end, starts_line }
 import ./layout { heading_size }
-import ./lines { Line, could_end_entry, opens_with_name, starts_with_names }
+import ./lines { Line, Mark, could_end_entry, opens_with_name, starts_with_names }
 import ./lines_below_links { has_other_labels, starts_entry }
 import ./links { could_start_link, joined, max_scheme_tokens, opens_note, word_end }
 import ./numbers { date_ends, is_month, is_year }
@@ -154,10 +154,12 @@ fn judge_by_layout(text: Str, numbered: [Span], inner: Set<Size>, endings: [Endi
 
   lines = lay_out_unmended(copy tokens, find_breaks(tokens, _ => true))
   is_labeled = has_other_labels(lines, Set.of(places.map(at => at + 1)))
-  entry_indents =
-    Set.of(lines.filter(line => line.mark is :present).map(line => tokens[line.start].indent))
-  wrap_indents =
-    Set.of(lines.filter(line => line.mark is :missing).map(line => tokens[line.start].indent))
+  (entry_indents, wrap_indents) =
+    (indents_of(tokens, lines, :present), indents_of(tokens, lines, :missing))
+
+  // A syllabus's headings may hide its marks, since they needn't follow them.
+  could_be_marked =
+    not entry_indents.is_empty() or lines.any(line => heading_end(tokens, line.start) is not none)
   var own = Set<Size>()
   for index, ending in endings {
     (indent, next) = (tokens[places[index]].indent, places[index] + 1)
@@ -167,7 +169,7 @@ fn judge_by_layout(text: Str, numbered: [Span], inner: Set<Size>, endings: [Endi
 
     below = lines.partition_point(line => line.start < next)
     is_last = if next == tokens.size or heading_end(tokens, next) is not none {
-      ending.is_in_link or ending.is_set_off or not entry_indents.is_empty()
+      ending.is_in_link or ending.is_set_off or could_be_marked
     } else if ending.is_in_link {
       starts_entry(tokens, lines, next, is_labeled) or has_wrapped_name(tokens, lines[below])
     } else {
@@ -178,6 +180,11 @@ fn judge_by_layout(text: Str, numbered: [Span], inner: Set<Size>, endings: [Endi
   }
 
   own
+}
+
+fn indents_of(tokens: [Token], lines: [Line], mark: Mark) -> Set<Size> {
+  marked = lines.filter(line => line.mark == mark and heading_end(tokens, line.start) is none)
+  Set.of(marked.map(line => tokens[line.start].indent))
 }
 
 // Such as "Kim" above "Li. 2020.", which a link would take in.

@@ -71,6 +71,11 @@ test "so is the end of an entry that breaks off above it, in a marked list" {
   check_kept(entry, other, layout)
 }
 
+test "or above a syllabus's heading" {
+  text = "Week 1\n{mla}\nWeek 2\nAchebe, Chinua. Things Fall Apart. Anchor Books,|1994\nWeek 3"
+  expect export_of(text.replace("|", "\n")) == export_of(text.replace("|", " "))
+}
+
 test "a page number beside such a number is still skipped" {
   wrapped = each("2649-\n2|\n{apa}", "2649-\n2|\nPMID: 12.\n{apa}")
 
