@@ -89,7 +89,7 @@
 - A DOI starts at "10.", and is written bare, or after "doi:", "DOI" or a doi.org address. Any other address is a URL, even if it has a DOI in it. Both stop before closing punctuation and at an unmatched bracket.
 - The URL is the first link that's no DOI. A second DOI stays leftover, even one written as "https://doi.org/…".
 - A link is unfinished, and can't have ended, if its line stops after "http:" or "https:", after either slash that follows, or after its opening "www.", or in a DOI that has nothing yet after its first slash, or after a hyphen in it. Where that text could be prose, as "HTTP:", "WWW." and a bare "10." could, the next word has to show that it's a link.
-- That goes for a DOI or an address that a link only holds too, so "https://dl.acm.org/doi/10.1145/" and "https://web.archive.org/web/2020/http:" go on in the next line.
+- A link can't have ended inside a DOI or an address that it only holds either, so "https://dl.acm.org/doi/10.1145/" and "https://web.archive.org/web/2020/http:" go on in the next line.
 - Below an unfinished link, a word such as "//a.org", "cats/dogs" or "CVPR.2016.90" can't open an entry, unless it has the list's label or indent. A "1." alone on its line is only a label if the list has others. In a marked list, a year only shows an entry that has lost its mark if a capitalized word is there too.
 - A link that stays unfinished is kept as far as it goes, and doesn't flag its entry. One with no value, such as "https:", is leftover.
 - For a wrapped link, a note starts with a known word, a label such as "arXiv:", a quote or a bracket, though not as in "(20)30183-5". A phrase is a plain word or number with another after it.
