@@ -36,7 +36,7 @@
     - Below a link's hyphen or a DOI's first slash, the dash of a range, or a label such as "vol." or "p.", if a note, another link or a closing mark follows it.
     - At the end of an entry, below such a hyphen or slash. With no marks, a next line that could open a name is taken to show that end.
     - At the end of an entry in a marked list, or of a section in a syllabus, just below such a dash or label, or below "12(3),", "395:", "PMID:" or the like. So is a year there below a comma, a semicolon or a month. If a blank line or the number's own indent is the only mark, the next entry has to open with a name.
-    - As the year that opens "2019 annual report", below a period or a link and above two lower-case words.
+    - As the year that opens "2019 annual report", below the end of a sentence or a link, and above two lower-case words that don't start as "of the" does.
 
     At the end of an entry, it's still a page number if it has the indent that marks the entries. Of two numbers in a row, only the first may be kept, unless a DOI needs both.
 

@@ -1,6 +1,7 @@
 // Tells a page number from an entry's own number that a wrap has left alone on its line. Rule 19 of
 // NOTES.md lists the places where the text shows that. This goes by no style.
 
+import ./boundaries { is_linking_word }
 import ./headings { heading_end, starts_line }
 import ./layout { heading_size }
 import ./lines { Line, Mark, could_end_entry, opens_with_name, starts_with_names }
@@ -9,7 +10,7 @@ import ./links { could_start_link, joined, max_scheme_tokens, opens_note, word_e
 import ./numbers { date_ends, is_month, is_year }
 import ./page_numbers { is_short_number, leaving_out, skipping }
 import ./people { particles }
-import ./prose { is_note_word, number_labels, starts_note }
+import ./prose { is_abbreviation, is_note_word, number_labels, starts_note }
 import ./spans { Span }
 import ./tokens { Token, is_bare_doi, tokenize }
 import ./words {
@@ -92,6 +93,8 @@ fn opens_entry(tokens: [Token], at: Size) -> Bool {
   is_year(tokens, at)
     and could_end_entry(tokens, at - 1)
     and (is_mark(tokens, at - 1, ".") or tokens[at - 1].kind is :link)
+    and not is_abbreviation(tokens, at - 2)
+    and not is_linking_word(tokens, at + 1)
     and starts_lower(tokens, at + 1)
     and starts_lower(tokens, at + 2)
     and not starts_line(tokens, at + 2)

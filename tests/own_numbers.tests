@@ -103,7 +103,13 @@ test "and so is one where an entry only seems to break off" {
   expect export_of(text.replace("|", page_break)) == export_of(text.replace("|", "\n"))
 }
 
-test "or that has the indent of the list's entries" {
+test "even if it could be a year, in the middle of a venue" {
+  text =
+    "1. Roe, A. (2020). Cats. {each("Proc.|of the IEEE", "Int. J.|pure maths")}, 1–9.\n2. {apa}"
+  expect export_of(text.replace("|", "\n1214\n")) == export_of(text.replace("|", "\n"))
+}
+
+test "so is one that has the indent of the list's entries" {
   text = "Roe, A. (2020). Cats.\n    Nature, {each("1–", "1. doi:10.1038/")}|{apa}"
   expect export_of(text.replace("|", "\n214\n")) == export_of(text.replace("|", "\n"))
 }
