@@ -57,3 +57,8 @@ pub fn name_at(text: Str, entry: Entry, part: Part) -> Text? {
   pieces: List<Span?> = [name.family, name.given, name.suffix]
   "{job}={pieces.filter_map(piece => piece?.unwrapped(text)).join("/")}"
 }
+
+// Returns each entry's label, or "" if it has none.
+pub fn labels_in(text: Str) -> List<Text> {
+  references.parse(text, styles.all()).entries.map(entry => copy (entry.label()?.raw(text) else ""))
+}
