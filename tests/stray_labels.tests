@@ -1,6 +1,8 @@
 // A label starts an entry even if it doesn't go on from the one above.
 
+import random
 import ./readings { labels_in, read, style_of }
+import ./works { Manual, random_whole_entry, wrap }
 
 test "a work after a gap in the numbers is found, and so is one in a list that counts down" {
   numbers = each([1, 2, 4, 5, 9], [5, 4, 3, 2, 1])
@@ -37,4 +39,58 @@ test "a book doesn't take the year and pages of the work after a gap" {
     "whole: Poe; title=Dogs; venue=London: Verso; year=2020",
     "whole: World Health Organization; title=Owls; venue=Lancet; year=2019; volume=399; issue=3; pages=10-19",
   ]
+}
+
+type Numbering = gaps | counting_down | unordered
+
+// Each holds a year, and fits none of the styles.
+const misfits: List<Text> = ["“Fish of the Sea.” Time, 1999.", "2019 annual report.", "eBay, 2021."]
+
+const closings: List<Text> = ["", "", " https://a.org/x", " doi:10.1000/x. Accessed 4 May 2019."]
+
+fn set_out(labels: [Text], entries: [Text], width: Int) -> Text {
+  List.filled_by(entries.size, at => wrap("{labels[at]} {entries[at]}", width)).join("\n")
+}
+
+test "a list reads the same however it's numbered" (
+  manual: Manual,
+  numbering: Numbering,
+  seed: u64,
+) {
+  set_time_limit(120s)
+  var rng = random.new(seed)
+  var entries = List.filled_by(4, _ => {
+    random_whole_entry(edit rng, manual) + closings[rng.below(closings.size)]
+  })
+
+  entries.push(misfits[rng.below(misfits.size)])
+  (open, close) = [("[", "]"), ("", "."), ("(", ")"), ("", ")")][rng.below(4)]
+  labels = List.filled_by(entries.size, at => {
+    number = match numbering {
+      :gaps => 1 + 3 * at + rng.below(3)
+      :counting_down => entries.size - at
+      :unordered => rng.below(999)
+    }
+
+    "{open}{number}{close}"
+  })
+
+  text = set_out(labels, entries, [40, 70, 1000][rng.below(3)])
+  in_order = set_out(List.filled_by(entries.size, at => "[{at + 1}]"), entries, 1000)
+  expect (text, labels_in(text), read(text)) == (text, labels, read(in_order))
+}
+
+test "a wrapped ending that starts with a number stays with its entry" {
+  (label, entry) = each(
+    (".", "Roe A. Cats. London: Verso; 2020. p.|12. Reprinted 2021."),
+    (".", "Roe A. Cats. London: Verso; 2020.|1999. Reprinted 2021."),
+    (".", "Roe A. Cats. London: Verso; 2020.|12. Accessed 4 May 2019."),
+    (".", "Roe A. Cats.|7. Society and Culture. A study. London: Verso; 2020."),
+    (".", "Roe A. Cats. London: Verso; 2020.|7) Reprinted 2021."),
+    ("", "Roe A. Cats. London: Verso; 2020.|7 May 2021."),
+  )
+
+  other = "Li K. Owls. Lancet. 2022;399(3):10-19."
+  text = "1{label} {other}\n2{label} {entry}\n3{label} {other}"
+  expect read(text.replace("|", "\n")) == read(text.replace("|", " "))
 }

@@ -211,6 +211,40 @@ pub fn write(work: Work, authors: Str, manual: Manual) -> Text {
   }
 }
 
+const organizations: List<Text> = ["OpenAI", "UNESCO", "World Health Organization"]
+
+// A work of any kind that its style reads wholly, by people or by an organization.
+pub fn random_whole_entry(edit rng: Rng, manual: Manual) -> Text {
+  var work = random_work(edit rng, Kind.all[rng.below(Kind.all.size)])
+  if has_doubtful_subtitle(work, manual) { work.title = "Cats" }
+  authors = if rng.below(2) == 0 {
+    write_authors(work.people, manual)
+  } else {
+    organizations[rng.below(organizations.size)]
+  }
+
+  // README.md says that such a book is a misfit.
+  is_doubtful = manual is :ieee and work.kind is :book and authors == "OpenAI"
+  write(work, if is_doubtful { "UNESCO" } else { authors }, manual)
+}
+
+// Breaks the text at spaces, into lines of about this width.
+pub fn wrap(text: Str, width: Int) -> Text {
+  var lines: List<Text> = [""]
+  for word in text.words() {
+    edit line = lines[lines.size - 1]
+    if line.is_empty() {
+      line.add(word)
+    } else if line.char_count() + word.char_count() < width {
+      line.add(" {word}")
+    } else {
+      lines.push(word)
+    }
+  }
+
+  lines.join("\n")
+}
+
 fn write_article(work: Work, authors: Str, manual: Manual) -> Text {
   Work { year, title, journal, volume, issue, pages, .. } = work
   match manual {
