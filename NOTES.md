@@ -16,6 +16,7 @@
    - In any layout, a wrap that leaves a line with the form of a page number loses that line, unless rule 19 keeps it.
    - In any layout, a link that ends a line where it could have ended goes on in the next line's first word, unless a comma closes the link, or that word starts a note, a phrase or another link. If that word is capitalized and has no digit, it may flag the entry instead.
    - In any layout, an unfinished link goes on in that word whatever it is, as rule 15 says.
+   - In a list with labels, a wrap that leaves text in their form below a complete entry starts another, if what follows fits or holds a year.
    - Between blank lines, a wrap after an entry's first word, or its first few, may pass for a heading.
    - With no marks, a heading that looks like a line of authors may join the entry below. So may a publisher with no last period, such as "Springer Verlag, Berlin" in ACM.
    - With no marks, a wrap inside the first name may cut the entry, since "Halpern" above "SD, Ubel PA. …" looks just like "Reports" above "WHO, Li K. …".
@@ -50,7 +51,9 @@
 - In a marked list, a whole entry on an unmarked line is taken to have lost its mark, and a first line without punctuation above one, between blank lines, is taken for a heading. A misfit that has lost its mark can't be told from a wrap, so it's joined to the entry above, and flags it unless the style reads it as more of that entry. So is an organization's entry that has lost its mark below a misfit with no year.
 - Below an entry that stops before its venue or publisher, the style may read the next line as that, since that's the usual wrap. So "Doe J, letter." can vanish there, though "Doe, J., letter." can't. So can a work that we can't tell from the rest of a title, such as one with no author.
 - Where two readings can't be told apart, we take the likelier one and don't flag it. README.md lists those that come back wrong.
-- A number or a bullet that's out of step with the list's others, as in a wrap before "1 May", isn't a mark, and nor is a decimal such as "2.0". One that's in step is, such as a "4." that's wrapped to the start of a line in the last entry, number 3. A count may skip a number.
+- A number or a bullet that's out of step with the list's others, as in a wrap before "1 May", isn't a mark, and nor is a decimal such as "2.0". One that's in step is, such as a "4." that's wrapped to the start of a line in the last entry, number 3.
+- Numbers may skip, fall or be in no order. Below a complete entry that ends in a period, a link or a note, a label in the list's form starts an entry if what follows fits, or holds a year outside a link or a note. Below anything else, it takes a whole entry that isn't what the text above lacks.
+- A wrapped number is no such label if it follows a comma, a word such as "on", the dash of a range or a label such as "p.", or starts a date. One that could be a year, such as "1999.", takes a whole entry after it, unless the list's numbers run that high.
 - README.md has the rule for text that a list without marks leaves unexplained. There, an entry is complete if the style reads it wholly or in part. If it has a venue, stretching its title or venue over the text only explains that text if it also finds a volume, an issue or pages.
 - A publisher's place, such as "Cambridge, MA:", isn't a name, and never starts a work. "Jane Doe" is a name only if more text follows, and if it has no word such as "Press" or "Books".
 - A line of authors may open with a dash too. It doesn't open with a person's name if it follows a comma, or if the name ends in a word such as "Books" and has no initial.

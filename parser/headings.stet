@@ -12,6 +12,7 @@ import ./matching { read_entry }
 import ./notes { find_notes, holds_year }
 import ./numbers { has_year, month_ends }
 import ./splitting { split }
+import ./stray_labels { with_stray_labels }
 import ./style { Style }
 import ./tokens { Token }
 import ./unexplained { explains_more, is_plainly_a_name }
@@ -74,7 +75,9 @@ pub fn find_cuts(tokens: [Token], label_sizes: Map<Size, Int>) -> List<Bool> {
 // Returns the lines that start entries, and leaves the headings above them for `find_cuts`.
 pub fn split_between_headings(tokens: [Token], lines: [Line], style: Style) -> List<Line> {
   blocks = find_blocks(tokens, lines)
-  if blocks.is_empty() { return split(tokens, lines, style) }
+  if blocks.is_empty() {
+    return split(tokens, with_stray_labels(tokens, lines, style), style)
+  }
 
   entries = split_sections(tokens, blocks, style)
   headings = blocks.filter(block => is_above_entry(tokens, block, entries, style))
@@ -105,7 +108,7 @@ fn split_sections(tokens: [Token], headings: [Block], style: Style) -> List<Foun
   })
 
   rest = without_headings(tokens, sections)
-  all_lines = lay_out(rest)
+  all_lines = with_stray_labels(rest, lay_out(rest), style)
   var found = List<Found>(), offset = 0
   for section in sections.filter(section => section.start < section.end) {
     size = section.end - section.start

@@ -4,15 +4,21 @@
 import ./lines { Line, could_end_entry, could_start_entry, opens_with_name, starts_with_names }
 import ./numbers { month_ends }
 import ./prose { starts_note }
-import ./tokens { Token }
+import ./tokens { Kind, Token }
 import ./words { has_digit, is_capitals, is_dash, is_mark, touches, word_at }
 
 // A bullet or a key such as "[Knu84]" has no number.
-type Label { start: Size, end: Size, number: Int? = none }
+pub data Label { start: Size, end: Size, number: Int? = none }
+
+// The kinds of a label's first and last tokens.
+pub data Form { first: Kind, last: Kind }
+
+pub fn Label.is_like_year(self) -> Bool { @number is some(year) and 1000 <= year < 3000 }
 
 // Moves the body of each labeled line past its label. That makes it certain to start an entry,
-// unless the label is out of step with the others.
-pub fn find_labels(tokens: [Token], edit lines: [Line]) {
+// unless the label is out of step with the others. `strays` has the ends of the labels that a style
+// has shown to be real, by their starts.
+pub fn find_labels(tokens: [Token], edit lines: [Line], strays: Map<Size, Size> = Map()) {
   var previous: Label? = none, doubtful: Label? = none
   for at in 0..lines.size {
     // A label that's alone on its line belongs with the next one.
@@ -22,6 +28,11 @@ pub fn find_labels(tokens: [Token], edit lines: [Line]) {
     }
 
     label = label_at(tokens, lines[at].start) else continue
+    if strays.has(label.start) {
+      lines[at] = Line { start: label.start, body: label.end, chance: :certain, mark: :present }
+      doubtful = label
+      continue
+    }
 
     // A count that goes on from a doubtful label shows that it was one after all.
     if label.number is some(number)
@@ -63,8 +74,9 @@ fn is_believable(tokens: [Token], label: Label, previous: Label?) -> Bool {
     or (previous is not none and (word_at(tokens, at - 1) is not none or follows_initial))
 
   is_next = label.number is some(number) and previous?.number == number - 1
-  could_be_year = label.number is some(year) and 1000 <= year < 3000
-  if could_be_year and not is_next and not (at == 0 and is_mark(tokens, at, "[")) { return false }
+  if label.is_like_year() and not is_next and not (at == 0 and is_mark(tokens, at, "[")) {
+    return false
+  }
 
   is_in_sequence = at == 0 or is_next or label.number is none | some(1)
   has_names = starts_with_names(tokens, label.end) or opens_with_name(tokens, label.end)
@@ -124,11 +136,15 @@ fn is_successor(tokens: [Token], label: Label, next: Label) -> Bool {
 }
 
 fn have_same_form(tokens: [Token], a: Label, b: Label) -> Bool {
-  tokens[a.start].kind == tokens[b.start].kind and tokens[a.end - 1].kind == tokens[b.end - 1].kind
+  form_of(tokens, a) == form_of(tokens, b)
+}
+
+pub fn form_of(tokens: [Token], label: Label) -> Form {
+  Form { first: tokens[label.start].kind, last: tokens[label.end - 1].kind }
 }
 
 // Such as "[12]", "[Knu84]", "(12)", "12.", "12)", "12" or a bullet, with some text after it.
-fn label_at(tokens: [Token], at: Size) -> Label? {
+pub fn label_at(tokens: [Token], at: Size) -> Label? {
   label = try if is_mark(tokens, at, "[") {
     bracketed_label(tokens, at)
   } else if is_mark(tokens, at, "(") {

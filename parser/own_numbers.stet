@@ -111,7 +111,7 @@ fn could_end_in_number(tokens: [Token], at: Size) -> Bool {
 }
 
 // Whether the line above ends as "497-" or ", vol." does, and not as "50 pp." or "Li, P." does.
-fn needs_number(tokens: [Token], at: Size) -> Bool {
+pub fn needs_number(tokens: [Token], at: Size) -> Bool {
   (word, last) = (at - 2, at - 1)
   if is_dash(tokens, last) {
     return touches(tokens, last) and starts_with_digit(tokens, word)

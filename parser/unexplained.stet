@@ -107,7 +107,7 @@ fn follows_end(tokens: [Token], in_note: [Bool], at: Size) -> Bool {
 }
 
 // It may be inside a closing quote.
-fn is_period(tokens: [Token], at: Int) -> Bool {
+pub fn is_period(tokens: [Token], at: Int) -> Bool {
   is_mark(tokens, at, ".") or (is_mark(tokens, at, `"'`) and is_mark(tokens, at - 1, "."))
 }
 
