@@ -1,6 +1,8 @@
 // Symbols, a lone "o" or a bracketed word before a whole entry are its label.
 
+import random
 import ./readings { labels_in, read, style_of }
+import ./works { Manual, random_whole_entry, wrap }
 
 test "a work that starts with an unknown mark is found" {
   mark = each("**", "†", "➢ ", "o ")
@@ -34,4 +36,92 @@ test "so is one whose key has no digit" {
     "whole: Rescorla; title=The TLS protocol; venue=RFC 8446; year=2018",
     "whole: Postel; title=Transmission control protocol; venue=RFC 793; year=1981",
   ]
+}
+
+const marks: List<Text> = [
+  "**", "***", "†", "‡ ", "➢ ", "o ", "o\t", "§ ", "# ", "+ ", "> ", "-> ", "→", "✔️ ", "📕 ",
+  "* † ", "[TLS] ", "[W3C-XML] ", "[I-D.ietf.quic] ", "(a) ", "[7] ",
+]
+
+// What the list has besides those marks.
+type Layout = flush | hanging | spaced | bulleted | syllabus
+
+// An entry with no mark of its own has the list's, if there is one.
+fn set_out(own_marks: [Text], entries: [Text], layout: Layout, width: Int) -> Text {
+  List
+    .filled_by(entries.size, at => {
+      mark = if own_marks[at] == "" and layout is :bulleted { "• " } else { own_marks[at] }
+      lines = mark + wrap(entries[at], width)
+      match layout {
+        :hanging => lines.replace("\n", "\n    ")
+        :syllabus => "Week {at}\n{mark}{entries[at]}"
+        else => lines
+      }
+    })
+    .join(if layout is :spaced { "\n\n" } else { "\n" })
+}
+
+test "marks change nothing but the labels" (manual: Manual, layout: Layout, seed: u64) {
+  set_time_limit(120s)
+  var rng = random.new(seed)
+  entries = List.filled_by(4, _ => {
+    random_whole_entry(edit rng, manual) + ["", "", " https://a.org/x"][rng.below(3)]
+  })
+
+  own_marks: List<Text> =
+    entries.map(_ => if rng.below(3) == 0 { "" } else { marks[rng.below(marks.size)] })
+
+  // Wraps may change a list in which some entries have nothing to set them off.
+  is_marked = layout is not :flush or not own_marks.has("")
+  width = if is_marked { [40, 70, 1000][rng.below(3)] } else { 1000 }
+  text = set_out(own_marks, entries, layout, width)
+  expect (text, read(text)) == (text, read(set_out(entries.map(_ => ""), entries, layout, 1000)))
+  expect labels_in(text).filter(label => label is not "" | "•")
+    == own_marks.filter(mark => mark != "").map(mark => copy mark.trim())
+}
+
+test "a misfit has the mark that the whole entries have" {
+  entries: List<Text> = ["Zou, H. (2005). Nets. Verso.", "Annual report, 2019."]
+  text = "➢ {entries[0]}\n➢ {entries[1]}\n➢ {entries[0]}"
+  expect labels_in(text) == ["➢", "➢", "➢"] and read(text) == read(text.replace("➢", "•"))
+}
+
+test "what a wrap leaves is no mark" {
+  (entry, other) = each(
+    ("Roe, A.|& Poe, B. (2021). Dogs. Verso.", "Zou, H. (2005). Nets. Verso."),
+    ("Roe, A.,|… Poe, B. (2021). Dogs. Verso.", "Zou, H. (2005). Nets. Verso."),
+    ("Roe, A.,|†Poe, B. (2021). Dogs. Verso.", "Zou, H. (2005). Nets. Verso."),
+    ("Roe, A. (2020). Cats. Verso.|[Reprint]", "Zou, H. (2005). Nets. Verso."),
+    ("Roe, Ann.|“Cats. A Study.” Time, 2020.", "Morrison, Toni. Beloved. Knopf, 1987."),
+    ("Roe, Ann.|#MeToo. A History. Verso, 2020.", "Morrison, Toni. Beloved. Knopf, 1987."),
+    ("Roe, Ann. Gatos|o Perros. Una Historia. Verso, 2020.", "Li, Kim. Owls. Knopf, 1987."),
+    (
+      "Roe A. Cats.|[Thesis] Yale University. Law. Boston: YU; 2020.",
+      "Li K. Owls. Cell. 2022;3:1.",
+    ),
+    (
+      "A. Roe, “Cats,” Cell, 2020.|[Online]. Available: https://a.org",
+      "K. Li, “Owls,” Cell, 2022.",
+    ),
+  )
+
+  text = each(
+    "1. {other}\n2. {entry}\n3. {other}",
+    "{other}\n\n{entry}\n\n{other}",
+    "{other}\n{entry}\n{other}",
+  )
+
+  expect (text, read(text.replace("|", "\n"))) == (text, read(text.replace("|", " ")))
+}
+
+test "nor is a medium in brackets, whatever follows it" {
+  entry = "Roe A. Cats. Cell. 2020."
+  text = "1. {entry}\n{each("[Online]", "[Internet]")} {entry}\n2. {entry}"
+  expect labels_in(text).all(label => not label.starts_with("["))
+}
+
+test "nor is a dash for repeated authors" {
+  text =
+    "Morrison, Toni. Beloved. Knopf, 1987.\n{each("———", "—", "___")} Jazz. A Novel. Knopf, 1992."
+  expect read(text)[1] == "whole: Morrison@0; title=Jazz. A Novel; venue=Knopf; year=1992"
 }
