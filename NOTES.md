@@ -16,7 +16,7 @@
    - In any layout, a wrap that leaves a line with the form of a page number loses that line, unless rule 19 keeps it.
    - In any layout, a link that ends a line where it could have ended goes on in the next line's first word, unless a comma closes the link, or that word starts a note, a phrase or another link. If that word is capitalized and has no digit, it may flag the entry instead.
    - In any layout, an unfinished link goes on in that word whatever it is, as rule 15 says.
-   - In a list with labels, a wrap that leaves text in their form below a complete entry starts another, if what follows fits or holds a year.
+   - In a list with labels, a wrap that leaves text in their form below a complete entry starts another, if what follows fits or holds a year. In any layout, so does one that leaves symbols or a bracketed word before a whole entry.
    - Between blank lines, a wrap after an entry's first word, or its first few, may pass for a heading.
    - With no marks, a heading that looks like a line of authors may join the entry below. So may a publisher with no last period, such as "Springer Verlag, Berlin" in ACM.
    - With no marks, a wrap inside the first name may cut the entry, since "Halpern" above "SD, Ubel PA. …" looks just like "Reports" above "WHO, Li K. …".
@@ -53,6 +53,8 @@
 - Where two readings can't be told apart, we take the likelier one and don't flag it. README.md lists those that come back wrong.
 - A number or a bullet that's out of step with the list's others, as in a wrap before "1 May", isn't a mark, and nor is a decimal such as "2.0". One that's in step is, such as a "4." that's wrapped to the start of a line in the last entry, number 3.
 - Numbers may skip, fall or be in no order. Below a complete entry that ends in a period, a link or a note, a label in the list's form starts an entry if what follows fits, or holds a year outside a link or a note. Below anything else, it takes a whole entry that isn't what the text above lacks.
+- Symbols, a lone "o" or one word in brackets at the start of a line are a label, if a whole entry starts after them on that line. So they are before a person's entry that fits in part. They're then in the list's form, and the same symbols label any other line. Below a misfit, they're a wrap if what follows could be the rest of it.
+- A quote, "&", "…", a dash, "[Online]" and "[Internet]" are no such mark, and nor is anything below a comma or a word such as "on". Such marks only decide where all entries start if the list has no other layout, and its first entry and most others have one.
 - A wrapped number is no such label if it follows a comma, a word such as "on", the dash of a range or a label such as "p.", or starts a date. One that could be a year, such as "1999.", takes a whole entry after it, unless the list's numbers run that high.
 - README.md has the rule for text that a list without marks leaves unexplained. There, an entry is complete if the style reads it wholly or in part. If it has a venue, stretching its title or venue over the text only explains that text if it also finds a volume, an issue or pages.
 - A publisher's place, such as "Cambridge, MA:", isn't a name, and never starts a work. "Jane Doe" is a name only if more text follows, and if it has no word such as "Press" or "Books".

@@ -155,7 +155,7 @@ fn has_publisher_for_title(tokens: [Token], style: Style) -> Bool {
 
 // Whether the text is read as a bare name and then a title, with no year or quotes to set the two
 // apart. Almost any few sentences can be read that way.
-fn rests_on_bare_name(tokens: [Token], style: Style) -> Bool {
+pub fn rests_on_bare_name(tokens: [Token], style: Style) -> Bool {
   if not starts_with_bare_name(tokens, 0, style.names) { return false }
   roles = read_entry(tokens, style)?.roles else return false
   next = roles.find_where(role => role is not :family | :punctuation) else return false

@@ -4,14 +4,17 @@
 import ./lines { Line, could_end_entry, could_start_entry, opens_with_name, starts_with_names }
 import ./numbers { month_ends }
 import ./prose { starts_note }
-import ./tokens { Kind, Token }
-import ./words { has_digit, is_capitals, is_dash, is_mark, touches, word_at }
+import ./tokens { Token }
+import ./words { has_digit, is_among, is_capitals, is_dash, is_mark, touches, vocabulary, word_at }
 
 // A bullet or a key such as "[Knu84]" has no number.
 pub data Label { start: Size, end: Size, number: Int? = none }
 
-// The kinds of a label's first and last tokens.
-pub data Form { first: Kind, last: Kind }
+// A wrap may leave one of these at the start of a line, so none is a symbol that marks an entry.
+const prose_marks = `.,;:!?&…"'«»‹›‚()[]<`
+
+// Nor is one of these in brackets a key.
+const media = vocabulary("internet online")
 
 pub fn Label.is_like_year(self) -> Bool { @number is some(year) and 1000 <= year < 3000 }
 
@@ -27,12 +30,16 @@ pub fn find_labels(tokens: [Token], edit lines: [Line], strays: Map<Size, Size> 
       continue
     }
 
-    label = label_at(tokens, lines[at].start) else continue
-    if strays.has(label.start) {
-      lines[at] = Line { start: label.start, body: label.end, chance: :certain, mark: :present }
-      doubtful = label
+    // A mark such as "†" may pick out a few entries, so only a number speaks for the layout.
+    if strays.get(lines[at].start) is some(end) {
+      doubtful = label_at(tokens, lines[at].start)
+      lines[at].body = end
+      lines[at].chance = :certain
+      if doubtful?.number is not none { lines[at].mark = :present }
       continue
     }
+
+    label = label_at(tokens, lines[at].start) else continue
 
     // A count that goes on from a doubtful label shows that it was one after all.
     if label.number is some(number)
@@ -136,11 +143,7 @@ fn is_successor(tokens: [Token], label: Label, next: Label) -> Bool {
 }
 
 fn have_same_form(tokens: [Token], a: Label, b: Label) -> Bool {
-  form_of(tokens, a) == form_of(tokens, b)
-}
-
-pub fn form_of(tokens: [Token], label: Label) -> Form {
-  Form { first: tokens[label.start].kind, last: tokens[label.end - 1].kind }
+  tokens[a.start].kind == tokens[b.start].kind and tokens[a.end - 1].kind == tokens[b.end - 1].kind
 }
 
 // Such as "[12]", "[Knu84]", "(12)", "12.", "12)", "12" or a bullet, with some text after it.
@@ -184,4 +187,44 @@ fn is_bullet(tokens: [Token], at: Size) -> Bool {
     or (tokens[at].text is "-" | "–"
       and not touches(tokens, at + 1)
       and not is_mark(tokens, at + 1, "("))
+}
+
+// Returns a label, or what could be one that we don't know: some symbols, a lone "o", or one word
+// in brackets. One of those needs more text on its line.
+pub fn mark_at(tokens: [Token], at: Size) -> Label? {
+  known = label_at(tokens, at)
+  end = if word_at(tokens, at) == "o" and not touches(tokens, at + 1) {
+    at + 1
+  } else {
+    key_end(tokens, at) else symbols_end(tokens, at)
+  }
+
+  has_text = tokens.get(end)?.gap is some(:touching | :space) and not is_mark(tokens, end, ".,;:)]")
+  if has_text and end > (known?.end else at) { Label { start: at, end } } else { known }
+}
+
+// Such as "[TLS]", "[W3C-XML]" or "(a)".
+fn key_end(tokens: [Token], at: Size) -> Size? {
+  if not is_mark(tokens, at, "([") or is_among(tokens, at + 1, media) { return none }
+  var close = at + 1
+  while touches(tokens, close) and not is_mark(tokens, close, "()[]") { close += 1 }
+  is_word = word_at(tokens, at + 1) is not none and touches(tokens, close)
+  if is_word and is_mark(tokens, close, ")]") { close + 1 } else { none }
+}
+
+// Returns `at` if there are none.
+fn symbols_end(tokens: [Token], at: Size) -> Size {
+  var end = at
+  while is_symbol(tokens, end) and (end == at or tokens[end].gap is :touching | :space) { end += 1 }
+  end
+}
+
+fn is_symbol(tokens: [Token], at: Size) -> Bool {
+  token = tokens.get(at) else return false
+  match token.kind {
+    :mark(_) => not is_mark(tokens, at, prose_marks)
+    :word => token.text == "\u{fe0f}"  // This makes an emoji of the symbol before it.
+    :dash => is_mark(tokens, at + 1, ">") and touches(tokens, at + 1)
+    :link => false
+  }
 }

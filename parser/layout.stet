@@ -15,8 +15,9 @@ import ./words {
 }
 import ./numbers { has_year }
 
-// What marks the first line of each entry. If several are shared, the first of them is used.
-type Layout = labeled | hanging | indented | spaced
+// What marks the first line of each entry. If several are shared, the first of them is used. It's
+// `oddly_labeled` if the labels are marks that only a style could confirm.
+type Layout = labeled | hanging | indented | spaced | oddly_labeled
 
 // It's `weak` if lines that look like the starts of entries could as well have lost their marks.
 type Support = strong | weak
@@ -74,6 +75,7 @@ pub fn lay_out(tokens: [Token], strays: Map<Size, Size> = Map()) -> List<Line> {
   })
 
   for layout in Layout.all {
+    if layout is :oddly_labeled and strays.is_empty() { break }
     marks = lines.map(line => is_marked(layout, line, tokens[line.start], margin))
     support = support_for(layout, tokens, lines, chances, marks) else continue
     for at in 1..lines.size {
@@ -101,6 +103,10 @@ pub fn lay_out(tokens: [Token], strays: Map<Size, Size> = Map()) -> List<Line> {
   for at in section_starts {
     if lines[at].chance is not :certain { lines[at].chance = :likely }
     lines[at].mark = :present
+  }
+
+  for edit line in lines {
+    if strays.has(line.start) { line.mark = :present }
   }
 
   lines
@@ -153,6 +159,7 @@ fn is_continuation(tokens: [Token], line: Line, chance: Chance) -> Bool {
 fn is_marked(layout: Layout, line: Line, first: Token, margin: Size) -> Bool {
   match layout {
     :labeled => line.mark is :present
+    :oddly_labeled => line.body > line.start and line.chance is :certain
     :hanging => first.indent == margin
     :indented => first.indent > margin
     :spaced => line.start == 0 or first.gap is :blank_line
@@ -189,7 +196,8 @@ fn support_for(
   if has_continuation and is_mostly_true(starts) { return :strong }
 
   // The wrapped lines may happen to look like names, as "J. Biol. Chem." does.
-  is_deliberate = layout is :spaced or lines.any(line => tokens[line.start].indent > 1)
+  is_deliberate =
+    layout is :spaced | :oddly_labeled or lines.any(line => tokens[line.start].indent > 1)
   is_outweighed = 2 * count_lost_marks(tokens, lines, chances, marks)
     > count_entries(tokens, lines, chances, marks)
   if is_deliberate and not marks.all(mark => mark) and not is_outweighed { :weak } else { none }

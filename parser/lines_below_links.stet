@@ -3,6 +3,7 @@
 
 import ./boundaries { is_linking_word }
 import ./headings { heading_end, starts_line }
+import ./labels { mark_at }
 import ./lines { Line, could_start_entry, opens_with_name, starts_with_names }
 import ./links { is_just_years, word_end }
 import ./notes { find_notes, holds_year }
@@ -39,6 +40,7 @@ pub fn starts_entry(all_tokens: [Token], lines: [Line], at: Size, is_labeled: Bo
   // Many a DOI ends in "-1".
   has_label = line.body > at
   if has_label and not starts_with_digit(all_tokens, at) { return true }
+  if opens_with_symbol(all_tokens, at) { return true }
   if has_label and line.mark is :present { return is_labeled or not starts_line(all_tokens, end) }
 
   tokens = all_tokens[..text_end(all_tokens, lines[index..])]
@@ -62,6 +64,13 @@ pub fn starts_entry(all_tokens: [Token], lines: [Line], at: Size, is_labeled: Bo
     or rest.has_sentence
     or (is_mark(tokens, at, `"'`) and rest.has_capital)
     or (has_year and (rest.has_capital or line.mark is :unknown))
+}
+
+// Such as "†Bank" or "**Bank", which no link goes on with, as it might with "#Bank".
+fn opens_with_symbol(tokens: [Token], at: Size) -> Bool {
+  (is_mark(tokens, at, "*") or not tokens[at].text.is_ascii())
+    and mark_at(tokens, at) is some(mark)
+    and could_start_entry(tokens, mark.end)
 }
 
 // Returns where the text that goes with the first of these lines ends.

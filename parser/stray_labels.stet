@@ -1,86 +1,133 @@
-// Finds the labels that labels.stet can't be sure of, such as a "[4]" below "[2]". A wrap may leave
-// the same text at the start of a line, so this goes by how a style reads what's on either side.
+// Finds the labels that labels.stet can't be sure of, such as a "[4]" below "[2]", or a "†". A wrap
+// may leave the same text at the start of a line, so this goes by how a style reads what's on
+// either side.
 
-import ./boundaries { is_linking_word }
-import ./labels { Form, Label, form_of, label_at }
+import ./authors { starts_with_person }
+import ./boundaries { is_linking_word, rests_on_bare_name }
+import ./labels { Label, label_at, mark_at }
 import ./layout { lay_out }
 import ./lines { Line, is_joint }
 import ./matching { Reading, read_entry }
 import ./notes { find_notes, holds_year }
 import ./numbers { month_ends }
 import ./own_numbers { is_lone_number, needs_number }
-import ./splitting { max_doubtful_lines }
+import ./splitting { max_doubtful_lines, max_likely_lines }
 import ./style { Style }
-import ./tokens { Token }
+import ./tokens { Kind, Token }
 import ./unexplained { is_period }
-import ./words { is_mark, starts_with_digit }
+import ./words { is_bracket, is_mark, starts_with_digit }
+
+// The kinds of a label's first and last tokens, and what's between them.
+type Form { first: Kind, last: Kind, has_number: Bool }
 
 // What the labels that are certain have in common.
 type Known { forms: List<Form> = [], has_years: Bool = false }
 
+// `is_like_year` is for a number such as "1999.", in a list whose own don't run that high.
+type Doubtful { label: Label, has_lists_form: Bool, is_like_year: Bool }
+
 // Returns the lines, laid out again if any of them turns out to have a label.
-pub fn with_stray_labels(tokens: [Token], lines: [Line], style: Style) -> List<Line> {
+pub fn with_stray_labels(tokens: [Token], first_lines: [Line], style: Style) -> List<Line> {
+  var lines = copy first_lines, strays = Map<Size, Size>()
+
+  // A mark that's found in the first round is one of the list's in the second.
+  for _ in 0..2 {
+    found = find_strays(tokens, lines, style)
+    if found.is_empty() { break }
+    for label in found { strays[label.start] = label.end }
+    lines = lay_out(tokens, strays)
+  }
+
+  lines
+}
+
+fn find_strays(tokens: [Token], lines: [Line], style: Style) -> List<Label> {
   known = known_labels(tokens, lines)
-  doubtful = lines.map(line => doubtful_label(tokens, line, known))
-  var strays = Map<Size, Size>(), above: Size = 0, refused_count = 0
+  all_doubtful = lines.map(line => doubtful_label(tokens, line, known))
+
+  // These are the last line that's certain to start an entry, and those since that are likely to.
+  var starts: List<Size> = [0]
+  var strays = List<Label>(), refused_count = 0
   for index, line in lines {
     // Reading one long entry up to each of its lines would take quadratic time.
-    if doubtful[index] is some(label) and refused_count < max_doubtful_lines {
-      ends = entry_ends(tokens, lines[index + 1..], doubtful[index + 1..], label)
-      if starts_entry(tokens, above, line, label, ends, known, style) {
-        strays[line.start] = label.end
-        (above, refused_count) = (label.end, 0)
+    if all_doubtful[index] is some(doubtful) and refused_count < max_doubtful_lines {
+      is_from_label = doubtful.has_lists_form and starts.size <= 1 + max_likely_lines
+      above = if is_from_label { starts[0] } else { starts[starts.size - 1] }
+      ends = entry_ends(tokens, doubtful.label, lines[index + 1..], all_doubtful[index + 1..])
+      if starts_entry(tokens, above, line, doubtful, ends, style) {
+        strays.push(doubtful.label)
+        (starts, refused_count) = ([doubtful.label.end], 0)
         continue
       }
 
       refused_count += 1
     }
 
-    if line.chance is :certain { (above, refused_count) = (line.body, 0) }
+    if line.chance is :certain { starts.clear() }
+    if line.chance is :certain | :likely {
+      starts.push(line.body)
+      refused_count = 0
+    }
   }
 
-  if strays.is_empty() { copy lines } else { lay_out(tokens, strays) }
+  strays
 }
 
 fn known_labels(tokens: [Token], lines: [Line]) -> Known {
   var known = Known {}
-  for line in lines.filter(has_certain_label) {
-    label = label_at(tokens, line.start) else panic("the line has a label")
-    known.forms.push_unique(form_of(tokens, label))
-    if could_be_year(tokens, label) { known.has_years = true }
+  for line in lines.filter(line => line.body > line.start and line.chance is :certain) {
+    label = label_at(tokens, line.start) else Label { start: line.start, end: line.body }
+    known.forms.push_unique(form_of(tokens, Label { ..label, end: line.body }))
+    if label.is_like_year() { known.has_years = true }
   }
 
   known
 }
 
-fn has_certain_label(line: Line) -> Bool { line.body > line.start and line.chance is :certain }
-
-fn could_be_year(tokens: [Token], label: Label) -> Bool {
-  label.is_like_year() and not is_mark(tokens, label.start, "[")
+fn form_of(tokens: [Token], label: Label) -> Form {
+  Form {
+    first: tokens[label.start].kind,
+    last: tokens[label.end - 1].kind,
+    has_number: label.number is not none,
+  }
 }
 
-// Returns what opens the line, if it has the form of the list's labels and may be one.
-fn doubtful_label(tokens: [Token], line: Line, known: Known) -> Label? {
+// Returns what opens the line, if it may be a label and isn't certain to be.
+fn doubtful_label(tokens: [Token], line: Line, known: Known) -> Doubtful? {
   at = line.start
-  if has_certain_label(line) { return none }
-  label = try label_at(tokens, at)
-  is_entrys_own = starts_with_digit(tokens, at)
+  label = try mark_at(tokens, at)
+  if line.chance is :certain {
+    if line.body >= label.end { return none }
+  } else if goes_on_from_above(tokens, at) {
+    return none
+  }
+
+  // Any other number may be part of a name, as in "3 Doors Down".
+  has_lists_form = known.forms.has(form_of(tokens, label))
+  if starts_with_digit(tokens, at) and not has_lists_form { return none }
+  is_like_year = label.is_like_year() and not is_mark(tokens, at, "[") and not known.has_years
+  Doubtful { label, has_lists_form, is_like_year }
+}
+
+fn goes_on_from_above(tokens: [Token], at: Size) -> Bool {
+  is_number = starts_with_digit(tokens, at)
+  is_entrys_own = is_number
     and (needs_number(tokens, at)
       or is_lone_number(tokens, at)
       or not month_ends(tokens, at).is_empty())
 
-  follows_phrase = is_joint(tokens, at - 1) or is_linking_word(tokens, at - 1)
-  is_wrap = line.chance is not :certain and (is_entrys_own or follows_phrase)
-  if known.forms.has(form_of(tokens, label)) and not is_wrap { label } else { none }
+  // A colon may end a heading, though not as in "Erratum in:".
+  last = if is_mark(tokens, at - 1, ":") and not is_number { at - 2 } else { at - 1 }
+  is_entrys_own or is_joint(tokens, last) or is_linking_word(tokens, last)
 }
 
 // Returns where the text after a label could end, among the lines below it. The last is as far as
 // it could go.
-fn entry_ends(tokens: [Token], lines: [Line], doubtful: [Label?], label: Label) -> List<Size> {
+fn entry_ends(tokens: [Token], label: Label, lines: [Line], doubtful: [Doubtful?]) -> List<Size> {
   var ends = List<Size>()
   for index, line in lines {
-    is_last =
-      line.chance is :certain or (doubtful[index] is some(next) and not could_be_year(tokens, next))
+    is_last = line.chance is :certain
+      or (doubtful[index] is some(next) and next.has_lists_form and not next.is_like_year)
     could_start = line.chance is not :impossible or doubtful[index] is not none
     if is_last or (could_start and line.start > label.end) { ends.push(line.start) }
     if is_last or ends.size == max_doubtful_lines { return ends }
@@ -94,32 +141,38 @@ fn starts_entry(
   tokens: [Token],
   above: Size,
   line: Line,
-  label: Label,
+  doubtful: Doubtful,
   ends: [Size],
-  known: Known,
   style: Style,
 ) -> Bool {
-  text = tokens[label.end..ends[ends.size - 1]]
-  reading = read_below(tokens, label.end, ends, style)
-  is_like_year = could_be_year(tokens, label) and not known.has_years
-  could_be_entry = if is_like_year {
-    reading?.is_whole == true
-  } else {
-    reading is not none or holds_year(text, find_notes(text))
-  }
+  Doubtful { label, has_lists_form, is_like_year } = doubtful
+  is_symbol = tokens[label.start].kind is :mark(_) and not is_bracket(tokens[label.start])
+  if is_symbol and has_lists_form { return true }
 
-  if not could_be_entry or line.chance is :certain { return could_be_entry }
+  reading = read_below(tokens, label.end, ends, style)
+  text = tokens[label.end..ends[ends.size - 1]]
+  is_by_person = label.number is none and starts_with_person(text, 0, style.names)
+  is_work = reading is some(below) and (below.is_whole or is_by_person)
+  is_like_entry = has_lists_form
+    and not is_like_year
+    and (reading is not none or holds_year(text, find_notes(text)))
+  if not is_work and not is_like_entry { return false }
+  if line.chance is :certain { return true }
 
   before = tokens[above..line.start]
-  is_complete = read_entry(before, style) is not none
   has_ended = is_period(tokens, line.start - 1) or find_notes(before).last() == true
-  if is_complete and has_ended { return true }
+  if read_entry(before, style) is not none { return is_work or has_ended }
+  if not is_work or is_like_year { return false }
 
-  // Short of that, it takes a whole entry that isn't what the text above lacks.
-  below = reading else return false
-  if not below.is_whole or is_complete { return below.is_whole }
-  together = tokens[above..label.end + below.roles.size]
-  has_ended and not is_like_year and read_entry(together, style)?.is_whole != true
+  // Below a misfit, the work may be what that lacks.
+  end = label.end + (reading else panic("a work has a reading")).roles.size
+  completes = read_entry(tokens[above..end], style)?.is_whole == true
+  has_author = not rests_on_bare_name(tokens[label.end..end], style)
+  if has_ended {
+    not completes or is_by_person or (is_symbol and has_author)
+  } else {
+    not completes and has_author and not starts_with_digit(tokens, label.start)
+  }
 }
 
 // Returns the shortest whole reading, or else the shortest that fits.

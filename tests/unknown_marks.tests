@@ -80,6 +80,17 @@ test "marks change nothing but the labels" (manual: Manual, layout: Layout, seed
     == own_marks.filter(mark => mark != "").map(mark => copy mark.trim())
 }
 
+test "one isn't the rest of an unfinished link" {
+  mark = each("†", "**")
+  text = """
+    {mark}K. Li, “Owls,” Cell, 2022. https://a.org/x-
+    {mark}Bank of England, “Cats,”
+    J. Biol. Chem., 1952.
+    """
+
+  expect read(text) == read(text.replace(mark, "• ")) and read(text).size == 2
+}
+
 test "a misfit has the mark that the whole entries have" {
   entries: List<Text> = ["Zou, H. (2005). Nets. Verso.", "Annual report, 2019."]
   text = "➢ {entries[0]}\n➢ {entries[1]}\n➢ {entries[0]}"
