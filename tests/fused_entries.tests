@@ -84,3 +84,17 @@ test "a second work is found after any number of authors" {
   second = "J. A. Doe, ".repeat(2000) + "and K. Li, “Dogs,” Nature, 2020, pp. 1–9."
   expect read("{adams} {second}")[0].starts_with("partial")
 }
+
+test "a label before the second work on a line changes nothing" {
+  poe = "[2] B. Poe, “Dogs,” Science, vol. 6, pp. 2–8, 2016."
+  expect read("[1] A. Roe, “Cats,” Nature, vol. 5, pp. 1–9, 2015. {poe}")
+    == ["partial: Roe; title=Cats; venue=Nature; volume=5; pages=1–9; year=2015; leftover={poe}"]
+  expect read("[1] A. Roe, “Cats,” in Proc. CHI, 2015. {poe}")
+    == ["partial: Roe; title=Cats; venue=Proc. CHI; year=2015; leftover={poe}"]
+}
+
+test "nor does a bullet" {
+  poe = "• Poe, B. (2021). Dogs. Nature, 12(3), 1–9."
+  expect read("• Zou, H. (2005). Nets. Verso. {poe}")
+    == ["partial: Zou; year=2005; title=Nets; venue=Verso; leftover={poe}"]
+}
