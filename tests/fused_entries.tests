@@ -3,8 +3,8 @@
 import random
 import references { Span }
 import references/styles
-import ./readings { read }
-import ./works { Kind, Manual, Work, random_work, write, write_authors }
+import ./readings { read, read_in }
+import ./works { Kind, Manual, Work, random_whole_entry, random_work, write, write_authors }
 
 const adams = "Adams, J. (2001). Cats. Penguin."
 const brown = "Brown, John (2002). Dogs. Nature, 3(2), 10–20."
@@ -97,4 +97,71 @@ test "nor does a bullet" {
   poe = "• Poe, B. (2021). Dogs. Nature, 12(3), 1–9."
   expect read("• Zou, H. (2005). Nets. Verso. {poe}")
     == ["partial: Zou; year=2005; title=Nets; venue=Verso; leftover={poe}"]
+}
+
+const labels: List<Text> = [
+  "[2] ",
+  "[2]",
+  "2. ",
+  "2) ",
+  "(2) ",
+  "2 ",
+  "1.2 ",
+  "• ",
+  "•",
+  "- ",
+  "-",
+  "**",
+  "†",
+  "➢ ",
+  "o ",
+  "Ø ",
+  "b) ",
+  "b. ",
+  "iv. ",
+  "A2. ",
+  "[TLS] ",
+  "[RFC 791] ",
+  "[Poe et al., 2021] ",
+  "» ",
+  "[Online] ",
+]
+
+test "a whole entry never vanishes unflagged into the one before it, whatever its label" (
+  manual: Manual,
+  seed: u64,
+) {
+  set_time_limit(120s)
+  var rng = random.new(seed)
+  offered = [styles.all()[Int(manual)]]
+  first = random_whole_entry(edit rng, manual) + ["", "", " https://a.org/x"][rng.below(3)]
+  second = random_whole_entry(edit rng, manual)
+  alone = references.parse(first, offered).entries[0]
+  for label in labels {
+    text = first + [" ", "\n"][rng.below(2)] + label + second
+    entry = references.parse(text, offered).entries[0]
+    expect (text, entry.is_flagged() or entry.span == alone.span) == (text, true)
+    expect (text, entry.year(), entry.title(), entry.venue(), entry.volume(), entry.pages())
+      == (text, alone.year(), alone.title(), alone.venue(), alone.volume(), alone.pages())
+  }
+}
+
+test "nor does a misfit with a label, if it wouldn't without one" {
+  second = each("“Protocol buffers,” Google, 2021.", "B. Poe, private communication.", "Handout.")
+  label = each("[2]", "•", "(2)")
+  first = "A. Roe, “Cats,” Nature, 2015.{each("", " https://a.org/x")}"
+  expect read_in("IEEE", "{first} {label} {second}").replace("{label} ", "")
+    == read_in("IEEE", "{first} {second}")
+}
+
+test "a label or a symbol in a title or a note flags nothing" {
+  entry = each(
+    "Li K. Studies on cats. 2. Behaviour. Nat. Hum. Behav. 2020;4:1-9.",
+    "Li, K. (2020). Cats • Dogs. Nature, 12(3), 1–9.",
+    "Li, K. (2020). Comment on [2] Poe, B. (2019). Nature, 12(3), 1–9.",
+    "Li, K. (2020). Cats. Verso. [Online] Available at: https://a.org",
+    "Li, K. (2020). Cats. Verso. https://a.org 4 May 2019",
+  )
+
+  expect read(entry)[0].starts_with("whole")
 }
