@@ -15,7 +15,7 @@ import ./people { Ending, NameOrder }
 import ./prose { Prose }
 import ./publishers { publisher_ends }
 import ./roles { Role }
-import ./second_work { second_work_start }
+import ./second_work { second_label_start, second_work_start }
 import ./set_aside { belongs_among_names, is_shown, may_have_role, spells }
 import ./style { Style }
 import ./tokens { Token }
@@ -58,6 +58,15 @@ pub fn read_entry(tokens: [Token], style: Style) -> Reading? {
   claim if result is some(reading) { reading.hides_nothing(tokens, style) }
 
   reading = try best_reading(tokens, style)
+  label =
+    second_label_start(tokens, reading, style) else return without_run_on(tokens, reading, style)
+  first = try without_run_on(tokens[..label], try best_reading(tokens[..label], style), style)
+  with_unexplained_end(first, tokens, label, style)
+}
+
+fn without_run_on(tokens: [Token], take reading: Reading, style: Style) -> Reading? {
+  proved require reading.hides_nothing(tokens, style)
+  claim if result is some(shorter) { shorter.hides_nothing(tokens, style) }
 
   // What a partial reading leaves unexplained is flagged already.
   end = if reading.is_whole { tokens.size } else { reading.explained_end() }
@@ -65,7 +74,15 @@ pub fn read_entry(tokens: [Token], style: Style) -> Reading? {
   cut = second_work_start(tokens, reading.roles, pages else end, style)
     else pages
     else return reading
-  Reading { roles, score, stretches, .. } = try best_reading(tokens[..cut], style)
+  with_unexplained_end(try best_reading(tokens[..cut], style), tokens, cut, style)
+}
+
+// `start` is a reading of the tokens before `cut`.
+fn with_unexplained_end(take start: Reading, tokens: [Token], cut: Size, style: Style) -> Reading {
+  proved require cut <= tokens.size and start.hides_nothing(tokens[..cut], style)
+  claim result.hides_nothing(tokens, style)
+
+  Reading { roles, score, stretches, .. } = take start
   Reading {
     roles: roles + List.filled(tokens.size - cut, Role.leftover),
     is_whole: false,
@@ -79,7 +96,8 @@ pub fn Reading.explained_end(self) -> Size {
   @roles.find_last_where(role => role is not :leftover).map(last => last + 1) else 0
 }
 
-fn best_reading(tokens: [Token], style: Style) -> Reading? {
+// This takes the text for one work, whatever its free text holds.
+pub fn best_reading(tokens: [Token], style: Style) -> Reading? {
   claim if style.patterns.is_empty() { result is none }
   claim if result is some(reading) { reading.hides_nothing(tokens, style) }
 

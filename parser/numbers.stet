@@ -141,7 +141,7 @@ fn is_number(tokens: [Token], at: Size) -> Bool {
 }
 
 // C, D and M are left out of the digits, since they'd make numbers of "MD", "DC" and "civil".
-fn is_roman(tokens: [Token], at: Size, digits: Str) -> Bool {
+pub fn is_roman(tokens: [Token], at: Size, digits: Str) -> Bool {
   word_at(tokens, at) is some(word) and word.bytes.all(byte => digits.has(byte))
 }
 

@@ -1,6 +1,7 @@
 // Judges where free text, such as a title or a venue, can start and end. A period is the hard case,
 // since it may end a field, an abbreviation or a sentence inside a title.
 
+import ./labels { label_at }
 import ./notes { find_notes, holds_year }
 import ./numbers { is_month, is_year }
 import ./tokens { Token }
@@ -305,21 +306,29 @@ pub fn starts_note(tokens: [Token], at: Size) -> Bool {
 // its style's end is still explained if it only has such notes left.
 pub fn last_sentence_start(tokens: [Token]) -> Size {
   var has_odd_start = false
-  for at in reverse 1..tokens.size {
-    follows_stop = ends_sentence(tokens, at - 1) or is_link(tokens, at - 1)
+  for start in reverse 1..tokens.size {
+    if not ends_sentence(tokens, start - 1) and not is_link(tokens, start - 1) { continue }
+    at = after_label(tokens, start)
     is_sentence = is_capitalized(tokens, at) and not has_digit(tokens, at)
-    if follows_stop and is_dash(tokens, at) and is_mark(tokens, at + 1, ".,") { return at }
-    if follows_stop and is_sentence and not is_note_word(tokens, at) { return at }
+    if is_dash(tokens, at) and is_mark(tokens, at + 1, ".,") { return start }
+    if is_sentence and not is_note_word(tokens, at) { return start }
 
     // So could another entry, at a quote or a name like "3M". Checking each would take quadratic
     // time.
-    if follows_stop and not has_odd_start and could_start_oddly(tokens, at) {
+    if not has_odd_start and could_start_oddly(tokens, at) {
       has_odd_start = true
-      if holds_year(tokens[at..], find_notes(tokens[at..])) { return at }
+      if holds_year(tokens[at..], find_notes(tokens[at..])) { return start }
     }
   }
 
   0
+}
+
+// Passes over a bullet, or a label that ends in a bracket. A note may go on with "4 May" or a dash.
+fn after_label(tokens: [Token], at: Size) -> Size {
+  label = label_at(tokens, at) else return at
+  is_plain = is_mark(tokens, label.end - 1, ")]") or tokens[at].kind is :mark(_)
+  if is_plain and not label.is_like_year() { label.end } else { at }
 }
 
 // The second half of a wrapped link may start like "3M" too, but has no space after it.

@@ -4,14 +4,23 @@
 import ./authors { read_authors, starts_with_bare_name, starts_with_person }
 import ./boundaries { is_linking_word, starts_with_in }
 import ./details { find_details }
-import ./lines { could_end_entry, opens_with_name, starts_with_names }
-import ./numbers { year_ends }
+import ./labels { mark_at }
+import ./lines { could_end_entry, could_start_entry, is_joint, opens_with_name, starts_with_names }
+import ./links { word_end }
+import ./matching { Reading, best_reading }
+import ./numbers { is_roman, is_year, year_ends }
+import ./own_numbers { needs_number }
 import ./people { Ending, NameOrder }
-import ./prose { announces_venue, ends_sentence, is_in_shortened_name, starts_note }
+import ./prose {
+  announces_venue, ends_sentence, expects_more, is_in_shortened_name, is_initial, starts_note,
+}
 import ./roles { Role }
 import ./style { Style }
 import ./tokens { Token }
-import ./words { after_period, is_mark, letter_count, starts_lower, touches, vocabulary, word_at }
+import ./words {
+  after_period, is_bracket, is_link, is_mark, letter_count, starts_lower, starts_with_digit,
+  touches, vocabulary, word_at,
+}
 
 // These are numbered or lettered, as in "Part II" and "Vitamin D", and so pass for "Smith JA".
 const counted_words = vocabulary("""
@@ -22,21 +31,87 @@ const counted_words = vocabulary("""
 // places where the names could stop are in any doubt.
 const max_endings = 8
 
-// Returns where a second work starts before `end`, in what was read as the first one's free text.
-// This goes by the text alone, and not by where its lines wrap.
+// So would reading the text on both sides of each of a thousand labels.
+const max_labels = 16
+
+// Returns where a second work or its mark starts before `end`, in what was read as the first one's
+// free text. This goes by the text alone, and not by where its lines wrap.
 pub fn second_work_start(tokens: [Token], roles: [Role], end: Size, style: Style) -> Size? {
   first = try roles.find_where(role => role is :title | :venue)
   details = if style.has_details { find_details(tokens, roles) } else { none }
   for at in first + 1..end {
     if details is some((start, venue)) and start <= at < venue { continue }
-    if is_free_text(roles, at)
-        and follows_stop(tokens, at)
-        and opens_work(tokens, roles, at, details?.0) {
-      return at
-    }
+    if not is_free_text(roles, at) or not follows_stop(tokens, at) { continue }
+    mark = if starts_with_digit(tokens, at) { none } else { mark_at(tokens, at) }
+    if opens_work(tokens, roles, mark?.end else at, details?.0) { return at }
   }
 
   none
+}
+
+// Returns where there's a label between two texts that each fit the style. That shows a second work
+// even if no person's name does.
+pub fn second_label_start(tokens: [Token], reading: Reading, style: Style) -> Size? {
+  first = try reading.roles.find_where(role => role is :title | :venue)
+  flagged_start = if reading.is_whole { tokens.size } else { reading.explained_end() }
+  var count = 0
+  for at in first + 1..tokens.size {
+    // In text that flags the entry already, it isn't worth the time to try each initial.
+    if at >= flagged_start and tokens[at].text.bytes is ['A'..='Z'] { continue }
+    body = label_end(tokens, at) else continue
+    if best_reading(tokens[body..], style) is not none
+        and best_reading(tokens[..at], style) is not none {
+      return at
+    }
+
+    count += 1
+    if count == max_labels { break }
+  }
+
+  none
+}
+
+// Returns where an entry could start after a label or a mark. After a period or a link, almost
+// anything could be one.
+fn label_end(tokens: [Token], at: Size) -> Size? {
+  last = if is_mark(tokens, at - 1, `"'`) { at - 2 } else { at - 1 }
+  is_after_stop = is_mark(tokens, last, ".?!") or is_link(tokens, last)
+  if (touches(tokens, at) and (not is_after_stop or word_at(tokens, at) is not none))
+      or is_joint(tokens, at - 1)
+      or is_linking_word(tokens, at - 1)
+      or (starts_with_digit(tokens, at) and needs_number(tokens, at)) {
+    return none
+  }
+
+  end = try if is_after_stop { any_label_end(tokens, at) } else { plain_label_end(tokens, at) }
+  could_start =
+    end < tokens.size and (could_start_entry(tokens, end) or starts_with_names(tokens, end))
+  if could_start and not is_year(tokens, at) { end } else { none }
+}
+
+// Such as "[2]", "2." or "†", but not the "(CHI)" or the "2" of a venue.
+fn plain_label_end(tokens: [Token], at: Size) -> Size? {
+  end = try mark_at(tokens, at)?.end
+  is_bare = starts_with_digit(tokens, at) and end == at + 1
+  if is_bare or is_mark(tokens, at, "(") { none } else { end }
+}
+
+// Such as "[Poe et al., 2021]", "-", "iv." or "1.2" too.
+fn any_label_end(tokens: [Token], at: Size) -> Size? {
+  if is_mark(tokens, at, "([") { return at + 2 + try tokens[at + 1..].find_where(is_bracket) }
+  if mark_at(tokens, at) is some(mark) { return mark.end }
+  if word_at(tokens, at) is none {
+    return if is_link(tokens, at) or is_mark(tokens, at, `.,"'`) { none } else { at + 1 }
+  }
+
+  // The "R." of "J. R. Poe" isn't one, and nor is the "v." of "U.S. v. Nixon".
+  is_name = is_initial(tokens, at) and (not starts_lower(tokens, at) or tokens[at].text == "v")
+  if is_name and is_mark(tokens, at + 1, ".") and expects_more(tokens, at - 2) { return none }
+
+  end = word_end(tokens, at)
+  is_counter = letter_count(tokens, at) <= 1 or is_roman(tokens, at, "ivxIVX")
+  is_plain = tokens[at + 1..end].all(token => token.kind is :mark('.' | ')') | :word)
+  if is_counter and is_plain { end } else { none }
 }
 
 fn is_free_text(roles: [Role], at: Int) -> Bool {

@@ -1,7 +1,7 @@
 // An entry that lacks a field mustn't take it from the next work, whatever style that's in.
 
 import random
-import references { Span }
+import references { Entry, Span }
 import references/styles
 import ./readings { read, read_in }
 import ./works { Kind, Manual, Work, random_whole_entry, random_work, write, write_authors }
@@ -127,6 +127,12 @@ const labels: List<Text> = [
   "[Online] ",
 ]
 
+fn fields_of(text: Str, entry: Entry) -> List<Str> {
+  [entry.year(), entry.title(), entry.venue(), entry.volume(), entry.pages()].map(
+    field => field?.raw(text) else ""
+  )
+}
+
 test "a whole entry never vanishes unflagged into the one before it, whatever its label" (
   manual: Manual,
   seed: u64,
@@ -141,8 +147,7 @@ test "a whole entry never vanishes unflagged into the one before it, whatever it
     text = first + [" ", "\n"][rng.below(2)] + label + second
     entry = references.parse(text, offered).entries[0]
     expect (text, entry.is_flagged() or entry.span == alone.span) == (text, true)
-    expect (text, entry.year(), entry.title(), entry.venue(), entry.volume(), entry.pages())
-      == (text, alone.year(), alone.title(), alone.venue(), alone.volume(), alone.pages())
+    expect "{text} {fields_of(text, entry)}" == "{text} {fields_of(first, alone)}"
   }
 }
 
@@ -157,6 +162,8 @@ test "nor does a misfit with a label, if it wouldn't without one" {
 test "a label or a symbol in a title or a note flags nothing" {
   entry = each(
     "Li K. Studies on cats. 2. Behaviour. Nat. Hum. Behav. 2020;4:1-9.",
+    "Li, K. (2020). A reply to J. R. Poe (2019). Verso.",
+    "Li, K. (2020). After U.S. v. Nixon (1974). Verso.",
     "Li, K. (2020). Cats • Dogs. Nature, 12(3), 1–9.",
     "Li, K. (2020). Comment on [2] Poe, B. (2019). Nature, 12(3), 1–9.",
     "Li, K. (2020). Cats. Verso. [Online] Available at: https://a.org",
