@@ -1,6 +1,10 @@
 // A line of dashes above a whole entry is a divider, and doesn't stand for the author above.
 
+import random
+import references
+import references/styles
 import ./readings { read, style_of }
+import ./works { Manual, random_whole_entry, wrap }
 
 const achebe = "Achebe, Chinua. Things Fall Apart. Anchor Books, 1994."
 
@@ -27,4 +31,75 @@ test "a dash with a period does, even on a line of its own" {
     "whole: Achebe; title=Things Fall Apart; venue=Anchor Books; year=1994",
     "whole: Achebe@0; title=Arrow of God; venue=Anchor Books; year=1964",
   ]
+}
+
+const dividers: List<Text> = [
+  "________________", "---", "--", "———", "—", "─────", "- - - -", "_ _ _", "- vii -", "-- 7 --",
+  "—XII—", "---\n---",
+]
+
+type Layout = flush | hanging | indented | spaced | numbered | bulleted | daggered
+
+fn set_out(entry: Str, number: Int, layout: Layout, width: Int) -> Text {
+  match layout {
+    :flush => entry
+    :hanging => wrap(entry, width).replace("\n", "\n    ")
+    :indented => "    {wrap(entry, width)}"
+    :spaced => wrap(entry, width)
+    :numbered => "{number}. {wrap(entry, width)}"
+    :bulleted => "• {wrap(entry, width)}"
+    :daggered => "†{entry}"
+  }
+}
+
+test "dividers are flagged, and change no entry beside them" (
+  manual: Manual,
+  layout: Layout,
+  seed: u64,
+) {
+  set_time_limit(120s)
+  var rng = random.new(seed), plain = List<Text>(), divided = List<Text>(), added = List<Text>()
+  width = [40, 70][rng.below(2)]
+  for number in 1..=4 {
+    if rng.below(2) == 0 {
+      divider = dividers[rng.below(dividers.size)]
+      divided.push(divider)
+      added.extend(divider.lines().map(line => "misfit: leftover={line}"))
+    }
+
+    entry = random_whole_entry(edit rng, manual) + ["", " https://a.org/x"][rng.below(2)]
+    plain.push(set_out(entry, number, layout, width))
+    divided.push(plain[number - 1])
+  }
+
+  gap = if layout is :spaced { "\n\n" } else { "\n" }
+  text = divided.join(gap)
+  entries = read(text)
+  expect (text, entries.filter(entry => not added.has(entry))) == (text, read(plain.join(gap)))
+  expect entries.filter(entry => added.has(entry)) == added
+}
+
+test "nor does one credit a work that breaks off, or doesn't fit, to anyone else" {
+  work = each(
+    "|Morrison, Toni. Beloved, 1987.",
+    "Morrison, Toni.|Beloved. A Novel. Knopf, 1987.",
+    "Morrison, Toni, and|Bo Poe. Beloved. Knopf, 1987.",
+    "Morrison, Toni,|Bo Poe, and Al Roe. Beloved. Knopf, 1987.",
+  )
+
+  text = "{achebe}\n{work.replace("|", "\n{each("_____", "- vii -")}\n").trim()}"
+  entries = references.parse(text, [styles.mla()]).entries
+  expect (text, entries[1..].flat_map(entry => entry.authors)) == (text, [])
+}
+
+test "a dash with no period is still the author of a title that's wrapped below it" {
+  title = each("\nArrow of God", "\n    Arrow of God. A Novel")
+  text = "{achebe.replace(" Anchor", "\n    Anchor")}\n———{title}. Anchor Books, 1964."
+  expect read(text)[1].starts_with("whole: Achebe@0; title=Arrow of God")
+}
+
+test "and one that's wrapped in a title stays there" {
+  text = "1. {achebe}\n2. Roe, Ann. Cats|—|A Life. Part One. Verso, 2020.\n3. {achebe}"
+  expect read(text.replace("|", "\n")).map(entry => copy entry.cut(';').0)
+    == ["whole: Achebe", "whole: Roe", "whole: Achebe"]
 }
