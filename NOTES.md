@@ -17,6 +17,7 @@
    - In any layout, a link that ends a line where it could have ended goes on in the next line's first word, unless a comma closes the link, or that word starts a note, a phrase or another link. If that word is capitalized and has no digit, it may flag the entry instead.
    - In any layout, an unfinished link goes on in that word whatever it is, as rule 15 says.
    - In a list with labels, a wrap that leaves text in their form below a complete entry starts another, if what follows fits or holds a year. In any layout, so does one that leaves symbols or a bracketed word before a whole entry.
+   - In any layout, a wrap that leaves a dash alone on its line makes it a divider, if the next line passes for the start of an entry.
    - Between blank lines, a wrap after an entry's first word, or its first few, may pass for a heading.
    - With no marks, a heading that looks like a line of authors may join the entry below. So may a publisher with no last period, such as "Springer Verlag, Berlin" in ACM.
    - With no marks, a wrap inside the first name may cut the entry, since "Halpern" above "SD, Ubel PA. …" looks just like "Reports" above "WHO, Li K. …".
@@ -41,6 +42,7 @@
 
     At the end of an entry, it's still a page number if it has the indent that marks the entries. Of two numbers in a row, only the first may be kept, unless a DOI needs both.
 20. A whole entry never vanishes unflagged into the complete entry before it, whatever label or mark it has.
+21. A dividing line never changes whom a work with a named author is credited to.
 
 ## Other rules that a user would notice
 - A style explains an entry if it accounts for all of it, apart from a closing link or note.
@@ -103,6 +105,8 @@
 - A style puts initials first if its names are `:initials_family`. README.md has its rule for an entry that opens with one word and a comma. A word may have apostrophes and hyphens, as "O'Brien" and "Lévi-Strauss" do. "W3C" is all capitals, and a word in a script that has none isn't.
 - An organization, or a name of one word, is all `family`. A particle such as "van" is part of the family name, unless it's written after the given names.
 - A person's name has at most four words in each of its family and given names, apart from initials and particles.
+- A dividing line is only dashes or underscores, perhaps around a number or a Roman numeral, above a whole entry or one that opens with a name. It's a misfit of its own, so a dash just below it is left unfilled. Below just the names of an entry's authors, it makes that entry a misfit instead.
+- Such a line is no divider if it's one "-" or "–", which is a bullet. Unless a person's entry follows, nor is one above a hanging line, or one in the middle of an entry that's whole with it.
 - A dash stands for all the authors above only if its entry has no other name or dash. Otherwise it stands for the one author at its place, and takes no "et al." from above. Nothing is inherited from an entry whose own dash is unfilled.
 - In a style with a pattern that quotes its title, a title that opens with a quotation ending in a period ends there, even a book's. The period may be just outside the quotes. It goes on if it's inside the style's own quotes, or if an abbreviation has the period and a lower-case word follows.
 - A title or a venue keeps a closing period only after an abbreviation that we know, such as "U.S." or "Soc.".

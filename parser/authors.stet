@@ -1,5 +1,6 @@
 // Reads a list of authors: people, organizations, dashes, and an "et al.".
 
+import ./dividers { divider_end }
 import ./people { Ending, Name, NameOrder, read_person }
 import ./tokens { Token }
 import ./words {
@@ -81,6 +82,10 @@ fn read_author(tokens: [Token], separator: Name, order: NameOrder) -> Name? {
 
   at = separator.end()
   if is_dash(tokens, at) {
+    // A dividing line among the names isn't one of them.
+    is_divider = divider_end(tokens, at) is some(end) and is_capitalized(tokens, end)
+    if is_divider and not separator.roles.is_empty() { return none }
+
     var dash = Name { start: at }
     while is_dash(tokens, dash.end()) { dash.roles.push(:dash) }
     dash.may_end()

@@ -1,9 +1,11 @@
 // Finds a syllabus's headings, such as "Week 3: Networks". A line of that form is one only if an
 // entry starts below it, so the list is split as though each were, and again if some turn out to be
-// wraps. The layout is judged without them, since they needn't follow it.
+// wraps. The layout is judged without them, since they needn't follow it. Dividing lines are found
+// along with them, in the same way.
 
 import ./authors { starts_with_person }
 import ./boundaries { is_linking_word }
+import ./dividers { divider_end, is_divider, with_dividers }
 import ./layout { lay_out }
 import ./lines {
   Line, chance_at, could_end_entry, could_start_entry, is_joint, opens_with_name, starts_with_names,
@@ -19,10 +21,10 @@ import ./unexplained { explains_more, is_plainly_a_name }
 import ./words { is_among, is_dash, is_mark, vocabulary, word_at }
 
 // The tokens of some lines that follow one another.
-type Block { start: Size, end: Size }
+pub data Block { start: Size, end: Size }
 
 // A line that starts an entry, and where that entry ends.
-type Found { line: Line, end: Size }
+pub data Found { line: Line, end: Size }
 
 const heading_words = vocabulary("lecture session unit week")
 
@@ -74,22 +76,34 @@ pub fn find_cuts(tokens: [Token], label_sizes: Map<Size, Int>) -> List<Bool> {
 
 // Returns the lines that start entries, and leaves the headings above them for `find_cuts`.
 pub fn split_between_headings(tokens: [Token], lines: [Line], style: Style) -> List<Line> {
-  blocks = find_blocks(tokens, lines)
-  if blocks.is_empty() {
+  blocks = find_blocks(lines, at => heading_end(tokens, at))
+  dashed = find_blocks(lines, at => divider_end(tokens, at))
+  if blocks.is_empty() and dashed.is_empty() {
     return split(tokens, with_stray_labels(tokens, lines, style), style)
   }
 
-  entries = split_sections(tokens, blocks, style)
+  entries = split_sections(tokens, in_order(blocks + dashed), style)
   headings = blocks.filter(block => is_above_entry(tokens, block, entries, style))
-  if headings.size == blocks.size { return entries.map(entry => entry.line) }
-  split_sections(tokens, headings, style).map(entry => entry.line)
+  dividers = dashed.filter(block => is_divider(tokens, block, entries, style))
+  if headings.size == blocks.size and dividers.size == dashed.size {
+    return with_dividers(tokens, entries, dividers, style)
+  }
+
+  with_dividers(
+    tokens,
+    split_sections(tokens, in_order(headings + dividers), style),
+    dividers,
+    style,
+  )
 }
 
-// Returns each run of lines that have a heading's form.
-fn find_blocks(tokens: [Token], lines: [Line]) -> List<Block> {
+fn in_order(blocks: [Block]) -> List<Block> { blocks.sorted_by(block => block.start) }
+
+// Returns each run of lines that have some form. `end_of` gives the end of one that has it.
+fn find_blocks(lines: [Line], end_of: fn(Size) -> Size?) -> List<Block> {
   var blocks = List<Block>()
   for line in lines {
-    end = heading_end(tokens, line.start) else continue
+    end = end_of(line.start) else continue
     if blocks.last()?.end == line.start {
       blocks[blocks.size - 1].end = end
     } else {
@@ -100,7 +114,8 @@ fn find_blocks(tokens: [Token], lines: [Line]) -> List<Block> {
   blocks
 }
 
-// Splits the text between each two headings by itself, in the layout that all of it shares.
+// Splits the text between each two headings or dividers by itself, in the layout that all of it
+// shares.
 fn split_sections(tokens: [Token], headings: [Block], style: Style) -> List<Found> {
   sections = List.filled_by(headings.size + 1, index => Block {
     start: headings.get(index - 1)?.end else 0,

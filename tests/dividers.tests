@@ -67,7 +67,8 @@ test "dividers are flagged, and change no entry beside them" (
       added.extend(divider.lines().map(line => "misfit: leftover={line}"))
     }
 
-    entry = random_whole_entry(edit rng, manual) + ["", " https://a.org/x"][rng.below(2)]
+    link = ["", " https://a.org/x", " https://a.org/x-"][rng.below(3)]
+    entry = random_whole_entry(edit rng, manual) + link
     plain.push(set_out(entry, number, layout, width))
     divided.push(plain[number - 1])
   }
