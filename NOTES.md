@@ -43,6 +43,7 @@
     At the end of an entry, it's still a page number if it has the indent that marks the entries. Of two numbers in a row, only the first may be kept, unless a DOI needs both.
 20. A whole entry never vanishes unflagged into the complete entry before it, whatever label or mark it has.
 21. A dividing line never changes whom a work with a named author is credited to.
+22. A date of access, as defined below, is never in a field. Rule 15 comes first, so an unfinished link may take in its first word.
 
 ## Other rules that a user would notice
 - A style explains an entry if it accounts for all of it, apart from a closing link or note.
@@ -71,6 +72,8 @@
 - A number alone on its line, with no period or bracket, is never a label.
 - Only a well-known heading on the first line is set aside. Any other that isn't a syllabus's, such as "Books", is a flagged entry if it's the first line or a blank line or a mark sets it off. Otherwise it's the end of the entry above. A running header in the middle of an entry isn't recognized.
 - Links, and notes such as "Retrieved from …" or "(Reprint)", may end an entry without flagging it. A title or a venue never holds a link.
+- A date of access is "Accessed", "Retrieved" or "Viewed" and a date, outside quotes. "Last" or "Date" may come before that word, and "on", "online" or a colon after it. It follows a period, a comma, a semicolon, "?", "!" or a bracket. The date may be in words or digits, or be a year alone.
+- In every style, the entry reads as it does without its date of access, so it may be a misfit. The date may stand between two fields, but a field can't go on after it. What follows "from" is more of the note.
 - An entry's last period may be missing, and so may the style's period after an initial, a question mark or a quoted sentence, or before "(2020)".
 - An entry may have a last period that its pattern lacks. It's leftover only if the pattern has no period anywhere.
 - A year is four digits from 1000 to 2999, perhaps with a letter, or a pair such as "1900/1953" or "(1990–1995)". "n.d." and "in press" fit in its place, but are leftover, and the entry has no year.

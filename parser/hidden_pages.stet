@@ -27,7 +27,7 @@ pub fn hidden_pages_start(tokens: [Token], roles: [Role], end: Size) -> Size? {
   var is_past_title = roles[first] is :venue
   for at in first + 1..end {
     role = roles[at]
-    if role is :leftover and starts_note(tokens, at) { break }
+    if role is :leftover and starts_note(tokens, at) and not roles[at..].has(:venue) { break }
     if role is not :title or ends_sentence(tokens, at) or is_mark(tokens, at, "?!") {
       is_past_title = true
     }

@@ -5,6 +5,7 @@
 // for each field that it fills, and loses for each unlikely boundary.
 
 import unicode
+import ./access_dates { after_closing_mark, find_access_dates, passed_date_end }
 import ./authors { read_authors, starts_with_person }
 import ./details { can_start_publisher, can_start_title, details_ends, starts_detail }
 import ./editions { edition_ends }
@@ -101,16 +102,18 @@ pub fn best_reading(tokens: [Token], style: Style) -> Reading? {
   claim if style.patterns.is_empty() { result is none }
   claim if result is some(reading) { reading.hides_nothing(tokens, style) }
 
+  in_date = find_access_dates(tokens)
   var best: Reading? = none
   for pattern in style.patterns {
-    reading = read_by_pattern(tokens, pattern, style) else continue
+    reading = read_by_pattern(tokens, in_date, pattern, style) else continue
     if not (best is some(other) and other.score >= reading.score) { best = reading }
   }
 
   best
 }
 
-fn read_by_pattern(tokens: [Token], pattern: Pattern, style: Style) -> Reading? {
+// `in_date` says which tokens are in a date of access.
+fn read_by_pattern(tokens: [Token], in_date: [Bool], pattern: Pattern, style: Style) -> Reading? {
   claim if result is some(reading) { are_allowed(reading.roles, tokens, pattern.steps) }
 
   steps = pattern.steps
@@ -124,7 +127,7 @@ fn read_by_pattern(tokens: [Token], pattern: Pattern, style: Style) -> Reading? 
 
     if routes[number].is_empty() { continue }
     keep_best(edit routes[number])
-    moved = advance(tokens, step, number, routes[number], style, has_details)
+    moved = advance(tokens, in_date, step, number, routes[number], style, has_details)
     if step is :may_skip_to(target) | :skip_to(target) { routes[target].extend(moved) }
     if step is not :skip_to(_) { routes[number + 1].extend(moved) }
   }
@@ -196,6 +199,7 @@ fn is_extra_period(tokens: [Token], at: Size) -> Bool {
 // Returns every route that one more step leads to.
 fn advance(
   tokens: [Token],
+  in_date: [Bool],
   step: Step,
   number: Size,
   routes: [Route],
@@ -207,7 +211,7 @@ fn advance(
   }
 
   if step is :slot(slot) and prose_of(slot) is some(kind) {
-    return advance_through_prose(tokens, kind, number, routes, style, has_details)
+    return advance_through_prose(tokens, in_date, kind, number, routes, style, has_details)
   }
 
   var moved = List<Route>(), run_end: Size = 0, starts_in_run = 0
@@ -215,19 +219,41 @@ fn advance(
     starts_in_run = if route.at < run_end { starts_in_run + 1 } else { 1 }
     if step is :slot(:editors | :translators) and starts_in_run > max_editor_starts { continue }
 
+    limit = field_limit(in_date, step, route.at)
     for ending in endings(tokens, step, route.at, style.names) {
+      if limit is some(date) and ending.end > date { continue }
       run_end = max(run_end, ending.end)
       score = route.score + score_of(step) - ending.doubt
       moved.push(Route { start: route.at, at: ending.end, score, step: number, previous })
+    }
+
+    start = start_past_date(tokens, in_date, step, route.at) else continue
+    for ending in endings(tokens, step, start, style.names) {
+      score = route.score - ending.doubt
+      moved.push(Route { start, at: ending.end, score, step: number, previous })
     }
   }
 
   moved
 }
 
+// Returns where a date of access stops a step that could make a field of it.
+fn field_limit(in_date: [Bool], step: Step, at: Size) -> Size? {
+  if at >= in_date.size or step is not :slot(_) or step is :slot(:month | :date) { return none }
+  at + try in_date[at..].find(true)
+}
+
+// A style's comma or space may come after a date of access, which no step then matches.
+fn start_past_date(tokens: [Token], in_date: [Bool], step: Step, at: Size) -> Size? {
+  if in_date.is_empty() or step is not :space | :symbol(:mark(',')) { return none }
+  end = try passed_date_end(tokens, in_date, at)
+  if step is :space { after_closing_mark(tokens, end) } else { end }
+}
+
 // Free text could end almost anywhere, so one sweep carries the best of the routes that are open.
 fn advance_through_prose(
   tokens: [Token],
+  in_date: [Bool],
   kind: Prose,
   number: Size,
   routes: [Route],
@@ -246,7 +272,11 @@ fn advance_through_prose(
 
     // What follows a quoted title is likely to be a venue, so its numbers are judged as one's.
     numbers_kind: Prose = if has_left_quotes and kind is :title { :venue } else { kind }
+
+    // Other text is leftover, so it may be the date in a pattern's "Accessed <other>".
+    is_in_date = at < in_date.size and in_date[at]
     if limit == at
+        or (is_in_date and (kind is not :other or in_date.get(at - 1) != true))
         or is_link(tokens, at)
         or (depth == 0 and prose.starts_numbers(tokens, at, numbers_kind)) {
       open = none
@@ -255,6 +285,7 @@ fn advance_through_prose(
     if routes.get(waiting) is some(route) and route.at == at {
       score = route.score + score_of_prose(tokens, at, kind)
       if can_open(tokens, at, kind, style, has_details)
+          and not (is_in_date and kind is not :other)
           and not (open is some(other) and other.score >= score) {
         open = Route { start: at, at, score, step: number, previous: waiting }
         depth = 0

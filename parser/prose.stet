@@ -1,6 +1,7 @@
 // Judges where free text, such as a title or a venue, can start and end. A period is the hard case,
 // since it may end a field, an abbreviation or a sentence inside a title.
 
+import ./access_dates { access_phrase_end }
 import ./labels { label_at }
 import ./notes { find_notes, holds_year }
 import ./numbers { is_month, is_year }
@@ -299,7 +300,9 @@ pub fn could_close_field(tokens: [Token], at: Int) -> Bool {
 // Whether a note such as "Retrieved from …" or a link starts here, perhaps after a comma.
 pub fn starts_note(tokens: [Token], at: Size) -> Bool {
   start = if is_mark(tokens, at, ",") { at + 1 } else { at }
-  is_link(tokens, start) or is_note_word(tokens, start)
+  is_link(tokens, start)
+    or is_note_word(tokens, start)
+    or (is_mark(tokens, start, ";([") and access_phrase_end(tokens, start + 1) is not none)
 }
 
 // Returns a position after which no sentence starts, other than a note. An entry that goes on past
@@ -339,6 +342,7 @@ fn could_start_oddly(tokens: [Token], at: Size) -> Bool {
 
 // Such words also start real names, as in "Retrieved Memories", so what follows has to agree.
 pub fn is_note_word(tokens: [Token], at: Size) -> Bool {
+  if access_phrase_end(tokens, at) is not none { return true }
   if not is_among(tokens, at, note_words) { return false }
   not is_capitalized(tokens, at + 1)
     or starts_with_digit(tokens, after_period(tokens, at + 2))

@@ -98,9 +98,14 @@ test "an entry reads as it does without a date of access at its end" (
 ) {
   entry = random_entry(manual, kind, seed)
   note = random_note(seed)
+  open = if entry.ends_with("Soc.") or entry.ends_with("U.K.") {
+    entry[..]
+  } else {
+    entry.trim_suffix(".")
+  }
+
   for rest in ["", " https://a.org/x", " [Online]. Available: https://a.org/x"] {
-    for text in ["{entry} {note}.", "{entry.trim_suffix(".")}, {note}.", "{entry} ({note})."] {
-      if entry.ends_with("Soc.") and text.contains("Soc,") { continue }
+    for text in ["{entry} {note}.", "{open}, {note}.", "{entry} ({note})."] {
       expect "{text} {fields_of(text + rest, manual)}" == "{text} {fields_of(entry + rest, manual)}"
     }
   }
@@ -139,10 +144,11 @@ test "a date of access is never in a field, wherever it stands" (
   entry = random_entry(manual, kind, seed)
   note = random_note(seed)
   for at in 1..entry.size {
-    is_quoted = ["“”", "‘’"].any(
-      pair => entry[..].first_bytes(at).count(pair[..3]) > entry.first_bytes(at).count(pair[3..])
-    )
-    if entry[at] != ' ' or entry[at - 1] is not '.' | ',' or is_quoted { continue }
+    if entry[at] != ' ' or entry[at - 1] is not '.' | ',' { continue }
+    is_quoted = (entry[..at].contains("“") and entry[at..].contains("”"))
+      or (entry[..at].contains("‘") and entry[at..].contains("’,"))
+    if is_quoted { continue }
+
     text = "{entry[..at]} {note}{entry[at - 1..]}"
     for style in Manual.all {
       fields = fields_of(text, style).lower_ascii()
