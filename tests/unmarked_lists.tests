@@ -321,3 +321,35 @@ test "a conference whose name starts with its year isn't a work" {
     "whole: Smith; title=Part one. The early years; venue=2019 IEEE Conference on Computer Vision; publisher=London: Verso; year=1996; pages=1-2",
   ]
 }
+
+test "a book by one name isn't the end of the one above, whatever its place" {
+  text = """
+    Achebe, Chinua. Things Fall Apart. Anchor Books, 1994.
+    Homer. The Iliad. Cambridge, MA: Harvard University Press, 1924.
+    Morrison, Toni. Beloved. Knopf, 1987.
+    """
+
+  expect style_of(text) == "MLA"
+  expect read(text) == [
+    "whole: Achebe; title=Things Fall Apart; venue=Anchor Books; year=1994",
+    "whole: Homer; title=The Iliad; venue=Cambridge, MA: Harvard University Press; year=1924",
+    "whole: Morrison; title=Beloved; venue=Knopf; year=1987",
+  ]
+}
+
+test "an author with a slash or a period isn't more of the link above" {
+  entry = each(
+    "ISO/IEC. (2020). Programming languages. ISO.",
+    "Amazon.com. (2020). Annual report. Amazon.",
+  )
+  lines: List<Text> = [
+    "Roe, A. (2020). Cats. Verso. https://a.org/x",
+    entry,
+    "Zou, H. (2005). Nets. Verso.",
+  ]
+  expect read(lines.join(each("\n", "\n\n"))) == [
+    "whole: Roe; year=2020; title=Cats; venue=Verso; url=https://a.org/x",
+    "misfit: leftover={entry}",
+    "whole: Zou; year=2005; title=Nets; venue=Verso",
+  ]
+}
