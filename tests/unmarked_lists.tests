@@ -1,7 +1,9 @@
 // Lists in which nothing but the text shows where entries start.
 
+import random
 import ./readings { read, split, style_of }
 import ./samples { samples }
+import ./works { Manual, Work, publishers, random_work, write }
 
 const shannon = "C. E. Shannon, “Communication in the presence of noise,” Proc. IRE, vol. 37, no. 1, pp. 10–21, 1949."
 const lecun = "Y. LeCun, “Deep learning,” Nature, vol. 521, pp. 436–444, 2015."
@@ -352,4 +354,28 @@ test "an author with a slash or a period isn't more of the link above" {
     "misfit: leftover={entry}",
     "whole: Zou; year=2005; title=Nets; venue=Verso",
   ]
+}
+
+test "nor does any book disappear, whatever its author and publisher are" {
+  set_time_limit(120s)
+  manual = each(Manual.all)
+  author = each("Homer", "UNESCO", "Open Society", "ISO/IEC", "Amazon.com", "W3C/IETF", "AT&T")
+  var rng = random.new(u64(Int(manual)))
+  [above, below] = samples[Int(manual)].plain else panic("there are two plain entries")
+  for publisher in publishers {
+    work = Work { ..random_work(edit rng, :book), title: "The Iliad", publisher }
+    book = write(work, author, manual)
+    for ended in [above, "{above} https://a.org/x", "{above} doi:10.1000/x."] {
+      for gap in ["\n", "\n\n"] {
+        text = [ended, book, below].join(gap)
+        expect (text, split(text)) == (text, [ended, book, below])
+      }
+    }
+  }
+}
+
+test "but a link's rest may look like an author" {
+  rest =
+    each("Cats/Dogs", "Cats/Dogs. Accessed 4 May 2019.", "Cats.html (2019)", "cats/dogs. (2019).")
+  expect split("{shannon} https://a.org/\n{rest}\n{lecun}").size == 2
 }
