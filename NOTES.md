@@ -102,6 +102,7 @@
 - A link is unfinished, and can't have ended, if its line stops after "http:" or "https:", after either slash that follows, or after its opening "www.", or in a DOI that has nothing yet after its first slash, or after a hyphen in it. Where that text could be prose, as "HTTP:", "WWW." and a bare "10." could, the next word has to show that it's a link.
 - A link can't have ended inside a DOI or an address that it only holds either, so "https://dl.acm.org/doi/10.1145/" and "https://web.archive.org/web/2020/http:" go on in the next line.
 - Below an unfinished link, a word such as "//a.org", "cats/dogs" or "CVPR.2016.90" can't open an entry, unless it has the list's label or indent. A "1." alone on its line is only a label if the list has others. In a marked list, a year only shows an entry that has lost its mark if a capitalized word is there too.
+- Below a finished link, a word such as "ISO/IEC." or "Amazon.com." is no more of it if a year in brackets or other text follows. It may then start an entry, as rule 8 says.
 - A link that stays unfinished is kept as far as it goes, and doesn't flag its entry. One with no value, such as "https:", is leftover.
 - For a wrapped link, a note starts with a known word, a label such as "arXiv:", a quote or a bracket, though not as in "(20)30183-5". A phrase is a plain word or number with another after it.
 - In an export, a control character in a value becomes a space, since some programs end a line or a file at one.

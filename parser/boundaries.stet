@@ -108,13 +108,20 @@ fn is_made_up(tokens: [Token], above: Piece, piece: Piece, style: Style) -> Bool
   if starts_among_editors(tokens, above, piece, style) { return true }
   if starts_among_details(tokens, above, piece, style) { return true }
   if starts_with_person(text, 0, style.names) { return false }
-  if starts_with_place(text, 0) { return true }
+  if takes_place_for_author(text, style) { return true }
   if opens_with_inverted_name(text, style) { return false }
 
   // The name of a conference may start with its year, as in "In: 2019".
   is_after_in = announces_venue(tokens, above.end - 3) and is_year(tokens, above.end - 1)
   looks_like_rest = is_after_in or (not above.fits and could_complete(tokens, above, text, style))
   looks_like_rest and are_whole_together(tokens, above, piece, style)
+}
+
+// What passes for a place may be a whole book's start, as in "Homer. The Iliad. Cambridge, MA:".
+fn takes_place_for_author(tokens: [Token], style: Style) -> Bool {
+  if not starts_with_place(tokens, 0) { return false }
+  venue = read_entry(tokens, style)?.roles.find(:venue) else return true
+  not starts_with_place(tokens, venue)
 }
 
 // From any of its editors on, a chapter reads as an edited book.

@@ -139,7 +139,7 @@ fn read_rest(tokens: [Token], at: Size) -> Rest {
 }
 
 // Such as "//a.org", "cats/dogs" or "A.org/b". But "Amazon.com" and "ISO/IEC" may start an entry.
-fn is_path(word: [Token]) -> Bool {
+pub fn is_path(word: [Token]) -> Bool {
   has_host = word.find_where(token => token.kind is :mark('/')) is some(slash)
     and (starts_lower(word, 0) or is_mark(word, slash - 2, "."))
 
@@ -150,7 +150,7 @@ fn is_path(word: [Token]) -> Bool {
 }
 
 // Such as "CVPR.2016.90" or "NEJMra070553", which have more digits than "COVID-19" or a year.
-fn is_code(tokens: [Token], start: Size, end: Size) -> Bool {
+pub fn is_code(tokens: [Token], start: Size, end: Size) -> Bool {
   digits = tokens[start..end].sum(token => token.text.bytes.count(byte => byte.is_digit()))
   has_pieces = tokens[start..end].count(token => token.kind is :word) > 1
   (digits > 4 or (digits == 4 and has_pieces)) and not is_just_years(tokens, start, end)

@@ -1,8 +1,9 @@
 // Finds links, and notes such as "Accessed 4 May 2019", whose years say nothing about a work.
 
 import ./lines { could_end_entry, could_start_entry }
+import ./lines_below_links { is_code, is_path }
 import ./links { ends_unfinished }
-import ./numbers { is_day, is_month, is_year }
+import ./numbers { is_day, is_month, is_year, year_ends }
 import ./prose { ends_sentence, is_note_word, starts_note }
 import ./tokens { Token }
 import ./words {
@@ -67,10 +68,24 @@ fn is_rest_of_link(tokens: [Token], start: Size, end: Size) -> Bool {
     return false
   }
 
+  if is_like_author(tokens, start, end) { return false }
   if tokens[start..end].any(token => token.kind is :mark('/')) { return true }
   starts_sentence = starts_lower(tokens, end) and not starts_note(tokens, end)
   is_plain_word = end <= start + 2 and (could_start_entry(tokens, start) or starts_sentence)
   not is_plain_word and could_end_note(tokens, end)
+}
+
+// Such as "ISO/IEC." or "Amazon.com.", if more than a note follows.
+fn is_like_author(tokens: [Token], start: Size, end: Size) -> Bool {
+  if is_path(tokens[start..end]) or is_code(tokens, start, end) or is_year(tokens, start) {
+    return false
+  }
+
+  has_date = is_mark(tokens, end, "(")
+    and not year_ends(tokens, end + 1).is_empty()
+    and (is_mark(tokens, end - 1, ".") or bracket_end(tokens, end) is none)
+
+  has_date or (could_start_entry(tokens, start) and not could_end_note(tokens, end))
 }
 
 // A note that starts with a word such as "Accessed" goes on to the end of its sentence. It may lack
