@@ -2,7 +2,7 @@
 
 import references { Style }
 import references/styles
-import ./readings { read_in, read_with }
+import ./readings { read, read_in, read_with }
 
 // What an entry has besides the fields that all of these share.
 fn rest_of(style: Str, entry: Str) -> Text {
@@ -113,4 +113,11 @@ test "two lists of names may have nothing between them" {
   style = Style.new("mine", :family_comma_initials, ["<title> (<editors>. <editors>)"])
   expect read_with([style], "Cats (Doe, J. Roe, A.)")
     == ["whole: title=Cats; editor=Doe/J.; editor=Roe/A."]
+}
+
+test "an APA chapter's editor who also translated it isn't its venue" {
+  text = "Freud, S. (1961). The ego and the id. In J. Strachey (Ed. & Trans.), The standard edition (Vol. 19, pp. 3–66). Hogarth Press."
+  expect read(text) == [
+    "whole: Freud; year=1961; title=The ego and the id; editor=Strachey/J.; venue=The standard edition; leftover=Vol. 19; pages=3–66; publisher=Hogarth Press",
+  ]
 }
