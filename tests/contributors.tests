@@ -121,3 +121,19 @@ test "an APA chapter's editor who also translated it isn't its venue" {
     "whole: Freud; year=1961; title=The ego and the id; editor=Strachey/J.; venue=The standard edition; leftover=Vol. 19; pages=3–66; publisher=Hogarth Press",
   ]
 }
+
+test "editors who also translated read as plain editors do" {
+  (style, form, word) = each(
+    ("APA", "Li, K. (2020). Cats. In J. Doe (|), Pets (pp. 1–9). Verso.", "Ed."),
+    ("APA", "Li, K. (2020). Cats. In J. Doe & A. Roe (|), Pets. Verso.", "Eds."),
+    ("APA", "Doe, J. (|). (2020). Pets. Verso.", "Ed."),
+    ("APA", "Doe, J., & Roe, A. (|). (2020). Pets. Verso.", "Eds."),
+    ("Harvard", "Li, K. (2020) ‘Cats’, in Doe, J. (|) Pets. London: Verso, pp. 1–9.", "ed."),
+    ("ACM", "Kim Li. 2020. Cats. In Pets, Jo Doe (|). Verso, 1–9.", "Ed."),
+  )
+
+  both = each("{word} & Trans.", "{word} and trans.", "Trans. & {word}")
+  expected = read_in(style, form.replace("|", word))
+  expect expected.starts_with("whole")
+  expect read_in(style, form.replace("|", both)).replace(both, word) == expected
+}
