@@ -94,7 +94,7 @@
 - In IEEE and Harvard, a lower-case "in" or "in:" just after a quoted title is the style's word. It's never part of the venue, even in "in silico Plants", and flags nothing. A capital "In" is only the style's where the entry has the form of a chapter or a paper.
 - A chapter's or a paper's venue is its book or proceedings, without its publisher or its editors, however many there are.
 - In IEEE, a chapter's editors, its volume and an edition that a comma sets off may follow its book in any order, and a comma may follow "Ed." or "Eds.". Any other text between the edition or the editors and the pages or the date is the publisher or leftover. Without either, a publisher is known by its place and colon.
-- "Edited and translated by" and "Ed. and trans." give editors, and no translators. Text that isn't names, such as "the author" or the editors' "et al.", stays leftover, and so does a credit in a closing note.
+- "Edited and translated by", "Ed. and trans." and "(Ed. & Trans.)" give editors, and no translators. Text that isn't names, such as "the author" or the editors' "et al.", stays leftover, and so does a credit in a closing note.
 - Where a comma joins editors to a publisher, as in an MLA chapter, their names end with the one after "and", or with "et al.". With neither, there's one editor.
 - A chapter's or a paper's publisher, with its place, is the last sentence after its book, unless an earlier one opens with a known place and a colon. A series or a meeting before it is leftover, and so is a volume, a date, a note in brackets or a place alone.
 - A DOI starts at "10.", and is written bare, or after "doi:", "DOI" or a doi.org address. Any other address is a URL, even if it has a DOI in it. Both stop before closing punctuation and at an unmatched bracket.

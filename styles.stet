@@ -8,6 +8,9 @@ import ./references { NameOrder, Style }
 // An "in" before a journal, which mustn't match the start of "In Vivo".
 const lower_in = `[<in>[:] ]`
 
+// Such as "(Ed.)" or "(Eds. & Trans.)". Whoever did both jobs is an editor.
+fn editors_note(word: Str) -> Text { "([Trans. & ]{word}[ & Trans.| and Trans.])" }
+
 pub fn all() -> List<Style> {
   [apa(), harvard(), mla(), chicago(), ieee(), vancouver(), acm()]
 }
@@ -18,7 +21,9 @@ pub fn apa() -> Style {
   described("APA", :family_comma_initials, [
     start + `[ <venue>[, <volume>[(<issue>)]][, [pp. |p. |Article ]<pages>].]`,
     start
-      + ` In <other:editors> ([Ed|Eds].), <venue>[ ([<other:details>, ]pp. <pages>)].[ <other:publisher>.]`,
+      + ` In <other:editors> `
+      + editors_note(`[Ed|Eds].`)
+      + `, <venue>[ ([<other:details>, ]pp. <pages>)].[ <other:publisher>.]`,
     start + ` In <venue> ([<other:details>, ]pp. <pages>).[ <other:publisher>.]`,
     start + ` In <venue>[, [pp. ]<pages>].`,
   ])
@@ -31,7 +36,9 @@ pub fn harvard() -> Style {
   described("Harvard", :family_comma_initials, [
     start + `'<title>', ` + lower_in + `<venue>[, <volume>[(<issue>)]|, <date>]` + pages,
     start
-      + `'<title>', in [[<editors>|<other:editors>] ([ed.|eds.|eds]) ]<venue>[. <other:publisher>]`
+      + `'<title>', in [[<editors>|<other:editors>] `
+      + editors_note(`[ed.|eds.|eds]`)
+      + ` ]<venue>[. <other:publisher>]`
       + pages,
     start + `<title>.[ <other:edition> edn.][ ` + lower_in + `<venue>.]`,
   ])
@@ -126,7 +133,7 @@ pub fn acm() -> Style {
     start + ` <venue> <volume>[, <issue>][, Article <other>] (<other>)[, <pages>]` + count,
     start + ` <venue>[ <volume>, <other>] (<other>), <pages>.`,
     start + ` <venue> <volume>[, <issue>|, <other>], Article <pages> (<other>)` + count,
-    start + ` In <venue>[, <editors> ([Ed|Eds].)][, Vol. <volume>]` + end,
+    start + ` In <venue>[, <editors> ` + editors_note(`[Ed|Eds].`) + `][, Vol. <volume>]` + end,
     start + `[ <venue>.]`,
   ])
 }

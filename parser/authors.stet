@@ -12,7 +12,20 @@ const conjunctions = vocabulary("and und et")
 const et_al: List<Text> = ["et al", "et . al", "and others"]
 
 const editor_notes: List<Text> = [
-  "( ed . )", "( eds . )", "( ed )", "( eds )", ", ed .", ", eds .", ", editor", ", editors",
+  "( ed . )",
+  "( eds . )",
+  "( ed )",
+  "( eds )",
+  ", ed .",
+  ", eds .",
+  ", editor",
+  ", editors",
+  "( ed . & trans . )",
+  "( eds . & trans . )",
+  "( ed . and trans . )",
+  "( eds . and trans . )",
+  "( trans . & ed . )",
+  "( trans . & eds . )",
 ]
 
 // None of these is a common family name.
@@ -173,7 +186,14 @@ fn add_closing_words(edit list: Name, tokens: [Token], doubt: Int) {
 }
 
 // Such as "(Eds.)" or ", editor".
-pub fn editor_note_end(tokens: [Token], at: Size) -> Size? { phrase_end(tokens, at, editor_notes) }
+pub fn editor_note_end(tokens: [Token], at: Size) -> Size? {
+  // This is asked after every list of names, and it's slow to try each phrase.
+  if tokens.get(at + 1)?.key is not some("ed" | "eds" | "editor" | "editors" | "trans") {
+    return none
+  }
+
+  phrase_end(tokens, at, editor_notes)
+}
 
 // Reads a name that isn't split, such as "U.S. Food and Drug Administration (FDA)". A bare one,
 // such as "UNESCO" or "Plato", has no word that shows it to be an organization.

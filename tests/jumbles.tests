@@ -99,7 +99,7 @@ const pattern_pieces: List<Text> = [
 ]
 
 const style_words = Set.of(
-  "in ed eds edn editor editors edited translated by vol no p pp page pages article".words()
+  "in ed eds edn editor editors edited translated trans and by vol no p pp page pages article".words()
     .map(word => copy word)
 )
 
