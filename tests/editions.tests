@@ -1,7 +1,7 @@
 // An edition that matching leaves over is a field, without its "ed.".
 
 import references { Style }
-import ./readings { read_in, read_with }
+import ./readings { read, read_in, read_with }
 
 test "each style's edition is found, where it isn't in a title or a venue" {
   (style, form) = each(
@@ -62,4 +62,13 @@ test "in a style of my own, other text is leftover unless the pattern says what 
 
   style = Style.new("mine", :given_family, ["<authors>: <title> ({slot})."])
   expect read_with([style], "Kim Li: Cats (2nd ed.).") == ["whole: Li; title=Cats; {found}"]
+}
+
+test "an IEEE book's edition isn't cut between its title and its venue" {
+  text = """
+    [1] A. Roe, “Cats,” Nature, vol. 5, pp. 1–9, 2015.
+    [2] B. Poe, Dogs, 3rd rev. ed. London: Verso, 2020.
+    """
+
+  expect read(text)[1] == "whole: Poe; title=Dogs; edition=3rd rev.; venue=London: Verso; year=2020"
 }
