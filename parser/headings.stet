@@ -161,7 +161,8 @@ fn moved(line: Line, by: Int) -> Line {
   Line { ..line, start: line.start + by, body: line.body + by }
 }
 
-// Blank lines beside a heading count for the entry below it, unless the list has no others.
+// Blank lines beside a heading count for the entry below it, unless the list has no others. Those
+// beside a divider always do.
 fn without_headings(tokens: [Token], sections: [Block]) -> List<Token> {
   has_blank_lines = sections.any(section => {
     section.start < section.end
@@ -173,7 +174,7 @@ fn without_headings(tokens: [Token], sections: [Block]) -> List<Token> {
     first = rest.size
     rest.extend(tokens[section.start..section.end])
     if index == 0 or first == rest.size { continue }
-    if not has_blank_lines {
+    if not has_blank_lines and not is_dash(tokens, sections[index - 1].end) {
       rest[first].gap = :new_line
     } else if tokens[sections[index - 1].end].gap is :blank_line {
       rest[first].gap = :blank_line

@@ -104,3 +104,12 @@ test "and one that's wrapped in a title stays there" {
   expect read(text.replace("|", "\n")).map(entry => copy entry.cut(';').0)
     == ["whole: Achebe", "whole: Roe", "whole: Achebe"]
 }
+
+test "blank lines mark the entries even if each is beside a divider" {
+  chapter = "Li, K. (2020). Cats. In Pets (pp. 1–9).\nW. W. Norton. https://a.org/x"
+  expect read("{chapter}\n\n-----\n\n{chapter}") == [
+    read("1. {chapter}\n2. {chapter}")[0],
+    "misfit: leftover=-----",
+    read("{chapter}\n\n{chapter}")[1],
+  ]
+}
