@@ -72,3 +72,28 @@ test "an IEEE book's edition isn't cut between its title and its venue" {
 
   expect read(text)[1] == "whole: Poe; title=Dogs; edition=3rd rev.; venue=London: Verso; year=2020"
 }
+
+test "an IEEE book has the edition that a chapter would" {
+  edition = each(
+    "2nd ed.",
+    "Rev. ed.",
+    "3rd rev. ed.",
+    "Rev. and enl. ed.",
+    "2nd enl. ed.",
+    "3rd ed., rev.",
+    "1st Amer. ed.",
+    "50th anniversary ed.",
+    "2nd edn.",
+    "Second Edition.",
+  )
+
+  chapter = read_in("IEEE", "B. Poe, “Cats,” in Dogs, {edition} London: Verso, 2020.")
+  field = chapter.split_text("; ").first_where(piece => piece.starts_with("edition="))
+    else panic("a chapter has its edition")
+  for title in ["Dogs", "Dogs, Cats and Mice", "Life in the U.S."] {
+    for publisher in ["London: Verso", "Wiley", "Cambridge, MA: MIT Press"] {
+      expect read_in("IEEE", "B. Poe, {title}, {edition} {publisher}, 2020.")
+        == "whole: Poe; title={title}; {field}; venue={publisher}; year=2020"
+    }
+  }
+}
