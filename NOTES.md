@@ -89,7 +89,7 @@
   - A year alone, which is the first edition's, and is leftover. The entry's year is the closing one.
   - "Vol." and a number, which is the entry's volume. A second one flags the entry.
 - The first sentence after an MLA book's authors is always part of its title, and the last of several initials never is. A year or a volume stays in a title that goes on after it, as in "Berlin. 1945. The Downfall". Any other sentence after a credit or an edition makes the entry a misfit.
-- An edition there, or in an IEEE chapter, is a few words and then "ed.", "edn." or "edition", perhaps followed by ", rev." or the like. That word may only have a capital after an ordinal or a word such as "Revised".
+- An edition there, or in an IEEE book or chapter, is a few words and then "ed.", "edn." or "edition", perhaps followed by ", rev." or the like. That word may only have a capital after an ordinal or a word such as "Revised".
 - A span can't skip the "ed." in "3rd ed., rev.", so the edition is all of that.
 - In IEEE and Harvard, a lower-case "in" or "in:" just after a quoted title is the style's word. It's never part of the venue, even in "in silico Plants", and flags nothing. A capital "In" is only the style's where the entry has the form of a chapter or a paper.
 - A chapter's or a paper's venue is its book or proceedings, without its publisher or its editors, however many there are.

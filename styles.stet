@@ -91,7 +91,11 @@ pub fn ieee() -> Style {
     start + `in ` + ieee_book() + pages + date + ".",
     start + `[in |<in>: ]` + venue + date + pages + ".",
     start + `in ` + ieee_book() + date + pages + ".",
-    `<authors>, <title>[, <other:edition> ed]. ` + lower_in + `<venue>, <year>` + pages + ".",
+    `<authors>, <title>[, <other:edition> ed|, <edition>]. `
+      + lower_in
+      + `<venue>, <year>`
+      + pages
+      + ".",
   ])
 }
 

@@ -18,9 +18,6 @@ test "each style's edition is found, where it isn't in a title or a venue" {
   )
 
   edition = each("2nd", "3rd rev.", "50th anniversary")
-
-  // An IEEE book's longer edition is in its title and venue, and so has to stay there.
-  if form.starts_with("K. Li, Cats") and edition != "2nd" { return }
   reading = read_in(style, form.replace("EDITION", edition))
   expect (reading, "{reading};".contains("; edition={edition};"), reading.contains("leftover"))
     == (reading, true, false)
