@@ -29,7 +29,7 @@
 12. Editors, translators, the edition, the publisher, the DOI and the URL are fields, so the rules above cover them. They come only from text that would otherwise be leftover, and never from a partial entry's unexplained end. They change no entry, other field, flag or chosen style.
 13. In an export, every entry but a syllabus's heading gives exactly one record, in order. No pasted text can add a line to a record or end it.
 14. A record has all its entry's fields and leftover words, and nothing from another entry but inherited authors and its heading.
-15. A wrap in an unfinished link, as defined below, changes no entry, field value, flag or chosen style. Its entry is exported as if the link were on one line, apart from the note that repeats a flagged entry's text. Rule 16 comes first, so a line that looks like the start of an entry isn't joined to the link. That's one that has the list's mark, or whose first word could open an entry, and starts a name or has another sentence or a year after it. Between blank lines, a capitalized word alone may pass for a heading too. Rule 19 says when a number alone is the link's.
+15. A wrap in an unfinished link, as defined below, changes no entry, field value, flag or chosen style. Its entry is exported as if the link were on one line, apart from the note that repeats a flagged entry's text. Rule 16 comes first, so a line that looks like the start of an entry isn't joined to the link. That's one that has the list's mark or a divider's form, or whose first word could open an entry, and starts a name or has another sentence or a year after it. Between blank lines, a capitalized word alone may pass for a heading too. Rule 19 says when a number alone is the link's.
 16. An entry or a heading below an unfinished link never disappears into it. With no marks, an entry whose first word is alone on its line may lose that word, and one with no name, year or second sentence is taken for the link's rest.
 17. A page number, as README.md defines it, is never an entry or a record of its own, and never joins two entries. The list has the entries, fields, flags and chosen style that it has without that line. It's exported the same too, apart from the note that repeats a flagged entry's text.
 18. Skipping page numbers changes nothing in a list that has none.
@@ -37,7 +37,7 @@
     - In a DOI that would have fewer than four digits before its first slash without it.
     - Below a link's hyphen or a DOI's first slash, the dash of a range, or a label such as "vol." or "p.", if a note, another link or a closing mark follows it.
     - At the end of an entry, below such a hyphen or slash. With no marks, a next line that could open a name is taken to show that end.
-    - At the end of an entry in a marked list, or of a section in a syllabus, just below such a dash or label, or below "12(3),", "395:", "PMID:" or the like. So is a year there below a comma, a semicolon or a month. If a blank line or the number's own indent is the only mark, the next entry has to open with a name.
+    - At the end of an entry in a marked list, or of a section above a heading or a divider, just below such a dash or label, or below "12(3),", "395:", "PMID:" or the like. So is a year there below a comma, a semicolon or a month. If a blank line or the number's own indent is the only mark, the next entry has to open with a name.
     - As the year that opens "2019 annual report", below the end of a sentence or a link, and above two lower-case words that don't start as "of the" does.
 
     At the end of an entry, it's still a page number if it has the indent that marks the entries. Of two numbers in a row, only the first may be kept, unless a DOI needs both.

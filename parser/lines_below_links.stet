@@ -25,16 +25,13 @@ pub fn has_other_labels(lines: [Line], starts: Set<Size>) -> Bool {
   lines.any(line => line.body > line.start and line.mark is :present and not starts.has(line.start))
 }
 
-// A heading counts as an entry, and so does a divider above one. `at` is the line's first token.
+// A heading counts as an entry, and so does a divider. `at` is the line's first token.
 pub fn starts_entry(all_tokens: [Token], lines: [Line], at: Size, is_labeled: Bool) -> Bool {
   claim result or heading_end(all_tokens, at) is none
 
   if heading_end(all_tokens, at) is not none { return true }
 
-  if divider_end(all_tokens, at) is some(below) and below < all_tokens.size {
-    if divider_end(all_tokens, below) is not none { return true }
-    if starts_entry(all_tokens, lines, below, is_labeled) { return true }
-  }
+  if divider_end(all_tokens, at) is not none { return true }
 
   // A page number would have been skipped by now.
   if is_lone_number(all_tokens, at) { return false }

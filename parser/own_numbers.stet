@@ -2,6 +2,7 @@
 // NOTES.md lists the places where the text shows that. This goes by no style.
 
 import ./boundaries { is_linking_word }
+import ./dividers { divider_end }
 import ./headings { heading_end, starts_line }
 import ./layout { heading_size }
 import ./lines { Line, Mark, could_end_entry, opens_with_name, starts_with_names }
@@ -171,7 +172,9 @@ fn judge_by_layout(text: Str, numbered: [Span], inner: Set<Size>, endings: [Endi
     }
 
     below = lines.partition_point(line => line.start < next)
-    is_last = if next == tokens.size or heading_end(tokens, next) is not none {
+    ends_section =
+      next == tokens.size or (heading_end(tokens, next) else divider_end(tokens, next)) is not none
+    is_last = if ends_section {
       ending.is_in_link or ending.is_set_off or could_be_marked
     } else if ending.is_in_link {
       starts_entry(tokens, lines, next, is_labeled) or has_wrapped_name(tokens, lines[below])

@@ -1,6 +1,7 @@
 // Mends each link that's wrapped where it can't have ended, before anything else reads the list.
 // Its pieces become tokens that touch, so no later step sees a line break there.
 
+import ./dividers { divider_end }
 import ./headings { heading_end, starts_line }
 import ./layout { heading_size, lay_out }
 import ./lines { Line, could_start_entry, starts_with_names }
@@ -85,14 +86,23 @@ fn find_mends(tokens: [Token]) -> Mends {
   mends
 }
 
-// Judges the layout as if each link had ended at its break, and each of a syllabus's headings were
-// in line with the entry below it.
+// Judges the layout as if each link had ended at its break, and each of a syllabus's headings and
+// each divider were in line with the entry below it.
 pub fn lay_out_unmended(take tokens: List<Token>, breaks: [Break]) -> List<Line> {
   for each in breaks.filter(each => hides_end(tokens, each)) { tokens[each.below - 1].kind = :link }
   for at in reverse 0..tokens.size {
-    if heading_end(tokens, at) is some(end) and end < tokens.size {
+    if (heading_end(tokens, at) else divider_end(tokens, at)) is some(end) and end < tokens.size {
       tokens[at].indent = tokens[end].indent
     }
+  }
+
+  // A dash would make the next line look like a wrap, so a divider ends the line above as a link
+  // does.
+  for at in 1..tokens.size {
+    end = divider_end(tokens, at) else continue
+    if end < tokens.size and tokens[at].gap is :blank_line { tokens[end].gap = :blank_line }
+    tokens[at].gap = :space
+    tokens[end - 1].kind = :link
   }
 
   lay_out(tokens)

@@ -113,3 +113,8 @@ test "blank lines mark the entries even if each is beside a divider" {
     read("{chapter}\n\n{chapter}")[1],
   ]
 }
+
+test "an entry's last number is kept above one" {
+  text = "1. {achebe}\n2. Morrison, Toni. Beloved. Knopf,|1987\n_____\n3. {achebe}"
+  expect read(text.replace("|", "\n")) == read(text.replace("|", " "))
+}
