@@ -3,6 +3,7 @@
 import references
 import references/ris
 import references/styles
+import ./readings { read }
 
 type Layout = flush | hanging | indented | spaced | numbered | bulleted
 
@@ -132,4 +133,21 @@ test "where nothing shows whose it is, a number is a page's" {
   )
 
   expect export_of(text.replace("|", "\n1994\n")) == export_of(text.replace("|", "\n"))
+}
+
+test "a number is kept in brackets, before a semicolon, and as an issue before its date" {
+  (text, fields) = each(
+    ("1. Roe, A. (\n2020\n). Cats. Verso.\n2. {apa}", "Roe; year=2020; title=Cats; venue=Verso"),
+    (
+      "1. Roe A. Cats. Lancet.\n2020\n;395(1):497-506.\n2. {vancouver}",
+      "Roe; title=Cats; venue=Lancet; year=2020; volume=395; issue=1; pages=497-506",
+    ),
+    (
+      "[1] Leslie Lamport. 1978. Time, clocks. Commun. ACM 21,\n7\n(July 1978), 558–565.\n[2] Ann Roe. 2015. Cats. Verso.",
+      "Lamport; year=1978; title=Time, clocks; venue=Commun. ACM; volume=21; issue=7; leftover=July 1978; pages=558–565",
+    ),
+  )
+
+  expect references.parse(text, styles.all()).page_numbers == []
+  expect read(text).size == 2 and read(text)[0] == "whole: {fields}"
 }
