@@ -1,9 +1,11 @@
 // A wrap may leave an entry's own number alone on a line. It's kept where the text shows that.
 
+import random
 import references
 import references/ris
 import references/styles
 import ./readings { read }
+import ./works { Kind, Manual, random_work, write, write_authors }
 
 type Layout = flush | hanging | indented | spaced | numbered | bulleted
 
@@ -150,4 +152,62 @@ test "a number is kept in brackets, before a semicolon, and as an issue before i
 
   expect references.parse(text, styles.all()).page_numbers == []
   expect read(text).size == 2 and read(text)[0] == "whole: {fields}"
+}
+
+// Returns where each number of up to four digits starts and ends, if the text beside it shows that
+// it's the entry's. This follows NOTES.md, and shares nothing with the parser.
+fn shown_numbers(entry: Str) -> List<(Size, Size)> {
+  var found = List<(Size, Size)>()
+  for start in 1..entry.size {
+    end = entry.skip(start, digits)
+    if end == start or end - start > 4 or entry[start - 1] is not ' ' | '(' { continue }
+    (before, after) = (entry[..start], entry[end..])
+    is_issue =
+      before.ends_with(", ") and entry[start - 3].is_digit() and after.starts_with(" (May ")
+    is_closed = [")", ", ", ";"].any(mark => after.starts_with(mark))
+    if is_issue or is_closed or (before.ends_with("(") and after.starts_with(" ")) {
+      found.push((start, end))
+    }
+  }
+
+  found
+}
+
+const digits = ascii_set("0123456789")
+
+test "any such number is kept, in any entry" (
+  manual: Manual,
+  kind: Kind,
+  layout: Layout,
+  seed: u64,
+) {
+  set_time_limit(120s)
+  if layout is :flush { return }
+  var rng = random.new(seed)
+  [work, other] = List
+      .filled_by(2, _ => random_work(edit rng, kind))
+      .map(each => write(each, write_authors(each.people, manual), manual))
+    else panic("there are two")
+
+  for (start, end) in shown_numbers(work) {
+    (before, number, after) = (work[..start].trim(), work[start..end], work[end..].trim())
+    text = set_out([other, "{before}\n{number}\n{after}", other], layout)
+    expect (text, references.parse(text, styles.all()).page_numbers) == (text, [])
+    expect (text, read(text).map(entry => entry.replace(" ", "")))
+      == (text, read(set_out([other, work, other], :numbered)).map(entry => entry.replace(" ", "")))
+
+    // A page number just below it is still skipped.
+    paged = set_out([other, "{before}\n{number}\n214\n{after}", other], layout)
+    expect (paged, export_of(paged)) == (paged, export_of(text))
+  }
+}
+
+test "in or beside a link, such a number is still a page's" {
+  link = each(
+    "https://a.org/x|, accessed 4 May 2019.",
+    "doi:10.1016/S0140(20|)30183.",
+    "(|https://a.org).",
+  )
+  text = "1. Roe, A. (2020). Cats. Verso. {link}\n2. {apa}"
+  expect export_of(text.replace("|", "\n214\n")) == export_of(text.replace("|", "\n"))
 }
