@@ -1,8 +1,7 @@
 # Notes
 
 ## Open questions about the spec
-- **What if a wrap leaves an entry's own number alone on a line?** "2" below "10.1038/s41586-020-2649-" and "1987" below "Knopf," look just like page numbers. Skipping them would break rules 7, 8 and 15, so where the text shows that such a number is the entry's, we keep it, as rule 19 says. Anywhere else the two can't be told apart, and we skip it, since no bare number could be skipped in a marked list otherwise.
-- **Should a page number come back at all?** Rule 3 says that no text is lost, so we return it in the list's leftover, though not in any entry's.
+None.
 
 ## Rules that must always hold
 1. Every field that I get is a piece of my text, or is marked as inherited from an earlier entry.
@@ -38,9 +37,10 @@
     - Below a link's hyphen or a DOI's first slash, the dash of a range, or a label such as "vol." or "p.", if a note, another link or a closing mark follows it.
     - At the end of an entry, below such a hyphen or slash. With no marks, a next line that could open a name is taken to show that end.
     - At the end of an entry in a marked list, or of a section above a heading or a divider, just below such a dash or label, or below "12(3),", "395:", "PMID:" or the like. So is a year there below a comma, a semicolon or a month. If a blank line or the number's own indent is the only mark, the next entry has to open with a name.
+    - Below an opening bracket, above a line that starts with a closing bracket, a comma or a semicolon, or between a volume's comma and a date in brackets. That's outside a link, so not just below one that could go on, nor between a link and its bracket.
     - As the year that opens "2019 annual report", below the end of a sentence or a link, and above two lower-case words that don't start as "of the" does.
 
-    At the end of an entry, it's still a page number if it has the indent that marks the entries. Of two numbers in a row, only the first may be kept, unless a DOI needs both.
+    Anywhere else the two can't be told apart, and it's skipped. At the end of an entry, it's still a page number if it has the indent that marks the entries. Of two numbers in a row, only the first may be kept, unless a DOI needs both.
 20. A whole entry never vanishes unflagged into the complete entry before it, whatever label or mark it has.
 21. A dividing line never changes whom a work with a named author is credited to.
 22. A date of access, as defined below, is never in a field. Rule 15 comes first, so an unfinished link may take in its first word.

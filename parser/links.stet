@@ -57,6 +57,21 @@ fn has_scheme(link: Str) -> Bool { starts_link(link.trim_prefix("dx.")) }
 
 pub fn joined(tokens: [Token]) -> Text { tokens.map(token => token.key[..]).join("") }
 
+// Returns, for each token, whether it's part of a link.
+pub fn find_link_tokens(tokens: [Token]) -> List<Bool> {
+  var in_link = List<Bool>()
+  while in_link.size < tokens.size {
+    at = in_link.size
+    if could_start_link(tokens, at) {
+      in_link.grow_to(link_end(tokens, at), true)
+    } else {
+      in_link.push(false)
+    }
+  }
+
+  in_link
+}
+
 fn link_end(tokens: [Token], start: Size) -> Size {
   var end = word_end(tokens, start), link = joined(tokens[start..end])
   while end < tokens.size and goes_on(link, tokens, end) {

@@ -7,8 +7,10 @@ import ./headings { heading_end, starts_line }
 import ./layout { heading_size }
 import ./lines { Line, Mark, could_end_entry, opens_with_name, starts_with_names }
 import ./lines_below_links { has_other_labels, starts_entry }
-import ./links { could_start_link, joined, max_scheme_tokens, opens_note, word_end }
-import ./numbers { date_ends, is_month, is_year }
+import ./links {
+  could_start_link, find_link_tokens, joined, max_scheme_tokens, opens_note, word_end,
+}
+import ./numbers { date_ends, is_month, is_year, volume_ends }
 import ./page_numbers { is_short_number, leaving_out, skipping }
 import ./people { particles }
 import ./prose { is_abbreviation, is_note_word, number_labels, starts_note }
@@ -42,9 +44,13 @@ pub fn judge_by_words(text: Str, numbered: [Span]) -> (Set<Size>, List<Ending>) 
 
   tokens = tokenize(text, leaving_out(others))
   below_links = Set.of(find_breaks(tokens, _ => true).map(each => each.below))
+  in_link = find_link_tokens(tokens)
   for at, token in tokens {
     if at == 0 or not is_lone_number(tokens, at) { continue }
-    if completes_doi(tokens, at) or opens_entry(tokens, at) {
+    follows_link = in_link[at - 1] and not tokens[at - 1].text.ends_with(",")
+    if completes_doi(tokens, at)
+        or opens_entry(tokens, at)
+        or (not follows_link and is_held_in(tokens, at)) {
       inner.add(token.span.start)
       continue
     }
@@ -53,8 +59,7 @@ pub fn judge_by_words(text: Str, numbered: [Span]) -> (Set<Size>, List<Ending>) 
     is_needed = is_in_link or needs_number(tokens, at)
     if not is_needed and not may_need_number(tokens, at) { continue }
 
-    var next = at + 1
-    while is_lone_number(tokens, next) { next += 1 }
+    next = after_numbers(tokens, at)
     if is_needed and follows_field(tokens, next) {
       inner.add(token.span.start)
     } else if is_in_link or token.gap is :new_line {
@@ -71,6 +76,36 @@ pub fn is_lone_number(tokens: [Token], at: Size) -> Bool {
   starts_line(tokens, at)
     and (at + 1 == tokens.size or starts_line(tokens, at + 1))
     and is_short_number(word_at(tokens, at) else "")
+}
+
+fn after_numbers(tokens: [Token], at: Size) -> Size {
+  var next = at + 1
+  while is_lone_number(tokens, next) { next += 1 }
+  next
+}
+
+// Whether the marks beside the number need it, as "(" above it or ";395" below it does, or as both
+// do in "21," above it and "(July 1978)" below. A bracket that opens a link doesn't.
+fn is_held_in(tokens: [Token], at: Size) -> Bool {
+  if is_lone_number(tokens, at - 1) { return false }
+  next = after_numbers(tokens, at)
+  inside = if is_mark(tokens, next, "([") { next + 1 } else { next }
+
+  // A piece of leftover stops just before its link, and has to get the same answer as the list.
+  opens_link = if inside < tokens.size { could_start_link(tokens, inside) } else { inside > next }
+  follows_volume = is_mark(tokens, at - 1, ",")
+    and starts_with_digit(tokens, at - 2)
+    and not volume_ends(tokens, at - 2).is_empty()
+
+  (is_mark(tokens, at - 1, "([") and not opens_link)
+    or is_mark(tokens, next, ")],;")
+    or (follows_volume and inside > next and is_closed_date(tokens, inside))
+}
+
+// Such as "July 1978)" or "1978)".
+fn is_closed_date(tokens: [Token], at: Size) -> Bool {
+  (is_year(tokens, at) and is_mark(tokens, at + 1, ")]"))
+    or date_ends(tokens, at).any(end => is_mark(tokens, end, ")]"))
 }
 
 // Whether a DOI's prefix would be too short without the number, as in "10." above "1145" above
