@@ -72,7 +72,7 @@ None.
 - A number alone on its line, with no period or bracket, is never a label.
 - Only a well-known heading on the first line is set aside. Any other that isn't a syllabus's, such as "Books", is a flagged entry if it's the first line or a blank line or a mark sets it off. Otherwise it's the end of the entry above. A running header in the middle of an entry isn't recognized.
 - Links, and notes such as "Retrieved from …" or "(Reprint)", may end an entry without flagging it. A title or a venue never holds a link.
-- A date of access is "Accessed", "Retrieved" or "Viewed" and a date, outside quotes. "Last" or "Date" may come before that word, and "on", "online" or a colon after it. It follows a period, a comma, a semicolon, "?", "!" or a bracket. The date may be in words or digits, or be a year alone.
+- A date of access is "Accessed", "Retrieved" or "Viewed" and a date, outside quotes. "Last" or "Date" may come before that word, and "on", "online", "the", a weekday, a comma or a colon after it. It follows a period, a comma, a semicolon, "?", "!" or a bracket. The date may be in words or digits, or be a year alone.
 - In every style, the entry reads as it does without its date of access, so it may be a misfit. The date may stand between two fields, but a field can't go on after it. What follows "from" is more of the note.
 - An entry's last period may be missing, and so may the style's period after an initial, a question mark or a quoted sentence, or before "(2020)".
 - An entry may have a last period that its pattern lacks. It's leftover only if the pattern has no period anywhere.

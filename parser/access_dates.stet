@@ -5,10 +5,15 @@ import ./boundaries { is_linking_word }
 import ./numbers { is_month, is_year }
 import ./prose { closing_quote }
 import ./tokens { Token }
-import ./words { is_dash, is_link, is_mark, touches, word_at }
+import ./words { is_among, is_dash, is_link, is_mark, touches, vocabulary, word_at }
 
 // A day, a month and a year.
 const max_date_pieces = 3
+
+// These may come between "Accessed" and its date.
+const lead_words = vocabulary("""
+  : , on online the monday tuesday wednesday thursday friday saturday sunday
+  """)
 
 // Returns, for each token, whether it's in a date of access or its brackets. Most entries have
 // none, and then the list is empty.
@@ -50,7 +55,7 @@ pub fn access_phrase_end(tokens: [Token], at: Size) -> Size? {
   word = if tokens.get(at)?.key is some("last" | "date") { at + 1 } else { at }
   if not (tokens.get(word) is some(token) and is_access_word(token)) { return none }
   var start = word + 1
-  while tokens.get(start)?.key is some("on" | "online" | ":") { start += 1 }
+  while is_among(tokens, start, lead_words) { start += 1 }
   date_end(tokens, start)
 }
 

@@ -60,8 +60,21 @@ const openings: List<Text> = [
 
 // No work has this year.
 const dates: List<Text> = [
-  "May 3, 2099", "3 May 2099", "Jan. 4, 2099", "4 Jan. 2099", "2099 May 3", "May 2099", "2099",
-  "May 3rd, 2099", "3rd of May 2099", "2099-05-03", "03/05/2099", "3.5.2099", "03-May-2099",
+  "May 3, 2099",
+  "3 May 2099",
+  "Jan. 4, 2099",
+  "4 Jan. 2099",
+  "2099 May 3",
+  "May 2099",
+  "2099",
+  "May 3rd, 2099",
+  "3rd of May 2099",
+  "2099-05-03",
+  "03/05/2099",
+  "3.5.2099",
+  "03-May-2099",
+  "Monday, May 3, 2099",
+  "the 3rd of May, 2099",
 ]
 
 fn random_note(seed: u64) -> Text {
