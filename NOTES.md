@@ -109,7 +109,7 @@ None.
 - A style puts initials first if its names are `:initials_family`. README.md has its rule for an entry that opens with one word and a comma. A word may have apostrophes and hyphens, as "O'Brien" and "Lévi-Strauss" do. "W3C" is all capitals, and a word in a script that has none isn't.
 - An organization, or a name of one word, is all `family`. A particle such as "van" is part of the family name, unless it's written after the given names.
 - A person's name has at most four words in each of its family and given names, apart from initials and particles.
-- A dividing line is only dashes or underscores, perhaps around a number or a Roman numeral, above a whole entry or one that opens with a name. It's a misfit of its own, so a dash just below it is left unfilled. Below just the names of an entry's authors, it makes that entry a misfit instead.
+- A dividing line is only dashes or underscores, perhaps around a number or a Roman numeral, above an entry that fits, even in part, or that opens with a name. It's a misfit of its own, so a dash just below it is left unfilled. Below just the names of an entry's authors, it makes that entry a misfit instead.
 - Such a line is no divider if it's one "-" or "–", which is a bullet. Unless a person's entry follows, nor is one above a hanging line, or one in the middle of an entry that's whole with it.
 - A dash stands for all the authors above only if its entry has no other name or dash. Otherwise it stands for the one author at its place, and takes no "et al." from above. Nothing is inherited from an entry whose own dash is unfilled.
 - In a style with a pattern that quotes its title, a title that opens with a quotation ending in a period ends there, even a book's. The period may be just outside the quotes. It goes on if it's inside the style's own quotes, or if an abbreviation has the period and a lower-case word follows.

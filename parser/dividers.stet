@@ -41,7 +41,7 @@ pub fn is_divider(tokens: [Token], block: Block, entries: [Found], style: Style)
 
   // Any other author, and a name before a misfit, may really be the start of a title.
   is_named = starts_with_names(text, 0) and opens_with_name(text, 0)
-  if not is_named and reading?.is_whole != true { return false }
+  if not is_named and reading is none { return false }
 
   // A dash that's in line with the entries, above a line that hangs, is the start of one.
   above = entries.get(index - 1) else return true

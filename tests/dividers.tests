@@ -93,6 +93,11 @@ test "nor does one credit a work that breaks off, or doesn't fit, to anyone else
   expect (text, entries[1..].flat_map(entry => entry.authors)) == (text, [])
 }
 
+test "nor one by an organization that only fits in part" {
+  expect read("{achebe}\n_____\nUNESCO. Cats. Verso, 1990. Print.")[2]
+    == "partial: UNESCO; title=Cats; venue=Verso; year=1990; leftover=Print."
+}
+
 test "a dash with no period is still the author of a title that's wrapped below it" {
   title = each("\nArrow of God", "\n    Arrow of God. A Novel")
   text = "{achebe.replace(" Anchor", "\n    Anchor")}\n———{title}. Anchor Books, 1964."
