@@ -190,17 +190,19 @@ fn is_bullet(tokens: [Token], at: Size) -> Bool {
 }
 
 // Returns a label, or what could be one that we don't know: some symbols, a lone "o", or one word
-// in brackets. One of those needs more text on its line.
+// in brackets.
 pub fn mark_at(tokens: [Token], at: Size) -> Label? {
   known = label_at(tokens, at)
-  end = if word_at(tokens, at) == "o" and not touches(tokens, at + 1) {
-    at + 1
-  } else {
-    key_end(tokens, at) else symbols_end(tokens, at)
+  key = key_end(tokens, at)
+  is_o = word_at(tokens, at) == "o" and not touches(tokens, at + 1)
+  end = if is_o { at + 1 } else { key else symbols_end(tokens, at) }
+  if end <= (known?.end else at) or end == tokens.size or is_mark(tokens, end, ".,;:)]") {
+    return known
   }
 
-  has_text = tokens.get(end)?.gap is some(:touching | :space) and not is_mark(tokens, end, ".,;:)]")
-  if has_text and end > (known?.end else at) { Label { start: at, end } } else { known }
+  // A line of symbols, such as "* * *", marks no entry.
+  is_row = key is none and end > at + 1 and tokens[end].gap is :new_line | :blank_line
+  if is_row { known } else { Label { start: at, end } }
 }
 
 // Such as "[TLS]", "[W3C-XML]" or "(a)".

@@ -4,6 +4,7 @@
 
 import ./authors { starts_with_person }
 import ./boundaries { is_linking_word, rests_on_bare_name }
+import ./headings { starts_line }
 import ./labels { Label, label_at, mark_at }
 import ./layout { lay_out }
 import ./lines { Line, is_joint }
@@ -102,9 +103,10 @@ fn doubtful_label(tokens: [Token], line: Line, known: Known) -> Doubtful? {
     return none
   }
 
-  // Any other number may be part of a name, as in "3 Doors Down".
+  // Any other number may be part of a name, as in "3 Doors Down", and "[Reprint]" may end an entry.
   has_lists_form = known.forms.has(form_of(tokens, label))
-  if starts_with_digit(tokens, at) and not has_lists_form { return none }
+  is_lone_key = is_bracket(tokens[at]) and starts_line(tokens, label.end)
+  if (starts_with_digit(tokens, at) or is_lone_key) and not has_lists_form { return none }
   is_like_year = label.is_like_year() and not is_mark(tokens, at, "[") and not known.has_years
   Doubtful { label, has_lists_form, is_like_year }
 }
@@ -126,10 +128,12 @@ fn goes_on_from_above(tokens: [Token], at: Size) -> Bool {
 fn entry_ends(tokens: [Token], label: Label, lines: [Line], doubtful: [Doubtful?]) -> List<Size> {
   var ends = List<Size>()
   for index, line in lines {
+    // A label that's alone on its line belongs with the next, unless that has its own.
+    if line.start == label.end and line.body == line.start and doubtful[index] is none { continue }
     is_last = line.chance is :certain
       or (doubtful[index] is some(next) and next.has_lists_form and not next.is_like_year)
     could_start = line.chance is not :impossible or doubtful[index] is not none
-    if is_last or (could_start and line.start > label.end) { ends.push(line.start) }
+    if is_last or could_start { ends.push(line.start) }
     if is_last or ends.size == max_doubtful_lines { return ends }
   }
 
@@ -147,7 +151,7 @@ fn starts_entry(
 ) -> Bool {
   Doubtful { label, has_lists_form, is_like_year } = doubtful
   is_symbol = tokens[label.start].kind is :mark(_) and not is_bracket(tokens[label.start])
-  if is_symbol and has_lists_form { return true }
+  if is_symbol and has_lists_form { return ends[0] > label.end }
 
   reading = read_below(tokens, label.end, ends, style)
   text = tokens[label.end..ends[ends.size - 1]]

@@ -91,6 +91,13 @@ test "one isn't the rest of an unfinished link" {
   expect read(text) == read(text.replace(mark, "• ")) and read(text).size == 2
 }
 
+test "a mark may be alone on its line, as a bullet may" {
+  (first, mark) = each(("", "➢"), ("• ", "o"), ("➢\n", "➢"), ("[RFC791] ", "[TLS]"))
+  (zou, poe) = ("Zou, H. (2005). Nets. Verso.", "Poe, B. (2021). Dogs. Nature, 12(3), 1–9.")
+  text = "{first}{zou}\n{mark}\n{poe}\n{first}{zou}"
+  expect labels_in(text)[1] == mark and read(text) == read("{zou}\n{poe}\n{zou}")
+}
+
 test "a misfit has the mark that the whole entries have" {
   entries: List<Text> = ["Zou, H. (2005). Nets. Verso.", "Annual report, 2019."]
   text = "➢ {entries[0]}\n➢ {entries[1]}\n➢ {entries[0]}"
