@@ -214,8 +214,9 @@ fn key_end(tokens: [Token], at: Size) -> Size? {
   if is_word and is_mark(tokens, close, ")]") { close + 1 } else { none }
 }
 
-// Returns `at` if there are none.
+// Returns `at` if no run of them starts there.
 fn symbols_end(tokens: [Token], at: Size) -> Size {
+  if at > 0 and is_symbol(tokens, at - 1) and tokens[at].gap is :touching | :space { return at }
   var end = at
   while is_symbol(tokens, end) and (end == at or tokens[end].gap is :touching | :space) { end += 1 }
   end
