@@ -60,9 +60,11 @@ pub fn heading_size(tokens: [Token]) -> Size {
   if phrase_end(tokens[..end], start, headings) == end { size } else { 0 }
 }
 
-// Returns the list's lines, each with its chance of starting an entry. `strays` has the ends of the
-// labels that a style has shown to be real, by their starts.
-pub fn lay_out(tokens: [Token], strays: Map<Size, Size> = Map()) -> List<Line> {
+// Returns the list's lines, each with its chance of starting an entry.
+pub fn lay_out(tokens: [Token]) -> List<Line> { lay_out_with(tokens, Map()) }
+
+// `strays` has the ends of the labels that a style has shown to be real, by their starts.
+pub fn lay_out_with(tokens: [Token], strays: Map<Size, Size>) -> List<Line> {
   var lines = find_lines(tokens)
   find_labels(tokens, edit lines, strays)
   margin = lines.map(line => tokens[line.start].indent).min() else return lines

@@ -85,6 +85,8 @@ fn link_end(tokens: [Token], start: Size) -> Size {
 
 // Returns where the next white space is.
 pub fn word_end(tokens: [Token], start: Size) -> Size {
+  claim start < result
+
   var end = start + 1
   while touches(tokens, end) { end += 1 }
   end

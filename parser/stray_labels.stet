@@ -6,7 +6,7 @@ import ./authors { starts_with_person }
 import ./boundaries { is_linking_word, rests_on_bare_name }
 import ./headings { starts_line }
 import ./labels { Label, label_at, mark_at }
-import ./layout { lay_out }
+import ./layout { lay_out_with }
 import ./lines { Line, is_joint }
 import ./matching { Reading, read_entry }
 import ./notes { find_notes, holds_year }
@@ -36,7 +36,7 @@ pub fn with_stray_labels(tokens: [Token], first_lines: [Line], style: Style) -> 
     found = find_strays(tokens, lines, style)
     if found.is_empty() { break }
     for label in found { strays[label.start] = label.end }
-    lines = lay_out(tokens, strays)
+    lines = lay_out_with(tokens, strays)
   }
 
   lines

@@ -116,6 +116,10 @@ pub fn find_breaks(tokens: [Token], is_wrap: pure fn(Size) -> Bool) -> List<Brea
 
   var breaks = List<Break>(), at: Size = 0
   while at < tokens.size {
+    invariant every each in breaks {
+      each.below < tokens.size and each.is_wrap == is_wrap(each.below)
+    }
+
     if not could_start_link(tokens, at) and not is_lone_scheme(tokens, at) {
       at += 1
       continue
@@ -123,6 +127,10 @@ pub fn find_breaks(tokens: [Token], is_wrap: pure fn(Size) -> Bool) -> List<Brea
 
     var start = at, link = ""
     loop {
+      invariant every each in breaks {
+        each.below < tokens.size and each.is_wrap == is_wrap(each.below)
+      }
+
       end = word_end(tokens, at)
       link.add(joined(tokens[at..end]))
       at = end
