@@ -57,7 +57,7 @@ None.
 - Where two readings can't be told apart, we take the likelier one and don't flag it. README.md lists those that come back wrong.
 - A number or a bullet that's out of step with the list's others, as in a wrap before "1 May", isn't a mark, and nor is a decimal such as "2.0". One that's in step is, such as a "4." that's wrapped to the start of a line in the last entry, number 3.
 - Numbers may skip, fall or be in no order. Below a complete entry that ends in a period, a link or a note, a label in the list's form starts an entry if what follows fits, or holds a year outside a link or a note. Below anything else, it takes a whole entry that isn't what the text above lacks.
-- Symbols, a lone "o" or one word in brackets at the start of a line are a label, if a whole entry follows. It may start on the next line, after one symbol or in a list with such keys. So they are before a person's entry that fits in part. They're then in the list's form, and the same symbols label any other line. Below a misfit, they're a wrap if what follows could be the rest of it.
+- Symbols, a lone "o" or one word in brackets at the start of a line are a label, if a whole entry follows. It may start on the next line, after one symbol or in a list with such keys. So they are before a person's entry that fits in part. They're then in the list's form, and the same symbols label any other line that goes on as an entry could. Below a misfit, they're a wrap if what follows could be the rest of it.
 - A quote, "&", "…", a dash, "[Online]" and "[Internet]" are no such mark, and nor is anything below a comma or a word such as "on". Such marks only decide where all entries start if the list has no other layout, and its first entry and most others have one.
 - A wrapped number is no such label if it follows a comma, a word such as "on", the dash of a range or a label such as "p.", or starts a date. One that could be a year, such as "1999.", takes a whole entry after it, unless the list's numbers run that high.
 - README.md has the rule for text that a list without marks leaves unexplained. There, an entry is complete if the style reads it wholly or in part. If it has a venue, stretching its title or venue over the text only explains that text if it also finds a volume, an issue or pages.

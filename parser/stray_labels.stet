@@ -7,7 +7,7 @@ import ./boundaries { is_linking_word, rests_on_bare_name }
 import ./headings { starts_line }
 import ./labels { Label, label_at, mark_at }
 import ./layout { lay_out_with }
-import ./lines { Line, is_joint }
+import ./lines { Line, could_start_entry, is_joint, starts_with_names }
 import ./matching { Reading, read_entry }
 import ./notes { find_notes, holds_year }
 import ./numbers { month_ends }
@@ -151,7 +151,8 @@ fn starts_entry(
 ) -> Bool {
   Doubtful { label, has_lists_form, is_like_year } = doubtful
   is_symbol = tokens[label.start].kind is :mark(_) and not is_bracket(tokens[label.start])
-  if is_symbol and has_lists_form { return ends[0] > label.end }
+  could_start = could_start_entry(tokens, label.end) or starts_with_names(tokens, label.end)
+  if is_symbol and has_lists_form and could_start { return true }
 
   reading = read_below(tokens, label.end, ends, style)
   text = tokens[label.end..ends[ends.size - 1]]

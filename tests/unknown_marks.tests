@@ -143,3 +143,9 @@ test "nor is a dash for repeated authors" {
     "Morrison, Toni. Beloved. Knopf, 1987.\n{each("———", "—", "___")} Jazz. A Novel. Knopf, 1992."
   expect read(text)[1] == "whole: Morrison@0; title=Jazz. A Novel; venue=Knopf; year=1992"
 }
+
+test "the list's own symbol may start a wrapped phrase" {
+  zou = "Zou, H. (2005). Nets. Verso."
+  text = "* {zou}\n* Poe, B. (2021). Dogs studied|*in vivo*. Verso.\n* {zou}"
+  expect read(text.replace("|", "\n")) == read(text.replace("|", " "))
+}
