@@ -41,8 +41,8 @@ None.
     - As the year that opens "2019 annual report", below the end of a sentence or a link, and above two lower-case words that don't start as "of the" does.
 
     Anywhere else the two can't be told apart, and it's skipped. At the end of an entry, it's still a page number if it has the indent that marks the entries. Of two numbers in a row, only the first may be kept, unless a DOI needs both.
-20. A whole entry never vanishes unflagged into the complete entry before it, whatever label or mark it has.
-21. A dividing line never changes whom a work with a named author is credited to.
+20. A whole entry never vanishes unflagged into the complete entry before it, whatever label or mark it has. The exceptions are a label such as "B." just after an initial, and one with 16 others before it in that entry.
+21. A dividing line never changes whom a work with a named author is credited to. The exception is a misfit with no person's name, which can't be told from a title below a dash for repeated authors.
 22. A date of access, as defined below, is never in a field. Rule 15 comes first, so an unfinished link may take in its first word.
 
 ## Other rules that a user would notice
@@ -50,7 +50,7 @@ None.
 - A tie between styles goes to the one that explains more entries in part, then to the one that fills more fields with fewer doubtful boundaries, and then to the earlier one.
 - Each style splits the list for itself, so two styles may find different numbers of entries.
 - An entry starts at the start of a line. Two entries on one line come back as one, which is flagged if the second is known for a work, as below.
-- A title or a venue never runs on into another work. One is known by a sentence that starts with authors and then a year or a title, or by a second title in quotes, with or without a label before it. It's also known by any label or mark between two texts that each fit the style, among the entry's first 16. The entry is read only up to there, and is flagged if it holds any more.
+- A title or a venue never runs on into another work. One is known by a sentence that starts with authors and then a year or a title, or by a second title in quotes, with or without a label before it. It's also known by any label or mark between two texts that each fit the style. The entry is read only up to there, and is flagged if it holds any more.
 - Numbers, bullets, indents or blank lines decide where entries start, if most of the list agrees on them. Otherwise the style decides. A list with a blank line after every line may be double-spaced, so there the style can still join two lines. One that only wraps after periods may be taken for spaced.
 - In a marked list, a whole entry on an unmarked line is taken to have lost its mark, and a first line without punctuation above one, between blank lines, is taken for a heading. A misfit that has lost its mark can't be told from a wrap, so it's joined to the entry above, and flags it unless the style reads it as more of that entry. So is an organization's entry that has lost its mark below a misfit with no year.
 - Below an entry that stops before its venue or publisher, the style may read the next line as that, since that's the usual wrap. So "Doe J, letter." can vanish there, though "Doe, J., letter." can't. So can a work that we can't tell from the rest of a title, such as one with no author.
