@@ -1,7 +1,6 @@
 import ./references { Style }
 import ./styles
-
-fn export_of(text: Str) -> Text { write(text, references.parse(text, styles.all())) }
+import ./tests/readings { export_of }
 
 // The values of the lines with this tag, in all of the records.
 fn values(text: Str, tag: Str) -> List<Text> {
@@ -12,7 +11,7 @@ fn values(text: Str, tag: Str) -> List<Text> {
 }
 
 // The tests leave out the space that ends an ER line, since editors strip it.
-fn closed(records: Str) -> Text { (records + "\n").replace("\nER  -\n", "\nER  - \n") }
+fn with_end_spaces(records: Str) -> Text { (records + "\n").replace("\nER  -\n", "\nER  - \n") }
 
 test "APA, with a wrapped DOI" {
   text = """
@@ -26,7 +25,7 @@ test "APA, with a wrapped DOI" {
     """
 
   expect references.parse(text, styles.all()).entries.all(entry => entry.leftover() == [])
-  expect export_of(text) == closed("""
+  expect export_of(text) == with_end_spaces("""
     TY  - JOUR
     AU  - Bandura, A.
     PY  - 1977
@@ -59,7 +58,7 @@ test "Chicago, where a dash repeats the name and not the mark of an editor" {
     """
 
   expect references.parse(text, styles.all()).entries[0].authors[0].family.raw(text) == "D’Agata"
-  expect export_of(text) == closed("""
+  expect export_of(text) == with_end_spaces("""
     TY  - BOOK
     ED  - D’Agata, John
     PY  - 2016
@@ -93,7 +92,7 @@ test "Vancouver" {
     2. Meltzer PS. Chromosome alterations. In: Vogelstein B, Kinzler KW, editors. The genetic basis of human cancer. St. Louis: Mosby; 2002. p. 93-113.
     """
 
-  expect export_of(text) == closed("""
+  expect export_of(text) == with_end_spaces("""
     TY  - JOUR
     AU  - Huang, C
     AU  - Ware, JE, Jr
@@ -215,7 +214,7 @@ test "a syllabus with an unfilled dash, a partial entry and a misfit" {
     ER  - \nTY  - BOOK
     """
 
-  expect export_of(text) == closed("""
+  expect export_of(text) == with_end_spaces("""
     TY  - BOOK
     PY  - 1962
     TI  - The structure of scientific revolutions

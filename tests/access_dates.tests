@@ -3,7 +3,7 @@
 import random
 import references { Role, Style }
 import references/styles
-import ./readings { read, read_in, read_with, style_of }
+import ./readings { built_in, parse_one, read, read_in, read_with, style_of }
 import ./works { Kind, Manual, Work, random_work, write, write_authors }
 
 test "a date of access isn't the work's year" {
@@ -84,7 +84,7 @@ fn random_note(seed: u64) -> Text {
 
 // Returns how the entry fits, and all its fields.
 fn fields_of(text: Str, manual: Manual) -> Text {
-  [entry] = references.parse(text, [styles.all()[Int(manual)]]).entries else panic("it's one line")
+  entry = parse_one(built_in(manual), text)
   fields = entry.parts
     .filter(part => is_field(part.role))
     .map(part => "{part.role.name}={part.span.raw(text)}")

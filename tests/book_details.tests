@@ -3,7 +3,7 @@
 import random { Rng }
 import references
 import references/styles
-import ./readings { name_at, read, read_in, style_of }
+import ./readings { name_at, parse_one, read, read_in, style_of }
 import ./works { Credit, credits, publishers, titles, write_publisher }
 
 test "a Chicago bibliography's credits and editions are fields of their own" {
@@ -186,7 +186,7 @@ fn edition_value(written: Str) -> Text {
 }
 
 fn fields(text: Str) -> List<Text> {
-  [entry] = references.parse(text, [styles.mla()]).entries else panic("it's one line")
+  entry = parse_one(styles.mla(), text)
   others = [entry.title(), entry.venue(), entry.year(), entry.volume()]
   [copy entry.fit.name] + others.map(field => field?.unwrapped(text) else "")
 }
@@ -198,7 +198,7 @@ test "a book reads the same with any of these sentences, in any order" {
     expected = ["whole"] + fields(bare)[1..3] + ["2020", volume else ""]
     expect "{entry} {fields(entry)}" == "{entry} {expected}"
 
-    book = references.parse(entry, [styles.mla()]).entries[0]
+    book = parse_one(styles.mla(), entry)
     expect (entry, book.edition()?.raw(entry).trim_suffix(".") else "")
       == (entry, edition?.trim_suffix(".") else "")
 

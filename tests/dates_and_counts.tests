@@ -3,7 +3,7 @@
 import random
 import references
 import references/styles
-import ./readings { read, read_in, style_of }
+import ./readings { built_in, parse_one, read, read_in, style_of }
 import ./works { Kind, Manual, random_work, write, write_authors }
 
 const anderson = "Anderson, Benedict. 1983. Imagined Communities. London: Verso."
@@ -96,8 +96,7 @@ test "nor is it ever a volume or pages, after any venue in any style" (
       written.trim_suffix(", {work.pages}.").trim_suffix("."),
     ] {
       text = "{start}{joint}2999."
-      [entry] =
-        references.parse(text, [styles.all()[Int(manual)]]).entries else panic("it's one line")
+      entry = parse_one(built_in(manual), text)
       numbers = [entry.volume(), entry.issue(), entry.pages()].filter_map(span => span?.raw(text))
       expect (text, numbers.has("2999")) == (text, false)
     }

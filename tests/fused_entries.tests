@@ -3,7 +3,7 @@
 import random
 import references { Entry, Span }
 import references/styles
-import ./readings { read, read_in }
+import ./readings { built_in, read, read_in, without_label }
 import ./works { Kind, Manual, Work, random_whole_entry, random_work, write, write_authors }
 
 const adams = "Adams, J. (2001). Cats. Penguin."
@@ -70,8 +70,8 @@ test "an entry that runs on into another work is always flagged" (
       :lost_label => "[1] {first}\n{second}\n[3] {whole}\n[4] {whole}"
     }
 
-    entry = references.parse(text, [styles.all()[Int(manual)]]).entries[0]
-    read_as_one = Span { ..entry.span, start: entry.label()?.end else 0 }.unwrapped(text)
+    entry = references.parse(text, [built_in(manual)]).entries[0]
+    read_as_one = without_label(text, entry)
 
     // On a line of its own, below a complete entry, the second work is kept apart too.
     if not entry.is_flagged() or (first == whole and joint is :new_line) {
@@ -139,7 +139,7 @@ test "a whole entry never vanishes unflagged into the one before it, whatever it
 ) {
   set_time_limit(120s)
   var rng = random.new(seed)
-  offered = [styles.all()[Int(manual)]]
+  offered = [built_in(manual)]
   first = random_whole_entry(edit rng, manual) + ["", "", " https://a.org/x"][rng.below(3)]
   second = random_whole_entry(edit rng, manual)
   alone = references.parse(first, offered).entries[0]

@@ -3,7 +3,7 @@
 import random
 import references { Style }
 import references/styles
-import ./readings { read, read_with, split, style_of }
+import ./readings { built_in, read, read_with, split, style_of }
 import ./samples { samples }
 import ./works { Kind, Manual, random_work, write, write_authors }
 
@@ -79,7 +79,7 @@ test "in any layout, headings stand alone and change nothing else" (
 ) {
   set_time_limit(120s)
   var rng = random.new(seed), text = "", expected = List<Text>()
-  offered = [styles.all()[Int(manual)]]
+  offered = [built_in(manual)]
   indent = ["", "", "        "][rng.below(3)]
   above = ["\n", "\n\n"][rng.below(2)]
   below = ["\n", "\n", "\n\n"][rng.below(3)]

@@ -3,7 +3,7 @@
 import random { Rng }
 import references
 import references/styles
-import ./readings { name_at, read, read_in, style_of }
+import ./readings { name_at, parse_one, read, read_in, style_of }
 import ./works { collections, publishers, random_people, write_authors, write_publisher }
 
 test "a chapter's editors, edition and publisher aren't in its venue" {
@@ -92,7 +92,7 @@ test "a chapter has its book for a venue, with any of those in any order" {
   set_time_limit(120s)
   for seed in 0..3000 {
     Chapter { entry: text, book, volume, edition, editors, publisher } = random_chapter(u64(seed))
-    [entry] = references.parse(text, [styles.ieee()]).entries else panic("it's one line")
+    entry = parse_one(styles.ieee(), text)
     fields = [
       entry.title(),
       entry.venue(),

@@ -3,7 +3,7 @@
 import references { Style }
 import references/ris
 import references/styles
-import ./readings { read_in, read_with }
+import ./readings { export_of, read_in, read_with }
 
 const book = "Li, K. (2020). Cats. Verso."
 
@@ -157,7 +157,7 @@ test "a work with a URL is a web page, unless it has numbers" {
     ("Li, Kim. “Cats.” Time, vol. 3, 2020, www.a.org.", "TY  - JOUR"),
   )
 
-  output = ris.write(entry, references.parse(entry, styles.all()))
+  output = export_of(entry)
   expect output.starts_with(start) and output.contains("\nT2  - Time\n")
   expect output.ends_with("\nUR  - www.a.org\nER  - \n")
 }

@@ -4,7 +4,7 @@ import random
 import references
 import references/ris
 import references/styles
-import ./readings { read }
+import ./readings { export_of, read }
 import ./works { Kind, Manual, random_work, write, write_authors }
 
 type Layout = flush | hanging | indented | spaced | numbered | bulleted
@@ -24,8 +24,6 @@ fn set_out(entries: [Text], layout: Layout) -> Text {
 
   marked.join(if layout is :spaced { "\n\n" } else { "\n" })
 }
-
-fn export_of(text: Str) -> Text { ris.write(text, references.parse(text, styles.all())) }
 
 const apa = "Zou, H. (2005). Nets. Verso."
 const mla = "Morrison, Toni. Beloved. Knopf, 1987."

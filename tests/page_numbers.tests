@@ -4,10 +4,8 @@ import random { Rng }
 import references
 import references/ris
 import references/styles
-import ./readings { read, style_of }
+import ./readings { export_of, read, style_of }
 import ./works { Kind, Manual, random_work, write, write_authors }
-
-fn export_of(text: Str) -> Text { ris.write(text, references.parse(text, styles.all())) }
 
 fn skipped_in(text: Str) -> List<Text> {
   references.parse(text, styles.all()).page_numbers.map(line => copy line.raw(text))

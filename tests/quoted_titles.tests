@@ -2,7 +2,7 @@
 
 import references { Style }
 import references/styles
-import ./readings { read, read_in, style_of }
+import ./readings { parse_one, read, read_in, style_named, style_of }
 import ./works { collections, publishers, titles }
 
 test "a quoted title doesn't take in its book's name" {
@@ -40,14 +40,14 @@ fn house() -> Style {
 test "no title goes on past the quoted sentence that it opens with" {
   set_time_limit(120s)
   (name, form) = forms[each(0..forms.size)]
-  offered = (styles.all() + [house()]).filter(style => style.name == name)
+  style = if name == "house" { house() } else { style_named(name) }
   quotation = each("“%.”", `"%."`, "‘%.’", "“%”.")
   for index, title in titles.filter(title => not title.ends_with("?")) {
     quoted = quotation.replace("%", title)
     for book in collections {
       rest = "{book}. {publishers[index % publishers.size].name}".replace("?.", "?")
       text = form.replace("%", "{quoted} {rest}").replace("..", ".")
-      [entry] = references.parse(text, offered).entries else panic("it's one line")
+      entry = parse_one(style, text)
       found = entry.title()?.raw(text) else ""
       expect (text, found.contains(title) and quoted.contains(found)) == (text, true)
     }

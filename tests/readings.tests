@@ -1,7 +1,23 @@
-// Helpers that put what was read into words, so that two layouts of a list can be compared.
+// Helpers that parse a text, and put what was read into words so that two readings can be compared.
 
 import references { Entry, Part, Span, Style }
+import references/ris
 import references/styles
+import ./works { Manual }
+
+pub fn built_in(manual: Manual) -> Style { styles.all()[Int(manual)] }
+
+pub fn style_named(name: Str) -> Style {
+  styles.all().first_where(style => style.name == name) else panic("it's a built-in style")
+}
+
+// Parses a text that has to be a single entry, with only this style on offer.
+pub fn parse_one(style: Style, text: Str) -> Entry {
+  [entry] = references.parse(text, [style]).entries else panic("it's one entry")
+  entry
+}
+
+pub fn export_of(text: Str) -> Text { ris.write(text, references.parse(text, styles.all())) }
 
 pub fn style_of(text: Str) -> Text {
   all = styles.all()
@@ -17,16 +33,16 @@ pub fn read_with(offered: [Style], text: Str) -> List<Text> {
 
 // Reads a single entry, with only the named style on offer.
 pub fn read_in(style_name: Str, text: Str) -> Text {
-  offered = styles.all().filter(style => style.name == style_name)
-  [entry] = references.parse(text, offered).entries else panic("it's one line")
-  describe(text, entry)
+  describe(text, parse_one(style_named(style_name), text))
 }
 
 // Returns the text of each entry, on one line and without its label.
 pub fn split(text: Str) -> List<Text> {
-  references.parse(text, styles.all()).entries.map(entry => {
-    Span { ..entry.span, start: entry.label()?.end else entry.span.start }.unwrapped(text)
-  })
+  references.parse(text, styles.all()).entries.map(entry => without_label(text, entry))
+}
+
+pub fn without_label(text: Str, entry: Entry) -> Text {
+  Span { ..entry.span, start: entry.label()?.end else entry.span.start }.unwrapped(text)
 }
 
 // An inherited author has an @, and the index of the entry that spells the name out.

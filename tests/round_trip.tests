@@ -3,7 +3,7 @@
 import random
 import references { Entry, Span }
 import references/styles
-import ./readings { name_at }
+import ./readings { built_in, name_at, parse_one, style_named, without_label }
 import ./works {
   Kind, Manual, Work, collections, conferences, expected_fields, expected_extras,
   has_doubtful_subtitle, publishers, titles, random_people, random_work, write, write_authors,
@@ -61,10 +61,6 @@ fn extras(text: Str, entry: Entry) -> List<Text> {
     if part.role is not :edition | :publisher | :leftover { return name_at(text, entry, part) }
     "{part.role.name}={part.span.unwrapped(text)}"
   })
-}
-
-fn without_label(text: Str, entry: Entry) -> Text {
-  Span { ..entry.span, start: entry.label()?.end else entry.span.start }.unwrapped(text)
 }
 
 // With no marks, rule 7 of NOTES.md lets an entry be cut at a line that opens like a person's name,
@@ -257,7 +253,7 @@ test "with no marks, a chapter with many editors is read rightly or flagged" {
   editors = random_people(edit rng, each(40, 150))
   work = Work { ..random_work(edit rng, :chapter), editors }
   text = set_out([write(work, write_authors(work.people, manual), manual)], :flush, width)
-  entry = references.parse(text, [styles.all()[Int(manual)]]).entries[0]
+  entry = references.parse(text, [built_in(manual)]).entries[0]
   if not entry.is_flagged() { expect fields(text, entry) == expected_fields(work, manual) }
 }
 
@@ -266,7 +262,7 @@ test "a subtitle that's taken for the publisher flags its book" {
   var rng = random.new(1)
   work = Work { ..random_work(edit rng, :book), title: "Part one. The early years", edition: none }
   text = write(work, write_authors(work.people, manual), manual)
-  [entry] = references.parse(text, [styles.all()[Int(manual)]]).entries else panic("it's one line")
+  entry = parse_one(built_in(manual), text)
   expect entry.fit is :partial and entry.is_flagged()
   expect entry.title()?.raw(text) == "Part one" and entry.venue()?.raw(text) == "The early years"
   expect entry.leftover().map(span => span.unwrapped(text).trim_suffix(".") + "")
@@ -291,7 +287,7 @@ test "nor is any other kind of work" (manual: Manual, kind: Kind, seed: u64) {
   work = Work { ..random_work(edit rng, kind), year: 2999 }
   written = write(work, write_authors(work.people, manual), manual)
   text = written.replace(" 2999", "").replace(" (2999)", "")
-  [entry] = references.parse(text, [styles.all()[Int(manual)]]).entries else panic("it's one line")
+  entry = parse_one(built_in(manual), text)
   expect (text, entry.is_flagged(), entry.year()) == (text, true, none)
 }
 
@@ -314,7 +310,7 @@ test "an entry that has lost its pages isn't given any" (manual: Manual, kind: K
     }
   }
 
-  [entry] = references.parse(text, [styles.all()[Int(manual)]]).entries else panic("it's one line")
+  entry = parse_one(built_in(manual), text)
   expect (text, entry.pages()) == (text, none)
 }
 
@@ -343,8 +339,7 @@ test "a title in quotes ends at them, whatever venue follows with no numbers" {
   for title in titles {
     text =
       form.replace("TITLE", title).replace("VENUE", venue).replace("?,", "?").replace("..", ".")
-    [entry] = references.parse(text, styles.all().filter(each => each.name == style)).entries
-      else panic("it's one line")
+    entry = parse_one(style_named(style), text)
     expect entry.title()?.raw(text) == title
   }
 }
@@ -381,8 +376,7 @@ test "a paper in another form has its venue and pages too" {
 
       // Nothing shows where such a name stops and a publisher starts. README.md says so.
       if venue.ends_with(".") and form.contains("VENUE. ACM") { continue }
-      [entry] =
-        references.parse(text, [styles.all()[Int(manual)]]).entries else panic("it's one line")
+      entry = parse_one(built_in(manual), text)
       expect [
         text,
         entry.title()?.raw(text) else "",
@@ -427,13 +421,13 @@ const shortened_journals: List<Text> = [
 test "an article reads back with each title and shortened journal" {
   set_time_limit(120s)
   manual = each(Manual.all)
-  style = styles.all()[Int(manual)]
+  style = built_in(manual)
   journal = shortened_journals[each(0..shortened_journals.size)]
   var rng = random.new(u64(Int(manual)))
   for title in titles {
     work = Work { ..random_work(edit rng, :article), title, journal }
     text = write(work, write_authors(work.people, manual), manual)
-    [entry] = references.parse(text, [style]).entries else panic("it's one line")
+    entry = parse_one(style, text)
 
     // Where the style has a period after the venue, it may be the style's or the name's.
     expect [
@@ -461,7 +455,7 @@ test "a work in another style is flagged, unless it's read rightly" (
       continue
     }
 
-    [entry] = references.parse(text, [style]).entries else panic("it's one line")
+    entry = parse_one(style, text)
     is_right = fields(text, entry).last_items(6) == expected_fields(work, manual).last_items(6)
     expect (if entry.is_flagged() or is_right { "" } else { "{style.name} misreads {text}" }) == ""
   }

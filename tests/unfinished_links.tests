@@ -4,11 +4,9 @@ import random { Rng }
 import references
 import references/ris
 import references/styles
-import ./readings { read, style_of }
+import ./readings { export_of, read, style_of }
 import ./samples { samples }
 import ./works { Kind, Manual, random_work, write, write_authors }
-
-fn export_of(text: Str) -> Text { ris.write(text, references.parse(text, styles.all())) }
 
 test "a DOI goes on after its first slash" {
   text = """

@@ -2,7 +2,7 @@
 
 import random
 import references/styles
-import ./readings { read, read_with, style_of }
+import ./readings { built_in, read, read_with, style_of }
 import ./samples { samples }
 import ./works { Kind, Manual, Work, random_people, random_work, write, write_authors }
 
@@ -47,7 +47,7 @@ test "no wraps after the first author change what's read" (manual: Manual, kind:
   plain = samples[Int(manual)].plain
   aboves = plain + open_ended(manual)
   above = aboves[rng.below(aboves.size)]
-  style = styles.all()[Int(manual)]
+  style = built_in(manual)
   expected = read_with([style], "1. {above}\n2. {entry}\n3. {plain[1]}")
   spaces =
     List.filled_by(authors.size, at => at).filter(at => at >= names_start and authors[at] == ' ')
