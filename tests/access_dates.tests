@@ -4,7 +4,7 @@ import random
 import references { Role, Style }
 import references/styles
 import ./readings { built_in, parse_one, read, read_in, read_with, style_of }
-import ./works { Kind, Manual, Work, random_work, write, write_authors }
+import ./works { Kind, Manual, Work, cite, random_work, write, write_authors }
 
 test "a date of access isn't the work's year" {
   text = """
@@ -99,7 +99,7 @@ fn is_field(role: Role) -> Bool {
 fn random_entry(manual: Manual, kind: Kind, seed: u64) -> Text {
   var rng = random.new(seed)
   work = Work { ..random_work(edit rng, kind), year: 1999 }
-  entry = write(work, write_authors(work.people, manual), manual)
+  entry = cite(work, manual)
   if rng.below(3) > 0 { return entry }
   entry.replace(", 1999", "").replace("; 1999", "").replace(" (1999)", "")
 }

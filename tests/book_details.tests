@@ -4,7 +4,7 @@ import random { Rng }
 import references
 import references/styles
 import ./readings { name_at, parse_one, read, read_in, style_of }
-import ./works { Credit, credits, publishers, titles, write_publisher }
+import ./works { Credit, closed, credits, pick, publishers, titles, write_publisher }
 
 test "a Chicago bibliography's credits and editions are fields of their own" {
   text = """
@@ -116,12 +116,6 @@ const editions: List<Text> = [
   "Bilingual and annotated ed.",
 ]
 
-fn pick(edit rng: Rng, choices: [Text]) -> Text { choices[rng.below(choices.size)] }
-
-fn sentence(text: Str) -> Text {
-  if text.ends_with(".") or text.ends_with("?") { text } else { text + "." }
-}
-
 // `bare` is the entry without the sentences, and `leftover` has what gives no field.
 data Book {
   entry: Text = "",
@@ -152,14 +146,14 @@ fn Book.add_detail(edit self, edit rng: Rng) -> Text {
       @names.extend(credit.names.map(name => "{job}={name}"))
       if credit.written.contains("trans.") { @names.push("translator=Doe/Jo") }
       if credit.leftover != "" { @leftover.push(credit.leftover) }
-      "{opening} {sentence(credit.written)}"
+      "{opening} {closed(credit.written)}"
     }
   }
 }
 
 fn random_book(seed: u64) -> Book {
   var rng = random.new(seed), book = Book {}
-  start = "{pick(edit rng, authors)} {sentence(pick(edit rng, titles + odd_titles))}"
+  start = "{pick(edit rng, authors)} {closed(pick(edit rng, titles + odd_titles))}"
   var sentences = List.filled_by(rng.below(6), _ => book.add_detail(edit rng))
   if sentences.is_empty() or rng.below(3) == 0 {
     number = pick(edit rng, ["1", "12", "II"])

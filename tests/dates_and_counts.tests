@@ -4,7 +4,7 @@ import random
 import references
 import references/styles
 import ./readings { built_in, parse_one, read, read_in, style_of }
-import ./works { Kind, Manual, random_work, write, write_authors }
+import ./works { Kind, Manual, cite, random_work, write, write_authors }
 
 const anderson = "Anderson, Benedict. 1983. Imagined Communities. London: Verso."
 const lamport = "Leslie Lamport. 1978. Time, clocks, and the ordering of events. Commun. ACM 21, 7 (July 1978), 558–565."
@@ -88,7 +88,7 @@ test "nor is it ever a volume or pages, after any venue in any style" (
   if kind is :article { return }
   var rng = random.new(seed)
   work = random_work(edit rng, kind)
-  written = write(work, write_authors(work.people, manual), manual)
+  written = cite(work, manual)
   for joint in [", ", " ", ". "] {
     // The year comes after the whole entry, or takes the place of its pages.
     for start in [

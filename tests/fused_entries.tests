@@ -4,7 +4,7 @@ import random
 import references { Entry, Span }
 import references/styles
 import ./readings { built_in, read, read_in, without_label }
-import ./works { Kind, Manual, Work, random_whole_entry, random_work, write, write_authors }
+import ./works { Kind, Manual, Work, cite, random_whole_entry, random_work, write, write_authors }
 
 const adams = "Adams, J. (2001). Cats. Penguin."
 const brown = "Brown, John (2002). Dogs. Nature, 3(2), 10–20."
@@ -58,10 +58,10 @@ test "an entry that runs on into another work is always flagged" (
   set_time_limit(120s)
   var rng = random.new(seed)
   work = random_work(edit rng, kind)
-  whole = write(work, write_authors(work.people, manual), manual)
+  whole = cite(work, manual)
   for other_manual in Manual.all {
     other = random_work(edit rng, Kind.all[rng.below(Kind.all.size)])
-    second = write(other, write_authors(other.people, other_manual), other_manual)
+    second = cite(other, other_manual)
     first = if rng.below(3) == 0 { up_to_title(work, whole) } else { whole }
     joint = Joint.all[rng.below(Joint.all.size)]
     text = match joint {

@@ -5,7 +5,7 @@ import references { Style }
 import references/styles
 import ./readings { built_in, read, read_with, split, style_of }
 import ./samples { samples }
-import ./works { Kind, Manual, random_work, write, write_authors }
+import ./works { Kind, Manual, cite, random_work, write, write_authors }
 
 test "a syllabus's headings aren't publishers" {
   (bullet, gap) = each(("", ""), ("• ", ""), ("", "\n"))
@@ -62,7 +62,7 @@ const headings: List<Text> = [
 fn random_entry(edit rng: random.Rng, manual: Manual) -> Text {
   if rng.below(8) == 0 { return "Roe, A. B., personal letter to the author" }
   work = random_work(edit rng, Kind.all[rng.below(Kind.all.size)])
-  var entry = write(work, write_authors(work.people, manual), manual)
+  var entry = cite(work, manual)
   if work.kind is :book and manual is :apa | :harvard | :chicago | :acm and rng.below(2) == 0 {
     entry = entry.cut_text(work.title).0
       + work.title

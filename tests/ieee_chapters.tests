@@ -4,7 +4,7 @@ import random { Rng }
 import references
 import references/styles
 import ./readings { name_at, parse_one, read, read_in, style_of }
-import ./works { collections, publishers, random_people, write_authors, write_publisher }
+import ./works { collections, pick, publishers, random_people, write_authors, write_publisher }
 
 test "a chapter's editors, edition and publisher aren't in its venue" {
   text = """
@@ -40,8 +40,6 @@ const odd_publishers: List<Text> = [
   "Cambridge, Massachusetts: MIT Press",
   "Englewood Cliffs, N.J.: Prentice-Hall, Inc.",
 ]
-
-fn pick(edit rng: Rng, choices: [Text]) -> Text { choices[rng.below(choices.size)] }
 
 data Chapter {
   entry: Text,

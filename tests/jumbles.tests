@@ -6,7 +6,7 @@ import references { Author, Entry, NameOrder, ReferenceList, Role, Span, Style }
 import unicode
 import references/ris
 import references/styles
-import ./works { Kind, Manual, random_work, write, write_authors }
+import ./works { Kind, Manual, cite, random_work, write, write_authors }
 
 const text_pieces: List<Text> = [
   "Li, K.",
@@ -281,7 +281,7 @@ test "any text at all" (text: Text) { check(text, references.parse(text, styles.
 test "a real entry with a word dropped or replaced" (manual: Manual, kind: Kind, seed: u64) {
   var rng = random.new(seed)
   work = random_work(edit rng, kind)
-  var words = write(work, write_authors(work.people, manual), manual).words().map(word => copy word)
+  var words = cite(work, manual).words().map(word => copy word)
   for _ in 0..=rng.below(2) {
     at = rng.below(words.size)
     words[at] = if rng.below(2) == 0 { "" } else { text_pieces[rng.below(text_pieces.size)] }
@@ -291,7 +291,9 @@ test "a real entry with a word dropped or replaced" (manual: Manual, kind: Kind,
   check(text, references.parse(text, styles.all()))
 }
 
-fn old_fields(text: Str, style: Style) -> List<Entry> {
+// Returns the entries with only their labels and the fields that matching gives, and so without
+// what's found afterwards in their leftover, such as editors and a publisher.
+fn without_extras(text: Str, style: Style) -> List<Entry> {
   references.parse(text, [style]).entries.map(entry => Entry {
     ..entry,
     parts: entry.parts.filter(part => {
@@ -307,6 +309,6 @@ test "saying what free text holds changes no entry, other field or flag" (picks:
   plain = Style.new("plain", :given_family, [pattern])
   hinted = Style.new("hinted", :given_family, [pattern.replace("<other>", "<other:{hint}>")])
   text = "Kim Li. 2020. Cats. In Dogs. {jumble(picks)}, 1–9."
-  expect old_fields(text, hinted) == old_fields(text, plain)
+  expect without_extras(text, hinted) == without_extras(text, plain)
   check(text, references.parse(text, [hinted]))
 }

@@ -2,7 +2,7 @@
 
 import random
 import ./readings { read, read_in, style_of }
-import ./works { Manual, random_work, write, write_authors }
+import ./works { Manual, cite, random_work, write, write_authors }
 
 test "a journal's name doesn't start with the \"in\" before it" {
   text = """
@@ -32,7 +32,7 @@ test "any article reads the same with an \"in\" as without" {
   var rng = random.new(1)
   for _ in 0..300 {
     work = random_work(edit rng, :article)
-    plain = write(work, write_authors(work.people, manual), manual)
+    plain = cite(work, manual)
     entry = plain.replace(close, close + "in ")
     expect entry != plain
     expect "{entry} {read_in(name, entry)}" == "{entry} {read_in(name, plain)}"

@@ -4,7 +4,7 @@ import random
 import references { Style }
 import references/styles
 import ./readings { read, read_in, read_with, style_of }
-import ./works { Kind, Manual, Person, Work, random_work, write, write_authors }
+import ./works { Kind, Manual, Person, Work, cite, random_work, write, write_authors }
 
 const mla_books = """
   Achebe, Chinua. Things Fall Apart. Anchor Books, 1994.
@@ -68,7 +68,7 @@ fn list_with_book(seed: u64) -> Text {
   var lines = List.filled_by(rng.below(6), _ => {
     if rng.below(3) == 0 { return odd_lines[rng.below(odd_lines.size)] }
     work = random_work(edit rng, Kind.all[rng.below(Kind.all.size)])
-    write(work, write_authors(work.people, manual), manual)
+    cite(work, manual)
   })
 
   family = one_word_names[rng.below(one_word_names.size)]

@@ -5,7 +5,7 @@ import references
 import references/ris
 import references/styles
 import ./readings { export_of, read }
-import ./works { Kind, Manual, random_work, write, write_authors }
+import ./works { Kind, Manual, cite, random_work, write, write_authors }
 
 type Layout = flush | hanging | indented | spaced | numbered | bulleted
 
@@ -184,7 +184,7 @@ test "any such number is kept, in any entry" (
   var rng = random.new(seed)
   [work, other] = List
       .filled_by(2, _ => random_work(edit rng, kind))
-      .map(each => write(each, write_authors(each.people, manual), manual))
+      .map(each => cite(each, manual))
     else panic("there are two")
 
   for (start, end) in shown_numbers(work) {

@@ -5,7 +5,7 @@ import references
 import references/ris
 import references/styles
 import ./readings { export_of, read, style_of }
-import ./works { Kind, Manual, random_work, write, write_authors }
+import ./works { Kind, Manual, cite, random_work, write, write_authors }
 
 fn skipped_in(text: Str) -> List<Text> {
   references.parse(text, styles.all()).page_numbers.map(line => copy line.raw(text))
@@ -302,7 +302,7 @@ fn random_entry(edit rng: Rng, manual: Manual, index: Int) -> Text {
     0 => "Roe, A. B., personal letter to the author"
     1 if index > 1 => "Week {index}"
     2 => write(work, "———", manual) + ending
-    else => write(work, write_authors(work.people, manual), manual) + ending
+    else => cite(work, manual) + ending
   }
 }
 

@@ -5,8 +5,8 @@ import references { Entry, Span }
 import references/styles
 import ./readings { built_in, name_at, parse_one, style_named, without_label }
 import ./works {
-  Kind, Manual, Work, collections, conferences, expected_fields, expected_extras,
-  has_doubtful_subtitle, publishers, titles, random_people, random_work, write, write_authors,
+  Kind, Manual, Work, cite, collections, conferences, expected_extras, expected_fields,
+  has_doubtful_subtitle, publishers, random_people, random_work, titles, write, write_authors,
   write_publisher,
 }
 
@@ -162,7 +162,7 @@ test "so does a list with other kinds of work in it" (
 
 // Reads the works as a numbered list, and expects each one's fields and leftover.
 fn check_each(works: [Work], manual: Manual) {
-  written = works.map(work => write(work, write_authors(work.people, manual), manual))
+  written = works.map(work => cite(work, manual))
   text = set_out(written, :bracketed, 60)
   list = references.parse(text, styles.all())
   expect list.style == Int(manual) and list.entries.size == works.size
@@ -252,7 +252,7 @@ test "with no marks, a chapter with many editors is read rightly or flagged" {
   var rng = random.new(u64(width))
   editors = random_people(edit rng, each(40, 150))
   work = Work { ..random_work(edit rng, :chapter), editors }
-  text = set_out([write(work, write_authors(work.people, manual), manual)], :flush, width)
+  text = set_out([cite(work, manual)], :flush, width)
   entry = references.parse(text, [built_in(manual)]).entries[0]
   if not entry.is_flagged() { expect fields(text, entry) == expected_fields(work, manual) }
 }
@@ -261,7 +261,7 @@ test "a subtitle that's taken for the publisher flags its book" {
   manual = each(Manual.apa, :harvard, :chicago, :acm)
   var rng = random.new(1)
   work = Work { ..random_work(edit rng, :book), title: "Part one. The early years", edition: none }
-  text = write(work, write_authors(work.people, manual), manual)
+  text = cite(work, manual)
   entry = parse_one(built_in(manual), text)
   expect entry.fit is :partial and entry.is_flagged()
   expect entry.title()?.raw(text) == "Part one" and entry.venue()?.raw(text) == "The early years"
@@ -273,7 +273,7 @@ test "an entry that has lost its year is flagged, and isn't given one" (manual: 
   var rng = random.new(seed), written = List<Text>()
   for index in 0..3 {
     work = Work { ..random_work(edit rng, :article), year: 2999 }
-    entry = write(work, write_authors(work.people, manual), manual)
+    entry = cite(work, manual)
     written.push(if index == 1 { entry.replace(" 2999", "").replace(" (2999)", "") } else { entry })
   }
 
@@ -285,7 +285,7 @@ test "an entry that has lost its year is flagged, and isn't given one" (manual: 
 test "nor is any other kind of work" (manual: Manual, kind: Kind, seed: u64) {
   var rng = random.new(seed)
   work = Work { ..random_work(edit rng, kind), year: 2999 }
-  written = write(work, write_authors(work.people, manual), manual)
+  written = cite(work, manual)
   text = written.replace(" 2999", "").replace(" (2999)", "")
   entry = parse_one(built_in(manual), text)
   expect (text, entry.is_flagged(), entry.year()) == (text, true, none)
@@ -295,7 +295,7 @@ test "an entry that has lost its pages isn't given any" (manual: Manual, kind: K
   if kind is :book { return }
   var rng = random.new(seed)
   work = Work { ..random_work(edit rng, kind), pages: "" }
-  var text = write(work, write_authors(work.people, manual), manual)
+  var text = cite(work, manual)
   for (gap, closed) in [
     (" (pp. )", ""),
     (", pp. ", ""),
@@ -318,7 +318,7 @@ test "a list of a thousand entries" {
   set_time_limit(120s)
   var rng = random.new(1)
   works = List.filled_by(1000, _ => random_work(edit rng, :article))
-  text = set_out(works.map(work => write(work, write_authors(work.people, :apa), :apa)), :flush, 70)
+  text = set_out(works.map(work => cite(work, :apa)), :flush, 70)
   entries = references.parse(text, [styles.vancouver(), styles.apa()]).entries
   expect entries.map(entry => fields(text, entry)) == works.map(work => expected_fields(work, :apa))
 }
@@ -426,7 +426,7 @@ test "an article reads back with each title and shortened journal" {
   var rng = random.new(u64(Int(manual)))
   for title in titles {
     work = Work { ..random_work(edit rng, :article), title, journal }
-    text = write(work, write_authors(work.people, manual), manual)
+    text = cite(work, manual)
     entry = parse_one(style, text)
 
     // Where the style has a period after the venue, it may be the style's or the name's.
@@ -446,7 +446,7 @@ test "a work in another style is flagged, unless it's read rightly" (
 ) {
   var rng = random.new(seed)
   work = random_work(edit rng, kind)
-  text = write(work, write_authors(work.people, manual), manual)
+  text = cite(work, manual)
   for index, style in styles.all() {
     if index == Int(manual) { continue }
 

@@ -2,7 +2,7 @@
 
 import random
 import ./readings { read, read_in, style_of }
-import ./works { Credit, credits, publishers, titles, write_publisher }
+import ./works { Credit, closed, credits, publishers, titles, write_publisher }
 
 test "a book's translator is neither in its title nor its publisher" {
   text = """
@@ -31,10 +31,6 @@ const orders: List<List<Text>> = [
   ["edition", "Edited", "Translated"],
 ]
 
-fn sentence(text: Str) -> Text {
-  if text.ends_with(".") or text.ends_with("?") { text } else { text + "." }
-}
-
 fn described(credit: Credit, job: Str) -> Text {
   credit.names.map(name => "; {job}={name}").join("")
     + if credit.leftover == "" { "" } else { "; leftover={credit.leftover}" }
@@ -44,10 +40,10 @@ fn described(credit: Credit, job: Str) -> Text {
 fn credited_book(seed: u64) -> (Text, Text) {
   var rng = random.new(seed)
   title = titles[rng.below(titles.size)]
-  var entry = "Li, Kim. 2020. {sentence(title)}", expected = "whole: Li; year=2020; title={title}"
+  var entry = "Li, Kim. 2020. {closed(title)}", expected = "whole: Li; year=2020; title={title}"
   for kind in orders[rng.below(orders.size)] {
     credit = credits[rng.below(credits.size)]
-    entry.add(if kind == "edition" { " 2nd ed." } else { " {kind} by {sentence(credit.written)}" })
+    entry.add(if kind == "edition" { " 2nd ed." } else { " {kind} by {closed(credit.written)}" })
     expected.add(
       if kind == "edition" {
         "; edition=2nd"
@@ -60,7 +56,7 @@ fn credited_book(seed: u64) -> (Text, Text) {
   // With no publisher, a title's second sentence is taken for one, as README.md says.
   if rng.below(3) > 0 or title == "Part one. The early years" {
     publisher = write_publisher(publishers[rng.below(publishers.size)], :chicago)
-    entry.add(" {sentence(publisher)}")
+    entry.add(" {closed(publisher)}")
     expected.add("; venue={publisher}")
   }
 
@@ -89,6 +85,6 @@ test "so does an article or a chapter" {
 test "a credit after the publisher doesn't pull that into the title" {
   title = each("Cats", "Why do cats purr?")
   rest = "Translated by Ann Goldstein{each(".", " as Dogs. New York: Knopf.")}"
-  expect read_in("Chicago", "Li, Kim. 2020. {sentence(title)} Paris: Gallimard. {rest}")
+  expect read_in("Chicago", "Li, Kim. 2020. {closed(title)} Paris: Gallimard. {rest}")
     == "partial: Li; year=2020; title={title}; venue=Paris: Gallimard; leftover={rest}"
 }

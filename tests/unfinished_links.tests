@@ -6,7 +6,7 @@ import references/ris
 import references/styles
 import ./readings { export_of, read, style_of }
 import ./samples { samples }
-import ./works { Kind, Manual, random_work, write, write_authors }
+import ./works { Kind, Manual, cite, random_work, write, write_authors }
 
 test "a DOI goes on after its first slash" {
   text = """
@@ -158,8 +158,8 @@ fn set_out(entries: [Text], layout: Layout) -> Text {
   marked.join(if layout is :spaced | :double_spaced { "\n\n" } else { "\n" })
 }
 
-// A | marks a place where the ticket says that the link can't have ended. A line break is a wrap
-// at which it could have.
+// A | marks a place where the link is unfinished, as README.md defines that. A line break is a wrap
+// at which it could have ended.
 const links: List<Text> = [
   "https:|/|/|www.|nytimes.com/2019/03/22/health/memory.html",
   "http:|/|/|www.|R-|project.org/",
@@ -242,7 +242,7 @@ test "wraps where links can't have ended change nothing" (
   var rng = random.new(seed), entries = List<Text>()
   for _ in 0..3 {
     work = random_work(edit rng, Kind.all[rng.below(Kind.all.size)])
-    entry = write(work, write_authors(work.people, manual), manual)
+    entry = cite(work, manual)
     link = scatter(edit rng, links[rng.below(links.size)], "|", 3, "|", "")
     ending = endings[rng.below(endings.size)].replace("*", link)
 

@@ -129,6 +129,8 @@ pub const credits: List<Credit> = [
 
 const editions: List<Text?> = [none, none, "2nd", "11th"]
 
+pub fn pick(edit rng: Rng, choices: [Text]) -> Text { choices[rng.below(choices.size)] }
+
 pub fn random_people(edit rng: Rng, count: Int) -> List<Person> {
   List.filled_by(count, _ => {
     (given, initials) = givens[rng.below(givens.size)]
@@ -198,8 +200,14 @@ pub fn write_authors(people: [Person], manual: Manual) -> Text {
   text
 }
 
-fn closed(text: Str, mark: Str = ".") -> Text {
+// Ends the text with the mark, unless it has that or a question mark already.
+pub fn closed(text: Str, mark: Str = ".") -> Text {
   if text.ends_with("?") or text.ends_with(mark) { text } else { text + mark }
+}
+
+// Writes the work's entry, with its own people for its authors.
+pub fn cite(work: Work, manual: Manual) -> Text {
+  write(work, write_authors(work.people, manual), manual)
 }
 
 pub fn write(work: Work, authors: Str, manual: Manual) -> Text {
