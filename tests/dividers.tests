@@ -3,8 +3,9 @@
 import random
 import references
 import references/styles
+import ./layouts { BasicLayout, entry_gap, set_out_entry, wrap }
 import ./readings { read, style_of }
-import ./works { Manual, random_whole_entry, wrap }
+import ./works { Manual, random_whole_entry }
 
 const achebe = "Achebe, Chinua. Things Fall Apart. Anchor Books, 1994."
 
@@ -38,29 +39,16 @@ const dividers: List<Text> = [
   "—XII—", "---\n---",
 ]
 
-type Layout = flush | hanging | indented | spaced | numbered | bulleted | daggered
-
-fn set_out(entry: Str, number: Int, layout: Layout, width: Int) -> Text {
-  match layout {
-    :flush => entry
-    :hanging => wrap(entry, width).replace("\n", "\n    ")
-    :indented => "    {wrap(entry, width)}"
-    :spaced => wrap(entry, width)
-    :numbered => "{number}. {wrap(entry, width)}"
-    :bulleted => "• {wrap(entry, width)}"
-    :daggered => "†{entry}"
-  }
-}
-
 test "dividers are flagged, and change no entry beside them" (
   manual: Manual,
-  layout: Layout,
+  layout: BasicLayout,
   seed: u64,
 ) {
   set_time_limit(120s)
   var rng = random.new(seed), plain = List<Text>(), divided = List<Text>(), added = List<Text>()
   width = [40, 70][rng.below(2)]
-  for number in 1..=4 {
+  dagger = if layout is :flush { each("", "†") } else { "" }
+  for index in 0..4 {
     if rng.below(2) == 0 {
       divider = dividers[rng.below(dividers.size)]
       divided.push(divider)
@@ -69,11 +57,12 @@ test "dividers are flagged, and change no entry beside them" (
 
     link = ["", " https://a.org/x", " https://a.org/x-"][rng.below(3)]
     entry = random_whole_entry(edit rng, manual) + link
-    plain.push(set_out(entry, number, layout, width))
-    divided.push(plain[number - 1])
+    lines = if layout is :flush { dagger + entry } else { wrap(entry, width) }
+    plain.push(set_out_entry(lines, index, layout))
+    divided.push(plain[index])
   }
 
-  gap = if layout is :spaced { "\n\n" } else { "\n" }
+  gap = entry_gap(layout)
   text = divided.join(gap)
   entries = read(text)
   expect (text, entries.filter(entry => not added.has(entry))) == (text, read(plain.join(gap)))

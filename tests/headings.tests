@@ -3,6 +3,7 @@
 import random
 import references { Style }
 import references/styles
+import ./layouts { BasicLayout, basic_layouts, entry_gap, set_out, set_out_entry }
 import ./readings { built_in, read, read_with, split, style_of }
 import ./samples { samples }
 import ./works { Kind, Manual, cite, random_work, write, write_authors }
@@ -30,19 +31,6 @@ test "a syllabus's headings aren't publishers" {
     "misfit: leftover=Unit 4 – Power",
     "whole: Cohen; year=1992; title=Outcomes at Week 12: A primer; venue=Psychological Bulletin; volume=112; issue=1; pages=155–159",
   ]
-}
-
-type Layout = flush | numbered | bulleted | hanging | indented | spaced
-
-// Each line break in the entry is a wrap.
-fn set_out(entry: Str, number: Int, layout: Layout) -> Text {
-  match layout {
-    :flush | :spaced => entry
-    :numbered => "{number}. {entry}"
-    :bulleted => "• {entry}"
-    :hanging => entry.replace("\n", "\n    ")
-    :indented => "    {entry}"
-  }
 }
 
 const headings: List<Text> = [
@@ -74,7 +62,7 @@ fn random_entry(edit rng: random.Rng, manual: Manual) -> Text {
 
 test "in any layout, headings stand alone and change nothing else" (
   manual: Manual,
-  layout: Layout,
+  layout: BasicLayout,
   seed: u64,
 ) {
   set_time_limit(120s)
@@ -83,8 +71,7 @@ test "in any layout, headings stand alone and change nothing else" (
   indent = ["", "", "        "][rng.below(3)]
   above = ["\n", "\n\n"][rng.below(2)]
   below = ["\n", "\n", "\n\n"][rng.below(3)]
-  gap = if layout is :spaced { "\n\n" } else { "\n" }
-  var number = 0
+  var index = 0
   for section in 0..4 {
     for _ in 0..=rng.below(2) {
       if section == 0 and rng.below(2) == 0 { break }
@@ -104,9 +91,9 @@ test "in any layout, headings stand alone and change nothing else" (
     }
 
     for entry in entries {
-      number += 1
       wrapped = if layout is :flush { entry } else { wrap_last_word(entry) }
-      text.add(set_out(wrapped, number, layout) + gap)
+      text.add(set_out_entry(wrapped, index, layout) + entry_gap(layout))
+      index += 1
       expected.append(read_with(offered, entry))
     }
   }
@@ -185,13 +172,9 @@ test "a line that only looks like a heading is a wrap, if no entry starts below 
     (5, "Li K. Cats.\nWeek 12: results of the\nGlobal Health Study. A review. Lancet. 2020;1:2."),
   )
 
-  layout = each(Layout.all)
+  layout = each(basic_layouts)
   entries: List<Text> = [samples[style].plain[0], entry, samples[style].plain[1]]
-  var text = ""
-  for index, each_entry in entries {
-    text.add(set_out(each_entry, index + 1, layout) + if layout is :spaced { "\n\n" } else { "\n" })
-  }
-
+  text = set_out(entries, layout) + entry_gap(layout)
   expect (text, split(text)) == (text, entries.map(each => each.replace("\n", " ")))
 }
 

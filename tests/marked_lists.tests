@@ -1,27 +1,20 @@
 // Lists in which numbers, bullets, indents or blank lines show where entries start.
 
 import random
+import ./layouts { Layout, set_out }
 import ./readings { read, split, style_of }
 import ./samples { Samples, samples }
 
-type Marks = numbered | bracketed | bulleted | hanging | indented | spaced
+const marked_layouts: List<Layout> = [
+  :numbered,
+  :bracketed,
+  :bulleted,
+  :hanging,
+  :indented,
+  :spaced,
+]
 
-// Each line break in an entry is a wrap.
-fn set_out(entries: [Text], marks: Marks) -> Text {
-  var marked = List<Text>()
-  for index, entry in entries {
-    marked.push(match marks {
-      :numbered => "{index + 1}. {entry}"
-      :bracketed => "[{index + 1}] {entry}"
-      :bulleted => "• {entry}"
-      :hanging => entry.replace("\n", "\n    ")
-      :indented => "    {entry}"
-      :spaced => entry
-    })
-  }
-
-  marked.join(if marks is :spaced { "\n\n" } else { "\n" })
-}
+type MarkedLayout = Layout where marked_layouts.has(it)
 
 const bland = "Bland JM, Altman DG. Measuring agreement. Lancet. 1986;1:307-10."
 const higgins = "Higgins JPT. Measuring inconsistency. BMJ. 2003;327(7414):557-60."
@@ -32,7 +25,7 @@ test "a report that's wrapped in its date of access is one misfit" {
     Mar 3]. Available from: https://www.who.int/tb
     """
 
-  text = set_out([bland, report, higgins], each(Marks.all))
+  text = set_out([bland, report, higgins], each(marked_layouts))
   expect style_of(text) == "Vancouver"
   expect read(text) == [
     "whole: Bland; Altman; title=Measuring agreement; venue=Lancet; year=1986; volume=1; pages=307-10",
@@ -80,8 +73,8 @@ fn unwrapped_reading(entries: [Text]) -> List<Text> {
 }
 
 // Between blank lines, each of these first lines is just like a heading above a whole entry.
-fn has_heading(entry: Str, marks: Marks) -> Bool {
-  marks is :spaced and entry.cut('\n').0 is "Letter from Jane" | "Jean" | "The 3GPP"
+fn has_heading(entry: Str, layout: Layout) -> Bool {
+  layout is :spaced and entry.cut('\n').0 is "Letter from Jane" | "Jean" | "The 3GPP"
 }
 
 test "no one wrap changes what's read" {
@@ -92,15 +85,15 @@ test "no one wrap changes what's read" {
   for at, byte in entry.bytes {
     if byte != ' ' { continue }
     wrapped = "{entry[..at]}\n{entry[at + 1..]}"
-    for marks in Marks.all {
-      if has_heading(wrapped, marks) { continue }
-      expect (wrapped, marks, read(set_out([plain[0], wrapped, plain[1]], marks)))
-        == (wrapped, marks, expected)
+    for layout in marked_layouts {
+      if has_heading(wrapped, layout) { continue }
+      expect (wrapped, layout, read(set_out([plain[0], wrapped, plain[1]], layout)))
+        == (wrapped, layout, expected)
     }
   }
 }
 
-test "nor do many" (marks: Marks, seed: u64) {
+test "nor do many" (layout: MarkedLayout, seed: u64) {
   var rng = random.new(seed)
   Samples { plain, awkward, .. } = samples[rng.below(samples.size)]
   words_per_line = 1 + rng.below(8)
@@ -129,11 +122,11 @@ test "nor do many" (marks: Marks, seed: u64) {
     }
 
     entries.push(
-      if has_heading(wrapped, marks) { wrapped.replace_first("\n", " ") } else { wrapped }
+      if has_heading(wrapped, layout) { wrapped.replace_first("\n", " ") } else { wrapped }
     )
   }
 
-  expect read(set_out(entries, marks)) == unwrapped_reading(entries)
+  expect read(set_out(entries, layout)) == unwrapped_reading(entries)
 }
 
 test "a misfit that has lost its mark flags the entry that it's joined to" {
@@ -150,7 +143,7 @@ test "a misfit that has lost its mark flags the entry that it's joined to" {
 test "a marked entry is found however oddly it starts" {
   odd = each("2019 annual report.", "[Anonymous], letters (1850).", "1984. London.", "eBay, 2021.")
   entries: List<Text> = [bland, odd, "WHO. Report. Geneva: WHO; 2020."]
-  expect split(set_out(entries, each(Marks.numbered, :bracketed, :bulleted))) == entries
+  expect split(set_out(entries, each(Layout.numbered, :bracketed, :bulleted))) == entries
 }
 
 test "a heading isn't taken for the start of a name, whether or not other lines wrap" {
@@ -175,7 +168,7 @@ test "one stray indent doesn't hide a misfit that starts with a name" {
 test "a label is found below an entry that ends in an initial" {
   last = each("Kim Li. 2021. Dogs. Verso.", "UNESCO. 2021. Dogs. Verso.")
   entries: List<Text> = ["Kim Li. 2020. Cats. Verso, Oxford, U.K.", last, last]
-  text = set_out(entries, each(Marks.numbered, :bracketed, :bulleted))
+  text = set_out(entries, each(Layout.numbered, :bracketed, :bulleted))
   expect split(text) == entries and read(text).all(entry => entry.starts_with("whole"))
 }
 
@@ -200,7 +193,7 @@ test "a wrapped publisher that looks like a name stays with its book" {
   )
 
   entries: List<Text> = [book, book, book]
-  expect read(set_out(entries, each(Marks.all))) == unwrapped_reading(entries)
+  expect read(set_out(entries, each(marked_layouts))) == unwrapped_reading(entries)
 }
 
 test "a wrap before a decimal isn't a label" {
@@ -217,5 +210,5 @@ test "a chapter that's wrapped among its editors isn't an edited book" {
   at = each(0..chapter.size)
   if chapter[at] != ' ' { return }
   entries: List<Text> = [bland, "{chapter[..at]}\n{chapter[at + 1..]}", higgins]
-  expect read(set_out(entries, each(Marks.all))) == unwrapped_reading(entries)
+  expect read(set_out(entries, each(marked_layouts))) == unwrapped_reading(entries)
 }

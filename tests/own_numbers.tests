@@ -4,26 +4,9 @@ import random
 import references
 import references/ris
 import references/styles
+import ./layouts { BasicLayout, Layout, basic_layouts, set_out }
 import ./readings { export_of, read }
 import ./works { Kind, Manual, cite, random_work, write, write_authors }
-
-type Layout = flush | hanging | indented | spaced | numbered | bulleted
-
-// Each line break in an entry is a wrap.
-fn set_out(entries: [Text], layout: Layout) -> Text {
-  var marked = List<Text>()
-  for index, entry in entries {
-    marked.push(match layout {
-      :flush | :spaced => entry
-      :hanging => entry.replace("\n", "\n    ")
-      :indented => "    {entry}"
-      :numbered => "{index + 1}. {entry}"
-      :bulleted => "• {entry}"
-    })
-  }
-
-  marked.join(if layout is :spaced { "\n\n" } else { "\n" })
-}
 
 const apa = "Zou, H. (2005). Nets. Verso."
 const mla = "Morrison, Toni. Beloved. Knopf, 1987."
@@ -51,7 +34,7 @@ test "the end of an unfinished link is kept, in any layout" {
     "doi: 10.|11|45|/359545",
   )
 
-  check_kept("Roe, A. (2020). Cats. Verso. {link}", apa, each(Layout.all))
+  check_kept("Roe, A. (2020). Cats. Verso. {link}", apa, each(basic_layouts))
 }
 
 test "so is the end of an entry that breaks off above it, in a marked list" {
@@ -176,7 +159,7 @@ const digits = ascii_set("0123456789")
 test "any such number is kept, in any entry" (
   manual: Manual,
   kind: Kind,
-  layout: Layout,
+  layout: BasicLayout,
   seed: u64,
 ) {
   set_time_limit(120s)

@@ -4,6 +4,7 @@ import random { Rng }
 import references
 import references/ris
 import references/styles
+import ./layouts { Layout, first_line_start, wrap_indent }
 import ./readings { export_of, read, style_of }
 import ./works { Kind, Manual, cite, random_work, write, write_authors }
 
@@ -254,26 +255,17 @@ test "nor is it a label, and nor does it hide the list's heading" {
   expect export_of(text) == export_of(text.replace("31\n", "").replace("32\n", ""))
 }
 
-type Layout = flush | hanging | indented | spaced | numbered | bracketed | bulleted | double_spaced
-
 // Returns the list's lines. An entry is wrapped at some of its spaces, hyphens and slashes.
-fn set_out(edit rng: Rng, entries: [Text], layout: Layout) -> List<Text> {
+fn wrap_at_random(edit rng: Rng, entries: [Text], layout: Layout) -> List<Text> {
   var lines = List<Text>()
   width = 24 + rng.below(60)
   for index, entry in entries {
-    var line: Text = match layout {
-      :indented => "    "
-      :numbered => "{index + 1}. "
-      :bracketed => "[{index + 1}] "
-      :bulleted => "• "
-      else => ""
-    }
-
+    var line = first_line_start(layout, index)
     for c in entry.chars {
       if line.size >= width and line.char_list().last() is some(' ' | '-' | '–' | '/') {
         lines.push(line)
         if layout is :double_spaced { lines.push("") }
-        line = if layout is :hanging { "    " } else { "" }
+        line = wrap_indent(layout)
       }
 
       line.push_char(c)
@@ -328,7 +320,7 @@ test "page numbers change nothing, wherever they stand" (
 ) {
   var rng = random.new(seed)
   entries = List.filled_by(4, index => random_entry(edit rng, manual, index))
-  lines = set_out(edit rng, entries, layout)
+  lines = wrap_at_random(edit rng, entries, layout)
 
   // The list's first blank line has no page number beside it, so that all of them count.
   blank = lines.find("")

@@ -3,6 +3,7 @@
 import random
 import references { Entry, Span }
 import references/styles
+import ./layouts { Layout, first_line_start, wrap_indent }
 import ./readings { built_in, name_at, parse_one, style_named, without_label }
 import ./works {
   Kind, Manual, Work, cite, collections, conferences, expected_extras, expected_fields,
@@ -10,24 +11,17 @@ import ./works {
   write_publisher,
 }
 
-type Layout = flush | hanging | indented | spaced | numbered | bracketed | bulleted | double_spaced
 type Width = Int where 24 <= it <= 120
 
-fn set_out(entries: [Text], layout: Layout, width: Int) -> Text {
+// Wraps the list at spaces, as a page would: labels and indents count towards the width.
+fn fill_lines(entries: [Text], layout: Layout, width: Int) -> Text {
   var lines = List<Text>()
   for index, entry in entries {
-    var line: Text = match layout {
-      :indented => "    "
-      :numbered => "{index + 1}. "
-      :bracketed => "[{index + 1}] "
-      :bulleted => "• "
-      else => ""
-    }
-
+    var line = first_line_start(layout, index)
     for position, word in entry.words().list() {
       if position > 0 and line.char_count() + word.char_count() >= width {
         lines.push(line)
-        line = if layout is :hanging { "    " } else { "" }
+        line = wrap_indent(layout)
       } else if position > 0 {
         line.add(" ")
       }
@@ -76,7 +70,7 @@ fn doubtful_wraps(work: Work, manual: Manual) -> List<Text> {
 }
 
 fn has_doubtful_wrap(entry: Str, work: Work, manual: Manual, layout: Layout, width: Int) -> Bool {
-  wrapped = set_out([entry], layout, width)
+  wrapped = fill_lines([entry], layout, width)
   layout is :flush | :double_spaced
     and doubtful_wraps(work, manual).any(phrase => wrapped.count(phrase) < entry.count(phrase))
 }
@@ -114,7 +108,7 @@ fn check(kinds: [Kind], manual: Manual, layout: Layout, width: Int, seed: u64) {
     all_extras.push(expected_extras(work, manual))
   }
 
-  text = set_out(written, layout, width)
+  text = fill_lines(written, layout, width)
   list = references.parse(text, styles.all())
   expect list.entries.map(entry => without_label(text, entry)) == written
   expect list.style == Int(manual)
@@ -163,7 +157,7 @@ test "so does a list with other kinds of work in it" (
 // Reads the works as a numbered list, and expects each one's fields and leftover.
 fn check_each(works: [Work], manual: Manual) {
   written = works.map(work => cite(work, manual))
-  text = set_out(written, :bracketed, 60)
+  text = fill_lines(written, :bracketed, 60)
   list = references.parse(text, styles.all())
   expect list.style == Int(manual) and list.entries.size == works.size
   for index, entry in list.entries {
@@ -252,7 +246,7 @@ test "with no marks, a chapter with many editors is read rightly or flagged" {
   var rng = random.new(u64(width))
   editors = random_people(edit rng, each(40, 150))
   work = Work { ..random_work(edit rng, :chapter), editors }
-  text = set_out([cite(work, manual)], :flush, width)
+  text = fill_lines([cite(work, manual)], :flush, width)
   entry = references.parse(text, [built_in(manual)]).entries[0]
   if not entry.is_flagged() { expect fields(text, entry) == expected_fields(work, manual) }
 }
@@ -277,7 +271,7 @@ test "an entry that has lost its year is flagged, and isn't given one" (manual: 
     written.push(if index == 1 { entry.replace(" 2999", "").replace(" (2999)", "") } else { entry })
   }
 
-  entries = references.parse(set_out(written, :numbered, 60), styles.all()).entries
+  entries = references.parse(fill_lines(written, :numbered, 60), styles.all()).entries
   expect entries.map(entry => entry.is_flagged()) == [false, true, false]
   expect entries[1].year() is none
 }
@@ -318,7 +312,7 @@ test "a list of a thousand entries" {
   set_time_limit(120s)
   var rng = random.new(1)
   works = List.filled_by(1000, _ => random_work(edit rng, :article))
-  text = set_out(works.map(work => cite(work, :apa)), :flush, 70)
+  text = fill_lines(works.map(work => cite(work, :apa)), :flush, 70)
   entries = references.parse(text, [styles.vancouver(), styles.apa()]).entries
   expect entries.map(entry => fields(text, entry)) == works.map(work => expected_fields(work, :apa))
 }

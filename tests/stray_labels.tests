@@ -1,8 +1,9 @@
 // A label starts an entry even if it doesn't go on from the one above.
 
 import random
+import ./layouts { wrap }
 import ./readings { labels_in, read, style_of }
-import ./works { Manual, random_whole_entry, wrap }
+import ./works { Manual, random_whole_entry }
 
 test "a work after a gap in the numbers is found, and so is one in a list that counts down" {
   numbers = each([1, 2, 4, 5, 9], [5, 4, 3, 2, 1])
@@ -48,7 +49,7 @@ const misfits: List<Text> = ["“Fish of the Sea.” Time, 1999.", "2019 annual 
 
 const closings: List<Text> = ["", "", " https://a.org/x", " doi:10.1000/x. Accessed 4 May 2019."]
 
-fn set_out(labels: [Text], entries: [Text], width: Int) -> Text {
+fn with_labels(labels: [Text], entries: [Text], width: Int) -> Text {
   List.filled_by(entries.size, at => wrap("{labels[at]} {entries[at]}", width)).join("\n")
 }
 
@@ -75,8 +76,8 @@ test "a list reads the same however it's numbered" (
     "{open}{number}{close}"
   })
 
-  text = set_out(labels, entries, [40, 70, 1000][rng.below(3)])
-  in_order = set_out(List.filled_by(entries.size, at => "[{at + 1}]"), entries, 1000)
+  text = with_labels(labels, entries, [40, 70, 1000][rng.below(3)])
+  in_order = with_labels(List.filled_by(entries.size, at => "[{at + 1}]"), entries, 1000)
   expect (text, labels_in(text), read(text)) == (text, labels, read(in_order))
 }
 

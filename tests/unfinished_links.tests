@@ -4,6 +4,7 @@ import random { Rng }
 import references
 import references/ris
 import references/styles
+import ./layouts { Layout, set_out }
 import ./readings { export_of, read, style_of }
 import ./samples { samples }
 import ./works { Kind, Manual, cite, random_work, write, write_authors }
@@ -136,26 +137,6 @@ test "nor in an author or a heading" {
     "misfit: leftover=Week 2",
     "whole: Zuse; year=1969; title=Calculating space; venue=Vieweg",
   ]
-}
-
-type Layout = flush | hanging | indented | spaced | numbered | bracketed | bulleted | double_spaced
-
-// Each line break in an entry is a wrap.
-fn set_out(entries: [Text], layout: Layout) -> Text {
-  var marked = List<Text>()
-  for index, entry in entries {
-    marked.push(match layout {
-      :flush | :spaced => entry
-      :hanging => entry.replace("\n", "\n    ")
-      :indented => "    {entry}"
-      :numbered => "{index + 1}. {entry}"
-      :bracketed => "[{index + 1}] {entry}"
-      :bulleted => "• {entry}"
-      :double_spaced => entry.replace("\n", " \r\n\r\n")
-    })
-  }
-
-  marked.join(if layout is :spaced | :double_spaced { "\n\n" } else { "\n" })
 }
 
 // A | marks a place where the link is unfinished, as README.md defines that. A line break is a wrap

@@ -1,8 +1,9 @@
 // Symbols, a lone "o" or a bracketed word before a whole entry are its label.
 
 import random
+import ./layouts { Layout, entry_gap, set_out_entry, wrap }
 import ./readings { labels_in, read, style_of }
-import ./works { Manual, random_whole_entry, wrap }
+import ./works { Manual, random_whole_entry }
 
 test "a work that starts with an unknown mark is found" {
   mark = each("**", "†", "➢ ", "o ")
@@ -44,24 +45,28 @@ const marks: List<Text> = [
 ]
 
 // What the list has besides those marks.
-type Layout = flush | hanging | spaced | bulleted | syllabus
+type Backdrop = Layout where it is :flush | :hanging | :spaced | :bulleted
 
-// An entry with no mark of its own has the list's, if there is one.
-fn set_out(own_marks: [Text], entries: [Text], layout: Layout, width: Int) -> Text {
+// An entry with no mark of its own has the list's, if there is one. A syllabus has a heading above
+// each entry, and no wraps.
+fn with_marks(
+  own_marks: [Text],
+  entries: [Text],
+  layout: Layout,
+  is_syllabus: Bool,
+  width: Int,
+) -> Text {
   List
     .filled_by(entries.size, at => {
-      mark = if own_marks[at] == "" and layout is :bulleted { "• " } else { own_marks[at] }
-      lines = mark + wrap(entries[at], width)
-      match layout {
-        :hanging => lines.replace("\n", "\n    ")
-        :syllabus => "Week {at}\n{mark}{entries[at]}"
-        else => lines
-      }
+      if is_syllabus { return "Week {at}\n{own_marks[at]}{entries[at]}" }
+      replaces_bullet = layout is :bulleted and own_marks[at] != ""
+      lines = own_marks[at] + wrap(entries[at], width)
+      if replaces_bullet { lines } else { set_out_entry(lines, at, layout) }
     })
-    .join(if layout is :spaced { "\n\n" } else { "\n" })
+    .join(entry_gap(layout))
 }
 
-test "marks change nothing but the labels" (manual: Manual, layout: Layout, seed: u64) {
+test "marks change nothing but the labels" (manual: Manual, layout: Backdrop, seed: u64) {
   set_time_limit(120s)
   var rng = random.new(seed)
   entries = List.filled_by(4, _ => {
@@ -71,11 +76,14 @@ test "marks change nothing but the labels" (manual: Manual, layout: Layout, seed
   own_marks: List<Text> =
     entries.map(_ => if rng.below(3) == 0 { "" } else { marks[rng.below(marks.size)] })
 
+  is_syllabus = layout is :flush and each(false, true)
+
   // Wraps may change a list in which some entries have nothing to set them off.
   is_marked = layout is not :flush or not own_marks.has("")
   width = if is_marked { [40, 70, 1000][rng.below(3)] } else { 1000 }
-  text = set_out(own_marks, entries, layout, width)
-  expect (text, read(text)) == (text, read(set_out(entries.map(_ => ""), entries, layout, 1000)))
+  text = with_marks(own_marks, entries, layout, is_syllabus, width)
+  plain = with_marks(entries.map(_ => ""), entries, layout, is_syllabus, 1000)
+  expect (text, read(text)) == (text, read(plain))
   expect labels_in(text).filter(label => label is not "" | "•")
     == own_marks.filter(mark => mark != "").map(mark => copy mark.trim())
 }

@@ -236,23 +236,6 @@ pub fn random_whole_entry(edit rng: Rng, manual: Manual) -> Text {
   write(work, if is_doubtful { "UNESCO" } else { authors }, manual)
 }
 
-// Breaks the text at spaces, into lines of about this width.
-pub fn wrap(text: Str, width: Int) -> Text {
-  var lines: List<Text> = [""]
-  for word in text.words() {
-    edit line = lines[lines.size - 1]
-    if line.is_empty() {
-      line.add(word)
-    } else if line.char_count() + word.char_count() < width {
-      line.add(" {word}")
-    } else {
-      lines.push(word)
-    }
-  }
-
-  lines.join("\n")
-}
-
 fn write_article(work: Work, authors: Str, manual: Manual) -> Text {
   Work { year, title, journal, volume, issue, pages, .. } = work
   match manual {
