@@ -23,7 +23,7 @@ pub fn find_access_dates(tokens: [Token]) -> List<Bool> {
   while at < tokens.size {
     if opens_quote(tokens, at) and closing_quote(tokens, at) is some(close) {
       at = close + 1
-    } else if note_end(tokens, at) is some(end) {
+    } else if access_date_end(tokens, at) is some(end) {
       in_date.grow_to(at, false)
       in_date.grow_to(end, true)
       at = end
@@ -70,7 +70,7 @@ fn opens_quote(tokens: [Token], at: Size) -> Bool {
 }
 
 // In the middle of a sentence, as in "Rocks retrieved July 1969", the words are a title's.
-fn note_end(tokens: [Token], at: Size) -> Size? {
+fn access_date_end(tokens: [Token], at: Size) -> Size? {
   if is_mark(tokens, at, "([") {
     end = try access_phrase_end(tokens, at + 1)
     return if is_mark(tokens, end, ")]") { end + 1 } else { end }

@@ -8,7 +8,7 @@ import ./words {
   starts_lower, touches, vocabulary,
 }
 
-const conjunctions = vocabulary("and und et")
+const name_conjunctions = vocabulary("and und et")
 const et_al: List<Text> = ["et al", "et . al", "and others"]
 
 const editor_notes: List<Text> = [
@@ -156,7 +156,7 @@ fn read_separator(tokens: [Token], at: Size) -> Name? {
     separator.extend_to(end, :omission)
   }
 
-  if is_mark(tokens, separator.end(), "&") or is_among(tokens, separator.end(), conjunctions) {
+  if is_mark(tokens, separator.end(), "&") or is_among(tokens, separator.end(), name_conjunctions) {
     separator.roles.push(:name_separator)
   }
 

@@ -25,7 +25,7 @@ const linking_words = vocabulary("also and at by cf for from in of on see the to
 pub fn join_wrapped(tokens: [Token], pieces: [Piece], style: Style) -> List<Piece> {
   var joined = List<Piece>()
   for index, piece in pieces {
-    if index == 0 or starts_entry(tokens, pieces[index - 1], piece, style) {
+    if index == 0 or stands_alone(tokens, pieces[index - 1], piece, style) {
       joined.push(piece)
     } else {
       edit entry = joined[joined.size - 1]
@@ -37,7 +37,8 @@ pub fn join_wrapped(tokens: [Token], pieces: [Piece], style: Style) -> List<Piec
   joined
 }
 
-fn starts_entry(tokens: [Token], above: Piece, piece: Piece, style: Style) -> Bool {
+// Whether the piece is an entry of its own, and not the rest of the one above.
+fn stands_alone(tokens: [Token], above: Piece, piece: Piece, style: Style) -> Bool {
   match piece.line.mark {
     :present => true
     :missing =>

@@ -15,10 +15,10 @@ import ./words {
   word_at,
 }
 
-type Kind = credit | edition | year | volume
+type DetailKind = credit | edition | year | volume
 
 // `period` is the one that closes the sentence.
-type Detail { kind: Kind, period: Size }
+type Detail { kind: DetailKind, period: Size }
 
 const credit_openings: List<Text> = [
   "translated by",
@@ -49,7 +49,7 @@ pub fn details_ends(tokens: [Token], start: Size) -> List<Size> {
 // Whether a sentence starts here that no title or venue takes in. A year or a volume isn't one if
 // the title goes on after it, as in "Berlin. 1945. The Downfall".
 pub fn starts_detail(tokens: [Token], at: Int) -> Bool {
-  if not follows_stop(tokens, at) { return false }
+  if not follows_any_stop(tokens, at) { return false }
   detail = detail_at(tokens, at) else return false
   ending_doubt(tokens, at, :title) is not none
     and (detail.kind is :credit | :edition or leads_to_publisher(tokens, detail.period + 1))
@@ -144,7 +144,7 @@ fn credit_period(tokens: [Token], names: Size) -> Size? {
   var last_initial: Size? = none  // As in "Malcolm X. Verso", if nothing else closes the names.
   while not ends_publisher(tokens, at) and not is_mark(tokens, at, ":") {
     // Searching on from each of many unclosed credits would take quadratic time.
-    if at > names and follows_stop(tokens, at) and names_start(tokens, at) is not none {
+    if at > names and follows_any_stop(tokens, at) and names_start(tokens, at) is not none {
       return none
     }
 
@@ -205,7 +205,8 @@ fn is_closing_period(tokens: [Token], at: Size) -> Bool {
   is_mark(tokens, at, ".") and not touches(tokens, at + 1)
 }
 
-fn follows_stop(tokens: [Token], at: Int) -> Bool {
+// The period may be an abbreviation's, since a title may end in one.
+fn follows_any_stop(tokens: [Token], at: Int) -> Bool {
   stop = if is_mark(tokens, at - 1, `"'`) { at - 2 } else { at - 1 }
   is_mark(tokens, stop, ".?!") and not touches(tokens, at)
 }

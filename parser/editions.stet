@@ -19,7 +19,7 @@ const title_words = vocabulary("for in of on the to")
 const max_edition_tokens = 12
 
 // And this for "Bilingual and annotated ed.".
-const max_name_words = 3
+const max_edition_name_words = 3
 
 // Returns where the edition that starts at `start` ends, before any period of its last word.
 pub fn edition_end(tokens: [Token], start: Size) -> Size? {
@@ -50,7 +50,7 @@ pub fn edition_ends(tokens: [Token], start: Size) -> List<Size> {
 // Other words may come before the "ed.", as in "50th anniversary ed." and "1st Amer. ed.".
 fn described_edition_word(tokens: [Token], start: Size) -> Size? {
   var at = start
-  while at < start + max_edition_tokens and is_plain_word(tokens, at) {
+  while at < start + max_edition_tokens and could_be_in_edition(tokens, at) {
     if is_among(tokens, at, edition_words) { return at }
     is_shortened = is_initial(tokens, at) or tokens[at].key == "rev" or starts_lower(tokens, at + 2)
     at = if is_shortened { after_period(tokens, at + 1) } else { at + 1 }
@@ -62,14 +62,14 @@ fn described_edition_word(tokens: [Token], start: Size) -> Size? {
 // Such as "Norton Critical ed.". The "ed." has to be in lower case, or "Higher Ed." would be one.
 fn named_edition_word(tokens: [Token], start: Size) -> Size? {
   if not is_capitalized(tokens, start) { return none }
-  for at in start + 1..=start + max_name_words {
-    if not is_plain_word(tokens, at - 1) or has_digit(tokens, at - 1) { break }
+  for at in start + 1..=start + max_edition_name_words {
+    if not could_be_in_edition(tokens, at - 1) or has_digit(tokens, at - 1) { break }
     if is_among(tokens, at, edition_words) and starts_lower(tokens, at) { return at }
   }
 
   none
 }
 
-fn is_plain_word(tokens: [Token], at: Size) -> Bool {
+fn could_be_in_edition(tokens: [Token], at: Size) -> Bool {
   word_at(tokens, at) is not none and not is_among(tokens, at, title_words)
 }

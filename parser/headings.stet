@@ -26,7 +26,7 @@ pub data Block { start: Size, end: Size }
 // A line that starts an entry, and where that entry ends.
 pub data Found { line: Line, end: Size }
 
-const heading_words = vocabulary("lecture session unit week")
+const syllabus_words = vocabulary("lecture session unit week")
 
 // Returns where the line that starts at `at` ends, if it has a heading's form.
 pub fn heading_end(tokens: [Token], at: Size) -> Size? {
@@ -36,7 +36,7 @@ pub fn heading_end(tokens: [Token], at: Size) -> Size? {
       and every inside in at + 1..end { not starts_line(tokens, inside) }
   }
 
-  if not is_among(tokens, at, heading_words) or not starts_line(tokens, at) { return none }
+  if not is_among(tokens, at, syllabus_words) or not starts_line(tokens, at) { return none }
   var end = at + 1
   while end < tokens.size and not starts_line(tokens, end) { end += 1 }
   if has_number_and_topic(tokens[at + 1..end]) { end } else { none }
@@ -217,7 +217,7 @@ fn read_better_apart(tokens: [Token], above: Found, below: Found, style: Style) 
   fits = read_entry(text, style) is not none
   is_by_person = fits and starts_with_person(text, 0, style.names)
   lacks_mark = below.line.mark is :missing
-  has_topic = not is_among(tokens, start - 3, heading_words)  // Unlike "Week 2:".
+  has_topic = not is_among(tokens, start - 3, syllabus_words)  // Unlike "Week 2:".
   runs_on = has_topic and breaks_off(tokens, start)
 
   // After a comma, even the plainest name may be a place, as in "Washington, D.C., 2020".

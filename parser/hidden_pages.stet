@@ -6,13 +6,12 @@ import ./prose { ends_sentence, starts_note }
 import ./roles { Role }
 import ./tokens { Token }
 import ./words {
-  after_period, is_among, is_dash, is_mark, starts_lower, starts_with_digit, touches, vocabulary,
-  word_at,
+  after_period, is_among, is_dash, is_mark, meeting_words, starts_lower, starts_with_digit, touches,
+  vocabulary, word_at,
 }
 
-const page_labels = vocabulary("p pp page pages")
-
-const meeting_words = vocabulary("conf conference meeting proc proceedings symp symposium workshop")
+// Unlike `page_labels`, these show pages wherever they stand, which "Article 9" doesn't.
+const page_words = vocabulary("p pp page pages")
 
 // A range after one of these numbers something else, as in "Tech. Rep. 99-12".
 const other_labels = vocabulary("ch chap chaps doc no nos pt pts pub rep ser vol vols")
@@ -32,7 +31,7 @@ pub fn hidden_pages_start(tokens: [Token], roles: [Role], end: Size) -> Size? {
       is_past_title = true
     }
 
-    if is_past_title and is_among(tokens, at, meeting_words) { is_meeting = true }
+    if is_past_title and names_meeting(tokens, at) { is_meeting = true }
     if is_mark(tokens, at, "([") { bracket = at }
     if is_mark(tokens, at, ")]") { bracket = none }
 
@@ -56,7 +55,7 @@ pub fn hidden_pages_start(tokens: [Token], roles: [Role], end: Size) -> Size? {
 
 // Such as "pages 45–67" or "p. 45", but not "Front Page 2" or the initial in "J. P. 1999".
 fn starts_labeled_pages(tokens: [Token], at: Size) -> Bool {
-  if not is_among(tokens, at, page_labels) or tokens[at].text == "P" { return false }
+  if not is_among(tokens, at, page_words) or tokens[at].text == "P" { return false }
   is_shortened = tokens[at].key is "p" | "pp"
   number = if is_shortened { after_period(tokens, at + 1) } else { at + 1 }
   end = pages_ends(tokens, number).first() else return false
@@ -82,4 +81,10 @@ fn starts_range(tokens: [Token], at: Size, is_meeting: Bool) -> Bool {
     and not is_counted
     and not is_date
     and not is_span_of_years
+}
+
+// This reads a venue, which may shorten "Symposium" too.
+fn names_meeting(tokens: [Token], at: Size) -> Bool {
+  is_among(tokens, at, meeting_words)
+    or (word_at(tokens, at) is not none and tokens[at].key == "symp")
 }

@@ -11,16 +11,17 @@ import ./prose {
 import ./publishers { city_end, is_known_place }
 import ./tokens { Token }
 import ./words {
-  has_digit, is_among, is_capitalized, is_mark, letter_count, phrase_end, starts_lower, touches,
-  vocabulary, word_at,
+  has_digit, is_among, is_capitalized, is_mark, letter_count, meeting_words, phrase_end,
+  starts_lower, touches, vocabulary, word_at,
 }
 
 pub data Run { start: Size, end: Size }
 
-const number_labels = vocabulary("ch chap chapter no part pt sec vol vols volume")
-const series_words: List<Text> = ["lecture notes", "lncs", "ser .", "series"]
+// These number a part of a book or a series. A publisher may follow those, but not the pages that
+// `number_labels` covers too.
+const part_labels = vocabulary("ch chap chapter no part pt sec vol vols volume")
 
-const meeting_words = vocabulary("conf conference meeting proc proceedings symposium workshop")
+const series_words: List<Text> = ["lecture notes", "lncs", "ser .", "series"]
 
 // A period after one of the first or before one of the second is inside a publisher's name.
 const shortened_words = vocabulary("ft intl ser")
@@ -96,8 +97,8 @@ fn closes_sentence(tokens: [Token], start: Size, at: Size) -> Bool {
   }
 
   if is_among(tokens, word, shortened_words) or is_inside_name(tokens, at) { return false }
-  if is_among(tokens, word, number_labels) and has_digit(tokens, next) { return false }
-  if is_mark(tokens, at, "?!") or is_among(tokens, word - 2, number_labels) { return true }
+  if is_among(tokens, word, part_labels) and has_digit(tokens, next) { return false }
+  if is_mark(tokens, at, "?!") or is_among(tokens, word - 2, part_labels) { return true }
 
   // As in "Comput. Sci. Berlin: Springer" and "Washington, D.C. New York: ACM".
   is_dotted = touches(tokens, word) and is_mark(tokens, word - 1, ".")
@@ -139,7 +140,7 @@ fn opens_numbers(tokens: [Token], start: Size) -> Bool {
 // Such as "vol. 3", "3–5 May", "ser. LNCS" or "with notes by Jo Doe".
 fn is_aside(tokens: [Token], clause: Run) -> Bool {
   start = clause.start
-  is_labeled = is_among(tokens, start, number_labels)
+  is_labeled = is_among(tokens, start, part_labels)
     and (is_mark(tokens, start + 1, ".") or has_digit(tokens, start + 1))
 
   is_labeled

@@ -5,7 +5,7 @@ import ./lines { Line, could_end_entry, could_start_entry, opens_with_name, star
 import ./numbers { month_ends }
 import ./prose { starts_note }
 import ./tokens { Token }
-import ./words { has_digit, is_among, is_capitals, is_dash, is_mark, touches, vocabulary, word_at }
+import ./words { has_digit, is_among, is_capitals, is_mark, touches, vocabulary, word_at }
 
 // A bullet or a key such as "[Knu84]" has no number.
 pub data Label { start: Size, end: Size, number: Int? = none }

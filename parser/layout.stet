@@ -39,7 +39,8 @@ const headings: List<Text> = [
   "required readings",
 ]
 
-const heading_words = vocabulary("""
+// One of these suggests that a short line heads a section, as in "Primary Sources".
+const section_words = vocabulary("""
   articles bibliography books chapters papers reading readings references reports sources texts week
   websites works
   """)
@@ -131,7 +132,7 @@ fn is_below_heading(tokens: [Token], lines: [Line], at: Size) -> Bool {
 
   tokens[start].gap is :blank_line
     or has_whole_name
-    or heading.any(token => heading_words.has(token.key))
+    or heading.any(token => section_words.has(token.key))
 }
 
 // Whatever the layout, a blank line sets off something new, such as "Week 2", unless the text is

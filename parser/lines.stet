@@ -29,8 +29,6 @@ pub data Line { start: Size, body: Size, chance: Chance, mark: Mark = :unknown }
 // No list is wrapped at fewer characters than this.
 const narrowest_column = 24
 
-const conjunctions = vocabulary("and")
-
 // Capitalized words with one of these among them aren't a person's name, as in "Penguin Books".
 pub const publishing_words = vocabulary("""
   archive books conference dissertation edition issue journal library meeting online paper press
@@ -99,7 +97,12 @@ pub fn chance_at(tokens: [Token], at: Size, follows_short_line: Bool) -> Chance 
 
 // Whether the token joins what's before it to what's after it, as a comma does.
 pub fn is_joint(tokens: [Token], at: Int) -> Bool {
-  is_mark(tokens, at, ",;:&(") or is_dash(tokens, at) or is_among(tokens, at, conjunctions)
+  is_mark(tokens, at, ",;:&(") or is_dash(tokens, at) or is_and(tokens, at)
+}
+
+// Not "und" or "et", which only join names once a style is reading them.
+fn is_and(tokens: [Token], at: Int) -> Bool {
+  tokens.get(at) is some(token) and token.kind is :word and token.key == "and"
 }
 
 pub fn could_end_entry(tokens: [Token], last: Int) -> Bool {
@@ -135,7 +138,7 @@ pub fn starts_with_names(tokens: [Token], at: Size) -> Bool {
     name = read_person(tokens, at, order, is_first: true) else return false
     name.endings.any(ending => {
       is_mark(tokens, ending.end, ".,;:&(")
-        or is_among(tokens, ending.end, conjunctions)
+        or is_and(tokens, ending.end)
         or is_mark(tokens, ending.end - 1, ".")
     })
   })

@@ -26,7 +26,12 @@ pub fn has_other_labels(lines: [Line], starts: Set<Size>) -> Bool {
 }
 
 // A heading counts as an entry, and so does a divider. `at` is the line's first token.
-pub fn starts_entry(all_tokens: [Token], lines: [Line], at: Size, is_labeled: Bool) -> Bool {
+pub fn starts_entry_below_link(
+  all_tokens: [Token],
+  lines: [Line],
+  at: Size,
+  is_labeled: Bool,
+) -> Bool {
   claim result or heading_end(all_tokens, at) is none
 
   if heading_end(all_tokens, at) is not none { return true }

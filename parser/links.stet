@@ -194,7 +194,7 @@ fn read_link(tokens: [Token]) -> List<Part> {
 
   start = if is_doi { lead } else { 0 }
   (closing, _) = unicode.split_prefix_where(link[end..], c => {
-    holds(closing_marks, c) or holds(closing_brackets, c)
+    is_one_of(closing_marks, c) or is_one_of(closing_brackets, c)
   })
 
   pieces: List<(Role, Size, Size)> = [
@@ -233,10 +233,10 @@ fn value_end(link: Str) -> Size {
   }
 
   value = link[..open.first()?.0 else end]
-  unicode.split_suffix_where(value, c => holds(closing_marks, c)).0.size
+  unicode.split_suffix_where(value, c => is_one_of(closing_marks, c)).0.size
 }
 
-fn holds(marks: Str, c: Char) -> Bool { marks.char_list().has(c) }
+fn is_one_of(marks: Str, c: Char) -> Bool { marks.char_list().has(c) }
 
 // Returns where a byte of the joined tokens is in the text.
 fn position(tokens: [Token], offset: Size) -> Size {

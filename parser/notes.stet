@@ -38,7 +38,7 @@ pub fn holds_year(tokens: [Token], in_note: [Bool]) -> Bool {
 }
 
 fn note_end(tokens: [Token], at: Size, follows_note: Bool) -> Size? {
-  if is_link(tokens, at) { return link_end(tokens, at) }
+  if is_link(tokens, at) { return link_note_end(tokens, at) }
   if is_note_word(tokens, at) {
     is_mid_sentence = word_at(tokens, at - 1) is not none and tokens[at - 1].key != "last"
     return if follows_note or not is_mid_sentence { sentence_end(tokens, at) } else { none }
@@ -49,8 +49,9 @@ fn note_end(tokens: [Token], at: Size, follows_note: Bool) -> Size? {
 }
 
 // A link that was wrapped goes on in the first word of the next line. An unfinished one has been
-// mended already, unless that line starts an entry.
-fn link_end(tokens: [Token], at: Size) -> Size {
+// mended already, unless that line starts an entry. This is warier than `link_end`, since that line
+// isn't yet known to be in the link's entry.
+fn link_note_end(tokens: [Token], at: Size) -> Size {
   var end = at + 1
   while end < tokens.size and ends_line(tokens, end) and not ends_unfinished(tokens, end) {
     var word_end = end + 1
@@ -103,7 +104,7 @@ fn sentence_end(tokens: [Token], start: Size) -> Size {
     end += 1
   }
 
-  if is_link(tokens, end - 1) { link_end(tokens, end - 1) } else { end }
+  if is_link(tokens, end - 1) { link_note_end(tokens, end - 1) } else { end }
 }
 
 // Whether the position is between two pieces of a date, such as "4 Jan. 2019" or "2019 Jan 4".

@@ -22,12 +22,12 @@ pub fn opens_with_inverted_name(tokens: [Token], style: Style) -> Bool {
 
 fn opens_with_doubtful_word(tokens: [Token], style: Style) -> Bool {
   if style.names is not :initials_family { return false }
-  end = word_end(tokens) else return false
+  end = hyphenated_word_end(tokens) else return false
   is_mark(tokens, end, ",") and not tokens[..end].all(is_all_capitals)
 }
 
 // "Lévi-Strauss" is one word, even if a line ends at its hyphen.
-fn word_end(tokens: [Token]) -> Size? {
+fn hyphenated_word_end(tokens: [Token]) -> Size? {
   if word_at(tokens, 0) is none { return none }
   var end: Size = 1
   while is_dash(tokens, end) and touches(tokens, end) and word_at(tokens, end + 1) is not none {

@@ -6,7 +6,7 @@ import ./dividers { divider_end }
 import ./headings { heading_end, starts_line }
 import ./layout { heading_size }
 import ./lines { Line, Mark, could_end_entry, opens_with_name, starts_with_names }
-import ./lines_below_links { has_other_labels, starts_entry }
+import ./lines_below_links { has_other_labels, starts_entry_below_link }
 import ./links {
   could_start_link, find_link_tokens, joined, max_scheme_tokens, opens_note, word_end,
 }
@@ -23,24 +23,24 @@ import ./wrapped_links { find_breaks, lay_out_unmended }
 
 // A number that's its entry's if the entry ends with it. `start` is its first byte. It `is_set_off`
 // if a blank line or another indent follows it.
-pub type Ending { start: Size, is_in_link: Bool, is_set_off: Bool }
+pub type LastNumber { start: Size, is_in_link: Bool, is_set_off: Bool }
 
 // Returns the bytes at which a list's own numbers start, among the lines with a page number's form.
 pub fn find_own_numbers(text: Str, numbered: [Span]) -> Set<Size> {
-  (inner, endings) = judge_by_words(text, numbered)
-  if endings.is_empty() {
+  (inner, last_numbers) = judge_by_words(text, numbered)
+  if last_numbers.is_empty() {
     inner
   } else {
-    inner.union(judge_by_layout(text, numbered, inner, endings))
+    inner.union(judge_by_layout(text, numbered, inner, last_numbers))
   }
 }
 
 // Returns the numbers that the words around them show to be an entry's, and those that may end one.
 // The first are all that a piece of an entry can run across, so `Span.unwrapped` asks only this.
-pub fn judge_by_words(text: Str, numbered: [Span]) -> (Set<Size>, List<Ending>) {
-  var inner = Set<Size>(), endings = List<Ending>()
+pub fn judge_by_words(text: Str, numbered: [Span]) -> (Set<Size>, List<LastNumber>) {
+  var inner = Set<Size>(), last_numbers = List<LastNumber>()
   others = numbered.filter(line => not is_short_number(line.raw(text)))
-  if others.size == numbered.size { return (inner, endings) }
+  if others.size == numbered.size { return (inner, last_numbers) }
 
   tokens = tokenize(text, leaving_out(others))
   below_links = Set.of(find_breaks(tokens, _ => true).map(each => each.below))
@@ -65,11 +65,11 @@ pub fn judge_by_words(text: Str, numbered: [Span]) -> (Set<Size>, List<Ending>) 
     } else if is_in_link or token.gap is :new_line {
       below = tokens.get(next) else tokens[0]
       is_set_off = below.gap is :blank_line or below.indent != token.indent
-      endings.push(Ending { start: token.span.start, is_in_link, is_set_off })
+      last_numbers.push(LastNumber { start: token.span.start, is_in_link, is_set_off })
     }
   }
 
-  (inner, endings)
+  (inner, last_numbers)
 }
 
 pub fn is_lone_number(tokens: [Token], at: Size) -> Bool {
@@ -183,12 +183,18 @@ fn follows_field(tokens: [Token], at: Size) -> Bool {
 }
 
 // Returns those that do end an entry. The layout is judged with each of them on the line above it.
-fn judge_by_layout(text: Str, numbered: [Span], inner: Set<Size>, endings: [Ending]) -> Set<Size> {
+fn judge_by_layout(
+  text: Str,
+  numbered: [Span],
+  inner: Set<Size>,
+  last_numbers: [LastNumber],
+) -> Set<Size> {
   var mends = skipping(text, numbered.filter(line => not inner.has(line.start)))
-  for ending in endings { _ = mends.skipped_lines.swap_remove(ending.start) }
+  for number in last_numbers { _ = mends.skipped_lines.swap_remove(number.start) }
   var tokens = tokenize(text, mends)
   tokens.remove_range(0, heading_size(tokens))
-  places = endings.map(ending => tokens.partition_point(token => token.span.start < ending.start))
+  places =
+    last_numbers.map(number => tokens.partition_point(token => token.span.start < number.start))
   for at in places { tokens[at].gap = :space }
 
   lines = lay_out_unmended(copy tokens, find_breaks(tokens, _ => true))
@@ -200,7 +206,7 @@ fn judge_by_layout(text: Str, numbered: [Span], inner: Set<Size>, endings: [Endi
   could_be_marked =
     not entry_indents.is_empty() or lines.any(line => heading_end(tokens, line.start) is not none)
   var own = Set<Size>()
-  for index, ending in endings {
+  for index, number in last_numbers {
     (indent, next) = (tokens[places[index]].indent, places[index] + 1)
     if entry_indents.has(indent) and not wrap_indents.is_empty() and not wrap_indents.has(indent) {
       continue
@@ -210,14 +216,15 @@ fn judge_by_layout(text: Str, numbered: [Span], inner: Set<Size>, endings: [Endi
     ends_section =
       next == tokens.size or (heading_end(tokens, next) else divider_end(tokens, next)) is not none
     is_last = if ends_section {
-      ending.is_in_link or ending.is_set_off or could_be_marked
-    } else if ending.is_in_link {
-      starts_entry(tokens, lines, next, is_labeled) or has_wrapped_name(tokens, lines[below])
+      number.is_in_link or number.is_set_off or could_be_marked
+    } else if number.is_in_link {
+      starts_entry_below_link(tokens, lines, next, is_labeled)
+        or has_wrapped_name(tokens, lines[below])
     } else {
-      is_marked_entry(tokens, lines[below], ending)
+      is_marked_entry(tokens, lines[below], number)
     }
 
-    if is_last { own.add(ending.start) }
+    if is_last { own.add(number.start) }
   }
 
   own
@@ -236,7 +243,7 @@ fn has_wrapped_name(tokens: [Token], line: Line) -> Bool {
 
 // A blank line may be the page's break, and the number's own line may be the list's only wrap. So
 // either takes a name too.
-fn is_marked_entry(tokens: [Token], line: Line, above: Ending) -> Bool {
+fn is_marked_entry(tokens: [Token], line: Line, above: LastNumber) -> Bool {
   has_name = opens_with_name(tokens, line.start)
   match line.mark {
     :present => has_name or line.body > line.start or tokens[line.start].gap is :new_line

@@ -6,7 +6,7 @@ import ./headings { heading_end }
 import ./layout { heading_size }
 import ./own_numbers { find_own_numbers, judge_by_words }
 import ./spans { Span, is_line_break }
-import ./tokens { Mends, Token, is_dash, is_space, run_end, space_end, tokenize }
+import ./tokens { Mends, Token, is_dash_char, is_space, run_end, space_end, tokenize }
 
 // One or more blank lines in a row, apart from page numbers. `below` is the byte after them.
 type Blank { below: Size, is_by_page_number: Bool, is_by_heading: Bool }
@@ -102,8 +102,8 @@ fn has_page_form(line: Str) -> Bool {
 
 // Such as "- 7 -".
 fn is_between_dashes(line: Str) -> Bool {
-  (open, rest) = unicode.split_prefix_where(line, is_dash)
-  (inside, close) = unicode.split_suffix_where(rest, is_dash)
+  (open, rest) = unicode.split_prefix_where(line, is_dash_char)
+  (inside, close) = unicode.split_suffix_where(rest, is_dash_char)
   [open, close].all(dash => dash.char_count() == 1 and dash != "_")
     and is_short_number(unicode.trim_where(inside, is_space))
 }

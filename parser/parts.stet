@@ -162,7 +162,7 @@ spec fn can_cut(token: Token, at: Int) -> Bool {
 
 // Whether the token is in a part that has its role. Only a leftover one may have another, and
 // that's never a role such as the title's.
-pub spec fn keeps_role(parts: [Part], token: Token, role: Role) -> Bool {
+spec fn keeps_role(parts: [Part], token: Token, role: Role) -> Bool {
   if role is :leftover and token.kind is :link { return hides_only_marks(parts, token) }
   any part in parts {
     part.span.covers(token.span)

@@ -33,6 +33,8 @@ pub const number_labels = vocabulary("vol vols no p pp")
 
 const volume_labels = vocabulary("vol vols")
 const issue_labels = vocabulary("no nos issue")
+
+// An article's number stands in for its pages.
 const page_labels = vocabulary("p pp article")
 
 pub const edition_words = vocabulary("ed edn edition")

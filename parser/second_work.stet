@@ -41,7 +41,7 @@ pub fn second_work_start(tokens: [Token], roles: [Role], end: Size, style: Style
   details = if style.has_details { find_details(tokens, roles) } else { none }
   for at in first + 1..end {
     if details is some((start, venue)) and start <= at < venue { continue }
-    if not is_free_text(roles, at) or not follows_stop(tokens, at) { continue }
+    if not is_free_text(roles, at) or not follows_sentence(tokens, at) { continue }
     mark = if starts_with_digit(tokens, at) { none } else { mark_at(tokens, at) }
     if opens_work(tokens, roles, mark?.end else at, details?.0) { return at }
   }
@@ -118,7 +118,8 @@ fn is_free_text(roles: [Role], at: Int) -> Bool {
   roles.get(at) is some(:title | :venue | :leftover)
 }
 
-fn follows_stop(tokens: [Token], at: Size) -> Bool {
+// Unlike any period, the one after an initial or a word such as "vol" doesn't count.
+fn follows_sentence(tokens: [Token], at: Size) -> Bool {
   last = if is_mark(tokens, at - 1, `"'`) { at - 2 } else { at - 1 }
   if touches(tokens, at) or not is_mark(tokens, last, ".?!") { return false }
 
@@ -194,7 +195,7 @@ fn starts_title(tokens: [Token], roles: [Role], start: Size, details: Size?) -> 
   for end in start + 1..roles.size {
     if end == details { return true }
     if roles[end] is :year | :volume | :issue | :pages { break }
-    if follows_stop(tokens, end) and not is_in_shortened_name(tokens, end - 2) {
+    if follows_sentence(tokens, end) and not is_in_shortened_name(tokens, end - 2) {
       return (is_free_text(roles, end) and starts_text(tokens, end)) or announces_venue(tokens, end)
     }
   }

@@ -81,7 +81,7 @@ fn best_plan(
     // One line inside an entry may look like a whole entry by chance, but two won't.
     is_convincing = lines[next].chance is :likely
       or (could_end_entry(tokens, end - 1) and not could_be_short_venue(tokens, end))
-      or (lines[next].chance is :possible and is_plain_word(tokens, end - 1))
+      or (lines[next].chance is :possible and cannot_be_in_name(tokens, end - 1))
       or (opens_with_inverted_name(tokens[end..], style)
         and not starts_with_person(tokens, lines[first].body, style.names))
 
@@ -94,7 +94,7 @@ fn best_plan(
 }
 
 // A word that can't be part of a name on the next line, as "John" and "van" can.
-fn is_plain_word(tokens: [Token], at: Size) -> Bool {
+fn cannot_be_in_name(tokens: [Token], at: Size) -> Bool {
   starts_lower(tokens, at) and not is_among(tokens, at, particles)
 }
 

@@ -55,7 +55,7 @@ fn find_strays(tokens: [Token], lines: [Line], style: Style) -> List<Label> {
       is_from_label = doubtful.has_lists_form and starts.size <= 1 + max_likely_lines
       above = if is_from_label { starts[0] } else { starts[starts.size - 1] }
       ends = entry_ends(tokens, doubtful.label, lines[index + 1..], all_doubtful[index + 1..])
-      if starts_entry(tokens, above, line, doubtful, ends, style) {
+      if is_real_label(tokens, above, line, doubtful, ends, style) {
         strays.push(doubtful.label)
         (starts, refused_count) = ([doubtful.label.end], 0)
         continue
@@ -141,7 +141,7 @@ fn entry_ends(tokens: [Token], label: Label, lines: [Line], doubtful: [Doubtful?
 }
 
 // `above` is where the text of the entry above starts.
-fn starts_entry(
+fn is_real_label(
   tokens: [Token],
   above: Size,
   line: Line,

@@ -105,7 +105,7 @@ fn scan(text: Str, start: Size, is_link: Bool) -> (Kind, Size) {
     return (:link, run_end(text, next, c => not is_space(c)))
   }
 
-  if is_dash(first) { return (:dash, run_end(text, next, is_dash)) }
+  if is_dash_char(first) { return (:dash, run_end(text, next, is_dash_char)) }
   if not is_word_char(first) { return (:mark(straightened(first)), next) }
 
   // An apostrophe between letters, as in O'Brien, is part of the word and not a closing quote.
@@ -156,7 +156,7 @@ pub fn is_bare_doi(rest: [u8]) -> Bool {
 // Pasted text often has a zero-width space or a byte order mark in it.
 pub fn is_space(c: Char) -> Bool { c.is_space() or c is '\u{200b}' | '\u{feff}' }
 
-pub fn is_dash(c: Char) -> Bool {
+pub fn is_dash_char(c: Char) -> Bool {
   c is '-' | '_' | '\u{2010}'..='\u{2015}' | '−' | '─' | '⸺' | '⸻'
 }
 

@@ -7,6 +7,8 @@ import ./tokens { Token }
 // Makes a vocabulary from lower-case words with spaces between them.
 pub fn vocabulary(words: Str) -> Set<Text> { Set.of(words.words().map(word => word.lower_ascii())) }
 
+pub const meeting_words = vocabulary("conf conference meeting proc proceedings symposium workshop")
+
 pub fn word_at(tokens: [Token], at: Int) -> Str? {
   token = try tokens.get(at)
   if token.kind is :word { token.text } else { none }

@@ -21,7 +21,7 @@ pub fn kind_of(text: Str, entry: Entry) -> WorkKind {
   if entry.volume() is none and has_in_before_venue(text, entry.parts) { return :chap }
   if has_numbers_after_venue(entry.parts) { return :jour }
   if entry.url() is not none { return :elec }
-  if has_quoted_title(text, entry.parts) { :jour } else { :book }
+  if has_title_in_styles_quotes(text, entry.parts) { :jour } else { :book }
 }
 
 fn names_conference(venue: Str) -> Bool {
@@ -52,7 +52,7 @@ fn has_numbers_after_venue(parts: [Part]) -> Bool {
 }
 
 // A title's own quotes are inside its span, and the style's are in the punctuation on each side.
-fn has_quoted_title(text: Str, parts: [Part]) -> Bool {
+fn has_title_in_styles_quotes(text: Str, parts: [Part]) -> Bool {
   title = parts.find_where(part => part.role is :title) else return false
   [title - 1, title + 1].all(at => {
     parts.get(at) is some(part)

@@ -5,7 +5,7 @@ import ./dividers { divider_end }
 import ./headings { heading_end, starts_line }
 import ./layout { heading_size, lay_out }
 import ./lines { Line, could_start_entry, starts_with_names }
-import ./lines_below_links { has_other_labels, starts_entry }
+import ./lines_below_links { has_other_labels, starts_entry_below_link }
 import ./links { could_start_link, goes_on, is_unfinished, joined, max_scheme_tokens, word_end }
 import ./page_numbers { skipping }
 import ./prose { is_note_word }
@@ -70,7 +70,10 @@ fn find_mends(tokens: [Token]) -> Mends {
 
   lines = lay_out_unmended(copy tokens, all_breaks)
   is_labeled = has_other_labels(lines, Set.of(all_breaks.map(each => each.below)))
-  for each in find_breaks(tokens, at => not starts_entry(tokens, lines, at, is_labeled)) {
+  for each in find_breaks(
+    tokens,
+    at => not starts_entry_below_link(tokens, lines, at, is_labeled),
+  ) {
     if each.is_wrap { mends.link_rests.add(tokens[each.below].span.start) }
     start = if each.is_wrap {
       hidden_start(tokens, each)
