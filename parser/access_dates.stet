@@ -1,11 +1,12 @@
 // Finds dates of access, such as "Last accessed May 3, 2020". Matching lets no field take one in,
 // and passes over one that stands between two fields.
 
-import ./boundaries { is_linking_word }
 import ./numbers { is_month, is_year }
-import ./prose { closing_quote }
 import ./tokens { Token }
-import ./words { is_among, is_dash, is_link, is_mark, touches, vocabulary, word_at }
+import ./words {
+  closing_quote, is_among, is_dash, is_link, is_linking_word, is_mark, last_before_quote, touches,
+  vocabulary, word_at,
+}
 
 // A day, a month and a year.
 const max_date_pieces = 3
@@ -76,7 +77,7 @@ fn access_date_end(tokens: [Token], at: Size) -> Size? {
     return if is_mark(tokens, end, ")]") { end + 1 } else { end }
   }
 
-  last = if is_mark(tokens, at - 1, `"'`) { at - 2 } else { at - 1 }
+  last = last_before_quote(tokens, at)
   if is_mark(tokens, last, ".,;?!)]") { access_phrase_end(tokens, at) } else { none }
 }
 

@@ -12,14 +12,12 @@ import ./prose { announces_venue, ends_sentence }
 import ./style { Style }
 import ./tokens { Token }
 import ./words {
-  after_period, is_among, is_bracket, is_capitalized, is_capitals, is_dash, is_link, is_mark,
-  letter_count, starts_lower, vocabulary, word_at,
+  after_period, is_bracket, is_dash, is_link, is_linking_word, is_mark, letter_count, starts_lower,
+  starts_with_in, word_at,
 }
 
 // A run of lines that could be an entry. It `fits` if the style explains it, in whole or in part.
 pub data Piece { line: Line, end: Size, fits: Bool }
-
-const linking_words = vocabulary("also and at by cf for from in of on see the to with")
 
 // Joins each piece that can't be an entry to the one above it.
 pub fn join_wrapped(tokens: [Token], pieces: [Piece], style: Style) -> List<Piece> {
@@ -168,16 +166,6 @@ pub fn rests_on_bare_name(tokens: [Token], style: Style) -> Bool {
   roles = read_entry(tokens, style)?.roles else return false
   next = roles.find_where(role => role is not :family | :punctuation) else return false
   roles[next] is :title and not is_mark(tokens, next - 1, `"'`)
-}
-
-// A name after such a word is part of a sentence, as in "Comment on Smith, J.".
-pub fn is_linking_word(tokens: [Token], at: Int) -> Bool {
-  is_among(tokens, at, linking_words) and not is_capitals(tokens, at, 2)  // As in "Toronto, ON".
-}
-
-// Such as "In Proceedings of CHI", which would pass for an organization.
-pub fn starts_with_in(tokens: [Token], at: Size) -> Bool {
-  tokens[at].text == "In" and is_capitalized(tokens, at + 1)
 }
 
 // One word, such as "Print" or "JSTOR", is as likely to be the end of the entry before.

@@ -11,8 +11,8 @@ import ./prose {
 import ./roles { Role }
 import ./tokens { Token }
 import ./words {
-  after_period, is_among, is_capitalized, is_mark, phrase_end, starts_lower, touches, vocabulary,
-  word_at,
+  after_period, is_among, is_capitalized, is_mark, last_before_quote, phrase_end, starts_lower,
+  touches, vocabulary, word_at,
 }
 
 type DetailKind = credit | edition | year | volume
@@ -207,6 +207,6 @@ fn is_closing_period(tokens: [Token], at: Size) -> Bool {
 
 // The period may be an abbreviation's, since a title may end in one.
 fn follows_any_stop(tokens: [Token], at: Int) -> Bool {
-  stop = if is_mark(tokens, at - 1, `"'`) { at - 2 } else { at - 1 }
+  stop = last_before_quote(tokens, at)
   is_mark(tokens, stop, ".?!") and not touches(tokens, at)
 }

@@ -2,13 +2,13 @@
 // has left alone. headings.stet splits the list at dividers, as it does at a syllabus's headings.
 
 import ./authors { read_authors, starts_with_person }
-import ./headings { Block, Found, starts_line }
-import ./lines { Line, could_end_entry, is_joint, opens_with_name, starts_with_names }
+import ./headings { Block, Found }
+import ./lines { Line, could_end_entry, opens_with_name, starts_with_names }
 import ./matching { read_entry }
 import ./numbers { is_roman }
 import ./style { Style }
 import ./tokens { Token }
-import ./words { is_dash, is_mark, word_at }
+import ./words { is_dash, is_joint, is_mark, starts_line, word_at }
 
 // Returns where the line that starts at `at` ends, if it's only dashes, perhaps around a numeral.
 pub fn divider_end(tokens: [Token], at: Size) -> Size? {

@@ -4,11 +4,10 @@
 // along with them, in the same way.
 
 import ./authors { starts_with_person }
-import ./boundaries { is_linking_word }
 import ./dividers { divider_end, is_divider, with_dividers }
 import ./layout { lay_out }
 import ./lines {
-  Line, chance_at, could_end_entry, could_start_entry, is_joint, opens_with_name, starts_with_names,
+  Line, chance_at, could_end_entry, could_start_entry, opens_with_name, starts_with_names,
 }
 import ./matching { read_entry }
 import ./notes { find_notes, holds_year }
@@ -18,7 +17,9 @@ import ./stray_labels { with_stray_labels }
 import ./style { Style }
 import ./tokens { Token }
 import ./unexplained { explains_more, is_plainly_a_name }
-import ./words { is_among, is_dash, is_mark, vocabulary, word_at }
+import ./words {
+  is_among, is_dash, is_joint, is_linking_word, is_mark, starts_line, vocabulary, word_at,
+}
 
 // The tokens of some lines that follow one another.
 pub data Block { start: Size, end: Size }
@@ -47,10 +48,6 @@ fn has_number_and_topic(rest: [Token]) -> Bool {
     and number.bytes.all(byte => byte.is_digit())
     and (rest.size == 1 or is_mark(rest, 1, ":") or is_dash(rest, 1))
     and not rest.any(token => token.text.has('.'))
-}
-
-pub fn starts_line(tokens: [Token], at: Size) -> Bool {
-  at == 0 or tokens.get(at)?.gap is some(:new_line | :blank_line)
 }
 
 // Returns, for each token and for the end of the text, whether an entry or a heading starts there.

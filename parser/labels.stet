@@ -5,7 +5,10 @@ import ./lines { Line, could_end_entry, could_start_entry, opens_with_name, star
 import ./numbers { month_ends }
 import ./prose { starts_note }
 import ./tokens { Token }
-import ./words { has_digit, is_among, is_capitals, is_mark, touches, vocabulary, word_at }
+import ./words {
+  has_digit, is_among, is_capitals, is_mark, is_on_one_line, starts_line, touches, vocabulary,
+  word_at,
+}
 
 // A bullet or a key such as "[Knu84]" has no number.
 pub data Label { start: Size, end: Size, number: Int? = none }
@@ -69,7 +72,7 @@ fn is_believable(tokens: [Token], label: Label, previous: Label?) -> Bool {
   // A number just before another label is the end of the entry above, as in "Box 4.".
   if label_at(tokens, label.end) is some(next)
       and have_same_form(tokens, label, next)
-      and tokens[label.end].gap is :new_line | :blank_line {
+      and starts_line(tokens, label.end) {
     return false
   }
 
@@ -95,7 +98,7 @@ fn is_believable(tokens: [Token], label: Label, previous: Label?) -> Bool {
     return follows_entry and (is_expected or (is_mark(tokens, at, "[•") and is_in_sequence))
   }
 
-  is_alone = tokens[label.end].gap is :new_line | :blank_line
+  is_alone = starts_line(tokens, label.end)
   [follows_entry, is_in_sequence, has_names and not is_alone].count(sign => sign) >= 2
 }
 
@@ -158,8 +161,7 @@ pub fn label_at(tokens: [Token], at: Size) -> Label? {
     numbered_label(tokens, at, at)
   }
 
-  is_on_one_line = tokens[at + 1..label.end].all(token => token.gap is :touching | :space)
-  if is_on_one_line and label.end < tokens.size { label } else { none }
+  if is_on_one_line(tokens, at, label.end) and label.end < tokens.size { label } else { none }
 }
 
 fn bracketed_label(tokens: [Token], at: Size) -> Label? {
@@ -201,7 +203,7 @@ pub fn mark_at(tokens: [Token], at: Size) -> Label? {
   }
 
   // A line of symbols, such as "* * *", marks no entry.
-  is_row = key is none and end > at + 1 and tokens[end].gap is :new_line | :blank_line
+  is_row = key is none and end > at + 1 and starts_line(tokens, end)
   if is_row { known } else { Label { start: at, end } }
 }
 
@@ -216,9 +218,9 @@ fn key_end(tokens: [Token], at: Size) -> Size? {
 
 // Returns `at` if no run of them starts there.
 fn symbols_end(tokens: [Token], at: Size) -> Size {
-  if at > 0 and is_symbol(tokens, at - 1) and tokens[at].gap is :touching | :space { return at }
+  if not starts_line(tokens, at) and is_symbol(tokens, at - 1) { return at }
   var end = at
-  while is_symbol(tokens, end) and (end == at or tokens[end].gap is :touching | :space) { end += 1 }
+  while is_symbol(tokens, end) and (end == at or not starts_line(tokens, end)) { end += 1 }
   end
 }
 

@@ -6,12 +6,11 @@ import ./lines {
   starts_with_names,
 }
 import ./notes { find_notes }
-import ./people { particles }
 import ./prose { starts_note }
 import ./tokens { Token }
 import ./words {
-  is_among, is_capitalized, is_capitals, is_mark, letter_count, phrase_end, starts_with_digit,
-  vocabulary,
+  is_among, is_capitalized, is_capitals, is_mark, letter_count, particles, phrase_end, starts_line,
+  starts_with_digit, vocabulary,
 }
 import ./numbers { has_year }
 
@@ -50,7 +49,7 @@ pub fn heading_size(tokens: [Token]) -> Size {
   claim result <= tokens.size
 
   var size: Size = min(1, tokens.size)
-  while size < tokens.size and tokens[size].gap is :touching | :space { size += 1 }
+  while size < tokens.size and not starts_line(tokens, size) { size += 1 }
 
   var start: Size = 0, end = size
   while start < end and (is_mark(tokens, start, "#*.") or starts_with_digit(tokens, start)) {

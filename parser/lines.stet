@@ -6,8 +6,8 @@ import ./people { NameOrder, read_person }
 import ./prose
 import ./tokens { Token }
 import ./words {
-  is_among, is_capitalized, is_capitals, is_dash, is_link, is_mark, letter_count, phrase_end,
-  starts_with_digit, vocabulary, word_at,
+  is_among, is_and, is_capitalized, is_capitals, is_dash, is_joint, is_link, is_mark,
+  is_on_one_line, letter_count, phrase_end, starts_line, starts_with_digit, vocabulary, word_at,
 }
 
 // The bias is added to the score of a split that starts an entry here.
@@ -53,8 +53,8 @@ const telling_orders: List<NameOrder> = [
 
 pub fn find_lines(tokens: [Token]) -> List<Line> {
   var starts = List<Size>()
-  for at, token in tokens {
-    if at == 0 or token.gap is :new_line | :blank_line { starts.push(at) }
+  for at in 0..tokens.size {
+    if starts_line(tokens, at) { starts.push(at) }
   }
 
   var lines = List<Line>()
@@ -93,16 +93,6 @@ pub fn chance_at(tokens: [Token], at: Size, follows_short_line: Bool) -> Chance 
   if follows_short_line { return :likely }
   could_be_one_name = is_capitalized(tokens, last) and is_capitals(tokens, at, 1)  // John A. Smith
   if has_names and not could_be_one_name { :possible } else { :unlikely }
-}
-
-// Whether the token joins what's before it to what's after it, as a comma does.
-pub fn is_joint(tokens: [Token], at: Int) -> Bool {
-  is_mark(tokens, at, ",;:&(") or is_dash(tokens, at) or is_and(tokens, at)
-}
-
-// Not "und" or "et", which only join names once a style is reading them.
-fn is_and(tokens: [Token], at: Int) -> Bool {
-  tokens.get(at) is some(token) and token.kind is :word and token.key == "and"
 }
 
 pub fn could_end_entry(tokens: [Token], last: Int) -> Bool {
@@ -189,9 +179,8 @@ pub fn could_be_heading(tokens: [Token], line: Line, end: Size) -> Bool {
   (line.start == 0 or tokens[line.start].gap is :blank_line)
     and line.body == line.start
     and tokens[line.start].indent == tokens[end].indent
-    and tokens[line.start + 1..end].all(token => {
-      token.gap is :touching | :space and token.kind is not :mark('.' | ',')
-    })
+    and is_on_one_line(tokens, line.start, end)
+    and tokens[line.start + 1..end].all(token => token.kind is not :mark('.' | ','))
 }
 
 // Whether a line stopped well before it had to, so that it wasn't wrapped.

@@ -1,20 +1,19 @@
 // Judges whether the line below an unfinished link starts an entry, or is more of the link. This
 // goes by the list's marks and by what follows the line's first word, whatever the style.
 
-import ./boundaries { is_linking_word }
 import ./dividers { divider_end }
-import ./headings { heading_end, starts_line }
+import ./headings { heading_end }
 import ./labels { mark_at }
 import ./lines { Line, could_start_entry, opens_with_name, starts_with_names }
-import ./links { is_just_years, word_end }
 import ./notes { find_notes, holds_year }
-import ./numbers { date_ends, is_month, is_year, year_ends }
+import ./numbers { date_ends, is_code, is_month, is_year, year_ends }
 import ./own_numbers { is_lone_number }
 import ./prose { is_initial, is_note_word, last_sentence_start, starts_note }
 import ./splitting { max_doubtful_lines }
 import ./tokens { Token }
 import ./words {
-  is_capitalized, is_dash, is_link, is_mark, starts_lower, starts_with_digit, touches, word_at,
+  is_capitalized, is_dash, is_link, is_linking_word, is_mark, is_path, starts_line, starts_lower,
+  starts_with_digit, touches, word_at, word_end,
 }
 
 // What follows the line's first word, if that's taken for the end of a link. Notes don't count.
@@ -138,22 +137,4 @@ fn read_rest(tokens: [Token], at: Size) -> Rest {
 
   if holds_year(text, in_note) { rest.has_year = true }
   rest
-}
-
-// Such as "//a.org", "cats/dogs" or "A.org/b". But "Amazon.com" and "ISO/IEC" may start an entry.
-pub fn is_path(word: [Token]) -> Bool {
-  has_host = word.find_where(token => token.kind is :mark('/')) is some(slash)
-    and (starts_lower(word, 0) or is_mark(word, slash - 2, "."))
-
-  has_host
-    or is_mark(word, 0, "/.")
-    or is_mark(word, word.size - 1, "/")
-    or (is_dash(word, 0) and word_at(word, 1) is not none)
-}
-
-// Such as "CVPR.2016.90" or "NEJMra070553", which have more digits than "COVID-19" or a year.
-pub fn is_code(tokens: [Token], start: Size, end: Size) -> Bool {
-  digits = tokens[start..end].sum(token => token.text.bytes.count(byte => byte.is_digit()))
-  has_pieces = tokens[start..end].count(token => token.kind is :word) > 1
-  (digits > 4 or (digits == 4 and has_pieces)) and not is_just_years(tokens, start, end)
 }

@@ -3,12 +3,12 @@
 
 import unicode
 import ./entries { Part }
-import ./numbers { is_year }
+import ./numbers { is_just_years }
 import ./prose { is_note_word, starts_note }
 import ./roles { Role }
 import ./spans { Span }
 import ./tokens { Token, is_bare_doi, starts_link }
-import ./words { has_digit, is_bracket, is_dash, is_mark, letter_count, touches, word_at }
+import ./words { has_digit, is_bracket, is_mark, letter_count, word_at, word_end }
 
 // Any run of these may come before a DOI.
 const doi_leads: List<Text> = ["doi:", "https://", "http://", "www.", "dx.", "doi.org/"]
@@ -83,15 +83,6 @@ fn link_end(tokens: [Token], start: Size) -> Size {
   end
 }
 
-// Returns where the next white space is.
-pub fn word_end(tokens: [Token], start: Size) -> Size {
-  claim start < result
-
-  var end = start + 1
-  while touches(tokens, end) { end += 1 }
-  end
-}
-
 // Whether the word at `at` is more of the link. Rule 7 of NOTES.md has the choice that this makes.
 pub fn goes_on(link: Str, tokens: [Token], at: Size) -> Bool {
   end = word_end(tokens, at)
@@ -147,14 +138,6 @@ pub fn ends_unfinished(tokens: [Token], end: Size) -> Bool {
 fn lacks_suffix(doi: Str) -> Bool {
   prefix = doi.strip_prefix("10.") else return doi is "1" | "10"
   prefix.trim_suffix("/").bytes.all(byte => byte.is_digit() or byte == '.')
-}
-
-// Such as "1900/1953." or "2019–20".
-pub fn is_just_years(tokens: [Token], start: Size, end: Size) -> Bool {
-  is_year(tokens, start)
-    and (is_mark(tokens, start + 1, "/") or is_dash(tokens, start + 1))
-    and (is_year(tokens, start + 2) or word_at(tokens, start + 2)?.size == 2)
-    and tokens[start..end].count(token => token.kind is :word) == 2
 }
 
 // Such as "(Accessed:", "PMID" or "arXiv:1", but not "(20)30183-5" or "doi/full".

@@ -1,13 +1,13 @@
 // Finds links, and notes such as "Accessed 4 May 2019", whose years say nothing about a work.
 
 import ./lines { could_end_entry, could_start_entry }
-import ./lines_below_links { is_code, is_path }
 import ./links { ends_unfinished }
-import ./numbers { is_day, is_month, is_year, year_ends }
+import ./numbers { is_code, is_day, is_month, is_year, year_ends }
 import ./prose { ends_sentence, is_note_word, starts_note }
 import ./tokens { Token }
 import ./words {
-  after_period, is_bracket, is_dash, is_link, is_mark, starts_lower, touches, word_at,
+  after_period, ends_line, is_bracket, is_dash, is_link, is_mark, is_path, starts_lower, touches,
+  word_at, word_end,
 }
 
 // Returns, for each token, whether it's part of a link or a note.
@@ -54,10 +54,9 @@ fn note_end(tokens: [Token], at: Size, follows_note: Bool) -> Size? {
 fn link_note_end(tokens: [Token], at: Size) -> Size {
   var end = at + 1
   while end < tokens.size and ends_line(tokens, end) and not ends_unfinished(tokens, end) {
-    var word_end = end + 1
-    while touches(tokens, word_end) { word_end += 1 }
-    if not is_rest_of_link(tokens, end, word_end) { break }
-    end = word_end
+    next = word_end(tokens, end)
+    if not is_rest_of_link(tokens, end, next) { break }
+    end = next
   }
 
   end
@@ -124,8 +123,4 @@ fn bracket_end(tokens: [Token], at: Size) -> Size? {
 
 fn could_end_note(tokens: [Token], end: Size) -> Bool {
   ends_line(tokens, end) or starts_note(tokens, end) or is_mark(tokens, end, "([")
-}
-
-fn ends_line(tokens: [Token], end: Size) -> Bool {
-  end == tokens.size or tokens[end].gap is :new_line | :blank_line
 }

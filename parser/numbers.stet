@@ -16,6 +16,9 @@ const months = vocabulary("""
 
 const issue_words = vocabulary("suppl supplement pt part")
 
+// With a period and a number after it, one of these starts a volume, an issue or pages.
+pub const number_labels = vocabulary("vol vols no p pp")
+
 // Four digits, and perhaps a letter that tells an author's works apart, as in 2020a.
 pub fn is_year(tokens: [Token], at: Int) -> Bool {
   word = word_at(tokens, at) else return false
@@ -151,4 +154,33 @@ pub fn has_year(tokens: [Token]) -> Bool {
   }
 
   false
+}
+
+// Such as "1900/1953." or "2019–20".
+pub fn is_just_years(tokens: [Token], start: Size, end: Size) -> Bool {
+  is_year(tokens, start)
+    and (is_mark(tokens, start + 1, "/") or is_dash(tokens, start + 1))
+    and (is_year(tokens, start + 2) or word_at(tokens, start + 2)?.size == 2)
+    and tokens[start..end].count(token => token.kind is :word) == 2
+}
+
+// Such as "CVPR.2016.90" or "NEJMra070553", which have more digits than "COVID-19" or a year.
+pub fn is_code(tokens: [Token], start: Size, end: Size) -> Bool {
+  digits = tokens[start..end].sum(token => token.text.bytes.count(byte => byte.is_digit()))
+  has_pieces = tokens[start..end].count(token => token.kind is :word) > 1
+  (digits > 4 or (digits == 4 and has_pieces)) and not is_just_years(tokens, start, end)
+}
+
+// Whether the line above ends as "497-" or ", vol." does, and not as "50 pp." or "Li, P." does.
+pub fn needs_number(tokens: [Token], at: Size) -> Bool {
+  (word, last) = (at - 2, at - 1)
+  if is_dash(tokens, last) {
+    return touches(tokens, last) and starts_with_digit(tokens, word)
+  }
+
+  is_mark(tokens, last, ".")
+    and is_among(tokens, word, number_labels)
+    and not is_capitals(tokens, word, 2)
+    and (is_mark(tokens, word - 1, "(")
+      or (is_mark(tokens, word - 1, ".,;") and not touches(tokens, word)))
 }

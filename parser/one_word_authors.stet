@@ -3,11 +3,10 @@
 
 import unicode
 import ./lines { opens_with_name }
-import ./prose { closing_quote }
 import ./roles { Role }
 import ./style { Style }
 import ./tokens { Token }
-import ./words { is_dash, is_mark, touches, word_at }
+import ./words { closing_quote, is_dash, is_mark, touches, word_at }
 
 // Whether the entry opens with one word and a comma, and has neither sign: capitals, or a title in
 // quotes.

@@ -1,23 +1,20 @@
 // Tells a page number from an entry's own number that a wrap has left alone on its line. Rule 19 of
 // NOTES.md lists the places where the text shows that. This goes by no style.
 
-import ./boundaries { is_linking_word }
 import ./dividers { divider_end }
-import ./headings { heading_end, starts_line }
+import ./headings { heading_end }
 import ./layout { heading_size }
 import ./lines { Line, Mark, could_end_entry, opens_with_name, starts_with_names }
 import ./lines_below_links { has_other_labels, starts_entry_below_link }
-import ./links {
-  could_start_link, find_link_tokens, joined, max_scheme_tokens, opens_note, word_end,
-}
-import ./numbers { date_ends, is_month, is_year, volume_ends }
+import ./links { could_start_link, find_link_tokens, joined, max_scheme_tokens, opens_note }
+import ./numbers { date_ends, is_month, is_year, needs_number, volume_ends }
 import ./page_numbers { is_short_number, leaving_out, skipping }
-import ./people { particles }
-import ./prose { is_abbreviation, is_note_word, number_labels, starts_note }
+import ./prose { is_abbreviation, is_note_word, starts_note }
 import ./spans { Span }
 import ./tokens { Token, is_bare_doi, tokenize }
 import ./words {
-  is_among, is_capitals, is_dash, is_mark, starts_lower, starts_with_digit, touches, word_at,
+  is_among, is_linking_word, is_mark, particles, starts_line, starts_lower, starts_with_digit,
+  word_at, word_end,
 }
 import ./wrapped_links { find_breaks, lay_out_unmended }
 
@@ -144,20 +141,6 @@ fn could_end_in_number(tokens: [Token], at: Size) -> Bool {
   link = joined(tokens[..at].last_items("://".size))
   ["-", "‐", "‑", "/"].any(last => link.ends_with(last))
     and not [":/", "://"].any(last => link.ends_with(last))
-}
-
-// Whether the line above ends as "497-" or ", vol." does, and not as "50 pp." or "Li, P." does.
-pub fn needs_number(tokens: [Token], at: Size) -> Bool {
-  (word, last) = (at - 2, at - 1)
-  if is_dash(tokens, last) {
-    return touches(tokens, last) and starts_with_digit(tokens, word)
-  }
-
-  is_mark(tokens, last, ".")
-    and is_among(tokens, word, number_labels)
-    and not is_capitals(tokens, word, 2)
-    and (is_mark(tokens, word - 1, "(")
-      or (is_mark(tokens, word - 1, ".,;") and not touches(tokens, word)))
 }
 
 // Whether the line above ends as "12(3),", "2020;395:" or "PMID:" does, or as "Knopf," or "May"

@@ -6,7 +6,7 @@ import ./set_aside { belongs_among_names, is_shown }
 import ./tokens { Token }
 import ./words {
   after_period, has_digit, is_among, is_capitalized, is_capitals, is_dash, is_mark, letter_count,
-  starts_lower, touches, vocabulary, word_at,
+  particles, starts_lower, touches, vocabulary, word_at,
 }
 
 pub type NameOrder =
@@ -28,11 +28,6 @@ pub fn Name.end(self) -> Size { @start + @roles.size }
 pub fn Name.extend_to(edit self, end: Size, role: Role) { @roles.grow_to(end - @start, role) }
 
 pub fn Name.may_end(edit self, doubt: Int = 0) { @endings.push(Ending { end: @end(), doubt }) }
-
-pub const particles = vocabulary("""
-  van von vom der den de del della dell di da das do dos du la le les el al ten ter te zu zur bin ibn
-  ben af av op 't van't y
-  """)
 
 const suffixes = vocabulary("jr sr ii iii iv 2nd 3rd 4th")
 

@@ -4,11 +4,12 @@
 import ./access_dates { access_phrase_end }
 import ./labels { label_at }
 import ./notes { find_notes, holds_year }
-import ./numbers { is_month, is_year }
+import ./numbers { is_month, is_year, number_labels }
 import ./tokens { Token }
 import ./words {
-  after_period, has_digit, starts_lower, is_among, is_capitalized, is_capitals, is_dash, is_link,
-  is_mark, letter_count, starts_with_digit, touches, vocabulary, word_at,
+  after_period, closing_quote, has_digit, is_among, is_capitalized, is_capitals, is_dash, is_link,
+  is_mark, last_before_quote, letter_count, starts_lower, starts_with_digit, touches, vocabulary,
+  word_at,
 }
 
 pub type Prose = title | venue | other
@@ -27,9 +28,6 @@ const venue_abbreviations = vocabulary("""
   mol mon nat natl netw neurol neurosci nutr oncol oper pharm pharmacol phys physiol pract proc
   psychol recognit rep res resour rev sci soc softw struct symp syst technol theor trans univ
   """)
-
-// With a period and a number after it, one of these starts a volume, an issue or pages.
-pub const number_labels = vocabulary("vol vols no p pp")
 
 const volume_labels = vocabulary("vol vols")
 const issue_labels = vocabulary("no nos issue")
@@ -236,30 +234,10 @@ pub fn closes_quoted_title(tokens: [Token], start: Size, at: Size) -> Bool {
 pub fn quoted_sentence_end(tokens: [Token], start: Size) -> Size? {
   if not is_mark(tokens, start, `"'`) or is_mark(tokens, start - 1, `"'`) { return none }
   close = try closing_quote(tokens, start)
-  last = if is_mark(tokens, close - 1, `"'`) { close - 2 } else { close - 1 }
+  last = last_before_quote(tokens, close)
   goes_on = is_abbreviation(tokens, last - 1) and starts_lower(tokens, close + 1)
   has_period = (is_mark(tokens, last, ".") and not goes_on) or is_mark(tokens, close + 1, ".")
   if has_period { close + 1 } else { none }
-}
-
-// Passes over inner quotations, and the apostrophe in "the students’ view".
-pub fn closing_quote(tokens: [Token], start: Size) -> Size? {
-  var depth = 1
-  for at in start + 1..tokens.size {
-    if tokens[at].kind != tokens[start].kind { continue }
-    if not touches(tokens, at) and touches(tokens, at + 1) {
-      depth += 1
-      continue
-    }
-
-    is_apostrophe = is_mark(tokens, at, "'")
-      and tokens[at - 1].key.ends_with("s")
-      and word_at(tokens, at + 1) is not none
-    if not is_apostrophe { depth -= 1 }
-    if depth == 0 { return at }
-  }
-
-  none
 }
 
 // A quoted title, and then text that ends in numbers, is an article and not one long title. That's

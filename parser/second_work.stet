@@ -2,14 +2,11 @@
 // anything, so an entry that lacks a field could otherwise take it from the next one, unflagged.
 
 import ./authors { read_authors, starts_with_bare_name, starts_with_person }
-import ./boundaries { is_linking_word, starts_with_in }
 import ./details { find_details }
 import ./labels { mark_at }
-import ./lines { could_end_entry, could_start_entry, is_joint, opens_with_name, starts_with_names }
-import ./links { word_end }
+import ./lines { could_end_entry, could_start_entry, opens_with_name, starts_with_names }
 import ./matching { Reading, best_reading }
-import ./numbers { is_roman, is_year, year_ends }
-import ./own_numbers { needs_number }
+import ./numbers { is_roman, is_year, needs_number, year_ends }
 import ./people { Ending, NameOrder }
 import ./prose {
   announces_venue, ends_sentence, expects_more, is_in_shortened_name, is_initial, starts_note,
@@ -18,8 +15,9 @@ import ./roles { Role }
 import ./style { Style }
 import ./tokens { Token }
 import ./words {
-  after_period, is_bracket, is_link, is_mark, letter_count, starts_lower, starts_with_digit,
-  touches, vocabulary, word_at,
+  after_period, is_bracket, is_joint, is_link, is_linking_word, is_mark, last_before_quote,
+  letter_count, starts_lower, starts_with_digit, starts_with_in, touches, vocabulary, word_at,
+  word_end,
 }
 
 // These are numbered or lettered, as in "Part II" and "Vitamin D", and so pass for "Smith JA".
@@ -74,7 +72,7 @@ pub fn second_label_start(tokens: [Token], reading: Reading, style: Style) -> Si
 // Returns where an entry could start after a label or a mark. After a period or a link, almost
 // anything could be one.
 fn label_end(tokens: [Token], at: Size) -> Size? {
-  last = if is_mark(tokens, at - 1, `"'`) { at - 2 } else { at - 1 }
+  last = last_before_quote(tokens, at)
   is_after_stop = is_mark(tokens, last, ".?!") or is_link(tokens, last)
   if (touches(tokens, at) and (not is_after_stop or word_at(tokens, at) is not none))
       or is_joint(tokens, at - 1)
@@ -120,7 +118,7 @@ fn is_free_text(roles: [Role], at: Int) -> Bool {
 
 // Unlike any period, the one after an initial or a word such as "vol" doesn't count.
 fn follows_sentence(tokens: [Token], at: Size) -> Bool {
-  last = if is_mark(tokens, at - 1, `"'`) { at - 2 } else { at - 1 }
+  last = last_before_quote(tokens, at)
   if touches(tokens, at) or not is_mark(tokens, last, ".?!") { return false }
 
   // The letter in "vitamin D." isn't an initial, as that in "by D." is.

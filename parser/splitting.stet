@@ -5,11 +5,11 @@ import ./boundaries { Piece, join_wrapped }
 import ./lines { Line, could_end_entry }
 import ./matching { read_entry }
 import ./one_word_authors { opens_with_inverted_name }
-import ./people { Name, particles }
+import ./people { Name }
 import ./style { Style }
 import ./tokens { Token }
 import ./unexplained { settle_unexplained }
-import ./words { is_among, is_capitalized, is_mark, starts_lower }
+import ./words { is_among, is_capitalized, is_mark, particles, starts_lower }
 import ./wrapped_authors { without_wrapped_authors }
 
 // Trying every run of lines would take cubic time on text that isn't a list. So a run that's tried

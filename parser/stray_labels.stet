@@ -3,20 +3,20 @@
 // either side.
 
 import ./authors { starts_with_person }
-import ./boundaries { is_linking_word, rests_on_bare_name }
-import ./headings { starts_line }
+import ./boundaries { rests_on_bare_name }
 import ./labels { Label, label_at, mark_at }
 import ./layout { lay_out_with }
-import ./lines { Line, could_start_entry, is_joint, starts_with_names }
+import ./lines { Line, could_start_entry, starts_with_names }
 import ./matching { Reading, read_entry }
 import ./notes { find_notes, holds_year }
-import ./numbers { month_ends }
-import ./own_numbers { is_lone_number, needs_number }
+import ./numbers { month_ends, needs_number }
+import ./own_numbers { is_lone_number }
 import ./splitting { max_doubtful_lines, max_likely_lines }
 import ./style { Style }
 import ./tokens { Kind, Token }
-import ./unexplained { is_period }
-import ./words { is_bracket, is_mark, starts_with_digit }
+import ./words {
+  is_bracket, is_joint, is_linking_word, is_mark, is_period, starts_line, starts_with_digit,
+}
 
 // The kinds of a label's first and last tokens, and what's between them.
 type Form { first: Kind, last: Kind, has_number: Bool }

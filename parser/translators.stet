@@ -4,12 +4,12 @@ import ./prose {
   ends_sentence, is_abbreviation, is_initial, max_place_tokens, starts_imprint, starts_note,
 }
 import ./tokens { Token }
-import ./words { is_among, is_capitalized, is_mark, starts_lower, vocabulary }
+import ./words { is_among, is_capitalized, is_mark, last_before_quote, starts_lower, vocabulary }
 
 const credit_words = vocabulary("edited translated")
 
 pub fn starts_credit(tokens: [Token], at: Int) -> Bool {
-  stop = if is_mark(tokens, at - 1, `"'`) { at - 2 } else { at - 1 }
+  stop = last_before_quote(tokens, at)
   is_mark(tokens, stop, ".?!")
     and is_among(tokens, at, credit_words)
     and is_capitalized(tokens, at)

@@ -2,7 +2,7 @@
 // neither as more of that entry nor as a new one. It's an entry of its own if it opens with a name
 // or holds a year, and otherwise it's the end of the entry above.
 
-import ./boundaries { Piece, starts_with_in }
+import ./boundaries { Piece }
 import ./lines { Line, could_end_entry, could_start_entry, opens_with_name, starts_with_names }
 import ./matching { Reading, read_entry }
 import ./notes { find_notes, holds_year }
@@ -11,7 +11,7 @@ import ./people { read_person }
 import ./prose { could_close_field, starts_note }
 import ./style { Style }
 import ./tokens { Token }
-import ./words { is_link, is_mark, word_at }
+import ./words { is_link, is_mark, is_period, starts_with_in, word_at }
 
 // Reading an entry up to each break in a list of a thousand authors would take quadratic time. Any
 // other entry has fewer breaks than this.
@@ -104,11 +104,6 @@ fn follows_end(tokens: [Token], in_note: [Bool], at: Size) -> Bool {
   is_open =
     is_link(tokens, last) and (tokens[last].text.ends_with(",") or tokens[last].text.ends_with(";"))
   could_end_entry(tokens, last) and not is_open and (not in_note[at] or starts_note(tokens, at))
-}
-
-// It may be inside a closing quote.
-pub fn is_period(tokens: [Token], at: Int) -> Bool {
-  is_mark(tokens, at, ".") or (is_mark(tokens, at, `"'`) and is_mark(tokens, at - 1, "."))
 }
 
 // Returns how far the style explains a piece that fits it.

@@ -1,5 +1,5 @@
-// Small questions about tokens. Each takes any position, and answers no for one that's out of
-// range, so that callers can look ahead and behind freely.
+// Small questions about tokens. One that takes an Int for its position answers no if that's out of
+// range, so that callers can look ahead and behind freely. numbers.stet has those about numbers.
 
 import unicode
 import ./tokens { Token }
@@ -7,7 +7,15 @@ import ./tokens { Token }
 // Makes a vocabulary from lower-case words with spaces between them.
 pub fn vocabulary(words: Str) -> Set<Text> { Set.of(words.words().map(word => word.lower_ascii())) }
 
+const linking_words = vocabulary("also and at by cf for from in of on see the to with")
+
 pub const meeting_words = vocabulary("conf conference meeting proc proceedings symposium workshop")
+
+// These may be part of a family name, as in "van der Berg".
+pub const particles = vocabulary("""
+  van von vom der den de del della dell di da das do dos du la le les el al ten ter te zu zur bin ibn
+  ben af av op 't van't y
+  """)
 
 pub fn word_at(tokens: [Token], at: Int) -> Str? {
   token = try tokens.get(at)
@@ -39,6 +47,31 @@ pub fn is_link(tokens: [Token], at: Int) -> Bool { tokens.get(at)?.kind is some(
 
 // Whether the token has no white space before it.
 pub fn touches(tokens: [Token], at: Int) -> Bool { tokens.get(at)?.gap is some(:touching) }
+
+pub fn starts_line(tokens: [Token], at: Size) -> Bool {
+  at == 0 or tokens.get(at)?.gap is some(:new_line | :blank_line)
+}
+
+pub fn ends_line(tokens: [Token], end: Size) -> Bool {
+  end == tokens.size or starts_line(tokens, end)
+}
+
+pub fn is_on_one_line(tokens: [Token], start: Size, end: Size) -> Bool {
+  for at in start + 1..end {
+    if starts_line(tokens, at) { return false }
+  }
+
+  true
+}
+
+// Returns where the next white space is.
+pub fn word_end(tokens: [Token], start: Size) -> Size {
+  claim start < result
+
+  var end = start + 1
+  while touches(tokens, end) { end += 1 }
+  end
+}
 
 pub fn has_digit(tokens: [Token], at: Int) -> Bool {
   word_at(tokens, at) is some(word) and word.bytes.any(byte => byte.is_digit())
@@ -73,9 +106,71 @@ pub fn is_capitals(tokens: [Token], at: Int, max_letters: Int) -> Bool {
     and word.char_list().all(c => unicode.is_upper(c) or not unicode.is_letter(c))
 }
 
+// Whether the token joins what's before it to what's after it, as a comma does.
+pub fn is_joint(tokens: [Token], at: Int) -> Bool {
+  is_mark(tokens, at, ",;:&(") or is_dash(tokens, at) or is_and(tokens, at)
+}
+
+// Not "und" or "et", which only join names once a style is reading them.
+pub fn is_and(tokens: [Token], at: Int) -> Bool {
+  tokens.get(at) is some(token) and token.kind is :word and token.key == "and"
+}
+
+// A name after such a word is part of a sentence, as in "Comment on Smith, J.".
+pub fn is_linking_word(tokens: [Token], at: Int) -> Bool {
+  is_among(tokens, at, linking_words) and not is_capitals(tokens, at, 2)  // As in "Toronto, ON".
+}
+
+// Such as "In Proceedings of CHI", which would pass for an organization.
+pub fn starts_with_in(tokens: [Token], at: Size) -> Bool {
+  tokens[at].text == "In" and is_capitalized(tokens, at + 1)
+}
+
+// Such as "//a.org", "cats/dogs" or "A.org/b". But "Amazon.com" and "ISO/IEC" may start an entry.
+pub fn is_path(word: [Token]) -> Bool {
+  has_host = word.find_where(token => token.kind is :mark('/')) is some(slash)
+    and (starts_lower(word, 0) or is_mark(word, slash - 2, "."))
+
+  has_host
+    or is_mark(word, 0, "/.")
+    or is_mark(word, word.size - 1, "/")
+    or (is_dash(word, 0) and word_at(word, 1) is not none)
+}
+
 // Returns the position after the period that's at `at`, or `at` if there's none.
 pub fn after_period(tokens: [Token], at: Size) -> Size {
   if is_mark(tokens, at, ".") { at + 1 } else { at }
+}
+
+// Returns the last token before `end`, or the one before that if it's a closing quote. A sentence's
+// mark may be inside its quotes.
+pub fn last_before_quote(tokens: [Token], end: Int) -> Int {
+  if is_mark(tokens, end - 1, `"'`) { end - 2 } else { end - 1 }
+}
+
+// It may be inside a closing quote.
+pub fn is_period(tokens: [Token], at: Int) -> Bool {
+  is_mark(tokens, last_before_quote(tokens, at + 1), ".")
+}
+
+// Passes over inner quotations, and the apostrophe in "the students’ view".
+pub fn closing_quote(tokens: [Token], start: Size) -> Size? {
+  var depth = 1
+  for at in start + 1..tokens.size {
+    if tokens[at].kind != tokens[start].kind { continue }
+    if not touches(tokens, at) and touches(tokens, at + 1) {
+      depth += 1
+      continue
+    }
+
+    is_apostrophe = is_mark(tokens, at, "'")
+      and tokens[at - 1].key.ends_with("s")
+      and word_at(tokens, at + 1) is not none
+    if not is_apostrophe { depth -= 1 }
+    if depth == 0 { return at }
+  }
+
+  none
 }
 
 // Returns where the first of the phrases that's at `at` ends. A phrase has a space between each two

@@ -2,13 +2,13 @@
 // authors, which may well score better than the whole.
 
 import ./authors { read_authors, starts_with_person }
-import ./lines { Line, could_end_entry, is_joint, publishing_words, starts_with_place }
+import ./lines { Line, could_end_entry, publishing_words, starts_with_place }
 import ./matching { read_entry }
 import ./people { read_person }
 import ./splitting { max_doubtful_lines, max_likely_lines }
 import ./style { Style }
 import ./tokens { Token }
-import ./words { is_among, is_capitals, is_dash }
+import ./words { is_among, is_capitals, is_dash, is_joint }
 
 // Leaves out the lines that go on with an entry's authors, after the first of them, if the entry
 // opens with a person's name and fits the style.

@@ -2,18 +2,18 @@
 // Its pieces become tokens that touch, so no later step sees a line break there.
 
 import ./dividers { divider_end }
-import ./headings { heading_end, starts_line }
+import ./headings { heading_end }
 import ./layout { heading_size, lay_out }
 import ./lines { Line, could_start_entry, starts_with_names }
 import ./lines_below_links { has_other_labels, starts_entry_below_link }
-import ./links { could_start_link, goes_on, is_unfinished, joined, max_scheme_tokens, word_end }
+import ./links { could_start_link, goes_on, is_unfinished, joined, max_scheme_tokens }
 import ./page_numbers { skipping }
 import ./prose { is_note_word }
 import ./spans { Span, unwrap }
 import ./tokens {
   Mends, Token, are_in_order, are_pieces_of, is_in_a_token, is_visible, starts_link, tokenize,
 }
-import ./words { is_link, is_mark, word_at }
+import ./words { is_link, is_mark, starts_line, word_at, word_end }
 
 // A line break after an unfinished link. `start` is the link's first token since the last break
 // that it could have ended at, and `below` is the first token of the next line.
