@@ -8,7 +8,8 @@ import ./lines {
 import ./matching { read_entry }
 import ./numbers { has_year, is_year }
 import ./one_word_authors { opens_with_inverted_name }
-import ./prose { announces_venue, ends_sentence }
+import ./periods { ends_sentence }
+import ./prose { announces_venue }
 import ./style { Style }
 import ./tokens { Token }
 import ./words {

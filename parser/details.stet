@@ -1,13 +1,12 @@
 // Recognizes a book's details, which are the sentences that may stand between its title and its
 // publisher: a credit, an edition, the first edition's year, and a volume.
 
-import ./editions { edition_end }
+import ./editions { edition_end, starts_edition }
 import ./lines { starts_with_place }
+import ./note_words { starts_note }
 import ./numbers { is_year, volume_ends }
-import ./prose {
-  ending_doubt, expects_more, is_abbreviation, is_in_shortened_name, is_initial, passing_doubt,
-  starts_edition, starts_imprint, starts_note,
-}
+import ./periods { expects_more, is_abbreviation, is_in_shortened_name, is_initial }
+import ./prose { ending_doubt, passing_doubt, starts_imprint }
 import ./roles { Role }
 import ./tokens { Token }
 import ./words {

@@ -1,11 +1,13 @@
 // Recognizes an edition, such as "2nd ed.", "Rev. and enl. ed." or "Second Edition".
 
-import ./prose { edition_words, is_abbreviation, is_initial }
+import ./periods { is_abbreviation, is_initial }
 import ./tokens { Token }
 import ./words {
   after_period, has_digit, is_among, is_capitalized, is_mark, letter_count, starts_lower,
   starts_with_digit, vocabulary, word_at,
 }
+
+pub const edition_words = vocabulary("ed edn edition")
 
 const describing_words = vocabulary("""
   first second third fourth fifth sixth seventh eighth ninth tenth eleventh twelfth
@@ -45,6 +47,11 @@ pub fn edition_end(tokens: [Token], start: Size) -> Size? {
 pub fn edition_ends(tokens: [Token], start: Size) -> List<Size> {
   end = edition_end(tokens, start) else return []
   if is_abbreviation(tokens, end - 1) { [after_period(tokens, end)] } else { [end] }
+}
+
+// Such as "2nd ed.".
+pub fn starts_edition(tokens: [Token], at: Size) -> Bool {
+  starts_with_digit(tokens, at) and is_among(tokens, at + 1, edition_words)
 }
 
 // Other words may come before the "ed.", as in "50th anniversary ed." and "1st Amer. ed.".

@@ -3,14 +3,14 @@
 
 import ./authors { read_authors }
 import ./contributors { Job, opening_at, read_names, read_names_and_job, with_job }
-import ./editions { edition_end }
+import ./editions { edition_end, edition_words }
 import ./entries { Part }
 import ./imprints { Run, find_imprint }
 import ./links { find_links }
 import ./matching { Reading, Stretch }
 import ./patterns { Contents }
 import ./people { Name, NameOrder }
-import ./prose { edition_words, ends_sentence }
+import ./periods { ends_sentence }
 import ./roles { Role }
 import ./tokens { Token }
 import ./words {

@@ -1,8 +1,9 @@
 // Finds pages that a reading has taken for free text. prose.stet keeps a venue from ending in them,
 // but not from going on to a place or a publisher.
 
+import ./note_words { starts_note }
 import ./numbers { is_month, is_year, pages_ends }
-import ./prose { ends_sentence, starts_note }
+import ./periods { ends_sentence }
 import ./roles { Role }
 import ./tokens { Token }
 import ./words {

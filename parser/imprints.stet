@@ -4,10 +4,10 @@
 import ./details { is_inside_name }
 import ./lines { is_region }
 import ./links { could_start_link }
+import ./note_words { is_note_word }
 import ./numbers { is_month, is_year }
-import ./prose {
-  ends_sentence, expects_more, is_abbreviation, is_in_shortened_name, is_note_word, starts_imprint,
-}
+import ./periods { ends_sentence, expects_more, is_abbreviation, is_dotted, is_in_shortened_name }
+import ./prose { starts_imprint }
 import ./publishers { city_end, is_known_place }
 import ./tokens { Token }
 import ./words {
@@ -101,10 +101,9 @@ fn closes_sentence(tokens: [Token], start: Size, at: Size) -> Bool {
   if is_mark(tokens, at, "?!") or is_among(tokens, word - 2, part_labels) { return true }
 
   // As in "Comput. Sci. Berlin: Springer" and "Washington, D.C. New York: ACM".
-  is_dotted = touches(tokens, word) and is_mark(tokens, word - 1, ".")
   if starts_imprint(tokens, next)
       and word > start
-      and (is_dotted or not expects_more(tokens, word)) {
+      and (is_dotted(tokens, word) or not expects_more(tokens, word)) {
     return true
   }
 

@@ -2,8 +2,8 @@
 // onto a line of its own.
 
 import ./lines { Line, could_end_entry, could_start_entry, opens_with_name, starts_with_names }
+import ./note_words { starts_note }
 import ./numbers { month_ends }
-import ./prose { starts_note }
 import ./tokens { Token }
 import ./words {
   has_digit, is_among, is_capitals, is_mark, is_on_one_line, starts_line, touches, vocabulary,

@@ -5,8 +5,8 @@ import ./lines {
   Chance, Line, chance_at, could_be_heading, could_end_entry, find_lines, opens_with_name,
   starts_with_names,
 }
+import ./note_words { starts_note }
 import ./notes { find_notes }
-import ./prose { starts_note }
 import ./tokens { Token }
 import ./words {
   is_among, is_capitalized, is_capitals, is_mark, letter_count, particles, phrase_end, starts_line,

@@ -2,7 +2,9 @@
 // the end of the one above, whatever the style.
 
 import ./authors { starts_with_person }
+import ./note_words { starts_note }
 import ./people { NameOrder, read_person }
+import ./periods { expects_more }
 import ./prose
 import ./tokens { Token }
 import ./words {
@@ -97,7 +99,7 @@ pub fn chance_at(tokens: [Token], at: Size, follows_short_line: Bool) -> Chance 
 
 pub fn could_end_entry(tokens: [Token], last: Int) -> Bool {
   if is_mark(tokens, last, ".") {
-    return not prose.expects_more(tokens, last - 1) or ends_with_region(tokens, last)
+    return not expects_more(tokens, last - 1) or ends_with_region(tokens, last)
   }
 
   if is_mark(tokens, last, `"'`) { return not is_mark(tokens, last - 1, ",") }
@@ -112,7 +114,7 @@ fn ends_with_region(tokens: [Token], last: Int) -> Bool {
 pub fn could_start_entry(tokens: [Token], at: Size) -> Bool {
   is_like_3m = starts_with_digit(tokens, at) and tokens[at].key != tokens[at].text
   (is_capitalized(tokens, at) or is_like_3m or is_mark(tokens, at, `"'`))
-    and not prose.starts_note(tokens, at)
+    and not starts_note(tokens, at)
 }
 
 // Whether a dash for repeated authors, or a person's name in some order, starts here.
@@ -146,8 +148,8 @@ pub fn opens_with_name(tokens: [Token], at: Size) -> Bool {
   end = read_person(tokens, at, :given_family, is_first: true)?.end() else return false
   (is_mark(tokens, end, ".,") or word_at(tokens, end) == "and")
     and end + 1 < tokens.size
-    and not prose.starts_note(tokens, at)
-    and not prose.starts_note(tokens, end + 1)
+    and not starts_note(tokens, at)
+    and not starts_note(tokens, end + 1)
     and not starts_with_place(tokens, at)
     and starts_with_person(tokens, at, :given_family)
     and not tokens[at..end].any(token => publishing_words.has(token.key))

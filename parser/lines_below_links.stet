@@ -5,10 +5,11 @@ import ./dividers { divider_end }
 import ./headings { heading_end }
 import ./labels { mark_at }
 import ./lines { Line, could_start_entry, opens_with_name, starts_with_names }
-import ./notes { find_notes, holds_year }
+import ./note_words { is_note_word, starts_note }
+import ./notes { find_notes, holds_year, last_sentence_start }
 import ./numbers { date_ends, is_code, is_month, is_year, year_ends }
 import ./own_numbers { is_lone_number }
-import ./prose { is_initial, is_note_word, last_sentence_start, starts_note }
+import ./periods { is_initial }
 import ./splitting { max_doubtful_lines }
 import ./tokens { Token }
 import ./words {

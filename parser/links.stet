@@ -3,8 +3,8 @@
 
 import unicode
 import ./entries { Part }
+import ./note_words { is_note_word, starts_note }
 import ./numbers { is_just_years }
-import ./prose { is_note_word, starts_note }
 import ./roles { Role }
 import ./spans { Span }
 import ./tokens { Token, is_bare_doi, starts_link }

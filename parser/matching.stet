@@ -8,8 +8,10 @@ import unicode
 import ./access_dates { after_closing_mark, find_access_dates, passed_date_end }
 import ./authors { read_authors, starts_with_person }
 import ./details { can_start_publisher, can_start_title, details_ends, starts_detail }
-import ./editions { edition_ends }
+import ./editions { edition_ends, starts_edition }
 import ./hidden_pages { hidden_pages_start }
+import ./note_words { starts_note }
+import ./notes { last_sentence_start }
 import ./numbers
 import ./patterns { Contents, Pattern, Slot, Step }
 import ./people { Ending, NameOrder }
@@ -172,11 +174,11 @@ fn best_finish(tokens: [Token], routes: [Route]) -> (Route, Bool)? {
   }
 
   if routes.is_empty() { return none }
-  last_sentence = prose.last_sentence_start(tokens)
+  last_sentence = last_sentence_start(tokens)
   var best: (Route, Bool)? = none
   for route in routes {
     at = if is_extra_period(tokens, route.at) { route.at + 1 } else { route.at }
-    starts_note = prose.starts_note(tokens, at)
+    starts_note = starts_note(tokens, at)
     if touches(tokens, at) and not starts_note { continue }
 
     has_only_notes = (starts_note or is_mark(tokens, at, "([")) and at > last_sentence
@@ -432,7 +434,7 @@ fn omission_doubt(tokens: [Token], at: Size, c: Char) -> Int? {
   if is_mark(tokens, at - 1, `"'`) and is_mark(tokens, at - 2, ".?!") { return 0 }
   if is_mark(tokens, at - 1, ".") or is_dash(tokens, at - 1) { return 0 }
   is_before_year = is_mark(tokens, at, "(") and numbers.is_year(tokens, at + 1)
-  is_at_end = at == tokens.size or prose.starts_note(tokens, at)
+  is_at_end = at == tokens.size or starts_note(tokens, at)
   if is_before_year or is_at_end { missing_period_doubt } else { none }
 }
 
@@ -491,7 +493,7 @@ fn score_of(step: Step) -> Int {
 // Other text could be anything, so it only scores if it starts as an edition does.
 fn score_of_prose(tokens: [Token], at: Size, kind: Prose) -> Int {
   if kind is not :other { return field_score }
-  if prose.starts_edition(tokens, at) { edition_score } else { 0 }
+  if starts_edition(tokens, at) { edition_score } else { 0 }
 }
 
 // The claims are written in terms of these definitions.

@@ -1,13 +1,15 @@
 // Finds links, and notes such as "Accessed 4 May 2019", whose years say nothing about a work.
 
+import ./labels { label_at }
 import ./lines { could_end_entry, could_start_entry }
 import ./links { ends_unfinished }
+import ./note_words { is_note_word, starts_note }
 import ./numbers { is_code, is_day, is_month, is_year, year_ends }
-import ./prose { ends_sentence, is_note_word, starts_note }
+import ./periods { ends_sentence }
 import ./tokens { Token }
 import ./words {
-  after_period, ends_line, is_bracket, is_dash, is_link, is_mark, is_path, starts_lower, touches,
-  word_at, word_end,
+  after_period, ends_line, has_digit, is_bracket, is_capitalized, is_dash, is_link, is_mark,
+  is_path, letter_count, starts_lower, touches, word_at, word_end,
 }
 
 // Returns, for each token, whether it's part of a link or a note.
@@ -123,4 +125,39 @@ fn bracket_end(tokens: [Token], at: Size) -> Size? {
 
 fn could_end_note(tokens: [Token], end: Size) -> Bool {
   ends_line(tokens, end) or starts_note(tokens, end) or is_mark(tokens, end, "([")
+}
+
+// Returns a position after which no sentence starts, other than a note. An entry that goes on past
+// its style's end is still explained if it only has such notes left.
+pub fn last_sentence_start(tokens: [Token]) -> Size {
+  var has_odd_start = false
+  for start in reverse 1..tokens.size {
+    if not ends_sentence(tokens, start - 1) and not is_link(tokens, start - 1) { continue }
+    at = after_label(tokens, start)
+    is_sentence = is_capitalized(tokens, at) and not has_digit(tokens, at)
+    if is_dash(tokens, at) and is_mark(tokens, at + 1, ".,") { return start }
+    if is_sentence and not is_note_word(tokens, at) { return start }
+
+    // So could another entry, at a quote or a name like "3M". Checking each would take quadratic
+    // time.
+    if not has_odd_start and could_start_oddly(tokens, at) {
+      has_odd_start = true
+      if holds_year(tokens[at..], find_notes(tokens[at..])) { return start }
+    }
+  }
+
+  0
+}
+
+// Passes over a bullet, or a label that ends in a bracket. A note may go on with "4 May" or a dash.
+fn after_label(tokens: [Token], at: Size) -> Size {
+  label = label_at(tokens, at) else return at
+  is_plain = is_mark(tokens, label.end - 1, ")]") or tokens[at].kind is :mark(_)
+  if is_plain and not label.is_like_year() { label.end } else { at }
+}
+
+// The second half of a wrapped link may start like "3M" too, but has no space after it.
+fn could_start_oddly(tokens: [Token], at: Size) -> Bool {
+  is_mark(tokens, at, `"'`)
+    or (has_digit(tokens, at) and letter_count(tokens, at) > 0 and is_capitalized(tokens, at + 1))
 }

@@ -36,3 +36,8 @@ test "one outside them does" {
 
   expect has_year(text)
 }
+
+test "notes aren't sentences" {
+  expect last_sentence_start(tokenize("Cats. Nature. Accessed May 3. https://a.org PMID: 1")) == 2
+  expect last_sentence_start(tokenize("Cats. https://a.org Read this")) == 3
+}

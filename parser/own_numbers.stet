@@ -7,9 +7,10 @@ import ./layout { heading_size }
 import ./lines { Line, Mark, could_end_entry, opens_with_name, starts_with_names }
 import ./lines_below_links { has_other_labels, starts_entry_below_link }
 import ./links { could_start_link, find_link_tokens, joined, max_scheme_tokens, opens_note }
+import ./note_words { is_note_word, starts_note }
 import ./numbers { date_ends, is_month, is_year, needs_number, volume_ends }
 import ./page_numbers { is_short_number, leaving_out, skipping }
-import ./prose { is_abbreviation, is_note_word, starts_note }
+import ./periods { is_abbreviation }
 import ./spans { Span }
 import ./tokens { Token, is_bare_doi, tokenize }
 import ./words {

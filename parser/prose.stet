@@ -1,10 +1,13 @@
 // Judges where free text, such as a title or a venue, can start and end. A period is the hard case,
 // since it may end a field, an abbreviation or a sentence inside a title.
 
-import ./access_dates { access_phrase_end }
-import ./labels { label_at }
-import ./notes { find_notes, holds_year }
+import ./editions { starts_edition }
+import ./note_words { closes_entry, is_note_word }
 import ./numbers { is_month, is_year, number_labels }
+import ./periods {
+  ends_sentence, expects_more, is_abbreviation, is_dotted, is_in_shortened_name, is_initial,
+  is_venue_abbreviation, leading_abbreviations,
+}
 import ./tokens { Token }
 import ./words {
   after_period, closing_quote, has_digit, is_among, is_capitalized, is_capitals, is_dash, is_link,
@@ -14,33 +17,11 @@ import ./words {
 
 pub type Prose = title | venue | other
 
-// Something always follows these, so their periods never end a field.
-const leading_abbreviations = vocabulary("dr mr mrs ms mt prof st vs vol vols pp")
-
-// These often end a field, and then keep their periods.
-const closing_abbreviations = vocabulary("al co corp ed eds etc inc jr ltd sr")
-
-// So do these, if they have a capital, but the field is nearly always a venue.
-const venue_abbreviations = vocabulary("""
-  acad adv am amer anal ann annu appl artif assoc astron behav biochem biol biomed biotechnol bull
-  cardiovasc chem clin cogn commun comput conf dept distrib dyn ecol econ educ electr eng environ
-  epidemiol evol exp geophys immunol inf inst int intell knowl lett mach manag mech microbiol min
-  mol mon nat natl netw neurol neurosci nutr oncol oper pharm pharmacol phys physiol pract proc
-  psychol recognit rep res resour rev sci soc softw struct symp syst technol theor trans univ
-  """)
-
 const volume_labels = vocabulary("vol vols")
 const issue_labels = vocabulary("no nos issue")
 
 // An article's number stands in for its pages.
 const page_labels = vocabulary("p pp article")
-
-pub const edition_words = vocabulary("ed edn edition")
-
-// These start a note on where the work can be found.
-const note_words = vocabulary("""
-  accessed available doi epub isbn issn pmcid pmid retrieved url viewed
-  """)
 
 // This is enough for "Upper Saddle River, N.J., U.S.A.".
 pub const max_place_tokens = 16
@@ -81,11 +62,6 @@ pub fn can_start_after_in(tokens: [Token], at: Size) -> Bool {
     and labeled_number_end(tokens, at, number_labels) is none
 }
 
-// Such as "2nd ed.".
-pub fn starts_edition(tokens: [Token], at: Size) -> Bool {
-  starts_with_digit(tokens, at) and is_among(tokens, at + 1, edition_words)
-}
-
 // How unlikely it is that the text stops just before `end`, or none if it can't.
 pub fn ending_doubt(tokens: [Token], end: Size, prose: Prose) -> Int? {
   last = end - 1
@@ -105,6 +81,21 @@ pub fn ending_doubt(tokens: [Token], end: Size, prose: Prose) -> Int? {
       and (is_in_shortened_name(tokens, word) or ends_start_of_journal(tokens, word)))
   owns_period = is_abbreviation(tokens, word) and not is_doubtful
   (if is_doubtful { 2 } else { 0 }) + (if keeps_period == owns_period { 0 } else { 1 })
+}
+
+// The period in "U.S. policy" can't end a field, though the one in "the U.S. Nature" may.
+fn can_stop_at_period(tokens: [Token], period: Size) -> Bool {
+  word = period - 1
+  if is_among(tokens, word, leading_abbreviations) and not is_capitals(tokens, word, 4) {
+    return false
+  }
+
+  continues = word_at(tokens, period + 1) is some(next)
+    and next == next.lower_ascii()
+    and starts_lower(tokens, period + 1)
+    and not is_note_word(tokens, period + 1)
+
+  not (is_initial(tokens, word) and continues)
 }
 
 // How unlikely it is that the text goes on past the token at `at`.
@@ -262,102 +253,6 @@ pub fn is_lone_year(tokens: [Token], at: Size) -> Bool {
     and not follows_volume
 }
 
-// Whether nothing is left but a period and notes.
-fn closes_entry(tokens: [Token], end: Size) -> Bool {
-  next = after_period(tokens, end)
-  next == tokens.size or starts_note(tokens, next)
-}
-
-pub fn ends_sentence(tokens: [Token], at: Int) -> Bool {
-  is_mark(tokens, at, ".") and not touches(tokens, at + 1) and not is_abbreviation(tokens, at - 1)
-}
-
-// Whether the token is a period that could be a field's last, as that of "Co." but not "Proc.".
-pub fn could_close_field(tokens: [Token], at: Int) -> Bool {
-  ends_sentence(tokens, at) or is_among(tokens, at - 1, closing_abbreviations)
-}
-
-// Whether a note such as "Retrieved from …" or a link starts here, perhaps after a comma.
-pub fn starts_note(tokens: [Token], at: Size) -> Bool {
-  start = if is_mark(tokens, at, ",") { at + 1 } else { at }
-  is_link(tokens, start)
-    or is_note_word(tokens, start)
-    or (is_mark(tokens, start, ";([") and access_phrase_end(tokens, start + 1) is not none)
-}
-
-// Returns a position after which no sentence starts, other than a note. An entry that goes on past
-// its style's end is still explained if it only has such notes left.
-pub fn last_sentence_start(tokens: [Token]) -> Size {
-  var has_odd_start = false
-  for start in reverse 1..tokens.size {
-    if not ends_sentence(tokens, start - 1) and not is_link(tokens, start - 1) { continue }
-    at = after_label(tokens, start)
-    is_sentence = is_capitalized(tokens, at) and not has_digit(tokens, at)
-    if is_dash(tokens, at) and is_mark(tokens, at + 1, ".,") { return start }
-    if is_sentence and not is_note_word(tokens, at) { return start }
-
-    // So could another entry, at a quote or a name like "3M". Checking each would take quadratic
-    // time.
-    if not has_odd_start and could_start_oddly(tokens, at) {
-      has_odd_start = true
-      if holds_year(tokens[at..], find_notes(tokens[at..])) { return start }
-    }
-  }
-
-  0
-}
-
-// Passes over a bullet, or a label that ends in a bracket. A note may go on with "4 May" or a dash.
-fn after_label(tokens: [Token], at: Size) -> Size {
-  label = label_at(tokens, at) else return at
-  is_plain = is_mark(tokens, label.end - 1, ")]") or tokens[at].kind is :mark(_)
-  if is_plain and not label.is_like_year() { label.end } else { at }
-}
-
-// The second half of a wrapped link may start like "3M" too, but has no space after it.
-fn could_start_oddly(tokens: [Token], at: Size) -> Bool {
-  is_mark(tokens, at, `"'`)
-    or (has_digit(tokens, at) and letter_count(tokens, at) > 0 and is_capitalized(tokens, at + 1))
-}
-
-// Such words also start real names, as in "Retrieved Memories", so what follows has to agree.
-pub fn is_note_word(tokens: [Token], at: Size) -> Bool {
-  if access_phrase_end(tokens, at) is not none { return true }
-  if not is_among(tokens, at, note_words) { return false }
-  not is_capitalized(tokens, at + 1)
-    or starts_with_digit(tokens, after_period(tokens, at + 2))
-    or is_capitals(tokens, at, 5)
-}
-
-// The period in "U.S. policy" can't end a field, though the one in "the U.S. Nature" may.
-fn can_stop_at_period(tokens: [Token], period: Size) -> Bool {
-  word = period - 1
-  if is_among(tokens, word, leading_abbreviations) and not is_capitals(tokens, word, 4) {
-    return false
-  }
-
-  continues = word_at(tokens, period + 1) is some(next)
-    and next == next.lower_ascii()
-    and starts_lower(tokens, period + 1)
-    and not is_note_word(tokens, period + 1)
-
-  not (is_initial(tokens, word) and continues)
-}
-
-// Whether the word is one such as the "J" of "J. Smith" or the "vol" of "vol. 2".
-pub fn expects_more(tokens: [Token], at: Int) -> Bool {
-  is_initial(tokens, at)
-    or is_among(tokens, at, leading_abbreviations)
-    or is_among(tokens, at, number_labels)
-}
-
-pub fn is_abbreviation(tokens: [Token], at: Int) -> Bool {
-  is_initial(tokens, at)
-    or is_venue_abbreviation(tokens, at)
-    or is_among(tokens, at, closing_abbreviations)
-    or is_among(tokens, at, leading_abbreviations)
-}
-
 // Whether the word's sentence reads like the start of a shortened journal's name, as "IEEE Trans.
 // Neural Netw" and "J. Parallel Distrib" do.
 fn ends_start_of_journal(tokens: [Token], word: Int) -> Bool {
@@ -377,28 +272,9 @@ fn ends_start_of_journal(tokens: [Token], word: Int) -> Bool {
   false
 }
 
-// Such as either word of "Amer. Math.".
-pub fn is_in_shortened_name(tokens: [Token], at: Int) -> Bool {
-  is_venue_abbreviation(tokens, at)
-    or (is_mark(tokens, at - 1, ".") and is_venue_abbreviation(tokens, at - 2))
-}
-
-fn is_venue_abbreviation(tokens: [Token], at: Int) -> Bool {
-  is_capitalized(tokens, at) and is_among(tokens, at, venue_abbreviations)
-}
-
-pub fn is_initial(tokens: [Token], at: Int) -> Bool {
-  letter_count(tokens, at) == 1 and not has_digit(tokens, at)
-}
-
 // Such as the B in "Roe, A. B., letter".
 fn is_last_initial(tokens: [Token], at: Size) -> Bool {
   is_initial(tokens, at) and is_mark(tokens, at + 1, ".") and is_mark(tokens, at + 2, ",")
-}
-
-// Such as the S in "U.S.".
-fn is_dotted(tokens: [Token], at: Int) -> Bool {
-  touches(tokens, at) and is_mark(tokens, at - 1, ".")
 }
 
 // A venue that ended in "45–67", "12(3)", ", 12" or ", vol. 12" would be hiding numbers in another

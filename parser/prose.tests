@@ -43,8 +43,3 @@ test "the periods of a shortened journal name aren't held against it" {
   expect [1, 3, 5, 7].map(at => passing_doubt(tokens, at, :venue)) == [0, 0, 0, 4]
   expect [1, 3, 5, 7].map(at => passing_doubt(tokens, at, :title)) == [0, 3, 3, 3]
 }
-
-test "notes aren't sentences" {
-  expect last_sentence_start(tokenize("Cats. Nature. Accessed May 3. https://a.org PMID: 1")) == 2
-  expect last_sentence_start(tokenize("Cats. https://a.org Read this")) == 3
-}

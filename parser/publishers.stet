@@ -2,7 +2,8 @@
 // same, as in "Cats, Dogs: A History", so it takes the end of a sentence or a place that we know.
 
 import ./lines { is_region }
-import ./prose { ends_sentence, is_in_shortened_name, starts_imprint }
+import ./periods { ends_sentence, is_in_shortened_name }
+import ./prose { starts_imprint }
 import ./tokens { Token }
 import ./words { has_digit, is_link, is_mark, letter_count, phrase_end }
 

@@ -6,11 +6,11 @@ import ./details { find_details }
 import ./labels { mark_at }
 import ./lines { could_end_entry, could_start_entry, opens_with_name, starts_with_names }
 import ./matching { Reading, best_reading }
+import ./note_words { starts_note }
 import ./numbers { is_roman, is_year, needs_number, year_ends }
 import ./people { Ending, NameOrder }
-import ./prose {
-  announces_venue, ends_sentence, expects_more, is_in_shortened_name, is_initial, starts_note,
-}
+import ./periods { ends_sentence, expects_more, is_in_shortened_name, is_initial }
+import ./prose { announces_venue }
 import ./roles { Role }
 import ./style { Style }
 import ./tokens { Token }

@@ -1,8 +1,8 @@
 // Recognizes a credit, which is a sentence that starts "Translated by" or "Edited by".
 
-import ./prose {
-  ends_sentence, is_abbreviation, is_initial, max_place_tokens, starts_imprint, starts_note,
-}
+import ./note_words { starts_note }
+import ./periods { ends_sentence, is_abbreviation, is_initial }
+import ./prose { max_place_tokens, starts_imprint }
 import ./tokens { Token }
 import ./words { is_among, is_capitalized, is_mark, last_before_quote, starts_lower, vocabulary }
 

@@ -5,10 +5,11 @@
 import ./boundaries { Piece }
 import ./lines { Line, could_end_entry, could_start_entry, opens_with_name, starts_with_names }
 import ./matching { Reading, read_entry }
+import ./note_words { starts_note }
 import ./notes { find_notes, holds_year }
 import ./numbers { has_year, is_year }
 import ./people { read_person }
-import ./prose { could_close_field, starts_note }
+import ./periods { could_close_field }
 import ./style { Style }
 import ./tokens { Token }
 import ./words { is_link, is_mark, is_period, starts_with_in, word_at }

@@ -7,8 +7,8 @@ import ./layout { heading_size, lay_out }
 import ./lines { Line, could_start_entry, starts_with_names }
 import ./lines_below_links { has_other_labels, starts_entry_below_link }
 import ./links { could_start_link, goes_on, is_unfinished, joined, max_scheme_tokens }
+import ./note_words { is_note_word }
 import ./page_numbers { skipping }
-import ./prose { is_note_word }
 import ./spans { Span, unwrap }
 import ./tokens {
   Mends, Token, are_in_order, are_pieces_of, is_in_a_token, is_visible, starts_link, tokenize,
