@@ -2,11 +2,11 @@
 // publisher: a credit, an edition, the first edition's year, and a volume.
 
 import ./editions { edition_end, starts_edition }
-import ./lines { starts_with_place }
 import ./note_words { starts_note }
 import ./numbers { is_year, volume_ends }
 import ./periods { expects_more, is_abbreviation, is_in_shortened_name, is_initial }
-import ./prose { ending_doubt, passing_doubt, starts_imprint }
+import ./places { starts_imprint, starts_with_place }
+import ./prose { ending_doubt, passing_doubt }
 import ./roles { Role }
 import ./tokens { Token }
 import ./words {

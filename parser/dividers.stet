@@ -2,8 +2,9 @@
 // has left alone. headings.stet splits the list at dividers, as it does at a syllabus's headings.
 
 import ./authors { read_authors, starts_with_person }
+import ./edges { could_end_entry }
 import ./headings { Block, Found }
-import ./lines { Line, could_end_entry, opens_with_name, starts_with_names }
+import ./lines { Line, opens_with_name, starts_with_names }
 import ./matching { read_entry }
 import ./numbers { is_roman }
 import ./style { Style }

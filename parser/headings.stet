@@ -5,10 +5,9 @@
 
 import ./authors { starts_with_person }
 import ./dividers { divider_end, is_divider, with_dividers }
+import ./edges { could_end_entry, could_start_entry }
 import ./layout { lay_out }
-import ./lines {
-  Line, chance_at, could_end_entry, could_start_entry, opens_with_name, starts_with_names,
-}
+import ./lines { Line, chance_at, opens_with_name, starts_with_names }
 import ./matching { read_entry }
 import ./notes { find_notes, holds_year }
 import ./numbers { has_year, month_ends }

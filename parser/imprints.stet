@@ -2,13 +2,11 @@
 // may also hold a series, a meeting, a volume or a date.
 
 import ./details { is_inside_name }
-import ./lines { is_region }
 import ./links { could_start_link }
 import ./note_words { is_note_word }
 import ./numbers { is_month, is_year }
 import ./periods { ends_sentence, expects_more, is_abbreviation, is_dotted, is_in_shortened_name }
-import ./prose { starts_imprint }
-import ./publishers { city_end, is_known_place }
+import ./places { city_end, is_known_place, is_region, starts_imprint }
 import ./tokens { Token }
 import ./words {
   has_digit, is_among, is_capitalized, is_mark, letter_count, meeting_words, phrase_end,

@@ -1,7 +1,8 @@
 // Finds the numbers and bullets that start entries, and tells them from a "12." that was wrapped
 // onto a line of its own.
 
-import ./lines { Line, could_end_entry, could_start_entry, opens_with_name, starts_with_names }
+import ./edges { could_end_entry, could_start_entry }
+import ./lines { Line, opens_with_name, starts_with_names }
 import ./note_words { starts_note }
 import ./numbers { month_ends }
 import ./tokens { Token }

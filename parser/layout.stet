@@ -1,9 +1,9 @@
 // Finds the way in which the whole list sets its entries apart, and holds each line to it.
 
+import ./edges { could_end_entry }
 import ./labels { find_labels }
 import ./lines {
-  Chance, Line, chance_at, could_be_heading, could_end_entry, find_lines, opens_with_name,
-  starts_with_names,
+  Chance, Line, chance_at, could_be_heading, find_lines, opens_with_name, starts_with_names,
 }
 import ./note_words { starts_note }
 import ./notes { find_notes }

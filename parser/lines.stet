@@ -2,14 +2,14 @@
 // the end of the one above, whatever the style.
 
 import ./authors { starts_with_person }
+import ./edges { could_end_entry, could_start_entry }
 import ./note_words { starts_note }
 import ./people { NameOrder, read_person }
-import ./periods { expects_more }
-import ./prose
+import ./places { starts_with_place }
 import ./tokens { Token }
 import ./words {
-  is_among, is_and, is_capitalized, is_capitals, is_dash, is_joint, is_link, is_mark,
-  is_on_one_line, letter_count, phrase_end, starts_line, starts_with_digit, vocabulary, word_at,
+  is_among, is_and, is_capitalized, is_capitals, is_dash, is_joint, is_mark, is_on_one_line,
+  starts_line, vocabulary, word_at,
 }
 
 // The bias is added to the score of a split that starts an entry here.
@@ -36,14 +36,6 @@ pub const publishing_words = vocabulary("""
   archive books conference dissertation edition issue journal library meeting online paper press
   publishers publishing report review series the thesis univ volume
   """)
-
-// The regions that aren't written like "MA" or "Mass.".
-const regions: List<Text> = [
-  "u . k .", "u . s . a .", "d . c .", "n . c .", "n . j .", "n . y .", "australia", "austria",
-  "belgium", "brazil", "canada", "china", "denmark", "england", "finland", "france", "germany",
-  "greece", "india", "ireland", "italy", "japan", "netherlands", "the netherlands", "norway",
-  "poland", "portugal", "russia", "scotland", "south korea", "spain", "sweden", "switzerland",
-]
 
 // "John Smith" is left out, since any two capitalized words look like that.
 const telling_orders: List<NameOrder> = [
@@ -97,26 +89,6 @@ pub fn chance_at(tokens: [Token], at: Size, follows_short_line: Bool) -> Chance 
   if has_names and not could_be_one_name { :possible } else { :unlikely }
 }
 
-pub fn could_end_entry(tokens: [Token], last: Int) -> Bool {
-  if is_mark(tokens, last, ".") {
-    return not expects_more(tokens, last - 1) or ends_with_region(tokens, last)
-  }
-
-  if is_mark(tokens, last, `"'`) { return not is_mark(tokens, last - 1, ",") }
-  is_mark(tokens, last, "?!)]") or is_link(tokens, last) or starts_with_digit(tokens, last)
-}
-
-// Such as "Oxford, U.K.", whose last letter would pass for an initial.
-fn ends_with_region(tokens: [Token], last: Int) -> Bool {
-  is_mark(tokens, last - 4, ",") and phrase_end(tokens, last - 3, regions) == last + 1
-}
-
-pub fn could_start_entry(tokens: [Token], at: Size) -> Bool {
-  is_like_3m = starts_with_digit(tokens, at) and tokens[at].key != tokens[at].text
-  (is_capitalized(tokens, at) or is_like_3m or is_mark(tokens, at, `"'`))
-    and not starts_note(tokens, at)
-}
-
 // Whether a dash for repeated authors, or a person's name in some order, starts here.
 pub fn starts_with_names(tokens: [Token], at: Size) -> Bool {
   if is_dash(tokens, at) {
@@ -153,27 +125,6 @@ pub fn opens_with_name(tokens: [Token], at: Size) -> Bool {
     and not starts_with_place(tokens, at)
     and starts_with_person(tokens, at, :given_family)
     and not tokens[at..end].any(token => publishing_words.has(token.key))
-}
-
-// Whether a publisher's place starts here, such as "Cambridge, MA:" or "Oxford, U.K.:". It would
-// pass for a person's name, and only its region and colon tell it from "Smith, J.: Title".
-pub fn starts_with_place(tokens: [Token], at: Size) -> Bool {
-  var next = at, comma: Size? = none
-  while next < at + prose.max_place_tokens
-      and (is_capitalized(tokens, next) or is_mark(tokens, next, ".,")) {
-    if is_mark(tokens, next, ",") { comma = next }
-    next += 1
-  }
-
-  is_mark(tokens, next, ":") and is_region(tokens, (comma else return false) + 1, next)
-}
-
-// Such as "MA", "Mass." or "Germany".
-pub fn is_region(tokens: [Token], start: Size, end: Size) -> Bool {
-  is_code = end == start + 1 and is_capitals(tokens, start, 3)
-  is_shortened = end == start + 2 and is_mark(tokens, start + 1, ".")
-  ((is_code or is_shortened) and letter_count(tokens, start) > 1)
-    or phrase_end(tokens, start, regions) == end
 }
 
 // Such as "Week 2": one line without punctuation, after a blank one, and in line with the next.

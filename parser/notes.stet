@@ -1,7 +1,7 @@
 // Finds links, and notes such as "Accessed 4 May 2019", whose years say nothing about a work.
 
+import ./edges { could_end_entry, could_start_entry }
 import ./labels { label_at }
-import ./lines { could_end_entry, could_start_entry }
 import ./links { ends_unfinished }
 import ./note_words { is_note_word, starts_note }
 import ./numbers { is_code, is_day, is_month, is_year, year_ends }

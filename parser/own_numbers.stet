@@ -2,9 +2,10 @@
 // NOTES.md lists the places where the text shows that. This goes by no style.
 
 import ./dividers { divider_end }
+import ./edges { could_end_entry }
 import ./headings { heading_end }
 import ./layout { heading_size }
-import ./lines { Line, Mark, could_end_entry, opens_with_name, starts_with_names }
+import ./lines { Line, Mark, opens_with_name, starts_with_names }
 import ./lines_below_links { has_other_labels, starts_entry_below_link }
 import ./links { could_start_link, find_link_tokens, joined, max_scheme_tokens, opens_note }
 import ./note_words { is_note_word, starts_note }

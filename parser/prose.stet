@@ -5,9 +5,10 @@ import ./editions { starts_edition }
 import ./note_words { closes_entry, is_note_word }
 import ./numbers { is_month, is_year, number_labels }
 import ./periods {
-  ends_sentence, expects_more, is_abbreviation, is_dotted, is_in_shortened_name, is_initial,
+  ends_sentence, is_abbreviation, is_dotted, is_in_shortened_name, is_initial,
   is_venue_abbreviation, leading_abbreviations,
 }
+import ./places { starts_imprint }
 import ./tokens { Token }
 import ./words {
   after_period, closing_quote, has_digit, is_among, is_capitalized, is_capitals, is_dash, is_link,
@@ -22,9 +23,6 @@ const issue_labels = vocabulary("no nos issue")
 
 // An article's number stands in for its pages.
 const page_labels = vocabulary("p pp article")
-
-// This is enough for "Upper Saddle River, N.J., U.S.A.".
-pub const max_place_tokens = 16
 
 // And this for the start of "IEEE Trans. Comput. Aided Des. Integr. Circuits Syst.".
 const max_journal_tokens = 12
@@ -131,20 +129,6 @@ pub fn announces_venue(tokens: [Token], at: Int) -> Bool {
   if word_at(tokens, at) is not some("in" | "In") { return false }
   follows_quote = is_mark(tokens, at - 1, `"`) and is_mark(tokens, at - 2, ",.?!")
   follows_quote or (is_mark(tokens, at - 1, ".?!") and is_mark(tokens, at + 1, ":"))
-}
-
-// Such as "London:", "St. Louis:" or "Oxford, U.K.:".
-pub fn starts_imprint(tokens: [Token], start: Size) -> Bool {
-  for at in start..start + max_place_tokens {
-    if is_mark(tokens, at, ":") { return at > start }
-    is_in_place = is_capitalized(tokens, at)
-      or is_mark(tokens, at, ",")
-      or (is_mark(tokens, at, ".")
-        and (expects_more(tokens, at - 1) or is_mark(tokens, at + 1, ":")))
-    if not is_in_place { break }
-  }
-
-  false
 }
 
 // Whether a journal's numbers start here, in any style's form. A title or a venue that went on

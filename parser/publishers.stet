@@ -1,19 +1,10 @@
 // Recognizes a publisher by its place, as in "London: Verso". The end of a book's name may look the
 // same, as in "Cats, Dogs: A History", so it takes the end of a sentence or a place that we know.
 
-import ./lines { is_region }
 import ./periods { ends_sentence, is_in_shortened_name }
-import ./prose { starts_imprint }
+import ./places { is_known_place, starts_imprint }
 import ./tokens { Token }
-import ./words { has_digit, is_link, is_mark, letter_count, phrase_end }
-
-// These are often given with no region.
-const cities: List<Text> = [
-  "amsterdam", "basel", "berlin", "boca raton", "boston", "cambridge", "cham", "chicago",
-  "dordrecht", "geneva", "heidelberg", "hoboken", "london", "moscow", "new york", "oxford", "paris",
-  "philadelphia", "princeton", "san diego", "san francisco", "singapore", "st . louis", "stockholm",
-  "tokyo", "toronto", "washington",
-]
+import ./words { has_digit, is_link, is_mark, letter_count }
 
 // Returns each comma at which a publisher whose place starts at `start` could end.
 pub fn publisher_ends(tokens: [Token], start: Size) -> List<Size> {
@@ -30,8 +21,6 @@ pub fn publisher_ends(tokens: [Token], start: Size) -> List<Size> {
   ends
 }
 
-pub fn city_end(tokens: [Token], at: Size) -> Size? { phrase_end(tokens, at, cities) }
-
 fn is_colon(token: Token) -> Bool { token.kind is :mark(':') }
 
 // The B of "Colloids Surf. B: Biointerfaces" doesn't.
@@ -40,21 +29,4 @@ fn starts_sentence(tokens: [Token], at: Size) -> Bool {
     or (ends_sentence(tokens, at - 1) and not is_in_shortened_name(tokens, at - 2))
 
   follows_stop and letter_count(tokens, at) > 1
-}
-
-// It starts with one of the cities, or it's any city and then only regions, as "Troy, NY, USA" is.
-pub fn is_known_place(tokens: [Token], start: Size, colon: Size) -> Bool {
-  if city_end(tokens, start) is some(end) and is_mark(tokens, end, ",:") {
-    // In "Berlin, Heidelberg", the place starts at the first.
-    return not (is_mark(tokens, start - 3, ",.") and city_end(tokens, start - 2) == start - 1)
-  }
-
-  var end = colon
-  for at in reverse start..colon {
-    if not is_mark(tokens, at, ",") { continue }
-    if not is_region(tokens, at + 1, end) { return false }
-    end = at
-  }
-
-  end < colon and not is_region(tokens, start, end)
 }

@@ -3,8 +3,9 @@
 
 import ./authors { read_authors, starts_with_bare_name, starts_with_person }
 import ./details { find_details }
+import ./edges { could_end_entry, could_start_entry }
 import ./labels { mark_at }
-import ./lines { could_end_entry, could_start_entry, opens_with_name, starts_with_names }
+import ./lines { opens_with_name, starts_with_names }
 import ./matching { Reading, best_reading }
 import ./note_words { starts_note }
 import ./numbers { is_roman, is_year, needs_number, year_ends }

@@ -2,7 +2,8 @@
 
 import ./authors { read_authors, starts_with_person }
 import ./boundaries { Piece, join_wrapped }
-import ./lines { Line, could_end_entry }
+import ./edges { could_end_entry }
+import ./lines { Line }
 import ./matching { read_entry }
 import ./one_word_authors { opens_with_inverted_name }
 import ./people { Name }

@@ -4,9 +4,10 @@
 
 import ./authors { starts_with_person }
 import ./boundaries { rests_on_bare_name }
+import ./edges { could_start_entry }
 import ./labels { Label, label_at, mark_at }
 import ./layout { lay_out_with }
-import ./lines { Line, could_start_entry, starts_with_names }
+import ./lines { Line, starts_with_names }
 import ./matching { Reading, read_entry }
 import ./notes { find_notes, holds_year }
 import ./numbers { month_ends, needs_number }

@@ -2,7 +2,7 @@
 
 import ./note_words { starts_note }
 import ./periods { ends_sentence, is_abbreviation, is_initial }
-import ./prose { max_place_tokens, starts_imprint }
+import ./places { max_place_tokens, starts_imprint }
 import ./tokens { Token }
 import ./words { is_among, is_capitalized, is_mark, last_before_quote, starts_lower, vocabulary }
 

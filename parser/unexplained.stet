@@ -3,7 +3,8 @@
 // or holds a year, and otherwise it's the end of the entry above.
 
 import ./boundaries { Piece }
-import ./lines { Line, could_end_entry, could_start_entry, opens_with_name, starts_with_names }
+import ./edges { could_end_entry, could_start_entry }
+import ./lines { Line, opens_with_name, starts_with_names }
 import ./matching { Reading, read_entry }
 import ./note_words { starts_note }
 import ./notes { find_notes, holds_year }

@@ -2,9 +2,11 @@
 // authors, which may well score better than the whole.
 
 import ./authors { read_authors, starts_with_person }
-import ./lines { Line, could_end_entry, publishing_words, starts_with_place }
+import ./edges { could_end_entry }
+import ./lines { Line, publishing_words }
 import ./matching { read_entry }
 import ./people { read_person }
+import ./places { starts_with_place }
 import ./splitting { max_doubtful_lines, max_likely_lines }
 import ./style { Style }
 import ./tokens { Token }

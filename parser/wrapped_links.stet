@@ -2,9 +2,10 @@
 // Its pieces become tokens that touch, so no later step sees a line break there.
 
 import ./dividers { divider_end }
+import ./edges { could_start_entry }
 import ./headings { heading_end }
 import ./layout { heading_size, lay_out }
-import ./lines { Line, could_start_entry, starts_with_names }
+import ./lines { Line, starts_with_names }
 import ./lines_below_links { has_other_labels, starts_entry_below_link }
 import ./links { could_start_link, goes_on, is_unfinished, joined, max_scheme_tokens }
 import ./note_words { is_note_word }
