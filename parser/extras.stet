@@ -5,14 +5,14 @@ import ./authors { read_authors }
 import ./contributors { Job, opening_at, read_names, read_names_and_job, with_job }
 import ./editions { edition_end, edition_words }
 import ./entries { Part }
-import ./imprints { Run, find_imprint }
 import ./links { find_links }
 import ./matching { Reading, Stretch }
 import ./patterns { Contents }
 import ./people { Name, NameOrder }
 import ./periods { ends_sentence }
+import ./publishers { find_publisher }
 import ./roles { Role }
-import ./tokens { Token }
+import ./tokens { Run, Token }
 import ./words {
   after_period, is_among, is_capitalized, is_mark, letter_count, starts_lower, starts_with_digit,
   touches, vocabulary, word_at,
@@ -97,7 +97,7 @@ fn publisher_in(tokens: [Token], text: Run, stretch: Stretch) -> Run? {
   }
 
   start = if is_in_credit { clause_end(tokens[..text.end], text.start) + 1 } else { text.start }
-  if start < text.end { find_imprint(tokens, Run { ..text, start }) } else { none }
+  if start < text.end { find_publisher(tokens, Run { ..text, start }) } else { none }
 }
 
 // A second one stays leftover.

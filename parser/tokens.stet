@@ -21,6 +21,9 @@ pub data Token {
   letter_count: Int,  // This is 0 for anything but a word.
 }
 
+// A list's tokens from `start` up to but not including `end`.
+pub data Run { start: Size, end: Size }
+
 // What to read otherwise than it's written, by the byte at which it starts.
 pub data Mends {
   // A link starts here, though its own line may not show that.
