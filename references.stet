@@ -6,7 +6,7 @@ pub module
 import ./parser/choosing {
   Choice, are_rising_indexes, choose_style, is_rival, outranks, whole_count,
 }
-import ./parser/credits {
+import ./parser/expected_authors {
   dash_needs_authors_above, dashes_keep_places, has_a_dash, has_only_a_dash, have_same_authors,
   inherits_by_place, lone_dash_repeats_all, name_count,
 }
@@ -18,7 +18,6 @@ import ./parser/lists {
 }
 import ./parser/page_numbers { find_page_numbers, is_numbered }
 import ./parser/patterns
-import ./parser/people
 import ./parser/roles
 import ./parser/set_aside { is_accounted_for }
 import ./parser/spans
@@ -27,7 +26,7 @@ import ./parser/tokens { is_visible }
 import ./parser/wrapped_links { tokenize_list }
 
 pub type Style = style.Style
-pub type NameOrder = people.NameOrder
+pub type NameOrder = style.NameOrder
 pub type PatternError = patterns.PatternError
 pub type PatternProblem = patterns.Problem
 

@@ -1,7 +1,8 @@
 // Reads a list of authors: people, organizations, dashes, and an "et al.".
 
 import ./dividers { divider_end }
-import ./people { Ending, Name, NameOrder, read_person }
+import ./people { Ending, Name, read_person }
+import ./style { NameOrder }
 import ./tokens { Token }
 import ./words {
   after_period, is_among, is_capitalized, is_capitals, is_dash, is_mark, letter_count, phrase_end,

@@ -2,9 +2,10 @@
 
 import ./authors { read_authors, starts_with_person }
 import ./details { is_inside_name }
-import ./people { Name, NameOrder }
+import ./people { Name }
 import ./periods { expects_more }
 import ./roles { NameRoles, Role, editor_roles, translator_roles }
+import ./style { NameOrder }
 import ./tokens { Token }
 import ./words { is_mark, phrase_end, starts_lower, word_at }
 

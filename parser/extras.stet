@@ -8,10 +8,11 @@ import ./entries { Part }
 import ./links { find_links }
 import ./matching { Reading, Stretch }
 import ./patterns { Contents }
-import ./people { Name, NameOrder }
+import ./people { Name }
 import ./periods { ends_sentence }
 import ./publishers { find_publisher }
 import ./roles { Role }
+import ./style { NameOrder }
 import ./tokens { Run, Token }
 import ./words {
   after_period, is_among, is_capitalized, is_mark, letter_count, starts_lower, starts_with_digit,

@@ -4,8 +4,9 @@
 import ./authors { starts_with_person }
 import ./edges { could_end_entry, could_start_entry }
 import ./note_words { starts_note }
-import ./people { NameOrder, read_person }
+import ./people { read_person }
 import ./places { starts_with_place }
+import ./style { NameOrder }
 import ./tokens { Token }
 import ./words {
   is_among, is_and, is_capitalized, is_capitals, is_dash, is_joint, is_mark, is_on_one_line,

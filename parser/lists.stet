@@ -1,7 +1,8 @@
 // Reads a whole list in one style.
 
-import ./credits { lists_its_authors }
-import ./entries { Entry, Fit, Part, are_apart, build_entry }
+import ./building { build_entry }
+import ./expected_authors { lists_its_authors }
+import ./entries { Entry, Fit, Part, are_apart }
 import ./extras { find_extras }
 import ./headings { find_cuts, heading_end, split_between_headings }
 import ./lines { Line }

@@ -14,13 +14,13 @@ import ./note_words { starts_note }
 import ./notes { last_sentence_start }
 import ./numbers
 import ./patterns { Contents, Pattern, Slot, Step }
-import ./people { Ending, NameOrder }
+import ./people { Ending }
 import ./prose { Prose }
 import ./publishers { publisher_ends }
 import ./roles { Role }
 import ./second_work { second_label_start, second_work_start }
 import ./set_aside { belongs_among_names, is_shown, may_have_role, spells }
-import ./style { Style }
+import ./style { NameOrder, Style }
 import ./tokens { Token }
 import ./translators { cuts_credit, starts_credit, starts_credited_imprint }
 import ./words { has_digit, is_dash, is_link, is_mark, touches, word_at }

@@ -3,19 +3,12 @@
 import unicode
 import ./roles { Role }
 import ./set_aside { belongs_among_names, is_shown }
+import ./style { NameOrder }
 import ./tokens { Token }
 import ./words {
   after_period, has_digit, is_among, is_capitalized, is_capitals, is_dash, is_mark, letter_count,
   particles, starts_lower, touches, vocabulary, word_at,
 }
-
-pub type NameOrder =
-  | family_comma_initials  // Smith, J. A.
-  | family_initials        // Smith JA
-  | initials_family        // J. A. Smith
-  | family_comma_given     // Smith, John A.
-  | given_family           // John A. Smith
-  | first_inverted         // Smith, John A., and Jane Doe
 
 // A place where a name could stop, and how unlikely that is.
 pub data Ending { end: Size, doubt: Int = 0 }
@@ -63,7 +56,7 @@ pub fn read_person(all_tokens: [Token], at: Size, order: NameOrder, is_first: Bo
   name
 }
 
-fn family_comma_initials(tokens: [Token], at: Size) -> Name? {
+pub fn family_comma_initials(tokens: [Token], at: Size) -> Name? {
   var name = inverted_family(tokens, at) else return lower_case_name(tokens, at)
   while initial_end(tokens, name.end(), max_letters: 3) is some(end) {
     name.add_initial(tokens, end)
@@ -86,7 +79,7 @@ fn lower_case_name(tokens: [Token], at: Size) -> Name? {
 
 // An initial's period may also be the one that ends the authors, so the word after it is in doubt.
 // It's likely to be a name in "J. Robert", and to be the title in "John A. Beloved".
-fn family_comma_given(tokens: [Token], at: Size) -> Name? {
+pub fn family_comma_given(tokens: [Token], at: Size) -> Name? {
   var name = try inverted_family(tokens, at)
   var word_count = 0
   while word_count < max_name_words and not is_among(tokens, name.end(), suffixes) {
@@ -138,7 +131,7 @@ fn Name.finish_inverted(take self, tokens: [Token]) -> Name? {
 }
 
 // The period in "Smith JA." is the style's, but those in "Smith J.A." are the name's.
-fn family_initials(tokens: [Token], at: Size) -> Name? {
+pub fn family_initials(tokens: [Token], at: Size) -> Name? {
   var name = Name { start: at }
   name.extend_to(try family_end(tokens, at, stops_at_capitals: true), :family)
   while not is_among(tokens, name.end(), suffixes) or name.endings.is_empty() {
@@ -153,7 +146,7 @@ fn family_initials(tokens: [Token], at: Size) -> Name? {
   if name.endings.is_empty() { none } else { name }
 }
 
-fn initials_family(tokens: [Token], at: Size) -> Name? {
+pub fn initials_family(tokens: [Token], at: Size) -> Name? {
   var name = Name { start: at }
   while initial_end(tokens, name.end()) is some(end) { name.extend_to(end, :given) }
   if name.roles.is_empty() { return none }
@@ -163,7 +156,7 @@ fn initials_family(tokens: [Token], at: Size) -> Name? {
 }
 
 // The family name is the last word, or starts at a particle.
-fn given_family(tokens: [Token], at: Size) -> Name? {
+pub fn given_family(tokens: [Token], at: Size) -> Name? {
   var name = Name { start: at }, word_count = 0
   while word_count < max_name_words {
     if initial_end(tokens, name.end()) is some(end) {

@@ -9,11 +9,11 @@ import ./lines { opens_with_name, starts_with_names }
 import ./matching { Reading, best_reading }
 import ./note_words { starts_note }
 import ./numbers { is_roman, is_year, needs_number, year_ends }
-import ./people { Ending, NameOrder }
+import ./people { Ending }
 import ./periods { ends_sentence, expects_more, is_in_shortened_name, is_initial }
 import ./prose { announces_venue }
 import ./roles { Role }
-import ./style { Style }
+import ./style { NameOrder, Style }
 import ./tokens { Token }
 import ./words {
   after_period, is_bracket, is_joint, is_link, is_linking_word, is_mark, last_before_quote,

@@ -1,7 +1,14 @@
 // A caller's description of a citation style.
 
 import ./patterns { Pattern, PatternError, compile }
-import ./people { NameOrder }
+
+pub type NameOrder =
+  | family_comma_initials  // Smith, J. A.
+  | family_initials        // Smith JA
+  | initials_family        // J. A. Smith
+  | family_comma_given     // Smith, John A.
+  | given_family           // John A. Smith
+  | first_inverted         // Smith, John A., and Jane Doe
 
 pub type Style {
   pub readonly name: Text,

@@ -2,7 +2,6 @@
 
 import random
 import references { Role, Style }
-import references/styles
 import ./readings { built_in, parse_one, read, read_in, read_with, style_of }
 import ./works { Kind, Manual, Work, cite, random_work, write, write_authors }
 

@@ -1,7 +1,6 @@
 // In MLA, the sentences between a book's title and its publisher are in neither.
 
 import random { Rng }
-import references
 import references/styles
 import ./readings { name_at, parse_one, read, read_in, style_of }
 import ./works { Credit, closed, credits, pick, publishers, titles, write_publisher }

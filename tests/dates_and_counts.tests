@@ -1,8 +1,6 @@
 // Entries that end in a date, an article's number or a count of pages.
 
 import random
-import references
-import references/styles
 import ./readings { built_in, parse_one, read, read_in, style_of }
 import ./works { Kind, Manual, cite, random_work, write, write_authors }
 

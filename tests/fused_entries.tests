@@ -2,7 +2,6 @@
 
 import random
 import references { Entry, Span }
-import references/styles
 import ./readings { built_in, read, read_in, without_label }
 import ./works { Kind, Manual, Work, cite, random_whole_entry, random_work, write, write_authors }
 

@@ -1,7 +1,6 @@
 // An IEEE chapter's venue is its book alone.
 
 import random { Rng }
-import references
 import references/styles
 import ./readings { name_at, parse_one, read, read_in, style_of }
 import ./works { collections, pick, publishers, random_people, write_authors, write_publisher }

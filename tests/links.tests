@@ -1,7 +1,6 @@
 // An entry's first DOI and first other link are fields, however they're marked, closed or wrapped.
 
 import references { Style }
-import references/ris
 import references/styles
 import ./readings { export_of, read_in, read_with }
 

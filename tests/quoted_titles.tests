@@ -1,7 +1,6 @@
 // Where a style quotes its titles, one that opens with a quoted sentence ends there.
 
 import references { Style }
-import references/styles
 import ./readings { parse_one, read, read_in, style_named, style_of }
 import ./works { collections, publishers, titles }
 

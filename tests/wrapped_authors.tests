@@ -1,7 +1,6 @@
 // With no marks, a line that breaks off among the authors belongs with the next.
 
 import random
-import references/styles
 import ./readings { built_in, read, read_with, style_of }
 import ./samples { samples }
 import ./works { Kind, Manual, Work, random_people, random_work, write, write_authors }

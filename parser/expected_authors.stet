@@ -1,4 +1,5 @@
-// Defines, for claims, which authors an entry should have. None of this is built.
+// Defines, for claims, which authors an entry should have, including those that its dashes repeat
+// from the entry above. None of this is built.
 
 import ./entries { Author, Entry, Part }
 import ./spans { Span }
@@ -9,7 +10,7 @@ pub spec fn lists_its_authors(entry: Entry, earlier: [Entry]) -> Bool {
   opaque
   parts = entry.parts
   has_omission = any part in parts { part.role is :omission }
-  entry.authors.map(credit_of) == credits_before(parts, parts.size, earlier)
+  entry.authors.map(listing_of) == listings_before(parts, parts.size, earlier)
     and entry.has_unfilled_dash == (any at in 0..parts.size { is_unfilled(parts, at, earlier) })
     and entry.omits_authors
       == (has_omission or any at in 0..parts.size { takes_omission(parts, at, earlier) })
@@ -17,9 +18,9 @@ pub spec fn lists_its_authors(entry: Entry, earlier: [Entry]) -> Bool {
 
 // An author who's written in the entry, by family name, or one who's inherited, with the index of
 // the entry that spells the name out.
-pub spec type Credit = written(Span) | inherited(Span, Span?, Span?, Int)
+pub spec type Listing = written(Span) | inherited(Span, Span?, Span?, Int)
 
-pub spec fn credit_of(author: Author) -> Credit {
+pub spec fn listing_of(author: Author) -> Listing {
   if author.inherited_from is some(source) {
     as_inherited(author, source)
   } else {
@@ -28,16 +29,16 @@ pub spec fn credit_of(author: Author) -> Credit {
 }
 
 // `index` is that of the entry that the author is taken from.
-pub spec fn as_inherited(author: Author, index: Int) -> Credit {
+pub spec fn as_inherited(author: Author, index: Int) -> Listing {
   :inherited(author.family, author.given, author.suffix, author.inherited_from else index)
 }
 
-pub spec fn credits_before(parts: [Part], end: Int, earlier: [Entry]) -> [Credit] {
+pub spec fn listings_before(parts: [Part], end: Int, earlier: [Entry]) -> [Listing] {
   if end <= 0 or end > parts.size { return [] }
-  credits_before(parts, end - 1, earlier) + credits_at(parts, end - 1, earlier)
+  listings_before(parts, end - 1, earlier) + listings_at(parts, end - 1, earlier)
 }
 
-spec fn credits_at(parts: [Part], at: Int, earlier: [Entry]) -> [Credit] {
+spec fn listings_at(parts: [Part], at: Int, earlier: [Entry]) -> [Listing] {
   part = parts.get(at) else return []
   match part.role {
     :family => [:written(part.span)]
@@ -48,7 +49,7 @@ spec fn credits_at(parts: [Part], at: Int, earlier: [Entry]) -> [Credit] {
 
 // A dash stands for all of the authors above, or for the one at its place. It stands for nobody if
 // there's no such author, or if the entry above has an unfilled dash of its own.
-pub spec fn stood_for(earlier: [Entry], place: Int, stands_for_all: Bool) -> [Credit] {
+pub spec fn stood_for(earlier: [Entry], place: Int, stands_for_all: Bool) -> [Listing] {
   above = earlier.last() else return []
   if above.has_unfilled_dash or place < 0 or place >= above.authors.size { return [] }
   everyone = above.authors.map(author => as_inherited(author, earlier.size - 1))
@@ -66,7 +67,7 @@ spec fn is_only_name(parts: [Part]) -> Bool {
 }
 
 pub spec fn is_unfilled(parts: [Part], at: Int, earlier: [Entry]) -> Bool {
-  parts.get(at) is some(part) and part.role is :dash and credits_at(parts, at, earlier).size == 0
+  parts.get(at) is some(part) and part.role is :dash and listings_at(parts, at, earlier).size == 0
 }
 
 // A dash that stands for all the authors above stands for their "et al." too.
@@ -74,7 +75,7 @@ pub spec fn takes_omission(parts: [Part], at: Int, earlier: [Entry]) -> Bool {
   parts.get(at) is some(part)
     and part.role is :dash
     and is_only_name(parts)
-    and credits_at(parts, at, earlier).size > 0
+    and listings_at(parts, at, earlier).size > 0
     and earlier.last() is some(above)
     and above.omits_authors
 }
@@ -130,46 +131,46 @@ pub proof fn lone_dash_repeats_all(entry: Entry, earlier: [Entry]) {
     have_same_authors(entry, above) and not entry.has_unfilled_dash
   }
 
-  lone_dash_credits(entry.parts, entry.parts.size, earlier)
+  lone_dash_listings(entry.parts, entry.parts.size, earlier)
 }
 
-proof fn lone_dash_credits(parts: [Part], end: Int, earlier: [Entry]) {
+proof fn lone_dash_listings(parts: [Part], end: Int, earlier: [Entry]) {
   require 0 <= end <= parts.size and parts.count(part => part.role is :dash) == 1
   require every part in parts { part.role is not :family }
 
   spec dashes = parts[..end].count(part => part.role is :dash)
   claim place_of(parts, end) == dashes
-  claim credits_before(parts, end, earlier)
+  claim listings_before(parts, end, earlier)
     == if dashes == 0 { [] } else { stood_for(earlier, 0, true) }
   claim every at in 0..end {
     if parts[at].role is :dash { place_of(parts, at) == 0 }
   }
 
-  if end > 0 { lone_dash_credits(parts, end - 1, earlier) }
+  if end > 0 { lone_dash_listings(parts, end - 1, earlier) }
 }
 
 pub proof fn dashes_keep_places(entry: Entry, earlier: [Entry]) {
   require lists_its_authors(entry, earlier) and name_count(entry) > 1 and earlier.size > 0
   claim inherits_by_place(entry, earlier[earlier.size - 1])
 
-  credits_keep_places(entry.parts, entry.parts.size, earlier)
+  listings_keep_places(entry.parts, entry.parts.size, earlier)
 }
 
 // An unfilled dash leaves a gap, but then every later dash is unfilled too.
-proof fn credits_keep_places(parts: [Part], end: Int, earlier: [Entry]) {
+proof fn listings_keep_places(parts: [Part], end: Int, earlier: [Entry]) {
   require 0 <= end <= parts.size and not is_only_name(parts) and earlier.size > 0
 
   spec above = earlier[earlier.size - 1]
-  spec credits = credits_before(parts, end, earlier)
-  claim credits.size <= place_of(parts, end)
-  claim if credits.size < place_of(parts, end) {
+  spec listings = listings_before(parts, end, earlier)
+  claim listings.size <= place_of(parts, end)
+  claim if listings.size < place_of(parts, end) {
     above.has_unfilled_dash or above.authors.size <= place_of(parts, end)
   }
 
-  claim every at, credit in credits {
-    credit is :written(_)
-      or (at < above.authors.size and credit == as_inherited(above.authors[at], earlier.size - 1))
+  claim every at, listing in listings {
+    listing is :written(_)
+      or (at < above.authors.size and listing == as_inherited(above.authors[at], earlier.size - 1))
   }
 
-  if end > 0 { credits_keep_places(parts, end - 1, earlier) }
+  if end > 0 { listings_keep_places(parts, end - 1, earlier) }
 }

@@ -2,6 +2,7 @@ import ./matching { read_entry }
 import ./parts { cut_into_parts }
 import ./style { Style }
 import ./tokens { tokenize }
+import ./roles { Role }
 
 // Builds an entry from each line.
 fn build(text: Str) -> List<Entry> {
@@ -26,7 +27,7 @@ fn build(text: Str) -> List<Entry> {
 }
 
 // Each entry's authors, with @ before the index of the entry that one is inherited from.
-fn credits(text: Str) -> List<Text> {
+fn authors_of(text: Str) -> List<Text> {
   build(text).map(entry => {
     names = entry.authors.map(author => {
       author.family.unwrapped(text) + (author.inherited_from.map(index => "@{index}") else "")
@@ -57,20 +58,20 @@ test "each field is a span of the text" {
 
 test "a lone dash stands for all the authors above, and names the entry that spells them out" {
   dash = each("———", "---", "___", "—", "⸻")
-  expect credits("Li, Kim, and Jo Doe. 2001. A.\n{dash}. 2002. B.\n{dash}, and Al Roe. 2003. C.")
+  expect authors_of("Li, Kim, and Jo Doe. 2001. A.\n{dash}. 2002. B.\n{dash}, and Al Roe. 2003. C.")
     == ["Li Doe", "Li@0 Doe@0", "Li@0 Roe"]
 }
 
 test "each of several dashes stands for one author" {
-  expect credits("Li, Kim, Jo Doe, and Al Roe. 2001. A.\n—, —, and Bo Poe. 2002. B.")[1]
+  expect authors_of("Li, Kim, Jo Doe, and Al Roe. 2001. A.\n—, —, and Bo Poe. 2002. B.")[1]
     == "Li@0 Doe@0 Poe"
 
-  expect credits("Li, Kim. 2001. A.\n—, and —. 2002. B.\n—. 2003. C.") == ["Li", "Li@0?", "?"]
+  expect authors_of("Li, Kim. 2001. A.\n—, and —. 2002. B.\n—. 2003. C.") == ["Li", "Li@0?", "?"]
 }
 
 test "a dash with no authors just above it is flagged, and left empty" {
-  expect credits("———. 2002. B.") == ["?"] and build("———. 2002. B.")[0].is_flagged()
-  expect credits("Li, Kim. 2001. A.\nDoe J, lost\n———. 2002. B.\n———. 2003. C.")
+  expect authors_of("———. 2002. B.") == ["?"] and build("———. 2002. B.")[0].is_flagged()
+  expect authors_of("Li, Kim. 2001. A.\nDoe J, lost\n———. 2002. B.\n———. 2003. C.")
     == ["Li", "", "?", "?"]
 }
 
