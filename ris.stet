@@ -3,7 +3,7 @@
 pub module
 
 import unicode
-import ./parser/authors { editor_note_end }
+import ./parser/credit_words { editor_note_end }
 import ./parser/spans { unwrap, without_spaces }
 import ./parser/tokens { tokenize }
 import ./parser/work_kinds { kind_of }

@@ -1,5 +1,6 @@
 // Reads a list of authors: people, organizations, dashes, and an "et al.".
 
+import ./credit_words { editor_note_end }
 import ./dividers { divider_end }
 import ./people { Ending, Name, read_person }
 import ./style { NameOrder }
@@ -11,23 +12,6 @@ import ./words {
 
 const name_conjunctions = vocabulary("and und et")
 const et_al: List<Text> = ["et al", "et . al", "and others"]
-
-const editor_notes: List<Text> = [
-  "( ed . )",
-  "( eds . )",
-  "( ed )",
-  "( eds )",
-  ", ed .",
-  ", eds .",
-  ", editor",
-  ", editors",
-  "( ed . & trans . )",
-  "( eds . & trans . )",
-  "( ed . and trans . )",
-  "( eds . and trans . )",
-  "( trans . & ed . )",
-  "( trans . & eds . )",
-]
 
 // None of these is a common family name.
 const organization_words = vocabulary("""
@@ -47,7 +31,7 @@ const joining_words = vocabulary("of for on and the in to de")
 const bare_name_doubt = 4
 
 // It's a better guess that names after the first are authors than that they start the title.
-const further_author_credit = 2
+const further_author_score = 2
 
 // Returns the authors that start at `at`, as one long name. It has no endings if there are none.
 pub fn read_authors(tokens: [Token], at: Size, order: NameOrder) -> Name {
@@ -59,7 +43,7 @@ pub fn read_authors(tokens: [Token], at: Size, order: NameOrder) -> Name {
 
     list.roles.extend(separator.roles)
     list.roles.extend(author.roles)
-    if not separator.roles.is_empty() { doubt -= further_author_credit }
+    if not separator.roles.is_empty() { doubt -= further_author_score }
     var last_doubt = 0
     for ending in author.endings {
       list.endings.push(Ending { ..ending, doubt: doubt + ending.doubt })
@@ -170,30 +154,20 @@ fn add_closing_words(edit list: Name, tokens: [Token], doubt: Int) {
   claim if (old list).hides_nothing(tokens) { list.hides_nothing(tokens) }
 
   at = if is_mark(tokens, list.end(), ",") { list.end() + 1 } else { list.end() }
-  var credit = 0
+  var score = 0
   if phrase_end(tokens, at, et_al) is some(end) {
     list.extend_to(at, :punctuation)
     list.extend_to(after_period(tokens, end), :omission)
-    credit += further_author_credit
-    list.may_end(doubt - credit)
+    score += further_author_score
+    list.may_end(doubt - score)
   }
 
   if editor_note_end(tokens, list.end()) is some(end) {
     if is_mark(tokens, list.end(), ",") { list.roles.push(:punctuation) }
     list.extend_to(end, :leftover)
-    credit += further_author_credit
-    list.may_end(doubt - credit)
+    score += further_author_score
+    list.may_end(doubt - score)
   }
-}
-
-// Such as "(Eds.)" or ", editor".
-pub fn editor_note_end(tokens: [Token], at: Size) -> Size? {
-  // This is asked after every list of names, and it's slow to try each phrase.
-  if tokens.get(at + 1)?.key is not some("ed" | "eds" | "editor" | "editors" | "trans") {
-    return none
-  }
-
-  phrase_end(tokens, at, editor_notes)
 }
 
 // Reads a name that isn't split, such as "U.S. Food and Drug Administration (FDA)". A bare one,

@@ -1,6 +1,7 @@
 // Recognizes a book's details, which are the sentences that may stand between its title and its
 // publisher: a credit, an edition, the first edition's year, and a volume.
 
+import ./credit_words { detail_openings }
 import ./editions { edition_end, starts_edition }
 import ./note_words { starts_note }
 import ./numbers { is_year, volume_ends }
@@ -18,14 +19,6 @@ type DetailKind = credit | edition | year | volume
 
 // `period` is the one that closes the sentence.
 type Detail { kind: DetailKind, period: Size }
-
-const credit_openings: List<Text> = [
-  "translated by",
-  "edited by",
-  "edited and translated by",
-  "trans .",
-  "ed .",
-]
 
 // More of a name follows each of these, as in "Wm. Smith" and "Harper Bros. Publishers".
 const shortened_names = vocabulary("bros chas geo govt jas pub publ rev thos wm")
@@ -133,7 +126,7 @@ fn ends_publisher(tokens: [Token], at: Size) -> Bool {
 
 // Returns where the names start, if a credit opens here.
 fn names_start(tokens: [Token], at: Size) -> Size? {
-  if is_capitalized(tokens, at) { phrase_end(tokens, at, credit_openings) } else { none }
+  if is_capitalized(tokens, at) { phrase_end(tokens, at, detail_openings) } else { none }
 }
 
 // Returns the period that closes a credit, or none if it runs on to a publisher, as "Edited by Al

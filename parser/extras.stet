@@ -2,7 +2,8 @@
 // so it can't change how the list is split or which style is chosen.
 
 import ./authors { read_authors }
-import ./contributors { Job, opening_at, read_names, read_names_and_job, with_job }
+import ./credit_names { read_names, read_names_and_job, with_job }
+import ./credit_words { Job, opening_at }
 import ./editions { edition_end, edition_words }
 import ./entries { Part }
 import ./links { find_links }

@@ -22,7 +22,7 @@ import ./second_work { second_label_start, second_work_start }
 import ./set_aside { belongs_among_names, is_shown, may_have_role, spells }
 import ./style { NameOrder, Style }
 import ./tokens { Token }
-import ./translators { cuts_credit, starts_credit, starts_credited_imprint }
+import ./credit_sentences { cuts_credit, starts_credit, starts_credited_imprint }
 import ./words { has_digit, is_dash, is_link, is_mark, touches, word_at }
 
 // There's a role for each token. `is_whole` is false if the style only explains the entry's start.

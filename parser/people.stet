@@ -56,7 +56,7 @@ pub fn read_person(all_tokens: [Token], at: Size, order: NameOrder, is_first: Bo
   name
 }
 
-pub fn family_comma_initials(tokens: [Token], at: Size) -> Name? {
+fn family_comma_initials(tokens: [Token], at: Size) -> Name? {
   var name = inverted_family(tokens, at) else return lower_case_name(tokens, at)
   while initial_end(tokens, name.end(), max_letters: 3) is some(end) {
     name.add_initial(tokens, end)
@@ -79,7 +79,7 @@ fn lower_case_name(tokens: [Token], at: Size) -> Name? {
 
 // An initial's period may also be the one that ends the authors, so the word after it is in doubt.
 // It's likely to be a name in "J. Robert", and to be the title in "John A. Beloved".
-pub fn family_comma_given(tokens: [Token], at: Size) -> Name? {
+fn family_comma_given(tokens: [Token], at: Size) -> Name? {
   var name = try inverted_family(tokens, at)
   var word_count = 0
   while word_count < max_name_words and not is_among(tokens, name.end(), suffixes) {
@@ -131,7 +131,7 @@ fn Name.finish_inverted(take self, tokens: [Token]) -> Name? {
 }
 
 // The period in "Smith JA." is the style's, but those in "Smith J.A." are the name's.
-pub fn family_initials(tokens: [Token], at: Size) -> Name? {
+fn family_initials(tokens: [Token], at: Size) -> Name? {
   var name = Name { start: at }
   name.extend_to(try family_end(tokens, at, stops_at_capitals: true), :family)
   while not is_among(tokens, name.end(), suffixes) or name.endings.is_empty() {
@@ -146,7 +146,7 @@ pub fn family_initials(tokens: [Token], at: Size) -> Name? {
   if name.endings.is_empty() { none } else { name }
 }
 
-pub fn initials_family(tokens: [Token], at: Size) -> Name? {
+fn initials_family(tokens: [Token], at: Size) -> Name? {
   var name = Name { start: at }
   while initial_end(tokens, name.end()) is some(end) { name.extend_to(end, :given) }
   if name.roles.is_empty() { return none }
@@ -156,7 +156,7 @@ pub fn initials_family(tokens: [Token], at: Size) -> Name? {
 }
 
 // The family name is the last word, or starts at a particle.
-pub fn given_family(tokens: [Token], at: Size) -> Name? {
+fn given_family(tokens: [Token], at: Size) -> Name? {
   var name = Name { start: at }, word_count = 0
   while word_count < max_name_words {
     if initial_end(tokens, name.end()) is some(end) {

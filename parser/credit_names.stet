@@ -1,47 +1,14 @@
 // Reads the names of editors and translators in text that matching left over.
 
 import ./authors { read_authors, starts_with_person }
+import ./credit_words { Job, closing_at }
 import ./details { is_inside_name }
 import ./people { Name }
 import ./periods { expects_more }
 import ./roles { NameRoles, Role, editor_roles, translator_roles }
 import ./style { NameOrder }
 import ./tokens { Token }
-import ./words { is_mark, phrase_end, starts_lower, word_at }
-
-pub type Job = editor | translator
-
-// Whoever did both jobs is an editor.
-const editor_openings: List<Text> = [
-  "edited and translated by",
-  "translated and edited by",
-  "ed . and trans .",
-  "trans . and ed .",
-  "edited by",
-  "ed .",
-  "eds .",
-]
-
-const translator_openings: List<Text> = ["translated by", "trans ."]
-
-const editor_closings: List<Text> = [", ed .", ", eds .", ", editor", ", editors"]
-
-const translator_closings: List<Text> = [
-  ", trans .", ", trans", ", translator", ", translators", "( trans . )",
-]
-
-// Returns the job, and where the names start, if words such as "Edited by" are at `at`.
-pub fn opening_at(tokens: [Token], at: Size) -> (Job, Size)? {
-  // The "ed." of "Int. ed." isn't one.
-  if is_mark(tokens, at - 1, ".") and starts_lower(tokens, at) { return none }
-  (job, end) = try job_at(tokens, at, editor_openings, translator_openings)
-  (job, if word_at(tokens, end) == "by" { end + 1 } else { end })
-}
-
-fn job_at(tokens: [Token], at: Size, editors: [Text], translators: [Text]) -> (Job, Size)? {
-  if phrase_end(tokens, at, editors) is some(end) { return (:editor, end) }
-  (:translator, try phrase_end(tokens, at, translators))
-}
+import ./words { is_mark, starts_lower, word_at }
 
 // Reads the names that start at `at`, in whichever order explains the most of them. Many styles
 // don't invert these names as they do their authors'.
@@ -129,7 +96,7 @@ pub fn read_names_and_job(tokens: [Token], at: Size, style_order: NameOrder) -> 
     if not starts_with_person(tokens, at, order) { continue }
     var names = read_authors(tokens, at, order)
     for ending in names.endings {
-      (job, end) = job_at(tokens, ending.end, editor_closings, translator_closings) else continue
+      (job, end) = closing_at(tokens, ending.end) else continue
       names.roles.truncate(ending.end - at)
       var credit = with_job(names, job)
       credit.extend_to(end, :marker)

@@ -1,19 +1,18 @@
-// Recognizes a credit, which is a sentence that starts "Translated by" or "Edited by".
+// Recognizes a sentence that starts "Translated by" or "Edited by", so that matching can stop a
+// title or a venue there. This is for a style that spells those words out in a pattern.
 
+import ./credit_words { sentence_openings }
 import ./note_words { starts_note }
 import ./periods { ends_sentence, is_abbreviation, is_initial }
 import ./places { max_place_tokens, starts_imprint }
 import ./tokens { Token }
-import ./words { is_among, is_capitalized, is_mark, last_before_quote, starts_lower, vocabulary }
-
-const credit_words = vocabulary("edited translated")
+import ./words { is_capitalized, is_mark, last_before_quote, phrase_end, starts_lower }
 
 pub fn starts_credit(tokens: [Token], at: Int) -> Bool {
   stop = last_before_quote(tokens, at)
   is_mark(tokens, stop, ".?!")
-    and is_among(tokens, at, credit_words)
     and is_capitalized(tokens, at)
-    and tokens.get(at + 1)?.key == "by"
+    and phrase_end(tokens, at, sentence_openings) is not none
 }
 
 // Whether the text from `start` is a credit's names, and they go on past `end`, as "J. Strachey"
