@@ -11,12 +11,13 @@ import ./parser/expected_authors {
   inherits_by_place, lone_dash_repeats_all, name_count,
 }
 import ./parser/entries
-import ./parser/layout { heading_size, lay_out }
+import ./parser/layout { lay_out }
+import ./parser/line_forms { heading_size, is_numbered }
 import ./parser/lists {
   Attempt, are_all_misfits, authors_are_listed, authors_are_traced, headings_stand_alone,
   misfits_have_no_fields, never_overlap, parts_are_whole_characters, read_list,
 }
-import ./parser/page_numbers { find_page_numbers, is_numbered }
+import ./parser/page_numbers { find_page_numbers }
 import ./parser/patterns
 import ./parser/roles
 import ./parser/set_aside { is_accounted_for }

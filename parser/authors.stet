@@ -1,7 +1,7 @@
 // Reads a list of authors: people, organizations, dashes, and an "et al.".
 
 import ./credit_words { editor_note_end }
-import ./dividers { divider_end }
+import ./line_forms { divider_end }
 import ./people { Ending, Name, read_person }
 import ./style { NameOrder }
 import ./tokens { Token }

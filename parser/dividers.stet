@@ -6,31 +6,9 @@ import ./edges { could_end_entry }
 import ./headings { Block, Found }
 import ./lines { Line, opens_with_name, starts_with_names }
 import ./matching { read_entry }
-import ./numbers { is_roman }
 import ./style { Style }
 import ./tokens { Token }
-import ./words { is_dash, is_joint, is_mark, starts_line, word_at }
-
-// Returns where the line that starts at `at` ends, if it's only dashes, perhaps around a numeral.
-pub fn divider_end(tokens: [Token], at: Size) -> Size? {
-  if not is_dash(tokens, at) or not starts_line(tokens, at) { return none }
-  var end = at + 1, has_numeral = false
-  while end < tokens.size and not starts_line(tokens, end) {
-    if not is_dash(tokens, end) {
-      if has_numeral or not is_numeral(tokens, end) { return none }
-      has_numeral = true
-    }
-
-    end += 1
-  }
-
-  is_bullet = end == at + 1 and tokens[at].text is "-" | "–"
-  if is_dash(tokens, end - 1) and not is_bullet { end } else { none }
-}
-
-fn is_numeral(tokens: [Token], at: Size) -> Bool {
-  word_at(tokens, at)?.to_u64() is not none or is_roman(tokens, at, "ivxlcdmIVXLCDM")
-}
+import ./words { is_joint, is_mark, starts_line }
 
 // Whether some lines of that form are a divider. `entries` is how the list splits if they are.
 pub fn is_divider(tokens: [Token], block: Block, entries: [Found], style: Style) -> Bool {

@@ -4,9 +4,10 @@
 // along with them, in the same way.
 
 import ./authors { starts_with_person }
-import ./dividers { divider_end, is_divider, with_dividers }
+import ./dividers { is_divider, with_dividers }
 import ./edges { could_end_entry, could_start_entry }
 import ./layout { lay_out }
+import ./line_forms { divider_end, heading_end, syllabus_words }
 import ./lines { Line, chance_at, opens_with_name, starts_with_names }
 import ./matching { read_entry }
 import ./notes { find_notes, holds_year }
@@ -16,38 +17,13 @@ import ./stray_labels { with_stray_labels }
 import ./style { Style }
 import ./tokens { Token }
 import ./unexplained { explains_more, is_plainly_a_name }
-import ./words {
-  is_among, is_dash, is_joint, is_linking_word, is_mark, starts_line, vocabulary, word_at,
-}
+import ./words { is_among, is_dash, is_joint, is_linking_word, starts_line }
 
 // The tokens of some lines that follow one another.
 pub data Block { start: Size, end: Size }
 
 // A line that starts an entry, and where that entry ends.
 pub data Found { line: Line, end: Size }
-
-const syllabus_words = vocabulary("lecture session unit week")
-
-// Returns where the line that starts at `at` ends, if it has a heading's form.
-pub fn heading_end(tokens: [Token], at: Size) -> Size? {
-  claim if result is some(end) {
-    at < end <= tokens.size
-      and starts_line(tokens, at)
-      and every inside in at + 1..end { not starts_line(tokens, inside) }
-  }
-
-  if not is_among(tokens, at, syllabus_words) or not starts_line(tokens, at) { return none }
-  var end = at + 1
-  while end < tokens.size and not starts_line(tokens, end) { end += 1 }
-  if has_number_and_topic(tokens[at + 1..end]) { end } else { none }
-}
-
-fn has_number_and_topic(rest: [Token]) -> Bool {
-  word_at(rest, 0) is some(number)
-    and number.bytes.all(byte => byte.is_digit())
-    and (rest.size == 1 or is_mark(rest, 1, ":") or is_dash(rest, 1))
-    and not rest.any(token => token.text.has('.'))
-}
 
 // Returns, for each token and for the end of the text, whether an entry or a heading starts there.
 // `label_sizes` has the starts of the entries.

@@ -8,10 +8,7 @@ import ./lines {
 import ./note_words { starts_note }
 import ./notes { find_notes }
 import ./tokens { Token }
-import ./words {
-  is_among, is_capitalized, is_capitals, is_mark, letter_count, particles, phrase_end, starts_line,
-  starts_with_digit, vocabulary,
-}
+import ./words { is_among, is_capitalized, is_capitals, letter_count, particles, vocabulary }
 import ./numbers { has_year }
 
 // What marks the first line of each entry. If several are shared, the first of them is used. It's
@@ -21,44 +18,11 @@ type Layout = labeled | hanging | indented | spaced | oddly_labeled
 // It's `weak` if lines that look like the starts of entries could as well have lost their marks.
 type Support = strong | weak
 
-const headings: List<Text> = [
-  "references cited",
-  "references",
-  "reference list",
-  "bibliography",
-  "selected bibliography",
-  "works cited",
-  "works consulted",
-  "literature cited",
-  "sources",
-  "further reading",
-  "reading list",
-  "readings",
-  "required reading",
-  "required readings",
-]
-
 // One of these suggests that a short line heads a section, as in "Primary Sources".
 const section_words = vocabulary("""
   articles bibliography books chapters papers reading readings references reports sources texts week
   websites works
   """)
-
-// Returns how many tokens there are in a first line such as "References" or "## 7. Bibliography:".
-pub fn heading_size(tokens: [Token]) -> Size {
-  claim result <= tokens.size
-
-  var size: Size = min(1, tokens.size)
-  while size < tokens.size and not starts_line(tokens, size) { size += 1 }
-
-  var start: Size = 0, end = size
-  while start < end and (is_mark(tokens, start, "#*.") or starts_with_digit(tokens, start)) {
-    start += 1
-  }
-
-  while start < end and is_mark(tokens, end - 1, ":*") { end -= 1 }
-  if phrase_end(tokens[..end], start, headings) == end { size } else { 0 }
-}
 
 // Returns the list's lines, each with its chance of starting an entry.
 pub fn lay_out(tokens: [Token]) -> List<Line> { lay_out_with(tokens, Map()) }

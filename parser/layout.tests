@@ -28,12 +28,6 @@ test "a layout is found even if its only wrapped line looks like a name" {
 
 expect chances("") == []
 
-test "headings" {
-  expect heading_size(tokenize("REFERENCES\nLi K.")) == 1
-  expect heading_size(tokenize("## 7. Works Cited:\nLi K.")) == 7
-  expect heading_size(tokenize(each("", "References to cats", "Works\nCited", "12"))) == 0
-}
-
 test "labels are the layout even below a title, and with venues that look like names" {
   expect chances("Our books\n1. Li K. Cats.\nPLoS ONE, 1.\n2. Doe J. Dogs.\nPLoS ONE, 2.")
     == [:certain, :certain, :unlikely, :certain, :unlikely]

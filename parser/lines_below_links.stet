@@ -1,15 +1,13 @@
 // Judges whether the line below an unfinished link starts an entry, or is more of the link. This
 // goes by the list's marks and by what follows the line's first word, whatever the style.
 
-import ./dividers { divider_end }
 import ./edges { could_start_entry }
-import ./headings { heading_end }
 import ./labels { mark_at }
+import ./line_forms { divider_end, heading_end, is_lone_number }
 import ./lines { Line, opens_with_name, starts_with_names }
 import ./note_words { is_note_word, starts_note }
 import ./notes { find_notes, holds_year, last_sentence_start }
 import ./numbers { date_ends, is_code, is_month, is_year, year_ends }
-import ./own_numbers { is_lone_number }
 import ./periods { is_initial }
 import ./splitting { max_doubtful_lines }
 import ./tokens { Token }

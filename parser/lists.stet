@@ -4,7 +4,8 @@ import ./building { build_entry }
 import ./expected_authors { lists_its_authors }
 import ./entries { Entry, Fit, Part, are_apart }
 import ./extras { find_extras }
-import ./headings { find_cuts, heading_end, split_between_headings }
+import ./headings { find_cuts, split_between_headings }
+import ./line_forms { heading_end }
 import ./lines { Line }
 import ./matching { read_entry }
 import ./one_word_authors { may_misread_name }

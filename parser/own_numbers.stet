@@ -1,16 +1,14 @@
 // Tells a page number from an entry's own number that a wrap has left alone on its line. Rule 19 of
 // NOTES.md lists the places where the text shows that. This goes by no style.
 
-import ./dividers { divider_end }
 import ./edges { could_end_entry }
-import ./headings { heading_end }
-import ./layout { heading_size }
+import ./line_forms { divider_end, heading_end, heading_size, is_lone_number, is_short_number }
 import ./lines { Line, Mark, opens_with_name, starts_with_names }
 import ./lines_below_links { has_other_labels, starts_entry_below_link }
 import ./links { could_start_link, find_link_tokens, joined, max_scheme_tokens, opens_note }
 import ./note_words { is_note_word, starts_note }
 import ./numbers { date_ends, is_month, is_year, needs_number, volume_ends }
-import ./page_numbers { is_short_number, leaving_out, skipping }
+import ./page_numbers { leaving_out, skipping }
 import ./periods { is_abbreviation }
 import ./spans { Span }
 import ./tokens { Token, is_bare_doi, tokenize }
@@ -69,12 +67,6 @@ pub fn judge_by_words(text: Str, numbered: [Span]) -> (Set<Size>, List<LastNumbe
   }
 
   (inner, last_numbers)
-}
-
-pub fn is_lone_number(tokens: [Token], at: Size) -> Bool {
-  starts_line(tokens, at)
-    and (at + 1 == tokens.size or starts_line(tokens, at + 1))
-    and is_short_number(word_at(tokens, at) else "")
 }
 
 fn after_numbers(tokens: [Token], at: Size) -> Size {

@@ -2,16 +2,13 @@
 // them.
 
 import unicode
-import ./headings { heading_end }
-import ./layout { heading_size }
+import ./line_forms { find_numbered_lines, heading_end, heading_size, is_numbered }
 import ./own_numbers { find_own_numbers, judge_by_words }
 import ./spans { Span, is_line_break }
-import ./tokens { Mends, Token, is_dash_char, is_space, run_end, space_end, tokenize }
+import ./tokens { Mends, Token, run_end, tokenize }
 
 // One or more blank lines in a row, apart from page numbers. `below` is the byte after them.
 type Blank { below: Size, is_by_page_number: Bool, is_by_heading: Bool }
-
-const max_digits = 4
 
 // Returns them in order, without the white space around them.
 pub fn find_page_numbers(text: Str) -> List<Span> {
@@ -20,20 +17,6 @@ pub fn find_page_numbers(text: Str) -> List<Span> {
   numbered = find_numbered_lines(text)
   own = find_own_numbers(text, numbered)
   numbered.filter(line => not own.has(line.start))
-}
-
-fn find_numbered_lines(text: Str) -> List<Span> {
-  claim every line in result { is_numbered(text, line) }
-
-  var found = List<Span>(), at: Size = 0
-  while at < text.size {
-    start = space_end(text, at)
-    at = run_end(text, start, c => not is_line_break(c))
-    (line, _) = unicode.split_suffix_where(text[start..at], is_space)
-    if has_page_form(line) { found.push(Span { start, end: start + line.size }) }
-  }
-
-  found
 }
 
 // Returns what the tokenizer needs in order to skip them.
@@ -94,37 +77,4 @@ pub fn without_page_numbers(piece: Str) -> Text {
   }
 
   rest + piece[start..]
-}
-
-fn has_page_form(line: Str) -> Bool {
-  is_short_number(line) or is_between_dashes(line) or is_after_page(line)
-}
-
-// Such as "- 7 -".
-fn is_between_dashes(line: Str) -> Bool {
-  (open, rest) = unicode.split_prefix_where(line, is_dash_char)
-  (inside, close) = unicode.split_suffix_where(rest, is_dash_char)
-  [open, close].all(dash => dash.char_count() == 1 and dash != "_")
-    and is_short_number(unicode.trim_where(inside, is_space))
-}
-
-// Such as "Page 3 of 12". But "page3" may be the end of a link.
-fn is_after_page(line: Str) -> Bool {
-  if not line.first_bytes("page".size).equals_no_case_ascii("page") { return false }
-  match unicode.split_where(line.lower_ascii(), is_space).filter(word => not word.is_empty()) {
-    ["page", number] => is_short_number(number)
-    ["page", number, "of", total] => is_short_number(number) and is_short_number(total)
-    else => false
-  }
-}
-
-pub fn is_short_number(word: Str) -> Bool {
-  1 <= word.size <= max_digits and word.bytes.all(byte => byte.is_digit())
-}
-
-// Whether the span is a piece of the text that has a page number's form.
-pub spec fn is_numbered(text: Str, line: Span) -> Bool {
-  line.start <= line.end
-    and text.slice(line.start, line.end) is some(words)
-    and has_page_form(words)
 }

@@ -7,11 +7,11 @@ import ./boundaries { rests_on_bare_name }
 import ./edges { could_start_entry }
 import ./labels { Label, label_at, mark_at }
 import ./layout { lay_out_with }
+import ./line_forms { is_lone_number }
 import ./lines { Line, starts_with_names }
 import ./matching { Reading, read_entry }
 import ./notes { find_notes, holds_year }
 import ./numbers { month_ends, needs_number }
-import ./own_numbers { is_lone_number }
 import ./splitting { max_doubtful_lines, max_likely_lines }
 import ./style { Style }
 import ./tokens { Kind, Token }

@@ -1,10 +1,9 @@
 // Mends each link that's wrapped where it can't have ended, before anything else reads the list.
 // Its pieces become tokens that touch, so no later step sees a line break there.
 
-import ./dividers { divider_end }
 import ./edges { could_start_entry }
-import ./headings { heading_end }
-import ./layout { heading_size, lay_out }
+import ./layout { lay_out }
+import ./line_forms { divider_end, heading_end, heading_size }
 import ./lines { Line, starts_with_names }
 import ./lines_below_links { has_other_labels, starts_entry_below_link }
 import ./links { could_start_link, goes_on, is_unfinished, joined, max_scheme_tokens }
