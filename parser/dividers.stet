@@ -1,18 +1,23 @@
 // Tells a dividing line, such as "_____" or "- vii -", from a dash for repeated authors that a wrap
-// has left alone. headings.stet splits the list at dividers, as it does at a syllabus's headings.
+// has left alone.
 
 import ./authors { read_authors, starts_with_person }
 import ./edges { could_end_entry }
-import ./headings { Block, Found }
 import ./lines { Line, opens_with_name, starts_with_names }
 import ./matching { read_entry }
+import ./sections { Found, Separator }
 import ./style { Style }
 import ./tokens { Token }
 import ./words { is_joint, is_mark, starts_line }
 
 // Whether some lines of that form are a divider. `entries` is how the list splits if they are.
-pub fn is_divider(tokens: [Token], block: Block, entries: [Found], style: Style) -> Bool {
-  index = entries.partition_point(entry => entry.line.start < block.end)
+pub fn is_real_divider(
+  tokens: [Token],
+  divider: Separator,
+  entries: [Found],
+  style: Style,
+) -> Bool {
+  index = entries.partition_point(entry => entry.line.start < divider.end)
   below = entries.get(index) else return false
   text = tokens[below.line.body..below.end]
   reading = read_entry(text, style)
@@ -24,13 +29,13 @@ pub fn is_divider(tokens: [Token], block: Block, entries: [Found], style: Style)
 
   // A dash that's in line with the entries, above a line that hangs, is the start of one.
   above = entries.get(index - 1) else return true
-  indent = tokens[block.start].indent
-  if tokens[above.line.start].indent == indent and tokens[block.end].indent > indent {
+  indent = tokens[divider.start].indent
+  if tokens[above.line.start].indent == indent and tokens[divider.end].indent > indent {
     return false
   }
 
   // A title may have a dash in it, too.
-  could_end_entry(tokens, block.start - 1)
+  could_end_entry(tokens, divider.start - 1)
     or below.line.body > below.line.start
     or read_entry(tokens[above.line.body..above.end], style) is not none
     or read_entry(tokens[above.line.body..below.end], style)?.is_whole != true
@@ -40,7 +45,7 @@ pub fn is_divider(tokens: [Token], block: Block, entries: [Found], style: Style)
 pub fn with_dividers(
   tokens: [Token],
   entries: [Found],
-  dividers: [Block],
+  dividers: [Separator],
   style: Style,
 ) -> List<Line> {
   var starts = List<Line>(), joined = Set<Size>()

@@ -1,10 +1,10 @@
 // Reads a whole list in one style.
 
 import ./building { build_entry }
+import ./entry_starts { find_cuts, find_entry_starts }
 import ./expected_authors { lists_its_authors }
 import ./entries { Entry, Fit, Part, are_apart }
 import ./extras { find_extras }
-import ./headings { find_cuts, split_between_headings }
 import ./line_forms { heading_end }
 import ./lines { Line }
 import ./matching { read_entry }
@@ -32,7 +32,7 @@ pub fn read_list(tokens: [Token], lines: [Line], style: Style) -> Attempt {
   claim if are_all_misfits(result.entries) { result.score == 0 }
   claim if style.patterns.is_empty() { are_all_misfits(result.entries) }
 
-  starts = split_between_headings(tokens, lines, style)
+  starts = find_entry_starts(tokens, lines, style)
   label_sizes = Map.of(starts, line => (line.start, line.body - line.start))
   cuts = find_cuts(tokens, label_sizes)
   var attempt = Attempt {}, start: Size = 0
