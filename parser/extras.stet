@@ -6,7 +6,7 @@ import ./credit_names { read_names, read_names_and_job, with_job }
 import ./credit_words { Job, opening_at }
 import ./editions { edition_end, edition_words }
 import ./entries { Part }
-import ./links { find_links }
+import ./link_fields { find_links }
 import ./matching { Reading, Stretch }
 import ./patterns { Contents }
 import ./people { Name }

@@ -5,6 +5,7 @@ import ./edges { could_end_entry }
 import ./line_forms { divider_end, heading_end, heading_size, is_lone_number, is_short_number }
 import ./lines { Line, Mark, opens_with_name, starts_with_names }
 import ./lines_below_links { has_other_labels, starts_entry_below_link }
+import ./link_breaks { find_all_breaks }
 import ./links { could_start_link, find_link_tokens, joined, max_scheme_tokens, opens_note }
 import ./note_words { is_note_word, starts_note }
 import ./numbers { date_ends, is_month, is_year, needs_number, volume_ends }
@@ -16,7 +17,7 @@ import ./words {
   is_among, is_linking_word, is_mark, particles, starts_line, starts_lower, starts_with_digit,
   word_at, word_end,
 }
-import ./wrapped_links { find_breaks, lay_out_unmended }
+import ./wrapped_links { lay_out_unmended }
 
 // A number that's its entry's if the entry ends with it. `start` is its first byte. It `is_set_off`
 // if a blank line or another indent follows it.
@@ -40,7 +41,7 @@ pub fn judge_by_words(text: Str, numbered: [Span]) -> (Set<Size>, List<LastNumbe
   if others.size == numbered.size { return (inner, last_numbers) }
 
   tokens = tokenize(text, leaving_out(others))
-  below_links = Set.of(find_breaks(tokens, _ => true).map(each => each.below))
+  below_links = Set.of(find_all_breaks(tokens).map(each => each.below))
   in_link = find_link_tokens(tokens)
   for at, token in tokens {
     if at == 0 or not is_lone_number(tokens, at) { continue }
@@ -174,7 +175,7 @@ fn judge_by_layout(
     last_numbers.map(number => tokens.partition_point(token => token.span.start < number.start))
   for at in places { tokens[at].gap = :space }
 
-  lines = lay_out_unmended(copy tokens, find_breaks(tokens, _ => true))
+  lines = lay_out_unmended(copy tokens, find_all_breaks(tokens))
   is_labeled = has_other_labels(lines, Set.of(places.map(at => at + 1)))
   (entry_indents, wrap_indents) =
     (indents_of(tokens, lines, :present), indents_of(tokens, lines, :missing))

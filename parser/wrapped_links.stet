@@ -6,18 +6,14 @@ import ./layout { lay_out }
 import ./line_forms { divider_end, heading_end, heading_size }
 import ./lines { Line, starts_with_names }
 import ./lines_below_links { has_other_labels, starts_entry_below_link }
-import ./links { could_start_link, goes_on, is_unfinished, joined, max_scheme_tokens }
-import ./note_words { is_note_word }
+import ./link_breaks { Break, find_all_breaks, find_breaks }
+import ./links { joined, max_scheme_tokens }
 import ./page_numbers { skipping }
 import ./spans { Span, unwrap }
 import ./tokens {
   Mends, Token, are_in_order, are_pieces_of, is_in_a_token, is_visible, starts_link, tokenize,
 }
-import ./words { is_link, is_mark, starts_line, word_at, word_end }
-
-// A line break after an unfinished link. `start` is the link's first token since the last break
-// that it could have ended at, and `below` is the first token of the next line.
-pub data Break { start: Size, below: Size, is_wrap: Bool }
+import ./words { is_link, word_end }
 
 pub fn tokenize_list(text: Str, page_numbers: [Span]) -> List<Token> {
   claim are_pieces_of(result, text) and are_in_order(result)
@@ -42,7 +38,7 @@ pub fn tokenize_list(text: Str, page_numbers: [Span]) -> List<Token> {
 pub fn with_whole_links(text: Str) -> Text {
   tokens = tokenize(text)
   var whole = "", start: Size = 0
-  for Break { below, .. } in find_breaks(tokens, _ => true) {
+  for Break { below, .. } in find_all_breaks(tokens) {
     whole.add(text[start..tokens[below - 1].span.end])
     start = tokens[below].span.start
   }
@@ -64,7 +60,7 @@ fn find_mends(tokens: [Token]) -> Mends {
     }
   }
 
-  all_breaks = find_breaks(tokens, _ => true)
+  all_breaks = find_all_breaks(tokens)
   var mends = Mends {}
   if all_breaks.is_empty() { return mends }
 
@@ -109,59 +105,6 @@ pub fn lay_out_unmended(take tokens: List<Token>, breaks: [Break]) -> List<Line>
   }
 
   lay_out(tokens)
-}
-
-// A link ends at a break unless `is_wrap` says that the line at that token is more of it.
-pub fn find_breaks(tokens: [Token], is_wrap: pure fn(Size) -> Bool) -> List<Break> {
-  claim every each in result {
-    each.below < tokens.size and each.is_wrap == is_wrap(each.below)
-  }
-
-  var breaks = List<Break>(), at: Size = 0
-  while at < tokens.size {
-    invariant every each in breaks {
-      each.below < tokens.size and each.is_wrap == is_wrap(each.below)
-    }
-
-    if not could_start_link(tokens, at) and not is_lone_scheme(tokens, at) {
-      at += 1
-      continue
-    }
-
-    var start = at, link = ""
-    loop {
-      invariant every each in breaks {
-        each.below < tokens.size and each.is_wrap == is_wrap(each.below)
-      }
-
-      end = word_end(tokens, at)
-      link.add(joined(tokens[at..end]))
-      at = end
-      if starts_line(tokens, at) and is_unfinished(link, tokens, at) {
-        goes_on_below = is_wrap(at)
-        breaks.push(Break { start, below: at, is_wrap: goes_on_below })
-        if not goes_on_below { break }
-      } else if at < tokens.size and goes_on(link, tokens, at) {
-        start = at
-      } else {
-        break
-      }
-    }
-  }
-
-  breaks
-}
-
-// Whether a line ends in the start of a link, and not in the middle of a title such as "HTTP: The
-// Definitive Guide" or "Moving to https: A guide".
-fn is_lone_scheme(tokens: [Token], at: Size) -> Bool {
-  if word_at(tokens, at) is not some("http" | "https") or not is_mark(tokens, at + 1, ":") {
-    return false
-  }
-
-  if is_mark(tokens, at + 2, "/") { return starts_line(tokens, at + 3) }
-  starts_line(tokens, at + 2)
-    and (word_at(tokens, at - 1) is none | some("at" | "from") or is_note_word(tokens, at - 1))
 }
 
 // Returns where the link starts, if it takes the line below to show that it's one.
