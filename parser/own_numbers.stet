@@ -1,37 +1,25 @@
 // Tells a page number from an entry's own number that a wrap has left alone on its line. Rule 19 of
-// NOTES.md lists the places where the text shows that. This goes by no style.
+// NOTES.md lists the places where the text shows that. This goes by the words nearby, and
+// by no style or layout.
 
+import unicode
 import ./edges { could_end_entry }
-import ./line_forms { divider_end, heading_end, heading_size, is_lone_number, is_short_number }
-import ./lines { Line, Mark, opens_with_name, starts_with_names }
-import ./lines_below_links { has_other_labels, starts_entry_below_link }
+import ./line_forms { find_numbered_lines, is_lone_number, is_short_number }
 import ./link_breaks { find_all_breaks }
 import ./links { could_start_link, find_link_tokens, joined, max_scheme_tokens, opens_note }
 import ./note_words { is_note_word, starts_note }
 import ./numbers { date_ends, is_month, is_year, needs_number, volume_ends }
-import ./page_numbers { leaving_out, skipping }
 import ./periods { is_abbreviation }
-import ./spans { Span }
-import ./tokens { Token, is_bare_doi, tokenize }
+import ./spans { Span, is_line_break }
+import ./tokens { Token, is_bare_doi, leaving_out, run_end, tokenize }
 import ./words {
   is_among, is_linking_word, is_mark, particles, starts_line, starts_lower, starts_with_digit,
   word_at, word_end,
 }
-import ./wrapped_links { lay_out_unmended }
 
 // A number that's its entry's if the entry ends with it. `start` is its first byte. It `is_set_off`
 // if a blank line or another indent follows it.
-pub type LastNumber { start: Size, is_in_link: Bool, is_set_off: Bool }
-
-// Returns the bytes at which a list's own numbers start, among the lines with a page number's form.
-pub fn find_own_numbers(text: Str, numbered: [Span]) -> Set<Size> {
-  (inner, last_numbers) = judge_by_words(text, numbered)
-  if last_numbers.is_empty() {
-    inner
-  } else {
-    inner.union(judge_by_layout(text, numbered, inner, last_numbers))
-  }
-}
+pub data LastNumber { start: Size, is_in_link: Bool, is_set_off: Bool }
 
 // Returns the numbers that the words around them show to be an entry's, and those that may end one.
 // The first are all that a piece of an entry can run across, so `Span.unwrapped` asks only this.
@@ -68,6 +56,23 @@ pub fn judge_by_words(text: Str, numbered: [Span]) -> (Set<Size>, List<LastNumbe
   }
 
   (inner, last_numbers)
+}
+
+// Returns a piece of one entry with its page numbers' lines left blank. No such piece starts or
+// ends in a page number, so its first and last lines always stay.
+pub fn without_page_numbers(piece: Str) -> Text {
+  numbered = find_numbered_lines(piece)
+  (own, _) = judge_by_words(piece, numbered)
+  var rest = "", start: Size = 0
+  for line in numbered {
+    (above, _) = unicode.split_suffix_where(piece[start..line.start], c => not is_line_break(c))
+    end = run_end(piece, line.end, c => not is_line_break(c))
+    if above.is_empty() or end == piece.size or own.has(line.start) { continue }
+    rest.add(above)
+    start = end
+  }
+
+  rest + piece[start..]
 }
 
 fn after_numbers(tokens: [Token], at: Size) -> Size {
@@ -158,74 +163,4 @@ fn follows_field(tokens: [Token], at: Size) -> Bool {
     or opens_note(word, at, word.size)
     or (is_mark(word, at, ".,;)") and word_at(word, at + 1) is none)
     or (word_at(word, at) == "on" and not date_ends(tokens, at + 1).is_empty())
-}
-
-// Returns those that do end an entry. The layout is judged with each of them on the line above it.
-fn judge_by_layout(
-  text: Str,
-  numbered: [Span],
-  inner: Set<Size>,
-  last_numbers: [LastNumber],
-) -> Set<Size> {
-  var mends = skipping(text, numbered.filter(line => not inner.has(line.start)))
-  for number in last_numbers { _ = mends.skipped_lines.swap_remove(number.start) }
-  var tokens = tokenize(text, mends)
-  tokens.remove_range(0, heading_size(tokens))
-  places =
-    last_numbers.map(number => tokens.partition_point(token => token.span.start < number.start))
-  for at in places { tokens[at].gap = :space }
-
-  lines = lay_out_unmended(copy tokens, find_all_breaks(tokens))
-  is_labeled = has_other_labels(lines, Set.of(places.map(at => at + 1)))
-  (entry_indents, wrap_indents) =
-    (indents_of(tokens, lines, :present), indents_of(tokens, lines, :missing))
-
-  // A syllabus's headings may hide its marks, since they needn't follow them.
-  could_be_marked =
-    not entry_indents.is_empty() or lines.any(line => heading_end(tokens, line.start) is not none)
-  var own = Set<Size>()
-  for index, number in last_numbers {
-    (indent, next) = (tokens[places[index]].indent, places[index] + 1)
-    if entry_indents.has(indent) and not wrap_indents.is_empty() and not wrap_indents.has(indent) {
-      continue
-    }
-
-    below = lines.partition_point(line => line.start < next)
-    ends_section =
-      next == tokens.size or (heading_end(tokens, next) else divider_end(tokens, next)) is not none
-    is_last = if ends_section {
-      number.is_in_link or number.is_set_off or could_be_marked
-    } else if number.is_in_link {
-      starts_entry_below_link(tokens, lines, next, is_labeled)
-        or has_wrapped_name(tokens, lines[below])
-    } else {
-      is_marked_entry(tokens, lines[below], number)
-    }
-
-    if is_last { own.add(number.start) }
-  }
-
-  own
-}
-
-fn indents_of(tokens: [Token], lines: [Line], mark: Mark) -> Set<Size> {
-  marked = lines.filter(line => line.mark == mark and heading_end(tokens, line.start) is none)
-  Set.of(marked.map(line => tokens[line.start].indent))
-}
-
-// Such as "Kim" above "Li. 2020.", which a link would take in.
-fn has_wrapped_name(tokens: [Token], line: Line) -> Bool {
-  line.mark is not :missing
-    and (starts_with_names(tokens, line.start) or opens_with_name(tokens, line.start))
-}
-
-// A blank line may be the page's break, and the number's own line may be the list's only wrap. So
-// either takes a name too.
-fn is_marked_entry(tokens: [Token], line: Line, above: LastNumber) -> Bool {
-  has_name = opens_with_name(tokens, line.start)
-  match line.mark {
-    :present => has_name or line.body > line.start or tokens[line.start].gap is :new_line
-    :unknown => has_name and above.is_set_off
-    :missing => false
-  }
 }

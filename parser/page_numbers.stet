@@ -1,14 +1,16 @@
 // Finds the lines that only hold a page's number. The tokenizer skips them, so no later step sees
-// them.
+// them. Such a line may be an entry's own number instead: own_numbers.stet judges that by the words
+// around it, and this module by the list's layout.
 
-import unicode
-import ./line_forms { find_numbered_lines, heading_end, heading_size, is_numbered }
-import ./own_numbers { find_own_numbers, judge_by_words }
-import ./spans { Span, is_line_break }
-import ./tokens { Mends, Token, run_end, tokenize }
-
-// One or more blank lines in a row, apart from page numbers. `below` is the byte after them.
-type Blank { below: Size, is_by_page_number: Bool, is_by_heading: Bool }
+import ./line_forms { divider_end, find_numbered_lines, heading_end, heading_size, is_numbered }
+import ./lines { Line, Mark, opens_with_name, starts_with_names }
+import ./lines_below_links { has_other_labels, starts_entry_below_link }
+import ./link_breaks { find_all_breaks }
+import ./own_numbers { LastNumber, judge_by_words }
+import ./skipping { skipping }
+import ./spans { Span }
+import ./tokens { Token, tokenize }
+import ./wrapped_links { lay_out_unmended }
 
 // Returns them in order, without the white space around them.
 pub fn find_page_numbers(text: Str) -> List<Span> {
@@ -19,62 +21,82 @@ pub fn find_page_numbers(text: Str) -> List<Span> {
   numbered.filter(line => not own.has(line.start))
 }
 
-// Returns what the tokenizer needs in order to skip them.
-pub fn skipping(text: Str, page_numbers: [Span]) -> Mends {
-  claim identical(result.skipped_lines, leaving_out(page_numbers).skipped_lines)
-
-  var mends = leaving_out(page_numbers)
-  if page_numbers.is_empty() { return mends }
-
-  // Blank lines beside a page number only count if the list has others. A syllabus's headings have
-  // the same rule, so theirs only speak for those beside another heading.
-  blanks = find_blanks(tokenize(text, mends), page_numbers)
-  others = blanks.filter(blank => not blank.is_by_page_number)
-  if others.any(other => not other.is_by_heading) { return mends }
-  for blank in blanks {
-    if others.is_empty() or not blank.is_by_heading { mends.single_breaks.add(blank.below) }
+// Returns the bytes at which a list's own numbers start, among the lines with a page number's form.
+fn find_own_numbers(text: Str, numbered: [Span]) -> Set<Size> {
+  (inner, last_numbers) = judge_by_words(text, numbered)
+  if last_numbers.is_empty() {
+    inner
+  } else {
+    inner.union(judge_by_layout(text, numbered, inner, last_numbers))
   }
-
-  mends
 }
 
-pub fn leaving_out(lines: [Span]) -> Mends {
-  Mends { skipped_lines: Map.of(lines, line => (line.start, line.end)) }
-}
+// Returns those that do end an entry. The layout is judged with each of them on the line above it.
+fn judge_by_layout(
+  text: Str,
+  numbered: [Span],
+  inner: Set<Size>,
+  last_numbers: [LastNumber],
+) -> Set<Size> {
+  var mends = skipping(text, numbered.filter(line => not inner.has(line.start)))
+  for number in last_numbers { _ = mends.skipped_lines.swap_remove(number.start) }
+  var tokens = tokenize(text, mends)
+  tokens.remove_range(0, heading_size(tokens))
+  places =
+    last_numbers.map(number => tokens.partition_point(token => token.span.start < number.start))
+  for at in places { tokens[at].gap = :space }
 
-// One that's above the whole list only matters if it's beside a page number.
-fn find_blanks(tokens: [Token], page_numbers: [Span]) -> List<Blank> {
-  first = heading_size(tokens)
-  var blanks = List<Blank>(), last_heading_end: Size? = none
-  for at in first..tokens.size {
-    is_by_heading = last_heading_end == at or heading_end(tokens, at) is not none
-    last_heading_end = heading_end(tokens, at) else last_heading_end
-    if tokens[at].gap is not :blank_line { continue }
+  lines = lay_out_unmended(copy tokens, find_all_breaks(tokens))
+  is_labeled = has_other_labels(lines, Set.of(places.map(at => at + 1)))
+  (entry_indents, wrap_indents) =
+    (indents_of(tokens, lines, :present), indents_of(tokens, lines, :missing))
 
-    (above, below) = (tokens.get(at - 1)?.span.end else 0, tokens[at].span.start)
-    next = page_numbers.get(page_numbers.partition_point(line => line.start < above))
-    is_by_page_number = next is some(line) and line.start < below
-    if at > first or is_by_page_number {
-      blanks.push(Blank { below, is_by_page_number, is_by_heading })
+  // A syllabus's headings may hide its marks, since they needn't follow them.
+  could_be_marked =
+    not entry_indents.is_empty() or lines.any(line => heading_end(tokens, line.start) is not none)
+  var own = Set<Size>()
+  for index, number in last_numbers {
+    (indent, next) = (tokens[places[index]].indent, places[index] + 1)
+    if entry_indents.has(indent) and not wrap_indents.is_empty() and not wrap_indents.has(indent) {
+      continue
     }
+
+    below = lines.partition_point(line => line.start < next)
+    ends_section =
+      next == tokens.size or (heading_end(tokens, next) else divider_end(tokens, next)) is not none
+    is_last = if ends_section {
+      number.is_in_link or number.is_set_off or could_be_marked
+    } else if number.is_in_link {
+      starts_entry_below_link(tokens, lines, next, is_labeled)
+        or has_wrapped_name(tokens, lines[below])
+    } else {
+      is_marked_entry(tokens, lines[below], number)
+    }
+
+    if is_last { own.add(number.start) }
   }
 
-  blanks
+  own
 }
 
-// Returns a piece of one entry with its page numbers' lines left blank. No such piece starts or
-// ends in a page number, so its first and last lines always stay.
-pub fn without_page_numbers(piece: Str) -> Text {
-  numbered = find_numbered_lines(piece)
-  (own, _) = judge_by_words(piece, numbered)
-  var rest = "", start: Size = 0
-  for line in numbered {
-    (above, _) = unicode.split_suffix_where(piece[start..line.start], c => not is_line_break(c))
-    end = run_end(piece, line.end, c => not is_line_break(c))
-    if above.is_empty() or end == piece.size or own.has(line.start) { continue }
-    rest.add(above)
-    start = end
-  }
+fn indents_of(tokens: [Token], lines: [Line], mark: Mark) -> Set<Size> {
+  marked = lines.filter(line => line.mark == mark and heading_end(tokens, line.start) is none)
+  Set.of(marked.map(line => tokens[line.start].indent))
+}
 
-  rest + piece[start..]
+// Such as "Kim" above "Li. 2020.", which a link would take in.
+fn has_wrapped_name(tokens: [Token], line: Line) -> Bool {
+  line.mark is not :missing
+    and (starts_with_names(tokens, line.start) or opens_with_name(tokens, line.start))
+}
+
+// A blank line may be the page's break, and the number's own line may be the list's only wrap. So
+// either takes a name too.
+fn is_marked_entry(tokens: [Token], line: Line, above: LastNumber) -> Bool {
+  has_name = opens_with_name(tokens, line.start)
+  match line.mark {
+    :present => has_name or line.body > line.start or tokens[line.start].gap is :new_line
+    :unknown => has_name and above.is_set_off
+    :missing => false
+  }
 }

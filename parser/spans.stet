@@ -1,7 +1,10 @@
 // Positions in the caller's text.
 
 import unicode
-import ./page_numbers { without_page_numbers }
+
+// This is the parser's only import of a later module. `unwrapped` has to know a page number, and a
+// type's methods have to be in its own module.
+import ./own_numbers { without_page_numbers }
 
 // The bytes of a text from `start` up to but not including `end`.
 pub data Span { start: Size, end: Size }

@@ -36,6 +36,10 @@ pub data Mends {
   single_breaks: Set<Size> = Set(),
 }
 
+pub fn leaving_out(lines: [Span]) -> Mends {
+  Mends { skipped_lines: Map.of(lines, line => (line.start, line.end)) }
+}
+
 const tab_width = 8
 
 pub fn tokenize(text: Str, mends: Mends = Mends {}) -> List<Token> {

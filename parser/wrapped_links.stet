@@ -8,7 +8,7 @@ import ./lines { Line, starts_with_names }
 import ./lines_below_links { has_other_labels, starts_entry_below_link }
 import ./link_breaks { Break, find_all_breaks, find_breaks }
 import ./links { joined, max_scheme_tokens }
-import ./page_numbers { skipping }
+import ./skipping { skipping }
 import ./spans { Span, unwrap }
 import ./tokens {
   Mends, Token, are_in_order, are_pieces_of, is_in_a_token, is_visible, starts_link, tokenize,
