@@ -4,12 +4,12 @@ import ./authors { read_authors, starts_with_bare_name, starts_with_person }
 import ./details { find_details }
 import ./edges { could_end_entry }
 import ./lines { Line, could_be_heading, opens_with_name, starts_with_names }
-import ./matching { read_entry }
 import ./numbers { has_year, is_year }
 import ./one_word_authors { opens_with_inverted_name }
 import ./periods { ends_sentence }
 import ./places { starts_with_place }
 import ./prose { announces_venue }
+import ./reading { read_entry }
 import ./style { Style }
 import ./tokens { Token }
 import ./words {

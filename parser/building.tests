@@ -1,5 +1,5 @@
-import ./matching { read_entry }
 import ./parts { cut_into_parts }
+import ./reading { read_entry }
 import ./style { Style }
 import ./tokens { tokenize }
 import ./roles { Role }

@@ -4,7 +4,7 @@
 import ./authors { read_authors, starts_with_person }
 import ./edges { could_end_entry }
 import ./lines { Line, opens_with_name, starts_with_names }
-import ./matching { read_entry }
+import ./reading { read_entry }
 import ./sections { Found, Separator }
 import ./style { Style }
 import ./tokens { Token }

@@ -5,9 +5,9 @@ import ./authors { starts_with_person }
 import ./edges { could_end_entry, could_start_entry }
 import ./line_forms { syllabus_words }
 import ./lines { opens_with_name, starts_with_names }
-import ./matching { read_entry }
 import ./notes { find_notes, holds_year }
 import ./numbers { has_year, month_ends }
+import ./reading { read_entry }
 import ./sections { Found, Separator }
 import ./style { Style }
 import ./tokens { Token }

@@ -29,6 +29,12 @@ pub type Mark = unknown | present | missing
 // `start` is the line's first token, and `body` is the first after its label, if it has one.
 pub data Line { start: Size, body: Size, chance: Chance, mark: Mark = :unknown }
 
+// Trying every run of lines would take cubic time on text that isn't a list. So a run that's tried
+// as one entry has at most this many lines that could each have started another, and that were
+// likely to.
+pub const max_doubtful_lines = 16
+pub const max_likely_lines = 3
+
 // No list is wrapped at fewer characters than this.
 const narrowest_column = 24
 

@@ -4,12 +4,11 @@
 import ./edges { could_start_entry }
 import ./labels { mark_at }
 import ./line_forms { divider_end, heading_end, is_lone_number }
-import ./lines { Line, opens_with_name, starts_with_names }
+import ./lines { Line, max_doubtful_lines, opens_with_name, starts_with_names }
 import ./note_words { is_note_word, starts_note }
 import ./notes { find_notes, holds_year, last_sentence_start }
 import ./numbers { date_ends, is_code, is_month, is_year, year_ends }
 import ./periods { is_initial }
-import ./splitting { max_doubtful_lines }
 import ./tokens { Token }
 import ./words {
   is_capitalized, is_dash, is_link, is_linking_word, is_mark, is_path, starts_line, starts_lower,

@@ -7,9 +7,9 @@ import ./entries { Entry, Fit, Part, are_apart }
 import ./extras { find_extras }
 import ./line_forms { heading_end }
 import ./lines { Line }
-import ./matching { read_entry }
 import ./one_word_authors { may_misread_name }
 import ./parts { are_cut_from, cut_into_parts }
+import ./reading { read_entry }
 import ./roles { Role }
 import ./set_aside { account_for, is_accounted_for }
 import ./spans { Span }

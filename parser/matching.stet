@@ -9,7 +9,6 @@ import ./access_dates { after_closing_mark, find_access_dates, passed_date_end }
 import ./authors { read_authors, starts_with_person }
 import ./details { can_start_publisher, can_start_title, details_ends, starts_detail }
 import ./editions { edition_ends, starts_edition }
-import ./hidden_pages { hidden_pages_start }
 import ./note_words { starts_note }
 import ./notes { last_sentence_start }
 import ./numbers
@@ -18,7 +17,6 @@ import ./people { Ending }
 import ./prose { Prose }
 import ./publishers { publisher_ends }
 import ./roles { Role }
-import ./second_work { second_label_start, second_work_start }
 import ./set_aside { belongs_among_names, is_shown, may_have_role, spells }
 import ./style { NameOrder, Style }
 import ./tokens { Token }
@@ -39,7 +37,7 @@ const literal_word_score = 1
 const missing_period_doubt = 1
 const year_like_doubt = 1
 const nameless_editor_doubt = 1
-const unexplained_end_doubt = 2
+pub const unexplained_end_doubt = 2
 const open_bracket_doubt = 6
 const open_quote_doubt = 6
 const quoted_title_doubt = 6
@@ -53,46 +51,6 @@ const max_editor_starts = 8
 // A route has matched the tokens before `at`. `step` took it there from `start`, which is where
 // that step's route at index `previous` had got to.
 type Route { start: Size, at: Size, score: Int, step: Size, previous: Size }
-
-// Returns none if the entry doesn't fit any of the style's patterns. If its free text holds a
-// second work or pages, only what comes before that is read.
-pub fn read_entry(tokens: [Token], style: Style) -> Reading? {
-  claim if style.patterns.is_empty() { result is none }
-  claim if result is some(reading) { reading.hides_nothing(tokens, style) }
-
-  reading = try best_reading(tokens, style)
-  label =
-    second_label_start(tokens, reading, style) else return without_run_on(tokens, reading, style)
-  first = try without_run_on(tokens[..label], try best_reading(tokens[..label], style), style)
-  with_unexplained_end(first, tokens, label, style)
-}
-
-fn without_run_on(tokens: [Token], take reading: Reading, style: Style) -> Reading? {
-  proved require reading.hides_nothing(tokens, style)
-  claim if result is some(shorter) { shorter.hides_nothing(tokens, style) }
-
-  // What a partial reading leaves unexplained is flagged already.
-  end = if reading.is_whole { tokens.size } else { reading.explained_end() }
-  pages = hidden_pages_start(tokens, reading.roles, end)
-  cut = second_work_start(tokens, reading.roles, pages else end, style)
-    else pages
-    else return reading
-  with_unexplained_end(try best_reading(tokens[..cut], style), tokens, cut, style)
-}
-
-// `start` is a reading of the tokens before `cut`.
-fn with_unexplained_end(take start: Reading, tokens: [Token], cut: Size, style: Style) -> Reading {
-  proved require cut <= tokens.size and start.hides_nothing(tokens[..cut], style)
-  claim result.hides_nothing(tokens, style)
-
-  Reading { roles, score, stretches, .. } = take start
-  Reading {
-    roles: roles + List.filled(tokens.size - cut, Role.leftover),
-    is_whole: false,
-    score: score - unexplained_end_doubt,
-    stretches,
-  }
-}
 
 // Returns the position after the last token that isn't leftover.
 pub fn Reading.explained_end(self) -> Size {

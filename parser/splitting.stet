@@ -3,21 +3,15 @@
 import ./authors { read_authors, starts_with_person }
 import ./boundaries { Piece, join_wrapped }
 import ./edges { could_end_entry }
-import ./lines { Line }
-import ./matching { read_entry }
+import ./lines { Line, max_doubtful_lines, max_likely_lines }
 import ./one_word_authors { opens_with_inverted_name }
 import ./people { Name }
+import ./reading { read_entry }
 import ./style { Style }
 import ./tokens { Token }
 import ./unexplained { settle_unexplained }
 import ./words { is_among, is_capitalized, is_mark, particles, starts_lower }
 import ./wrapped_authors { without_wrapped_authors }
-
-// Trying every run of lines would take cubic time on text that isn't a list. So a run that's tried
-// as one entry has at most this many lines that could each have started another, and that were
-// likely to.
-pub const max_doubtful_lines = 16
-pub const max_likely_lines = 3
 
 // With this many authors, a line break among them is no longer in doubt.
 const long_author_list = 5

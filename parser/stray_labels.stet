@@ -8,11 +8,11 @@ import ./edges { could_start_entry }
 import ./labels { Label, label_at, mark_at }
 import ./layout { lay_out_with }
 import ./line_forms { is_lone_number }
-import ./lines { Line, starts_with_names }
-import ./matching { Reading, read_entry }
+import ./lines { Line, max_doubtful_lines, max_likely_lines, starts_with_names }
+import ./matching { Reading }
 import ./notes { find_notes, holds_year }
 import ./numbers { month_ends, needs_number }
-import ./splitting { max_doubtful_lines, max_likely_lines }
+import ./reading { read_entry }
 import ./style { Style }
 import ./tokens { Kind, Token }
 import ./words {

@@ -5,12 +5,13 @@
 import ./boundaries { Piece }
 import ./edges { could_end_entry, could_start_entry }
 import ./lines { Line, opens_with_name, starts_with_names }
-import ./matching { Reading, read_entry }
+import ./matching { Reading }
 import ./note_words { starts_note }
 import ./notes { find_notes, holds_year }
 import ./numbers { has_year, is_year }
 import ./people { read_person }
 import ./periods { could_close_field }
+import ./reading { read_entry }
 import ./style { Style }
 import ./tokens { Token }
 import ./words { is_link, is_mark, is_period, starts_with_in, word_at }

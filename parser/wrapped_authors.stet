@@ -3,11 +3,10 @@
 
 import ./authors { read_authors, starts_with_person }
 import ./edges { could_end_entry }
-import ./lines { Line, publishing_words }
-import ./matching { read_entry }
+import ./lines { Line, max_doubtful_lines, max_likely_lines, publishing_words }
 import ./people { read_person }
 import ./places { starts_with_place }
-import ./splitting { max_doubtful_lines, max_likely_lines }
+import ./reading { read_entry }
 import ./style { Style }
 import ./tokens { Token }
 import ./words { is_among, is_capitals, is_dash, is_joint }
