@@ -1,6 +1,7 @@
 // Reads a list of authors: people, organizations, dashes, and an "et al.".
 
 import ./credit_words { editor_note_end }
+import ./doubts { bare_name_doubt, further_author_score }
 import ./line_forms { divider_end }
 import ./people { Ending, Name, read_person }
 import ./style { NameOrder }
@@ -25,13 +26,6 @@ const organization_words = vocabulary("""
 const countries: List<Text> = ["u . s .", "u . k .", "u . n ."]
 const prepositions = vocabulary("of for on")
 const joining_words = vocabulary("of for on and the in to de")
-
-// Any capitalized words could be an author, so without a word such as "Institute" it's a poor
-// guess.
-const bare_name_doubt = 4
-
-// It's a better guess that names after the first are authors than that they start the title.
-const further_author_score = 2
 
 // Returns the authors that start at `at`, as one long name. It has no endings if there are none.
 pub fn read_authors(tokens: [Token], at: Size, order: NameOrder) -> Name {

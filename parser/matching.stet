@@ -8,6 +8,11 @@ import unicode
 import ./access_dates { after_closing_mark, find_access_dates, passed_date_end }
 import ./authors { read_authors, starts_with_person }
 import ./details { can_start_publisher, can_start_title, details_ends, starts_detail }
+import ./doubts {
+  cut_credit_doubt, edition_score, field_score, imprint_in_title_doubt, literal_word_score,
+  missing_period_doubt, nameless_editor_doubt, open_bracket_doubt, open_quote_doubt,
+  quoted_title_doubt, unexplained_end_doubt, year_like_doubt,
+}
 import ./editions { edition_ends, starts_edition }
 import ./note_words { starts_note }
 import ./notes { last_sentence_start }
@@ -29,20 +34,6 @@ pub data Reading { roles: List<Role>, is_whole: Bool, score: Int, stretches: Lis
 // Leftover tokens that one slot matched, and that may hold fields. They're free text if the slot is
 // an <other>.
 pub data Stretch { start: Size, end: Size, contents: Contents, is_free: Bool }
-
-// These are on the same scale as the doubts in prose.stet and authors.stet.
-const field_score = 4
-const edition_score = 3
-const literal_word_score = 1
-const missing_period_doubt = 1
-const year_like_doubt = 1
-const nameless_editor_doubt = 1
-pub const unexplained_end_doubt = 2
-const open_bracket_doubt = 6
-const open_quote_doubt = 6
-const quoted_title_doubt = 6
-const cut_name_doubt = 6
-const imprint_in_title_doubt = 5
 
 // Trying editors from each comma in a long run of names would take quadratic time and memory. Only
 // the first few are in any doubt, since the end of a venue may pass for names.
@@ -279,7 +270,7 @@ fn advance_through_prose(
         if depth > 0 { score -= open_bracket_doubt }
         if is_in_quotes { score -= open_quote_doubt }
         if style.has_credits and cuts_credit(tokens, route.start, at + 1) {
-          score -= cut_name_doubt
+          score -= cut_credit_doubt
         }
 
         moved.push(Route { ..route, at: at + 1, score })

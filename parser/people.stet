@@ -1,6 +1,9 @@
 // Reads one person's name, in each of the ways that styles write it.
 
 import unicode
+import ./doubts {
+  cut_initials_doubt, word_after_first_initial_doubt, word_after_later_initial_doubt,
+}
 import ./roles { Role }
 import ./set_aside { belongs_among_names, is_shown }
 import ./style { NameOrder }
@@ -92,7 +95,14 @@ fn family_comma_given(tokens: [Token], at: Size) -> Name? {
     name.extend_to(name_word_end(tokens, next) else break, :given)
     word_count += 1
     if is_mark(tokens, next - 1, ".") {
-      name.may_end(doubt: if name.endings.size == 1 { 1 } else { 6 })
+      is_second = name.endings.size == 1
+      name.may_end(
+        doubt: if is_second {
+          word_after_first_initial_doubt
+        } else {
+          word_after_later_initial_doubt
+        }
+      )
       break
     }
 
@@ -106,7 +116,9 @@ fn family_comma_given(tokens: [Token], at: Size) -> Name? {
 fn Name.add_initial(edit self, tokens: [Token], end: Size) {
   @extend_to(end, :given)
   goes_on = is_capitals(tokens, end, 1) and is_mark(tokens, end + 1, ".")
-  @may_end(doubt: if goes_on and not starts_lower(tokens, end + 2) { 1 } else { 0 })
+  @may_end(
+    doubt: if goes_on and not starts_lower(tokens, end + 2) { cut_initials_doubt } else { 0 }
+  )
 }
 
 // Reads up to and including the comma, as in "van der Berg," or "King Jr.,".

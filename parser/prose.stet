@@ -1,6 +1,10 @@
 // Judges where free text, such as a title or a venue, can start and end. A period is the hard case,
 // since it may end a field, an abbreviation or a sentence inside a title.
 
+import ./doubts {
+  closing_numbers_doubt, misplaced_period_doubt, second_bracket_doubt, sentence_elsewhere_doubt,
+  sentence_in_title_doubt, shortened_end_doubt, venue_in_title_doubt,
+}
 import ./editions { starts_edition }
 import ./note_words { closes_entry, is_note_word }
 import ./numbers { is_month, is_year, number_labels }
@@ -78,7 +82,8 @@ pub fn ending_doubt(tokens: [Token], end: Size, prose: Prose) -> Int? {
     or (prose is :title
       and (is_in_shortened_name(tokens, word) or ends_start_of_journal(tokens, word)))
   owns_period = is_abbreviation(tokens, word) and not is_doubtful
-  (if is_doubtful { 2 } else { 0 }) + (if keeps_period == owns_period { 0 } else { 1 })
+  (if is_doubtful { shortened_end_doubt } else { 0 })
+    + (if keeps_period == owns_period { 0 } else { misplaced_period_doubt })
 }
 
 // The period in "U.S. policy" can't end a field, though the one in "the U.S. Nature" may.
@@ -99,12 +104,14 @@ fn can_stop_at_period(tokens: [Token], period: Size) -> Bool {
 // How unlikely it is that the text goes on past the token at `at`.
 pub fn passing_doubt(tokens: [Token], at: Size, prose: Prose) -> Int {
   if prose is :title {
-    if announces_venue(tokens, at + 1) { return 4 }
-    return if ends_sentence(tokens, at) { 3 } else { 0 }
+    if announces_venue(tokens, at + 1) { return venue_in_title_doubt }
+    return if ends_sentence(tokens, at) { sentence_in_title_doubt } else { 0 }
   }
 
   // In "(CHI) (Vol. 3, pp. 1–9)", the text before the pages starts in the second bracket.
-  if prose is :other and is_mark(tokens, at, ")") and is_mark(tokens, at + 1, "(") { return 4 }
+  if prose is :other and is_mark(tokens, at, ")") and is_mark(tokens, at + 1, "(") {
+    return second_bracket_doubt
+  }
 
   // Each word of "J. Cogn. Neurosci." looks like a whole sentence, which few real sentences are.
   // But an acronym, as in "Proc. CHI.", isn't shortened.
@@ -114,14 +121,22 @@ pub fn passing_doubt(tokens: [Token], at: Size, prose: Prose) -> Int {
     and is_mark(tokens, at - 2, ".?!")
     and not starts_lower(tokens, at + 2)
 
-  if is_mark(tokens, at, "?!") { return 4 }
+  if is_mark(tokens, at, "?!") { return sentence_elsewhere_doubt }
   if ends_sentence(tokens, at) and not is_shortened {
     goes_on_shortened = is_mark(tokens, at + 2, ".") and not closes_entry(tokens, at + 2)
-    return if goes_on_shortened and ends_start_of_journal(tokens, at - 1) { 0 } else { 4 }
+    return if goes_on_shortened and ends_start_of_journal(tokens, at - 1) {
+      0
+    } else {
+      sentence_elsewhere_doubt
+    }
   }
 
   // So does the last word of "U.S. History", but a publisher's place after it shows the real end.
-  if ends_sentence(tokens, at) and starts_imprint(tokens, at + 1) { 4 } else { 0 }
+  if ends_sentence(tokens, at) and starts_imprint(tokens, at + 1) {
+    sentence_elsewhere_doubt
+  } else {
+    0
+  }
 }
 
 // Such as the last word of "“Cats,” in" or "Vitamin D. In:".
@@ -220,7 +235,7 @@ pub fn quoted_sentence_end(tokens: [Token], start: Size) -> Size? {
 pub fn hidden_numbers_doubt(tokens: [Token], end: Size) -> Int? {
   if not ends_with_numbers(tokens, end) { return 0 }
   last = if is_mark(tokens, end - 1, ".") { end - 2 } else { end - 1 }
-  if closes_entry(tokens, end) and not is_year(tokens, last) { none } else { 3 }
+  if closes_entry(tokens, end) and not is_year(tokens, last) { none } else { closing_numbers_doubt }
 }
 
 // Such as the end of "Penguin, 1999.", which has no label or other number to make it a volume or a

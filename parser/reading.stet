@@ -1,8 +1,9 @@
 // Reads one entry in a style. Free text can be stretched over almost anything, so the best match is
 // cut short where it runs on into a second work, or over its own pages.
 
+import ./doubts { unexplained_end_doubt }
 import ./hidden_pages { hidden_pages_start }
-import ./matching { Reading, best_reading, unexplained_end_doubt }
+import ./matching { Reading, best_reading }
 import ./roles { Role }
 import ./second_work { second_label_start, second_work_start }
 import ./style { Style }

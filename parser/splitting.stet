@@ -2,6 +2,7 @@
 
 import ./authors { read_authors, starts_with_person }
 import ./boundaries { Piece, join_wrapped }
+import ./doubts { crossing_doubt, fit_score }
 import ./edges { could_end_entry }
 import ./lines { Line, max_doubtful_lines, max_likely_lines }
 import ./one_word_authors { opens_with_inverted_name }
@@ -15,12 +16,6 @@ import ./wrapped_authors { without_wrapped_authors }
 
 // With this many authors, a line break among them is no longer in doubt.
 const long_author_list = 5
-
-// What an entry scores for fitting at all, so that doubts about its fields don't outweigh that.
-const fit_score = 8
-
-// An entry that lacks a field mustn't take it from the next one.
-const crossing_doubt = 6
 
 // The best way to split the text from some line on, if an entry starts there.
 type Plan { score: Int, next: Size, fits: Bool = false, is_whole: Bool = false }
