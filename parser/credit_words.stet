@@ -13,20 +13,20 @@ pub type Job = editor | translator
 // Any of these may open the names in leftover text. The last two columns say which ones also stop a
 // title or a venue, where a mistake costs more: as a credit sentence, and as one of a book's
 // details.
-table Opening           | words: Str                 | job: Job    | opens_sentence: Bool | opens_detail: Bool {
-  edited_and_translated | "edited and translated by" | :editor     | false                | true
-  translated_and_edited | "translated and edited by" | :editor     | false                | false
-  ed_and_trans          | "ed . and trans ."         | :editor     | false                | false
-  trans_and_ed          | "trans . and ed ."         | :editor     | false                | false
-  edited                | "edited by"                | :editor     | true                 | true
-  ed                    | "ed ."                     | :editor     | false                | true
-  eds                   | "eds ."                    | :editor     | false                | false
-  translated            | "translated by"            | :translator | true                 | true
-  trans                 | "trans ."                  | :translator | false                | true
+table Opening           | words: Str                 | job: Job    | sentence: Bool | detail: Bool {
+  edited_and_translated | "edited and translated by" | :editor     | false          | true
+  translated_and_edited | "translated and edited by" | :editor     | false          | false
+  ed_and_trans          | "ed . and trans ."         | :editor     | false          | false
+  trans_and_ed          | "trans . and ed ."         | :editor     | false          | false
+  edited                | "edited by"                | :editor     | true           | true
+  ed                    | "ed ."                     | :editor     | false          | true
+  eds                   | "eds ."                    | :editor     | false          | false
+  translated            | "translated by"            | :translator | true           | true
+  trans                 | "trans ."                  | :translator | false          | true
 }
 
-pub const sentence_openings = phrases_where(opening => opening.opens_sentence)
-pub const detail_openings = phrases_where(opening => opening.opens_detail)
+pub const sentence_openings = phrases_where(opening => opening.sentence)
+pub const detail_openings = phrases_where(opening => opening.detail)
 const editor_openings = phrases_where(opening => opening.job is :editor)
 const translator_openings = phrases_where(opening => opening.job is :translator)
 

@@ -7,13 +7,13 @@
 import unicode
 import ./access_dates { after_closing_mark, find_access_dates, passed_date_end }
 import ./authors { read_authors, starts_with_person }
-import ./details { can_start_publisher, can_start_title, details_ends, starts_detail }
+import ./details { details_ends }
 import ./doubts {
-  cut_credit_doubt, edition_score, field_score, imprint_in_title_doubt, literal_word_score,
-  missing_period_doubt, nameless_editor_doubt, open_bracket_doubt, open_quote_doubt,
-  quoted_title_doubt, unexplained_end_doubt, year_like_doubt,
+  field_score, literal_word_score, missing_period_doubt, nameless_editor_doubt,
+  unexplained_end_doubt, year_like_doubt,
 }
-import ./editions { edition_ends, starts_edition }
+import ./editions { edition_ends }
+import ./free_text { advance_through_prose }
 import ./note_words { starts_note }
 import ./notes { last_sentence_start }
 import ./numbers
@@ -22,11 +22,11 @@ import ./people { Ending }
 import ./prose { Prose }
 import ./publishers { publisher_ends }
 import ./roles { Role }
+import ./routes { Route, keep_best }
 import ./set_aside { belongs_among_names, is_shown, may_have_role, spells }
 import ./style { NameOrder, Style }
 import ./tokens { Token }
-import ./credit_sentences { cuts_credit, starts_credit, starts_credited_imprint }
-import ./words { has_digit, is_dash, is_link, is_mark, touches, word_at }
+import ./words { has_digit, is_dash, is_mark, touches, word_at }
 
 // There's a role for each token. `is_whole` is false if the style only explains the entry's start.
 pub data Reading { roles: List<Role>, is_whole: Bool, score: Int, stretches: List<Stretch> }
@@ -38,10 +38,6 @@ pub data Stretch { start: Size, end: Size, contents: Contents, is_free: Bool }
 // Trying editors from each comma in a long run of names would take quadratic time and memory. Only
 // the first few are in any doubt, since the end of a venue may pass for names.
 const max_editor_starts = 8
-
-// A route has matched the tokens before `at`. `step` took it there from `start`, which is where
-// that step's route at index `previous` had got to.
-type Route { start: Size, at: Size, score: Int, step: Size, previous: Size }
 
 // Returns the position after the last token that isn't leftover.
 pub fn Reading.explained_end(self) -> Size {
@@ -73,7 +69,7 @@ fn read_by_pattern(tokens: [Token], in_date: [Bool], pattern: Pattern, style: St
   routes[0].push(Route { start: 0, at: 0, score: 0, step: 0, previous: 0 })
   for number, step in steps {
     invariant every list in routes {
-      every route in list { route.is_sound(tokens, steps) }
+      every route in list { is_sound(route, tokens, steps) }
     }
 
     if routes[number].is_empty() { continue }
@@ -106,14 +102,6 @@ fn read_by_pattern(tokens: [Token], in_date: [Bool], pattern: Pattern, style: St
 
   stretches.reverse()
   Reading { roles, is_whole, score: finish.score, stretches }
-}
-
-// Sorts routes by position, and keeps one for each. A tie goes to the one that came first.
-fn keep_best(edit routes: List<Route>) {
-  claim every route in routes { (old routes).has(route) }
-
-  routes.sort_by(route => (route.at, -route.score))
-  routes.dedup_by(route => route.at)
 }
 
 // Returns the best of the routes that got through the pattern, and whether it explains the entry.
@@ -199,130 +187,6 @@ fn start_past_date(tokens: [Token], in_date: [Bool], step: Step, at: Size) -> Si
   if in_date.is_empty() or step is not :space | :symbol(:mark(',')) { return none }
   end = try passed_date_end(tokens, in_date, at)
   if step is :space { after_closing_mark(tokens, end) } else { end }
-}
-
-// Free text could end almost anywhere, so one sweep carries the best of the routes that are open.
-fn advance_through_prose(
-  tokens: [Token],
-  in_date: [Bool],
-  kind: Prose,
-  number: Size,
-  routes: [Route],
-  style: Style,
-  has_details: Bool,  // Whether the pattern has a place for them.
-) -> List<Route> {
-  claim every route in result { route.step == number }
-
-  var moved = List<Route>(), open: Route? = none, waiting: Size = 0
-  var depth = 0                // How many brackets the open route is inside.
-  var has_left_quotes = false  // Whether it has gone on past what could be a quoted title.
-  var is_in_quotes = false     // Whether it started with a quote that's still open.
-  var limit: Size? = none      // Where it has to stop, if it started with a quoted sentence.
-  for at in routes[0].at..tokens.size {
-    invariant if open is some(route) { route.step == number }
-
-    // What follows a quoted title is likely to be a venue, so its numbers are judged as one's.
-    numbers_kind: Prose = if has_left_quotes and kind is :title { :venue } else { kind }
-
-    // Other text is leftover, so it may be the date in a pattern's "Accessed <other>".
-    is_in_date = at < in_date.size and in_date[at]
-    if limit == at
-        or (is_in_date and (kind is not :other or in_date.get(at - 1) != true))
-        or is_link(tokens, at)
-        or (depth == 0 and prose.starts_numbers(tokens, at, numbers_kind)) {
-      open = none
-    }
-
-    if routes.get(waiting) is some(route) and route.at == at {
-      score = route.score + score_of_prose(tokens, at, kind)
-      if can_open(tokens, at, kind, style, has_details)
-          and not (is_in_date and kind is not :other)
-          and not (open is some(other) and other.score >= score) {
-        open = Route { start: at, at, score, step: number, previous: waiting }
-        depth = 0
-        has_left_quotes = false
-        is_in_quotes = false
-        limit = if kind is :title and style.quotes_titles {
-          prose.quoted_sentence_end(tokens, at)
-        } else {
-          none
-        }
-      }
-
-      waiting += 1
-    }
-
-    if is_mark(tokens, at, "([") { depth += 1 }
-    if is_mark(tokens, at, ")]") and depth > 0 { depth -= 1 }
-    if edit open is some(route) {
-      if is_mark(tokens, at, `"'`) and tokens[at].kind == tokens[route.start].kind {
-        is_in_quotes = at == route.start
-      }
-
-      numbers_doubt: Int? = if has_left_quotes {
-        prose.hidden_numbers_doubt(tokens, at + 1)
-      } else {
-        0
-      }
-
-      if prose.ending_doubt(tokens, at + 1, kind) is some(doubt) and numbers_doubt is some(more) {
-        var score = route.score - doubt - more
-        if depth > 0 { score -= open_bracket_doubt }
-        if is_in_quotes { score -= open_quote_doubt }
-        if style.has_credits and cuts_credit(tokens, route.start, at + 1) {
-          score -= cut_credit_doubt
-        }
-
-        moved.push(Route { ..route, at: at + 1, score })
-      }
-
-      if not has_left_quotes and prose.closes_quoted_title(tokens, route.start, at) {
-        has_left_quotes = true
-
-        // A longer title may start with a quoted sentence, but hardly with one set off by a comma.
-        if [route.start - 1, at - 1, at + 1].any(place => is_mark(tokens, place, ",")) {
-          route.score -= quoted_title_doubt
-        }
-      }
-
-      if depth == 0 { route.score -= prose.passing_doubt(tokens, at, kind) }
-
-      // A title or a venue stops at a credit, unless it's in brackets or the style's quotes.
-      if style.has_credits and kind is not :other and depth == 0 {
-        if kind is :title and starts_credited_imprint(tokens, at + 1) {
-          route.score -= imprint_in_title_doubt
-        }
-
-        is_quoted = kind is :title and is_mark(tokens, route.start - 1, `"'`)
-        if not is_quoted and starts_credit(tokens, at + 1) { open = none }
-      }
-
-      if has_details and depth == 0 and starts_detail(tokens, at + 1) { open = none }
-    }
-  }
-
-  moved
-}
-
-// Whether free text could start here, given what else the style has a place for.
-fn can_open(tokens: [Token], at: Size, kind: Prose, style: Style, has_details: Bool) -> Bool {
-  if has_details {
-    is_free = if kind is :title {
-      can_start_title(tokens, at)
-    } else {
-      can_start_publisher(tokens, at)
-    }
-
-    if not is_free { return false }
-  }
-
-  if kind is :venue {
-    if style.has_credits and starts_credit(tokens, at) { return false }
-    if style.has_lower_in and prose.is_lower_in(tokens, at) { return false }
-    if style.has_lower_in and prose.can_start_after_in(tokens, at) { return true }
-  }
-
-  prose.can_start(tokens, at, kind)
 }
 
 // Where a step other than free text could end, if it starts at `at`.
@@ -439,12 +303,6 @@ fn score_of(step: Step) -> Int {
   }
 }
 
-// Other text could be anything, so it only scores if it starts as an edition does.
-fn score_of_prose(tokens: [Token], at: Size, kind: Prose) -> Int {
-  if kind is not :other { return field_score }
-  if starts_edition(tokens, at) { edition_score } else { 0 }
-}
-
 // The claims are written in terms of these definitions.
 
 pub spec fn Reading.hides_nothing(self, tokens: [Token], style: Style) -> Bool {
@@ -464,8 +322,9 @@ spec fn is_allowed(role: Role, tokens: [Token], at: Int, steps: [Step]) -> Bool 
 }
 
 // Whether the route's last step took in no text but a field or its own literal.
-spec fn Route.is_sound(self, tokens: [Token], steps: [Step]) -> Bool {
-  @start == @at or (steps.get(@step) is some(step) and matches(step, tokens, @start, @at))
+spec fn is_sound(route: Route, tokens: [Token], steps: [Step]) -> Bool {
+  route.start == route.at
+    or (steps.get(route.step) is some(step) and matches(step, tokens, route.start, route.at))
 }
 
 spec fn matches(step: Step, tokens: [Token], start: Int, end: Int) -> Bool {
