@@ -4,8 +4,8 @@
 import ./numbers { is_month, is_year }
 import ./tokens { Token }
 import ./words {
-  closing_quote, is_among, is_dash, is_link, is_linking_word, is_mark, last_before_quote, touches,
-  vocabulary, word_at,
+  closing_quote, is_among, is_dash, is_link_or_divider, is_linking_word, is_mark, last_before_quote,
+  touches, vocabulary, word_at,
 }
 
 // A day, a month and a year.
@@ -96,7 +96,7 @@ fn date_end(tokens: [Token], start: Size) -> Size? {
     is_year(tokens, start)
       and (end == tokens.size
         or is_mark(tokens, end, ".,;)]")
-        or is_link(tokens, end)
+        or is_link_or_divider(tokens, end)
         or word_at(tokens, end) == "from")
   } else {
     pieces.size == max_date_pieces or pieces.any(at => is_month(tokens, at) or is_year(tokens, at))

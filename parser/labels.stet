@@ -231,6 +231,6 @@ fn is_symbol(tokens: [Token], at: Size) -> Bool {
     :mark(_) => not is_mark(tokens, at, prose_marks)
     :word => token.text == "\u{fe0f}"  // This makes an emoji of the symbol before it.
     :dash => is_mark(tokens, at + 1, ">") and touches(tokens, at + 1)
-    :link => false
+    :link | :divider => false
   }
 }

@@ -148,8 +148,9 @@ fn is_cut_short(line: [Token], next: [Token]) -> Bool {
   first_word = next.find_where(token => token.gap is :space) else next.size
   filled = width(line) + width(next[..first_word])
 
-  // A link may run past the margin, as a mended one does, so it can't show that prose is short.
-  link = next.find_where(token => token.kind is :link) else next.size
+  // A link may run past the margin, as a mended one does, so it can't show that prose is short. Nor
+  // can a divider.
+  link = next.find_where(token => token.kind is :link | :divider) else next.size
   is_full_prose =
     line.any(token => token.gap is :space) and filled >= max(narrowest_column, width(next[..link]))
 

@@ -95,10 +95,10 @@ pub fn is_unfinished(link: Str, tokens: [Token], at: Size) -> Bool {
 }
 
 // Whether the link tokens just before `end` stop where they can't have ended. Only a link's start
-// takes more than one token to tell.
+// takes more than one token to tell. A divider among them counts as more of the link.
 pub fn ends_unfinished(tokens: [Token], end: Size) -> Bool {
   last = tokens[..end].last_items(max_scheme_tokens)
-  start = last.find_last_where(token => token.kind is not :link).map(at => at + 1) else 0
+  start = last.find_last_where(token => token.kind is not :link | :divider).map(at => at + 1) else 0
   is_unfinished(joined(last[start..]), tokens, end)
 }
 

@@ -260,7 +260,7 @@ fn can_be_space(tokens: [Token], at: Size) -> Bool {
 
 // Gives roles to the tokens that a step matched.
 fn mark(edit roles: [Role], tokens: [Token], step: Step, start: Size, end: Size, names: NameOrder) {
-  proved require matches(step, tokens, start, end) and step is not :symbol(:word | :link)
+  proved require matches(step, tokens, start, end) and step is not :symbol(:word | :link | :divider)
   claim every at, role in roles {
     role == (old roles)[at] or is_allowed(role, tokens, at, [step])
   }
@@ -328,6 +328,6 @@ spec fn is_sound(route: Route, tokens: [Token], steps: [Step]) -> Bool {
 }
 
 spec fn matches(step: Step, tokens: [Token], start: Int, end: Int) -> Bool {
-  step is :slot(_) | :symbol(:word | :link)
+  step is :slot(_) | :symbol(:word | :link | :divider)
     or every at in start..end { tokens.get(at) is some(token) and spells(step, token) }
 }

@@ -4,8 +4,8 @@
 import ./access_dates { access_phrase_end }
 import ./tokens { Token }
 import ./words {
-  after_period, is_among, is_capitalized, is_capitals, is_link, is_mark, starts_with_digit,
-  vocabulary,
+  after_period, is_among, is_capitalized, is_capitals, is_link_or_divider, is_mark,
+  starts_with_digit, vocabulary,
 }
 
 // These start a note on where the work can be found.
@@ -16,7 +16,7 @@ const note_words = vocabulary("""
 // Whether a note such as "Retrieved from …" or a link starts here, perhaps after a comma.
 pub fn starts_note(tokens: [Token], at: Size) -> Bool {
   start = if is_mark(tokens, at, ",") { at + 1 } else { at }
-  is_link(tokens, start)
+  is_link_or_divider(tokens, start)
     or is_note_word(tokens, start)
     or (is_mark(tokens, start, ";([") and access_phrase_end(tokens, start + 1) is not none)
 }

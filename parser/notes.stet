@@ -8,11 +8,11 @@ import ./numbers { is_code, is_day, is_month, is_year, year_ends }
 import ./periods { ends_sentence }
 import ./tokens { Token }
 import ./words {
-  after_period, ends_line, has_digit, is_bracket, is_capitalized, is_dash, is_link, is_mark,
-  is_path, letter_count, starts_lower, touches, word_at, word_end,
+  after_period, ends_line, has_digit, is_bracket, is_capitalized, is_dash, is_link,
+  is_link_or_divider, is_mark, is_path, letter_count, starts_lower, touches, word_at, word_end,
 }
 
-// Returns, for each token, whether it's part of a link or a note.
+// Returns, for each token, whether it's part of a link, a divider or a note.
 pub fn find_notes(tokens: [Token]) -> List<Bool> {
   var in_note = List<Bool>()
   while in_note.size < tokens.size {
@@ -40,7 +40,7 @@ pub fn holds_year(tokens: [Token], in_note: [Bool]) -> Bool {
 }
 
 fn note_end(tokens: [Token], at: Size, follows_note: Bool) -> Size? {
-  if is_link(tokens, at) { return link_note_end(tokens, at) }
+  if is_link_or_divider(tokens, at) { return link_note_end(tokens, at) }
   if is_note_word(tokens, at) {
     is_mid_sentence = word_at(tokens, at - 1) is not none and tokens[at - 1].key != "last"
     return if follows_note or not is_mid_sentence { sentence_end(tokens, at) } else { none }
@@ -105,7 +105,7 @@ fn sentence_end(tokens: [Token], start: Size) -> Size {
     end += 1
   }
 
-  if is_link(tokens, end - 1) { link_note_end(tokens, end - 1) } else { end }
+  if is_link_or_divider(tokens, end - 1) { link_note_end(tokens, end - 1) } else { end }
 }
 
 // Whether the position is between two pieces of a date, such as "4 Jan. 2019" or "2019 Jan 4".

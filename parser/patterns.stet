@@ -37,7 +37,7 @@ pub type Step =
 // `hints` has what each <other:…> holds, by its step.
 pub type Pattern { pub readonly steps: List<Step>, hints: Map<Size, Contents> }
   // A symbol never stands for any word at all.
-  claim every step in @steps { step is not :symbol(:word | :link) }
+  claim every step in @steps { step is not :symbol(:word | :link | :divider) }
 
 // Whether the pattern opens a quote just before its title, even if that quote is optional.
 pub fn Pattern.quotes_title(self) -> Bool {
@@ -121,7 +121,7 @@ type Compiler {
   literal: Text = "",        // Text that hasn't been made into steps yet.
   has_required_field: Bool = false,
 }
-  claim every step in @steps { step is not :symbol(:word | :link) }
+  claim every step in @steps { step is not :symbol(:word | :link | :divider) }
 
 fn Compiler.read(edit self, pattern: Str) fails Problem {
   var rest = pattern
@@ -200,7 +200,9 @@ fn Compiler.end_literal(edit self) {
   var end = 0
   for token in tokenize(literal) {
     if token.gap is not :touching { @steps.push(:space) }
-    @steps.push(if token.kind is :word | :link { :word(token.text) } else { :symbol(token.kind) })
+    @steps.push(
+      if token.kind is :mark(_) | :dash { :symbol(token.kind) } else { :word(token.text) }
+    )
     end = token.span.end
   }
 

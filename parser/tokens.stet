@@ -5,8 +5,9 @@ import ./spans { Span, is_line_break }
 
 // A word is a run of letters and digits, and a dash is a run of hyphens, dashes or underscores.
 // A link is a URL or a DOI, or one line's piece of it. A mark is any other character, with curly
-// quotes made straight.
-pub type Kind = word | link | dash | mark(Char)
+// quotes made straight. The tokenizer makes no divider: that's the last dash of a dividing line,
+// once `fold_dividers` has moved it onto the line above.
+pub type Kind = word | link | dash | mark(Char) | divider
 
 // The white space before a token.
 pub type Gap = touching | space | new_line | blank_line
@@ -233,6 +234,7 @@ pub spec fn Token.is_true_to(self, text: Str) -> Bool {
 spec fn is_of_kind(text: Str, start: Int, end: Int, kind: Kind) -> Bool {
   match kind {
     :word | :link => true
+    :divider => false
     :mark(mark) => text.bytes.decode_char(start) is some((c, size))
       and end == start + size
       and (c == mark or (mark == '"' and c is '“' | '”' | '„') or (mark == '\'' and c is '‘' | '’'))

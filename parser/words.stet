@@ -45,6 +45,11 @@ pub fn is_dash(tokens: [Token], at: Int) -> Bool { tokens.get(at)?.kind is some(
 
 pub fn is_link(tokens: [Token], at: Int) -> Bool { tokens.get(at)?.kind is some(:link) }
 
+// Neither is prose, and either may follow an entry's last field.
+pub fn is_link_or_divider(tokens: [Token], at: Int) -> Bool {
+  tokens.get(at)?.kind is some(:link | :divider)
+}
+
 // Whether the token has no white space before it.
 pub fn touches(tokens: [Token], at: Int) -> Bool { tokens.get(at)?.gap is some(:touching) }
 

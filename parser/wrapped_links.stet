@@ -95,16 +95,19 @@ pub fn lay_out_unmended(take tokens: List<Token>, breaks: [Break]) -> List<Line>
     }
   }
 
-  // A dash would make the next line look like a wrap, so a divider ends the line above as a link
-  // does.
+  fold_dividers(edit tokens)
+  lay_out(tokens)
+}
+
+// Makes each divider the end of the line above it. Left as a dash, it would make the line below
+// look like a wrap.
+fn fold_dividers(edit tokens: [Token]) {
   for at in 1..tokens.size {
     end = divider_end(tokens, at) else continue
     if end < tokens.size and tokens[at].gap is :blank_line { tokens[end].gap = :blank_line }
     tokens[at].gap = :space
-    tokens[end - 1].kind = :link
+    tokens[end - 1].kind = :divider
   }
-
-  lay_out(tokens)
 }
 
 // Returns where the link starts, if it takes the line below to show that it's one.
