@@ -6,11 +6,11 @@ pub module
 import ./parser/choosing {
   Choice, are_rising_indexes, choose_style, is_rival, outranks, whole_count,
 }
+import ./parser/entries
 import ./parser/expected_authors {
   dash_needs_authors_above, dashes_keep_places, has_a_dash, has_only_a_dash, have_same_authors,
   inherits_by_place, lone_dash_repeats_all, name_count,
 }
-import ./parser/entries
 import ./parser/layout { lay_out }
 import ./parser/line_forms { heading_size, is_numbered }
 import ./parser/lists {

@@ -1,8 +1,8 @@
 import ./parts { cut_into_parts }
 import ./reading { read_entry }
+import ./roles { Role }
 import ./style { Style }
 import ./tokens { tokenize }
-import ./roles { Role }
 
 // Builds an entry from each line.
 fn build(text: Str) -> List<Entry> {

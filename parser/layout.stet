@@ -7,9 +7,9 @@ import ./lines {
 }
 import ./note_words { starts_note }
 import ./notes { find_notes }
+import ./numbers { has_year }
 import ./tokens { Token }
 import ./words { is_among, is_capitalized, is_capitals, letter_count, particles, vocabulary }
-import ./numbers { has_year }
 
 // What marks the first line of each entry. If several are shared, the first of them is used. It's
 // `oddly_labeled` if the labels are marks that only a style could confirm.

@@ -1,9 +1,9 @@
 // Reads a whole list in one style.
 
 import ./building { build_entry }
+import ./entries { Entry, Fit, Part, are_apart }
 import ./entry_starts { find_cuts, find_entry_starts }
 import ./expected_authors { lists_its_authors }
-import ./entries { Entry, Fit, Part, are_apart }
 import ./extras { find_extras }
 import ./line_forms { heading_end }
 import ./lines { Line }
