@@ -17,6 +17,32 @@ fn omissions_in(text: Str) -> List<Bool> {
   references.parse(text, styles.all()).entries.map(entry => entry.omits_authors)
 }
 
+test "the example in README.md" {
+  text = """
+    References
+    1. Shannon, C. E. (1948). A mathematical theory of
+    communication. Bell System Technical Journal, 27(3), 379–423.
+    2. Handout from the first lecture
+    """
+
+  expect flags_in(text) == [false, true]
+  expect export_of(text).lines() == [
+    "TY  - JOUR",
+    "AU  - Shannon, C. E.",
+    "PY  - 1948",
+    "TI  - A mathematical theory of communication",
+    "T2  - Bell System Technical Journal",
+    "VL  - 27",
+    "IS  - 3",
+    "SP  - 379–423",
+    "ER  - ",
+    "TY  - GEN",
+    "KW  - check",
+    "N1  - Handout from the first lecture",
+    "ER  - ",
+  ]
+}
+
 test "a syllabus with a page number in a DOI, a divider and stray labels" {
   text = """
     Week 1: Pets

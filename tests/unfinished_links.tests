@@ -227,7 +227,7 @@ test "wraps where links can't have ended change nothing" (
     link = scatter(edit rng, links[rng.below(links.size)], "|", 3, "|", "")
     ending = endings[rng.below(endings.size)].replace("*", link)
 
-    // NOTES.md has the limit: "2019. Read it all." is just like the entry "1984. London.".
+    // README.md has the limit: "2019. Read it all." is just like the entry "1984. London.".
     if ending.ends_with("all.") and is_plain_word(link.cut_last('|').1 else "") { continue }
 
     // Double spacing only shows if some line breaks off, so each entry has an early wrap.
