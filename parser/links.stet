@@ -51,7 +51,7 @@ pub fn link_end(tokens: [Token], start: Size) -> Size {
   end
 }
 
-// Whether the word at `at` is more of the link. Rule 7 of NOTES.md has the choice that this makes.
+// Whether the word at `at` is more of the link. README.md has the rule, and its limits.
 pub fn goes_on(link: Str, tokens: [Token], at: Size) -> Bool {
   end = word_end(tokens, at)
   word = joined(tokens[at..end])

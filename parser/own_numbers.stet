@@ -1,6 +1,6 @@
-// Tells a page number from an entry's own number that a wrap has left alone on its line. Rule 19 of
-// NOTES.md lists the places where the text shows that. This goes by the words nearby, and
-// by no style or layout.
+// Tells a page number from an entry's own number that a wrap has left alone on its line. Rule 16 of
+// NOTES.md lists the places where the text shows that. This goes by the words nearby, and by no
+// style or layout.
 
 import unicode
 import ./edges { could_end_entry }

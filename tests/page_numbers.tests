@@ -301,7 +301,7 @@ fn random_entry(edit rng: Rng, manual: Manual, index: Int) -> Text {
 fn random_page_number(edit rng: Rng, above: Str) -> Text {
   number = rng.below([10, 1000, 10_000][rng.below(3)])
 
-  // Rule 19 of NOTES.md may keep a bare year below a comma or a semicolon.
+  // Rule 16 of NOTES.md may keep a bare year below a comma or a semicolon.
   if 1000 <= number < 3000 and above.trim().bytes.last() is some(',' | ';') { return "–{number}–" }
 
   forms: List<Text> = ["{number}", "{number}", "- {number} -", "Page {number} of 9999"]

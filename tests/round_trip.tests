@@ -57,8 +57,8 @@ fn extras(text: Str, entry: Entry) -> List<Text> {
   })
 }
 
-// With no marks, rule 7 of NOTES.md lets an entry be cut at a line that opens like a person's name,
-// or before an ending that holds a year. These are the places where that can happen.
+// With no marks, README.md's limits let an entry be cut at a line that opens like a person's
+// name, or before an ending that holds a year. These are the places where that can happen.
 fn doubtful_wraps(work: Work, manual: Manual) -> List<Text> {
   match (manual, work.kind) {
     (:acm, _) => [" {write_publisher(work.publisher, manual)}"]  // As "Verso, London" does.
